@@ -1,0 +1,13 @@
+# Notes
+
+## Open questions
+None yet.
+
+## Rules that must always hold
+1. My own badge always opens my door.
+2. A badge that I revoked never opens it again, whatever the schedule says.
+3. Nobody else gets in unless they're on shift, covering one, or invited. Someone who is does get in, even after midnight or on the night that the clocks change.
+4. A swap changes nothing until I approve it, and only I can.
+5. If my assistant hasn't arrived, my backups can get in, in the order that I chose, and not before their turn.
+6. A request that's sent twice is one arrival, and doesn't keep the door unlocked any longer.
+7. What I was told is saved stays saved, even if the power fails.
