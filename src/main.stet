@@ -1,0 +1,52 @@
+// Tells a home keypad whether to admit a visitor. README.md has the protocol.
+import cli
+import io
+import net
+import serving
+import settings
+import system
+import tasks
+import server/saved_state
+import ./door { Home }
+import ./serve
+import ./state { database }
+import ./values
+import ./wire
+
+data Options is cli.Cli {
+  listen: net.Address,  // where to receive datagrams
+  data: cli.File?,      // the folder to save in (data by default)
+}
+
+fn read_home() -> Home {
+  owner_badge = settings.parsed("OWNER_BADGE", values.parse_badge, "a badge number")
+    else fail settings.invalid("OWNER_BADGE", "isn't set")
+  Home { owner_badge }
+}
+
+fn listen(address: net.Address, home: Home) -> u8 {
+  _serving = serving.begin()
+  socket = net.listen_udp(address.host, address.port)
+  Console.line("listening on {address}")
+  was_told_to_stop = tasks.cancel_when(
+    () => {
+      serve.run(socket, home)
+      tasks.is_canceled()
+    },
+    () => { _ = Signal.wait_for_term() },
+  )
+  if was_told_to_stop { 0 } else { io.report(1, "the socket failed") }
+}
+
+// The exit code is 2 for a bad setting, 3 if the data is in use, 4 if it's damaged, and 1 for any
+// other failure.
+fn main() -> u8 {
+  system.private_file_modes()  // The data has badge numbers in it.
+  options = cli.read<Options>("doorcheck")
+  home = read_home()
+  wire.check_keys()
+  data: Path = options.data?.path() else "data"
+  with saved_state.Store = database.open_in(data) {
+    database.upkeep().run(() => listen(options.listen, home))
+  }
+}

@@ -1,0 +1,44 @@
+// Receives datagrams, and answers each in a task of its own.
+import net
+import tasks
+import server/rules
+import ./door { Home, Knock }
+import ./state { database }
+import ./values
+import ./wire { Request }
+
+data Datagram { peer: net.Peer, bytes: List<u8> }
+
+// Returns when it's canceled, or if the socket fails.
+pub fn run(socket: net.Socket, home: Home) {
+  tasks.workers<Datagram>(
+    limits: tasks.request_limits,
+    () => next_datagram(socket),
+    datagram => handle(socket, home, datagram) catch e { Log.line("can't answer a request: {e}") },
+  )
+}
+
+fn next_datagram(socket: net.Socket) -> tasks.Next<Datagram> {
+  var bytes = List<u8>()
+  match Udp.receive(socket, edit bytes, wire.max_datagram_size) {
+    :ok(_, peer) => :ok(Datagram { peer, bytes })
+    :refused | :timed_out => :not_yet
+    :closed | :canceled | :malformed => :done
+  }
+}
+
+fn handle(socket: net.Socket, home: Home, datagram: Datagram) {
+  // A stranger gets no reply, so the server can't be used to flood someone else.
+  verified = wire.open_request(datagram.bytes) else return
+  reply = verified.seal_reply(respond(home, verified.request))
+  _ = Udp.reply(socket, datagram.peer, reply)  // If this is lost, the sender asks again.
+}
+
+fn respond(home: Home, request: Request) -> Text {
+  ["CHECK", number] = request.command.words().list()[..] else return "ERR unknown"
+  badge = values.parse_badge(number) else return "ERR malformed"
+  knock = Knock { request: request.id, badge, sent: request.sent }
+  database
+    .change(rules.no_caller(), (state, tx) => door.check(edit state, home, knock, tx.now))
+    .line()
+}

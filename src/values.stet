@@ -1,0 +1,13 @@
+// The small values that requests carry. Each is checked once, where it's read.
+
+// Leading zeros make no difference, so a revoked badge has no second spelling.
+pub type Badge = Int where 0 <= it <= 999_999_999_999_999_999
+
+// The sender picks this at random, and keeps it when it sends the request again.
+pub type RequestId = Text where is_request_id(it)
+
+fn is_request_id(text: Str) -> Bool {
+  8 <= text.size <= 64 and text.bytes.all(c => c.is_letter() or c.is_digit())
+}
+
+pub fn parse_badge(word: Str) -> Badge? { Badge.of(try word.parse_digits(10)) }

@@ -1,0 +1,80 @@
+// Signed datagrams. Anyone on the network can send one, so nothing is believed without a signature.
+//
+//     request:  SIGNATURE SENDER ID TIME COMMAND
+//     reply:    SIGNATURE ANSWER
+import codec
+import keys
+import settings
+import ./values { RequestId }
+
+pub const max_datagram_size = 1_200  // This crosses any network in one piece.
+const min_key_size = 32
+
+pub type Sender = keypad
+
+pub data Request { sender: Sender, id: RequestId, sent: Moment, command: Text }
+
+// A request whose signature has been checked. Only this module can make one.
+pub type Verified { pub readonly request: Request, signature: Text }
+
+pub data CannotSign {}
+
+fn key_of(sender: Sender) -> keys.Key? {
+  match sender {
+    :keypad => Keys.get_signing_key("KEYPAD_KEY")
+  }
+}
+
+// Fails unless the keys are fit to serve with.
+pub fn check_keys() {
+  if not has_key(:keypad) {
+    fail settings.invalid("KEYPAD_KEY", "needs {min_key_size} bytes")
+  }
+}
+
+fn has_key(sender: Sender) -> Bool {
+  key = key_of(sender) else return false
+  keys.has_min_size(key, min_key_size)
+}
+
+fn sign(sender: Sender, message: Str) -> Text {
+  key = key_of(sender) else fail CannotSign {}
+  :ok(signature) = Keys.sign(key, message) else fail CannotSign {}
+  codec.hex(signature)
+}
+
+fn is_signed_by(sender: Sender, message: Str, signature: Str) -> Bool {
+  key = key_of(sender) else return false
+  given = codec.from_hex(signature) else return false
+  keys.verify(key, message, given) is not none
+}
+
+fn first_word(text: Str) -> (Str, Str)? {
+  (word, rest) = text.cut(' ')
+  (word, try rest)
+}
+
+fn parse_request(text: Str) -> Request? {
+  (sender, after_sender) = try first_word(text)
+  (id, after_id) = try first_word(after_sender)
+  (seconds, command) = try first_word(after_id)
+  Request {
+    sender: try Sender.from_name(sender),
+    id: try RequestId.of(id),
+    sent: try Moment.checked_from_seconds(try seconds.parse_digits(10)),
+    command,
+  }
+}
+
+// Returns none unless the datagram is a request that was signed with its sender's key.
+pub fn open_request(datagram: [u8]) -> Verified? {
+  (signature, body) = try first_word(try datagram.utf8())
+  request = try parse_request(body)
+  if not is_signed_by(request.sender, body, signature) { return none }
+  Verified { request, signature }
+}
+
+// A reply's signature covers the request's too, so it can't be passed off as the reply to another.
+pub fn Verified.seal_reply(self, answer: Str) -> Text {
+  "{sign(@request.sender, @signature + " " + answer)} {answer}"
+}
