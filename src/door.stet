@@ -11,12 +11,16 @@ pub data Home { owner_badge: Badge }
 // A badge that was shown at the keypad.
 pub data Knock { request: RequestId, badge: Badge, sent: Moment }
 
-pub type Answer = admit(until: Moment, verdict: Verdict) | refuse(verdict: Verdict)
+pub type Answer =
+  | admit(until: Moment, verdict: Verdict)
+  | refuse(verdict: Verdict)
+  | set_clock(now: Moment)  // Nothing was decided. The keypad corrects its clock and asks again.
 
 pub fn Answer.line(self) -> Text {
   match self {
     :admit(until, verdict) => "ADMIT {until.seconds()} {verdict.announcement()}"
     :refuse(verdict) => "REFUSE {verdict.announcement()}"
+    :set_clock(now) => "CLOCK {now.seconds()}"
   }
 }
 
@@ -25,9 +29,14 @@ fn answer_with(verdict: Verdict, sent: Moment) -> Answer {
   if verdict.admits() { :admit(sent + unlock_time, verdict) } else { :refuse(verdict) }
 }
 
-// Decides whether to open the door, and records the visit.
+// Decides whether to open the door, and records the visit. A repeat gets the first answer.
 pub fn check(edit state: State, home: Home, knock: Knock, now: Moment) -> Answer {
   Knock { request, badge, sent } = knock
+  if state.earlier_visit(request, badge) is some(visit) {
+    return answer_with(visit.verdict, visit.sent)
+  }
+
+  if not values.is_fresh(sent, now) { return :set_clock(now) }
   verdict: Verdict = if badge == home.owner_badge { :owner } else { :unknown }
   state.add_visit(Visit { request, badge, sent, at: now, verdict })
   answer_with(verdict, sent)

@@ -1,6 +1,7 @@
 // These tests run the real main on a simulated network, disk and clock. Each begins on Monday
 // 2027-03-01, just after 09:00 UTC.
-import server/scenarios { checkpoint, send_sigterm, stored_rows }
+import tasks
+import server/scenarios { checkpoint, power_loss, send_sigterm, start, stored_rows, wait }
 import ./scene { key_of, knock, now_seconds, request, send, signed }
 
 with scenarios
@@ -34,5 +35,50 @@ test "a shutdown is prompt and clean" {
     since = checkpoint()
     send_sigterm()
     expect since.exit_codes() == [0] and checkpoint().at - since.at < 1000
+  })
+}
+
+test "a retransmitted request is one arrival with one unlocking time, even after a power failure" {
+  with_server(() => {
+    knocking = request("keypad", "CHECK 1", id: "12345678")
+    first = send(knocking)
+    expect first.starts_with("ADMIT")
+    wait(5s)
+    expect send(knocking) == first
+    expect send(request("keypad", "CHECK 1", id: "12345678")) == first  // with a later timestamp
+
+    power_loss()
+    start([])
+    wait(1h)
+    expect send(knocking) == first
+    expect stored_rows("visits").size == 1
+  })
+}
+
+test "copies of a request that arrive at once are one arrival" {
+  with_server(() => {
+    knocking = request("keypad", "CHECK 1")
+    replies = simulate(only: [], () => tasks.map_index(3, _ => send(knocking)))
+    expect replies[0].starts_with("ADMIT") and replies.all(reply => reply == replies[0])
+    expect stored_rows("visits").size == 1
+  })
+}
+
+test "an ID that's used again doesn't lend one badge's answer to another" {
+  with_server(() => {
+    expect send(request("keypad", "CHECK 1", id: "12345678")).starts_with("ADMIT")
+    expect send(request("keypad", "CHECK 2", id: "12345678")).starts_with("REFUSE")
+  })
+}
+
+test "a keypad whose clock is wrong is told the time, and can then ask again" {
+  with_server(() => {
+    for skew in [-now_seconds(), -11, 12] {
+      now = now_seconds()
+      expect send(request("keypad", "CHECK 1", id: "12345678", skew)) == "CLOCK {now}"
+    }
+
+    expect stored_rows("visits").is_empty()
+    expect send(request("keypad", "CHECK 1", id: "12345678", skew: -9)).starts_with("ADMIT")
   })
 }

@@ -1,5 +1,7 @@
 // The small values that requests carry. Each is checked once, where it's read.
 
+const max_clock_skew = 10s
+
 // Leading zeros make no difference, so a revoked badge has no second spelling.
 pub type Badge = Int where 0 <= it <= 999_999_999_999_999_999
 
@@ -11,3 +13,8 @@ fn is_request_id(text: Str) -> Bool {
 }
 
 pub fn parse_badge(word: Str) -> Badge? { Badge.of(try word.parse_digits(10)) }
+
+// Whether a request's timestamp is close enough to the server's clock to act on.
+pub fn is_fresh(sent: Moment, now: Moment) -> Bool {
+  now - max_clock_skew <= sent <= now + max_clock_skew
+}

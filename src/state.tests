@@ -1,0 +1,16 @@
+fn visit_at(seconds: Int) -> Visit {
+  at = Moment.from_seconds(seconds)
+  Visit { request: "request{seconds}", badge: 1, sent: at, at, verdict: :owner }
+}
+
+test "the oldest visits are forgotten, but not while they could be replayed" {
+  var state = State.new()
+  for seconds in [0, 1, 2, 10] { state.add_visit(visit_at(seconds), keep: 2) }
+  expect state.visits.all().keys() == [1, 2, 3, 4]
+
+  state.add_visit(visit_at(11), keep: 2)
+  expect state.visits.all().keys() == [2, 3, 4, 5]
+
+  state.add_visit(visit_at(99), keep: 2)
+  expect state.visits.all().keys() == [5, 6]
+}
