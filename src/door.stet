@@ -2,6 +2,7 @@
 import ./state { State, Visit }
 import ./values { Badge, RequestId }
 import ./verdict { Verdict }
+import ./wire
 
 const unlock_time = 30s
 
@@ -20,13 +21,20 @@ pub fn Answer.line(self) -> Text {
   match self {
     :admit(until, verdict) => "ADMIT {until.seconds()} {verdict.announcement()}"
     :refuse(verdict) => "REFUSE {verdict.announcement()}"
-    :set_clock(now) => "CLOCK {now.seconds()}"
+    :set_clock(now) => wire.clock_line(now)
   }
 }
 
 // The unlocking time is counted from the keypad's own timestamp, so no delay can lengthen it.
 fn answer_with(verdict: Verdict, sent: Moment) -> Answer {
   if verdict.admits() { :admit(sent + unlock_time, verdict) } else { :refuse(verdict) }
+}
+
+fn judge(state: State, home: Home, badge: Badge) -> Verdict {
+  if badge == home.owner_badge { return :owner }
+  issued = state.badges.issued.get(badge) else return :unknown
+  if issued.is_revoked { return :revoked(issued.holder) }
+  :not_due(issued.holder)
 }
 
 // Decides whether to open the door, and records the visit. A repeat gets the first answer.
@@ -37,7 +45,7 @@ pub fn check(edit state: State, home: Home, knock: Knock, now: Moment) -> Answer
   }
 
   if not values.is_fresh(sent, now) { return :set_clock(now) }
-  verdict: Verdict = if badge == home.owner_badge { :owner } else { :unknown }
+  verdict = judge(state, home, badge)
   state.add_visit(Visit { request, badge, sent, at: now, verdict })
   answer_with(verdict, sent)
 }

@@ -1,8 +1,10 @@
 // These tests run the real main on a simulated network, disk and clock. Each begins on Monday
 // 2027-03-01, just after 09:00 UTC.
 import tasks
-import server/scenarios { checkpoint, power_loss, send_sigterm, start, stored_rows, wait }
-import ./scene { key_of, knock, now_seconds, request, send, signed }
+import server/scenarios {
+  checkpoint, power_loss, run_command, send_sigterm, start, stored_rows, wait,
+}
+import ./scene { key_of, knock, now_seconds, owner, request, send, signed }
 
 with scenarios
 
@@ -80,5 +82,48 @@ test "a keypad whose clock is wrong is told the time, and can then ask again" {
 
     expect stored_rows("visits").is_empty()
     expect send(request("keypad", "CHECK 1", id: "12345678", skew: -9)).starts_with("ADMIT")
+  })
+}
+
+test "a revoked badge is announced as revoked, even after a power failure" {
+  with_server(() => {
+    expect owner("BADGE 11 Ann") == "OK"
+    expect knock(11) == "REFUSE Ann is at the door, but isn't due now."
+    expect owner("REVOKE 11") == "OK"
+    power_loss()
+    start([])
+    expect knock(11) == "REFUSE Someone tried Ann's revoked badge."
+  })
+}
+
+test "the keypad's key can't give orders" {
+  with_server(() => {
+    expect send(request("keypad", "BADGE 66 Burglar")).starts_with("ERR forbidden")
+    expect send(signed(key_of("keypad"), "owner 12345678 {now_seconds()} BADGE 66 Burglar")) == ""
+    expect knock(66) == "REFUSE Someone tried an unknown badge."
+  })
+}
+
+test "a retransmitted command gets its first answer, and a stale one isn't run" {
+  with_server(() => {
+    (revoking, issuing) = (request("owner", "REVOKE 11"), request("owner", "BADGE 11 Ann"))
+    expect send(revoking).starts_with("ERR missing")
+    expect send(issuing) == "OK" and send(issuing) == "OK"
+    expect send(revoking).starts_with("ERR missing")
+    expect send(request("owner", "REVOKE 11", skew: -60)).starts_with("CLOCK")
+    expect knock(11) == "REFUSE Ann is at the door, but isn't due now."
+  })
+}
+
+test "the server won't start with a weak key, a shared key or no badge for the owner" {
+  scenarios.run(main, autostart: false, settings: scene.settings, () => {
+    for setting in [
+      "KEYPAD_KEY=twenty-bytes-is-weak",
+      "OWNER_KEY=",
+      "OWNER_KEY={key_of("keypad")}",
+      "OWNER_BADGE=",
+    ] {
+      expect run_command("{setting} --listen 127.0.0.1:8090").exit_code == 2
+    }
   })
 }

@@ -6,6 +6,7 @@ import server/scenarios { checkpoint, udp_connect_to, write_bytes }
 pub const settings: [Str] = [
   "OWNER_BADGE=1",
   "KEYPAD_KEY=keypad-0123456789abcdef0123456789abcdef",
+  "OWNER_KEY=owner-0123456789abcdef0123456789abcdef",
   "--listen",
   "127.0.0.1:8090",
 ]
@@ -45,3 +46,5 @@ pub fn knock(badge: Int) -> Text {
   until = now_seconds() + 30
   send(request("keypad", "CHECK {badge}")).replace("ADMIT {until} ", "ADMIT ")
 }
+
+pub fn owner(command: Str) -> Text { send(request("owner", command)) }

@@ -2,9 +2,11 @@
 import net
 import tasks
 import server/rules
+import ./commands
 import ./door { Home, Knock }
+import ./protocol
+import ./rejection { Rejection }
 import ./state { database }
-import ./values
 import ./wire { Request }
 
 data Datagram { peer: net.Peer, bytes: List<u8> }
@@ -35,10 +37,20 @@ fn handle(socket: net.Socket, home: Home, datagram: Datagram) {
 }
 
 fn respond(home: Home, request: Request) -> Text {
-  ["CHECK", number] = request.command.words().list()[..] else return "ERR unknown"
-  badge = values.parse_badge(number) else return "ERR malformed"
-  knock = Knock { request: request.id, badge, sent: request.sent }
-  database
-    .change(rules.no_caller(), (state, tx) => door.check(edit state, home, knock, tx.now))
-    .line()
+  action = protocol.parse(request.command) catch rejection { return rejection.line() }
+  if not protocol.may_send(request.sender, action) { return Rejection.forbidden.line() }
+  match action {
+    :check(badge) => check(home, Knock { request: request.id, badge, sent: request.sent }).line()
+    :change(command) => change(home, request, command)
+  }
+}
+
+fn check(home: Home, knock: Knock) -> door.Answer {
+  database.change(rules.no_caller(), (state, tx) => door.check(edit state, home, knock, tx.now))
+}
+
+fn change(home: Home, request: Request, command: protocol.Command) -> Text {
+  database.change(rules.no_caller(), (state, tx) => {
+    commands.run_once(edit state, home, request, command, tx.now)
+  })
 }

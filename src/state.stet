@@ -1,10 +1,13 @@
 // The stored data, and the rules that every change to it has to follow.
 import server/saved_state
 import server/store
+import ./badges { Badges }
 import ./values { Badge, RequestId }
 import ./verdict { Verdict }
+import ./wire { Request }
 
 const visits_to_keep = 100_000
+const receipts_to_keep = 10_000
 
 // One use of the keypad. `sent` is by the keypad's clock, and `at` is by the server's.
 pub data Visit { request: RequestId, badge: Badge, sent: Moment, at: Moment, verdict: Verdict }
@@ -17,10 +20,28 @@ VisitIndexes is store.Indexes<Int, Visit> {
   }
 }
 
+// The answer that a command got, for when its request comes again.
+data Receipt { request: Request, answer: Text }
+
+data ReceiptIndexes { request: store.Index<(Text, RequestId, Text)> }
+
+ReceiptIndexes is store.Indexes<Int, Receipt> {
+  fn add_keys(edit self, _number: Int, receipt: Receipt) {
+    @request.add_unique(receipt_key(receipt.request))
+  }
+}
+
+fn receipt_key(request: Request) -> (Text, RequestId, Text) {
+  (request.sender.name, request.id, request.command)
+}
+
+// Visits and receipts are each numbered from 1.
 pub type State {
-  // These are numbered from 1.
+  pub badges: Badges = Badges.new(),
   pub readonly visits: store.Table<Int, Visit, store.InMemory, VisitIndexes> = store.Table(),
   visit_count: Int = 0,
+  receipts: store.Table<Int, Receipt, store.InMemory, ReceiptIndexes> = store.Table(),
+  receipt_count: Int = 0,
 }
 
 pub State is store.Tables
@@ -30,7 +51,12 @@ pub const database = saved_state.Database<State>.new()
 pub fn State.new() -> State { State {} }
 
 pub State is saved_state.Stored {
-  fn rules(_before: State, _after: State, edit _tx: saved_state.Tx) {}
+  // This runs after every change, and nothing is saved if a rule is broken.
+  fn rules(before: State, after: State, edit tx: saved_state.Tx) {
+    stays_revoked =
+      after.badges.issued.all_old_rows(before.badges.issued, row => not row.is_revoked)
+    tx.guard_rule("a revoked badge stays revoked", stays_revoked)
+  }
 }
 
 // Returns the visit that an earlier copy of this request recorded.
@@ -46,5 +72,25 @@ pub fn State.add_visit(edit self, take visit: Visit, keep: Size = visits_to_keep
   @visits.insert(@visit_count, visit)
   for (number, oldest) in @visits.all().limit(max(@visits.size() - keep, 0)).to_list() {
     if not values.is_fresh(oldest.sent, now) { @visits.remove(number) }
+  }
+}
+
+pub fn State.earlier_answer(self, request: Request) -> Text? {
+  (_, receipt) = try @receipts.find(it => it.request, receipt_key(request))
+  receipt.answer
+}
+
+// This makes room as `add_visit` does.
+pub fn State.add_receipt(
+  edit self,
+  request: Request,
+  answer: Str,
+  now: Moment,
+  keep: Size = receipts_to_keep,
+) {
+  @receipt_count += 1
+  @receipts.insert(@receipt_count, Receipt { request, answer })
+  for (number, oldest) in @receipts.all().limit(max(@receipts.size() - keep, 0)).to_list() {
+    if not values.is_fresh(oldest.request.sent, now) { @receipts.remove(number) }
   }
 }

@@ -14,3 +14,27 @@ test "the oldest visits are forgotten, but not while they could be replayed" {
   state.add_visit(visit_at(99), keep: 2)
   expect state.visits.all().keys() == [5, 6]
 }
+
+test "the oldest receipts are forgotten, but not while they could be replayed" {
+  var state = State.new()
+  for seconds in [0, 1, 2, 11] {
+    sent = Moment.from_seconds(seconds)
+    state.add_receipt(
+      Request { sender: :owner, id: "request{seconds}", sent, command: "" },
+      "OK",
+      sent,
+      keep: 1,
+    )
+  }
+
+  expect state.receipts.all().keys() == [2, 3, 4]
+}
+
+test "no change may bring back a revoked badge" {
+  var before = State.new(), tx = saved_state.fake_tx("", Moment.epoch())
+  before.badges.issue(11, "Ann")
+  after = copy before
+  before.badges.revoke(11)
+  saved_state.run_rules(before, after, edit tx)
+  expect tx.broken_rule is not none
+}

@@ -5,6 +5,14 @@ const max_clock_skew = 10s
 // Leading zeros make no difference, so a revoked badge has no second spelling.
 pub type Badge = Int where 0 <= it <= 999_999_999_999_999_999
 
+// A person's name is one word, which the speaker reads out.
+pub type Name = Text where is_name(it)
+
+fn is_name(text: Str) -> Bool {
+  1 <= text.size <= 40
+    and text.char_list().all(c => not c.is_space() and not c.is_unsafe_to_print())
+}
+
 // The sender picks this at random, and keeps it when it sends the request again.
 pub type RequestId = Text where is_request_id(it)
 

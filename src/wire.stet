@@ -10,7 +10,7 @@ import ./values { RequestId }
 pub const max_datagram_size = 1_200  // This crosses any network in one piece.
 const min_key_size = 32
 
-pub type Sender = keypad
+pub type Sender = keypad | owner
 
 pub data Request { sender: Sender, id: RequestId, sent: Moment, command: Text }
 
@@ -22,6 +22,7 @@ pub data CannotSign {}
 fn key_of(sender: Sender) -> keys.Key? {
   match sender {
     :keypad => Keys.get_signing_key("KEYPAD_KEY")
+    :owner => Keys.get_signing_key("OWNER_KEY")
   }
 }
 
@@ -30,11 +31,21 @@ pub fn check_keys() {
   if not has_key(:keypad) {
     fail settings.invalid("KEYPAD_KEY", "needs {min_key_size} bytes")
   }
+
+  if not has_key(:owner) {
+    fail settings.invalid("OWNER_KEY", "needs {min_key_size} bytes")
+  }
+
+  if have_same_key(:keypad, :owner) { fail settings.invalid("OWNER_KEY", "is also KEYPAD_KEY") }
 }
 
 fn has_key(sender: Sender) -> Bool {
   key = key_of(sender) else return false
   keys.has_min_size(key, min_key_size)
+}
+
+fn have_same_key(first: Sender, second: Sender) -> Bool {
+  is_signed_by(first, "probe", sign(second, "probe"))
 }
 
 fn sign(sender: Sender, message: Str) -> Text {
@@ -78,3 +89,6 @@ pub fn open_request(datagram: [u8]) -> Verified? {
 pub fn Verified.seal_reply(self, answer: Str) -> Text {
   "{sign(@request.sender, @signature + " " + answer)} {answer}"
 }
+
+// The answer to a request whose timestamp is too far from the server's clock.
+pub fn clock_line(now: Moment) -> Text { "CLOCK {now.seconds()}" }

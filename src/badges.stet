@@ -1,0 +1,40 @@
+// Who holds each badge. A person has at most one that works, so revoking it shuts them out.
+import server/store
+import ./rejection { Rejection }
+import ./values { Badge, Name }
+
+const max_badges = 10_000
+
+// A revoked badge keeps its row, so that its number is never issued again.
+pub data Issued { holder: Name, is_revoked: Bool = false }
+
+data BadgeIndexes { working: store.Index<Text> }
+
+BadgeIndexes is store.Indexes<Badge, Issued> {
+  fn add_keys(edit self, _badge: Badge, issued: Issued) {
+    if not issued.is_revoked { @working.add_unique(issued.holder) }
+  }
+}
+
+pub type Badges {
+  pub readonly issued: store.Table<Badge, Issued, store.InMemory, BadgeIndexes> = store.Table(),
+}
+
+pub Badges is store.Tables
+
+pub fn Badges.new() -> Badges { Badges {} }
+
+pub fn Badges.has_working_badge(self, name: Name) -> Bool {
+  @issued.count_by(it => it.working, name) > 0
+}
+
+pub fn Badges.issue(edit self, badge: Badge, holder: Name) {
+  if @issued.has(badge) { fail Rejection.taken }
+  if @has_working_badge(holder) { fail Rejection.has_badge }
+  if @issued.size() >= max_badges { fail Rejection.full }
+  @issued.insert(badge, Issued { holder })
+}
+
+pub fn Badges.revoke(edit self, badge: Badge) {
+  if not @issued.update(badge, issued => { issued.is_revoked = true }) { fail Rejection.missing }
+}

@@ -1,0 +1,33 @@
+// The commands that change something. Each makes all of its checks before its first edit.
+import ./door { Home }
+import ./protocol { Command }
+import ./rejection { Rejection }
+import ./state { State }
+import ./values
+import ./wire { Request }
+
+// Runs a command, unless an earlier copy of its request already has. A rejection is remembered
+// too, or a late copy could succeed after its sender was told that it had failed.
+pub fn run_once(
+  edit state: State,
+  home: Home,
+  request: Request,
+  command: Command,
+  now: Moment,
+) -> Text {
+  if state.earlier_answer(request) is some(answer) { return answer }
+  if not values.is_fresh(request.sent, now) { return wire.clock_line(now) }
+  answer = run(edit state, home, command) catch rejection { rejection.line() }
+  state.add_receipt(request, answer, now)
+  answer
+}
+
+pub fn run(edit state: State, home: Home, command: Command) -> Text fails Rejection {
+  match command {
+    :issue(badge, _) | :revoke(badge) if badge == home.owner_badge => fail Rejection.own_badge
+    :issue(badge, holder) => state.badges.issue(badge, holder)
+    :revoke(badge) => state.badges.revoke(badge)
+  }
+
+  "OK"
+}

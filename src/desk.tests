@@ -1,0 +1,39 @@
+// Sends commands and badges straight to a State, with no network, disk or clock.
+import time
+import ./commands
+import ./door { Home, Knock }
+import ./protocol
+import ./state { State }
+import ./values { Badge }
+
+pub type Desk { pub state: State = State.new(), pub home: Home, pub now: Moment, knocks: Int = 0 }
+
+// Ann, Bo, Cy, Di and Ed have badges 11 to 15, and the owner has 1. It's Monday at midnight.
+pub fn Desk.new(lines: [Str] = []) -> Desk {
+  var desk = Desk { home: Home { owner_badge: 1 }, now: moment("03-01T00:00:00") }
+  for i, name in ["Ann", "Bo", "Cy", "Di", "Ed"] { desk.ok("BADGE {11 + i} {name}") }
+  for line in lines { desk.ok(line) }
+  desk
+}
+
+// Reads a UTC time in 2027.
+pub fn moment(text: Str) -> Moment { time.parse("2027-{text}Z") else panic("not a time") }
+
+// A rejection is returned without its explanation.
+pub fn Desk.send(edit self, line: Str) -> Text {
+  @run(line) catch rejection { "ERR {rejection.name}" }
+}
+
+fn Desk.run(edit self, line: Str) -> Text {
+  match protocol.parse(line) {
+    :check(badge) => @knock(badge).line()
+    :change(command) => commands.run(edit @state, @home, command)
+  }
+}
+
+pub fn Desk.ok(edit self, line: Str) { expect @send(line).starts_with("OK") }
+
+pub fn Desk.knock(edit self, badge: Badge) -> door.Answer {
+  @knocks += 1
+  door.check(edit @state, @home, Knock { request: "request{@knocks}", badge, sent: @now }, @now)
+}

@@ -1,0 +1,13 @@
+// Why a command was rejected. The sender gets "ERR", the case's name and its explanation.
+pub table Rejection | explanation: Str {
+  unknown           | "there's no such command"
+  malformed         | "an argument is missing, left over or badly written"
+  forbidden         | "your key doesn't allow that"
+  missing           | "there's nothing with that number"
+  taken             | "that badge has been issued before"
+  has_badge         | "that person already has a working badge"
+  own_badge         | "that's the owner's badge"
+  full              | "there's no room for more of those"
+}
+
+pub fn Rejection.line(self) -> Text { "ERR {@name} {@explanation}" }
