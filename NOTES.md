@@ -11,3 +11,6 @@ None yet.
 5. If my assistant hasn't arrived, my backups can get in, in the order that I chose, and not before their turn.
 6. A request that's sent twice is one arrival, and doesn't keep the door unlocked any longer.
 7. What I was told is saved stays saved, even if the power fails.
+
+## Other rules
+- On the night that the clocks change, a time that's skipped means the moment of the jump, and one that comes twice means the first.

@@ -28,6 +28,10 @@ pub fn Badges.has_working_badge(self, name: Name) -> Bool {
   @issued.count_by(it => it.working, name) > 0
 }
 
+pub fn Badges.check_has_working_badge(self, name: Name) {
+  if not @has_working_badge(name) { fail Rejection.no_badge }
+}
+
 pub fn Badges.issue(edit self, badge: Badge, holder: Name) {
   if @issued.has(badge) { fail Rejection.taken }
   if @has_working_badge(holder) { fail Rejection.has_badge }

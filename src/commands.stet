@@ -27,6 +27,11 @@ pub fn run(edit state: State, home: Home, command: Command) -> Text fails Reject
     :issue(badge, _) | :revoke(badge) if badge == home.owner_badge => fail Rejection.own_badge
     :issue(badge, holder) => state.badges.issue(badge, holder)
     :revoke(badge) => state.badges.revoke(badge)
+    :add_shift(shift) => {
+      state.badges.check_has_working_badge(shift.assistant)
+      return "OK {state.schedule.add(shift)}"
+    }
+    :drop_shift(id) => state.schedule.drop(id)
   }
 
   "OK"

@@ -22,3 +22,19 @@ test "a badge is issued once, to someone who has no other" {
     ("REVOKE 30", "missing"),
   ])
 }
+
+test "a shift needs a badge holder, weekdays and two times" {
+  var desk = Desk(["REVOKE 12"])
+  expect_rejections(edit desk, [
+    ("SHIFT ann mon 08:00 16:00", "no_badge"),
+    ("SHIFT Bo mon 08:00 16:00", "no_badge"),
+    ("SHIFT Ann mon, 08:00 16:00", "malformed"),
+    ("SHIFT Ann monday 08:00 16:00", "malformed"),
+    ("SHIFT Ann mon 08:00 24:00", "malformed"),
+    ("SHIFT Ann mon 08:00:30 16:00", "malformed"),
+    ("DROP 1", "missing"),
+  ])
+  expect desk.send("SHIFT Ann mon 08:00 16:00") == "OK 1"
+  expect desk.send("DROP 1") == "OK"
+  expect desk.send("SHIFT Ann mon 08:00 16:00") == "OK 2"
+}

@@ -6,6 +6,7 @@ import serving
 import settings
 import system
 import tasks
+import tzdata
 import server/saved_state
 import ./door { Home }
 import ./serve
@@ -15,13 +16,15 @@ import ./wire
 
 data Options is cli.Cli {
   listen: net.Address,  // where to receive datagrams
+  zone: Text,           // the home's time zone, such as Europe/London
   data: cli.File?,      // the folder to save in (data by default)
 }
 
-fn read_home() -> Home {
+fn read_home(zone_name: Str) -> Home {
   owner_badge = settings.parsed("OWNER_BADGE", values.parse_badge, "a badge number")
     else fail settings.invalid("OWNER_BADGE", "isn't set")
-  Home { owner_badge }
+  zone = tzdata.load(zone_name) else fail settings.invalid("--zone", "isn't a time zone's name")
+  Home { owner_badge, zone }
 }
 
 fn listen(address: net.Address, home: Home) -> u8 {
@@ -43,7 +46,7 @@ fn listen(address: net.Address, home: Home) -> u8 {
 fn main() -> u8 {
   system.private_file_modes()  // The data has badge numbers in it.
   options = cli.read<Options>("doorcheck")
-  home = read_home()
+  home = read_home(options.zone)
   wire.check_keys()
   data: Path = options.data?.path() else "data"
   with saved_state.Store = database.open_in(data) {

@@ -123,7 +123,17 @@ test "the server won't start with a weak key, a shared key or no badge for the o
       "OWNER_KEY={key_of("keypad")}",
       "OWNER_BADGE=",
     ] {
-      expect run_command("{setting} --listen 127.0.0.1:8090").exit_code == 2
+      expect run_command("{setting} --zone UTC --listen 127.0.0.1:8090").exit_code == 2
     }
+  })
+}
+
+test "a retransmission is refused if its badge was revoked meanwhile" {
+  with_server(() => {
+    expect owner("BADGE 11 Ann") == "OK" and owner("SHIFT Ann mon 08:00 16:00") == "OK 1"
+    knocking = request("keypad", "CHECK 11")
+    expect send(knocking).ends_with("Ann is here for the shift.")
+    expect owner("REVOKE 11") == "OK"
+    expect send(knocking) == "REFUSE Someone tried Ann's revoked badge."
   })
 }

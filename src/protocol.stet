@@ -1,11 +1,18 @@
 // Parses a request's command, and says who may send it. README.md lists the commands.
+import time { TimeOfDay }
+import ./calendar { Weekday }
 import ./rejection { Rejection }
-import ./values { Badge, Name }
+import ./schedule { Shift }
+import ./values { Badge, Id, Name }
 import ./wire { Sender }
 
 pub type Action = check(Badge) | change(Command)
 
-pub type Command = issue(badge: Badge, holder: Name) | revoke(badge: Badge)
+pub type Command =
+  | issue(badge: Badge, holder: Name)
+  | revoke(badge: Badge)
+  | add_shift(Shift)
+  | drop_shift(Id)
 
 pub table may_send(sender: Sender, action: Action) -> Bool {
   :keypad | :check(_)  => true
@@ -18,13 +25,33 @@ pub fn parse(command: Str) -> Action {
     ["CHECK", badge] => :check(parse_badge(badge))
     ["BADGE", badge, name] => :change(:issue(parse_badge(badge), parse_name(name)))
     ["REVOKE", badge] => :change(:revoke(parse_badge(badge)))
+    ["SHIFT", name, days, starts, ends] => :change(:add_shift(Shift {
+      assistant: parse_name(name),
+      days: parse_days(days),
+      starts: parse_time(starts),
+      ends: parse_time(ends),
+    }))
+    ["DROP", shift] => :change(:drop_shift(parse_id(shift)))
     [word, ..] if is_command(word) => fail Rejection.malformed
     else => fail Rejection.unknown
   }
 }
 
-fn is_command(word: Str) -> Bool { word is "CHECK" | "BADGE" | "REVOKE" }
+fn is_command(word: Str) -> Bool { word is "CHECK" | "BADGE" | "REVOKE" | "SHIFT" | "DROP" }
 
 fn parse_badge(word: Str) -> Badge { values.parse_badge(word) else fail Rejection.malformed }
 
 fn parse_name(word: Str) -> Name { Name.of(word) else fail Rejection.malformed }
+
+fn parse_id(word: Str) -> Id { word.parse_digits(10) else fail Rejection.malformed }
+
+// Returns each day once, from Monday on.
+fn parse_days(word: Str) -> List<Weekday> {
+  days = word.split(',').list().map(name => Weekday.from_name(name) else fail Rejection.malformed)
+  Weekday.all.filter(day => days.has(day))
+}
+
+fn parse_time(word: Str) -> TimeOfDay {
+  if word.size != "HH:MM".size { fail Rejection.malformed }
+  TimeOfDay.parse(word) else fail Rejection.malformed
+}

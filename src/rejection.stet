@@ -4,6 +4,7 @@ pub table Rejection | explanation: Str {
   malformed         | "an argument is missing, left over or badly written"
   forbidden         | "your key doesn't allow that"
   missing           | "there's nothing with that number"
+  no_badge          | "nobody with that name has a working badge"
   taken             | "that badge has been issued before"
   has_badge         | "that person already has a working badge"
   own_badge         | "that's the owner's badge"

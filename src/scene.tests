@@ -7,6 +7,8 @@ pub const settings: [Str] = [
   "OWNER_BADGE=1",
   "KEYPAD_KEY=keypad-0123456789abcdef0123456789abcdef",
   "OWNER_KEY=owner-0123456789abcdef0123456789abcdef",
+  "--zone",
+  "Europe/London",
   "--listen",
   "127.0.0.1:8090",
 ]

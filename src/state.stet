@@ -2,6 +2,7 @@
 import server/saved_state
 import server/store
 import ./badges { Badges }
+import ./schedule { Schedule }
 import ./values { Badge, RequestId }
 import ./verdict { Verdict }
 import ./wire { Request }
@@ -38,6 +39,7 @@ fn receipt_key(request: Request) -> (Text, RequestId, Text) {
 // Visits and receipts are each numbered from 1.
 pub type State {
   pub badges: Badges = Badges.new(),
+  pub schedule: Schedule = Schedule.new(),
   pub readonly visits: store.Table<Int, Visit, store.InMemory, VisitIndexes> = store.Table(),
   visit_count: Int = 0,
   receipts: store.Table<Int, Receipt, store.InMemory, ReceiptIndexes> = store.Table(),

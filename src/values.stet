@@ -5,6 +5,9 @@ const max_clock_skew = 10s
 // Leading zeros make no difference, so a revoked badge has no second spelling.
 pub type Badge = Int where 0 <= it <= 999_999_999_999_999_999
 
+// The number that the server gave to something of the owner's, such as a shift.
+pub type Id = Int
+
 // A person's name is one word, which the speaker reads out.
 pub type Name = Text where is_name(it)
 

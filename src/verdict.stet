@@ -1,11 +1,11 @@
 // What was decided about a badge, and how that's said indoors.
 import ./values { Name }
 
-pub type Verdict = owner | not_due(Name) | revoked(Name) | unknown
+pub type Verdict = owner | on_shift(Name) | not_due(Name) | revoked(Name) | unknown
 
 pub fn Verdict.admits(self) -> Bool {
   match self {
-    :owner => true
+    :owner | :on_shift(_) => true
     :not_due(_) | :revoked(_) | :unknown => false
   }
 }
@@ -13,6 +13,7 @@ pub fn Verdict.admits(self) -> Bool {
 pub fn Verdict.announcement(self) -> Text {
   match self {
     :owner => "Welcome home."
+    :on_shift(name) => "{name} is here for the shift."
     :not_due(name) => "{name} is at the door, but isn't due now."
     :revoked(name) => "Someone tried {name}'s revoked badge."
     :unknown => "Someone tried an unknown badge."
