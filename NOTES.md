@@ -1,7 +1,8 @@
 # Notes
 
 ## Open questions
-None yet.
+- Does "in turn" mean that a backup's turn ends when the next one's begins? Here it doesn't, since they may be on their way. It ends when somebody arrives.
+- Should one arrival count for two shifts in a row? Here it doesn't, since the server never sees anyone leave. An assistant who stays on shows their badge again, or that shift's backups become eligible.
 
 ## Rules that must always hold
 1. My own badge always opens my door.
@@ -14,3 +15,6 @@ None yet.
 
 ## Other rules
 - On the night that the clocks change, a time that's skipped means the moment of the jump, and one that comes twice means the first.
+- A backup with no working badge, or who is that duty's own assistant, is skipped, and those after them move up.
+- An arrival stops counting if its badge is revoked, or if that backup is taken off the list, so the other backups can come.
+- Someone who is on their own shift, or already covering one, isn't counted as cover for another.

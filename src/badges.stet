@@ -24,6 +24,12 @@ pub Badges is store.Tables
 
 pub fn Badges.new() -> Badges { Badges {} }
 
+// Returns none unless there's a badge, and it works.
+pub fn Badges.working_holder(self, badge: Badge?) -> Name? {
+  issued = try @issued.get(try badge)
+  if issued.is_revoked { none } else { issued.holder }
+}
+
 pub fn Badges.has_working_badge(self, name: Name) -> Bool {
   @issued.count_by(it => it.working, name) > 0
 }

@@ -32,6 +32,10 @@ pub fn run(edit state: State, home: Home, command: Command) -> Text fails Reject
       return "OK {state.schedule.add(shift)}"
     }
     :drop_shift(id) => state.schedule.drop(id)
+    :set_backups(id, backups) => {
+      for name in backups.names { state.badges.check_has_working_badge(name) }
+      state.schedule.set_backups(id, backups)
+    }
   }
 
   "OK"

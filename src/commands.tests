@@ -38,3 +38,21 @@ test "a shift needs a badge holder, weekdays and two times" {
   expect desk.send("DROP 1") == "OK"
   expect desk.send("SHIFT Ann mon 08:00 16:00") == "OK 2"
 }
+
+test "backups are different badge holders, with a wait of a minute or more" {
+  var desk = Desk(["SHIFT Ann mon 08:00 16:00"]), crowd = ""
+  for badge in 100..=120 {
+    desk.ok("BADGE {badge} P{badge}")
+    crowd.add(" P{badge}")
+  }
+
+  expect_rejections(edit desk, [
+    ("BACKUPS 2 15 Bo", "missing"),
+    ("BACKUPS 1 15 Flo", "no_badge"),
+    ("BACKUPS 1 15 Bo Bo", "malformed"),
+    ("BACKUPS 1 0 Bo", "malformed"),
+    ("BACKUPS 1 Bo Cy", "malformed"),
+    ("BACKUPS 1 15", "malformed"),
+    ("BACKUPS 1 15{crowd}", "full"),
+  ])
+}

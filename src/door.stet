@@ -1,7 +1,8 @@
 // Answers the keypad.
 import zone { Zone }
+import ./duty { duty_to_cover }
 import ./state { State, Visit }
-import ./values { Badge, RequestId }
+import ./values { Badge, Name, RequestId }
 import ./verdict { Verdict }
 import ./wire
 
@@ -31,26 +32,44 @@ fn answer_with(verdict: Verdict, sent: Moment) -> Answer {
   if verdict.admits() { :admit(sent + unlock_time, verdict) } else { :refuse(verdict) }
 }
 
-fn judge(state: State, home: Home, badge: Badge, now: Moment) -> Verdict {
+// Only `:not_due` leaves anything for the schedule to decide.
+fn judge_badge_alone(state: State, home: Home, badge: Badge) -> Verdict {
   if badge == home.owner_badge { return :owner }
   issued = state.badges.issued.get(badge) else return :unknown
-  if issued.is_revoked { return :revoked(issued.holder) }
-  name = issued.holder
-  duties = state.schedule.duties_around(home.zone, now)
-  if duties.any(duty => duty.is_worked_by(name, now)) { :on_shift(name) } else { :not_due(name) }
+  if issued.is_revoked { :revoked(issued.holder) } else { :not_due(issued.holder) }
+}
+
+// Decides about the holder of a working badge, and notes their arrival on the duties they came for.
+fn arrive(edit state: State, home: Home, badge: Badge, name: Name, now: Moment) -> Verdict {
+  duties = state.schedule.duties_around(state.badges, home.zone, now)
+  own_duties = duties.filter(duty => duty.is_worked_by(name, now))
+  for duty in own_duties { state.schedule.record_arrival(duty, badge) }
+  if not own_duties.is_empty() { return :on_shift(name) }
+
+  if duty_to_cover(duties, name, now) is some(duty) {
+    state.schedule.record_cover(duty, badge)
+    return :covering(name, duty.assistant)
+  }
+
+  :not_due(name)
 }
 
 // Decides whether to open the door, and records the visit. A repeat gets the first answer.
 pub fn check(edit state: State, home: Home, knock: Knock, now: Moment) -> Answer {
   Knock { request, badge, sent } = knock
+  by_badge = judge_badge_alone(state, home, badge)
   if state.earlier_visit(request, badge) is some(visit) {
-    // A badge may have been revoked since the first copy, whose answer may have been lost.
-    if judge(state, home, badge, now) is :revoked(name) { return :refuse(:revoked(name)) }
-    return answer_with(visit.verdict, visit.sent)
+    // The badge may have been revoked since the first copy, whose answer may have been lost.
+    return answer_with(if by_badge is :not_due(_) { visit.verdict } else { by_badge }, visit.sent)
   }
 
   if not values.is_fresh(sent, now) { return :set_clock(now) }
-  verdict = judge(state, home, badge, now)
+  verdict = if by_badge is :not_due(name) {
+    arrive(edit state, home, badge, name, now)
+  } else {
+    by_badge
+  }
+
   state.add_visit(Visit { request, badge, sent, at: now, verdict })
   answer_with(verdict, sent)
 }

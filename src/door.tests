@@ -1,5 +1,5 @@
 // The times here are UTC, which is London's time until March 28 and from October 31.
-import ./desk { Desk }
+import ./desk { Desk, moment }
 
 fn expect_admitted(edit desk: Desk, cases: [(Str, Str)]) {
   for (when, names) in cases { expect (when, desk.admitted_at(when)) == (when, names) }
@@ -53,4 +53,72 @@ test "a revoked badge is refused during its holder's shift, and a replacement wo
   var desk = Desk(["SHIFT Ann mon 00:00 08:00", "REVOKE 11", "BADGE 21 Ann"])
   expect desk.knock(11) == :refuse(:revoked("Ann"))
   expect desk.knock(21) == :admit(desk.now + 30s, :on_shift("Ann"))
+}
+
+fn night_with_backups() -> Desk { Desk(["SHIFT Ann mon 23:30 07:00", "BACKUPS 1 20 Cy Bo Di"]) }
+
+fn arrive_at(edit desk: Desk, when: Str, badge: Badge) -> Verdict {
+  desk.now = moment(when)
+  :admit(_, verdict) = desk.knock(badge) else panic("{badge} wasn't admitted at {when}")
+  verdict
+}
+
+test "while nobody has arrived, the backups become eligible in turn" {
+  var desk = night_with_backups()
+  expect_admitted(edit desk, [
+    ("03-01T23:49:59", "Ann"),
+    ("03-01T23:50:00", "Ann Cy"),
+    ("03-02T00:09:59", "Ann Cy"),
+    ("03-02T00:10:00", "Ann Bo Cy"),
+    ("03-02T06:59:59", "Ann Bo Cy Di"),
+    ("03-02T07:00:00", ""),
+  ])
+  desk.ok("BACKUPS 1")
+  expect desk.admitted_at("03-02T06:00:00") == "Ann"
+}
+
+test "the assistant's arrival calls off the backups, for that night only" {
+  var desk = night_with_backups()
+  expect arrive_at(edit desk, "03-01T23:15:00", 11) == :on_shift("Ann")
+  expect_admitted(edit desk, [("03-02T03:00:00", "Ann"), ("03-09T03:00:00", "Ann Bo Cy Di")])
+}
+
+test "being refused for coming too early isn't an arrival" {
+  var desk = night_with_backups()
+  desk.now = moment("03-01T23:00:00")
+  expect desk.knock(11) == :refuse(:not_due("Ann"))
+  expect desk.admitted_at("03-01T23:50:00") == "Ann Cy"
+}
+
+test "a backup who comes has the shift, and the late assistant still gets in" {
+  var desk = night_with_backups()
+  expect arrive_at(edit desk, "03-02T00:10:00", 12) == :covering("Bo", "Ann")
+  expect desk.admitted_at("03-02T01:00:00") == "Ann Bo"
+  expect arrive_at(edit desk, "03-02T02:00:00", 11) == :on_shift("Ann")
+  expect_admitted(edit desk, [("03-02T03:00:00", "Ann Bo"), ("03-02T07:00:00", "")])
+}
+
+test "no turn is wasted on a revoked backup, or on the absent assistant" {
+  var desk = Desk(["SHIFT Ann mon 08:00 16:00", "BACKUPS 1 10 Ann Bo Cy Di", "REVOKE 12"])
+  expect desk.admitted_at("03-01T08:10:00") == "Ann Cy"
+}
+
+test "sending away whoever came opens the shift to the other backups" {
+  var desk = night_with_backups()
+  _ = arrive_at(edit desk, "03-01T23:30:00", 11)
+  desk.ok("REVOKE 11")
+  expect arrive_at(edit desk, "03-02T01:00:00", 12) == :covering("Bo", "Ann")
+  desk.ok("BACKUPS 1 20 Cy Di")
+  expect desk.admitted_at("03-02T01:00:00") == "Cy Di"
+}
+
+test "one person doesn't fill two places in a shift that needs three" {
+  var desk = Desk()
+  for name in ["Ann", "Bo", "Cy"] { desk.ok("SHIFT {name} mon 08:00 16:00") }
+  desk.ok("BACKUPS 1 10 Cy Di Ed")
+  desk.ok("BACKUPS 2 10 Cy Di Ed")
+  expect arrive_at(edit desk, "03-01T09:00:00", 13) == :on_shift("Cy")
+  expect arrive_at(edit desk, "03-01T09:00:00", 14) == :covering("Di", "Ann")
+  expect arrive_at(edit desk, "03-01T09:01:00", 14) == :covering("Di", "Ann")
+  expect arrive_at(edit desk, "03-01T09:02:00", 15) == :covering("Ed", "Bo")
 }

@@ -137,3 +137,21 @@ test "a retransmission is refused if its badge was revoked meanwhile" {
     expect send(knocking) == "REFUSE Someone tried Ann's revoked badge."
   })
 }
+
+test "when two backups come at once, one of them gets the shift" {
+  with_server(() => {
+    for line in [
+      "BADGE 11 Ann",
+      "BADGE 12 Bo",
+      "BADGE 13 Cy",
+      "SHIFT Ann mon 08:00 16:00",
+      "BACKUPS 1 15 Bo Cy",
+    ] {
+      expect owner(line).starts_with("OK")
+    }
+
+    replies = simulate(only: [], () => tasks.map([12, 13], badge => knock(badge)))
+    expect replies.count(reply => reply.ends_with("is here to cover for Ann.")) == 1
+    expect replies.count(reply => reply.starts_with("REFUSE")) == 1
+  })
+}

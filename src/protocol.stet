@@ -2,8 +2,8 @@
 import time { TimeOfDay }
 import ./calendar { Weekday }
 import ./rejection { Rejection }
-import ./schedule { Shift }
-import ./values { Badge, Id, Name }
+import ./schedule { Backups, Shift }
+import ./values { Badge, Id, Name, WaitMinutes }
 import ./wire { Sender }
 
 pub type Action = check(Badge) | change(Command)
@@ -13,6 +13,7 @@ pub type Command =
   | revoke(badge: Badge)
   | add_shift(Shift)
   | drop_shift(Id)
+  | set_backups(shift: Id, backups: Backups)
 
 pub table may_send(sender: Sender, action: Action) -> Bool {
   :keypad | :check(_)  => true
@@ -21,7 +22,8 @@ pub table may_send(sender: Sender, action: Action) -> Bool {
 }
 
 pub fn parse(command: Str) -> Action {
-  match command.words().list()[..] {
+  words = command.words().list()
+  match words[..] {
     ["CHECK", badge] => :check(parse_badge(badge))
     ["BADGE", badge, name] => :change(:issue(parse_badge(badge), parse_name(name)))
     ["REVOKE", badge] => :change(:revoke(parse_badge(badge)))
@@ -32,12 +34,17 @@ pub fn parse(command: Str) -> Action {
       ends: parse_time(ends),
     }))
     ["DROP", shift] => :change(:drop_shift(parse_id(shift)))
+    ["BACKUPS", shift] => :change(:set_backups(parse_id(shift), Backups {}))
+    ["BACKUPS", shift, wait, _, ..] =>
+      :change(:set_backups(parse_id(shift), parse_backups(wait, words[3..])))
     [word, ..] if is_command(word) => fail Rejection.malformed
     else => fail Rejection.unknown
   }
 }
 
-fn is_command(word: Str) -> Bool { word is "CHECK" | "BADGE" | "REVOKE" | "SHIFT" | "DROP" }
+fn is_command(word: Str) -> Bool {
+  word is "CHECK" | "BADGE" | "REVOKE" | "SHIFT" | "DROP" | "BACKUPS"
+}
 
 fn parse_badge(word: Str) -> Badge { values.parse_badge(word) else fail Rejection.malformed }
 
@@ -54,4 +61,13 @@ fn parse_days(word: Str) -> List<Weekday> {
 fn parse_time(word: Str) -> TimeOfDay {
   if word.size != "HH:MM".size { fail Rejection.malformed }
   TimeOfDay.parse(word) else fail Rejection.malformed
+}
+
+fn parse_backups(wait: Str, names: [Str]) -> Backups {
+  if Set.of(names).size != names.size { fail Rejection.malformed }
+  minutes = wait.parse_digits(10) else fail Rejection.malformed
+  Backups {
+    names: names.map(name => parse_name(name)),
+    wait: WaitMinutes.of(minutes) else fail Rejection.malformed,
+  }
 }

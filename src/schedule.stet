@@ -2,17 +2,35 @@
 import time { Date, TimeOfDay }
 import zone { LocalTime, Zone }
 import server/store
+import ./badges { Badges }
 import ./calendar { Weekday }
 import ./duty { Duty }
 import ./rejection { Rejection }
-import ./values { Id, Name }
+import ./values { Badge, Id, Name, WaitMinutes }
 
 const max_shifts = 1_000
+const max_backups = 20
+
+pub data Backups { names: List<Name> = [], wait: WaitMinutes = 15 }
 
 // It begins on each of `days`. Unless `ends` is after `starts`, it ends on the next day.
-pub data Shift { assistant: Name, days: List<Weekday>, starts: TimeOfDay, ends: TimeOfDay }
+pub data Shift {
+  assistant: Name,
+  days: List<Weekday>,
+  starts: TimeOfDay,
+  ends: TimeOfDay,
+  backups: Backups = Backups {},
+}
 
-pub type Schedule { pub readonly shifts: store.Table<Id, Shift> = store.Table(), last_id: Id = 0 }
+// What has happened to one duty. This names badges and not people, so that an arrival stops
+// counting if its badge is revoked.
+pub data Events { arrived: Badge? = none, covered: Badge? = none }
+
+pub type Schedule {
+  pub readonly shifts: store.Table<Id, Shift> = store.Table(),
+  pub readonly events: store.Table<(Id, Date), Events> = store.Table(),
+  last_id: Id = 0,
+}
 
 pub Schedule is store.Tables
 
@@ -28,28 +46,58 @@ pub fn Schedule.add(edit self, take shift: Shift) -> Id {
 pub fn Schedule.drop(edit self, id: Id) {
   if not @shifts.has(id) { fail Rejection.missing }
   @shifts.remove(id)
+  for key in @events.all().under(id).keys() { @events.remove(key) }
 }
 
+pub fn Schedule.set_backups(edit self, id: Id, backups: Backups) {
+  if backups.names.size > max_backups { fail Rejection.full }
+  if not @shifts.update(id, shift => { shift.backups = backups }) { fail Rejection.missing }
+}
+
+pub fn Schedule.record_arrival(edit self, duty: Duty, badge: Badge) {
+  @events.put((duty.shift, duty.date), Events {
+    ..@events_of(duty.shift, duty.date),
+    arrived: badge,
+  })
+}
+
+pub fn Schedule.record_cover(edit self, duty: Duty, badge: Badge) {
+  @events.put((duty.shift, duty.date), Events {
+    ..@events_of(duty.shift, duty.date),
+    covered: badge,
+  })
+}
+
+fn Schedule.events_of(self, id: Id, date: Date) -> Events { @events.get((id, date)) else Events {} }
+
 // Returns none if the shift doesn't begin on that date.
-pub fn Schedule.duty(self, home_zone: Zone, id: Id, date: Date) -> Duty? {
+pub fn Schedule.duty(self, badges: Badges, home_zone: Zone, id: Id, date: Date) -> Duty? {
   shift = try @shifts.get(id)
   if not shift.days.has(calendar.weekday_of(date)) { return none }
   is_overnight = shift.ends.ms_since_midnight() <= shift.starts.ms_since_midnight()
   end_date = if is_overnight { try date.plus_days(1) } else { date }
+  events = @events_of(id, date)
+  assistant = shift.assistant
+  backups = shift.backups.names.filter(name => name != assistant and badges.has_working_badge(name))
+  coverer = badges.working_holder(events.covered)
   Duty {
     shift: id,
     date,
     starts: calendar.moment_of(home_zone, LocalTime { date, time: shift.starts }),
     ends: calendar.moment_of(home_zone, LocalTime { date: end_date, time: shift.ends }),
-    assistant: shift.assistant,
+    assistant,
+    has_arrived: badges.working_holder(events.arrived) == assistant,
+    backups,
+    wait: shift.backups.wait,
+    cover: if coverer is some(name) and backups.has(name) { name } else { none },
   }
 }
 
-pub fn Schedule.duties_on(self, home_zone: Zone, date: Date) -> List<Duty> {
-  @shifts.all().keys().filter_map(id => @duty(home_zone, id, date))
+pub fn Schedule.duties_on(self, badges: Badges, home_zone: Zone, date: Date) -> List<Duty> {
+  @shifts.all().keys().filter_map(id => @duty(badges, home_zone, id, date))
 }
 
 // These include every duty that could let someone in now.
-pub fn Schedule.duties_around(self, home_zone: Zone, now: Moment) -> List<Duty> {
-  calendar.dates_around(home_zone, now).flat_map(date => @duties_on(home_zone, date))
+pub fn Schedule.duties_around(self, badges: Badges, home_zone: Zone, now: Moment) -> List<Duty> {
+  calendar.dates_around(home_zone, now).flat_map(date => @duties_on(badges, home_zone, date))
 }

@@ -8,6 +8,8 @@ pub type Badge = Int where 0 <= it <= 999_999_999_999_999_999
 // The number that the server gave to something of the owner's, such as a shift.
 pub type Id = Int
 
+pub type WaitMinutes = Int where 1 <= it <= 24 * 60
+
 // A person's name is one word, which the speaker reads out.
 pub type Name = Text where is_name(it)
 
