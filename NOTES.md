@@ -18,3 +18,4 @@
 - A backup with no working badge, or who is that duty's own assistant, is skipped, and those after them move up.
 - An arrival stops counting if its badge is revoked, or if that backup is taken off the list, so the other backups can come.
 - Someone who is on their own shift, or already covering one, isn't counted as cover for another.
+- After a swap during a shift, it's the new assistant who has to arrive. The backups' turns still count from the shift's start.

@@ -17,12 +17,12 @@ pub fn run_once(
 ) -> Text {
   if state.earlier_answer(request) is some(answer) { return answer }
   if not values.is_fresh(request.sent, now) { return wire.clock_line(now) }
-  answer = run(edit state, home, command) catch rejection { rejection.line() }
+  answer = run(edit state, home, command, now) catch rejection { rejection.line() }
   state.add_receipt(request, answer, now)
   answer
 }
 
-pub fn run(edit state: State, home: Home, command: Command) -> Text fails Rejection {
+pub fn run(edit state: State, home: Home, command: Command, now: Moment) -> Text fails Rejection {
   match command {
     :issue(badge, _) | :revoke(badge) if badge == home.owner_badge => fail Rejection.own_badge
     :issue(badge, holder) => state.badges.issue(badge, holder)
@@ -36,6 +36,12 @@ pub fn run(edit state: State, home: Home, command: Command) -> Text fails Reject
       for name in backups.names { state.badges.check_has_working_badge(name) }
       state.schedule.set_backups(id, backups)
     }
+    :propose(proposal) => {
+      id = state.swaps.propose(state.schedule, state.badges, home.zone, proposal, now)
+      return "OK {id}"
+    }
+    :approve(id) => state.swaps.approve(edit state.schedule, state.badges, home.zone, id, now)
+    :decline(id) => state.swaps.decline(id)
   }
 
   "OK"

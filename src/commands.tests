@@ -1,4 +1,4 @@
-import ./desk { Desk }
+import ./desk { Desk, moment }
 
 fn expect_rejections(edit desk: Desk, cases: [(Str, Str)]) {
   for (line, rejection) in cases { expect (line, desk.send(line)) == (line, "ERR {rejection}") }
@@ -55,4 +55,46 @@ test "backups are different badge holders, with a wait of a minute or more" {
     ("BACKUPS 1 15", "malformed"),
     ("BACKUPS 1 15{crowd}", "full"),
   ])
+}
+
+test "a swap is for a duty that isn't over, and to somebody else who has a badge" {
+  var desk = Desk(["SHIFT Ann sun,mon 08:00 16:00", "SHIFT Bo fri 22:00 07:00", "REVOKE 13"])
+  expect_rejections(edit desk, [
+    ("SWAP 9 2027-03-01 Bo", "no_duty"),
+    ("SWAP 1 2027-03-02 Bo", "no_duty"),
+    ("SWAP 1 2027-02-28 Bo", "no_duty"),
+    ("SWAP 2 9999-12-31 Ann", "no_duty"),
+    ("SWAP 1 2027-03-01 2 2027-03-06", "no_duty"),
+    ("SWAP 1 2027-02-30 Bo", "malformed"),
+    ("SWAP 1 2027-03-01 Ann", "same"),
+    ("SWAP 1 2027-03-01 1 2027-03-08", "same"),
+    ("SWAP 1 2027-03-01 Cy", "no_badge"),
+    ("APPROVE 1", "missing"),
+    ("DECLINE 1", "missing"),
+  ])
+}
+
+test "a swap can't be approved once it no longer means what it did" {
+  var desk = Desk(["SHIFT Ann mon 08:00 16:00", "SHIFT Bo tue 08:00 16:00"])
+  for swap in [
+    "2 2027-03-02 Cy",
+    "1 2027-03-01 2 2027-03-02",
+    "1 2027-03-01 Di",
+    "1 2027-03-01 Ed",
+  ] {
+    desk.ok("SWAP {swap}")
+  }
+
+  for line in ["APPROVE 1", "REVOKE 14"] { desk.ok(line) }
+  expect_rejections(edit desk, [
+    ("APPROVE 1", "missing"),
+    ("APPROVE 2", "outdated"),
+    ("APPROVE 3", "no_badge"),
+  ])
+  expect desk.admitted_at("03-01T12:00:00") == "Ann"  // Half of the trade didn't happen either.
+
+  desk.now = moment("03-01T16:00:00")
+  expect desk.send("APPROVE 4") == "ERR no_duty"
+  desk.ok("SWAP 1 2027-03-08 Bo")
+  expect desk.state.swaps.pending.all().keys() == [5]
 }

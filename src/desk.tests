@@ -31,7 +31,7 @@ pub fn Desk.send(edit self, line: Str) -> Text {
 fn Desk.run(edit self, line: Str) -> Text {
   match protocol.parse(line) {
     :check(badge) => @knock(badge).line()
-    :change(command) => commands.run(edit @state, @home, command)
+    :change(command) => commands.run(edit @state, @home, command, @now)
   }
 }
 

@@ -122,3 +122,34 @@ test "one person doesn't fill two places in a shift that needs three" {
   expect arrive_at(edit desk, "03-01T09:01:00", 14) == :covering("Di", "Ann")
   expect arrive_at(edit desk, "03-01T09:02:00", 15) == :covering("Ed", "Bo")
 }
+
+test "a swap changes who gets in only once it's approved, and only on its date" {
+  var desk =
+    Desk(["SHIFT Ann mon 22:00 07:00", "SWAP 1 2027-03-01 Bo", "SWAP 1 2027-03-01 Cy", "DECLINE 2"])
+  expect desk.admitted_at("03-02T03:00:00") == "Ann"
+  expect desk.send("APPROVE 2") == "ERR missing"
+  desk.ok("APPROVE 1")
+  expect_admitted(edit desk, [("03-02T03:00:00", "Bo"), ("03-09T03:00:00", "Ann")])
+}
+
+test "a trade exchanges two duties, and each keeps its backups" {
+  var desk = Desk(["SHIFT Ann mon 08:00 16:00", "SHIFT Bo tue 08:00 16:00", "BACKUPS 1 10 Bo Cy"])
+  for line in ["SWAP 1 2027-03-01 2 2027-03-02", "APPROVE 1"] { desk.ok(line) }
+  expect_admitted(edit desk, [
+    ("03-01T08:00:00", "Bo"),
+    ("03-02T08:10:00", "Ann"),
+    ("03-01T08:10:00", "Bo Cy"),
+  ])
+  expect arrive_at(edit desk, "03-01T08:10:00", 13) == :covering("Cy", "Bo")
+}
+
+test "after a swap during a shift, it's the new assistant who has to arrive" {
+  var desk = night_with_backups()
+  _ = arrive_at(edit desk, "03-01T23:30:00", 11)
+  for line in ["SWAP 1 2027-03-01 Ed", "APPROVE 1"] { desk.ok(line) }
+  expect desk.admitted_at("03-01T23:50:00") == "Cy Ed"
+
+  _ = arrive_at(edit desk, "03-01T23:50:00", 13)
+  for line in ["SWAP 1 2027-03-01 Cy", "APPROVE 2"] { desk.ok(line) }
+  expect desk.admitted_at("03-02T03:00:00") == "Cy"
+}

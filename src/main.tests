@@ -121,6 +121,8 @@ test "the server won't start with a weak key, a shared key or no badge for the o
       "KEYPAD_KEY=twenty-bytes-is-weak",
       "OWNER_KEY=",
       "OWNER_KEY={key_of("keypad")}",
+      "STAFF_KEY={key_of("owner")}",
+      "STAFF_KEY={key_of("keypad")}",
       "OWNER_BADGE=",
     ] {
       expect run_command("{setting} --zone UTC --listen 127.0.0.1:8090").exit_code == 2
@@ -153,5 +155,23 @@ test "when two backups come at once, one of them gets the shift" {
     replies = simulate(only: [], () => tasks.map([12, 13], badge => knock(badge)))
     expect replies.count(reply => reply.ends_with("is here to cover for Ann.")) == 1
     expect replies.count(reply => reply.starts_with("REFUSE")) == 1
+  })
+}
+
+test "the staff can propose a swap, and only the owner can approve it" {
+  with_server(() => {
+    for line in ["BADGE 11 Ann", "BADGE 12 Bo", "SHIFT Ann mon 08:00 16:00"] {
+      expect owner(line).starts_with("OK")
+    }
+
+    expect send(request("staff", "SWAP 1 2027-03-01 Bo")) == "OK 1"
+    for line in ["APPROVE 1", "DECLINE 1", "CHECK 1", "SHIFT Bo mon 08:00 16:00", "REVOKE 11"] {
+      expect send(request("staff", line)).starts_with("ERR forbidden")
+    }
+
+    expect knock(12).starts_with("REFUSE")
+    expect owner("APPROVE 1") == "OK"
+    expect knock(12) == "ADMIT Bo is here for the shift."
+    expect knock(11) == "REFUSE Ann is at the door, but isn't due now."
   })
 }

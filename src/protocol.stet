@@ -1,8 +1,9 @@
 // Parses a request's command, and says who may send it. README.md lists the commands.
-import time { TimeOfDay }
+import time { Date, TimeOfDay }
 import ./calendar { Weekday }
 import ./rejection { Rejection }
 import ./schedule { Backups, Shift }
+import ./swaps { Proposal, Slot }
 import ./values { Badge, Id, Name, WaitMinutes }
 import ./wire { Sender }
 
@@ -14,11 +15,15 @@ pub type Command =
   | add_shift(Shift)
   | drop_shift(Id)
   | set_backups(shift: Id, backups: Backups)
+  | propose(Proposal)
+  | approve(Id)
+  | decline(Id)
 
 pub table may_send(sender: Sender, action: Action) -> Bool {
-  :keypad | :check(_)  => true
-  :owner  | :change(_) => true
-  _       | _          => false
+  :keypad | :check(_)            => true
+  :owner  | :change(_)           => true
+  :staff  | :change(:propose(_)) => true
+  _       | _                    => false
 }
 
 pub fn parse(command: Str) -> Action {
@@ -37,13 +42,19 @@ pub fn parse(command: Str) -> Action {
     ["BACKUPS", shift] => :change(:set_backups(parse_id(shift), Backups {}))
     ["BACKUPS", shift, wait, _, ..] =>
       :change(:set_backups(parse_id(shift), parse_backups(wait, words[3..])))
+    ["SWAP", shift, date, to] => :change(:propose(:give(parse_slot(shift, date), parse_name(to))))
+    ["SWAP", shift, date, other_shift, other_date] =>
+      :change(:propose(:trade(parse_slot(shift, date), parse_slot(other_shift, other_date))))
+    ["APPROVE", swap] => :change(:approve(parse_id(swap)))
+    ["DECLINE", swap] => :change(:decline(parse_id(swap)))
     [word, ..] if is_command(word) => fail Rejection.malformed
     else => fail Rejection.unknown
   }
 }
 
 fn is_command(word: Str) -> Bool {
-  word is "CHECK" | "BADGE" | "REVOKE" | "SHIFT" | "DROP" | "BACKUPS"
+  word is "CHECK" | "BADGE" | "REVOKE" | "SHIFT" | "DROP" | "BACKUPS" | "SWAP" | "APPROVE"
+    | "DECLINE"
 }
 
 fn parse_badge(word: Str) -> Badge { values.parse_badge(word) else fail Rejection.malformed }
@@ -70,4 +81,10 @@ fn parse_backups(wait: Str, names: [Str]) -> Backups {
     names: names.map(name => parse_name(name)),
     wait: WaitMinutes.of(minutes) else fail Rejection.malformed,
   }
+}
+
+fn parse_date(word: Str) -> Date { Date.parse(word) else fail Rejection.malformed }
+
+fn parse_slot(shift: Str, date: Str) -> Slot {
+  Slot { shift: parse_id(shift), date: parse_date(date) }
 }

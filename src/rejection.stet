@@ -8,6 +8,9 @@ pub table Rejection | explanation: Str {
   taken             | "that badge has been issued before"
   has_badge         | "that person already has a working badge"
   own_badge         | "that's the owner's badge"
+  no_duty           | "that shift doesn't begin on that date, or it's over"
+  same              | "that person has that shift already"
+  outdated          | "that shift has changed hands since the swap was proposed"
   full              | "there's no room for more of those"
 }
 

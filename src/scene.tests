@@ -7,6 +7,7 @@ pub const settings: [Str] = [
   "OWNER_BADGE=1",
   "KEYPAD_KEY=keypad-0123456789abcdef0123456789abcdef",
   "OWNER_KEY=owner-0123456789abcdef0123456789abcdef",
+  "STAFF_KEY=staff-0123456789abcdef0123456789abcdef",
   "--zone",
   "Europe/London",
   "--listen",

@@ -22,9 +22,9 @@ pub data Shift {
   backups: Backups = Backups {},
 }
 
-// What has happened to one duty. This names badges and not people, so that an arrival stops
-// counting if its badge is revoked.
-pub data Events { arrived: Badge? = none, covered: Badge? = none }
+// What has happened to one duty. An arrival names a badge and not a person, so that it stops
+// counting if that badge is revoked.
+pub data Events { swapped_to: Name? = none, arrived: Badge? = none, covered: Badge? = none }
 
 pub type Schedule {
   pub readonly shifts: store.Table<Id, Shift> = store.Table(),
@@ -54,6 +54,10 @@ pub fn Schedule.set_backups(edit self, id: Id, backups: Backups) {
   if not @shifts.update(id, shift => { shift.backups = backups }) { fail Rejection.missing }
 }
 
+pub fn Schedule.hand_over(edit self, id: Id, date: Date, to: Name) {
+  @events.put((id, date), Events { ..@events_of(id, date), swapped_to: to, arrived: none })
+}
+
 pub fn Schedule.record_arrival(edit self, duty: Duty, badge: Badge) {
   @events.put((duty.shift, duty.date), Events {
     ..@events_of(duty.shift, duty.date),
@@ -77,7 +81,7 @@ pub fn Schedule.duty(self, badges: Badges, home_zone: Zone, id: Id, date: Date) 
   is_overnight = shift.ends.ms_since_midnight() <= shift.starts.ms_since_midnight()
   end_date = if is_overnight { try date.plus_days(1) } else { date }
   events = @events_of(id, date)
-  assistant = shift.assistant
+  assistant = events.swapped_to else shift.assistant
   backups = shift.backups.names.filter(name => name != assistant and badges.has_working_badge(name))
   coverer = badges.working_holder(events.covered)
   Duty {
@@ -86,7 +90,8 @@ pub fn Schedule.duty(self, badges: Badges, home_zone: Zone, id: Id, date: Date) 
     starts: calendar.moment_of(home_zone, LocalTime { date, time: shift.starts }),
     ends: calendar.moment_of(home_zone, LocalTime { date: end_date, time: shift.ends }),
     assistant,
-    has_arrived: badges.working_holder(events.arrived) == assistant,
+    // A backup who came may have been given the duty since.
+    has_arrived: badges.working_holder(events.arrived) == assistant or coverer == assistant,
     backups,
     wait: shift.backups.wait,
     cover: if coverer is some(name) and backups.has(name) { name } else { none },

@@ -3,6 +3,7 @@ import server/saved_state
 import server/store
 import ./badges { Badges }
 import ./schedule { Schedule }
+import ./swaps { Swaps }
 import ./values { Badge, RequestId }
 import ./verdict { Verdict }
 import ./wire { Request }
@@ -40,6 +41,7 @@ fn receipt_key(request: Request) -> (Text, RequestId, Text) {
 pub type State {
   pub badges: Badges = Badges.new(),
   pub schedule: Schedule = Schedule.new(),
+  pub swaps: Swaps = Swaps.new(),
   pub readonly visits: store.Table<Int, Visit, store.InMemory, VisitIndexes> = store.Table(),
   visit_count: Int = 0,
   receipts: store.Table<Int, Receipt, store.InMemory, ReceiptIndexes> = store.Table(),

@@ -10,7 +10,7 @@ import ./values { RequestId }
 pub const max_datagram_size = 1_200  // This crosses any network in one piece.
 const min_key_size = 32
 
-pub type Sender = keypad | owner
+pub type Sender = keypad | owner | staff
 
 pub data Request { sender: Sender, id: RequestId, sent: Moment, command: Text }
 
@@ -23,6 +23,7 @@ fn key_of(sender: Sender) -> keys.Key? {
   match sender {
     :keypad => Keys.get_signing_key("KEYPAD_KEY")
     :owner => Keys.get_signing_key("OWNER_KEY")
+    :staff => Keys.get_signing_key("STAFF_KEY")
   }
 }
 
@@ -37,6 +38,15 @@ pub fn check_keys() {
   }
 
   if have_same_key(:keypad, :owner) { fail settings.invalid("OWNER_KEY", "is also KEYPAD_KEY") }
+
+  if key_of(:staff) is none { return }  // The owner may prefer to enter every swap himself.
+  if not has_key(:staff) {
+    fail settings.invalid("STAFF_KEY", "needs {min_key_size} bytes")
+  }
+
+  if have_same_key(:staff, :owner) or have_same_key(:staff, :keypad) {
+    fail settings.invalid("STAFF_KEY", "is also another key")
+  }
 }
 
 fn has_key(sender: Sender) -> Bool {
