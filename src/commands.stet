@@ -1,5 +1,7 @@
 // The commands that change something. Each makes all of its checks before its first edit.
+import ./calendar
 import ./door { Home }
+import ./invitations { Invitation }
 import ./protocol { Command }
 import ./rejection { Rejection }
 import ./state { State }
@@ -42,6 +44,17 @@ pub fn run(edit state: State, home: Home, command: Command, now: Moment) -> Text
     }
     :approve(id) => state.swaps.approve(edit state.schedule, state.badges, home.zone, id, now)
     :decline(id) => state.swaps.decline(id)
+    :invite(guest, from, until) => {
+      state.badges.check_has_working_badge(guest)
+      invitation = Invitation {
+        guest,
+        from: calendar.moment_of(home.zone, from),
+        until: calendar.moment_of(home.zone, until),
+      }
+
+      return "OK {state.invitations.add(invitation, now)}"
+    }
+    :uninvite(id) => state.invitations.withdraw(id)
   }
 
   "OK"

@@ -98,3 +98,16 @@ test "a swap can't be approved once it no longer means what it did" {
   desk.ok("SWAP 1 2027-03-08 Bo")
   expect desk.state.swaps.pending.all().keys() == [5]
 }
+
+test "an invitation is for a badge holder, and a period that isn't over" {
+  var desk = Desk()
+  expect_rejections(edit desk, [
+    ("INVITE Flo 2027-03-01T10:00 2027-03-01T11:00", "no_badge"),
+    ("INVITE Ed 2027-03-01T10:00 2027-03-01T10:00", "period"),
+    ("INVITE Ed 2027-02-28T10:00 2027-03-01T00:00", "period"),
+    ("INVITE Ed 2027-03-01 2027-03-02", "malformed"),
+    ("INVITE Ed 2027-03-01T10:00", "malformed"),
+    ("UNINVITE 1", "missing"),
+  ])
+  expect desk.send("INVITE Ed 0000-01-01T00:00 9999-12-31T23:59") == "OK 1"
+}

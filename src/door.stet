@@ -51,7 +51,7 @@ fn arrive(edit state: State, home: Home, badge: Badge, name: Name, now: Moment) 
     return :covering(name, duty.assistant)
   }
 
-  :not_due(name)
+  if state.invitations.admit(name, now) { :invited(name) } else { :not_due(name) }
 }
 
 // Decides whether to open the door, and records the visit. A repeat gets the first answer.

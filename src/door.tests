@@ -153,3 +153,24 @@ test "after a swap during a shift, it's the new assistant who has to arrive" {
   for line in ["SWAP 1 2027-03-01 Cy", "APPROVE 2"] { desk.ok(line) }
   expect desk.admitted_at("03-02T03:00:00") == "Cy"
 }
+
+test "an invitation admits its guest for just its period, unless it's withdrawn" {
+  var desk = Desk(["INVITE Ed 2027-06-01T22:00 2027-06-02T09:00"])
+  expect_admitted(edit desk, [
+    ("06-01T20:59:59", ""),
+    ("06-01T21:00:00", "Ed"),
+    ("06-02T07:59:59", "Ed"),
+    ("06-02T08:00:00", ""),
+  ])
+  expect arrive_at(edit desk, "06-02T07:00:00", 15) == :invited("Ed")
+  desk.ok("UNINVITE 1")
+  expect desk.admitted_at("06-02T07:00:00") == ""
+}
+
+test "a guest doesn't call off the backups, and can't use a revoked badge" {
+  var desk = night_with_backups()
+  desk.ok("INVITE Ed 2027-03-01T23:00 2027-03-02T09:00")
+  expect arrive_at(edit desk, "03-01T23:40:00", 15) == :invited("Ed")
+  desk.ok("REVOKE 15")
+  expect desk.admitted_at("03-01T23:50:00") == "Ann Cy"
+}

@@ -1,5 +1,6 @@
 // Parses a request's command, and says who may send it. README.md lists the commands.
 import time { Date, TimeOfDay }
+import zone { LocalTime }
 import ./calendar { Weekday }
 import ./rejection { Rejection }
 import ./schedule { Backups, Shift }
@@ -18,6 +19,8 @@ pub type Command =
   | propose(Proposal)
   | approve(Id)
   | decline(Id)
+  | invite(guest: Name, from: LocalTime, until: LocalTime)
+  | uninvite(Id)
 
 pub table may_send(sender: Sender, action: Action) -> Bool {
   :keypad | :check(_)            => true
@@ -47,6 +50,9 @@ pub fn parse(command: Str) -> Action {
       :change(:propose(:trade(parse_slot(shift, date), parse_slot(other_shift, other_date))))
     ["APPROVE", swap] => :change(:approve(parse_id(swap)))
     ["DECLINE", swap] => :change(:decline(parse_id(swap)))
+    ["INVITE", guest, from, until] =>
+      :change(:invite(parse_name(guest), parse_local_time(from), parse_local_time(until)))
+    ["UNINVITE", invitation] => :change(:uninvite(parse_id(invitation)))
     [word, ..] if is_command(word) => fail Rejection.malformed
     else => fail Rejection.unknown
   }
@@ -54,7 +60,7 @@ pub fn parse(command: Str) -> Action {
 
 fn is_command(word: Str) -> Bool {
   word is "CHECK" | "BADGE" | "REVOKE" | "SHIFT" | "DROP" | "BACKUPS" | "SWAP" | "APPROVE"
-    | "DECLINE"
+    | "DECLINE" | "INVITE" | "UNINVITE"
 }
 
 fn parse_badge(word: Str) -> Badge { values.parse_badge(word) else fail Rejection.malformed }
@@ -87,4 +93,9 @@ fn parse_date(word: Str) -> Date { Date.parse(word) else fail Rejection.malforme
 
 fn parse_slot(shift: Str, date: Str) -> Slot {
   Slot { shift: parse_id(shift), date: parse_date(date) }
+}
+
+fn parse_local_time(word: Str) -> LocalTime {
+  (date, time_of_day) = word.cut('T')
+  LocalTime { date: parse_date(date), time: parse_time(time_of_day else fail Rejection.malformed) }
 }

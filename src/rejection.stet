@@ -11,6 +11,7 @@ pub table Rejection | explanation: Str {
   no_duty           | "that shift doesn't begin on that date, or it's over"
   same              | "that person has that shift already"
   outdated          | "that shift has changed hands since the swap was proposed"
+  period            | "that period has to end after it begins, and in the future"
   full              | "there's no room for more of those"
 }
 

@@ -2,6 +2,7 @@
 import server/saved_state
 import server/store
 import ./badges { Badges }
+import ./invitations { Invitations }
 import ./schedule { Schedule }
 import ./swaps { Swaps }
 import ./values { Badge, RequestId }
@@ -42,6 +43,7 @@ pub type State {
   pub badges: Badges = Badges.new(),
   pub schedule: Schedule = Schedule.new(),
   pub swaps: Swaps = Swaps.new(),
+  pub invitations: Invitations = Invitations.new(),
   pub readonly visits: store.Table<Int, Visit, store.InMemory, VisitIndexes> = store.Table(),
   visit_count: Int = 0,
   receipts: store.Table<Int, Receipt, store.InMemory, ReceiptIndexes> = store.Table(),
