@@ -3,6 +3,7 @@ import time
 import tzdata
 import ./commands
 import ./door { Home, Knock }
+import ./listings
 import ./protocol
 import ./state { State }
 import ./values { Badge }
@@ -32,6 +33,7 @@ fn Desk.run(edit self, line: Str) -> Text {
   match protocol.parse(line) {
     :check(badge) => @knock(badge).line()
     :change(command) => commands.run(edit @state, @home, command, @now)
+    :list(listing, after) => listings.run(@state, @home, listing, after, @now)
   }
 }
 

@@ -175,3 +175,20 @@ test "the staff can propose a swap, and only the owner can approve it" {
     expect knock(11) == "REFUSE Ann is at the door, but isn't due now."
   })
 }
+
+test "only the owner can see badge numbers and visits, and only with a fresh request" {
+  with_server(() => {
+    expect owner("BADGE 11 Ann") == "OK"
+    for what in ["badges", "visits", "invitations", "2027-03-01"] {
+      expect send(request("staff", "LIST {what}")).starts_with("ERR forbidden")
+    }
+
+    expect send(request("keypad", "LIST shifts")).starts_with("ERR forbidden")
+    expect send(request("staff", "LIST shifts")) == "OK"
+
+    listing = request("owner", "LIST badges")
+    expect send(listing) == "OK\n11 Ann working"
+    wait(11s)
+    expect send(listing).starts_with("CLOCK")
+  })
+}

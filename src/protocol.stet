@@ -8,7 +8,9 @@ import ./swaps { Proposal, Slot }
 import ./values { Badge, Id, Name, WaitMinutes }
 import ./wire { Sender }
 
-pub type Action = check(Badge) | change(Command)
+pub type Action = check(Badge) | change(Command) | list(listing: Listing, after: Int?)
+
+pub type Listing = badges | shifts | day(Date) | swaps | invitations | visits
 
 pub type Command =
   | issue(badge: Badge, holder: Name)
@@ -23,10 +25,11 @@ pub type Command =
   | uninvite(Id)
 
 pub table may_send(sender: Sender, action: Action) -> Bool {
-  :keypad | :check(_)            => true
-  :owner  | :change(_)           => true
-  :staff  | :change(:propose(_)) => true
-  _       | _                    => false
+  :keypad | :check(_)                             => true
+  :owner  | :change(_) or :list(_, _)             => true
+  :staff  | :change(:propose(_))                  => true
+  :staff  | :list(:shifts, _) or :list(:swaps, _) => true
+  _       | _                                     => false
 }
 
 pub fn parse(command: Str) -> Action {
@@ -53,6 +56,12 @@ pub fn parse(command: Str) -> Action {
     ["INVITE", guest, from, until] =>
       :change(:invite(parse_name(guest), parse_local_time(from), parse_local_time(until)))
     ["UNINVITE", invitation] => :change(:uninvite(parse_id(invitation)))
+    ["LIST", "badges", ..] => :list(:badges, parse_after(words[2..]))
+    ["LIST", "shifts", ..] => :list(:shifts, parse_after(words[2..]))
+    ["LIST", "swaps", ..] => :list(:swaps, parse_after(words[2..]))
+    ["LIST", "invitations", ..] => :list(:invitations, parse_after(words[2..]))
+    ["LIST", "visits", ..] => :list(:visits, parse_after(words[2..]))
+    ["LIST", date, ..] => :list(:day(parse_date(date)), parse_after(words[2..]))
     [word, ..] if is_command(word) => fail Rejection.malformed
     else => fail Rejection.unknown
   }
@@ -60,7 +69,7 @@ pub fn parse(command: Str) -> Action {
 
 fn is_command(word: Str) -> Bool {
   word is "CHECK" | "BADGE" | "REVOKE" | "SHIFT" | "DROP" | "BACKUPS" | "SWAP" | "APPROVE"
-    | "DECLINE" | "INVITE" | "UNINVITE"
+    | "DECLINE" | "INVITE" | "UNINVITE" | "LIST"
 }
 
 fn parse_badge(word: Str) -> Badge { values.parse_badge(word) else fail Rejection.malformed }
@@ -98,4 +107,12 @@ fn parse_slot(shift: Str, date: Str) -> Slot {
 fn parse_local_time(word: Str) -> LocalTime {
   (date, time_of_day) = word.cut('T')
   LocalTime { date: parse_date(date), time: parse_time(time_of_day else fail Rejection.malformed) }
+}
+
+fn parse_after(words: [Str]) -> Int? {
+  match words {
+    [] => none
+    [number] => parse_id(number)
+    else => fail Rejection.malformed
+  }
 }

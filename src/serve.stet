@@ -4,9 +4,11 @@ import tasks
 import server/rules
 import ./commands
 import ./door { Home, Knock }
+import ./listings
 import ./protocol
 import ./rejection { Rejection }
 import ./state { database }
+import ./values
 import ./wire { Request }
 
 data Datagram { peer: net.Peer, bytes: List<u8> }
@@ -42,6 +44,11 @@ fn respond(home: Home, request: Request) -> Text {
   match action {
     :check(badge) => check(home, Knock { request: request.id, badge, sent: request.sent }).line()
     :change(command) => change(home, request, command)
+    :list(listing, after) => {
+      now = Clock.now()
+      if not values.is_fresh(request.sent, now) { return wire.clock_line(now) }
+      listings.run(database.state(), home, listing, after, now)
+    }
   }
 }
 

@@ -7,7 +7,8 @@ import keys
 import settings
 import ./values { RequestId }
 
-pub const max_datagram_size = 1_200  // This crosses any network in one piece.
+pub const max_datagram_size = 1_200                 // This crosses any network in one piece.
+pub const max_answer_size = max_datagram_size - 97  // An HMAC takes up to 96 digits and a space.
 const min_key_size = 32
 
 pub type Sender = keypad | owner | staff

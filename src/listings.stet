@@ -1,0 +1,97 @@
+// The commands that only read. A listing is "OK" and then a line for each row. If it doesn't fit in
+// a datagram, its last line is "MORE" and the number to ask for the rest with.
+import time { Date, TimeOfDay }
+import ./door { Home }
+import ./duty { Duty }
+import ./protocol { Listing }
+import ./schedule { Shift }
+import ./state { State }
+import ./swaps { Swap }
+import ./wire
+
+const max_rows_size = wire.max_answer_size - "OK\nMORE {Int.max_value()}".size
+const max_visits_in_a_page = 50  // Fewer than this fit.
+
+// `number` begins the row's line.
+data Row { number: Int, text: Text }
+
+// Lists the rows that come after the one with this number.
+pub fn run(state: State, home: Home, listing: Listing, after: Int?, now: Moment) -> Text {
+  page(match listing {
+    :badges => state.badges.issued.all().after(after).to_list().map(((number, issued)) => {
+      Row {
+        number,
+        text: "{issued.holder} {if issued.is_revoked { "revoked" } else { "working" }}",
+      }
+    })
+    :shifts => state.schedule.shifts.all()
+      .after(after)
+      .to_list()
+      .map(((number, shift)) => Row { number, text: describe_shift(shift) })
+    :day(date) => state.schedule.duties_on(state.badges, home.zone, date)
+      .filter(duty => duty.shift > (after else 0))
+      .map(duty => Row { number: duty.shift, text: describe_duty(home, duty) })
+    :swaps => state.swaps.pending.all()
+      .after(after)
+      .to_list()
+      .filter(((_, swap)) => not swap.has_lapsed(state.schedule, state.badges, home.zone, now))
+      .map(((number, swap)) => Row { number, text: describe_swap(swap) })
+    :invitations => state.invitations.given.all()
+      .after(after)
+      .to_list()
+      .filter(((_, invitation)) => now < invitation.until)
+      .map(((number, invitation)) => {
+        period = "{local(home, invitation.from)} {local(home, invitation.until)}"
+        Row { number, text: "{invitation.guest} {period}" }
+      })
+    :visits => state.visits.all()
+      .before(after)
+      .reversed()
+      .limit(max_visits_in_a_page)
+      .to_list()
+      .map(((number, visit)) => {
+        outcome = if visit.verdict.admits() { "admitted" } else { "refused" }
+        Row { number, text: "{local(home, visit.at)} {outcome} {visit.verdict.announcement()}" }
+      })
+  })
+}
+
+fn page(rows: [Row]) -> Text {
+  var lines = ""
+  for i, row in rows {
+    line = "\n{row.number} {row.text}"
+
+    // The limits on names and backups keep one row within a page.
+    if i > 0 and lines.size + line.size > max_rows_size {
+      return "OK{lines}\nMORE {rows[i - 1].number}"
+    }
+
+    lines.add(line)
+  }
+
+  "OK{lines}"
+}
+
+fn local(home: Home, moment: Moment) -> Text { home.zone.format("%Y-%m-%dT%H:%M", moment) }
+
+fn clock_face(of_day: TimeOfDay) -> Text { "{of_day.hour.zero_pad(2)}:{of_day.minute.zero_pad(2)}" }
+
+fn describe_shift(shift: Shift) -> Text {
+  days = shift.days.map(day => day.name).join(",")
+  text = "{shift.assistant} {days} {clock_face(shift.starts)} {clock_face(shift.ends)}"
+  if shift.backups.names.is_empty() { return text }
+  "{text} backups {shift.backups.wait} {shift.backups.names.join(" ")}"
+}
+
+fn describe_duty(home: Home, duty: Duty) -> Text {
+  var text = "{duty.assistant} {local(home, duty.starts)} {local(home, duty.ends)}"
+  if duty.has_arrived { text.add(" arrived") }
+  if duty.cover is some(name) { text.add(" covered by {name}") }
+  text
+}
+
+fn describe_swap(swap: Swap) -> Text {
+  swap.handovers
+    .map(each => "shift {each.slot.shift} on {each.slot.date} from {each.from} to {each.to}")
+    .join(", ")
+}

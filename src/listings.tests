@@ -1,0 +1,72 @@
+import ./desk { Desk, moment }
+
+test "each listing shows what was entered, in the home's time" {
+  var desk = Desk([
+    "REVOKE 14",
+    "SHIFT Ann tue,mon,tue 22:00 07:00",
+    "SHIFT Bo tue 07:00 15:00",
+    "BACKUPS 1 20 Cy Bo",
+    "SWAP 1 2027-06-01 2 2027-06-08",
+    "SWAP 1 2027-03-01 Ed",
+    "INVITE Ed 2027-06-02T14:00 2027-06-02T15:30",
+    "INVITE Ed 2027-03-02T14:00 2027-03-02T15:30",
+  ])
+  desk.now = moment("06-01T21:30:00")
+  for badge in [13, 11, 99] { _ = desk.knock(badge) }
+
+  expect desk.send("LIST badges 12") == "OK\n13 Cy working\n14 Di revoked\n15 Ed working"
+  expect desk.send("LIST shifts") == """
+    OK
+    1 Ann mon,tue 22:00 07:00 backups 20 Cy Bo
+    2 Bo tue 07:00 15:00
+    """
+  expect desk.send("LIST 2027-06-01") == """
+    OK
+    1 Ann 2027-06-01T22:00 2027-06-02T07:00 arrived covered by Cy
+    2 Bo 2027-06-01T07:00 2027-06-01T15:00
+    """
+  expect desk.send("LIST swaps")
+    == "OK\n1 shift 1 on 2027-06-01 from Ann to Bo, shift 2 on 2027-06-08 from Bo to Ann"
+  expect desk.send("LIST invitations") == "OK\n1 Ed 2027-06-02T14:00 2027-06-02T15:30"
+  expect desk.send("LIST visits") == """
+    OK
+    3 2027-06-01T22:30 refused Someone tried an unknown badge.
+    2 2027-06-01T22:30 admitted Ann is here for the shift.
+    1 2027-06-01T22:30 admitted Cy is here to cover for Ann.
+    """
+}
+
+// Follows MORE to the end, and returns the rows' numbers.
+fn all_pages(edit desk: Desk, what: Str) -> List<Int> {
+  var numbers = List<Int>(), after = ""
+  loop {
+    answer = desk.send("LIST {what} {after}")
+    expect answer.size <= wire.max_answer_size
+    for line in answer.lines()[1..] {
+      if line.cut(' ').0.to_int() is some(number) { numbers.push(number) }
+    }
+
+    after = answer.cut_text("\nMORE ").1 else return numbers
+  }
+}
+
+test "a long listing comes in pages that each fit in a datagram, with no row lost" {
+  var desk = Desk()
+  long_names = List.filled_by(21, i => "{i}".pad_end(40, 'x'))
+  for i, name in long_names { desk.ok("BADGE {100 + i} {name}") }
+  for id in 1..=120 {
+    desk.ok("SHIFT {long_names[0]} mon,tue,wed,thu,fri,sat,sun 08:00 16:00")
+    desk.ok("BACKUPS {id} 1440 {long_names[1..].join(" ")}")
+    desk.ok("SWAP {id} 2027-03-01 Bo")
+    desk.ok("INVITE Bo 2027-03-01T10:00 2027-03-01T11:00")
+    _ = desk.knock(1)
+  }
+
+  numbers = List.filled_by(120, i => i + 1)
+  for what in ["shifts", "2027-03-01", "swaps", "invitations"] {
+    expect all_pages(edit desk, what) == numbers
+  }
+
+  expect all_pages(edit desk, "visits") == numbers.reversed()
+  expect all_pages(edit desk, "badges").size == 26
+}
