@@ -1,6 +1,7 @@
 # Notes
 
 ## Open questions
+- How far does "his own always works" go? It holds whatever the schedule, the keypad's clock or a full or failing disk says. But the server has to be running, and if the disk hangs while the store compacts its files, nothing is answered until the disk comes back. The door needs a mechanical key as well.
 - Does "in turn" mean that a backup's turn ends when the next one's begins? Here it doesn't, since they may be on their way. It ends when somebody arrives.
 - Should one arrival count for two shifts in a row? Here it doesn't, since the server never sees anyone leave. An assistant who stays on shows their badge again, or that shift's backups become eligible.
 
@@ -19,3 +20,4 @@
 - An arrival stops counting if its badge is revoked, or if that backup is taken off the list, so the other backups can come.
 - Someone who is on their own shift, or already covering one, isn't counted as cover for another.
 - After a swap during a shift, it's the new assistant who has to arrive. The backups' turns still count from the shift's start.
+- If a visit can't be saved within 2 seconds, the door answers from what's already saved. That visit may be missing from the list, and then doesn't call off the backups.

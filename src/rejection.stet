@@ -12,6 +12,7 @@ pub table Rejection | explanation: Str {
   same              | "that person has that shift already"
   outdated          | "that shift has changed hands since the swap was proposed"
   period            | "that period has to end after it begins, and in the future"
+  unsaved           | "that may not have been saved, so check and try again"
   full              | "there's no room for more of those"
 }
 

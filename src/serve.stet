@@ -2,23 +2,30 @@
 import net
 import tasks
 import server/rules
+import server/saved_state
 import ./commands
 import ./door { Home, Knock }
 import ./listings
 import ./protocol
 import ./rejection { Rejection }
-import ./state { database }
+import ./state { State, database }
 import ./values
 import ./wire { Request }
 
+const save_timeout = 2s
+
 data Datagram { peer: net.Peer, bytes: List<u8> }
+
+// Someone who is waiting for a reply.
+type Caller { socket: read net.Socket, peer: net.Peer, verified: wire.Verified }
 
 // Returns when it's canceled, or if the socket fails.
 pub fn run(socket: net.Socket, home: Home) {
   tasks.workers<Datagram>(
     limits: tasks.request_limits,
     () => next_datagram(socket),
-    datagram => handle(socket, home, datagram) catch e { Log.line("can't answer a request: {e}") },
+    // A shutdown lets the requests that have begun finish.
+    datagram => tasks.uncanceled(save_timeout * 2, () => handle(socket, home, datagram)),
   )
 }
 
@@ -32,32 +39,85 @@ fn next_datagram(socket: net.Socket) -> tasks.Next<Datagram> {
 }
 
 fn handle(socket: net.Socket, home: Home, datagram: Datagram) {
+  opened = wire.open_request(datagram.bytes) catch e {
+    return Log.line("can't check a signature: {e}")
+  }
+
   // A stranger gets no reply, so the server can't be used to flood someone else.
-  verified = wire.open_request(datagram.bytes) else return
-  reply = verified.seal_reply(respond(home, verified.request))
-  _ = Udp.reply(socket, datagram.peer, reply)  // If this is lost, the sender asks again.
+  verified = opened else return
+  respond(Caller { socket, peer: datagram.peer, verified }, home)
 }
 
-fn respond(home: Home, request: Request) -> Text {
-  action = protocol.parse(request.command) catch rejection { return rejection.line() }
-  if not protocol.may_send(request.sender, action) { return Rejection.forbidden.line() }
+fn Caller.reply(self, answer: Str) {
+  datagram = @verified.seal_reply(answer) catch _ { return Log.line("can't sign a reply") }
+  _ = Udp.reply(@socket, @peer, datagram)  // If this is lost, the sender asks again.
+}
+
+fn respond(caller: Caller, home: Home) {
+  request = caller.verified.request
+  action = protocol.parse(request.command) catch rejection { return caller.reply(rejection.line()) }
+  if not protocol.may_send(request.sender, action) {
+    return caller.reply(Rejection.forbidden.line())
+  }
+
   match action {
-    :check(badge) => check(home, Knock { request: request.id, badge, sent: request.sent }).line()
-    :change(command) => change(home, request, command)
+    :check(badge) => check(caller, home, Knock { request: request.id, badge, sent: request.sent })
+    :change(command) => change(caller, home, request, command)
     :list(listing, after) => {
       now = Clock.now()
-      if not values.is_fresh(request.sent, now) { return wire.clock_line(now) }
-      listings.run(database.state(), home, listing, after, now)
+      if not values.is_fresh(request.sent, now) { return caller.reply(wire.clock_line(now)) }
+      caller.reply(listings.run(database.state(), home, listing, after, now))
     }
   }
 }
 
-fn check(home: Home, knock: Knock) -> door.Answer {
-  database.change(rules.no_caller(), (state, tx) => door.check(edit state, home, knock, tx.now))
+// A bad disk mustn't leave the owner outside or without care. So if the visit can't be saved soon,
+// the door goes by what's saved already.
+fn check(caller: Caller, home: Home, knock: Knock) {
+  save_and_reply(
+    caller,
+    (state, tx) => door.check(edit state, home, knock, tx.now).line(),
+    if_unsaved: () => {
+      var draft = copy database.state().value
+
+      // allow(lost-edit): This is a dry run.
+      door.check(edit draft, home, knock, Clock.now()).line()
+    },
+  )
 }
 
-fn change(home: Home, request: Request, command: protocol.Command) -> Text {
-  database.change(rules.no_caller(), (state, tx) => {
-    commands.run_once(edit state, home, request, command, tx.now)
-  })
+fn change(caller: Caller, home: Home, request: Request, command: protocol.Command) {
+  save_and_reply(
+    caller,
+    (state, tx) => {
+      if command is :revoke(_) { tx.allow_when_full() }
+      commands.run_once(edit state, home, request, command, tx.now)
+    },
+    if_unsaved: () => Rejection.unsaved.line(),
+  )
+}
+
+// Replies with the change's result once it's on disk. A change that's being written can't be
+// interrupted, so it takes a second task to reply when the disk is stuck.
+fn save_and_reply(
+  caller: Caller,
+  make_edit: saved_state.Edit<State, Text>,
+  if_unsaved: concurrent fn() -> Text,
+) {
+  tasks.cancel_when(
+    () => {
+      answer = database.change(rules.no_caller(), make_edit) catch e {
+        Log.line("can't save a request: {e}")
+        if_unsaved()
+      }
+
+      if not tasks.is_canceled() { caller.reply(answer) }
+    },
+    () => {
+      if tasks.sleep(save_timeout) is :woke {
+        Log.line("the disk is slow, so a request is answered before it's saved")
+        caller.reply(if_unsaved())
+      }
+    },
+  )
 }

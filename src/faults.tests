@@ -1,0 +1,131 @@
+// What the server does when its disk or its power fails.
+import tasks
+import server/scenarios {
+  checkpoint, power_loss, send_sigterm, set_disk_fault, start, stored_rows, wait,
+}
+import ./main
+import ./scene { knock, owner, request, send }
+
+with scenarios
+
+// Ann is on shift, Bo isn't, and Cy's badge is revoked.
+fn with_household(steps: fn()) {
+  scenarios.run(main.main, settings: scene.settings, () => {
+    for line in [
+      "BADGE 11 Ann",
+      "BADGE 12 Bo",
+      "BADGE 13 Cy",
+      "SHIFT Ann mon 08:00 16:00",
+      "SHIFT Cy mon 08:00 16:00",
+      "REVOKE 13",
+    ] {
+      expect owner(line).starts_with("OK")
+    }
+
+    steps()
+  })
+}
+
+fn expect_usual_answers() {
+  expect knock(1) == "ADMIT Welcome home."
+  expect knock(11) == "ADMIT Ann is here for the shift."
+  expect knock(12) == "REFUSE Bo is at the door, but isn't due now."
+  expect knock(13) == "REFUSE Someone tried Cy's revoked badge."
+}
+
+test "the door follows the same rules when the disk is full or broken" {
+  with_household(() => {
+    set_disk_fault(each(:full, :error))
+    for _ in 0..5 {
+      expect_usual_answers()
+      wait(20s)
+    }
+  })
+}
+
+// A minute after it starts, the store compacts its files, and the whole process waits for the two
+// syncs that this takes. So the door can't be asked to answer during those (NOTES.md).
+test "the door doesn't wait for a slow disk to save a visit" {
+  with_household(() => {
+    set_disk_fault(:slow(60s))
+    for _ in 0..2 {
+      expect_usual_answers()
+      wait(20s)
+    }
+
+    wait(5m)
+    expect_usual_answers()
+  })
+}
+
+test "a visit that couldn't be saved still has one unlocking time" {
+  with_household(() => {
+    set_disk_fault(:full)
+    knocking = request("keypad", "CHECK 11")
+    first = send(knocking)
+    set_disk_fault(:ok)
+    wait(3s)
+    expect first.starts_with("ADMIT") and send(knocking) == first
+  })
+}
+
+test "the owner is told when a command couldn't be saved, and can send it again" {
+  with_household(() => {
+    set_disk_fault(:full)
+    expect owner("BADGE 14 Di").starts_with("ERR unsaved")
+    set_disk_fault(:ok)
+    expect owner("BADGE 14 Di") == "OK"
+  })
+}
+
+test "a shutdown lets a command that has begun finish" {
+  with_household(() => {
+    set_disk_fault(:slow(500ms))
+    since = checkpoint()
+    (reply, _) = tasks.all(
+      () => owner("REVOKE 11"),
+      () => {
+        wait(100ms)
+        send_sigterm()
+      },
+    )
+    expect reply == "OK" and since.exit_codes() == [0]
+  })
+}
+
+test "whatever fails, a confirmed revocation holds, and the owner gets in" {
+  with_household(() => {
+    reply = simulate(() => owner("REVOKE 11"))
+    if reply == "OK" {
+      expect knock(11) == "REFUSE Someone tried Ann's revoked badge."
+    }
+
+    expect knock(1) == "ADMIT Welcome home."
+  })
+}
+
+test "whatever fails, a retransmitted check is at most one arrival, with one unlocking time" {
+  with_household(() => {
+    knocking = request("keypad", "CHECK 11")
+    replies = simulate(() => tasks.map_index(2, _ => send(knocking))) + [send(knocking)]
+    admissions = replies.filter(reply => reply.starts_with("ADMIT"))
+    expect admissions.all(reply => reply == admissions[0])
+    expect replies.all(
+      reply => reply == "" or reply.starts_with("ADMIT") or reply.starts_with("CLOCK")
+    )
+    expect stored_rows("visits").size <= 1
+  })
+}
+
+test "whatever fails, a swap is approved whole or not at all, and a confirmed one is kept" {
+  with_household(() => {
+    expect owner("SHIFT Bo tue 08:00 16:00") == "OK 3"
+    expect owner("SWAP 1 2027-03-01 3 2027-03-02") == "OK 1"
+    reply = simulate(() => owner("APPROVE 1"))
+
+    was_approved = owner("LIST swaps") == "OK"
+    expect was_approved or reply != "OK"
+    expect knock(12).starts_with("ADMIT") == was_approved
+    expect owner("LIST 2027-03-02").contains("3 Ann") == was_approved
+  })
+}
