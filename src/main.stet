@@ -8,13 +8,27 @@ import system
 import tasks
 import tzdata
 import server/saved_state
+import ./client
 import ./door { Home }
 import ./serve
 import ./state { database }
 import ./values
 import ./wire
 
-data Options is cli.Cli {
+type Mode =
+  | serve(ServeOptions)                     // run the server
+  | send(command: List<Text>, SendOptions)  // send it one command
+
+Mode is cli.Cli
+
+data SendOptions {
+  to: settings.Peer,             // the server
+  sender: wire.Sender = :owner,  // whose key to sign with
+}
+
+SendOptions is cli.Cli { sender as "--as" }
+
+data ServeOptions is cli.Cli {
   listen: net.Address,  // where to receive datagrams
   zone: Text,           // the home's time zone, such as Europe/London
   data: cli.File?,      // the folder to save in (data by default)
@@ -44,12 +58,16 @@ fn listen(address: net.Address, home: Home) -> u8 {
 // The exit code is 2 for a bad setting, 3 if the data is in use, 4 if it's damaged, and 1 for any
 // other failure.
 fn main() -> u8 {
-  system.private_file_modes()  // The data has badge numbers in it.
-  options = cli.read<Options>("doorcheck")
-  home = read_home(options.zone)
-  wire.check_keys()
-  data: Path = options.data?.path() else "data"
-  with saved_state.Store = database.open_in(data) {
-    database.upkeep().run(() => listen(options.listen, home))
+  match cli.read<Mode>("doorcheck") {
+    :send(command, options) => client.run(options.to, options.sender, command.join(" "))
+    :serve(options) => {
+      system.private_file_modes()  // The data has badge numbers in it.
+      home = read_home(options.zone)
+      wire.check_keys()
+      data: Path = options.data?.path() else "data"
+      with saved_state.Store = database.open_in(data) {
+        database.upkeep().run(() => listen(options.listen, home))
+      }
+    }
   }
 }

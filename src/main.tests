@@ -125,7 +125,7 @@ test "the server won't start with a weak key, a shared key or no badge for the o
       "STAFF_KEY={key_of("keypad")}",
       "OWNER_BADGE=",
     ] {
-      expect run_command("{setting} --zone UTC --listen 127.0.0.1:8090").exit_code == 2
+      expect run_command("{setting} serve --zone UTC --listen 127.0.0.1:8090").exit_code == 2
     }
   })
 }

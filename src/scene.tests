@@ -8,6 +8,7 @@ pub const settings: [Str] = [
   "KEYPAD_KEY=keypad-0123456789abcdef0123456789abcdef",
   "OWNER_KEY=owner-0123456789abcdef0123456789abcdef",
   "STAFF_KEY=staff-0123456789abcdef0123456789abcdef",
+  "serve",
   "--zone",
   "Europe/London",
   "--listen",

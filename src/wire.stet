@@ -11,7 +11,11 @@ pub const max_datagram_size = 1_200                 // This crosses any network 
 pub const max_answer_size = max_datagram_size - 97  // An HMAC takes up to 96 digits and a space.
 const min_key_size = 32
 
-pub type Sender = keypad | owner | staff
+pub table Sender | key_name: Literal {
+  keypad         | "KEYPAD_KEY"
+  owner          | "OWNER_KEY"
+  staff          | "STAFF_KEY"
+}
 
 pub data Request { sender: Sender, id: RequestId, sent: Moment, command: Text }
 
@@ -28,31 +32,22 @@ fn key_of(sender: Sender) -> keys.Key? {
   }
 }
 
+pub fn check_key(sender: Sender) {
+  if key_of(sender) is some(key) and keys.has_min_size(key, min_key_size) { return }
+  fail settings.invalid(sender.key_name, "needs at least {min_key_size} bytes")
+}
+
 // Fails unless the keys are fit to serve with.
 pub fn check_keys() {
-  if not has_key(:keypad) {
-    fail settings.invalid("KEYPAD_KEY", "needs {min_key_size} bytes")
-  }
-
-  if not has_key(:owner) {
-    fail settings.invalid("OWNER_KEY", "needs {min_key_size} bytes")
-  }
-
+  check_key(:keypad)
+  check_key(:owner)
   if have_same_key(:keypad, :owner) { fail settings.invalid("OWNER_KEY", "is also KEYPAD_KEY") }
 
   if key_of(:staff) is none { return }  // The owner may prefer to enter every swap himself.
-  if not has_key(:staff) {
-    fail settings.invalid("STAFF_KEY", "needs {min_key_size} bytes")
-  }
-
+  check_key(:staff)
   if have_same_key(:staff, :owner) or have_same_key(:staff, :keypad) {
     fail settings.invalid("STAFF_KEY", "is also another key")
   }
-}
-
-fn has_key(sender: Sender) -> Bool {
-  key = key_of(sender) else return false
-  keys.has_min_size(key, min_key_size)
 }
 
 fn have_same_key(first: Sender, second: Sender) -> Bool {
@@ -103,3 +98,24 @@ pub fn Verified.seal_reply(self, answer: Str) -> Text {
 
 // The answer to a request whose timestamp is too far from the server's clock.
 pub fn clock_line(now: Moment) -> Text { "CLOCK {now.seconds()}" }
+
+// ## The client's side
+
+pub type Sealed { sender: Sender, signature: Text, body: Text }
+
+pub fn seal_request(request: Request) -> Sealed {
+  body = "{request.sender.name} {request.id} {request.sent.seconds()} {request.command}"
+  Sealed { sender: request.sender, signature: sign(request.sender, body), body }
+}
+
+pub fn Sealed.datagram(self) -> Text { "{@signature} {@body}" }
+
+// Returns none unless the datagram is the server's reply to this request.
+pub fn Sealed.open_reply(self, datagram: [u8]) -> Text? {
+  (signature, answer) = try first_word(try datagram.utf8())
+  if is_signed_by(@sender, @signature + " " + answer, signature) { answer } else { none }
+}
+
+pub fn parse_clock_line(answer: Str) -> Moment? {
+  Moment.checked_from_seconds(try (try answer.strip_prefix("CLOCK ")).parse_digits(10))
+}
