@@ -1,0 +1,203 @@
+// Compares the door with a plain model of README.md's rules, over random weeks. The model counts
+// minutes and days from Monday 2027-03-01, and calls none of the program's code.
+import random
+import ./desk { Desk, moment }
+
+const people: [Str] = ["Ann", "Bo", "Cy", "Di", "Ed"]
+const weekdays: [Str] = ["mon", "tue", "wed", "thu", "fri", "sat", "sun"]
+const day = 24 * 60
+
+data Card { holder: Text, works: Bool = true }
+
+// One shift on one day. The model lists them all ahead of time.
+data Slot {
+  shift: Int,
+  date: Int,
+  starts: Int,
+  ends: Int,
+  assistant: Text,
+  backups: List<Text> = [],
+  wait: Int = 0,
+  arrived: Int = 0,  // a badge, or else 0
+  covered: Int = 0,
+}
+
+data Model {
+  now: Int = 0,
+  cards: Map<Int, Card> =
+    Map.of(people, name => (11 + (people.find(name) else 0), Card { holder: name })),
+  shift_count: Int = 0,
+  slots: List<Slot> = [],
+  swaps: List<(Slot, Text)> = [],  // the slot as it was, and who wants it
+  settled: Set<Int> = Set(),
+  invitations: List<(Text, Int, Int)> = [],
+}
+
+fn Model.has_card(self, name: Str) -> Bool {
+  @cards.any((_, card) => card.works and card.holder == name)
+}
+
+fn Model.holds(self, name: Str, badge: Int) -> Bool { @cards.get(badge) == Card { holder: name } }
+
+// Returns how the announcement ends if the holder gets in, and otherwise none.
+fn Model.knock(edit self, badge: Int) -> Text? {
+  if badge == 1 { return "Welcome home." }
+  card = try @cards.get(badge)
+  if not card.works { return none }
+  (name, now) = (copy card.holder, @now)
+
+  var is_on_shift = false
+  for edit slot in @slots {
+    if slot.assistant == name and slot.starts - 15 <= now < slot.ends {
+      slot.arrived = badge
+      is_on_shift = true
+    }
+  }
+
+  if is_on_shift { return "{name} is here for the shift." }
+
+  var kept = List<Int>(), open = List<Int>()
+  for i, slot in @slots {
+    if now < slot.starts or now >= slot.ends { continue }
+    queue = slot.backups.filter(backup => backup != slot.assistant and @has_card(backup))
+    is_attended = @holds(slot.assistant, slot.arrived)
+      or @holds(slot.assistant, slot.covered)
+      or queue.any(backup => @holds(backup, slot.covered))
+    if queue.has(name) and slot.covered == badge { kept.push(i) }
+    if not is_attended and queue.first_items((now - slot.starts) / max(slot.wait, 1)).has(name) {
+      open.push(i)
+    }
+  }
+
+  choices = if kept.is_empty() { open } else { kept }
+  if choices.min_by(i => (@slots[i].date, @slots[i].shift)) is some(i) {
+    @slots[i].covered = badge
+    return "{name} is here to cover for {@slots[i].assistant}."
+  }
+
+  is_invited = @invitations.any(((guest, from, until)) => guest == name and from <= now < until)
+  if is_invited { "{name} is here, as invited." } else { none }
+}
+
+fn date_text(date: Int) -> Text { "2027-03-{(date + 1).zero_pad(2)}" }
+
+fn clock_text(minute: Int) -> Text {
+  "{(minute % day / 60).zero_pad(2)}:{(minute % 60).zero_pad(2)}"
+}
+
+fn local_text(minute: Int) -> Text { "{date_text(minute / day)}T{clock_text(minute)}" }
+
+// Makes a random change in the model, and returns its command and whether that should be accepted.
+fn Model.change(edit self, edit rng: random.Rng) -> (Text, Bool) {
+  (name, now) = (people[rng.below(5)], @now)
+  nearby = @slots.filter(slot => slot.ends > now - 60 and slot.starts < now + 6 * 60)
+  match (rng.below(12), rng.choice(nearby)) {
+    (0, _) => {
+      badge = 11 + rng.below(@cards.size)
+      @cards[badge] = Card { holder: @cards.get(badge)?.holder else "", works: false }
+      ("REVOKE {badge}", true)
+    }
+    (1 | 2 | 3, _) => {
+      (badge, is_allowed) = (11 + @cards.size, not @has_card(name))
+      if is_allowed { @cards[badge] = Card { holder: name } }
+      ("BADGE {badge} {name}", is_allowed)
+    }
+    (4, _) => {
+      (from, until) = (now + 5 * rng.below(30), now + 5 * rng.below(60))
+      is_allowed = @has_card(name) and from < until
+      if is_allowed { @invitations.push((name, from, until)) }
+      ("INVITE {name} {local_text(from)} {local_text(until)}", is_allowed)
+    }
+    (5 | 6, some(near)) => {
+      var backups = people.map(each => Text(each))
+      rng.shuffle(edit backups)
+      backups.truncate(1 + rng.below(3))
+      (wait, is_allowed) = (5 + 5 * rng.below(6), backups.all(each => @has_card(each)))
+      for edit slot in @slots {
+        if is_allowed and slot.shift == near.shift { slot = Slot { ..slot, backups, wait } }
+      }
+
+      ("BACKUPS {near.shift} {wait} {backups.join(" ")}", is_allowed)
+    }
+    (7 | 8, some(near)) => {
+      is_allowed = now < near.ends and near.assistant != name and @has_card(name)
+      if is_allowed { @swaps.push((near, name)) }
+      ("SWAP {near.shift} {date_text(near.date)} {name}", is_allowed)
+    }
+    (9, _) if not @swaps.is_empty() => @approve(max(@swaps.size - rng.below(3), 1))
+    (10, some(near)) if rng.below(2) == 0 => {
+      @slots.retain(slot => slot.shift != near.shift)
+      ("DROP {near.shift}", true)
+    }
+    else => @add_shift(name, now + 15 * rng.below(8), 15 * (1 + rng.below(96)))
+  }
+}
+
+fn Model.approve(edit self, id: Int) -> (Text, Bool) {
+  (was, to) = copy @swaps[id - 1]
+  found = @slots.find_where(slot => slot.shift == was.shift and slot.date == was.date)
+  if found is some(i)
+      and not @settled.has(id)
+      and @now < was.ends
+      and @has_card(to)
+      and @slots[i].assistant == was.assistant {
+    @slots[i] = Slot { ..@slots[i], assistant: to, arrived: 0 }
+    @settled.add(id)
+    return ("APPROVE {id}", true)
+  }
+
+  ("APPROVE {id}", false)
+}
+
+fn Model.add_shift(edit self, name: Str, first: Int, length: Int) -> (Text, Bool) {
+  line = "SHIFT {name} {weekdays[first / day % 7]} {clock_text(first)} {clock_text(first + length)}"
+  if not @has_card(name) { return (line, false) }
+  @shift_count += 1
+  for week in 0..3 {
+    starts = first + week * 7 * day
+    @slots.push(Slot {
+      shift: @shift_count,
+      date: starts / day,
+      starts,
+      ends: starts + length,
+      assistant: name,
+    })
+  }
+
+  (line, true)
+}
+
+// Returns the announcements of those who got in.
+fn compare(seed: u64) -> List<Text> {
+  var rng = random.new(seed), desk = Desk(zone_name: "Asia/Kolkata"), model = Model {}
+  var announcements = List<Text>()
+  while model.now < 9 * day {
+    model.now += if rng.below(30) == 0 { 12 * 60 } else { 5 * rng.below(6) }
+    desk.now = moment("02-28T18:30:00") + 1m * model.now
+    if rng.below(2) == 0 {
+      (line, is_allowed) = model.change(edit rng)
+      expect (line, desk.send(line).starts_with("OK")) == (line, is_allowed)
+      continue
+    }
+
+    badge = if rng.below(20) == 0 { 1 } else { 11 + model.cards.size - rng.below(7) }
+    answer = desk.send("CHECK {badge}")
+    if model.knock(badge) is some(announcement) {
+      expect answer == "ADMIT {desk.now.seconds() + 30} {announcement}"
+      announcements.push(announcement)
+    } else {
+      expect answer.starts_with("REFUSE")
+    }
+  }
+
+  announcements
+}
+
+test "the door agrees with a plain model" (seed: u64) { _ = compare(seed) }
+
+test "the model's random weeks let people in for every reason" {
+  announcements = List.filled_by(10, seed => compare(u64(seed))).flat_map(each => each)
+  for reason in ["home", "for the shift", "to cover", "as invited"] {
+    expect announcements.count(each => each.contains(reason)) >= 10
+  }
+}
