@@ -25,6 +25,23 @@ pub fn run_once(
 }
 
 pub fn run(edit state: State, home: Home, command: Command, now: Moment) -> Text fails Rejection {
+  // Proposing or declining a swap changes nothing that the door reads.
+  claim if command is :propose(_) | :decline(_) {
+    identical(state.badges, old state.badges)
+      and identical(state.schedule, old state.schedule)
+      and identical(state.invitations, old state.invitations)
+  }
+
+  // A rejected command changes nothing at all.
+  claim if fails { identical(state, old state) }
+
+  // A badge that's been issued can always be revoked, unless it's the owner's.
+  claim if command is :revoke(badge)
+      and badge != home.owner_badge
+      and old state.badges.issued.row(badge) is not none {
+    succeeds and state.badges.issued.row(badge)?.is_revoked == true
+  }
+
   match command {
     :issue(badge, _) | :revoke(badge) if badge == home.owner_badge => fail Rejection.own_badge
     :issue(badge, holder) => state.badges.issue(badge, holder)

@@ -39,8 +39,17 @@ fn judge_badge_alone(state: State, home: Home, badge: Badge) -> Verdict {
   if issued.is_revoked { :revoked(issued.holder) } else { :not_due(issued.holder) }
 }
 
+spec fn is_due(state: State, home: Home, name: Name, now: Moment) -> Bool {
+  duties = state.schedule.duties_around(state.badges, home.zone, now)
+  state.invitations.admit(name, now) or duties.any(duty => {
+    duty.is_worked_by(name, now) or duty.is_covered_by(name, now) or duty.is_open_to(name, now)
+  })
+}
+
 // Decides about the holder of a working badge, and notes their arrival on the duties they came for.
 fn arrive(edit state: State, home: Home, badge: Badge, name: Name, now: Moment) -> Verdict {
+  claim result.admits() == is_due(old state, home, name, now)
+
   duties = state.schedule.duties_around(state.badges, home.zone, now)
   own_duties = duties.filter(duty => duty.is_worked_by(name, now))
   for duty in own_duties { state.schedule.record_arrival(duty, badge) }
@@ -56,6 +65,37 @@ fn arrive(edit state: State, home: Home, badge: Badge, name: Name, now: Moment) 
 
 // Decides whether to open the door, and records the visit. A repeat gets the first answer.
 pub fn check(edit state: State, home: Home, knock: Knock, now: Moment) -> Answer {
+  spec is_owner = knock.badge == home.owner_badge
+  spec issued = old state.badges.issued.row(knock.badge)
+  spec earlier = old state.earlier_visit(knock.request, knock.badge)
+  spec is_in_time = now - 10s <= knock.sent <= now + 10s
+
+  // The owner is never refused. At worst, the keypad is told to correct its clock.
+  claim if is_owner {
+    result is :admit(_, :owner) or (result is :set_clock(_) and not is_in_time)
+  }
+
+  // A badge that's revoked, or was never issued, doesn't get in, even with an old request.
+  claim if not is_owner and result is :admit(_, _) { issued is some(row) and not row.is_revoked }
+
+  // Anyone else gets in exactly when they're due.
+  claim if not is_owner
+      and earlier is none
+      and is_in_time
+      and issued is some(row)
+      and not row.is_revoked {
+    (result is :admit(_, _)) == is_due(old state, home, row.holder, now)
+  }
+
+  // Once a request has been decided, any later copy of it is known to be a repeat.
+  claim if earlier is none and result is not :set_clock(_) {
+    state.earlier_visit(knock.request, knock.badge)?.sent == knock.sent
+  }
+
+  // A repeat records nothing, and the door locks 30 seconds after the first copy was sent.
+  claim if earlier is not none { identical(state, old state) }
+  claim if result is :admit(until, _) { until == (earlier?.sent else knock.sent) + 30s }
+
   Knock { request, badge, sent } = knock
   by_badge = judge_badge_alone(state, home, badge)
   if state.earlier_visit(request, badge) is some(visit) {

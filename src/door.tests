@@ -174,3 +174,13 @@ test "a guest doesn't call off the backups, and can't use a revoked badge" {
   desk.ok("REVOKE 15")
   expect desk.admitted_at("03-01T23:50:00") == "Ann Cy"
 }
+
+test "an assistant who hands a shift over and takes it back has to arrive again" {
+  var desk = night_with_backups()
+  _ = arrive_at(edit desk, "03-01T23:30:00", 11)
+  for line in ["SWAP 1 2027-03-01 Ed", "APPROVE 1", "SWAP 1 2027-03-01 Ann", "APPROVE 2"] {
+    desk.ok(line)
+  }
+
+  expect desk.admitted_at("03-01T23:50:00") == "Ann Cy"
+}

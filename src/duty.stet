@@ -26,13 +26,41 @@ pub fn Duty.is_covered_by(self, name: Name, now: Moment) -> Bool {
 
 // A backup's turn lasts until somebody comes, since they may be on their way when the next begins.
 pub fn Duty.is_open_to(self, name: Name, now: Moment) -> Bool {
+  // The first backup's turn comes after one wait, the second's after two, and so on.
+  claim result
+    == (not @has_arrived and @cover is none and now < @ends and any i in 0..@backups.size {
+      @backups[i] == name and now >= @starts + 1m * @wait * (i + 1)
+    })
+
+  // No backup gets in before the assistant is late.
+  claim if result { now > @starts }
+
   if @has_arrived or @cover is not none { return false }
   place = @backups.find(name) else return false
   @starts + 1m * @wait * (place + 1) <= now < @ends
 }
 
+// Nobody gets in ahead of a backup whom the owner would rather have.
+pub proof fn nobody_jumps_the_line(duty: Duty, name: Name, earlier: Size, now: Moment) {
+  claim if duty.is_open_to(name, now)
+      and duty.backups.find(name) is some(place)
+      and earlier < place {
+    duty.is_open_to(duty.backups[earlier], now)
+  }
+}
+
+// The owner isn't left alone: from the end of the first wait, somebody can come and cover.
+pub proof fn somebody_can_cover(duty: Duty, now: Moment) {
+  require not duty.has_arrived, duty.cover is none, duty.backups.size > 0
+  claim if duty.starts + 1m * duty.wait <= now < duty.ends { duty.is_open_to(duty.backups[0], now) }
+}
+
 // One person can't stand in for two, so a backup who's already covering stays with that duty.
 pub fn duty_to_cover(duties: [Duty], name: Name, now: Moment) -> Duty? {
+  claim (result is not none)
+    == duties.any(duty => duty.is_covered_by(name, now) or duty.is_open_to(name, now))
+  claim if result is some(duty) { duty.backups.has(name) and duty.starts <= now < duty.ends }
+
   duties.first_where(duty => duty.is_covered_by(name, now))
     else duties.first_where(duty => duty.is_open_to(name, now))
 }

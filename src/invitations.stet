@@ -17,6 +17,10 @@ pub Invitations is store.Tables
 pub fn Invitations.new() -> Invitations { Invitations {} }
 
 pub fn Invitations.admit(self, name: Name, now: Moment) -> Bool {
+  claim result == any id: Id {
+    @given.row(id) is some(each) and each.guest == name and each.from <= now < each.until
+  }
+
   @given.all().values().any(each => each.guest == name and each.from <= now < each.until)
 }
 

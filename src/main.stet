@@ -10,10 +10,15 @@ import tzdata
 import server/saved_state
 import ./client
 import ./door { Home }
+import ./schedule
 import ./serve
+import ./swaps
 import ./state { database }
 import ./values
 import ./wire
+
+// A duty changes hands only when a swap is approved.
+claim never uses schedule.Schedule.hand_over except [swaps.Swaps.approve]
 
 type Mode =
   | serve(ServeOptions)                     // run the server

@@ -32,6 +32,11 @@ pub table may_send(sender: Sender, action: Action) -> Bool {
   _       | _                                     => false
 }
 
+// Whoever has the keypad's key or the staff's can do no more than propose a swap.
+claim every sender: Sender, command: Command {
+  if may_send(sender, :change(command)) { sender is :owner or command is :propose(_) }
+}
+
 pub fn parse(command: Str) -> Action {
   words = command.words().list()
   match words[..] {

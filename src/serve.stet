@@ -54,6 +54,11 @@ fn Caller.reply(self, answer: Str) {
 }
 
 fn respond(caller: Caller, home: Home) {
+  // No command is run unless its sender may send it.
+  claim before change(_, _, _, command) {
+    protocol.may_send(caller.verified.request.sender, :change(command))
+  }
+
   request = caller.verified.request
   action = protocol.parse(request.command) catch rejection { return caller.reply(rejection.line()) }
   if not protocol.may_send(request.sender, action) {

@@ -61,8 +61,13 @@ pub State is saved_state.Stored {
   fn rules(before: State, after: State, edit tx: saved_state.Tx) {
     stays_revoked =
       after.badges.issued.all_old_rows(before.badges.issued, row => not row.is_revoked)
-    tx.guard_rule("a revoked badge stays revoked", stays_revoked)
+    kept_stays_revoked = tx.keeps_rule("a revoked badge stays revoked", stays_revoked)
+    proved require kept_stays_revoked
   }
+}
+
+spec fn State.visits_for(self, request: RequestId, badge: Badge) -> Int {
+  @visits.rows_with(it => it.request, (request, badge)).size()
 }
 
 // Returns the visit that an earlier copy of this request recorded.
@@ -72,13 +77,18 @@ pub fn State.earlier_visit(self, request: RequestId, badge: Badge) -> Visit? {
 }
 
 // Makes room by forgetting the oldest visits, but never one whose request could still be replayed.
-pub fn State.add_visit(edit self, take visit: Visit, keep: Size = visits_to_keep) {
-  now = visit.at
+pub fn State.add_visit(edit self, visit: Visit, keep: Size = visits_to_keep) {
+  proved require @visits_for(visit.request, visit.badge) == 0
+  claim @earlier_visit(visit.request, visit.badge)?.sent == visit.sent
+
+  for (number, oldest) in @visits.all().limit(max(@visits.size() + 1 - keep, 0)).to_list() {
+    invariant @visits_for(visit.request, visit.badge) == 0
+
+    if not values.is_fresh(oldest.sent, visit.at) { @visits.remove(number) }
+  }
+
   @visit_count += 1
   @visits.insert(@visit_count, visit)
-  for (number, oldest) in @visits.all().limit(max(@visits.size() - keep, 0)).to_list() {
-    if not values.is_fresh(oldest.sent, now) { @visits.remove(number) }
-  }
 }
 
 pub fn State.earlier_answer(self, request: Request) -> Text? {
