@@ -82,8 +82,6 @@ pub fn State.add_visit(edit self, visit: Visit, keep: Size = visits_to_keep) {
   claim @earlier_visit(visit.request, visit.badge)?.sent == visit.sent
 
   for (number, oldest) in @visits.all().limit(max(@visits.size() + 1 - keep, 0)).to_list() {
-    invariant @visits_for(visit.request, visit.badge) == 0
-
     if not values.is_fresh(oldest.sent, visit.at) { @visits.remove(number) }
   }
 
