@@ -71,6 +71,11 @@ fn main() -> u8 {
       wire.check_keys()
       data: Path = options.data?.path() else "data"
       with saved_state.Store = database.open_in(data) {
+        // Otherwise a badge that was revoked would work again, and could never be stopped.
+        if database.state().badges.issued.has(home.owner_badge) {
+          fail settings.invalid("OWNER_BADGE", "was issued to someone else")
+        }
+
         database.upkeep().run(() => listen(options.listen, home))
       }
     }

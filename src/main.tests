@@ -192,3 +192,14 @@ test "only the owner can see badge numbers and visits, and only with a fresh req
     expect send(listing).starts_with("CLOCK")
   })
 }
+
+test "the owner can change his badge, but not to one that was someone else's" {
+  with_server(() => {
+    expect owner("BADGE 11 Ann") == "OK" and owner("REVOKE 11") == "OK"
+    send_sigterm()
+    expect run_command("OWNER_BADGE=11 serve --zone UTC --listen 127.0.0.1:8090").exit_code == 2
+
+    start(["OWNER_BADGE=2"])
+    expect knock(2) == "ADMIT Welcome home." and knock(1).starts_with("REFUSE")
+  })
+}
