@@ -111,3 +111,46 @@ test "an invitation is for a badge holder, and a period that isn't over" {
   ])
   expect desk.send("INVITE Ed 0000-01-01T00:00 9999-12-31T23:59") == "OK 1"
 }
+
+// Each `_` stands for an argument.
+const forms: [Str] = [
+  "BADGE _ Flo",
+  "BADGE 30 _",
+  "REVOKE _",
+  "SHIFT Bo _ 08:00 16:00",
+  "SHIFT Bo fri _ _",
+  "DROP _",
+  "BACKUPS 1 _ Bo",
+  "BACKUPS _ 5 _",
+  "SWAP 1 _ Bo",
+  "SWAP 1 _ 2 _",
+  "APPROVE _",
+  "DECLINE _",
+  "INVITE Ed _ _",
+  "UNINVITE _",
+  "LIST _",
+  "LIST visits _",
+  "LIST 2027-03-01 _",
+  "CHECK _",
+  "_",
+]
+
+const odd_words: [Str] = [
+  "", "0", "-1", "11", "1440", "9223372036854775807", "9223372036854775808", "00:00", "23:59",
+  "0000-01-01", "9999-12-31", "0000-01-01T00:00", "9999-12-31T23:59", "2027-03-28T01:30", "é:é",
+  ",",
+]
+
+test "no odd argument causes a panic, or shuts the owner out" (text: Text) {
+  var desk = Desk(
+    ["SHIFT Ann mon,fri,sat 22:00 07:00", "SHIFT Cy fri,sat 00:00 12:00"],
+    zone_name: "Pacific/Apia",
+  )
+  for form in forms {
+    for word in odd_words { _ = desk.send(form.replace("_", word)) }
+    _ = desk.send(form.replace("_", text))
+  }
+
+  expect desk.send("LIST invitations").starts_with("OK")
+  expect desk.knock(1) is :admit(_, :owner)
+}

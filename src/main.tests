@@ -203,3 +203,19 @@ test "the owner can change his badge, but not to one that was someone else's" {
     expect knock(2) == "ADMIT Welcome home." and knock(1).starts_with("REFUSE")
   })
 }
+
+test "a signed request with a bad ID or timestamp is ignored" {
+  with_server(() => {
+    for header in [
+      "short 1",
+      "1234567é 1",
+      "12345678 -1",
+      "12345678 9223372036854775807",
+      "12345678",
+    ] {
+      expect send(signed(key_of("keypad"), "keypad {header} CHECK 1")) == ""
+    }
+
+    expect knock(1) == "ADMIT Welcome home."
+  })
+}
