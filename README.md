@@ -1,3 +1,94 @@
 # Care Shift Door Check
 
-A UDP server that tells a home keypad whether to admit a personal assistant. SPEC.md is the brief.
+A UDP server that tells a home keypad whether to admit a personal assistant, and what to announce indoors. It follows the owner's weekly shifts, the swaps that he approves and his invitations, and lets his backups in by turns when someone hasn't arrived. NOTES.md has the open questions.
+
+## Running it
+
+    stet build    # writes tmp/main
+
+    export OWNER_BADGE=4711
+    export KEYPAD_KEY=$(openssl rand -hex 32) OWNER_KEY=$(openssl rand -hex 32)
+    export STAFF_KEY=$(openssl rand -hex 32)    # optional
+    tmp/main serve --listen 127.0.0.1:7400 --zone Europe/London --data data &
+
+    door() { tmp/main send --to 127.0.0.1:7400 "$@"; }
+    door BADGE 1001 Ann
+    door BADGE 1002 Bo
+    door BADGE 1003 Cy
+    door SHIFT Ann mon,tue 22:00 07:00      # OK 1
+    door BACKUPS 1 15 Bo Cy                 # Bo from 22:15, and Cy from 22:30
+    door --as staff SWAP 1 2035-01-01 Cy    # OK 1
+    door APPROVE 1
+    door LIST 2035-01-01                    # 1 Cy 2035-01-01T22:00 2035-01-02T07:00
+    door --as keypad CHECK 4711             # ADMIT 1799316030 Welcome home.
+    door REVOKE 1001
+    door --as keypad CHECK 1001             # REFUSE Someone tried Ann's revoked badge.
+
+The keys have to differ, and have at least 32 bytes. The keypad, the owner and the assistants each get only their own, and STAFF_KEY should be changed when someone leaves. Datagrams are signed but not encrypted, so keep them on a network where nobody else can read badge numbers. The time zones' rules are built in, so rebuild if your country changes its own.
+
+## Who gets in
+
+The first line that applies decides.
+
+1. The owner's badge is admitted.
+2. A revoked or unknown badge is refused.
+3. A shift's assistant is admitted from 15 minutes before it until it ends. An approved swap changes who that is for one date.
+4. While nobody has arrived for a shift, its first backup is admitted after one wait, the second after two, and so on. The one who comes can go in and out until the shift ends, and the others are called off. The late assistant still gets in.
+5. A guest is admitted during their invitation.
+6. Anyone else is refused.
+
+## Commands
+
+Dates and times are the home's, and a name is one word. A shift's date is the day that it begins.
+
+| Command | Sender | What it does |
+|-|-|-|
+| `CHECK badge` | keypad | Answers `ADMIT until announcement` or `REFUSE announcement`, and records the visit |
+| `BADGE badge name` | owner | Issues a badge to an assistant or a guest who has no other that works |
+| `REVOKE badge` | owner | Stops it for good. Its holder keeps their shifts, and can be issued a new one |
+| `SHIFT name mon,tue 22:00 07:00` | owner | Adds a weekly shift, which ends the next day unless the second time is later |
+| `DROP shift` | owner | Removes it |
+| `BACKUPS shift minutes name…` | owner | Sets its wait and its backups, in order. `BACKUPS shift` clears them |
+| `SWAP shift date name` | staff, owner | Proposes that someone else works that date |
+| `SWAP shift date shift date` | staff, owner | Proposes a trade |
+| `APPROVE swap`, `DECLINE swap` | owner | Settles a proposal |
+| `INVITE name 2035-01-01T14:00 2035-01-01T16:00` | owner | Invites a badge holder |
+| `UNINVITE invitation` | owner | Withdraws that |
+| `LIST shifts`, `LIST swaps` | staff, owner | Lists shifts, or the swaps that await approval |
+| `LIST badges`, `LIST invitations`, `LIST visits`, `LIST date` | owner | Lists those, or a date's shifts and who came |
+
+A command is answered with `OK`, `OK number` for something new, or `ERR word explanation`. A listing is `OK` and then a line for each row. If it ends with `MORE 12`, ask again with that number, as in `LIST shifts 12`.
+
+There's room for 10,000 badges, 1,000 each of shifts, waiting swaps and invitations, and 20 backups for a shift. The latest 100,000 visits are kept.
+
+## The protocol
+
+Each datagram is UTF-8 text of at most 1,200 bytes.
+
+    request:  SIGNATURE SENDER ID TIME COMMAND
+    reply:    SIGNATURE ANSWER
+
+- SENDER is `keypad`, `owner` or `staff`. ID is 8 to 64 random letters and digits, and is new for each request. TIME is in Unix seconds.
+- A request's SIGNATURE is the HMAC-SHA-256, in hex, of everything after its first space, under the sender's key. A reply's is that of the request's SIGNATURE, a space and the ANSWER. A datagram that isn't properly signed gets no reply, and a client has to ignore such a reply too.
+- If no reply comes, send the same datagram again. It isn't acted on twice, and gets the first answer, unless its badge has been revoked meanwhile. Speak one announcement for each ID.
+- `ADMIT until` means that the door is unlocked until that Unix time by the keypad's own clock, which is 30 seconds after the first copy's TIME. Don't count from when the reply arrives.
+- `CLOCK time` means that TIME was over 10 seconds off. Set the clock, and send again with the same ID.
+
+## What's proved
+
+These hold for the functions that decide, taking the store's tables to work as documented.
+
+- The owner's badge is never refused. At worst, the keypad is told to correct its clock.
+- A revoked or unknown badge is never admitted, even by a repeated request. An issued badge can always be revoked, and no saved change brings it back.
+- A new check of any other badge, from a keypad whose clock is right, is admitted exactly when its holder is invited, or is working, covering or eligible for one of the shifts that were found. Finding the shifts, with their hours, swaps, usable backups and arrivals, is only tested.
+- Among a shift's usable backups, each becomes eligible exactly at their turn while nobody has arrived, and never ahead of one who's earlier in the list.
+- A decided check is recorded. While that record is kept, a repeat changes nothing, and can only unlock until the first copy's time.
+- Proposing or declining a swap changes no badge, shift or invitation, and a rejected command changes none either. Of the commands that change badges, shifts, swaps or invitations, only a proposal is run for a sender who isn't the owner.
+
+## What's only tested
+
+The rest is tested, by examples, against a plain model over random weeks, and on a simulated network and disk. That includes signatures, parsing, listings, overnight shifts and clock changes, what an approval does, repeats of commands, callers who come at once, and that confirmed changes survive a power failure. test/run.py runs the built server with its tables full.
+
+## The code
+
+In src/, **door** decides a check from **badges**, **schedule**, **duty** and **invitations**. **commands**, **swaps** and **listings** carry out the other requests, which **protocol** parses and **wire** signs. **state** is what's saved, **serve** is the server's loop, and **client** is `send`.
