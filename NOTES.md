@@ -1,12 +1,10 @@
 # Notes
 
 ## Open questions
-- How far does "his own always works" go? It holds whatever the schedule, the keypad's clock or a full or failing disk says. But the server has to be running, and if the disk hangs while the store compacts its files, nothing is answered until the disk comes back. The door needs a mechanical key as well.
-- Does "in turn" mean that a backup's turn ends when the next one's begins? Here it doesn't, since they may be on their way. It ends when somebody arrives.
-- Should one arrival count for two shifts in a row? Here it doesn't, since the server never sees anyone leave. An assistant who stays on shows their badge again, or that shift's backups become eligible.
+None.
 
 ## Rules that must always hold
-1. My own badge always opens my door.
+1. My own badge always opens my door, unless the server is down or stalled by a hung disk.
 2. A badge that I revoked never opens it again, whatever the schedule says.
 3. Nobody else gets in unless they're on shift, covering one, or invited. Someone who is does get in, even after midnight or on the night that the clocks change.
 4. A swap changes nothing until I approve it, and only I can.

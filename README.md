@@ -26,14 +26,16 @@ A UDP server that tells a home keypad whether to admit a personal assistant, and
 
 The keys have to differ, and have at least 32 bytes. The keypad, the owner and the assistants each get only their own, and STAFF_KEY should be changed when someone leaves. Datagrams are signed but not encrypted, so keep them on a network where nobody else can read badge numbers. The time zones' rules are built in, so rebuild if your country changes its own.
 
+**The door needs a mechanical key too.** The owner's badge works whatever the schedule, the keypad's clock or a full or failing disk says. But no badge, not even his, can work while the server is down or stalled by a hung disk, as it is if the disk hangs while the store compacts its files.
+
 ## Who gets in
 
 The first line that applies decides.
 
 1. The owner's badge is admitted.
 2. A revoked or unknown badge is refused.
-3. A shift's assistant is admitted from 15 minutes before it until it ends. An approved swap changes who that is for one date.
-4. While nobody has arrived for a shift, its first backup is admitted after one wait, the second after two, and so on. The one who comes can go in and out until the shift ends, and the others are called off. The late assistant still gets in.
+3. A shift's assistant is admitted from 15 minutes before it until it ends. An approved swap changes who that is for one date. An assistant with two shifts in a row shows their badge for each, or the second one's backups become eligible.
+4. While nobody has arrived for a shift, its first backup is admitted after one wait, the second after two, and so on. An earlier backup stays eligible when the next one's turn begins. The one who comes can go in and out until the shift ends, and the others are called off. The late assistant still gets in.
 5. A guest is admitted during their invitation.
 6. Anyone else is refused.
 

@@ -44,7 +44,7 @@ test "the door follows the same rules when the disk is full or broken" {
 }
 
 // A minute after it starts, the store compacts its files, and the whole process waits for the two
-// syncs that this takes. So the door can't be asked to answer during those (NOTES.md).
+// syncs that this takes. So the door can't be asked to answer during those (README.md).
 test "the door doesn't wait for a slow disk to save a visit" {
   with_household(() => {
     set_disk_fault(:slow(60s))
