@@ -2,8 +2,9 @@
 // 2027-03-01, just after 09:00 UTC.
 import tasks
 import server/scenarios {
-  checkpoint, power_loss, run_command, send_sigterm, start, stored_rows, wait,
+  checkpoint, move_clock, power_loss, run_command, send_sigterm, start, stored_rows, wait,
 }
+import ./desk { moment }
 import ./scene { key_of, knock, now_seconds, owner, request, send, signed }
 
 with scenarios
@@ -217,5 +218,71 @@ test "a signed request with a bad ID or timestamp is ignored" {
     }
 
     expect knock(1) == "ADMIT Welcome home."
+  })
+}
+
+fn set_clock(when: Str) { move_clock(moment(when) - Moment.from_ms(checkpoint().at)) }
+
+fn order(lines: [Str]) {
+  for line in lines { expect owner(line).starts_with("OK") }
+}
+
+test "who came last week doesn't change when next week does, or after a power failure" {
+  with_server(() => {
+    set_clock("02-01T09:00:00")
+    order(["BADGE 11 Ann", "BADGE 12 Bo", "BADGE 13 Cy", "BADGE 14 Di"])
+    order(["SHIFT Ann mon,tue 22:00 07:00", "BACKUPS 1 15 Bo Cy"])
+    set_clock("02-01T22:00:00")
+    expect knock(11).starts_with("ADMIT")
+    set_clock("02-02T22:20:00")
+    expect knock(12).starts_with("ADMIT")
+
+    set_clock("02-03T12:00:00")
+    order(["REVOKE 11", "BADGE 21 Ann"])
+    worked = "OK\n1 Ann 2027-02-01T22:00 2027-02-02T07:00 arrived"
+    expect owner("LIST 2027-02-01") == worked
+
+    order(["BACKUPS 1 15 Cy Di", "REVOKE 12"])
+    covered_by_bo = "OK\n1 Ann 2027-02-02T22:00 2027-02-03T07:00 covered by Bo"
+    expect owner("LIST 2027-02-02") == covered_by_bo
+
+    set_clock("02-08T22:00:00")
+    expect knock(21).starts_with("ADMIT")
+    set_clock("02-08T23:00:00")
+    order(["REVOKE 21", "BADGE 31 Ann"])
+    expect owner("LIST 2027-02-08") == "OK\n1 Ann 2027-02-08T22:00 2027-02-09T07:00"
+    set_clock("02-08T23:05:00")
+    expect knock(14) == "ADMIT Di is here to cover for Ann."
+    set_clock("02-09T07:00:00")
+    order(["BACKUPS 1"])
+    covered_by_di = "OK\n1 Ann 2027-02-08T22:00 2027-02-09T07:00 covered by Di"
+    expect owner("LIST 2027-02-08") == covered_by_di
+
+    order(["SWAP 1 2027-02-09 Cy", "APPROVE 1"])
+    set_clock("02-15T23:00:00")
+    order(["DROP 1"])
+    missed = "OK\n1 Cy 2027-02-09T22:00 2027-02-10T07:00"
+    expect owner("LIST 2027-02-09") == missed
+    expect owner("LIST 2027-02-15") == "OK" and owner("LIST shifts") == "OK"
+    expect knock(31) == "REFUSE Ann is at the door, but isn't due now."
+    expect owner("DROP 1").starts_with("ERR missing")
+
+    set_clock("02-16T06:59:00")
+    expect owner("SHIFT Ann mon,tue 21:00 07:00") == "OK 2"
+    set_clock("02-16T07:00:00")
+    expect owner("SHIFT Di mon 22:00 07:00") == "OK 3"
+    expect owner("LIST 2027-02-15") == "OK\n2 Ann 2027-02-15T21:00 2027-02-16T07:00"
+    expect owner("LIST 2027-01-25") == "OK"
+
+    power_loss()
+    start([])
+    for later in [0s, 24h * 731] {
+      move_clock(later)
+      order(["BACKUPS 2 15 Cy"])
+      expect owner("LIST 2027-02-01") == worked
+      expect owner("LIST 2027-02-02") == covered_by_bo
+      expect owner("LIST 2027-02-08") == covered_by_di
+      expect owner("LIST 2027-02-09") == missed
+    }
   })
 }
