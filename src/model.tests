@@ -1,5 +1,5 @@
-// Compares the door with a plain model of README.md's rules, over random weeks. The model counts
-// minutes and days from Monday 2027-03-01, and calls none of the program's code.
+// Compares the door and `LIST date` with a plain model of README.md's rules, over random weeks. The
+// model counts minutes and days from Monday 2027-03-01, and calls none of the program's code.
 import random
 import ./desk { Desk, moment }
 
@@ -22,6 +22,8 @@ data Slot {
   covered: Int = 0,
 }
 
+data Row { date: Int, shift: Int, line: Text }
+
 data Model {
   now: Int = 0,
   cards: Map<Int, Card> =
@@ -31,6 +33,7 @@ data Model {
   swaps: List<(Slot, Text)> = [],  // the slot as it was, and who wants it
   settled: Set<Int> = Set(),
   invitations: List<(Text, Int, Int)> = [],
+  finished: List<Row> = [],  // each is written down as its shift ends, and never touched again
 }
 
 fn Model.has_card(self, name: Str) -> Bool {
@@ -87,6 +90,31 @@ fn clock_text(minute: Int) -> Text {
 
 fn local_text(minute: Int) -> Text { "{date_text(minute / day)}T{clock_text(minute)}" }
 
+fn Model.row(self, slot: Slot) -> Row {
+  var line = "{slot.shift} {slot.assistant} {local_text(slot.starts)} {local_text(slot.ends)}"
+  if @holds(slot.assistant, slot.arrived) or @holds(slot.assistant, slot.covered) {
+    line.add(" arrived")
+  }
+
+  for name in slot.backups {
+    if name != slot.assistant and @holds(name, slot.covered) { line.add(" covered by {name}") }
+  }
+
+  Row { date: slot.date, shift: slot.shift, line }
+}
+
+fn Model.wait(edit self, minutes: Int) {
+  ending = @slots.filter(slot => @now < slot.ends <= @now + minutes).map(slot => @row(slot))
+  @finished.append(ending)
+  @now += minutes
+}
+
+fn Model.listing(self, date: Int) -> Text {
+  unfinished = @slots.filter(slot => slot.date == date and @now < slot.ends).map(slot => @row(slot))
+  rows = @finished.filter(row => row.date == date) + unfinished
+  "OK" + rows.sorted_by(row => row.shift).map(row => "\n{row.line}").join("")
+}
+
 // Makes a random change in the model, and returns its command and whether that should be accepted.
 fn Model.change(edit self, edit rng: random.Rng) -> (Text, Bool) {
   (name, now) = (people[rng.below(5)], @now)
@@ -129,7 +157,7 @@ fn Model.change(edit self, edit rng: random.Rng) -> (Text, Bool) {
       @slots.retain(slot => slot.shift != near.shift)
       ("DROP {near.shift}", true)
     }
-    else => @add_shift(name, now + 15 * rng.below(8), 15 * (1 + rng.below(96)))
+    else => @add_shift(name, max(now + 15 * (rng.below(12) - 4), 0), 15 * (1 + rng.below(96)))
   }
 }
 
@@ -167,12 +195,19 @@ fn Model.add_shift(edit self, name: Str, first: Int, length: Int) -> (Text, Bool
   (line, true)
 }
 
+fn expect_listings(edit desk: Desk, model: Model, first: Int, last: Int) {
+  for date in first..=last {
+    expect desk.send("LIST {date_text(date)}") == model.listing(date)
+  }
+}
+
 // Returns the announcements of those who got in.
 fn compare(seed: u64) -> List<Text> {
   var rng = random.new(seed), desk = Desk(zone_name: "Asia/Kolkata"), model = Model {}
   var announcements = List<Text>()
   while model.now < 9 * day {
-    model.now += if rng.below(30) == 0 { 12 * 60 } else { 5 * rng.below(6) }
+    expect_listings(edit desk, model, max(model.now / day - 1, 0), model.now / day + 1)
+    model.wait(if rng.below(30) == 0 { 12 * 60 } else { 5 * rng.below(6) })
     desk.now = moment("02-28T18:30:00") + 1m * model.now
     if rng.below(2) == 0 {
       (line, is_allowed) = model.change(edit rng)
@@ -190,10 +225,11 @@ fn compare(seed: u64) -> List<Text> {
     }
   }
 
+  expect_listings(edit desk, model, 0, 20)
   announcements
 }
 
-test "the door agrees with a plain model" (seed: u64) { _ = compare(seed) }
+test "the door and the list of who came agree with a plain model" (seed: u64) { _ = compare(seed) }
 
 test "the model's random weeks let people in for every reason" {
   announcements = List.filled_by(10, seed => compare(u64(seed))).flat_map(each => each)
