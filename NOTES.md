@@ -1,7 +1,7 @@
 # Notes
 
 ## Open questions
-None.
+- What does "over" mean if the server's clock is wrong? Here the listing trusts the clock, as the door does, so a change or an arrival counts for every shift that the clock says hasn't ended. If it's set back into a finished shift, that row can change again. Never letting the listing's time go back would be worse: one command under a clock that's a year fast would freeze the next year's rows.
 
 ## Rules that must always hold
 1. My own badge always opens my door, unless the server is down or stalled by a hung disk.
@@ -11,15 +11,18 @@ None.
 5. If my assistant hasn't arrived, my backups can get in, in the order that I chose, and not before their turn.
 6. A request that's sent twice is one arrival, and doesn't keep the door unlocked any longer.
 7. What I was told is saved stays saved, even if the power fails.
+8. Once a shift is over, nothing that I do changes what the listing says about it.
+9. The record of the past never lets anyone in: a revoked badge and a dropped shift open nothing.
 
 ## Other rules
-- On the night that the clocks change, a time that's skipped means the moment of the jump, and one that comes twice means the first.
+- On the night that the clocks change, a time that's skipped means the moment of the jump, and one that comes twice means the first. A finished row shows a skipped time by the zone that the server has now.
 - A backup with no working badge, or who is that duty's own assistant, is skipped, and those after them move up.
-- An arrival stops counting if its badge is revoked, or if that backup is taken off the list, so the other backups can come.
+- An arrival stops counting if, before its shift ends, its badge is revoked or that backup is taken off the list, so the other backups can come.
 - Someone who is on their own shift, or already covering one, isn't counted as cover for another.
 - After a swap during a shift, it's the new assistant who has to arrive. The backups' turns still count from the shift's start.
 - If a visit can't be saved within 2 seconds, the door answers from what's already saved. That visit may be missing from the list, and then doesn't call off the backups. A command gets `ERR unsaved` instead, so a badge may go on working until its `REVOKE` gets `OK`.
 - The server won't start if OWNER_BADGE is a number that was ever issued to someone else.
 - A badge is a number of up to 18 digits, and leading zeros make no difference. A name has up to 40 bytes, and has to be spelled as it was in `BADGE`.
 - A swap can't be approved if its shift is over or has changed hands, or if whoever would take it has no working badge.
+- Data from before changes were dated doesn't say when they were made. Its shifts have rows for every earlier week, with the backups that they had at the upgrade, and its revoked badges count as never having arrived.
 - The latest 10,000 commands are remembered for their repeats. A copy of an older command, or of a forgotten visit, gets `CLOCK`.

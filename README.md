@@ -49,7 +49,7 @@ Dates and times are the home's, and a name is one word. A shift's date is the da
 | `BADGE badge name` | owner | Issues a badge to an assistant or a guest who has no other that works |
 | `REVOKE badge` | owner | Stops it for good. Its holder keeps their shifts, and can be issued a new one |
 | `SHIFT name mon,tue 22:00 07:00` | owner | Adds a weekly shift, which ends the next day unless the second time is later |
-| `DROP shift` | owner | Removes it |
+| `DROP shift` | owner | Removes it, apart from its finished rows in `LIST date` |
 | `BACKUPS shift minutes name…` | owner | Sets its wait and its backups, in order. `BACKUPS shift` clears them |
 | `SWAP shift date name` | staff, owner | Proposes that someone else works that date |
 | `SWAP shift date shift date` | staff, owner | Proposes a trade |
@@ -61,7 +61,9 @@ Dates and times are the home's, and a name is one word. A shift's date is the da
 
 A command is answered with `OK`, `OK number` for something new, or `ERR word explanation`. A listing is `OK` and then a line for each row. If it ends with `MORE 12`, ask again with that number, as in `LIST shifts 12`.
 
-There's room for 10,000 badges, 1,000 each of shifts, waiting swaps and invitations, and 20 backups for a shift. The latest 100,000 visits are kept.
+A row of `LIST date` follows the owner's changes until its shift ends, and from then on stays as it was, whether or not anybody came. So a new shift's first row is the first that hadn't ended when it was added. Finished rows are never forgotten.
+
+There's room for 10,000 badges, 1,000 each of shifts, waiting swaps and invitations, and 20 backups for a shift. Dropped shifts don't count. The latest 100,000 visits are kept.
 
 ## The protocol
 
@@ -93,4 +95,4 @@ The rest is tested, by examples, against a plain model over random weeks, and on
 
 ## The code
 
-In src/, **door** decides a check from **badges**, **schedule**, **duty** and **invitations**. **commands**, **swaps** and **listings** carry out the other requests, which **protocol** parses and **wire** signs. **state** is what's saved, **serve** is the server's loop, and **client** is `send`.
+In src/, **door** decides a check from **badges**, **schedule**, **duty** and **invitations**. **commands**, **swaps** and **listings** carry out the other requests, which **protocol** parses and **wire** signs. **timesheet** works out who came on a date. **state** is what's saved, **serve** is the server's loop, and **client** is `send`.

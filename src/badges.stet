@@ -1,12 +1,17 @@
 // Who holds each badge. A person has at most one that works, so revoking it shuts them out.
 import server/store
+import ./calendar { WallTime }
 import ./rejection { Rejection }
 import ./values { Badge, Name }
 
 const max_badges = 10_000
 
 // A revoked badge keeps its row, so that its number is never issued again.
-pub data Issued { holder: Name, is_revoked: Bool = false }
+pub data Issued {
+  holder: Name,
+  is_revoked: Bool = false,
+  revoked_at: WallTime? = none,  // Older data doesn't say, and then it counts as always revoked.
+}
 
 data BadgeIndexes { working: store.Index<Text> }
 
@@ -30,6 +35,13 @@ pub fn Badges.working_holder(self, badge: Badge?) -> Name? {
   if issued.is_revoked { none } else { issued.holder }
 }
 
+// Returns none unless there's a badge, and it wasn't revoked before `end`.
+pub fn Badges.holder_until(self, badge: Badge?, end: WallTime) -> Name? {
+  issued = try @issued.get(try badge)
+  has_lasted = not issued.is_revoked or (issued.revoked_at is some(at) and end <= at)
+  if has_lasted { issued.holder } else { none }
+}
+
 pub fn Badges.has_working_badge(self, name: Name) -> Bool {
   @issued.count_by(it => it.working, name) > 0
 }
@@ -45,6 +57,8 @@ pub fn Badges.issue(edit self, badge: Badge, holder: Name) {
   @issued.insert(badge, Issued { holder })
 }
 
-pub fn Badges.revoke(edit self, badge: Badge) {
-  if not @issued.update(badge, issued => { issued.is_revoked = true }) { fail Rejection.missing }
+pub fn Badges.revoke(edit self, badge: Badge, now: WallTime) {
+  issued = @issued.get(badge) else fail Rejection.missing
+  if issued.is_revoked { return }
+  @issued.put(badge, Issued { ..issued, is_revoked: true, revoked_at: now })
 }

@@ -42,18 +42,19 @@ pub fn run(edit state: State, home: Home, command: Command, now: Moment) -> Text
     succeeds and state.badges.issued.row(badge)?.is_revoked == true
   }
 
+  wall_time = calendar.reached(home.zone, now)
   match command {
     :issue(badge, _) | :revoke(badge) if badge == home.owner_badge => fail Rejection.own_badge
     :issue(badge, holder) => state.badges.issue(badge, holder)
-    :revoke(badge) => state.badges.revoke(badge)
+    :revoke(badge) => state.badges.revoke(badge, wall_time)
     :add_shift(shift) => {
       state.badges.check_has_working_badge(shift.assistant)
-      return "OK {state.schedule.add(shift)}"
+      return "OK {state.schedule.add(shift, wall_time)}"
     }
-    :drop_shift(id) => state.schedule.drop(id)
+    :drop_shift(id) => state.schedule.drop(id, wall_time)
     :set_backups(id, backups) => {
       for name in backups.names { state.badges.check_has_working_badge(name) }
-      state.schedule.set_backups(id, backups)
+      state.schedule.set_backups(id, backups, wall_time)
     }
     :propose(proposal) => {
       id = state.swaps.propose(state.schedule, state.badges, home.zone, proposal, now)

@@ -1,12 +1,13 @@
 // The commands that only read. A listing is "OK" and then a line for each row. If it doesn't fit in
 // a datagram, its last line is "MORE" and the number to ask for the rest with.
 import time { Date, TimeOfDay }
+import ./calendar
 import ./door { Home }
-import ./duty { Duty }
 import ./protocol { Listing }
 import ./schedule { Shift }
 import ./state { State }
 import ./swaps { Swap }
+import ./timesheet { Entry }
 import ./wire
 
 const max_rows_size = wire.max_answer_size - "OK\nMORE {Int.max_value()}".size
@@ -28,9 +29,9 @@ pub fn run(state: State, home: Home, listing: Listing, after: Int?, now: Moment)
       .after(after)
       .to_list()
       .map(((number, shift)) => Row { number, text: describe_shift(shift) })
-    :day(date) => state.schedule.duties_on(state.badges, home.zone, date)
-      .filter(duty => duty.shift > (after else 0))
-      .map(duty => Row { number: duty.shift, text: describe_duty(home, duty) })
+    :day(date) => timesheet.entries_on(state.schedule, state.badges, date)
+      .filter(entry => entry.shift > (after else 0))
+      .map(entry => Row { number: entry.shift, text: describe_entry(home, entry) })
     :swaps => state.swaps.pending.all()
       .after(after)
       .to_list()
@@ -83,10 +84,12 @@ fn describe_shift(shift: Shift) -> Text {
   "{text} backups {shift.backups.wait} {shift.backups.names.join(" ")}"
 }
 
-fn describe_duty(home: Home, duty: Duty) -> Text {
-  var text = "{duty.assistant} {local(home, duty.starts)} {local(home, duty.ends)}"
-  if duty.has_arrived { text.add(" arrived") }
-  if duty.cover is some(name) { text.add(" covered by {name}") }
+fn describe_entry(home: Home, entry: Entry) -> Text {
+  starts = calendar.moment_of(home.zone, entry.starts)
+  ends = calendar.moment_of(home.zone, entry.ends)
+  var text = "{entry.attendance.assistant} {local(home, starts)} {local(home, ends)}"
+  if entry.attendance.has_arrived { text.add(" arrived") }
+  if entry.attendance.cover is some(name) { text.add(" covered by {name}") }
   text
 }
 

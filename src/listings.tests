@@ -70,3 +70,19 @@ test "a long listing comes in pages that each fit in a datagram, with no row los
   expect all_pages(edit desk, "visits") == numbers.reversed()
   expect all_pages(edit desk, "badges").size == 26
 }
+
+test "dropped shifts keep their places in a date's pages, and leave room for new ones" {
+  var desk = Desk()
+  for _ in 0..1_000 { desk.ok("SHIFT Ann mon 08:00 16:00") }
+  expect desk.send("SHIFT Bo mon 16:00 22:00") == "ERR full"
+
+  desk.now = moment("03-01T16:00:00")
+  for id in 1..=1_000 by 10 {
+    desk.ok("DROP {id}")
+    desk.ok("SHIFT Bo mon 16:00 22:00")
+  }
+
+  expect desk.send("SHIFT Bo mon 16:00 22:00") == "ERR full"
+  expect all_pages(edit desk, "2027-03-01") == List.filled_by(1_100, i => i + 1)
+  expect all_pages(edit desk, "2027-03-08") == all_pages(edit desk, "shifts")
+}

@@ -3,7 +3,7 @@ import time { Date, TimeOfDay }
 import zone { LocalTime, Zone }
 import server/store
 import ./badges { Badges }
-import ./calendar { Weekday }
+import ./calendar { WallTime, Weekday }
 import ./duty { Duty }
 import ./rejection { Rejection }
 import ./values { Badge, Id, Name, WaitMinutes }
@@ -20,38 +20,88 @@ pub data Shift {
   starts: TimeOfDay,
   ends: TimeOfDay,
   backups: Backups = Backups {},
+  added: WallTime? = none,  // Older data doesn't say, and then it counts as always there.
 }
+
+// Returns when it starts and ends, or none if it doesn't begin on that date.
+pub fn Shift.hours_on(self, date: Date) -> (LocalTime, LocalTime)? {
+  if not @days.has(calendar.weekday_of(date)) { return none }
+  is_overnight = @ends.ms_since_midnight() <= @starts.ms_since_midnight()
+  end_date = if is_overnight { try date.plus_days(1) } else { date }
+  (LocalTime { date, time: @starts }, LocalTime { date: end_date, time: @ends })
+}
+
+pub data Dropped { shift: Shift, at: WallTime }
 
 // What has happened to one duty. An arrival names a badge and not a person, so that it stops
 // counting if that badge is revoked.
 pub data Events { swapped_to: Name? = none, arrived: Badge? = none, covered: Badge? = none }
 
+// Whose a duty is, and who came for it.
+pub data Attendance { assistant: Name, has_arrived: Bool, cover: Name? }
+
+// `holder` says whose a badge is, or returns none if it doesn't count.
+pub fn Events.attendance(
+  self,
+  usual_assistant: Name,
+  backups: Backups,
+  holder: fn(Badge?) -> Name?,
+) -> Attendance {
+  assistant = @swapped_to else usual_assistant
+  coverer = holder(@covered)
+  Attendance {
+    assistant,
+    // A backup who came may have been given the duty since.
+    has_arrived: holder(@arrived) == assistant or coverer == assistant,
+    cover: if coverer is some(name) and name != assistant and backups.names.has(name) {
+      name
+    } else {
+      none
+    },
+  }
+}
+
 pub type Schedule {
   pub readonly shifts: store.Table<Id, Shift> = store.Table(),
   pub readonly events: store.Table<(Id, Date), Events> = store.Table(),
   last_id: Id = 0,
+
+  // These are only for listing the past. Former backups are kept under the time they were replaced.
+  pub readonly dropped: store.Table<Id, Dropped> = store.Table(),
+  former_backups: store.Table<(Id, WallTime), Backups> = store.Table(),
 }
 
 pub Schedule is store.Tables
 
 pub fn Schedule.new() -> Schedule { Schedule {} }
 
-pub fn Schedule.add(edit self, take shift: Shift) -> Id {
+pub fn Schedule.add(edit self, take shift: Shift, now: WallTime) -> Id {
   if @shifts.size() >= max_shifts { fail Rejection.full }
   @last_id += 1
-  @shifts.insert(@last_id, shift)
+  @shifts.insert(@last_id, Shift { ..shift, added: now })
   @last_id
 }
 
-pub fn Schedule.drop(edit self, id: Id) {
-  if not @shifts.has(id) { fail Rejection.missing }
+pub fn Schedule.drop(edit self, id: Id, now: WallTime) {
+  shift = @shifts.get(id) else fail Rejection.missing
   @shifts.remove(id)
-  for key in @events.all().under(id).keys() { @events.remove(key) }
+  @dropped.insert(id, Dropped { shift, at: now })
 }
 
-pub fn Schedule.set_backups(edit self, id: Id, backups: Backups) {
+pub fn Schedule.set_backups(edit self, id: Id, backups: Backups, now: WallTime) {
   if backups.names.size > max_backups { fail Rejection.full }
-  if not @shifts.update(id, shift => { shift.backups = backups }) { fail Rejection.missing }
+  shift = @shifts.get(id) else fail Rejection.missing
+  former = @backups_until(id, now) else shift.backups
+
+  // If the clock has been set back, this also replaces the changes that seem to come after it.
+  for key in @former_backups.all().under(id).after((id, now)).keys() { @former_backups.remove(key) }
+  @former_backups.put((id, now), former)
+  @shifts.put(id, Shift { ..shift, backups })
+}
+
+// Returns the backups that a shift had just before `end`, or none if it still has them.
+pub fn Schedule.backups_until(self, id: Id, end: WallTime) -> Backups? {
+  @former_backups.all().under(id).from((id, end)).limit(1).values().first()
 }
 
 pub fn Schedule.hand_over(edit self, id: Id, date: Date, to: Name) {
@@ -72,33 +122,32 @@ pub fn Schedule.record_cover(edit self, duty: Duty, badge: Badge) {
   })
 }
 
-fn Schedule.events_of(self, id: Id, date: Date) -> Events { @events.get((id, date)) else Events {} }
+pub fn Schedule.events_of(self, id: Id, date: Date) -> Events {
+  @events.get((id, date)) else Events {}
+}
 
 // Returns none if the shift doesn't begin on that date.
 pub fn Schedule.duty(self, badges: Badges, home_zone: Zone, id: Id, date: Date) -> Duty? {
   shift = try @shifts.get(id)
-  if not shift.days.has(calendar.weekday_of(date)) { return none }
-  is_overnight = shift.ends.ms_since_midnight() <= shift.starts.ms_since_midnight()
-  end_date = if is_overnight { try date.plus_days(1) } else { date }
-  events = @events_of(id, date)
-  assistant = events.swapped_to else shift.assistant
-  backups = shift.backups.names.filter(name => name != assistant and badges.has_working_badge(name))
-  coverer = badges.working_holder(events.covered)
+  (starts, ends) = try shift.hours_on(date)
+  Attendance { assistant, has_arrived, cover } = @events_of(id, date)
+    .attendance(shift.assistant, shift.backups, badge => badges.working_holder(badge))
   Duty {
     shift: id,
     date,
-    starts: calendar.moment_of(home_zone, LocalTime { date, time: shift.starts }),
-    ends: calendar.moment_of(home_zone, LocalTime { date: end_date, time: shift.ends }),
+    starts: calendar.moment_of(home_zone, starts),
+    ends: calendar.moment_of(home_zone, ends),
     assistant,
-    // A backup who came may have been given the duty since.
-    has_arrived: badges.working_holder(events.arrived) == assistant or coverer == assistant,
-    backups,
+    has_arrived,
+    backups: shift.backups.names.filter(
+      name => name != assistant and badges.has_working_badge(name)
+    ),
     wait: shift.backups.wait,
-    cover: if coverer is some(name) and backups.has(name) { name } else { none },
+    cover,
   }
 }
 
-pub fn Schedule.duties_on(self, badges: Badges, home_zone: Zone, date: Date) -> List<Duty> {
+fn Schedule.duties_on(self, badges: Badges, home_zone: Zone, date: Date) -> List<Duty> {
   @shifts.all().keys().filter_map(id => @duty(badges, home_zone, id, date))
 }
 

@@ -34,7 +34,7 @@ test "no change may bring back a revoked badge" {
   var before = State.new(), tx = saved_state.fake_tx("", Moment.epoch())
   before.badges.issue(11, "Ann")
   after = copy before
-  before.badges.revoke(11)
+  before.badges.revoke(11, now: 0)
   saved_state.run_rules(before, after, edit tx)
   expect tx.broken_rule is not none
 }
