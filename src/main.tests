@@ -286,3 +286,29 @@ test "who came last week doesn't change when next week does, or after a power fa
     }
   })
 }
+
+// The build from before changes were dated wrote these files, on Thursday 2027-01-07. Ann came, Cy
+// covered for Bo, and Di came and then had her badge revoked. Ed has Ann's shift a week later.
+const old_data = embed "../test/old-data/"
+
+fn expect_old_listings() {
+  for (date, rows) in [
+    ("2026-01-08", ["1 Ann _", "2 Bo _", "3 Di _"]),
+    ("2027-01-07", ["1 Ann _ arrived", "2 Bo _ covered by Cy", "3 Di _"]),
+    ("2027-01-14", ["1 Ed _", "2 Bo _", "3 Di _"]),
+  ] {
+    expect owner("LIST {date}")
+      == "OK\n" + rows.join("\n").replace("_", "{date}T09:00 {date}T11:07")
+  }
+}
+
+test "older data lists what its own build listed, and its finished rows then stay" {
+  paths = old_data.map(file => "data/{file.0}")
+  files = List.filled_by(paths.size, i => (paths[i][..], old_data[i].1))
+  scenarios.run(main, settings: scene.settings, files: files, () => {
+    expect_old_listings()
+    order(["REVOKE 11", "REVOKE 14", "BACKUPS 2", "DROP 1", "DROP 2", "SHIFT Ed thu 09:00 17:00"])
+    start([])
+    expect_old_listings()
+  })
+}

@@ -1,0 +1,2 @@
+
+1617910456 6436 21 2 3345
