@@ -88,10 +88,12 @@ These hold for the functions that decide, taking the store's tables to work as d
 - Among a shift's usable backups, each becomes eligible exactly at their turn while nobody has arrived, and never ahead of one who's earlier in the list.
 - A decided check is recorded. While that record is kept, a repeat changes nothing, and can only unlock until the first copy's time.
 - Proposing or declining a swap changes no badge, shift or invitation, and a rejected command changes none either. Of the commands that change badges, shifts, swaps or invitations, only a proposal is run for a sender who isn't the owner.
+- No command from the owner or the staff changes, adds or removes the row of a shift that's over by the server's clock. That's of the row's hours, assistant, arrival and cover, and takes it that no shift number is used twice and only issued badges have arrived. It's only tested that the door's checks leave such a row alone, that a row is right in the first place, and that the listing and the door agree on when a shift ends.
+- `DROP` takes a shift out of the schedule, and the door only finds shifts that are in it. Only a listing works out the rows of the past.
 
 ## What's only tested
 
-The rest is tested, by examples, against a plain model over random weeks, and on a simulated network and disk. That includes signatures, parsing, listings, overnight shifts and clock changes, what an approval does, repeats of commands, callers who come at once, and that confirmed changes survive a power failure. test/run.py runs the built server with its tables full.
+The rest is tested, by examples, against a plain model over random weeks, and on a simulated network and disk. That includes signatures, parsing, listings, overnight shifts and clock changes, what an approval does, repeats of commands, callers who come at once, data from the previous build, and that confirmed changes survive a power failure. test/run.py runs the built server with its tables full.
 
 ## The code
 

@@ -1,11 +1,13 @@
 // The commands that change something. Each makes all of its checks before its first edit.
+import time { Date }
 import ./calendar
 import ./door { Home }
 import ./invitations { Invitation }
 import ./protocol { Command }
 import ./rejection { Rejection }
 import ./state { State }
-import ./values
+import ./timesheet { entry, if_over }
+import ./values { Id }
 import ./wire { Request }
 
 // Runs a command, unless an earlier copy of its request already has. A rejection is remembered
@@ -31,6 +33,20 @@ pub fn run(edit state: State, home: Home, command: Command, now: Moment) -> Text
       and identical(state.schedule, old state.schedule)
       and identical(state.invitations, old state.invitations)
   }
+
+  // No command changes, adds or removes the row of a shift that's over.
+  claim every id: Id, date: Date {
+    if entry(old state.schedule, old state.badges, id, date) returns before
+        and entry(state.schedule, state.badges, id, date) returns after
+        and timesheet.is_possible(old state, id, date) {
+      if_over(after, home.zone, now) == if_over(before, home.zone, now)
+    }
+  } by {
+    cases command
+  }
+
+  // A dropped shift leaves the schedule that the door reads.
+  claim if succeeds and command is :drop_shift(id) { state.schedule.shifts.row(id) is none }
 
   // A rejected command changes nothing at all.
   claim if fails { identical(state, old state) }

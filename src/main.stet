@@ -10,15 +10,20 @@ import tzdata
 import server/saved_state
 import ./client
 import ./door { Home }
+import ./listings
 import ./schedule
 import ./serve
 import ./swaps
 import ./state { database }
+import ./timesheet
 import ./values
 import ./wire
 
 // A duty changes hands only when a swap is approved.
 claim never uses schedule.Schedule.hand_over except [swaps.Swaps.approve]
+
+// The record of the past is only ever listed.
+claim never uses timesheet.entry except [listings.run]
 
 type Mode =
   | serve(ServeOptions)                     // run the server

@@ -6,6 +6,7 @@ import ./badges { Badges }
 import ./calendar { WallTime, Weekday }
 import ./duty { Duty }
 import ./rejection { Rejection }
+import ./timesheet { entry, if_ended }
 import ./values { Badge, Id, Name, WaitMinutes }
 
 const max_shifts = 1_000
@@ -64,7 +65,7 @@ pub fn Events.attendance(
 pub type Schedule {
   pub readonly shifts: store.Table<Id, Shift> = store.Table(),
   pub readonly events: store.Table<(Id, Date), Events> = store.Table(),
-  last_id: Id = 0,
+  pub readonly last_id: Id = 0,
 
   // These are only for listing the past. Former backups are kept under the time they were replaced.
   pub readonly dropped: store.Table<Id, Dropped> = store.Table(),
@@ -89,19 +90,60 @@ pub fn Schedule.drop(edit self, id: Id, now: WallTime) {
 }
 
 pub fn Schedule.set_backups(edit self, id: Id, backups: Backups, now: WallTime) {
+  claim if fails { identical(self, old self) }
+
+  // It makes no difference to a shift that has ended.
+  claim every badges: Badges, each: Id, date: Date {
+    if_ended(entry(self, badges, each, date), now)
+      == if_ended(entry(old self, badges, each, date), now)
+  } by {
+    if succeeds {
+      replacing_backups(old self, self, id, now, badges, each, date)
+    }
+  }
+
   if backups.names.size > max_backups { fail Rejection.full }
   shift = @shifts.get(id) else fail Rejection.missing
   former = @backups_until(id, now) else shift.backups
 
   // If the clock has been set back, this also replaces the changes that seem to come after it.
-  for key in @former_backups.all().under(id).after((id, now)).keys() { @former_backups.remove(key) }
+  for key in @former_backups.all().under(id).after((id, now)).keys() {
+    invariant every each: Id, at: WallTime {
+      if each != id or at <= now {
+        @former_backups.row((each, at)) == (old self).former_backups.row((each, at))
+      }
+    }
+
+    @former_backups.remove(key)
+  }
+
   @former_backups.put((id, now), former)
   @shifts.put(id, Shift { ..shift, backups })
 }
 
 // Returns the backups that a shift had just before `end`, or none if it still has them.
 pub fn Schedule.backups_until(self, id: Id, end: WallTime) -> Backups? {
-  @former_backups.all().under(id).from((id, end)).limit(1).values().first()
+  @former_backups.get((id, try @next_replacement(id, end)))
+}
+
+// Returns the first time, from `end` on, that a shift's backups were replaced.
+fn Schedule.next_replacement(self, id: Id, end: WallTime) -> WallTime? {
+  claim if result is some(first) {
+    end <= first and @former_backups.row((id, first)) is not none
+  }
+
+  claim every at: WallTime {
+    if end <= at and @former_backups.row((id, at)) is not none {
+      result is some(first) and first <= at
+    }
+  }
+
+  for row in @former_backups.all().under(id).from((id, end)) { return row.key().1 }
+  none
+}
+
+pub spec fn Schedule.differs_only_in_events(self, was: Schedule) -> Bool {
+  identical(self, Schedule { ..was, events: @events })
 }
 
 pub fn Schedule.hand_over(edit self, id: Id, date: Date, to: Name) {
@@ -153,5 +195,47 @@ fn Schedule.duties_on(self, badges: Badges, home_zone: Zone, date: Date) -> List
 
 // These include every duty that could let someone in now.
 pub fn Schedule.duties_around(self, badges: Badges, home_zone: Zone, now: Moment) -> List<Duty> {
+  // A dropped shift has none.
+  claim every duty in result { @shifts.row(duty.shift) is not none }
+
   calendar.dates_around(home_zone, now).flat_map(date => @duties_on(badges, home_zone, date))
+}
+
+// A row that had ended finds either the entry that it found before, or the new one, which has the
+// same backups.
+proof fn replacing_backups(
+  was: Schedule,
+  after: Schedule,
+  id: Id,
+  now: WallTime,
+  badges: Badges,
+  each: Id,
+  date: Date,
+) {
+  require identical(after.events, was.events), identical(after.dropped, was.dropped)
+  require after.shifts.differs_only_at(was.shifts, id)
+  require was.shifts.row(id) is some(shift)
+    and after.shifts.row(id) is some(changed)
+    and changed == Shift { ..shift, backups: changed.backups }
+    and after.former_backups.row((id, now)) == (was.backups_until(id, now) else shift.backups)
+  require every other: Id, at: WallTime {
+    if other != id or at < now {
+      after.former_backups.row((other, at)) == was.former_backups.row((other, at))
+    }
+  }
+
+  claim if_ended(entry(after, badges, each, date), now)
+    == if_ended(entry(was, badges, each, date), now)
+
+  if (was.shifts.row(each) else was.dropped.row(each)?.shift) is some(shift)
+      and shift.hours_on(date) is some((_, ends)) {
+    end = calendar.wall_time(ends)
+    prove if each != id {
+      after.backups_until(each, end) == was.backups_until(each, end)
+    }
+
+    prove if each == id and end <= now {
+      after.backups_until(id, end) == (was.backups_until(id, end) else shift.backups)
+    }
+  }
 }

@@ -96,14 +96,37 @@ pub fn Swaps.approve(
   id: Id,
   now: Moment,
 ) {
+  // All that it changes in the schedule is duties that aren't over.
+  claim if fails {
+    identical(schedule, old schedule) and identical(self, old self)
+  }
+
+  claim schedule.differs_only_in_events(old schedule)
+  claim every shift: Id, date: Date {
+    schedule.events.row((shift, date)) == (old schedule).events.row((shift, date))
+      or unfinished_duty(old schedule, badges, home_zone, Slot { shift, date }, now) is not none
+  }
+
   swap = @pending.get(id) else fail Rejection.missing
-  for Handover { slot, from, to } in swap.handovers {
+  for done, Handover { slot, from, to } in swap.handovers {
+    invariant every i in 0..done {
+      unfinished_duty(schedule, badges, home_zone, swap.handovers[i].slot, now) is not none
+    }
+
     duty = unfinished_duty(schedule, badges, home_zone, slot, now) else fail Rejection.no_duty
     if duty.assistant != from { fail Rejection.outdated }
     badges.check_has_working_badge(to)
   }
 
-  for Handover { slot, to, .. } in swap.handovers { schedule.hand_over(slot.shift, slot.date, to) }
+  for Handover { slot, to, .. } in swap.handovers {
+    invariant every shift: Id, date: Date {
+      schedule.events.row((shift, date)) == (old schedule).events.row((shift, date))
+        or swap.handovers.any(each => each.slot == Slot { shift, date })
+    }
+
+    schedule.hand_over(slot.shift, slot.date, to)
+  }
+
   @pending.remove(id)
 }
 

@@ -1,18 +1,19 @@
 // Who came for each shift on a date. A row takes in only the changes that were made before its
 // shift ended, so it follows the owner until then, and stays as it is afterwards.
 import time { Date }
-import zone { LocalTime }
+import zone { LocalTime, Zone }
 import ./badges { Badges }
-import ./calendar
+import ./calendar { WallTime }
 import ./schedule { Attendance, Schedule, Shift }
+import ./state { State }
 import ./values { Id }
 
 pub data Entry { shift: Id, starts: LocalTime, ends: LocalTime, attendance: Attendance }
 
 // Returns none unless the shift begins on that date, and was in the schedule as it ended.
 pub fn entry(schedule: Schedule, badges: Badges, id: Id, date: Date) -> Entry? {
-  dropped = schedule.dropped.get(id)
-  shift = try (dropped?.shift else schedule.shifts.get(id))
+  dropped = if schedule.shifts.has(id) { none } else { schedule.dropped.get(id) }
+  shift = try (schedule.shifts.get(id) else dropped?.shift)
   (starts, ends) = try shift.hours_on(date)
   end = calendar.wall_time(ends)
   if shift.added is some(at) and end <= at { return none }
@@ -28,4 +29,23 @@ pub fn entry(schedule: Schedule, badges: Badges, id: Id, date: Date) -> Entry? {
 pub fn entries_on(schedule: Schedule, badges: Badges, date: Date) -> List<Entry> {
   ids = schedule.dropped.all().keys() + schedule.shifts.all().keys()
   ids.sorted().filter_map(id => entry(schedule, badges, id, date))
+}
+
+pub spec fn if_ended(row: Entry?, reached: WallTime) -> Entry? {
+  if row is some(found) and calendar.wall_time(found.ends) <= reached { row } else { none }
+}
+
+// The door goes by moments, and the listing by the wall clock. calendar.tests checks that they
+// agree.
+pub spec fn if_over(row: Entry?, home_zone: Zone, now: Moment) -> Entry? {
+  found = try if_ended(row, calendar.reached(home_zone, now))
+  if calendar.moment_of(home_zone, found.ends) <= now { found } else { none }
+}
+
+// Shifts are numbered in turn, and only a badge that was issued can have arrived.
+pub spec fn is_possible(state: State, id: Id, date: Date) -> Bool {
+  events = state.schedule.events_of(id, date)
+  (state.schedule.dropped.row(id) is none or id <= state.schedule.last_id)
+    and (if events.arrived is some(badge) { state.badges.issued.row(badge) is not none })
+    and (if events.covered is some(badge) { state.badges.issued.row(badge) is not none })
 }
