@@ -41,8 +41,6 @@ pub fn run(edit state: State, home: Home, command: Command, now: Moment) -> Text
         and timesheet.is_possible(old state, id, date) {
       if_over(after, home.zone, now) == if_over(before, home.zone, now)
     }
-  } by {
-    cases command
   }
 
   // A dropped shift leaves the schedule that the door reads.

@@ -226,16 +226,4 @@ proof fn replacing_backups(
 
   claim if_ended(entry(after, badges, each, date), now)
     == if_ended(entry(was, badges, each, date), now)
-
-  if (was.shifts.row(each) else was.dropped.row(each)?.shift) is some(shift)
-      and shift.hours_on(date) is some((_, ends)) {
-    end = calendar.wall_time(ends)
-    prove if each != id {
-      after.backups_until(each, end) == was.backups_until(each, end)
-    }
-
-    prove if each == id and end <= now {
-      after.backups_until(id, end) == (was.backups_until(id, end) else shift.backups)
-    }
-  }
 }

@@ -118,14 +118,7 @@ pub fn Swaps.approve(
     badges.check_has_working_badge(to)
   }
 
-  for Handover { slot, to, .. } in swap.handovers {
-    invariant every shift: Id, date: Date {
-      schedule.events.row((shift, date)) == (old schedule).events.row((shift, date))
-        or swap.handovers.any(each => each.slot == Slot { shift, date })
-    }
-
-    schedule.hand_over(slot.shift, slot.date, to)
-  }
+  for Handover { slot, to, .. } in swap.handovers { schedule.hand_over(slot.shift, slot.date, to) }
 
   @pending.remove(id)
 }
