@@ -34,6 +34,12 @@ pub fn Shift.hours_on(self, date: Date) -> (LocalTime, LocalTime)? {
 
 pub data Dropped { shift: Shift, at: WallTime }
 
+pub data DroppedIndexes { at: store.Index<WallTime> }
+
+DroppedIndexes is store.Indexes<Id, Dropped> {
+  fn add_keys(edit self, _id: Id, dropped: Dropped) { @at.add(dropped.at) }
+}
+
 // What has happened to one duty. An arrival names a badge and not a person, so that it stops
 // counting if that badge is revoked.
 pub data Events { swapped_to: Name? = none, arrived: Badge? = none, covered: Badge? = none }
@@ -68,7 +74,7 @@ pub type Schedule {
   pub readonly last_id: Id = 0,
 
   // These are only for listing the past. Former backups are kept under the time they were replaced.
-  pub readonly dropped: store.Table<Id, Dropped> = store.Table(),
+  pub readonly dropped: store.Table<Id, Dropped, store.InMemory, DroppedIndexes> = store.Table(),
   former_backups: store.Table<(Id, WallTime), Backups> = store.Table(),
 }
 

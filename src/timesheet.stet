@@ -1,6 +1,6 @@
 // Who came for each shift on a date. A row takes in only the changes that were made before its
 // shift ended, so it follows the owner until then, and stays as it is afterwards.
-import time { Date }
+import time { Date, TimeOfDay }
 import zone { LocalTime, Zone }
 import ./badges { Badges }
 import ./calendar { WallTime }
@@ -27,7 +27,9 @@ pub fn entry(schedule: Schedule, badges: Badges, id: Id, date: Date) -> Entry? {
 
 // These are in the order of their shifts' numbers.
 pub fn entries_on(schedule: Schedule, badges: Badges, date: Date) -> List<Entry> {
-  ids = schedule.dropped.all().keys() + schedule.shifts.all().keys()
+  // Dropped shifts pile up, and those that went before this date have no row for it.
+  midnight = calendar.wall_time(LocalTime { date, time: TimeOfDay.from_ms_since_midnight(0) })
+  ids = schedule.dropped.all_by(it => it.at).from(midnight).keys() + schedule.shifts.all().keys()
   ids.sorted().filter_map(id => entry(schedule, badges, id, date))
 }
 

@@ -85,10 +85,13 @@ try:
 
     later = datetime.date.today() + datetime.timedelta(days=7)
     backups = " ".join(name(i) for i in range(1, 21))
-    fill(lambda _: f"SHIFT {name(0)} mon,tue,wed,thu,fri,sat,sun 00:00 00:00", 1_000)
-    expect_all("owner", [f"BACKUPS {1 + i} 1440 {backups}" for i in range(1_000)], "OK")
+    every_day = f"SHIFT {name(0)} mon,tue,wed,thu,fri,sat,sun 00:00 00:00"
+    fill(lambda _: every_day, 1_000)
+    expect_all("owner", [f"DROP {1 + i}" for i in range(1_000)], "OK")
+    fill(lambda _: every_day, 1_000)
+    expect_all("owner", [f"BACKUPS {1_001 + i} 1440 {backups}" for i in range(1_000)], "OK")
     fill(lambda i: f"INVITE {name(100 + i)} 2000-01-01T00:00 9999-12-31T23:59", 1_000)
-    fill(lambda i: f"SWAP {1 + i % 1_000} {later} {name(1)}", 1_000)
+    fill(lambda i: f"SWAP {1_001 + i % 1_000} {later} {name(1)}", 1_000)
     for what in ("badges", "shifts", "swaps", "invitations", "visits", later):
         assert "\nMORE " in client("LIST", str(what)), what
 
