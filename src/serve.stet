@@ -95,7 +95,8 @@ fn change(caller: Caller, home: Home, request: Request, command: protocol.Comman
   save_and_reply(
     caller,
     (state, tx) => {
-      if command is :revoke(_) { tx.allow_when_full() }
+      // These can shut someone out, so the record that they leave mustn't hold them up.
+      if command is :revoke(_) | :drop_shift(_) | :set_backups(_, _) { tx.allow_when_full() }
       commands.run_once(edit state, home, request, command, tx.now)
     },
     if_unsaved: () => Rejection.unsaved.line(),
