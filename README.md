@@ -61,7 +61,7 @@ Dates and times are the home's, and a name is one word. A shift's date is the da
 
 A command is answered with `OK`, `OK number` for something new, or `ERR word explanation`. A listing is `OK` and then a line for each row. If it ends with `MORE 12`, ask again with that number, as in `LIST shifts 12`.
 
-A row of `LIST date` follows the owner's changes until its shift ends, and from then on stays as it was, whether or not anybody came. So a new shift's first row is the first that hadn't ended when it was added. Finished rows are never forgotten.
+A row of `LIST date` follows the owner's changes until its shift ends, and from then on stays as it was, whether or not anybody came. So a new shift's first row is the first that hadn't ended when it was added. Finished rows are never forgotten. Older data still opens, but an older build won't start on what this one has saved.
 
 There's room for 10,000 badges, 1,000 each of shifts, waiting swaps and invitations, and 20 backups for a shift. Dropped shifts don't count. The latest 100,000 visits are kept.
 
@@ -88,7 +88,7 @@ These hold for the functions that decide, taking the store's tables to work as d
 - Among a shift's usable backups, each becomes eligible exactly at their turn while nobody has arrived, and never ahead of one who's earlier in the list.
 - A decided check is recorded. While that record is kept, a repeat changes nothing, and can only unlock until the first copy's time.
 - Proposing or declining a swap changes no badge, shift or invitation, and a rejected command changes none either. Of the commands that change badges, shifts, swaps or invitations, only a proposal is run for a sender who isn't the owner.
-- No command from the owner or the staff changes, adds or removes the row of a shift that's over by the server's clock. That's of the row's hours, assistant, arrival and cover, and takes it that no shift number is used twice and only issued badges have arrived. It's only tested that the door's checks leave such a row alone, that a row is right in the first place, and that the listing and the door agree on when a shift ends.
+- No command from the owner or the staff changes, adds or removes the row of a shift that's over by the server's clock. That's of the row's hours, assistant, arrival and cover, and takes it that no shift number is used twice and only issued badges have arrived. It's only tested that the door's checks leave such a row alone, that a date's rows are all found and are right in the first place, and that the listing and the door agree on when a shift ends.
 - `DROP` takes a shift out of the schedule, and the door only finds shifts that are in it. Only a listing works out the rows of the past.
 
 ## What's only tested

@@ -96,11 +96,11 @@ pub fn Swaps.approve(
   id: Id,
   now: Moment,
 ) {
-  // All that it changes in the schedule is duties that aren't over.
   claim if fails {
     identical(schedule, old schedule) and identical(self, old self)
   }
 
+  // All that it changes in the schedule is duties that aren't over.
   claim schedule.differs_only_in_events(old schedule)
   claim every shift: Id, date: Date {
     schedule.events.row((shift, date)) == (old schedule).events.row((shift, date))
@@ -119,7 +119,6 @@ pub fn Swaps.approve(
   }
 
   for Handover { slot, to, .. } in swap.handovers { schedule.hand_over(slot.shift, slot.date, to) }
-
   @pending.remove(id)
 }
 
