@@ -1,11 +1,45 @@
 // Compares the door and `LIST date` with a plain model of README.md's rules, over random weeks. The
-// model counts minutes and days from Monday 2027-03-01, and calls none of the program's code.
+// model counts minutes and days from a Monday's midnight, and calls none of the program's code.
 import random
+import time
 import ./desk { Desk, moment }
 
 const people: [Str] = ["Ann", "Bo", "Cy", "Di", "Ed"]
 const weekdays: [Str] = ["mon", "tue", "wed", "thu", "fri", "sat", "sun"]
 const day = 24 * 60
+
+// `begins` is that Monday's midnight in UTC. On the Sunday after it, the clocks jump by `jump`
+// minutes when they reach `at`.
+table Week     | zone_name: Str        | monday: Str | begins: Str      | at: Int | jump: Int {
+  steady       | "Asia/Kolkata"        | "03-01"     | "02-28T18:30:00" | 0       | 0
+  spring       | "Europe/London"       | "03-22"     | "03-22T00:00:00" | 60      | 60
+  autumn       | "Europe/London"       | "10-25"     | "10-24T23:00:00" | 120     | -60
+  no_midnight  | "America/Santiago"    | "08-30"     | "08-30T04:00:00" | 0       | 60
+  long_evening | "America/Santiago"    | "03-29"     | "03-29T03:00:00" | 0       | -60
+  half_hour    | "Australia/Lord_Howe" | "09-27"     | "09-26T13:30:00" | 120     | 30
+}
+
+fn Week.change(self) -> Int { 6 * day + @at }
+
+// What the clocks show once this many minutes have passed.
+fn Week.shown(self, minute: Int) -> Int {
+  if minute < @change() { minute } else { minute + @jump }
+}
+
+// The first minute at which they show this time or a later one.
+fn Week.first_showing(self, wall: Int) -> Int {
+  var minute = wall - 60
+  while @shown(minute) < wall { minute += 1 }
+  minute
+}
+
+fn Week.date_text(self, date: Int) -> Text {
+  "{time.date(moment("{@monday}T00:00:00") + 24h * date)}"
+}
+
+fn Week.local_text(self, wall: Int) -> Text { "{@date_text(wall / day)}T{clock_text(wall)}" }
+
+fn clock_text(wall: Int) -> Text { "{(wall % day / 60).zero_pad(2)}:{(wall % 60).zero_pad(2)}" }
 
 data Card { holder: Text, works: Bool = true }
 
@@ -25,6 +59,7 @@ data Slot {
 data Row { date: Int, shift: Int, line: Text }
 
 data Model {
+  week: Week,
   now: Int = 0,
   cards: Map<Int, Card> =
     Map.of(people, name => (11 + (people.find(name) else 0), Card { holder: name })),
@@ -82,16 +117,9 @@ fn Model.knock(edit self, badge: Int) -> Text? {
   if is_invited { "{name} is here, as invited." } else { none }
 }
 
-fn date_text(date: Int) -> Text { "2027-03-{(date + 1).zero_pad(2)}" }
-
-fn clock_text(minute: Int) -> Text {
-  "{(minute % day / 60).zero_pad(2)}:{(minute % 60).zero_pad(2)}"
-}
-
-fn local_text(minute: Int) -> Text { "{date_text(minute / day)}T{clock_text(minute)}" }
-
 fn Model.row(self, slot: Slot) -> Row {
-  var line = "{slot.shift} {slot.assistant} {local_text(slot.starts)} {local_text(slot.ends)}"
+  hours = [slot.starts, slot.ends].map(minute => @week.local_text(@week.shown(minute)))
+  var line = "{slot.shift} {slot.assistant} {hours.join(" ")}"
   if @holds(slot.assistant, slot.arrived) or @holds(slot.assistant, slot.covered) {
     line.add(" arrived")
   }
@@ -117,7 +145,7 @@ fn Model.listing(self, date: Int) -> Text {
 
 // Makes a random change in the model, and returns its command and whether that should be accepted.
 fn Model.change(edit self, edit rng: random.Rng) -> (Text, Bool) {
-  (name, now) = (people[rng.below(5)], @now)
+  (name, now, wall) = (people[rng.below(5)], @now, @week.shown(@now))
   nearby = @slots.filter(slot => slot.ends > now - 60 and slot.starts < now + 6 * 60)
   match (rng.below(12), rng.choice(nearby)) {
     (0, _) => {
@@ -131,10 +159,11 @@ fn Model.change(edit self, edit rng: random.Rng) -> (Text, Bool) {
       ("BADGE {badge} {name}", is_allowed)
     }
     (4, _) => {
-      (from, until) = (now + 5 * rng.below(30), now + 5 * rng.below(60))
-      is_allowed = @has_card(name) and from < until
-      if is_allowed { @invitations.push((name, from, until)) }
-      ("INVITE {name} {local_text(from)} {local_text(until)}", is_allowed)
+      (from, until) = (wall + 5 * rng.below(30), wall + 5 * rng.below(60))
+      (begins, ends) = (@week.first_showing(from), @week.first_showing(until))
+      is_allowed = @has_card(name) and begins < ends and now < ends
+      if is_allowed { @invitations.push((name, begins, ends)) }
+      ("INVITE {name} {@week.local_text(from)} {@week.local_text(until)}", is_allowed)
     }
     (5 | 6, some(near)) => {
       var backups = people.map(each => Text(each))
@@ -150,14 +179,24 @@ fn Model.change(edit self, edit rng: random.Rng) -> (Text, Bool) {
     (7 | 8, some(near)) => {
       is_allowed = now < near.ends and near.assistant != name and @has_card(name)
       if is_allowed { @swaps.push((near, name)) }
-      ("SWAP {near.shift} {date_text(near.date)} {name}", is_allowed)
+      ("SWAP {near.shift} {@week.date_text(near.date)} {name}", is_allowed)
     }
     (9, _) if not @swaps.is_empty() => @approve(max(@swaps.size - rng.below(3), 1))
     (10, some(near)) if rng.below(2) == 0 => {
       @slots.retain(slot => slot.shift != near.shift)
       ("DROP {near.shift}", true)
     }
-    else => @add_shift(name, max(now + 15 * (rng.below(12) - 4), 0), 15 * (1 + rng.below(96)))
+    else => {
+      first = max(wall + 15 * (rng.below(12) - 4), 0)
+
+      // On the eve of the change, shifts end in or near the hour that's skipped or repeated.
+      to_change = @week.change() + 15 * (rng.below(11) - 5) - first
+      @add_shift(
+        name,
+        first,
+        if 0 < to_change <= day { to_change } else { 15 * (1 + rng.below(96)) },
+      )
+    }
   }
 }
 
@@ -186,8 +225,8 @@ fn Model.add_shift(edit self, name: Str, first: Int, length: Int) -> (Text, Bool
     @slots.push(Slot {
       shift: @shift_count,
       date: starts / day,
-      starts,
-      ends: starts + length,
+      starts: @week.first_showing(starts),
+      ends: @week.first_showing(starts + length),
       assistant: name,
     })
   }
@@ -197,18 +236,25 @@ fn Model.add_shift(edit self, name: Str, first: Int, length: Int) -> (Text, Bool
 
 fn expect_listings(edit desk: Desk, model: Model, first: Int, last: Int) {
   for date in first..=last {
-    expect desk.send("LIST {date_text(date)}") == model.listing(date)
+    expect desk.send("LIST {model.week.date_text(date)}") == model.listing(date)
   }
 }
 
-// Returns the announcements of those who got in.
-fn compare(seed: u64) -> List<Text> {
-  var rng = random.new(seed), desk = Desk(zone_name: "Asia/Kolkata"), model = Model {}
-  var announcements = List<Text>()
+// No long pause skips the night that the clocks change, and the hours around that are busy.
+fn pause(edit rng: random.Rng, since_change: Int) -> Int {
+  if since_change.abs() <= 90 { return 5 * rng.below(2) }
+  if since_change.abs() > 16 * 60 and rng.below(30) == 0 { 12 * 60 } else { 5 * rng.below(6) }
+}
+
+data Admission { minute: Int, announcement: Text }
+
+fn compare(week: Week, seed: u64) -> List<Admission> {
+  var rng = random.new(seed), desk = Desk(zone_name: week.zone_name), model = Model { week }
+  var admissions = List<Admission>()
   while model.now < 9 * day {
     expect_listings(edit desk, model, max(model.now / day - 1, 0), model.now / day + 1)
-    model.wait(if rng.below(30) == 0 { 12 * 60 } else { 5 * rng.below(6) })
-    desk.now = moment("02-28T18:30:00") + 1m * model.now
+    model.wait(pause(edit rng, model.now - week.change()))
+    desk.now = moment(week.begins) + 1m * model.now
     if rng.below(2) == 0 {
       (line, is_allowed) = model.change(edit rng)
       expect (line, desk.send(line).starts_with("OK")) == (line, is_allowed)
@@ -219,21 +265,26 @@ fn compare(seed: u64) -> List<Text> {
     answer = desk.send("CHECK {badge}")
     if model.knock(badge) is some(announcement) {
       expect answer == "ADMIT {desk.now.seconds() + 30} {announcement}"
-      announcements.push(announcement)
+      admissions.push(Admission { minute: model.now, announcement })
     } else {
       expect answer.starts_with("REFUSE")
     }
   }
 
   expect_listings(edit desk, model, 0, 20)
-  announcements
+  admissions
 }
 
-test "the door and the list of who came agree with a plain model" (seed: u64) { _ = compare(seed) }
+test "the door and the list of who came agree with a plain model" (week: Week, seed: u64) {
+  _ = compare(week, seed)
+}
 
-test "the model's random weeks let people in for every reason" {
-  announcements = List.filled_by(10, seed => compare(u64(seed))).flat_map(each => each)
+test "the model's random weeks let people in for every reason, and as the clocks change" {
+  week = each(Week.all)
+  admissions = List.filled_by(10, seed => compare(week, u64(seed))).flat_map(run => run)
   for reason in ["home", "for the shift", "to cover", "as invited"] {
-    expect announcements.count(each => each.contains(reason)) >= 10
+    expect admissions.count(admission => admission.announcement.contains(reason)) >= 10
   }
+
+  expect admissions.count(admission => (admission.minute - week.change()).abs() <= 60) >= 10
 }
