@@ -65,8 +65,9 @@ data Model {
     Map.of(people, name => (11 + (people.find(name) else 0), Card { holder: name })),
   shift_count: Int = 0,
   slots: List<Slot> = [],
-  swaps: List<(Slot, Text)> = [],  // the slot as it was, and who wants it
+  swaps: List<List<(Slot, Text)>> = [],  // each slot as it was, and who wants it
   settled: Set<Int> = Set(),
+  trades: Int = 0,  // how many were approved
   invitations: List<(Text, Int, Int)> = [],
   finished: List<Row> = [],  // each is written down as its shift ends, and never touched again
 }
@@ -147,7 +148,7 @@ fn Model.listing(self, date: Int) -> Text {
 fn Model.change(edit self, edit rng: random.Rng) -> (Text, Bool) {
   (name, now, wall) = (people[rng.below(5)], @now, @week.shown(@now))
   nearby = @slots.filter(slot => slot.ends > now - 60 and slot.starts < now + 6 * 60)
-  match (rng.below(12), rng.choice(nearby)) {
+  match (rng.below(15), rng.choice(nearby)) {
     (0, _) => {
       badge = 11 + rng.below(@cards.size)
       @cards[badge] = Card { holder: @cards.get(badge)?.holder else "", works: false }
@@ -178,10 +179,14 @@ fn Model.change(edit self, edit rng: random.Rng) -> (Text, Bool) {
     }
     (7 | 8, some(near)) => {
       is_allowed = now < near.ends and near.assistant != name and @has_card(name)
-      if is_allowed { @swaps.push((near, name)) }
+      if is_allowed { @propose([(near, name)]) }
       ("SWAP {near.shift} {@week.date_text(near.date)} {name}", is_allowed)
     }
-    (9, _) if not @swaps.is_empty() => @approve(max(@swaps.size - rng.below(3), 1))
+    (9 | 12, _) if not @swaps.is_empty() => @approve(max(@swaps.size - rng.below(3), 1))
+    (13, some(near)) =>
+      @trade(near, rng.choice(if rng.below(2) == 0 { nearby } else { @slots }) else near)
+    (14, _) if not @swaps.is_empty() and rng.below(2) == 0 =>
+      @decline(max(@swaps.size - rng.below(3), 1))
     (10, some(near)) if rng.below(2) == 0 => {
       @slots.retain(slot => slot.shift != near.shift)
       ("DROP {near.shift}", true)
@@ -200,21 +205,48 @@ fn Model.change(edit self, edit rng: random.Rng) -> (Text, Bool) {
   }
 }
 
-fn Model.approve(edit self, id: Int) -> (Text, Bool) {
-  (was, to) = copy @swaps[id - 1]
-  found = @slots.find_where(slot => slot.shift == was.shift and slot.date == was.date)
-  if found is some(i)
-      and not @settled.has(id)
-      and @now < was.ends
-      and @has_card(to)
-      and @slots[i].assistant == was.assistant {
-    @slots[i] = Slot { ..@slots[i], assistant: to, arrived: 0 }
-    @settled.add(id)
-    return ("APPROVE {id}", true)
+// A new proposal clears away those that can no longer be approved because a slot is over or gone.
+fn Model.propose(edit self, take swap: List<(Slot, Text)>) {
+  for i, earlier in copy @swaps {
+    if earlier.any(
+      ((was, _)) => was.ends <= @now or not @slots.any(slot => slot.shift == was.shift)
+    ) {
+      @settled.add(i + 1)
+    }
   }
 
-  ("APPROVE {id}", false)
+  @swaps.push(swap)
 }
+
+fn Model.trade(edit self, one: Slot, other: Slot) -> (Text, Bool) {
+  is_allowed = one.assistant != other.assistant
+    and [one, other].all(slot => @now < slot.ends and @has_card(slot.assistant))
+  if is_allowed { @propose([(one, other.assistant), (other, one.assistant)]) }
+  named = [one, other].map(slot => "{slot.shift} {@week.date_text(slot.date)}")
+  ("SWAP {named.join(" ")}", is_allowed)
+}
+
+fn Model.approve(edit self, id: Int) -> (Text, Bool) {
+  refusal = ("APPROVE {id}", false)
+  if @settled.has(id) { return refusal }
+  var slots = copy @slots
+  for (was, to) in @swaps[id - 1] {
+    i = slots.find_where(slot => slot.shift == was.shift and slot.date == was.date)
+      else return refusal
+    if @now >= was.ends or not @has_card(to) or slots[i].assistant != was.assistant {
+      return refusal
+    }
+
+    slots[i] = Slot { ..slots[i], assistant: to, arrived: 0 }
+  }
+
+  @slots = slots
+  if @swaps[id - 1].size == 2 { @trades += 1 }
+  @settled.add(id)
+  ("APPROVE {id}", true)
+}
+
+fn Model.decline(edit self, id: Int) -> (Text, Bool) { ("DECLINE {id}", @settled.add(id)) }
 
 fn Model.add_shift(edit self, name: Str, first: Int, length: Int) -> (Text, Bool) {
   line = "SHIFT {name} {weekdays[first / day % 7]} {clock_text(first)} {clock_text(first + length)}"
@@ -248,7 +280,10 @@ fn pause(edit rng: random.Rng, since_change: Int) -> Int {
 
 data Admission { minute: Int, announcement: Text }
 
-fn compare(week: Week, seed: u64) -> List<Admission> {
+// What happened in a run, to show that it tried enough.
+data Story { admissions: List<Admission>, trades: Int }
+
+fn compare(week: Week, seed: u64) -> Story {
   var rng = random.new(seed), desk = Desk(zone_name: week.zone_name), model = Model { week }
   var admissions = List<Admission>()
   while model.now < 9 * day {
@@ -272,16 +307,19 @@ fn compare(week: Week, seed: u64) -> List<Admission> {
   }
 
   expect_listings(edit desk, model, 0, 20)
-  admissions
+  Story { admissions, trades: model.trades }
 }
 
 test "the door and the list of who came agree with a plain model" (week: Week, seed: u64) {
   _ = compare(week, seed)
 }
 
-test "the model's random weeks let people in for every reason, and as the clocks change" {
+test "the model's random weeks have trades, and let people in for every reason and as the clocks change" {
   week = each(Week.all)
-  admissions = List.filled_by(10, seed => compare(week, u64(seed))).flat_map(run => run)
+  stories = List.filled_by(10, seed => compare(week, u64(seed)))
+  expect stories.sum(story => story.trades) >= 10
+
+  admissions = stories.flat_map(story => story.admissions)
   for reason in ["home", "for the shift", "to cover", "as invited"] {
     expect admissions.count(admission => admission.announcement.contains(reason)) >= 10
   }
