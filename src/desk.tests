@@ -2,7 +2,8 @@
 import time
 import tzdata
 import ./commands
-import ./door { Home, Knock }
+import ./door { Home }
+import ./knocks { Knocks }
 import ./listings
 import ./protocol
 import ./state { State }
@@ -41,7 +42,8 @@ pub fn Desk.ok(edit self, line: Str) { expect @send(line).starts_with("OK") }
 
 pub fn Desk.knock(edit self, badge: Badge) -> door.Answer {
   @knocks += 1
-  door.check(edit @state, @home, Knock { request: "request{@knocks}", badge, sent: @now }, @now)
+  var heard = Knocks.new()
+  door.check(edit @state, @home, heard.hear("request{@knocks}", badge, @now, @now), @now)
 }
 
 // Moves the clock, and returns who would get in then, without anyone arriving.

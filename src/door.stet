@@ -1,6 +1,7 @@
 // Answers the keypad.
 import zone { Zone }
 import ./duty { duty_to_cover }
+import ./knocks { Knock, Knocks }
 import ./state { State, Visit }
 import ./values { Badge, Name, RequestId }
 import ./verdict { Verdict }
@@ -10,9 +11,6 @@ const unlock_time = 30s
 
 // The settings that the server was started with.
 pub data Home { owner_badge: Badge, zone: Zone }
-
-// A badge that was shown at the keypad.
-pub data Knock { request: RequestId, badge: Badge, sent: Moment }
 
 pub type Answer =
   | admit(until: Moment, verdict: Verdict)
@@ -68,7 +66,7 @@ pub fn check(edit state: State, home: Home, knock: Knock, now: Moment) -> Answer
   spec is_owner = knock.badge == home.owner_badge
   spec issued = old state.badges.issued.row(knock.badge)
   spec earlier = old state.earlier_visit(knock.request, knock.badge)
-  spec is_in_time = now - 10s <= knock.sent <= now + 10s
+  spec is_in_time = knock.first_sent is not none and now - 10s <= knock.sent <= now + 10s
 
   // The owner is never refused. At worst, the keypad is told to correct its clock.
   claim if is_owner {
@@ -89,20 +87,23 @@ pub fn check(edit state: State, home: Home, knock: Knock, now: Moment) -> Answer
 
   // Once a request has been decided, any later copy of it is known to be a repeat.
   claim if earlier is none and result is not :set_clock(_) {
-    state.earlier_visit(knock.request, knock.badge)?.sent == knock.sent
+    state.earlier_visit(knock.request, knock.badge)?.sent == knock.first_sent
   }
 
   // A repeat records nothing, and the door locks 30 seconds after the first copy was sent.
   claim if earlier is not none { identical(state, old state) }
-  claim if result is :admit(until, _) { until == (earlier?.sent else knock.sent) + 30s }
+  claim if result is :admit(until, _) {
+    (earlier?.sent else knock.first_sent) is some(first) and until == first + 30s
+  }
 
-  Knock { request, badge, sent } = knock
+  Knock { request, badge, sent, .. } = knock
   by_badge = judge_badge_alone(state, home, badge)
   if state.earlier_visit(request, badge) is some(visit) {
     // The badge may have been revoked since the first copy, whose answer may have been lost.
     return answer_with(if by_badge is :not_due(_) { visit.verdict } else { by_badge }, visit.sent)
   }
 
+  first_sent = knock.first_sent else return :set_clock(now)
   if not values.is_fresh(sent, now) { return :set_clock(now) }
   verdict = if by_badge is :not_due(name) {
     arrive(edit state, home, badge, name, now)
@@ -110,6 +111,36 @@ pub fn check(edit state: State, home: Home, knock: Knock, now: Moment) -> Answer
     by_badge
   }
 
-  state.add_visit(Visit { request, badge, sent, at: now, verdict })
-  answer_with(verdict, sent)
+  state.add_visit(Visit { request, badge, sent: first_sent, at: now, verdict })
+  answer_with(verdict, first_sent)
+}
+
+// One copy of a request: its timestamp, and the server's time as it's heard and as it's decided.
+pub data Attempt { sent: Moment, heard: Moment, decided: Moment }
+
+// Whether or not a visit is saved, a second copy of its request unlocks for no longer than the
+// first. Nothing calls this: it's a rule about two checks, for the prover.
+pub fn repeat_never_extends(
+  edit state: State,
+  edit knocks: Knocks,
+  home: Home,
+  request: RequestId,
+  badge: Badge,
+  first: Attempt,
+  second: Attempt,
+  is_saved: Bool,
+) -> Bool fails nothing {
+  claim result
+
+  is_new = knocks.first_sent(request, badge) is none and state.earlier_visit(request, badge) is none
+  if not is_new { return true }
+
+  var draft = copy state
+  first_knock = knocks.hear(request, badge, first.sent, first.heard)
+  if check(edit draft, home, first_knock, first.decided) is :set_clock(_) { return true }
+  if is_saved { state = draft }
+
+  second_knock = knocks.hear(request, badge, second.sent, second.heard)
+  :admit(until, _) = check(edit state, home, second_knock, second.decided) else return true
+  until <= first.sent + 30s
 }

@@ -1,10 +1,10 @@
 // What the server does when its disk or its power fails.
 import tasks
 import server/scenarios {
-  checkpoint, power_loss, send_sigterm, set_disk_fault, start, stored_rows, wait,
+  checkpoint, move_clock, power_loss, send_sigterm, set_disk_fault, start, stored_rows, wait,
 }
 import ./main
-import ./scene { knock, owner, request, send }
+import ./scene { knock, now_seconds, owner, request, send }
 
 with scenarios
 
@@ -66,6 +66,59 @@ test "a visit that couldn't be saved still has one unlocking time" {
     set_disk_fault(:ok)
     wait(3s)
     expect first.starts_with("ADMIT") and send(knocking) == first
+  })
+}
+
+// The reply is lost, so the keypad asks until it's told the time, and then asks with that time.
+test "a later timestamp doesn't extend the unlocking time of a visit that couldn't be saved" {
+  with_household(() => {
+    set_disk_fault(each(:full, :error))
+    knocking = request("keypad", "CHECK 11", id: "12345678")
+    first = send(knocking)
+    expect first.starts_with("ADMIT")
+    wait(11s)
+    expect send(knocking).starts_with("CLOCK")
+    expect send(request("keypad", "CHECK 11", id: "12345678")) == first
+  })
+}
+
+test "the copy that's saved at last keeps the first one's unlocking time, through a power failure" {
+  with_household(() => {
+    set_disk_fault(:full)
+    first = send(request("keypad", "CHECK 11", id: "12345678"))
+    set_disk_fault(:ok)
+    wait(5s)
+    expect first.starts_with("ADMIT") and stored_rows("visits").is_empty()
+    expect send(request("keypad", "CHECK 11", id: "12345678")) == first
+
+    power_loss()
+    start([])
+    expect send(request("keypad", "CHECK 11", id: "12345678")) == first
+    expect stored_rows("visits").size == 1
+  })
+}
+
+test "copies with different timestamps have one unlocking time while they wait for a slow disk" {
+  with_household(() => {
+    set_disk_fault(:slow(20s))
+    replies = tasks.map([0, 1, 3], seconds => {
+      wait(1s * seconds)
+      send(request("keypad", "CHECK 11", id: "12345678"))
+    })
+
+    expect replies[0].starts_with("ADMIT") and replies.all(reply => reply == replies[0])
+  })
+}
+
+test "a visit that couldn't be saved doesn't unlock for longer when the clocks are set back" {
+  with_household(() => {
+    set_disk_fault(:full)
+    knocking = request("keypad", "CHECK 1", id: "12345678")
+    expect send(knocking).starts_with("ADMIT")
+    move_clock(-1h)
+    expect send(knocking).starts_with("CLOCK")
+    until = now_seconds() + 30
+    expect send(request("keypad", "CHECK 1", id: "12345678")) == "ADMIT {until} Welcome home."
   })
 }
 

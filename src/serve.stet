@@ -4,7 +4,8 @@ import tasks
 import server/rules
 import server/saved_state
 import ./commands
-import ./door { Home, Knock }
+import ./door { Home }
+import ./knocks { Knock, Knocks }
 import ./listings
 import ./protocol
 import ./rejection { Rejection }
@@ -14,6 +15,8 @@ import ./wire { Request }
 
 const save_timeout = 2s
 
+shared port Keypad = Knocks { hear }
+
 data Datagram { peer: net.Peer, bytes: List<u8> }
 
 // Someone who is waiting for a reply.
@@ -21,12 +24,14 @@ type Caller { socket: read net.Socket, peer: net.Peer, verified: wire.Verified }
 
 // Returns when it's canceled, or if the socket fails.
 pub fn run(socket: net.Socket, home: Home) {
-  tasks.workers<Datagram>(
-    limits: tasks.request_limits,
-    () => next_datagram(socket),
-    // A shutdown lets the requests that have begun finish.
-    datagram => tasks.uncanceled(save_timeout * 2, () => handle(socket, home, datagram)),
-  )
+  with Keypad = Knocks.new() {
+    tasks.workers<Datagram>(
+      limits: tasks.request_limits,
+      () => next_datagram(socket),
+      // A shutdown lets the requests that have begun finish.
+      datagram => tasks.uncanceled(save_timeout * 2, () => handle(socket, home, datagram)),
+    )
+  }
 }
 
 fn next_datagram(socket: net.Socket) -> tasks.Next<Datagram> {
@@ -66,7 +71,7 @@ fn respond(caller: Caller, home: Home) {
   }
 
   match action {
-    :check(badge) => check(caller, home, Knock { request: request.id, badge, sent: request.sent })
+    :check(badge) => check(caller, home, Keypad.hear(request.id, badge, request.sent, Clock.now()))
     :change(command) => change(caller, home, request, command)
     :list(listing, after) => {
       now = Clock.now()
