@@ -12,6 +12,10 @@ import ./wire { Request }
 const visits_to_keep = 100_000
 const receipts_to_keep = 10_000
 
+// A burst can leave thousands too many. A change that copied them all would be stopped when memory
+// is short, and so would every one after it.
+const max_to_forget = 4
+
 // One use of the keypad. `sent` is by the keypad's clock, and `at` is by the server's.
 pub data Visit { request: RequestId, badge: Badge, sent: Moment, at: Moment, verdict: Verdict }
 
@@ -81,7 +85,8 @@ pub fn State.add_visit(edit self, visit: Visit, keep: Size = visits_to_keep) {
   proved require @visits_for(visit.request, visit.badge) == 0
   claim @earlier_visit(visit.request, visit.badge)?.sent == visit.sent
 
-  for (number, oldest) in @visits.all().limit(max(@visits.size() + 1 - keep, 0)).to_list() {
+  surplus = (@visits.size() + 1 - keep).clamp(0, max_to_forget)
+  for (number, oldest) in @visits.all().limit(surplus).to_list() {
     if not values.is_fresh(oldest.sent, visit.at) { @visits.remove(number) }
   }
 
@@ -104,7 +109,8 @@ pub fn State.add_receipt(
 ) {
   @receipt_count += 1
   @receipts.insert(@receipt_count, Receipt { request, answer })
-  for (number, oldest) in @receipts.all().limit(max(@receipts.size() - keep, 0)).to_list() {
+  surplus = (@receipts.size() - keep).clamp(0, max_to_forget)
+  for (number, oldest) in @receipts.all().limit(surplus).to_list() {
     if not values.is_fresh(oldest.request.sent, now) { @receipts.remove(number) }
   }
 }

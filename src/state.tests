@@ -30,6 +30,26 @@ test "the oldest receipts are forgotten, but not while they could be replayed" {
   expect state.receipts.all().keys() == [2, 3, 4]
 }
 
+test "what a burst leaves behind is forgotten a little at a time" {
+  var state = State.new()
+  for i in 0..200 {
+    sent = Moment.from_seconds(if i < 100 { 0 } else { 60 * i })
+    request: RequestId = "request{i}"
+    state.add_visit(Visit { request, badge: 1, sent, at: sent, verdict: :owner }, keep: 10)
+    state.add_receipt(
+      Request { sender: :staff, id: request, sent, command: "" },
+      "OK",
+      sent,
+      keep: 10,
+    )
+    if i == 100 {
+      expect state.visits.size() == 97 and state.receipts.size() == 97
+    }
+  }
+
+  expect state.visits.size() == 10 and state.receipts.size() == 10
+}
+
 test "no change may bring back a revoked badge" {
   var before = State.new(), tx = saved_state.fake_tx("", Moment.epoch())
   before.badges.issue(11, "Ann")
