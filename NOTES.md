@@ -22,6 +22,7 @@
 - After a swap during a shift, it's the new assistant who has to arrive. The backups' turns still count from the shift's start.
 - If a visit can't be saved within 2 seconds, the door answers from what's already saved. That visit may be missing from the list, and then doesn't call off the backups. A command gets `ERR unsaved` instead, so a badge may go on working until its `REVOKE` gets `OK`.
 - A repeat of a visit that wasn't saved is decided again, but unlocks for no longer than the first copy. Only memory holds that, so a restart or 1,000 newer checks forget it, and then a copy with a new timestamp counts as the first.
+- When memory is full, a command gets `ERR unsaved`, except that a small reserve lets `REVOKE`, `DROP`, `UNINVITE` and a `BACKUPS` with a short list through. The check of someone who is due for dozens of shifts at once may then get no reply.
 - The server won't start if OWNER_BADGE is a number that was ever issued to someone else.
 - A badge is a number of up to 18 digits, and leading zeros make no difference. A name has up to 40 bytes, and has to be spelled as it was in `BADGE`.
 - A swap can't be approved if its shift is over or has changed hands, or if whoever would take it has no working badge.

@@ -38,17 +38,15 @@ fn judge_badge_alone(state: State, home: Home, badge: Badge) -> Verdict {
 }
 
 spec fn is_due(state: State, home: Home, name: Name, now: Moment) -> Bool {
-  duties = state.schedule.duties_around(state.badges, home.zone, now)
-  state.invitations.admit(name, now) or duties.any(duty => {
-    duty.is_worked_by(name, now) or duty.is_covered_by(name, now) or duty.is_open_to(name, now)
-  })
+  duties = state.schedule.duties_admitting(state.badges, home.zone, name, now)
+  state.invitations.admit(name, now) or duties.any(duty => duty.admits(name, now))
 }
 
 // Decides about the holder of a working badge, and notes their arrival on the duties they came for.
 fn arrive(edit state: State, home: Home, badge: Badge, name: Name, now: Moment) -> Verdict {
   claim result.admits() == is_due(old state, home, name, now)
 
-  duties = state.schedule.duties_around(state.badges, home.zone, now)
+  duties = state.schedule.duties_admitting(state.badges, home.zone, name, now)
   own_duties = duties.filter(duty => duty.is_worked_by(name, now))
   for duty in own_duties { state.schedule.record_arrival(duty, badge) }
   if not own_duties.is_empty() { return :on_shift(name) }

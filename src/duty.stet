@@ -40,6 +40,10 @@ pub fn Duty.is_open_to(self, name: Name, now: Moment) -> Bool {
   @starts + 1m * @wait * (place + 1) <= now < @ends
 }
 
+pub fn Duty.admits(self, name: Name, now: Moment) -> Bool {
+  @is_worked_by(name, now) or @is_covered_by(name, now) or @is_open_to(name, now)
+}
+
 // Nobody gets in ahead of a backup whom the owner would rather have.
 pub proof fn nobody_jumps_the_line(duty: Duty, name: Name, earlier: Size, now: Moment) {
   claim if duty.is_open_to(name, now)

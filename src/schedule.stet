@@ -195,16 +195,23 @@ pub fn Schedule.duty(self, badges: Badges, home_zone: Zone, id: Id, date: Date) 
   }
 }
 
-fn Schedule.duties_on(self, badges: Badges, home_zone: Zone, date: Date) -> List<Duty> {
-  @shifts.all().keys().filter_map(id => @duty(badges, home_zone, id, date))
-}
-
-// These include every duty that could let someone in now.
-pub fn Schedule.duties_around(self, badges: Badges, home_zone: Zone, now: Moment) -> List<Duty> {
+// Returns the duties that let this person in now. It keeps no others, so that a check still fits
+// when memory is short.
+pub fn Schedule.duties_admitting(
+  self,
+  badges: Badges,
+  home_zone: Zone,
+  name: Name,
+  now: Moment,
+) -> List<Duty> {
   // A dropped shift has none.
   claim every duty in result { @shifts.row(duty.shift) is not none }
 
-  calendar.dates_around(home_zone, now).flat_map(date => @duties_on(badges, home_zone, date))
+  ids = @shifts.all().keys()
+  calendar.dates_around(home_zone, now).flat_map(date => ids.filter_map(id => {
+    duty = try @duty(badges, home_zone, id, date)
+    if duty.admits(name, now) { duty } else { none }
+  }))
 }
 
 // A row that had ended finds either the entry that it found before, or the new one, which has the

@@ -1,0 +1,66 @@
+"""Starts the built server and talks to it, for the scripts in this folder."""
+import hmac
+import os
+import socket
+import subprocess
+import time
+
+PROGRAM, PORT = os.environ["PROGRAM"], int(os.environ["PORT"])
+ADDRESS = f"127.0.0.1:{PORT}"
+KEYS = {sender: os.urandom(32).hex() for sender in ("keypad", "owner")}
+ENV = {**os.environ, "OWNER_BADGE": "1", **{f"{s.upper()}_KEY": k for s, k in KEYS.items()}}
+
+
+def start(**settings):
+    command = [PROGRAM, "serve", "--listen", ADDRESS, "--zone", "UTC"]
+    server = subprocess.Popen(command, env={**ENV, **settings}, stdout=subprocess.PIPE)
+    if not server.stdout.readline().startswith(b"listening"):
+        raise SystemExit("the server didn't start")
+    return server
+
+
+def sign(sender, message):
+    return hmac.new(KEYS[sender].encode(), message.encode(), "sha256").hexdigest()
+
+
+def seal(sender, command):
+    body = f"{sender} {os.urandom(16).hex()} {int(time.time())} {command}"
+    return f"{sign(sender, body)} {body}"
+
+
+def exchange(sender, datagrams, retry_unsaved=True):
+    """Sends them together, repeats those that get no reply, and returns the answers in order."""
+    answers = {}
+    with socket.socket(socket.AF_INET, socket.SOCK_DGRAM) as link:
+        link.settimeout(3)
+        for _ in range(5):
+            waiting = [each for each in datagrams if each not in answers]
+            for each in waiting:
+                link.sendto(each.encode(), ("127.0.0.1", PORT))
+            try:
+                while waiting:
+                    reply = link.recv(65_536)
+                    assert len(reply) <= 1_200
+                    signature, answer = reply.decode().split(" ", 1)
+                    for each in waiting:
+                        if signature == sign(sender, f"{each[:64]} {answer}"):
+                            # A slow disk isn't these tests' business, so that's asked again.
+                            if not (retry_unsaved and answer.startswith("ERR unsaved")):
+                                answers[each] = answer
+                                waiting.remove(each)
+                            break
+                return [answers[each] for each in datagrams]
+            except TimeoutError:
+                pass
+    raise SystemExit("the server didn't answer")
+
+
+def expect_all(sender, commands, beginning):
+    for at in range(0, len(commands), 25):
+        for answer in exchange(sender, [seal(sender, each) for each in commands[at : at + 25]]):
+            assert answer.startswith(beginning), (commands[at], answer)
+
+
+def client(*words):
+    command = [PROGRAM, "send", "--to", ADDRESS, *words]
+    return subprocess.run(command, env=ENV, stdout=subprocess.PIPE, text=True).stdout
