@@ -2,16 +2,48 @@
 import time { Date }
 import zone { LocalTime, Zone }
 
+const max_offset = 8 * 24h  // No Zone is this far from UTC.
+
 pub type Weekday = mon | tue | wed | thu | fri | sat | sun
 
-pub fn weekday_of(date: Date) -> Weekday { Weekday.all[date.weekday() - 1] }
+pub fn weekday_of(date: Date) -> Weekday {
+  // The first day of 1970 was a Thursday.
+  claim Int(result) == (time.epoch_day(date) + Int(Weekday.thu)).floor_mod(7)
+
+  Weekday.all[date.weekday() - 1]
+}
+
+// What the home's clocks show at a moment, in microseconds since they showed 1970.
+pub spec fn shown(home_zone: Zone, moment: Moment) -> Int {
+  moment.micros() + 1_000_000 * home_zone.offset_at(moment).seconds
+}
+
+fn reading(home_zone: Zone, moment: Moment) -> Int {
+  moment.micros() + 1_000_000 * home_zone.offset_at(moment).seconds
+}
 
 // Returns the first moment at which the home's clocks show this time or a later one. So when the
 // clocks change, a shift still begins exactly as the one before it ends.
 pub fn moment_of(home_zone: Zone, wall: LocalTime) -> Moment {
-  match home_zone.to_moment(wall) {
-    :unique(moment) | :ambiguous(moment, _) => moment
-    :skipped(before, _) => home_zone.next_change(before) else panic("the clocks jump after this")
+  claim never panics
+  claim terminates
+  claim shown(home_zone, result) >= 1_000 * wall_time(wall)
+  claim every earlier: Moment {
+    if earlier < result { shown(home_zone, earlier) < 1_000 * wall_time(wall) }
+  }
+
+  in_utc = wall.date.at(wall.time)
+  var from = in_utc - max_offset
+  loop {
+    decreases (1 << 59) - from.micros()
+    invariant every earlier: Moment {
+      if earlier < from { shown(home_zone, earlier) < in_utc.micros() }
+    }
+
+    moment = max(from, in_utc - 1s * home_zone.offset_at(from).seconds)
+    change = home_zone.next_change(from) else return moment
+    if moment < change { return moment }
+    from = change
   }
 }
 
@@ -24,13 +56,26 @@ pub fn wall_time(wall: LocalTime) -> WallTime { wall.date.at(wall.time).ms() }
 // Returns the latest time that the home's clocks have shown. It stands still while they repeat an
 // hour, so that a shift which has ended stays ended.
 pub fn reached(home_zone: Zone, now: Moment) -> WallTime {
-  wall = home_zone.to_local(now)
-  if home_zone.to_moment(wall) is :ambiguous(first, second) and now >= second {
-    change = home_zone.next_change(first) else panic("the clocks go back after this")
-    return wall_time(home_zone.to_local(change - 1ms))
+  // The door ends a shift by `moment_of`, and the listing by this. They always agree.
+  claim every wall: LocalTime {
+    (wall_time(wall) <= result) == (moment_of(home_zone, wall) <= now)
   }
 
-  wall_time(wall)
+  var latest = now
+  var from = now - 2 * max_offset
+  while home_zone.next_change(from) is some(change) and change <= now {
+    invariant from <= now and latest <= now
+    invariant shown(home_zone, now) <= shown(home_zone, latest)
+    invariant every earlier: Moment {
+      if earlier < from { shown(home_zone, earlier) <= shown(home_zone, latest) }
+    }
+
+    last = change - 1us
+    if reading(home_zone, last) > reading(home_zone, latest) { latest = last }
+    from = change
+  }
+
+  reading(home_zone, latest).floor_div(1_000)
 }
 
 // Returns yesterday, today and tomorrow. An overnight shift began yesterday, and someone who's

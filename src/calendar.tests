@@ -18,3 +18,20 @@ test "a time has been reached from its moment on, even as the clocks change" {
     }
   }
 }
+
+test "in every zone, a skipped time means the jump, and a repeated one means the first" {
+  for name in tzdata.names() {
+    home_zone = tzdata.load(name) else panic("not a zone")
+    var change = Moment.from_seconds(1_800_000_000)
+    for _ in 0..2 {
+      change = home_zone.next_change(change) else break
+      for step in -8..=8 {
+        wall = home_zone.to_local(change).plus(15m * step) else panic("not a time")
+        expect moment_of(home_zone, wall) == match home_zone.to_moment(wall) {
+          :unique(moment) | :ambiguous(moment, _) => moment
+          :skipped(_, _) => change
+        }
+      }
+    }
+  }
+}
