@@ -29,6 +29,14 @@ pub Badges is store.Tables
 
 pub fn Badges.new() -> Badges { Badges {} }
 
+// Whether there's a badge, it's this person's, and it works.
+pub spec fn Badges.works_for(self, badge: Badge?, name: Name) -> Bool {
+  badge is some(number)
+    and @issued.row(number) is some(row)
+    and row.holder == name
+    and not row.is_revoked
+}
+
 // Returns none unless there's a badge, and it works.
 pub fn Badges.working_holder(self, badge: Badge?) -> Name? {
   issued = try @issued.get(try badge)
@@ -43,6 +51,8 @@ pub fn Badges.holder_until(self, badge: Badge?, end: WallTime) -> Name? {
 }
 
 pub fn Badges.has_working_badge(self, name: Name) -> Bool {
+  claim result == any badge: Badge { @works_for(badge, name) }
+
   @issued.count_by(it => it.working, name) > 0
 }
 

@@ -41,6 +41,22 @@ pub fn Duty.is_open_to(self, name: Name, now: Moment) -> Bool {
 }
 
 pub fn Duty.admits(self, name: Name, now: Moment) -> Bool {
+  // Its assistant gets in from 15 minutes before it until it ends.
+  claim if name == @assistant and @starts - 15m <= now < @ends { result }
+
+  // So does the backup who came, while it lasts.
+  claim if name == @cover and @backups.has(name) and @starts <= now < @ends { result }
+
+  // It lets nobody in at any other time.
+  claim if result { @starts - 15m <= now < @ends }
+
+  // Anyone else is a backup, who either came or has a turn.
+  claim if result and name != @assistant {
+    @backups.has(name) and @starts <= now and (name == @cover or @is_open_to(name, now))
+  }
+
+  claim if @is_open_to(name, now) { result }
+
   @is_worked_by(name, now) or @is_covered_by(name, now) or @is_open_to(name, now)
 }
 

@@ -26,6 +26,17 @@ pub data Shift {
 
 // Returns when it starts and ends, or none if it doesn't begin on that date.
 pub fn Shift.hours_on(self, date: Date) -> (LocalTime, LocalTime)? {
+  // It's there on each of its weekdays, short of the calendar's last day, and on no others.
+  claim if result is not none { @days.has(calendar.weekday_of(date)) }
+  claim if date.year < 9999 and @days.has(calendar.weekday_of(date)) { result is not none }
+
+  // It starts on that date, and ends the next time that the clocks come to `ends`.
+  claim if result is some((starts, ends)) {
+    starts == LocalTime { date, time: @starts }
+      and ends.time == @ends
+      and 0 < calendar.wall_time(ends) - calendar.wall_time(starts) <= 24h.ms()
+  }
+
   if not @days.has(calendar.weekday_of(date)) { return none }
   is_overnight = @ends.ms_since_midnight() <= @starts.ms_since_midnight()
   end_date = if is_overnight { try date.plus_days(1) } else { date }
@@ -176,6 +187,44 @@ pub fn Schedule.events_of(self, id: Id, date: Date) -> Events {
 
 // Returns none if the shift doesn't begin on that date.
 pub fn Schedule.duty(self, badges: Badges, home_zone: Zone, id: Id, date: Date) -> Duty? {
+  spec happened = @events.row((id, date)) else Events {}
+
+  claim (result is not none)
+    == (@shifts.row(id) is some(shift) and shift.hours_on(date) is not none)
+
+  // It has its shift's hours, by the home's clocks.
+  claim if result is some(duty) and @shifts.row(id)?.hours_on(date) is some((starts, ends)) {
+    duty.shift == id
+      and duty.date == date
+      and duty.starts == calendar.moment_of(home_zone, starts)
+      and duty.ends == calendar.moment_of(home_zone, ends)
+  }
+
+  // It's the usual assistant's, unless that date has been handed over.
+  claim if result is some(duty) {
+    duty.assistant == (happened.swapped_to else @shifts.row(id)?.assistant)
+  }
+
+  // Its backups are those that the owner chose who could come, in his order.
+  claim if result is some(duty) and @shifts.row(id)?.backups is some(chosen) {
+    duty.wait == chosen.wait
+      and duty.backups
+        == chosen.names.filter(name => name != duty.assistant and badges.has_working_badge(name))
+  }
+
+  // Someone has come only if a badge of theirs was shown for it, and still works.
+  claim if result is some(duty) {
+    duty.has_arrived
+      == (badges.works_for(happened.arrived, duty.assistant)
+        or badges.works_for(happened.covered, duty.assistant))
+  }
+
+  claim if result is some(duty) {
+    every name: Name {
+      (duty.cover == name) == (badges.works_for(happened.covered, name) and duty.backups.has(name))
+    }
+  }
+
   shift = try @shifts.get(id)
   (starts, ends) = try shift.hours_on(date)
   Attendance { assistant, has_arrived, cover } = @events_of(id, date)
