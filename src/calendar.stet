@@ -78,9 +78,32 @@ pub fn reached(home_zone: Zone, now: Moment) -> WallTime {
   reading(home_zone, latest).floor_div(1_000)
 }
 
+// Whether it's within the calendar's years, and the clocks stay within 23 hours of their present
+// setting for a month either way. Only a country that moves across the date line breaks that.
+pub spec fn is_ordinary(home_zone: Zone, now: Moment) -> Bool {
+  time.min_millis + 30 * 24h.ms() <= now.ms() <= time.max_millis - 30 * 24h.ms()
+    and every other: Moment {
+      if now - 30 * 24h <= other <= now + 30 * 24h {
+        (home_zone.offset_at(other).seconds - home_zone.offset_at(now).seconds).abs()
+          <= 23h.seconds()
+      }
+    }
+}
+
 // Returns yesterday, today and tomorrow. An overnight shift began yesterday, and someone who's
 // early just before midnight has come for tomorrow's.
 pub fn dates_around(home_zone: Zone, now: Moment) -> List<Date> {
+  spec today_number = shown(home_zone, now).floor_div(24h.micros())
+
+  claim every date: Date {
+    if is_ordinary(home_zone, now) and (time.epoch_day(date) - today_number).abs() <= 1 {
+      result.has(date)
+    }
+  } by {
+    time.epoch_day_round_trip(date)
+    time.date_round_trip_from_day(today_number)
+  }
+
   today = home_zone.to_local(now).date
   [-1, 0, 1].filter_map(days => today.plus_days(days))
 }

@@ -35,3 +35,18 @@ test "in every zone, a skipped time means the jump, and a repeated one means the
     }
   }
 }
+
+// The proof that no duty is missed takes this for granted, in `is_ordinary`.
+test "no zone's clocks are due to move by 23 hours" {
+  for name in tzdata.names() {
+    home_zone = tzdata.load(name) else panic("not a zone")
+    var at = Moment.from_seconds(1_700_000_000)
+    var offsets: List<Int> = [home_zone.offset_at(at).seconds]
+    for _ in 0..60 {
+      at = home_zone.next_change(at) else break
+      offsets.push(home_zone.offset_at(at).seconds)
+    }
+
+    expect offsets.all(one => offsets.all(other => one - other <= 23h.seconds()))
+  }
+}

@@ -1,9 +1,11 @@
 // Answers the keypad.
+import time { Date }
 import zone { Zone }
+import ./calendar
 import ./duty { duty_to_cover }
 import ./knocks { Knock, Knocks }
 import ./state { State, Visit }
-import ./values { Badge, Name, RequestId }
+import ./values { Badge, Id, Name, RequestId }
 import ./verdict { Verdict }
 import ./wire
 
@@ -37,14 +39,19 @@ fn judge_badge_alone(state: State, home: Home, badge: Badge) -> Verdict {
   if issued.is_revoked { :revoked(issued.holder) } else { :not_due(issued.holder) }
 }
 
+// Whether they're invited, or any shift on any date admits them.
 spec fn is_due(state: State, home: Home, name: Name, now: Moment) -> Bool {
-  duties = state.schedule.duties_admitting(state.badges, home.zone, name, now)
-  state.invitations.admit(name, now) or duties.any(duty => duty.admits(name, now))
+  state.invitations.admit(name, now) or any id: Id, date: Date {
+    state.schedule.duty(state.badges, home.zone, id, date) is some(duty) and duty.admits(name, now)
+  }
 }
 
 // Decides about the holder of a working badge, and notes their arrival on the duties they came for.
 fn arrive(edit state: State, home: Home, badge: Badge, name: Name, now: Moment) -> Verdict {
-  claim result.admits() == is_due(old state, home, name, now)
+  claim if result.admits() { is_due(old state, home, name, now) }
+  claim if is_due(old state, home, name, now) and calendar.is_ordinary(home.zone, now) {
+    result.admits()
+  }
 
   duties = state.schedule.duties_admitting(state.badges, home.zone, name, now)
   own_duties = duties.filter(duty => duty.is_worked_by(name, now))
@@ -80,7 +87,11 @@ pub fn check(edit state: State, home: Home, knock: Knock, now: Moment) -> Answer
       and is_in_time
       and issued is some(row)
       and not row.is_revoked {
-    (result is :admit(_, _)) == is_due(old state, home, row.holder, now)
+    if is_due(old state, home, row.holder, now) {
+      result is :admit(_, _) or not calendar.is_ordinary(home.zone, now)
+    } else {
+      result is :refuse(_)
+    }
   }
 
   // Once a request has been decided, any later copy of it is known to be a repeat.

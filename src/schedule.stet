@@ -256,11 +256,69 @@ pub fn Schedule.duties_admitting(
   // A dropped shift has none.
   claim every duty in result { @shifts.row(duty.shift) is not none }
 
-  ids = @shifts.all().keys()
-  calendar.dates_around(home_zone, now).flat_map(date => ids.filter_map(id => {
+  // Each is a real duty that admits them.
+  claim every duty in result {
+    @duty(badges, home_zone, duty.shift, duty.date) == duty and duty.admits(name, now)
+  }
+
+  // None is missed, whatever its date.
+  claim every id: Id, date: Date {
+    if calendar.is_ordinary(home_zone, now)
+        and @duty(badges, home_zone, id, date) returns some(duty)
+        and duty.admits(name, now) {
+      result.has(duty)
+    }
+  } by {
+    begins_within_a_day(self, badges, home_zone, id, date, now)
+    prove if calendar.is_ordinary(home_zone, now)
+        and @duty(badges, home_zone, id, date) returns some(duty)
+        and duty.admits(name, now) {
+      calendar.dates_around(home_zone, now).has(date)
+    }
+  }
+
+  calendar.dates_around(home_zone, now)
+    .flat_map(date => @duties_on(badges, home_zone, date, name, now))
+}
+
+fn Schedule.duties_on(
+  self,
+  badges: Badges,
+  home_zone: Zone,
+  date: Date,
+  name: Name,
+  now: Moment,
+) -> List<Duty> {
+  claim every duty in result {
+    @duty(badges, home_zone, duty.shift, duty.date) == duty and duty.admits(name, now)
+  }
+
+  claim every id: Id {
+    if @duty(badges, home_zone, id, date) returns some(duty) and duty.admits(name, now) {
+      result.has(duty)
+    }
+  }
+
+  @shifts.all().keys().filter_map(id => {
     duty = try @duty(badges, home_zone, id, date)
     if duty.admits(name, now) { duty } else { none }
-  }))
+  })
+}
+
+// A duty that's under way, or about to be, is yesterday's, today's or tomorrow's.
+proof fn begins_within_a_day(
+  schedule: Schedule,
+  badges: Badges,
+  home_zone: Zone,
+  id: Id,
+  date: Date,
+  now: Moment,
+) {
+  claim if calendar.is_ordinary(home_zone, now)
+      and schedule.duty(badges, home_zone, id, date) returns some(duty)
+      and duty.starts - 15m <= now < duty.ends {
+    (time.epoch_day(date) - calendar.shown(home_zone, now).floor_div(24h.micros())).abs() <= 1
+  }
 }
 
 // A row that had ended finds either the entry that it found before, or the new one, which has the
