@@ -4,6 +4,7 @@ import zone { Zone }
 import ./calendar
 import ./duty { duty_to_cover }
 import ./knocks { Knock, Knocks }
+import ./schedule { Events, Schedule }
 import ./state { State, Visit }
 import ./values { Badge, Id, Name, RequestId }
 import ./verdict { Verdict }
@@ -46,6 +47,31 @@ spec fn is_due(state: State, home: Home, name: Name, now: Moment) -> Bool {
   }
 }
 
+// Whether all that may have happened to a duty is that this badge came for it, when it was
+// admitted.
+spec fn is_at_most_an_arrival(
+  was: State,
+  after: Schedule,
+  home: Home,
+  badge: Badge,
+  name: Name,
+  now: Moment,
+) -> Bool {
+  after.differs_only_in_events(was.schedule) and every id: Id, date: Date {
+    before = was.schedule.events_of(id, date)
+    events = after.events_of(id, date)
+    events == before
+      or (was.schedule.duty(was.badges, home.zone, id, date) is some(duty)
+        and duty.admits(name, now)
+        and events
+          == if name == duty.assistant {
+            Events { ..before, arrived: badge }
+          } else {
+            Events { ..before, covered: badge }
+          })
+  }
+}
+
 // Decides about the holder of a working badge, and notes their arrival on the duties they came for.
 fn arrive(edit state: State, home: Home, badge: Badge, name: Name, now: Moment) -> Verdict {
   claim if result.admits() { is_due(old state, home, name, now) }
@@ -53,13 +79,53 @@ fn arrive(edit state: State, home: Home, badge: Badge, name: Name, now: Moment) 
     result.admits()
   }
 
+  claim result.admits() or identical(state.schedule, old state.schedule)
+  claim is_at_most_an_arrival(old state, state.schedule, home, badge, name, now)
+
+  // An assistant arrives for each of their own duties, and anyone else whom a duty admits is cover.
+  claim every id: Id, date: Date {
+    if calendar.is_ordinary(home.zone, now)
+        and (old state).schedule.duty((old state).badges, home.zone, id, date) returns some(duty)
+        and duty.admits(name, now) {
+      if name == duty.assistant {
+        result is :on_shift(_) and state.schedule.events_of(id, date).arrived == badge
+      } else {
+        result is :on_shift(_) | :covering(_, _)
+      }
+    }
+  }
+
+  // A backup who's let in is noted as the cover of a duty that admitted them.
+  claim if result is :covering(_, absent) {
+    any id: Id, date: Date {
+      (old state).schedule.duty((old state).badges, home.zone, id, date) is some(duty)
+        and duty.admits(name, now)
+        and duty.assistant == absent
+        and state.schedule.events_of(id, date).covered == badge
+    }
+  }
+
   duties = state.schedule.duties_admitting(state.badges, home.zone, name, now)
   own_duties = duties.filter(duty => duty.is_worked_by(name, now))
-  for duty in own_duties { state.schedule.record_arrival(duty, badge) }
+  prove every duty in duties { own_duties.has(duty) == (name == duty.assistant) }
+  for done, duty in own_duties {
+    invariant done > 0 or identical(state.schedule, (old state).schedule)
+    invariant is_at_most_an_arrival(old state, state.schedule, home, badge, name, now)
+    invariant every i in 0..done {
+      state.schedule.events_of(own_duties[i].shift, own_duties[i].date).arrived == badge
+    }
+
+    state.schedule.record_arrival(duty, badge)
+  }
+
   if not own_duties.is_empty() { return :on_shift(name) }
 
   if duty_to_cover(duties, name, now) is some(duty) {
+    prove name != duty.assistant and duty.admits(name, now)
+    prove (old state).schedule.duty((old state).badges, home.zone, duty.shift, duty.date) == duty
+    prove identical(state.schedule, (old state).schedule)
     state.schedule.record_cover(duty, badge)
+    prove state.schedule.events_of(duty.shift, duty.date).covered == badge
     return :covering(name, duty.assistant)
   }
 
@@ -91,6 +157,26 @@ pub fn check(edit state: State, home: Home, knock: Knock, now: Moment) -> Answer
       result is :admit(_, _) or not calendar.is_ordinary(home.zone, now)
     } else {
       result is :refuse(_)
+    }
+  }
+
+  // A check changes no badge, swap or invitation, and in the schedule only notes who came.
+  claim identical(state.badges, old state.badges)
+    and identical(state.swaps, old state.swaps)
+    and identical(state.invitations, old state.invitations)
+  claim identical(state.schedule, old state.schedule)
+    or (result is :admit(_, _)
+      and issued is some(row)
+      and is_at_most_an_arrival(old state, state.schedule, home, knock.badge, row.holder, now))
+
+  // An assistant who's let in has arrived for their duty, which calls off its backups.
+  claim if not is_owner and earlier is none and result is :admit(_, _) and issued is some(row) {
+    every id: Id, date: Date {
+      if calendar.is_ordinary(home.zone, now)
+          and (old state).schedule.duty((old state).badges, home.zone, id, date) returns some(duty)
+          and duty.is_worked_by(row.holder, now) {
+        state.badges.works_for(state.schedule.events_of(id, date).arrived, duty.assistant)
+      }
     }
   }
 

@@ -79,7 +79,13 @@ pub proof fn somebody_can_cover(duty: Duty, now: Moment) {
 pub fn duty_to_cover(duties: [Duty], name: Name, now: Moment) -> Duty? {
   claim (result is not none)
     == duties.any(duty => duty.is_covered_by(name, now) or duty.is_open_to(name, now))
-  claim if result is some(duty) { duty.backups.has(name) and duty.starts <= now < duty.ends }
+  claim if result is some(duty) {
+    duties.has(duty) and duty.backups.has(name) and duty.starts <= now < duty.ends
+  }
+
+  claim if duties.any(duty => duty.is_covered_by(name, now)) {
+    result is some(duty) and duty.is_covered_by(name, now)
+  }
 
   duties.first_where(duty => duty.is_covered_by(name, now))
     else duties.first_where(duty => duty.is_open_to(name, now))
