@@ -34,6 +34,24 @@ pub fn run(edit state: State, home: Home, command: Command, now: Moment) -> Text
       and identical(state.invitations, old state.invitations)
   }
 
+  // A proposal is kept as it was made, under the latest number.
+  claim if succeeds and command is :propose(proposal) {
+    state.swaps.pending.row(state.swaps.last_id) is some(swap) and swap.is_as_proposed(proposal)
+  }
+
+  // An approval carries out the swap with that number, and no other command hands over a duty.
+  claim if succeeds and command is :approve(id) {
+    old state.swaps.pending.row(id) is some(swap)
+      and swap.was_carried_out(old state.schedule, state.schedule)
+  } else {
+    identical(state.schedule.events, old state.schedule.events)
+  }
+
+  claim state.swaps.follows(old state.swaps)
+
+  // A swap that was declined can't be approved.
+  claim if succeeds and command is :decline(id) { state.swaps.pending.row(id) is none }
+
   // No command changes, adds or removes the row of a shift that's over.
   claim every id: Id, date: Date {
     if entry(old state.schedule, old state.badges, id, date) returns before

@@ -67,6 +67,16 @@ pub State is saved_state.Stored {
       after.badges.issued.all_old_rows(before.badges.issued, row => not row.is_revoked)
     kept_stays_revoked = tx.keeps_rule("a revoked badge stays revoked", stays_revoked)
     proved require kept_stays_revoked
+
+    // So the owner approves what he was shown, however much later he does it.
+    swaps_are_fixed = after.swaps.last_id >= before.swaps.last_id
+      and after.swaps.pending.all_changes(
+        before.swaps.pending,
+        (id, _, swap) => swap is none or before.swaps.last_id < id <= after.swaps.last_id,
+      )
+    kept_swaps_are_fixed =
+      tx.keeps_rule("a swap's number never comes to mean another", swaps_are_fixed)
+    proved require kept_swaps_are_fixed
   }
 }
 

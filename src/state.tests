@@ -1,3 +1,5 @@
+import ./desk { Desk }
+
 fn visit_at(seconds: Int) -> Visit {
   at = Moment.from_seconds(seconds)
   Visit { request: "request{seconds}", badge: 1, sent: at, at, verdict: :owner }
@@ -48,6 +50,18 @@ test "what a burst leaves behind is forgotten a little at a time" {
   }
 
   expect state.visits.size() == 10 and state.receipts.size() == 10
+}
+
+test "no change may put another swap under a number that the owner has been shown" {
+  (shown, other) = (with_swap_to("Bo"), with_swap_to("Cy"))
+  var tx = saved_state.fake_tx("", Moment.epoch()), after = copy shown
+  after.swaps = other.swaps
+  saved_state.run_rules(shown, after, edit tx)
+  expect tx.broken_rule is not none
+}
+
+fn with_swap_to(name: Str) -> State {
+  Desk(["SHIFT Ann mon 08:00 16:00", "SWAP 1 2027-03-01 {name}"]).state
 }
 
 test "no change may bring back a revoked badge" {

@@ -6,7 +6,7 @@ import server/store
 import ./badges { Badges }
 import ./duty { Duty }
 import ./rejection { Rejection }
-import ./schedule { Schedule }
+import ./schedule { Events, Schedule }
 import ./values { Id, Name }
 
 const max_pending = 1_000
@@ -20,7 +20,10 @@ pub data Handover { slot: Slot, from: Name, to: Name }
 // A trade has two handovers, which happen together or not at all.
 pub data Swap { handovers: List<Handover> }
 
-pub type Swaps { pub readonly pending: store.Table<Id, Swap> = store.Table(), last_id: Id = 0 }
+pub type Swaps {
+  pub readonly pending: store.Table<Id, Swap> = store.Table(),
+  pub readonly last_id: Id = 0,
+}
 
 pub Swaps is store.Tables
 
@@ -38,6 +41,64 @@ fn unfinished_duty(
   if now < duty.ends { duty } else { none }
 }
 
+// Whose a duty is, if there is one and it isn't over.
+spec fn holder_of(
+  schedule: Schedule,
+  badges: Badges,
+  home_zone: Zone,
+  slot: Slot,
+  now: Moment,
+) -> Name? {
+  duty = try schedule.duty(badges, home_zone, slot.shift, slot.date)
+  if now < duty.ends { duty.assistant } else { none }
+}
+
+// Whether it has the dates and the people that the proposal names, and nothing more.
+pub spec fn Swap.is_as_proposed(self, proposal: Proposal) -> Bool {
+  match (proposal, @handovers[..]) {
+    (:give(slot, to), [only]) => only.slot == slot and only.to == to
+    (:trade(first, second), [one, other]) => first != second
+      and one.slot == first
+      and other.slot == second
+      and one.to == other.from
+      and other.to == one.from
+    else => false
+  }
+}
+
+// Whether each of its duties is still to finish and in the same hands, and its taker could come.
+pub spec fn Swap.is_current(
+  self,
+  schedule: Schedule,
+  badges: Badges,
+  home_zone: Zone,
+  now: Moment,
+) -> Bool {
+  every each in @handovers {
+    holder_of(schedule, badges, home_zone, each.slot, now) == each.from
+      and badges.has_working_badge(each.to)
+  }
+}
+
+// Whether each of its dates has gone to the person named, who has yet to arrive, and nothing else
+// has changed. No swap that's as proposed names a duty twice.
+pub spec fn Swap.was_carried_out(self, was: Schedule, after: Schedule) -> Bool {
+  names_a_duty_twice = any i in 0..@handovers.size {
+    any j in 0..i { @handovers[i].slot == @handovers[j].slot }
+  }
+
+  after.differs_only_in_events(was)
+    and (names_a_duty_twice or every each in @handovers {
+      before = was.events_of(each.slot.shift, each.slot.date)
+      after.events_of(each.slot.shift, each.slot.date)
+        == Events { swapped_to: each.to, covered: before.covered }
+    })
+    and every shift: Id, date: Date {
+      after.events.row((shift, date)) == was.events.row((shift, date))
+        or any each in @handovers { each.slot == Slot { shift, date } }
+    }
+}
+
 pub fn Swap.has_lapsed(
   self,
   schedule: Schedule,
@@ -48,6 +109,15 @@ pub fn Swap.has_lapsed(
   @handovers.any(each => unfinished_duty(schedule, badges, home_zone, each.slot, now) is none)
 }
 
+// Whether swaps have only been removed, or added under new numbers.
+pub spec fn Swaps.follows(self, was: Swaps) -> Bool {
+  @last_id >= was.last_id and every id: Id {
+    @pending.row(id) is none
+      or identical(@pending.row(id), was.pending.row(id))
+      or was.last_id < id <= @last_id
+  }
+}
+
 pub fn Swaps.propose(
   edit self,
   schedule: Schedule,
@@ -56,6 +126,17 @@ pub fn Swaps.propose(
   proposal: Proposal,
   now: Moment,
 ) -> Id {
+  claim @follows(old self)
+
+  // What awaits approval under the new number is what was proposed, and could be approved now.
+  claim if succeeds {
+    result == @last_id
+      and result > old @last_id
+      and @pending.row(result) is some(swap)
+      and swap.is_as_proposed(proposal)
+      and swap.is_current(schedule, badges, home_zone, now)
+  }
+
   handovers: List<Handover> = match proposal {
     :give(slot, to) => {
       duty = unfinished_duty(schedule, badges, home_zone, slot, now) else fail Rejection.no_duty
@@ -71,18 +152,31 @@ pub fn Swaps.propose(
     }
   }
 
-  for handover in handovers {
+  for done, handover in handovers {
+    invariant every i in 0..done {
+      handovers[i].from != handovers[i].to and badges.has_working_badge(handovers[i].to)
+    }
+
     if handover.from == handover.to { fail Rejection.same }
     badges.check_has_working_badge(handover.to)
   }
+
+  proposed = Swap { handovers }
+  prove proposed.is_as_proposed(proposal)
+  prove proposed.is_current(schedule, badges, home_zone, now)
 
   lapsed = @pending.all()
     .to_list()
     .filter(((_, swap)) => swap.has_lapsed(schedule, badges, home_zone, now))
   if @pending.size() - lapsed.size >= max_pending { fail Rejection.full }
-  for (id, _) in lapsed { @pending.remove(id) }
+  for (id, _) in lapsed {
+    invariant @follows(old self)
+
+    @pending.remove(id)
+  }
+
   @last_id += 1
-  @pending.insert(@last_id, Swap { handovers })
+  @pending.insert(@last_id, proposed)
   @last_id
 }
 
@@ -100,6 +194,18 @@ pub fn Swaps.approve(
     identical(schedule, old schedule) and identical(self, old self)
   }
 
+  // It goes through exactly when it still means what it did.
+  claim succeeds
+    == (old @pending.row(id) is some(swap)
+      and swap.is_current(old schedule, badges, home_zone, now))
+
+  // Then all of it happens, and only once.
+  claim if succeeds {
+    old @pending.row(id) is some(swap)
+      and swap.was_carried_out(old schedule, schedule)
+      and @pending.row(id) is none
+  }
+
   // All that it changes in the schedule is duties that aren't over.
   claim schedule.differs_only_in_events(old schedule)
   claim every shift: Id, date: Date {
@@ -110,7 +216,9 @@ pub fn Swaps.approve(
   swap = @pending.get(id) else fail Rejection.missing
   for done, Handover { slot, from, to } in swap.handovers {
     invariant every i in 0..done {
-      unfinished_duty(schedule, badges, home_zone, swap.handovers[i].slot, now) is not none
+      each = swap.handovers[i]
+      holder_of(schedule, badges, home_zone, each.slot, now) == each.from
+        and badges.has_working_badge(each.to)
     }
 
     duty = unfinished_duty(schedule, badges, home_zone, slot, now) else fail Rejection.no_duty
