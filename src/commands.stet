@@ -19,6 +19,21 @@ pub fn run_once(
   command: Command,
   now: Moment,
 ) -> Text {
+  spec earlier = (old state).earlier_answer(request)
+  spec is_new = earlier is none and now - 10s <= request.sent <= now + 10s
+
+  // A new request's command is run once, and no other is run at all.
+  claim run.calls.size == if is_new { 1 } else { 0 }
+  claim before run(_, given_home, given, at) {
+    identical(given_home, home) and given == command and at == now
+  }
+
+  claim if not is_new { identical(state, old state) }
+
+  // Its answer is kept, whatever that was, and each repeat gets it.
+  claim if is_new { state.earlier_answer(request) == result }
+  claim if earlier is some(answer) { result == answer }
+
   if state.earlier_answer(request) is some(answer) { return answer }
   if not values.is_fresh(request.sent, now) { return wire.clock_line(now) }
   answer = run(edit state, home, command, now) catch rejection { rejection.line() }

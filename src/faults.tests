@@ -170,6 +170,16 @@ test "whatever fails, a retransmitted check is at most one arrival, with one unl
   })
 }
 
+test "whatever fails, a retransmitted command runs at most once" {
+  with_household(() => {
+    adding = request("owner", "SHIFT Bo tue 08:00 16:00")
+    replies = simulate(() => tasks.map_index(2, _ => send(adding))) + [send(adding)]
+    added = owner("LIST shifts").count("Bo tue")
+    expect added <= 1
+    expect replies.all(reply => not reply.starts_with("OK") or (reply == "OK 3" and added == 1))
+  })
+}
+
 test "whatever fails, a swap is approved whole or not at all, and a confirmed one is kept" {
   with_household(() => {
     expect owner("SHIFT Bo tue 08:00 16:00") == "OK 3"

@@ -9,6 +9,7 @@ import tasks
 import tzdata
 import server/saved_state
 import ./client
+import ./commands
 import ./door { Home }
 import ./listings
 import ./schedule
@@ -21,6 +22,9 @@ import ./wire
 
 // A duty changes hands only when a swap is approved.
 claim never uses schedule.Schedule.hand_over except [swaps.Swaps.approve]
+
+// No command gets round the check for a repeat.
+claim never uses commands.run except [commands.run_once]
 
 // The record of the past is only ever listed.
 claim never uses timesheet.entry except [listings.run]

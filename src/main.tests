@@ -116,6 +116,24 @@ test "a retransmitted command gets its first answer, and a stale one isn't run" 
   })
 }
 
+test "copies of a command run once, whether they come together, restamped or after a power failure" {
+  with_server(() => {
+    expect owner("BADGE 11 Ann") == "OK"
+    line = "SHIFT Ann mon 08:00 16:00"
+    replies = simulate(only: [], () => {
+      tasks.map([0, 0, 3], skew => send(request("owner", line, id: "12345678", skew)))
+    })
+
+    expect replies == ["OK 1", "OK 1", "OK 1"]
+
+    power_loss()
+    start([])
+    wait(1h)
+    expect send(request("owner", line, id: "12345678")) == "OK 1"
+    expect owner("LIST shifts") == "OK\n1 Ann mon 08:00 16:00"
+  })
+}
+
 test "the server won't start with a weak key, a shared key or no badge for the owner" {
   scenarios.run(main, autostart: false, settings: scene.settings, () => {
     for setting in [

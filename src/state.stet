@@ -77,6 +77,14 @@ pub State is saved_state.Stored {
     kept_swaps_are_fixed =
       tx.keeps_rule("a swap's number never comes to mean another", swaps_are_fixed)
     proved require kept_swaps_are_fixed
+
+    repeats_are_known = after.receipts.all_old_rows(
+      before.receipts,
+      row => not values.is_fresh(row.request.sent, tx.now),
+    ) and after.visits.all_old_rows(before.visits, row => not values.is_fresh(row.sent, tx.now))
+    kept_repeats_are_known =
+      tx.keeps_rule("a request is remembered while it's fresh", repeats_are_known)
+    proved require kept_repeats_are_known
   }
 }
 
@@ -86,6 +94,10 @@ spec fn State.visits_for(self, request: RequestId, badge: Badge) -> Int {
 
 // Returns the visit that an earlier copy of this request recorded.
 pub fn State.earlier_visit(self, request: RequestId, badge: Badge) -> Visit? {
+  claim (result is not none) == any number: Int {
+    @visits.row(number) is some(row) and row.request == request and row.badge == badge
+  }
+
   (_, visit) = try @visits.find(it => it.request, (request, badge))
   visit
 }
@@ -104,7 +116,17 @@ pub fn State.add_visit(edit self, visit: Visit, keep: Size = visits_to_keep) {
   @visits.insert(@visit_count, visit)
 }
 
+// A copy may have a later timestamp.
+spec fn Receipt.is_for(self, request: Request) -> Bool {
+  @request.sender == request.sender
+    and @request.id == request.id
+    and @request.command == request.command
+}
+
 pub fn State.earlier_answer(self, request: Request) -> Text? {
+  claim (result is not none)
+    == any number: Int { @receipts.row(number) is some(row) and row.is_for(request) }
+
   (_, receipt) = try @receipts.find(it => it.request, receipt_key(request))
   receipt.answer
 }
@@ -117,10 +139,14 @@ pub fn State.add_receipt(
   now: Moment,
   keep: Size = receipts_to_keep,
 ) {
-  @receipt_count += 1
-  @receipts.insert(@receipt_count, Receipt { request, answer })
-  surplus = (@receipts.size() - keep).clamp(0, max_to_forget)
+  proved require @receipts.rows_with(it => it.request, receipt_key(request)).size() == 0
+  claim @earlier_answer(request) == answer
+
+  surplus = (@receipts.size() + 1 - keep).clamp(0, max_to_forget)
   for (number, oldest) in @receipts.all().limit(surplus).to_list() {
     if not values.is_fresh(oldest.request.sent, now) { @receipts.remove(number) }
   }
+
+  @receipt_count += 1
+  @receipts.insert(@receipt_count, Receipt { request, answer })
 }

@@ -52,6 +52,20 @@ test "what a burst leaves behind is forgotten a little at a time" {
   expect state.visits.size() == 10 and state.receipts.size() == 10
 }
 
+test "no change may forget a request that could still be replayed" {
+  var before = State.new(), tx = saved_state.fake_tx("", Moment.epoch())
+  after = copy before
+  if each(true, false) {
+    before.add_visit(visit_at(0))
+  } else {
+    request = Request { sender: :owner, id: "12345678", sent: Moment.epoch(), command: "" }
+    before.add_receipt(request, "OK", Moment.epoch())
+  }
+
+  saved_state.run_rules(before, after, edit tx)
+  expect tx.broken_rule is not none
+}
+
 test "no change may put another swap under a number that the owner has been shown" {
   (shown, other) = (with_swap_to("Bo"), with_swap_to("Cy"))
   var tx = saved_state.fake_tx("", Moment.epoch()), after = copy shown

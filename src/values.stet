@@ -29,5 +29,7 @@ pub fn parse_badge(word: Str) -> Badge? { Badge.of(try word.parse_digits(10)) }
 
 // Whether a request's timestamp is close enough to the server's clock to act on.
 pub fn is_fresh(sent: Moment, now: Moment) -> Bool {
+  claim result == (now - 10s <= sent <= now + 10s)
+
   now - max_clock_skew <= sent <= now + max_clock_skew
 }
