@@ -137,11 +137,16 @@ pub fn check(edit state: State, home: Home, knock: Knock, now: Moment) -> Answer
   spec is_owner = knock.badge == home.owner_badge
   spec issued = old state.badges.issued.row(knock.badge)
   spec earlier = old state.earlier_visit(knock.request, knock.badge)
-  spec is_in_time = knock.first_sent is not none and now - 10s <= knock.sent <= now + 10s
+  spec is_in_time = knock.heard - 10s <= knock.sent <= knock.heard + 10s
 
   // The owner is never refused. At worst, the keypad is told to correct its clock.
   claim if is_owner {
     result is :admit(_, :owner) or (result is :set_clock(_) and not is_in_time)
+  }
+
+  // A request that's stale decides nothing, and the keypad is told a time that would have done.
+  claim if earlier is none and not is_in_time {
+    result == :set_clock(knock.heard) and identical(state, old state)
   }
 
   // A badge that's revoked, or was never issued, doesn't get in, even with an old request.
@@ -191,15 +196,14 @@ pub fn check(edit state: State, home: Home, knock: Knock, now: Moment) -> Answer
     (earlier?.sent else knock.first_sent) is some(first) and until == first + 30s
   }
 
-  Knock { request, badge, sent, .. } = knock
+  Knock { request, badge, .. } = knock
   by_badge = judge_badge_alone(state, home, badge)
   if state.earlier_visit(request, badge) is some(visit) {
     // The badge may have been revoked since the first copy, whose answer may have been lost.
     return answer_with(if by_badge is :not_due(_) { visit.verdict } else { by_badge }, visit.sent)
   }
 
-  first_sent = knock.first_sent else return :set_clock(now)
-  if not values.is_fresh(sent, now) { return :set_clock(now) }
+  first_sent = knock.first_sent else return :set_clock(knock.heard)
   verdict = if by_badge is :not_due(name) {
     arrive(edit state, home, badge, name, now)
   } else {

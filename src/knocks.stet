@@ -9,8 +9,10 @@ pub type Knock {
   pub readonly request: RequestId,
   pub readonly badge: Badge,
   pub readonly sent: Moment,
-  pub readonly first_sent: Moment?,  // none until a copy has come with the right time
+  pub readonly heard: Moment,        // by the server's clock
+  pub readonly first_sent: Moment?,  // none if `sent` is too far from that to act on
 }
+  claim (@first_sent is not none) == (@heard - 10s <= @sent <= @heard + 10s)
 
 data FirstCopy { request: RequestId, badge: Badge, sent: Moment }
 
@@ -33,15 +35,19 @@ pub fn Knocks.hear(
   spec is_first = earlier is none and now - 10s <= sent <= now + 10s
 
   claim never panics
-  claim result.request == request and result.badge == badge and result.sent == sent
+  claim result.request == request
+    and result.badge == badge
+    and result.sent == sent
+    and result.heard == now
 
   // The first copy that has the right time is remembered, and no later one counts from after it.
   claim if is_first {
     result.first_sent == sent and @first_sent(request, badge) == sent
   }
 
-  claim if earlier is some(first) { result.first_sent == min(first, sent) }
-  claim if earlier is none and not is_first { result.first_sent is none }
+  claim if earlier is some(first) and result.first_sent is some(counted) {
+    counted == min(first, sent)
+  }
 
   // It takes 1,000 newer requests to forget one.
   claim @oldest_first
@@ -51,13 +57,16 @@ pub fn Knocks.hear(
       old @oldest_first
     }
 
-  if @first_sent(request, badge) is some(first) {
-    // If the keypad's clock has been set back since, the first time could be hours ahead of it.
-    return Knock { request, badge, sent, first_sent: min(first, sent) }
+  if not values.is_fresh(sent, now) {
+    return Knock { request, badge, sent, heard: now, first_sent: none }
   }
 
-  if not values.is_fresh(sent, now) { return Knock { request, badge, sent, first_sent: none } }
+  if @first_sent(request, badge) is some(first) {
+    // If the keypad's clock has been set back since, the first time could be hours ahead of it.
+    return Knock { request, badge, sent, heard: now, first_sent: min(first, sent) }
+  }
+
   @oldest_first.remove_range(0, max(@oldest_first.size + 1 - requests_to_keep, 0))
   @oldest_first.push(FirstCopy { request, badge, sent })
-  Knock { request, badge, sent, first_sent: sent }
+  Knock { request, badge, sent, heard: now, first_sent: sent }
 }

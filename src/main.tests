@@ -86,6 +86,24 @@ test "a keypad whose clock is wrong is told the time, and can then ask again" {
   })
 }
 
+// The store's time stands still through such a step, and the machine's doesn't.
+test "the owner gets his 30 seconds just after the server's clock is stepped back" {
+  with_server(() => {
+    expect knock(1) == "ADMIT Welcome home."
+    step = each(5, 15, 50)
+    move_clock(-1s * step)
+    var sent = now_seconds() + each(0, step)
+    ask = "keypad 12345678 _ CHECK 1"
+    var reply = send(signed(key_of("keypad"), ask.replace("_", "{sent}")))
+    if reply.strip_prefix("CLOCK ") is some(told) {
+      sent = told.to_int() else panic("not a time")
+      reply = send(signed(key_of("keypad"), ask.replace("_", "{sent}")))
+    }
+
+    expect reply == "ADMIT {sent + 30} Welcome home."
+  })
+}
+
 test "a revoked badge is announced as revoked, even after a power failure" {
   with_server(() => {
     expect owner("BADGE 11 Ann") == "OK"
