@@ -6,3 +6,4 @@ limits src/main.stet
   may connect to $--to
   may read $BACKUP_SENT
   may edit $--data, data
+  nobody may use saved_state.Tx.skip_proof

@@ -71,10 +71,12 @@ pub fn run(edit state: State, home: Home, command: Command, now: Moment) -> Text
   claim every id: Id, date: Date {
     if entry(old state.schedule, old state.badges, id, date) returns before
         and entry(state.schedule, state.badges, id, date) returns after
-        and timesheet.is_possible(old state, id, date) {
+        and (old state).is_possible() {
       if_over(after, home.zone, now) == if_over(before, home.zone, now)
     }
   }
+
+  claim if (old state).is_possible() { state.is_possible() } by { cases command }
 
   // A dropped shift leaves the schedule that the door reads.
   claim if succeeds and command is :drop_shift(id) { state.schedule.shifts.row(id) is none }

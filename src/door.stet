@@ -6,6 +6,7 @@ import ./duty { duty_to_cover }
 import ./knocks { Knock, Knocks }
 import ./schedule { Events, Schedule }
 import ./state { State, Visit }
+import ./timesheet { entry, if_over }
 import ./values { Badge, Id, Name, RequestId }
 import ./verdict { Verdict }
 import ./wire
@@ -184,6 +185,16 @@ pub fn check(edit state: State, home: Home, knock: Knock, now: Moment) -> Answer
       }
     }
   }
+
+  // No check changes, adds or removes the row of a shift that's over.
+  claim every id: Id, date: Date {
+    if entry(old state.schedule, old state.badges, id, date) returns before
+        and entry(state.schedule, state.badges, id, date) returns after {
+      if_over(after, home.zone, now) == if_over(before, home.zone, now)
+    }
+  }
+
+  claim if (old state).is_possible() { state.is_possible() }
 
   // Once a request has been decided, any later copy of it is known to be a repeat.
   claim if earlier is none and result is not :set_clock(_) {

@@ -1,11 +1,12 @@
 // The stored data, and the rules that every change to it has to follow.
+import time { Date }
 import server/saved_state
 import server/store
 import ./badges { Badges }
 import ./invitations { Invitations }
 import ./schedule { Schedule }
 import ./swaps { Swaps }
-import ./values { Badge, RequestId }
+import ./values { Badge, Id, RequestId }
 import ./verdict { Verdict }
 import ./wire { Request }
 
@@ -85,8 +86,29 @@ pub State is saved_state.Stored {
     kept_repeats_are_known =
       tx.keeps_rule("a request is remembered while it's fresh", repeats_are_known)
     proved require kept_repeats_are_known
+
+    if not tx.skips_proof {
+      proved require if before.is_possible() { after.is_possible() }
+    }
   }
 }
+
+// Shifts are numbered in turn, and only a badge that was issued can have arrived. A new server
+// starts out so and every change keeps it so, which the claims about finished rows rest on.
+pub spec fn State.is_possible(self) -> Bool {
+  (every id: Id {
+    if @schedule.shifts.row(id) is not none or @schedule.dropped.row(id) is not none {
+      id <= @schedule.last_id
+    }
+  })
+    and every id: Id, date: Date {
+      events = @schedule.events_of(id, date)
+      (if events.arrived is some(badge) { @badges.issued.row(badge) is not none })
+        and (if events.covered is some(badge) { @badges.issued.row(badge) is not none })
+    }
+}
+
+pub proof fn new_state_is_possible() { claim State {}.is_possible() }
 
 spec fn State.visits_for(self, request: RequestId, badge: Badge) -> Int {
   @visits.rows_with(it => it.request, (request, badge)).size()

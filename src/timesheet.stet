@@ -5,7 +5,6 @@ import zone { LocalTime, Zone }
 import ./badges { Badges }
 import ./calendar { WallTime }
 import ./schedule { Attendance, Schedule, Shift }
-import ./state { State }
 import ./values { Id }
 
 pub data Entry { shift: Id, starts: LocalTime, ends: LocalTime, attendance: Attendance }
@@ -37,17 +36,6 @@ pub spec fn if_ended(row: Entry?, reached: WallTime) -> Entry? {
   if row is some(found) and calendar.wall_time(found.ends) <= reached { row } else { none }
 }
 
-// The door goes by moments, and the listing by the wall clock. calendar.tests checks that they
-// agree.
 pub spec fn if_over(row: Entry?, home_zone: Zone, now: Moment) -> Entry? {
-  found = try if_ended(row, calendar.reached(home_zone, now))
-  if calendar.moment_of(home_zone, found.ends) <= now { found } else { none }
-}
-
-// Shifts are numbered in turn, and only a badge that was issued can have arrived.
-pub spec fn is_possible(state: State, id: Id, date: Date) -> Bool {
-  events = state.schedule.events_of(id, date)
-  (state.schedule.dropped.row(id) is none or id <= state.schedule.last_id)
-    and (if events.arrived is some(badge) { state.badges.issued.row(badge) is not none })
-    and (if events.covered is some(badge) { state.badges.issued.row(badge) is not none })
+  if row is some(found) and calendar.moment_of(home_zone, found.ends) <= now { row } else { none }
 }
