@@ -5,6 +5,7 @@ import ./door { Home }
 import ./invitations { Invitation }
 import ./protocol { Command }
 import ./rejection { Rejection }
+import ./schedule { Shift }
 import ./state { State }
 import ./timesheet { entry, if_over }
 import ./values { Id }
@@ -77,6 +78,26 @@ pub fn run(edit state: State, home: Home, command: Command, now: Moment) -> Text
   }
 
   claim if (old state).is_possible() { state.is_possible() } by { cases command }
+
+  // A shift, its backups and an invitation are kept as the owner gave them.
+  claim if succeeds and command is :add_shift(shift) {
+    state.schedule.shifts.row(state.schedule.last_id) is some(kept)
+      and kept == Shift { ..shift, added: kept.added }
+  }
+
+  claim if succeeds and command is :set_backups(id, backups) {
+    state.schedule.shifts.row(id)?.backups == backups
+  }
+
+  claim if succeeds and command is :invite(guest, from, until) {
+    state.invitations.given.row(state.invitations.last_id) == Invitation {
+      guest,
+      from: calendar.moment_of(home.zone, from),
+      until: calendar.moment_of(home.zone, until),
+    }
+  }
+
+  claim if succeeds and command is :uninvite(id) { state.invitations.given.row(id) is none }
 
   // A dropped shift leaves the schedule that the door reads.
   claim if succeeds and command is :drop_shift(id) { state.schedule.shifts.row(id) is none }

@@ -9,7 +9,7 @@ pub data Invitation { guest: Name, from: Moment, until: Moment }
 
 pub type Invitations {
   pub readonly given: store.Table<Id, Invitation> = store.Table(),
-  last_id: Id = 0,
+  pub readonly last_id: Id = 0,
 }
 
 pub Invitations is store.Tables

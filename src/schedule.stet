@@ -108,6 +108,11 @@ pub fn Schedule.drop(edit self, id: Id, now: WallTime) {
 
 pub fn Schedule.set_backups(edit self, id: Id, backups: Backups, now: WallTime) {
   claim if fails { identical(self, old self) }
+  claim if succeeds {
+    old @shifts.row(id) is some(was)
+      and @shifts.row(id) == Shift { ..was, backups }
+      and @shifts.differs_only_at(old @shifts, id)
+  }
 
   // It makes no difference to a shift that has ended.
   claim every badges: Badges, each: Id, date: Date {

@@ -26,10 +26,33 @@ pub fn entry(schedule: Schedule, badges: Badges, id: Id, date: Date) -> Entry? {
 
 // These are in the order of their shifts' numbers.
 pub fn entries_on(schedule: Schedule, badges: Badges, date: Date) -> List<Entry> {
-  // Dropped shifts pile up, and those that went before this date have no row for it.
+  // It has every row for that date, and no others.
+  claim every id: Id {
+    if entry(schedule, badges, id, date) returns some(row) { result.has(row) }
+  }
+
+  claim every row in result { entry(schedule, badges, row.shift, date) == row }
+
   midnight = calendar.wall_time(LocalTime { date, time: TimeOfDay.from_ms_since_midnight(0) })
-  ids = schedule.dropped.all_by(it => it.at).from(midnight).keys() + schedule.shifts.all().keys()
-  ids.sorted().filter_map(id => entry(schedule, badges, id, date))
+  ids = shifts_since(schedule, midnight)
+  prove every id: Id {
+    if entry(schedule, badges, id, date) returns some(_) { ids.has(id) }
+  }
+
+  ids.filter_map(id => entry(schedule, badges, id, date))
+}
+
+// Dropped shifts pile up, and those that went before a date have no row for it.
+fn shifts_since(schedule: Schedule, since: WallTime) -> List<Id> {
+  claim every id: Id {
+    if schedule.shifts.row(id) is not none
+        or (schedule.dropped.row(id) is some(gone) and since <= gone.at) {
+      result.has(id)
+    }
+  }
+
+  ids = schedule.dropped.all_by(it => it.at).from(since).keys() + schedule.shifts.all().keys()
+  ids.sorted()
 }
 
 pub spec fn if_ended(row: Entry?, reached: WallTime) -> Entry? {
