@@ -8,6 +8,7 @@ import ./schedule { Shift }
 import ./state { State }
 import ./swaps { Swap }
 import ./timesheet { Entry }
+import ./values { Badge }
 import ./wire
 
 const max_rows_size = wire.max_answer_size - "OK\nMORE {Int.max_value()}".size
@@ -35,7 +36,7 @@ pub fn run(state: State, home: Home, listing: Listing, after: Int?, now: Moment)
     :swaps => state.swaps.pending.all()
       .after(after)
       .to_list()
-      .filter(((_, swap)) => not swap.has_lapsed(state.schedule, state.badges, home.zone, now))
+      .filter(((_, swap)) => not swap.has_lapsed(state.schedule, home.zone, now))
       .map(((number, swap)) => Row { number, text: describe_swap(swap) })
     :invitations => state.invitations.given.all()
       .after(after)
@@ -55,6 +56,26 @@ pub fn run(state: State, home: Home, listing: Listing, after: Int?, now: Moment)
         Row { number, text: "{local(home, visit.at)} {outcome} {visit.verdict.announcement()}" }
       })
   })
+}
+
+// What the staff may list is the same in any other household that has the same schedule and swaps,
+// whatever its badges, invitations and visits. Nothing calls this: it's for the prover.
+pub fn staff_see_no_secrets(
+  state: State,
+  edit other: State,
+  home: Home,
+  other_owner_badge: Badge,
+  listing: Listing,
+  after: Int?,
+  now: Moment,
+) -> Bool fails nothing {
+  claim result
+
+  if not protocol.may_send(:staff, :list(listing, after)) { return true }
+  other.schedule = copy state.schedule
+  other.swaps = copy state.swaps
+  other_home = Home { ..home, owner_badge: other_owner_badge }
+  run(state, home, listing, after, now) == run(other, other_home, listing, after, now)
 }
 
 fn page(rows: [Row]) -> Text {

@@ -5,6 +5,7 @@ import server/scenarios {
   checkpoint, move_clock, power_loss, run_command, send_sigterm, start, stored_rows, wait,
 }
 import ./desk { moment }
+import ./rejection { Rejection }
 import ./scene { key_of, knock, now_seconds, owner, request, send, signed }
 
 with scenarios
@@ -227,6 +228,45 @@ test "only the owner can see badge numbers and visits, and only with a fresh req
     expect send(listing) == "OK\n11 Ann working"
     wait(11s)
     expect send(listing).starts_with("CLOCK")
+  })
+}
+
+test "the staff get the same replies whatever the badge numbers, guests and visits are" {
+  with_server(() => {
+    first = each(11, 70_011)
+    order([
+      "BADGE {first} Ann",
+      "BADGE {first + 1} Bo",
+      "BADGE {first + 2} Cy",
+      "REVOKE {first + 2}",
+    ])
+    order(["SHIFT Ann mon 08:00 16:00", "SHIFT Bo tue 08:00 16:00", "BACKUPS 1 15 Bo"])
+    if each(false, true) {
+      order(["INVITE Bo 2027-03-01T08:00 2027-03-01T16:00"])
+      for badge in [1, first + 1, first] { expect knock(badge).starts_with("ADMIT") }
+    }
+
+    (forbidden, no_badge) = (Rejection.forbidden.line(), Rejection.no_badge.line())
+    for (line, reply) in [
+      ("SWAP 1 2027-03-01 Bo", "OK 1"),
+      ("SWAP 1 2027-03-01 Ann", Rejection.same.line()),
+      ("SWAP 1 2027-03-02 Bo", Rejection.no_duty.line()),
+      ("SWAP 1 2027-03-01 Cy", no_badge),
+      ("SWAP 1 2027-03-01 11", no_badge),
+      ("SWAP 2 2027-03-02 2 2027-03-09", Rejection.same.line()),
+      ("LIST swaps", "OK\n1 shift 1 on 2027-03-01 from Ann to Bo"),
+      ("LIST shifts", "OK\n1 Ann mon 08:00 16:00 backups 15 Bo\n2 Bo tue 08:00 16:00"),
+      ("CHECK 11", forbidden),
+      ("BADGE 11 Flo", forbidden),
+      ("REVOKE 11", forbidden),
+      ("UNINVITE 1", forbidden),
+      ("LIST badges 11", forbidden),
+      ("LIST invitations", forbidden),
+      ("LIST visits", forbidden),
+      ("LIST 2027-03-01", forbidden),
+    ] {
+      expect (line, send(request("staff", line))) == (line, reply)
+    }
   })
 }
 

@@ -64,6 +64,13 @@ fn respond(caller: Caller, home: Home) {
     protocol.may_send(caller.verified.request.sender, :change(command))
   }
 
+  // Nor is a listing made, and only the keypad can ask for the door to open.
+  claim before listings.run(_, _, listing, after, _) {
+    protocol.may_send(caller.verified.request.sender, :list(listing, after))
+  }
+
+  claim before check(_, _, _) { caller.verified.request.sender is :keypad }
+
   request = caller.verified.request
   action = protocol.parse(request.command) catch rejection { return caller.reply(rejection.line()) }
   if not protocol.may_send(request.sender, action) {

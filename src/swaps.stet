@@ -4,6 +4,7 @@ import time { Date }
 import zone { Zone }
 import server/store
 import ./badges { Badges }
+import ./calendar
 import ./duty { Duty }
 import ./rejection { Rejection }
 import ./schedule { Events, Schedule }
@@ -99,14 +100,12 @@ pub spec fn Swap.was_carried_out(self, was: Schedule, after: Schedule) -> Bool {
     }
 }
 
-pub fn Swap.has_lapsed(
-  self,
-  schedule: Schedule,
-  badges: Badges,
-  home_zone: Zone,
-  now: Moment,
-) -> Bool {
-  @handovers.any(each => unfinished_duty(schedule, badges, home_zone, each.slot, now) is none)
+// Whether any of its duties is over or gone. The staff can see this, so it reads no badges.
+pub fn Swap.has_lapsed(self, schedule: Schedule, home_zone: Zone, now: Moment) -> Bool {
+  @handovers.any(each => {
+    (_, ends) = schedule.shifts.get(each.slot.shift)?.hours_on(each.slot.date) else return true
+    calendar.moment_of(home_zone, ends) <= now
+  })
 }
 
 // Whether swaps have only been removed, or added under new numbers.
@@ -165,9 +164,7 @@ pub fn Swaps.propose(
   prove proposed.is_as_proposed(proposal)
   prove proposed.is_current(schedule, badges, home_zone, now)
 
-  lapsed = @pending.all()
-    .to_list()
-    .filter(((_, swap)) => swap.has_lapsed(schedule, badges, home_zone, now))
+  lapsed = @pending.all().to_list().filter(((_, swap)) => swap.has_lapsed(schedule, home_zone, now))
   if @pending.size() - lapsed.size >= max_pending { fail Rejection.full }
   for (id, _) in lapsed {
     invariant @follows(old self)
