@@ -100,7 +100,6 @@ pub fn dates_around(home_zone: Zone, now: Moment) -> List<Date> {
       result.has(date)
     }
   } by {
-    time.epoch_day_round_trip(date)
     time.date_round_trip_from_day(today_number)
   }
 

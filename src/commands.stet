@@ -77,7 +77,9 @@ pub fn run(edit state: State, home: Home, command: Command, now: Moment) -> Text
     }
   }
 
-  claim if (old state).is_possible() { state.is_possible() } by { cases command }
+  claim if (old state).is_possible() { state.is_possible() } by {
+    cases command  // Without this, the proof only just passes.
+  }
 
   // A shift, its backups and an invitation are kept as the owner gave them.
   claim if succeeds and command is :add_shift(shift) {

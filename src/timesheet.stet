@@ -34,12 +34,7 @@ pub fn entries_on(schedule: Schedule, badges: Badges, date: Date) -> List<Entry>
   claim every row in result { entry(schedule, badges, row.shift, date) == row }
 
   midnight = calendar.wall_time(LocalTime { date, time: TimeOfDay.from_ms_since_midnight(0) })
-  ids = shifts_since(schedule, midnight)
-  prove every id: Id {
-    if entry(schedule, badges, id, date) returns some(_) { ids.has(id) }
-  }
-
-  ids.filter_map(id => entry(schedule, badges, id, date))
+  shifts_since(schedule, midnight).filter_map(id => entry(schedule, badges, id, date))
 }
 
 // Dropped shifts pile up, and those that went before a date have no row for it.
