@@ -74,27 +74,53 @@ Each datagram is UTF-8 text of at most 1,200 bytes.
 
 - SENDER is `keypad`, `owner` or `staff`. ID is 8 to 64 random letters and digits, and is new for each request. TIME is in Unix seconds.
 - A request's SIGNATURE is the HMAC-SHA-256, in hex, of everything after its first space, under the sender's key. A reply's is that of the request's SIGNATURE, a space and the ANSWER. A datagram that isn't properly signed gets no reply, and a client has to ignore such a reply too.
-- If no reply comes, send the same datagram again. It isn't acted on twice, and gets the first answer, unless its badge has been revoked meanwhile. Speak one announcement for each ID.
+- If no reply comes, send the same datagram again. It isn't acted on twice, and gets the first answer, unless its badge has been revoked meanwhile or it couldn't be saved (NOTES.md). Speak one announcement for each ID.
 - `ADMIT until` means that the door is unlocked until that Unix time by the keypad's own clock, which is 30 seconds after the first copy's TIME. Don't count from when the reply arrives.
 - `CLOCK time` means that TIME was over 10 seconds off. Set the clock, and send again with the same ID.
 
 ## What's proved
 
-These hold for the functions that decide, taking the store's tables to work as documented.
+These hold for the functions that decide, when they return, taking the store's tables and the time zone library to work as documented. The way from a datagram to those functions and back is only tested, apart from which sender may ask for what.
+
+**The door**
 
 - The owner's badge is never refused. At worst, the keypad is told to correct its clock.
 - A revoked or unknown badge is never admitted, even by a repeated request. An issued badge can always be revoked, and no saved change brings it back.
-- A new check of any other badge, from a keypad whose clock is right, is admitted exactly when its holder is invited, or is working, covering or eligible for one of the shifts that were found. Finding the shifts, with their hours, swaps, usable backups and arrivals, is only tested.
-- Among a shift's usable backups, each becomes eligible exactly at their turn while nobody has arrived, and never ahead of one who's earlier in the list.
-- A decided check is recorded. While that record is kept, a repeat changes nothing, and can only unlock until the first copy's time.
-- Proposing or declining a swap changes no badge, shift or invitation, and a rejected command changes none either. Of the commands that change badges, shifts, swaps or invitations, only a proposal is run for a sender who isn't the owner.
-- No command from the owner or the staff changes, adds or removes the row of a shift that's over by the server's clock. That's of the row's hours, assistant, arrival and cover, and takes it that no shift number is used twice and only issued badges have arrived. It's only tested that the door's checks leave such a row alone, that a date's rows are all found and are right in the first place, and that the listing and the door agree on when a shift ends.
+- A new check of any other badge, from a keypad whose clock is right, is admitted only if its holder is invited, or is working, covering or eligible for a shift. If they are, on any shift of any date, it is admitted. That second half leaves out the month either side of a zone's jump across the date line, and the calendar's first and last months.
+- A shift is there on just its weekdays, and runs from the first moment that the clocks reach its start to the first that they reach its end, overnight and however they change. It's its usual assistant's unless that date was handed over. Its backups are the owner's, in his order, less its own assistant and those with no working badge.
+- Each of those backups becomes eligible exactly at their turn while nobody has arrived, and never ahead of one who's earlier in the list.
+- An assistant who's let in has arrived for each of their shifts that's due, and a backup who's let in to cover is noted on one. A check changes nothing else but the list of visits, and an arrival counts only while its badge works.
 - `DROP` takes a shift out of the schedule, and the door only finds shifts that are in it. Only a listing works out the rows of the past.
+
+**Commands and swaps**
+
+- Only the keypad can ask for a check. Of the commands that change something, only a proposal is run for a sender who isn't the owner.
+- A rejected command changes no badge, shift, swap or invitation. An accepted shift, list of backups or invitation is kept as it was given.
+- Proposing or declining a swap changes no badge, shift or invitation. A proposal is kept with the dates and people that it named, and its number never comes to mean another.
+- An approval goes through exactly when each of its shifts is unfinished and in the same hands, and each taker has a working badge. It then hands those dates to those people, both halves of a trade, and changes no other date. Nothing else hands one over. That a fair proposal is accepted is only tested.
+
+**Repeats**
+
+- A decided check is recorded. While that record is kept, a repeat changes nothing, and can only unlock until the first copy's time.
+- If the visit wasn't saved, the next copy still can't unlock past the first copy's time. That rests on memory, which holds the latest 1,000 requests and is lost in a restart.
+- A new command is run once, and its answer is recorded. While that record is kept, a repeat runs nothing and gets that answer, whatever its timestamp.
+- Neither record is changed or forgotten while its first copy's timestamp is within 10 seconds of the server's clock. How much longer they're kept is only tested.
+
+**The past**
+
+- No command and no check changes, adds or removes the row of a shift that's over by the server's clock. That's of the row's hours, assistant, arrival and cover. The listing and the door agree on when a shift ends, and all of a date's rows are found. That a row is right in the first place is only tested.
+- For commands, that needs shifts to be numbered in turn, and only issued badges to have arrived. A new server starts out so, and every change keeps it so. It isn't checked of data that an older build saved.
+
+**Privacy**
+
+- What the staff can list doesn't depend on the badges, the invitations or the list of visits. It's only tested that it doesn't show who came, and that their other replies give away no more than which names have a working badge.
+
+Three of those are also checked as each change is saved: that a badge stays revoked, that a swap's number keeps its meaning, and that a fresh request stays recorded.
 
 ## What's only tested
 
-The rest is tested, by examples, against a plain model over random weeks, and on a simulated network and disk. That includes signatures, parsing, listings, overnight shifts and clock changes, what an approval does, repeats of commands, callers who come at once, data from the previous build, and that confirmed changes survive a power failure. test/run.py runs the built server with its tables full.
+The rest is tested, by examples, against a plain model over random weeks in which the clocks change, and on a simulated network and disk. That includes signatures, parsing, the text of listings and announcements, answering when the disk fails, callers who come at once, data from the previous build, and that confirmed changes survive a power failure. test/run.py runs the built server with its tables full, and test/full_memory.py checks that the owner can still shut people out when its memory is.
 
 ## The code
 
-In src/, **door** decides a check from **badges**, **schedule**, **duty** and **invitations**. **commands**, **swaps** and **listings** carry out the other requests, which **protocol** parses and **wire** signs. **timesheet** works out who came on a date. **state** is what's saved, **serve** is the server's loop, and **client** is `send`.
+In src/, **door** decides a check from **badges**, **schedule**, **duty** and **invitations**, and **knocks** remembers when each was first sent. **commands**, **swaps** and **listings** carry out the other requests, which **protocol** parses and **wire** signs. **timesheet** works out who came on a date. **state** is what's saved, **serve** is the server's loop, and **client** is `send`.
