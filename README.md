@@ -89,7 +89,7 @@ These hold for the functions that decide, when they return, taking the store's t
 - A new check of any other badge, from a keypad whose clock is right, is admitted only if its holder is invited, or is working, covering or eligible for a shift. If they are, on any shift of any date, it is admitted. That second half leaves out the month either side of a zone's jump across the date line, and the calendar's first and last months.
 - A shift is there on just its weekdays, and runs from the first moment that the clocks reach its start to the first that they reach its end, overnight and however they change. It's its usual assistant's unless that date was handed over. Its backups are the owner's, in his order, less its own assistant and those with no working badge.
 - Each of those backups becomes eligible exactly at their turn while nobody has arrived, and never ahead of one who's earlier in the list.
-- An assistant who's let in has arrived for each of their shifts that's due, and a backup who's let in to cover is noted on one. A check changes nothing else but the list of visits, and an arrival counts only while its badge works.
+- Outside the months that are left out above, an assistant who's let in has arrived for each of their shifts that's due. A backup who's let in to cover is noted on one. A check changes nothing else in the schedule, and no badge, swap or invitation. An arrival counts only while its badge works.
 - `DROP` takes a shift out of the schedule, and the door only finds shifts that are in it. Only a listing works out the rows of the past.
 
 **Commands and swaps**

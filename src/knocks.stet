@@ -21,6 +21,10 @@ pub type Knocks { oldest_first: List<FirstCopy> = [] }
 pub fn Knocks.new() -> Knocks { Knocks {} }
 
 pub fn Knocks.first_sent(self, request: RequestId, badge: Badge) -> Moment? {
+  claim (result is not none)
+    == any first in @oldest_first { first.request == request and first.badge == badge }
+  claim if result is some(sent) { @oldest_first.has(FirstCopy { request, badge, sent }) }
+
   @oldest_first.first_where(first => first.badge == badge and first.request == request)?.sent
 }
 
