@@ -184,3 +184,28 @@ test "an assistant who hands a shift over and takes it back has to arrive again"
 
   expect desk.admitted_at("03-01T23:50:00") == "Ann Cy"
 }
+
+test "a backup who was sent away doesn't call off the others when he's put back on the list" {
+  var desk = night_with_backups()
+  _ = arrive_at(edit desk, "03-01T23:50:00", 13)
+  for line in ["BACKUPS 1 20 Bo Di", "BACKUPS 1 20 Cy Bo Di"] { desk.ok(line) }
+  expect desk.admitted_at("03-02T01:00:00") == "Ann Bo Cy Di"
+  expect desk.send("LIST 2027-03-01") == "OK\n1 Ann 2027-03-01T23:30 2027-03-02T07:00"
+}
+
+test "a backup who was sent away has to arrive again if he's given the shift" {
+  var desk = night_with_backups()
+  _ = arrive_at(edit desk, "03-01T23:50:00", 13)
+  for line in ["BACKUPS 1 20 Bo Di", "SWAP 1 2027-03-01 Cy", "APPROVE 1"] { desk.ok(line) }
+  expect desk.admitted_at("03-02T01:00:00") == "Bo Cy Di"
+}
+
+test "a backup who takes a shift over and then hands it on no longer calls off the others" {
+  var desk = night_with_backups()
+  _ = arrive_at(edit desk, "03-01T23:50:00", 13)
+  for line in ["SWAP 1 2027-03-01 Cy", "APPROVE 1", "SWAP 1 2027-03-01 Ed", "APPROVE 2"] {
+    desk.ok(line)
+  }
+
+  expect desk.admitted_at("03-02T01:00:00") == "Bo Cy Di Ed"
+}
