@@ -77,6 +77,17 @@ pub fn run(edit state: State, home: Home, command: Command, now: Moment) -> Text
     }
   }
 
+  // It takes a badge at the door to call off the backups. No command makes anyone count as having
+  // come, even if they once did.
+  claim every id: Id, date: Date {
+    if (old state).schedule.duty((old state).badges, home.zone, id, date) returns some(before)
+        and state.schedule.duty(state.badges, home.zone, id, date) returns some(after)
+        and now < before.ends
+        and (old state).is_possible() {
+      after.adds_no_arrival(before)
+    }
+  }
+
   claim if (old state).is_possible() { state.is_possible() } by {
     cases command  // Without this, the proof only just passes.
   }

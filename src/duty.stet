@@ -60,6 +60,15 @@ pub fn Duty.admits(self, name: Name, now: Moment) -> Bool {
   @is_worked_by(name, now) or @is_covered_by(name, now) or @is_open_to(name, now)
 }
 
+// Whether all who count as having come for it already did. Only a backup who was covering can have
+// changed places, by becoming its assistant.
+pub spec fn Duty.adds_no_arrival(self, was: Duty) -> Bool {
+  (@cover is none or @cover == was.cover)
+    and (not @has_arrived
+      or (was.has_arrived and was.assistant == @assistant)
+      or was.cover == @assistant)
+}
+
 // Nobody gets in ahead of a backup whom the owner would rather have.
 pub proof fn nobody_jumps_the_line(duty: Duty, name: Name, earlier: Size, now: Moment) {
   claim if duty.is_open_to(name, now)
