@@ -58,7 +58,9 @@ pub fn run(edit state: State, home: Home, command: Command, now: Moment) -> Text
   // An approval carries out the swap with that number, and no other command hands over a duty.
   claim if succeeds and command is :approve(id) {
     old state.swaps.pending.row(id) is some(swap)
-      and swap.was_carried_out(old state.schedule, state.schedule)
+      and swap.was_carried_out(old state.schedule, state.schedule, state.badges)
+  } else if command is :set_backups(_, _) {
+    state.schedule.has_at_most_lost_cover(old state.schedule)
   } else {
     identical(state.schedule.events, old state.schedule.events)
   }
@@ -137,7 +139,7 @@ pub fn run(edit state: State, home: Home, command: Command, now: Moment) -> Text
     :drop_shift(id) => state.schedule.drop(id, wall_time)
     :set_backups(id, backups) => {
       for name in backups.names { state.badges.check_has_working_badge(name) }
-      state.schedule.set_backups(id, backups, wall_time)
+      state.schedule.set_backups(state.badges, id, backups, wall_time)
     }
     :propose(proposal) => {
       id = state.swaps.propose(state.schedule, state.badges, home.zone, proposal, now)

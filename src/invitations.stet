@@ -25,6 +25,8 @@ pub fn Invitations.admit(self, name: Name, now: Moment) -> Bool {
 }
 
 pub fn Invitations.add(edit self, take invitation: Invitation, now: Moment) -> Id {
+  claim if succeeds { @given.row(@last_id) == old invitation } else { identical(self, old self) }
+
   if invitation.until <= invitation.from or invitation.until <= now { fail Rejection.period }
   ended = @given.all().to_list().filter(((_, each)) => each.until <= now)
   if @given.size() - ended.size >= max_invitations { fail Rejection.full }

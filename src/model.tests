@@ -171,8 +171,12 @@ fn Model.change(edit self, edit rng: random.Rng) -> (Text, Bool) {
       rng.shuffle(edit backups)
       backups.truncate(1 + rng.below(3))
       (wait, is_allowed) = (5 + 5 * rng.below(6), backups.all(each => @has_card(each)))
+      cards = copy @cards
       for edit slot in @slots {
-        if is_allowed and slot.shift == near.shift { slot = Slot { ..slot, backups, wait } }
+        if not is_allowed or slot.shift != near.shift { continue }
+        came = cards.get(slot.covered)?.holder else ""
+        if came != slot.assistant and not backups.has(came) { slot.covered = 0 }
+        slot = Slot { ..slot, backups, wait }
       }
 
       ("BACKUPS {near.shift} {wait} {backups.join(" ")}", is_allowed)
@@ -237,6 +241,7 @@ fn Model.approve(edit self, id: Int) -> (Text, Bool) {
       return refusal
     }
 
+    if @holds(was.assistant, slots[i].covered) { slots[i].covered = 0 }
     slots[i] = Slot { ..slots[i], assistant: to, arrived: 0 }
   }
 

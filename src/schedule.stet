@@ -106,7 +106,7 @@ pub fn Schedule.drop(edit self, id: Id, now: WallTime) {
   @dropped.insert(id, Dropped { shift, at: now })
 }
 
-pub fn Schedule.set_backups(edit self, id: Id, backups: Backups, now: WallTime) {
+pub fn Schedule.set_backups(edit self, badges: Badges, id: Id, backups: Backups, now: WallTime) {
   claim if fails { identical(self, old self) }
   claim if succeeds {
     old @shifts.row(id) is some(was)
@@ -114,8 +114,19 @@ pub fn Schedule.set_backups(edit self, id: Id, backups: Backups, now: WallTime) 
       and @shifts.differs_only_at(old @shifts, id)
   }
 
+  // A backup who was taken off the list doesn't count as having come if they're put back on it.
+  claim @has_at_most_lost_cover(old self)
+  claim every home_zone: Zone, each: Id, date: Date {
+    if (old self).duty(badges, home_zone, each, date) returns some(before)
+        and @duty(badges, home_zone, each, date) returns some(after)
+        and (old @shifts.row(each))?.hours_on(date) is some((_, ends))
+        and now < calendar.wall_time(ends) {
+      after.adds_no_arrival(before)
+    }
+  }
+
   // It makes no difference to a shift that has ended.
-  claim every badges: Badges, each: Id, date: Date {
+  claim every each: Id, date: Date {
     if_ended(entry(self, badges, each, date), now)
       == if_ended(entry(old self, badges, each, date), now)
   } by {
@@ -127,6 +138,7 @@ pub fn Schedule.set_backups(edit self, id: Id, backups: Backups, now: WallTime) 
   if backups.names.size > max_backups { fail Rejection.full }
   shift = @shifts.get(id) else fail Rejection.missing
   former = @backups_until(id, now) else shift.backups
+  @forget_departed(badges, id, now)
 
   // If the clock has been set back, this also replaces the changes that seem to come after it.
   for key in @former_backups.all().under(id).after((id, now)).keys() {
@@ -141,6 +153,74 @@ pub fn Schedule.set_backups(edit self, id: Id, backups: Backups, now: WallTime) 
 
   @former_backups.put((id, now), former)
   @shifts.put(id, Shift { ..shift, backups })
+}
+
+// Whether a duty that isn't over was covered by someone who has been taken off its list since.
+fn Schedule.has_departed(self, badges: Badges, id: Id, date: Date, now: WallTime) -> Bool {
+  shift = @shifts.get(id) else return false
+  (_, ends) = shift.hours_on(date) else return false
+  events = @events_of(id, date)
+  now < calendar.wall_time(ends)
+    and badges.working_holder(events.covered) is some(name)
+    and name != (events.swapped_to else shift.assistant)
+    and not shift.backups.names.has(name)
+}
+
+spec fn Schedule.has_forgotten_departed(
+  self,
+  was: Schedule,
+  badges: Badges,
+  id: Id,
+  now: WallTime,
+) -> Bool {
+  every each: Id, date: Date {
+    before = was.events_of(each, date)
+    is_forgotten = each == id and was.has_departed(badges, id, date, now)
+    @events_of(each, date) == if is_forgotten { Events { ..before, covered: none } } else { before }
+  }
+}
+
+pub spec fn Schedule.has_at_most_lost_cover(self, was: Schedule) -> Bool {
+  every id: Id, date: Date {
+    before = was.events_of(id, date)
+    @events_of(id, date) == before or @events_of(id, date) == Events { ..before, covered: none }
+  }
+}
+
+// Otherwise they would call off the other backups again, if they were put back on the list.
+fn Schedule.forget_departed(edit self, badges: Badges, id: Id, now: WallTime) {
+  claim @differs_only_in_events(old self)
+  claim @has_forgotten_departed(old self, badges, id, now)
+
+  dates = @departures(badges, id, now)
+  for done, date in dates {
+    invariant @differs_only_in_events(old self)
+    invariant every each: Id, day: Date {
+      before = (old self).events_of(each, day)
+      is_done = each == id and dates[..done].has(day)
+      @events_of(each, day) == if is_done { Events { ..before, covered: none } } else { before }
+    }
+
+    @events.put((id, date), Events { ..@events_of(id, date), covered: none })
+  }
+}
+
+// This copies no other dates, so that it still fits when memory is short.
+fn Schedule.departures(self, badges: Badges, id: Id, now: WallTime) -> List<Date> {
+  claim every date: Date { result.has(date) == @has_departed(badges, id, date, now) }
+
+  var dates = List<Date>()
+  for row in @events.all().under(id) {
+    invariant every date: Date {
+      dates.has(date)
+        == (@has_departed(badges, id, date, now) and not _rest.rows_left().has((id, date)))
+    }
+
+    (_, date) = row.key()
+    if @has_departed(badges, id, date, now) { dates.push(date) }
+  }
+
+  dates
 }
 
 // Returns the backups that a shift had just before `end`, or none if it still has them.
@@ -168,8 +248,18 @@ pub spec fn Schedule.differs_only_in_events(self, was: Schedule) -> Bool {
   identical(self, Schedule { ..was, events: @events })
 }
 
-pub fn Schedule.hand_over(edit self, id: Id, date: Date, to: Name) {
-  @events.put((id, date), Events { ..@events_of(id, date), swapped_to: to, arrived: none })
+// Returns the badge of the backup who came, unless they've left the list or been given the duty.
+pub fn Schedule.covering_badge(self, badges: Badges, id: Id, date: Date) -> Badge? {
+  shift = try @shifts.get(id)
+  events = @events_of(id, date)
+  attendance =
+    events.attendance(shift.assistant, shift.backups, badge => badges.working_holder(badge))
+  if attendance.cover is none { none } else { events.covered }
+}
+
+// Of those who came for it, only a backup who's still covering counts afterwards.
+pub fn Schedule.hand_over(edit self, badges: Badges, id: Id, date: Date, to: Name) {
+  @events.put((id, date), Events { swapped_to: to, covered: @covering_badge(badges, id, date) })
 }
 
 pub fn Schedule.record_arrival(edit self, duty: Duty, badge: Badge) {
@@ -337,7 +427,7 @@ proof fn replacing_backups(
   each: Id,
   date: Date,
 ) {
-  require identical(after.events, was.events), identical(after.dropped, was.dropped)
+  require after.has_forgotten_departed(was, badges, id, now), identical(after.dropped, was.dropped)
   require after.shifts.differs_only_at(was.shifts, id)
   require was.shifts.row(id) is some(shift)
     and after.shifts.row(id) is some(changed)

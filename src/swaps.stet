@@ -83,16 +83,15 @@ pub spec fn Swap.is_current(
 
 // Whether each of its dates has gone to the person named, who has yet to arrive, and nothing else
 // has changed. No swap that's as proposed names a duty twice.
-pub spec fn Swap.was_carried_out(self, was: Schedule, after: Schedule) -> Bool {
+pub spec fn Swap.was_carried_out(self, was: Schedule, after: Schedule, badges: Badges) -> Bool {
   names_a_duty_twice = any i in 0..@handovers.size {
     any j in 0..i { @handovers[i].slot == @handovers[j].slot }
   }
 
   after.differs_only_in_events(was)
     and (names_a_duty_twice or every each in @handovers {
-      before = was.events_of(each.slot.shift, each.slot.date)
-      after.events_of(each.slot.shift, each.slot.date)
-        == Events { swapped_to: each.to, covered: before.covered }
+      covered = was.covering_badge(badges, each.slot.shift, each.slot.date)
+      after.events_of(each.slot.shift, each.slot.date) == Events { swapped_to: each.to, covered }
     })
     and every shift: Id, date: Date {
       after.events.row((shift, date)) == was.events.row((shift, date))
@@ -126,6 +125,7 @@ pub fn Swaps.propose(
   now: Moment,
 ) -> Id {
   claim @follows(old self)
+  claim if fails { identical(self, old self) }
 
   // What awaits approval under the new number is what was proposed, and could be approved now.
   claim if succeeds {
@@ -187,6 +187,7 @@ pub fn Swaps.approve(
   id: Id,
   now: Moment,
 ) {
+  claim @follows(old self)
   claim if fails {
     identical(schedule, old schedule) and identical(self, old self)
   }
@@ -199,7 +200,7 @@ pub fn Swaps.approve(
   // Then all of it happens, and only once.
   claim if succeeds {
     old @pending.row(id) is some(swap)
-      and swap.was_carried_out(old schedule, schedule)
+      and swap.was_carried_out(old schedule, schedule, badges)
       and @pending.row(id) is none
   }
 
@@ -208,6 +209,20 @@ pub fn Swaps.approve(
   claim every shift: Id, date: Date {
     schedule.events.row((shift, date)) == (old schedule).events.row((shift, date))
       or unfinished_duty(old schedule, badges, home_zone, Slot { shift, date }, now) is not none
+  }
+
+  // Nobody counts as having come for a duty because it changed hands.
+  claim every shift: Id, date: Date {
+    if (old schedule).duty(badges, home_zone, shift, date) returns some(before)
+        and schedule.duty(badges, home_zone, shift, date) returns some(after) {
+      after.adds_no_arrival(before)
+    }
+  }
+
+  claim every shift: Id, date: Date {
+    (before, after) = ((old schedule).events_of(shift, date), schedule.events_of(shift, date))
+    (after.arrived is none or after.arrived == before.arrived)
+      and (after.covered is none or after.covered == before.covered)
   }
 
   swap = @pending.get(id) else fail Rejection.missing
@@ -223,7 +238,18 @@ pub fn Swaps.approve(
     badges.check_has_working_badge(to)
   }
 
-  for Handover { slot, to, .. } in swap.handovers { schedule.hand_over(slot.shift, slot.date, to) }
+  for Handover { slot, to, .. } in swap.handovers {
+    invariant every shift: Id, date: Date {
+      events = schedule.events_of(shift, date)
+      events == (old schedule).events_of(shift, date)
+        or (events.arrived is none
+          and (events.covered is none
+            or events.covered == (old schedule).covering_badge(badges, shift, date)))
+    }
+
+    schedule.hand_over(badges, slot.shift, slot.date, to)
+  }
+
   @pending.remove(id)
 }
 
