@@ -105,6 +105,28 @@ test "the owner gets his 30 seconds just after the server's clock is stepped bac
   })
 }
 
+test "a repeat doesn't leave the door unlocked for an hour when the clocks are set back by one" {
+  with_server(() => {
+    knocking = request("keypad", "CHECK 1", id: "12345678")
+    expect send(knocking).starts_with("ADMIT")
+    move_clock(-1h)
+    expect send(knocking).starts_with("CLOCK")
+    until = now_seconds() + 30
+    expect send(request("keypad", "CHECK 1", id: "12345678")) == "ADMIT {until} Welcome home."
+    expect stored_rows("visits").size == 1
+  })
+}
+
+test "a keypad that loses the time between two copies is told it, and then gets the first answer" {
+  with_server(() => {
+    first = send(request("keypad", "CHECK 1", id: "12345678"))
+    now = now_seconds()
+    expect send(request("keypad", "CHECK 1", id: "12345678", skew: -now)) == "CLOCK {now}"
+    expect first.starts_with("ADMIT")
+    expect send(request("keypad", "CHECK 1", id: "12345678")) == first
+  })
+}
+
 test "a revoked badge is announced as revoked, even after a power failure" {
   with_server(() => {
     expect owner("BADGE 11 Ann") == "OK"
