@@ -207,6 +207,9 @@ pub fn check(edit state: State, home: Home, knock: Knock, now: Moment) -> Answer
     (earlier?.sent else knock.first_sent) is some(first) and until == first + 30s
   }
 
+  // However the clocks have been set, no answer unlocks for long, by the keypad's or the server's.
+  claim if result is :admit(until, _) { until <= knock.sent + 30s and until <= knock.heard + 40s }
+
   Knock { request, badge, .. } = knock
   by_badge = judge_badge_alone(state, home, badge)
   if state.earlier_visit(request, badge) is some(visit) {

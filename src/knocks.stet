@@ -13,6 +13,7 @@ pub type Knock {
   pub readonly first_sent: Moment?,  // none if `sent` is too far from that to act on
 }
   claim (@first_sent is not none) == (@heard - 10s <= @sent <= @heard + 10s)
+  claim if @first_sent is some(first) { first <= @sent }
 
 data FirstCopy { request: RequestId, badge: Badge, sent: Moment }
 
