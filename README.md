@@ -74,8 +74,8 @@ Each datagram is UTF-8 text of at most 1,200 bytes.
 
 - SENDER is `keypad`, `owner` or `staff`. ID is 8 to 64 random letters and digits, and is new for each request. TIME is in Unix seconds.
 - A request's SIGNATURE is the HMAC-SHA-256, in hex, of everything after its first space, under the sender's key. A reply's is that of the request's SIGNATURE, a space and the ANSWER. A datagram that isn't properly signed gets no reply, and a client has to ignore such a reply too.
-- If no reply comes, send the same datagram again. It isn't acted on twice, and gets the first answer, unless its badge has been revoked meanwhile or it couldn't be saved (NOTES.md). Speak one announcement for each ID.
-- `ADMIT until` means that the door is unlocked until that Unix time by the keypad's own clock, which is 30 seconds after the first copy's TIME. Don't count from when the reply arrives.
+- If no reply comes, send the same datagram again. It isn't acted on twice, and gets the first answer, unless its badge has been revoked meanwhile, a clock has been set back or it couldn't be saved (NOTES.md). Speak one announcement for each ID.
+- `ADMIT until` means that the door is unlocked until that Unix time by the keypad's own clock, which is 30 seconds after the first copy's TIME, or after this copy's if a clock has been set back since. Don't count from when the reply arrives.
 - `CLOCK time` means that TIME was over 10 seconds off. Set the clock, and send again with the same ID.
 
 ## What's proved
@@ -102,6 +102,7 @@ These hold for the functions that decide, when they return, taking the store's t
 **Repeats**
 
 - A decided check is recorded. While that record is kept, a repeat changes nothing, and can only unlock until the first copy's time.
+- However the clocks are set, no answer unlocks for more than 30 seconds after its own request's timestamp, or 40 by the server's clock.
 - If the visit wasn't saved, the next copy still can't unlock past the first copy's time. That rests on memory, which holds the latest 1,000 requests and is lost in a restart.
 - A new command is run once, and its answer is recorded. While that record is kept, a repeat runs nothing and gets that answer, whatever its timestamp.
 - Neither record is changed or forgotten while its first copy's timestamp is within 10 seconds of the server's clock. How much longer they're kept is only tested.

@@ -204,7 +204,12 @@ pub fn check(edit state: State, home: Home, knock: Knock, now: Moment) -> Answer
   // A repeat records nothing, and the door locks 30 seconds after the first copy was sent.
   claim if earlier is not none { identical(state, old state) }
   claim if result is :admit(until, _) {
-    (earlier?.sent else knock.first_sent) is some(first) and until == first + 30s
+    (earlier?.sent else knock.first_sent) is some(first) and until == min(first, knock.sent) + 30s
+  }
+
+  // A repeat is answered however late it comes, unless a clock has gone back.
+  claim if earlier is some(visit) and result is :set_clock(_) {
+    not is_in_time and (visit.sent > knock.sent or visit.sent > knock.heard + 10s)
   }
 
   // However the clocks have been set, no answer unlocks for long, by the keypad's or the server's.
@@ -213,8 +218,13 @@ pub fn check(edit state: State, home: Home, knock: Knock, now: Moment) -> Answer
   Knock { request, badge, .. } = knock
   by_badge = judge_badge_alone(state, home, badge)
   if state.earlier_visit(request, badge) is some(visit) {
+    // If a clock has been set back since, the first time could be hours ahead of the keypad's.
+    is_ahead = visit.sent > knock.sent or values.is_in_future(visit.sent, knock.heard)
+    if is_ahead and knock.first_sent is none { return :set_clock(knock.heard) }
+
     // The badge may have been revoked since the first copy, whose answer may have been lost.
-    return answer_with(if by_badge is :not_due(_) { visit.verdict } else { by_badge }, visit.sent)
+    repeated = if by_badge is :not_due(_) { visit.verdict } else { by_badge }
+    return answer_with(repeated, min(visit.sent, knock.sent))
   }
 
   first_sent = knock.first_sent else return :set_clock(knock.heard)

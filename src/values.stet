@@ -33,3 +33,5 @@ pub fn is_fresh(sent: Moment, now: Moment) -> Bool {
 
   now - max_clock_skew <= sent <= now + max_clock_skew
 }
+
+pub fn is_in_future(sent: Moment, now: Moment) -> Bool { sent > now + max_clock_skew }
