@@ -7,7 +7,7 @@ import time
 
 PROGRAM, PORT = os.environ["PROGRAM"], int(os.environ["PORT"])
 ADDRESS = f"127.0.0.1:{PORT}"
-KEYS = {sender: os.urandom(32).hex() for sender in ("keypad", "owner")}
+KEYS = {sender: os.urandom(32).hex() for sender in ("keypad", "owner", "staff")}
 ENV = {**os.environ, "OWNER_BADGE": "1", **{f"{s.upper()}_KEY": k for s, k in KEYS.items()}}
 
 
