@@ -292,6 +292,36 @@ test "the staff get the same replies whatever the badge numbers, guests and visi
   })
 }
 
+// Sends 150 requests at once, and returns how many are answered.
+fn answered_of_burst(sender: Str, line: Str) -> Int {
+  tasks.map_index(150, _ => send(request(sender, line))).count(reply => reply != "")
+}
+
+test "whatever the staff send, they get only their share of the server, and take nobody else's" {
+  with_server(() => {
+    order(["BADGE 11 Ann", "BADGE 12 Bo", "SHIFT Ann mon 08:00 16:00"])
+    line = each(
+      "SWAP 1 2027-03-01 Bo",
+      "SWAP 9 2027-03-01 Bo",
+      "LIST swaps",
+      "LIST shifts",
+      "CHECK 1",
+      "?",
+    )
+    answered = tasks.map(
+      [("staff", line), ("keypad", "CHECK 1"), ("owner", "REVOKE 12")],
+      ((sender, sent)) => answered_of_burst(sender, sent),
+    )
+    expect answered == [100, 150, 150]
+    expect stored_rows("receipts").size <= 3 + 100 + 150
+
+    // They can then go on at ten a second.
+    for _ in 0..100 {
+      expect send(request("staff", "LIST shifts")).starts_with("OK")
+    }
+  })
+}
+
 test "the owner can change his badge, but not to one that was someone else's" {
   with_server(() => {
     expect owner("BADGE 11 Ann") == "OK" and owner("REVOKE 11") == "OK"
