@@ -75,6 +75,7 @@ Each datagram is UTF-8 text of at most 1,200 bytes.
 - SENDER is `keypad`, `owner` or `staff`. ID is 8 to 64 random letters and digits, and is new for each request. TIME is in Unix seconds.
 - A request's SIGNATURE is the HMAC-SHA-256, in hex, of everything after its first space, under the sender's key. A reply's is that of the request's SIGNATURE, a space and the ANSWER. A datagram that isn't properly signed gets no reply, and a client has to ignore such a reply too.
 - If no reply comes, send the same datagram again. It isn't acted on twice, and gets the first answer, unless its badge has been revoked meanwhile, a clock has been set back or it couldn't be saved (NOTES.md). Speak one announcement for each ID.
+- The staff may send 100 requests at once, and then 10 a second between them. Any more get no reply, as if they were lost.
 - `ADMIT until` means that the door is unlocked until that Unix time by the keypad's own clock, which is 30 seconds after the first copy's TIME, or after this copy's if a clock has been set back since. Don't count from when the reply arrives.
 - `CLOCK time` means that TIME was over 10 seconds off. Set the clock, and send again with the same ID.
 
@@ -120,8 +121,8 @@ Three of those are also checked as each change is saved: that a badge stays revo
 
 ## What's only tested
 
-The rest is tested, by examples, against a plain model over random weeks in which the clocks change, and on a simulated network and disk. That includes signatures, parsing, the text of listings and announcements, answering when the disk fails, callers who come at once, data from the previous build, and that confirmed changes survive a power failure. test/run.py runs the built server with its tables full, and test/full_memory.py checks that the owner can still shut people out when its memory is.
+The rest is tested, by examples, against a plain model over random weeks in which the clocks change, and on a simulated network and disk. That includes signatures, parsing, the text of listings and announcements, answering when the disk fails, callers who come at once, data from the previous build, and that confirmed changes survive a power failure. test/run.py runs the built server with its tables full, and test/full_memory.py checks that the owner can still shut people out when its memory is. test/staff_flood.py checks that a flood from the staff stops neither him nor the door.
 
 ## The code
 
-In src/, **door** decides a check from **badges**, **schedule**, **duty** and **invitations**, and **knocks** remembers when each was first sent. **commands**, **swaps** and **listings** carry out the other requests, which **protocol** parses and **wire** signs. **timesheet** works out who came on a date. **state** is what's saved, **serve** is the server's loop, and **client** is `send`.
+In src/, **door** decides a check from **badges**, **schedule**, **duty** and **invitations**, and **knocks** remembers when each was first sent. **commands**, **swaps** and **listings** carry out the other requests, which **protocol** parses and **wire** signs. **timesheet** works out who came on a date. **state** is what's saved, **serve** is the server's loop, **allowance** limits the staff's pace, and **client** is `send`.

@@ -3,6 +3,7 @@ import net
 import tasks
 import server/rules
 import server/saved_state
+import ./allowance { Allowance }
 import ./commands
 import ./door { Home }
 import ./knocks { Knock, Knocks }
@@ -16,6 +17,7 @@ import ./wire { Request }
 const save_timeout = 2s
 
 shared port Keypad = Knocks { hear }
+shared port Pace = Allowance { spend }
 
 data Datagram { peer: net.Peer, bytes: List<u8> }
 
@@ -24,7 +26,7 @@ type Caller { socket: read net.Socket, peer: net.Peer, verified: wire.Verified }
 
 // Returns when it's canceled, or if the socket fails.
 pub fn run(socket: net.Socket, home: Home) {
-  with Keypad = Knocks.new() {
+  with Keypad = Knocks.new(), Pace = Allowance.new(Clock.monotonic()) {
     tasks.workers<Datagram>(
       limits: tasks.request_limits,
       () => next_datagram(socket),
@@ -50,6 +52,9 @@ fn handle(socket: net.Socket, home: Home, datagram: Datagram) {
 
   // A stranger gets no reply, so the server can't be used to flood someone else.
   verified = opened else return
+
+  // This is dropped as if it were lost, so a client that's merely fast sends it again.
+  if not Pace.spend(verified.request.sender, Clock.monotonic()) { return }
   respond(Caller { socket, peer: datagram.peer, verified }, home)
 }
 
