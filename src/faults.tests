@@ -58,6 +58,36 @@ test "the door doesn't wait for a slow disk to save a visit" {
   })
 }
 
+// The command is waiting for the disk when the badge is shown, and is saved well after the answer.
+fn knock_behind(command: Str, badge: Int) -> Text {
+  set_disk_fault(:slow(5s))
+  (_, answer) = tasks.all(
+    () => owner(command),
+    () => {
+      wait(200ms)
+      knock(badge)
+    },
+  )
+  set_disk_fault(:ok)
+  wait(10s)
+  answer
+}
+
+test "someone who was refused while the disk was slow hasn't arrived" {
+  with_household(() => {
+    expect owner("SWAP 1 2027-03-01 Bo") == "OK 1"
+    expect knock_behind("APPROVE 1", 12).starts_with("REFUSE")
+    expect owner("LIST 2027-03-01").lines()[1] == "1 Bo 2027-03-01T08:00 2027-03-01T16:00"
+  })
+}
+
+test "someone who was let in while the disk was slow isn't listed as refused" {
+  with_household(() => {
+    expect knock_behind("REVOKE 11", 11).starts_with("ADMIT")
+    expect not owner("LIST visits").contains("refused")
+  })
+}
+
 test "a visit that couldn't be saved still has one unlocking time" {
   with_household(() => {
     set_disk_fault(:full)
