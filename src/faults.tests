@@ -1,8 +1,10 @@
 // What the server does when its disk or its power fails.
+import random
 import tasks
 import server/scenarios {
   checkpoint, move_clock, power_loss, send_sigterm, set_disk_fault, start, stored_rows, wait,
 }
+import ./desk
 import ./main
 import ./scene { knock, now_seconds, owner, request, send }
 
@@ -85,6 +87,52 @@ test "someone who was let in while the disk was slow isn't listed as refused" {
   with_household(() => {
     expect knock_behind("REVOKE 11", 11).starts_with("ADMIT")
     expect not owner("LIST visits").contains("refused")
+  })
+}
+
+table Act     | sender: Str | line: Str {
+  ann         | "keypad"    | "CHECK 11"
+  bo          | "keypad"    | "CHECK 12"
+  di          | "keypad"    | "CHECK 14"
+  approve     | "owner"     | "APPROVE 1"
+  revoke      | "owner"     | "REVOKE 11"
+  drop        | "owner"     | "DROP 1"
+  set_backups | "owner"     | "BACKUPS 1 1 Di"
+  invite      | "owner"     | "INVITE Di 2027-03-01T08:00 2027-03-01T09:01"
+}
+
+// Di's turn comes, and her invitation ends, at 09:01, which is in the middle of these acts.
+test "however slow the disk is, a visit is only listed with the answer that the door gave" {
+  sync = each(100ms, 1500ms, 5s)
+  var rng = random.new(u64(each(0..12)))
+  acts = List.filled_by(8, _ => (100ms * rng.below(40), Act.all[rng.below(Act.all.size)]))
+  with_household(() => {
+    for line in [
+      "BADGE 14 Di",
+      "SHIFT Ann mon 08:59 16:00",
+      "BACKUPS 3 1 Bo Di",
+      "SWAP 1 2027-03-01 Bo",
+    ] {
+      expect owner(line).starts_with("OK")
+    }
+
+    move_clock(desk.moment("03-01T09:00:57") - Moment.from_ms(checkpoint().at))
+    set_disk_fault(:slow(sync))
+    var answers = tasks.map(acts, ((at, act)) => {
+      wait(at)
+      send(request(act.sender, act.line))
+    })
+
+    expect not answers.has("")
+    set_disk_fault(:ok)
+    wait(10s)
+    visits = owner("LIST visits").lines()[1..].map(row => row.words().list()[3..].join(" "))
+    expect sync > 100ms or visits.size == acts.count(((_, act)) => act.sender == "keypad")
+    for announcement in visits {
+      told = answers.find_where(answer => answer.ends_with(announcement))
+      expect (announcement, told is not none) == (announcement, true)
+      if told is some(i) { answers.remove(i) }
+    }
   })
 }
 
