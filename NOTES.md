@@ -20,7 +20,7 @@
 - An arrival stops counting if, before its shift ends, its badge is revoked or that backup is taken off the list, so the other backups can come. Putting them back on it, or giving them the shift, doesn't make it count again.
 - Someone who is on their own shift, or already covering one, isn't counted as cover for another.
 - After a swap during a shift, it's the new assistant who has to arrive, unless they're covering it already. Whoever gave it up no longer counts as there, and a backup who's covering it still does. The backups' turns still count from the shift's start.
-- If a visit can't be saved within 2 seconds, the door answers from what's already saved. That visit may be missing from the list, and then doesn't call off the backups. A command gets `ERR unsaved` instead, so a badge may go on working until its `REVOKE` gets `OK`.
+- If a visit can't be saved within 2 seconds, the door answers from what was saved when it was asked, unless the badge has been revoked since. That visit may be missing from the list, and then doesn't call off the backups, but it's never listed with an answer that wasn't sent. A command gets `ERR unsaved` instead, so a badge may go on working until its `REVOKE` gets `OK`.
 - A repeat of a visit that wasn't saved is decided again, but unlocks for no longer than the first copy. Only memory holds that, so a restart or 1,000 newer checks forget it, and then a copy with a new timestamp counts as the first.
 - When memory is full, a command gets `ERR unsaved`, except that a small reserve lets `REVOKE`, `DROP`, `UNINVITE` and a `BACKUPS` with a short list through. The check of someone who is due for dozens of shifts at once may then get no reply.
 - The server won't start if OWNER_BADGE is a number that was ever issued to someone else.

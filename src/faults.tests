@@ -83,6 +83,20 @@ test "someone who was refused while the disk was slow hasn't arrived" {
   })
 }
 
+test "a check that's still waiting for the disk is refused once its REVOKE has been confirmed" {
+  with_household(() => {
+    set_disk_fault(:slow(1s))
+    (revoked, answer) = tasks.all(
+      () => owner("REVOKE 11"),
+      () => {
+        wait(200ms)
+        knock_behind("BADGE 14 Di", 11)
+      },
+    )
+    expect revoked == "OK" and answer == "REFUSE Someone tried Ann's revoked badge."
+  })
+}
+
 test "someone who was let in while the disk was slow isn't listed as refused" {
   with_household(() => {
     expect knock_behind("REVOKE 11", 11).starts_with("ADMIT")

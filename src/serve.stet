@@ -94,50 +94,83 @@ fn respond(caller: Caller, home: Home) {
 }
 
 // A bad disk mustn't leave the owner outside or without care. So if the visit can't be saved soon,
-// the door goes by what's saved already.
+// the door goes by what's saved already. The visit may still reach the disk after that, so it's
+// only written if it agrees. If it doesn't, it waits for the changes ahead of it, and starts again.
 fn check(caller: Caller, home: Home, knock: Knock) {
-  save_and_reply(
-    caller,
-    (state, tx) => door.check(edit state, home, knock, tx.now).line(),
-    if_unsaved: () => {
-      var draft = copy database.state().value
+  deadline = Clock.monotonic() + save_timeout
+  var now = knock.heard
+  loop {
+    expected = dry_run(home, knock, now)
+    again_at = save_and_reply(
+      caller,
+      deadline,
+      (state, tx) => {
+        if door.check(edit state, home, knock, tx.now) == expected {
+          return :reply(expected.line())
+        }
 
-      // allow(lost-edit): This is a dry run.
-      door.check(edit draft, home, knock, Clock.now()).line()
-    },
-  )
+        tx.rollback()
+        :start_again(tx.now)
+      },
+      if_unsaved: () => {
+        // A REVOKE that was ahead of it may have been confirmed while it waited.
+        latest = dry_run(home, knock, now)
+        if latest is :refuse(:revoked(_)) { latest.line() } else { expected.line() }
+      },
+    )
+    now = again_at else return
+  }
+}
+
+// Decides from what's saved, and records nothing.
+fn dry_run(home: Home, knock: Knock, now: Moment) -> door.Answer {
+  var draft = copy database.state().value
+
+  // allow(lost-edit): Only the answer is wanted.
+  door.check(edit draft, home, knock, now)
 }
 
 fn change(caller: Caller, home: Home, request: Request, command: protocol.Command) {
-  save_and_reply(
+  _ = save_and_reply(
     caller,
+    Clock.monotonic() + save_timeout,
     (state, tx) => {
       // These can shut someone out, so the record that they leave mustn't hold them up.
       if command is :revoke(_) | :drop_shift(_) | :set_backups(_, _) { tx.allow_when_full() }
-      commands.run_once(edit state, home, request, command, tx.now)
+      :reply(commands.run_once(edit state, home, request, command, tx.now))
     },
     if_unsaved: () => Rejection.unsaved.line(),
   )
 }
 
-// Replies with the change's result once it's on disk. A change that's being written can't be
-// interrupted, so it takes a second task to reply when the disk is stuck.
+type Outcome = reply(Text) | start_again(at: Moment)
+
+// Replies once the change is on disk, unless it has to start again, and then returns its time. A
+// change that's being written can't be interrupted, so it takes a second task to reply when the
+// disk is stuck.
 fn save_and_reply(
   caller: Caller,
-  make_edit: saved_state.Edit<State, Text>,
+  deadline: MonotonicTime,
+  make_edit: saved_state.Edit<State, Outcome>,
   if_unsaved: concurrent fn() -> Text,
-) {
+) -> Moment? {
   tasks.cancel_when(
     () => {
-      answer = database.change(rules.no_caller(), make_edit) catch e {
+      outcome = database.change(rules.no_caller(), make_edit) catch e {
         Log.line("can't save a request: {e}")
-        if_unsaved()
+        Outcome.reply(if_unsaved())
       }
 
-      if not tasks.is_canceled() { caller.reply(answer) }
+      if tasks.is_canceled() { return none }
+      match outcome {
+        :reply(answer) => caller.reply(answer)
+        :start_again(at) => return some(at)
+      }
+
+      none
     },
     () => {
-      if tasks.sleep(save_timeout) is :woke {
+      if tasks.sleep(deadline - Clock.monotonic()) is :woke {
         Log.line("the disk is slow, so a request is answered before it's saved")
         caller.reply(if_unsaved())
       }
