@@ -26,7 +26,7 @@ A UDP server that tells a home keypad whether to admit a personal assistant, and
 
 The keys have to differ, and have at least 32 bytes. The keypad, the owner and the assistants each get only their own, and STAFF_KEY should be changed when someone leaves. Datagrams are signed but not encrypted, so keep them on a network where nobody else can read badge numbers. The time zones' rules are built in, so rebuild if your country changes its own.
 
-**The door needs a mechanical key too.** The owner's badge works whatever the schedule, the keypad's clock or a full or failing disk says. But no badge, not even his, can work while the server is down or stalled by a hung disk, as it is if the disk hangs while the store compacts its files.
+**The door needs a mechanical key too.** The owner's badge works whatever the schedule, the keypad's clock or a full or failing disk says. But no badge, not even his, can work while the server is down or stalled by a hung disk, as it is if the disk hangs while the store compacts its files. It can start on a full disk, but not on one whose syncs fail.
 
 ## Who gets in
 
@@ -63,7 +63,7 @@ A command is answered with `OK`, `OK number` for something new, or `ERR word exp
 
 A row of `LIST date` follows the owner's changes until its shift ends, and from then on stays as it was, whether or not anybody came. So a new shift's first row is the first that hadn't ended when it was added. Finished rows are never forgotten. Older data still opens, but an older build won't start on what this one has saved.
 
-There's room for 10,000 badges, 1,000 each of shifts, waiting swaps and invitations, and 20 backups for a shift. Dropped shifts don't count. The latest 100,000 visits are kept.
+There's room for 10,000 badges, 1,000 each of shifts, waiting swaps and invitations, and 20 backups for a shift. Dropped shifts don't count. The latest 100,000 visits are kept. With all of those full it takes about 64 MB, so give it 128 MB or more.
 
 ## The protocol
 
@@ -91,6 +91,7 @@ These hold for the functions that decide, when they return, taking the store's t
 - A shift is there on just its weekdays, and runs from the first moment that the clocks reach its start to the first that they reach its end, overnight and however they change. It's its usual assistant's unless that date was handed over. Its backups are the owner's, in his order, less its own assistant and those with no working badge.
 - Each of those backups becomes eligible exactly at their turn while nobody has arrived, and never ahead of one who's earlier in the list.
 - Outside the months that are left out above, an assistant who's let in has arrived for each of their shifts that's due. A backup who's let in to cover is noted on one. A check changes nothing else in the schedule, and no badge, swap or invitation. An arrival counts only while its badge works.
+- No command makes anyone count as having come for a shift that isn't over, except that a backup who's covering it has arrived if it's handed to them.
 - `DROP` takes a shift out of the schedule, and the door only finds shifts that are in it. Only a listing works out the rows of the past.
 
 **Commands and swaps**
@@ -111,7 +112,7 @@ These hold for the functions that decide, when they return, taking the store's t
 **The past**
 
 - No command and no check changes, adds or removes the row of a shift that's over by the server's clock. That's of the row's hours, assistant, arrival and cover. The listing and the door agree on when a shift ends, and all of a date's rows are found. That a row is right in the first place is only tested.
-- For commands, that needs shifts to be numbered in turn, and only issued badges to have arrived. A new server starts out so, and every change keeps it so. It isn't checked of data that an older build saved.
+- For commands, that and the rule that they make nobody count as having come need shifts to be numbered in turn, and only issued badges to have arrived. A new server starts out so, and every change keeps it so. It isn't checked of data that an older build saved.
 
 **Privacy**
 
@@ -121,7 +122,7 @@ Three of those are also checked as each change is saved: that a badge stays revo
 
 ## What's only tested
 
-The rest is tested, by examples, against a plain model over random weeks in which the clocks change, and on a simulated network and disk. That includes signatures, parsing, the text of listings and announcements, answering when the disk fails, callers who come at once, data from the previous build, and that confirmed changes survive a power failure. test/run.py runs the built server with its tables full, and test/full_memory.py checks that the owner can still shut people out when its memory is. test/staff_flood.py checks that a flood from the staff stops neither him nor the door.
+The rest is tested, by examples, against a plain model over random weeks in which the clocks change, and on a simulated network and disk. That includes signatures, parsing, the text of listings and announcements, answering when the disk fails, that a visit is listed with the answer that was sent, the limit on the staff's pace, callers who come at once, data from the previous build, and that confirmed changes survive a power failure. test/run.py runs the built server with its tables full, and test/full_memory.py checks that the owner can still shut people out when its memory is. test/staff_flood.py checks that a flood from the staff stops neither him nor the door.
 
 ## The code
 
