@@ -99,8 +99,6 @@ pub fn dates_around(home_zone: Zone, now: Moment) -> List<Date> {
     if is_ordinary(home_zone, now) and (time.epoch_day(date) - today_number).abs() <= 1 {
       result.has(date)
     }
-  } by {
-    time.date_round_trip_from_day(today_number)
   }
 
   today = home_zone.to_local(now).date

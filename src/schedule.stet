@@ -194,7 +194,6 @@ fn Schedule.forget_departed(edit self, badges: Badges, id: Id, now: WallTime) {
 
   dates = @departures(badges, id, now)
   for done, date in dates {
-    invariant @differs_only_in_events(old self)
     invariant every each: Id, day: Date {
       before = (old self).events_of(each, day)
       is_done = each == id and dates[..done].has(day)

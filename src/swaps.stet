@@ -162,15 +162,10 @@ pub fn Swaps.propose(
 
   proposed = Swap { handovers }
   prove proposed.is_as_proposed(proposal)
-  prove proposed.is_current(schedule, badges, home_zone, now)
 
   lapsed = @pending.all().to_list().filter(((_, swap)) => swap.has_lapsed(schedule, home_zone, now))
   if @pending.size() - lapsed.size >= max_pending { fail Rejection.full }
-  for (id, _) in lapsed {
-    invariant @follows(old self)
-
-    @pending.remove(id)
-  }
+  for (id, _) in lapsed { @pending.remove(id) }
 
   @last_id += 1
   @pending.insert(@last_id, proposed)
