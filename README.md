@@ -63,7 +63,7 @@ A command is answered with `OK`, `OK number` for something new, or `ERR word exp
 
 A row of `LIST date` follows the owner's changes until its shift ends, and from then on stays as it was, whether or not anybody came. So a new shift's first row is the first that hadn't ended when it was added. Finished rows are never forgotten. Older data still opens, but an older build won't start on what this one has saved.
 
-There's room for 10,000 badges, 1,000 each of shifts, waiting swaps and invitations, and 20 backups for a shift. Dropped shifts don't count. The latest 100,000 visits are kept. With all of those full it takes about 64 MB, so give it 128 MB or more.
+There's room for 10,000 badges, 1,000 each of shifts, waiting swaps and invitations, and 20 backups for a shift. Dropped shifts don't count. The latest 100,000 visits are kept. With all of those full it takes about 64 MB, and the record of the past slowly adds to that, so give it 128 MB or more.
 
 ## The protocol
 
@@ -91,7 +91,7 @@ These hold for the functions that decide, when they return, taking the store's t
 - A shift is there on just its weekdays, and runs from the first moment that the clocks reach its start to the first that they reach its end, overnight and however they change. It's its usual assistant's unless that date was handed over. Its backups are the owner's, in his order, less its own assistant and those with no working badge.
 - Each of those backups becomes eligible exactly at their turn while nobody has arrived, and never ahead of one who's earlier in the list.
 - Outside the months that are left out above, an assistant who's let in has arrived for each of their shifts that's due. A backup who's let in to cover is noted on one. A check changes nothing else in the schedule, and no badge, swap or invitation. An arrival counts only while its badge works.
-- No command makes anyone count as having come for a shift that isn't over, except that a backup who's covering it has arrived if it's handed to them.
+- No command makes anyone count as having come for a shift that's already in the schedule and isn't over, except that a backup who's covering it has arrived if it's handed to them. Changing the backups takes away no arrival but that of a backup who's taken off the list.
 - `DROP` takes a shift out of the schedule, and the door only finds shifts that are in it. Only a listing works out the rows of the past.
 
 **Commands and swaps**

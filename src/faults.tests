@@ -45,6 +45,15 @@ test "the door follows the same rules when the disk is full or broken" {
   })
 }
 
+test "the door works after a power failure, even if the disk is full" {
+  with_household(() => {
+    power_loss()
+    set_disk_fault(:full)
+    start([])
+    expect_usual_answers()
+  })
+}
+
 // A minute after it starts, the store compacts its files, and the whole process waits for the two
 // syncs that this takes. So the door can't be asked to answer during those (README.md).
 test "the door doesn't wait for a slow disk to save a visit" {

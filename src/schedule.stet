@@ -125,6 +125,15 @@ pub fn Schedule.set_backups(edit self, badges: Badges, id: Id, backups: Backups,
     }
   }
 
+  // Whoever is there still counts, unless it's as a backup who has now been taken off the list.
+  claim every home_zone: Zone, each: Id, date: Date {
+    if (old self).duty(badges, home_zone, each, date) returns some(before)
+        and @duty(badges, home_zone, each, date) returns some(after) {
+      after.has_arrived == before.has_arrived
+        and (if before.cover is some(name) and after.backups.has(name) { after.cover == name })
+    }
+  }
+
   // It makes no difference to a shift that has ended.
   claim every each: Id, date: Date {
     if_ended(entry(self, badges, each, date), now)
@@ -249,6 +258,12 @@ pub spec fn Schedule.differs_only_in_events(self, was: Schedule) -> Bool {
 
 // Returns the badge of the backup who came, unless they've left the list or been given the duty.
 pub fn Schedule.covering_badge(self, badges: Badges, id: Id, date: Date) -> Badge? {
+  claim every home_zone: Zone {
+    if @duty(badges, home_zone, id, date) returns some(duty) {
+      result == if duty.cover is none { none } else { @events_of(id, date).covered }
+    }
+  }
+
   shift = try @shifts.get(id)
   events = @events_of(id, date)
   attendance =

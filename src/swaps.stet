@@ -81,8 +81,8 @@ pub spec fn Swap.is_current(
   }
 }
 
-// Whether each of its dates has gone to the person named, who has yet to arrive, and nothing else
-// has changed. No swap that's as proposed names a duty twice.
+// Whether each of its dates has gone to the person named, with nobody there but a backup who was
+// covering, and nothing else has changed. No swap that's as proposed names a duty twice.
 pub spec fn Swap.was_carried_out(self, was: Schedule, after: Schedule, badges: Badges) -> Bool {
   names_a_duty_twice = any i in 0..@handovers.size {
     any j in 0..i { @handovers[i].slot == @handovers[j].slot }
@@ -214,6 +214,7 @@ pub fn Swaps.approve(
     }
   }
 
+  // It records no badge that wasn't there already.
   claim every shift: Id, date: Date {
     (before, after) = ((old schedule).events_of(shift, date), schedule.events_of(shift, date))
     (after.arrived is none or after.arrived == before.arrived)
