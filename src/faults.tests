@@ -106,6 +106,20 @@ test "a check that's still waiting for the disk is refused once its REVOKE has b
   })
 }
 
+test "the door answers a check that's behind a command that the disk has failed to save" {
+  with_household(() => {
+    set_disk_fault(each(:full, :error))
+    gap = each(0ms, 1ms, 500ms)
+    replies = tasks.map_index(2, i => {
+      wait(gap * i)
+      if i == 0 { owner("DROP 1") } else { knock(11) }
+    })
+
+    expect replies[0].starts_with("ERR unsaved")
+    expect replies[1] == "ADMIT Ann is here for the shift."
+  })
+}
+
 test "someone who was let in while the disk was slow isn't listed as refused" {
   with_household(() => {
     expect knock_behind("REVOKE 11", 11).starts_with("ADMIT")
