@@ -234,7 +234,13 @@ pub fn Swaps.approve(
     badges.check_has_working_badge(to)
   }
 
-  for Handover { slot, to, .. } in swap.handovers {
+  for done, Handover { slot, to, .. } in swap.handovers {
+    // Without this, the proof needs the longer search.
+    invariant Swap { handovers: swap.handovers[..done] }.was_carried_out(
+      old schedule,
+      schedule,
+      badges,
+    )
     invariant every shift: Id, date: Date {
       events = schedule.events_of(shift, date)
       events == (old schedule).events_of(shift, date)
