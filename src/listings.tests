@@ -86,3 +86,9 @@ test "dropped shifts keep their places in a date's pages, and leave room for new
   expect all_pages(edit desk, "2027-03-01") == List.filled_by(1_100, i => i + 1)
   expect all_pages(edit desk, "2027-03-08") == all_pages(edit desk, "shifts")
 }
+
+test "a standing invitation is listed with the end that was given, west of UTC too" {
+  var desk = Desk(zone_name: "America/New_York")
+  expect desk.send("INVITE Ann 2027-01-01T00:00 9999-12-31T23:59") == "OK 1"
+  expect desk.send("LIST invitations") == "OK\n1 Ann 2027-01-01T00:00 9999-12-31T23:59"
+}
