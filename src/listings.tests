@@ -1,3 +1,4 @@
+import tzdata
 import ./desk { Desk, moment }
 
 test "each listing shows what was entered, in the home's time" {
@@ -91,4 +92,18 @@ test "a standing invitation is listed with the end that was given, west of UTC t
   var desk = Desk(zone_name: "America/New_York")
   expect desk.send("INVITE Ann 2027-01-01T00:00 9999-12-31T23:59") == "OK 1"
   expect desk.send("LIST invitations") == "OK\n1 Ann 2027-01-01T00:00 9999-12-31T23:59"
+}
+
+test "in every zone, the calendar's first and last days are listed with the times that were given" {
+  for zone_name in tzdata.names() {
+    var desk = Desk(["SHIFT Ann fri 00:00 23:59"], zone_name)
+    for hour in [0, 12, 23] {
+      period = "0000-01-01T{hour.zero_pad(2)}:00 9999-12-31T{hour.zero_pad(2)}:59"
+      desk.ok("INVITE Ann {period}")
+      expect (zone_name, desk.send("LIST invitations").ends_with(period)) == (zone_name, true)
+    }
+
+    expect (zone_name, desk.send("LIST 9999-12-31"))
+      == (zone_name, "OK\n1 Ann 9999-12-31T00:00 9999-12-31T23:59")
+  }
 }
