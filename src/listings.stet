@@ -1,6 +1,7 @@
 // The commands that only read. A listing is "OK" and then a line for each row. If it doesn't fit in
 // a datagram, its last line is "MORE" and the number to ask for the rest with.
 import time { Date, TimeOfDay }
+import zone
 import ./calendar
 import ./door { Home }
 import ./protocol { Listing }
@@ -94,7 +95,10 @@ fn page(rows: [Row]) -> Text {
   "OK{lines}"
 }
 
-fn local(home: Home, moment: Moment) -> Text { home.zone.format("%Y-%m-%dT%H:%M", moment) }
+// `Zone.format` would first clamp the moment to the years 0 to 9999 in UTC, and not in the home.
+fn local(home: Home, moment: Moment) -> Text {
+  zone.format("%Y-%m-%dT%H:%M", moment + 1s * home.zone.offset_at(moment).seconds)
+}
 
 fn clock_face(of_day: TimeOfDay) -> Text { "{of_day.hour.zero_pad(2)}:{of_day.minute.zero_pad(2)}" }
 
