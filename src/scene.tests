@@ -52,3 +52,6 @@ pub fn knock(badge: Int) -> Text {
 }
 
 pub fn owner(command: Str) -> Text { send(request("owner", command)) }
+
+// The end of an announcement whose visit hasn't been saved.
+pub const warning = " The door can't save its records."
