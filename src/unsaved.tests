@@ -1,8 +1,9 @@
 // What the owner is told, and who gets in, when something couldn't be saved.
+import tasks
 import time
 import server/scenarios { checkpoint, move_clock, set_disk_fault, wait }
 import ./main
-import ./scene { knock, owner, warning }
+import ./scene { knock, owner, request, send, warning }
 
 with scenarios
 
@@ -49,5 +50,49 @@ test "a visit that's saved after its warning is listed without it" {
     expect 2_000 <= checkpoint().at - since.at < 2_200
     wait(10s)
     expect owner("LIST visits") == "OK\n1 2027-01-11T09:00 admitted Ann is here for the shift."
+  })
+}
+
+fn visit_count() -> Int { owner("LIST visits").lines().size - 1 }
+
+// A visit that's behind a command has to wait for two syncs.
+test "whatever the disk does, an answer has the warning exactly when its visit isn't listed" {
+  fault: scenarios.DiskFault = each(:ok, :full, :error, :slow(500ms), :slow(1500ms), :slow(5s))
+  (is_repeat, is_behind) = (each(false, true), each(false, true))
+  with_household(() => {
+    expect owner("REVOKE 1003") == "OK"
+    for (badge, usual) in [
+      (4711, "ADMIT _ Welcome home."),
+      (1001, "ADMIT _ Ann is here for the shift."),
+      (1002, "REFUSE Bo is at the door, but isn't due now."),
+      (1003, "REFUSE Someone tried Cy's revoked badge."),
+      (9999, "REFUSE Someone tried an unknown badge."),
+    ] {
+      (count, until) = (visit_count(), scene.now_seconds() + 30)
+      knocking = request("keypad", "CHECK {badge}")
+      if is_repeat { _ = send(knocking) }
+
+      set_disk_fault(fault, optional: true)
+      tasks.all(
+        () => if is_behind { _ = owner("DECLINE 9") },
+        () => {
+          wait(10ms)
+          answer = send(knocking)
+          ending = if visit_count() > count { "" } else { warning }
+          expect answer == usual.replace("_", "{until}") + ending
+        },
+      )
+      set_disk_fault(:ok)
+      wait(5s)
+    }
+  })
+}
+
+test "a keypad whose clock is wrong is just told the time, whatever the disk does" {
+  with_household(() => {
+    set_disk_fault(each(:full, :error, :slow(5s)))
+    expect owner("DECLINE 9").starts_with("ERR unsaved")
+    now = scene.now_seconds()
+    expect send(request("keypad", "CHECK 4711", skew: -60)) == "CLOCK {now}"
   })
 }

@@ -1,9 +1,11 @@
 #!/usr/bin/env python3
-"""Fills the built server's memory, and checks that the owner can still shut people out."""
+"""Fills the built server's memory, and checks that the owner can still shut people out, and is told
+when a visit isn't saved."""
 from harness import client, exchange, expect_all, seal, start
 
 EVERY_DAY = "mon,tue,wed,thu,fri,sat,sun 00:00 00:00"
 CROWD = [f"P{i}".ljust(40, "x") for i in range(20)]
+WARNING = " The door can't save its records."
 
 
 def ask_once(commands):
@@ -26,6 +28,14 @@ def fill_memory():
 def expect_door(*admitted):
     for badge in (1, 11, 12, 13):
         expect_all("keypad", [f"CHECK {badge}"], "ADMIT" if badge in admitted else "REFUSE")
+
+
+def is_warned_of(badge):
+    """Shows a badge, and checks that the answer has the warning exactly if it isn't listed."""
+    visits = client("LIST", "visits")
+    [answer] = exchange("keypad", [seal("keypad", f"CHECK {badge}")])
+    assert answer.endswith(WARNING) == (client("LIST", "visits") == visits), answer
+    return answer.endswith(WARNING)
 
 
 server = start(STET_MEMORY="36MiB")
@@ -53,10 +63,14 @@ try:
         assert ask_once([command]) == ["OK"], command
         expect_door(*admitted)
 
+    fill_memory()
+    assert any([is_warned_of(badge) for badge in (1, 11, 12, 99) * 5]), "every visit was saved"
+
     server.kill()
     server.wait()
     server = start()
     expect_door(1)
+    assert not is_warned_of(1)
     assert client("LIST", "shifts").startswith(f"OK\n1 Ann {EVERY_DAY}\n3 ")
 finally:
     server.kill()
