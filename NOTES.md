@@ -2,7 +2,6 @@
 
 ## Open questions
 - What does "over" mean if the server's clock is wrong? Here the listing trusts the clock, as the door does, so a change or an arrival counts for every shift that the clock says hasn't ended. If it's set back into a finished shift, that row can change again. Never letting the listing's time go back would be worse: one command under a clock that's a year fast would freeze the next year's rows.
-- Should the speaker say when a visit couldn't be saved? Now only the log does. While the disk is full or broken, an assistant gets in but isn't listed as having come, and the backups get in too.
 - Should a repeat of an unsaved visit be recognized after a restart? Now it isn't, since nothing was saved to know it by, so a copy with a new timestamp unlocks for 30 seconds from that. Closing this needs the keypad to send the time of its first copy too.
 - Should some of the 1,000 waiting swaps be kept for the owner? Now the staff can use them all, and he gets `ERR full` until he declines one. The door isn't affected, and changing STAFF_KEY stops them adding more.
 - Should the keypad be slowed after several unknown badges? Now it isn't, since that could shut the owner out. So a short badge number can be guessed by someone who can try many, and each try is announced.
@@ -17,6 +16,7 @@
 7. What I was told is saved stays saved, even if the power fails.
 8. Once a shift is over, nothing that I do changes what the listing says about it.
 9. The record of the past never lets anyone in: a revoked badge and a dropped shift open nothing.
+10. When the door answers without having saved the visit, the speaker tells me.
 
 ## Other rules
 - On the night that the clocks change, a time that's skipped means the moment of the jump, and one that comes twice means the first. A finished row shows a skipped time by the zone that the server has now.
@@ -25,6 +25,7 @@
 - Someone who is on their own shift, or already covering one, isn't counted as cover for another.
 - After a swap during a shift, it's the new assistant who has to arrive, unless they're covering it already. Whoever gave it up no longer counts as there, and a backup who's covering it still does. The backups' turns still count from the shift's start.
 - If a visit can't be saved within 2 seconds, the door answers from what was saved when it was asked, unless the badge has been revoked since. That visit may be missing from the list, and then doesn't call off the backups, but it's never listed with an answer that wasn't sent. A command gets `ERR unsaved` instead, so a badge may go on working until its `REVOKE` gets `OK`. Such a command may still be saved once a slow disk catches up, so sending it under a new ID, as another `send` does, can run it twice.
+- A repeat of a visit that was saved has no warning, even if the disk has failed since.
 - A repeat of a visit that wasn't saved is decided again, but unlocks for no longer than the first copy. Only memory holds that, so a restart or 1,000 newer checks forget it, and then a copy with a new timestamp counts as the first.
 - When memory is full, a command gets `ERR unsaved`, except that a small reserve lets `REVOKE`, `DROP`, `UNINVITE` and a `BACKUPS` with a short list through. A check may then have to be sent again, and that of someone who is due for hundreds of shifts at once may get no reply at all.
 - The server won't start if OWNER_BADGE is a number that was ever issued to someone else.

@@ -39,6 +39,10 @@ The first line that applies decides.
 5. A guest is admitted during their invitation.
 6. Anyone else is refused.
 
+## When it can't save
+
+If a visit can't be saved within 2 seconds, because the disk is full, broken or slow or memory is full, the door still answers, and the announcement ends with `The door can't save its records.` That changes neither who gets in nor for how long, and isn't part of the row in `LIST visits`. But an arrival that isn't saved doesn't call off the backups.
+
 ## Commands
 
 Dates and times are the home's, and a name is one word. A shift's date is the day that it begins.
@@ -122,7 +126,7 @@ Three of those are also checked as each change is saved: that a badge stays revo
 
 ## What's only tested
 
-The rest is tested, by examples, against a plain model over random weeks in which the clocks change, and on a simulated network and disk. That includes signatures, parsing, the text of listings and announcements, answering when the disk fails, that a visit is listed with the answer that was sent, the limit on the staff's pace, callers who come at once, data from the previous build, and that confirmed changes survive a power failure. test/run.py runs the built server with its tables full, and test/full_memory.py checks that the owner can still shut people out when its memory is. test/staff_flood.py checks that a flood from the staff stops neither him nor the door.
+The rest is tested, by examples, against a plain model over random weeks in which the clocks change, and on a simulated network and disk. That includes signatures, parsing, the text of listings and announcements, answering when the disk fails, the warning that a visit wasn't saved, that a visit is listed with the answer that was sent, the limit on the staff's pace, callers who come at once, data from the previous build, and that confirmed changes survive a power failure. test/run.py runs the built server with its tables full, and test/full_memory.py checks that the owner can still shut people out when its memory is, and is warned. test/staff_flood.py checks that a flood from the staff stops neither him nor the door.
 
 ## The code
 

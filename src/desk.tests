@@ -32,7 +32,7 @@ pub fn Desk.send(edit self, line: Str) -> Text {
 
 fn Desk.run(edit self, line: Str) -> Text {
   match protocol.parse(line) {
-    :check(badge) => @knock(badge).line()
+    :check(badge) => @knock(badge).line(is_saved: true)
     :change(command) => commands.run(edit @state, @home, command, @now)
     :list(listing, after) => listings.run(@state, @home, listing, after, @now)
   }

@@ -21,10 +21,11 @@ pub type Answer =
   | refuse(verdict: Verdict)
   | set_clock(now: Moment)  // Nothing was decided. The keypad corrects its clock and asks again.
 
-pub fn Answer.line(self) -> Text {
+pub fn Answer.line(self, is_saved: Bool) -> Text {
+  warning = if is_saved { "" } else { " The door can't save its records." }
   match self {
-    :admit(until, verdict) => "ADMIT {until.seconds()} {verdict.announcement()}"
-    :refuse(verdict) => "REFUSE {verdict.announcement()}"
+    :admit(until, verdict) => "ADMIT {until.seconds()} {verdict.announcement()}{warning}"
+    :refuse(verdict) => "REFUSE {verdict.announcement()}{warning}"
     :set_clock(now) => wire.clock_line(now)
   }
 }

@@ -6,7 +6,7 @@ import server/scenarios {
 }
 import ./desk
 import ./main
-import ./scene { knock, now_seconds, owner, request, send }
+import ./scene { knock, now_seconds, owner, request, send, warning }
 
 with scenarios
 
@@ -28,18 +28,18 @@ fn with_household(steps: fn()) {
   })
 }
 
-fn expect_usual_answers() {
-  expect knock(1) == "ADMIT Welcome home."
-  expect knock(11) == "ADMIT Ann is here for the shift."
-  expect knock(12) == "REFUSE Bo is at the door, but isn't due now."
-  expect knock(13) == "REFUSE Someone tried Cy's revoked badge."
+fn expect_warned_answers() {
+  expect knock(1) == "ADMIT Welcome home.{warning}"
+  expect knock(11) == "ADMIT Ann is here for the shift.{warning}"
+  expect knock(12) == "REFUSE Bo is at the door, but isn't due now.{warning}"
+  expect knock(13) == "REFUSE Someone tried Cy's revoked badge.{warning}"
 }
 
 test "the door follows the same rules when the disk is full or broken" {
   with_household(() => {
     set_disk_fault(each(:full, :error))
     for _ in 0..5 {
-      expect_usual_answers()
+      expect_warned_answers()
       wait(20s)
     }
   })
@@ -50,7 +50,7 @@ test "the door works after a power failure, even if the disk is full" {
     power_loss()
     set_disk_fault(:full)
     start([])
-    expect_usual_answers()
+    expect_warned_answers()
   })
 }
 
@@ -60,12 +60,12 @@ test "the door doesn't wait for a slow disk to save a visit" {
   with_household(() => {
     set_disk_fault(:slow(60s))
     for _ in 0..2 {
-      expect_usual_answers()
+      expect_warned_answers()
       wait(20s)
     }
 
     wait(5m)
-    expect_usual_answers()
+    expect_warned_answers()
   })
 }
 
@@ -102,7 +102,7 @@ test "a check that's still waiting for the disk is refused once its REVOKE has b
         knock_behind("BADGE 14 Di", 11)
       },
     )
-    expect revoked == "OK" and answer == "REFUSE Someone tried Ann's revoked badge."
+    expect revoked == "OK" and answer == "REFUSE Someone tried Ann's revoked badge.{warning}"
   })
 }
 
@@ -116,7 +116,7 @@ test "the door answers a check that's behind a command that the disk has failed 
     })
 
     expect replies[0].starts_with("ERR unsaved")
-    expect replies[1] == "ADMIT Ann is here for the shift."
+    expect replies[1] == "ADMIT Ann is here for the shift.{warning}"
   })
 }
 
@@ -166,7 +166,7 @@ test "however slow the disk is, a visit is only listed with the answer that the 
     visits = owner("LIST visits").lines()[1..].map(row => row.words().list()[3..].join(" "))
     expect sync > 100ms or visits.size == acts.count(((_, act)) => act.sender == "keypad")
     for announcement in visits {
-      told = answers.find_where(answer => answer.ends_with(announcement))
+      told = answers.find_where(answer => answer.trim_suffix(warning).ends_with(announcement))
       expect (announcement, told is not none) == (announcement, true)
       if told is some(i) { answers.remove(i) }
     }
@@ -180,7 +180,7 @@ test "a visit that couldn't be saved still has one unlocking time" {
     first = send(knocking)
     set_disk_fault(:ok)
     wait(3s)
-    expect first.starts_with("ADMIT") and send(knocking) == first
+    expect first.starts_with("ADMIT") and send(knocking) + warning == first
   })
 }
 
@@ -204,11 +204,11 @@ test "the copy that's saved at last keeps the first one's unlocking time, throug
     set_disk_fault(:ok)
     wait(5s)
     expect first.starts_with("ADMIT") and stored_rows("visits").is_empty()
-    expect send(request("keypad", "CHECK 11", id: "12345678")) == first
+    expect send(request("keypad", "CHECK 11", id: "12345678")) + warning == first
 
     power_loss()
     start([])
-    expect send(request("keypad", "CHECK 11", id: "12345678")) == first
+    expect send(request("keypad", "CHECK 11", id: "12345678")) + warning == first
     expect stored_rows("visits").size == 1
   })
 }
@@ -233,7 +233,8 @@ test "a visit that couldn't be saved doesn't unlock for longer when the clocks a
     move_clock(-1h)
     expect send(knocking).starts_with("CLOCK")
     until = now_seconds() + 30
-    expect send(request("keypad", "CHECK 1", id: "12345678")) == "ADMIT {until} Welcome home."
+    expect send(request("keypad", "CHECK 1", id: "12345678"))
+      == "ADMIT {until} Welcome home.{warning}"
   })
 }
 
@@ -276,12 +277,14 @@ test "whatever fails, a retransmitted check is at most one arrival, with one unl
   with_household(() => {
     knocking = request("keypad", "CHECK 11")
     replies = simulate(() => tasks.map_index(2, _ => send(knocking))) + [send(knocking)]
-    admissions = replies.filter(reply => reply.starts_with("ADMIT"))
+    admissions =
+      replies.filter(reply => reply.starts_with("ADMIT")).map(reply => reply.trim_suffix(warning))
     expect admissions.all(reply => reply == admissions[0])
     expect replies.all(
       reply => reply == "" or reply.starts_with("ADMIT") or reply.starts_with("CLOCK")
     )
     expect stored_rows("visits").size <= 1
+    if replies.any(reply => reply.ends_with("shift.")) { expect stored_rows("visits").size == 1 }
   })
 }
 

@@ -106,7 +106,7 @@ fn check(caller: Caller, home: Home, knock: Knock) {
       deadline,
       (state, tx) => {
         if door.check(edit state, home, knock, tx.now) == expected {
-          return :reply(expected.line())
+          return :reply(expected.line(is_saved: true))
         }
 
         tx.rollback()
@@ -115,7 +115,12 @@ fn check(caller: Caller, home: Home, knock: Knock) {
       if_unsaved: () => {
         // A REVOKE that was ahead of it may have been confirmed while it waited.
         latest = dry_run(home, knock, now)
-        if latest is :refuse(:revoked(_)) { latest.line() } else { expected.line() }
+        answer = if latest is :refuse(:revoked(_)) { latest } else { expected }
+
+        // An earlier copy may have saved the visit.
+        answer.line(
+          is_saved: database.state().earlier_visit(knock.request, knock.badge) is not none
+        )
       },
     )
     now = again_at else return
