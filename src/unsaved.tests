@@ -1,8 +1,9 @@
 // What the owner is told, and who gets in, when something couldn't be saved.
 import tasks
 import time
-import server/scenarios { checkpoint, move_clock, set_disk_fault, wait }
+import server/scenarios { checkpoint, move_clock, power_loss, set_disk_fault, start, wait }
 import ./main
+import ./rejection { Rejection }
 import ./scene { knock, owner, request, send, warning }
 
 with scenarios
@@ -94,5 +95,76 @@ test "a keypad whose clock is wrong is just told the time, whatever the disk doe
     expect owner("DECLINE 9").starts_with("ERR unsaved")
     now = scene.now_seconds()
     expect send(request("keypad", "CHECK 4711", skew: -60)) == "CLOCK {now}"
+  })
+}
+
+const stopped = "ERR unsaved that badge is stopped, but a restart may forget it"
+const refusal = "REFUSE Someone tried Ann's revoked badge."
+
+test "a badge that's revoked on a bad disk stops at once, and that's saved when the disk works" {
+  with_household(() => {
+    arriving = request("keypad", "CHECK 1001")
+    expect send(arriving).ends_with("Ann is here for the shift.")
+    set_clock("09:30")
+    set_disk_fault(each(:full, :error))
+    set_clock("10:00")
+    reply = owner("REVOKE 1001")
+    expect knock(1001) == refusal + warning
+    expect reply == stopped and send(arriving) == refusal
+    expect owner("LIST badges").contains("1001 Ann working")
+
+    wait(1m)
+    expect knock(1002) == "ADMIT Bo is here to cover for Ann.{warning}"
+    expect knock(4711) == "ADMIT Welcome home.{warning}"
+
+    wait(4m)
+    set_disk_fault(:ok)
+    wait(1m)
+    power_loss()
+    start([])
+    expect owner("LIST badges").contains("1001 Ann revoked")
+    expect knock(1001) == refusal
+  })
+}
+
+test "a REVOKE that a good disk would have turned down stops nothing, now or later" {
+  with_household(() => {
+    fault: scenarios.DiskFault = each(:full, :error)
+    set_clock("09:30")
+    set_disk_fault(fault)
+    set_clock("10:00")
+    unsaved = Rejection.unsaved.line()
+    expect send(request("staff", "REVOKE 1002")) == Rejection.forbidden.line()
+    expect owner("REVOKE 4711") == unsaved and owner("REVOKE 2000") == unsaved
+    clock = "CLOCK {scene.now_seconds()}"
+    expect send(request("owner", "REVOKE 1003", skew: -3_600))
+      == if fault is :full { clock } else { unsaved }
+    for badge in [4711, 1002, 1003] { expect knock(badge).starts_with("ADMIT") }
+
+    wait(5m)
+    set_disk_fault(:ok)
+    expect owner("BADGE 2000 Di") == "OK"
+    wait(5m)
+    expect owner("LIST badges")
+      == "OK\n1001 Ann working\n1002 Bo working\n1003 Cy working\n2000 Di working"
+  })
+}
+
+test "a REVOKE that's only saved after its holder's shift has ended leaves that row as it was" {
+  with_household(() => {
+    expect knock(1001) == "ADMIT Ann is here for the shift."
+    set_clock("16:00")
+    set_disk_fault(each(:full, :error))
+    set_clock("16:30")
+    expect owner("REVOKE 1001") == stopped
+
+    row = "OK\n1 Ann 2027-01-11T09:00 2027-01-11T17:00 arrived"
+    set_clock("17:30")
+    expect owner("LIST 2027-01-11") == row
+    set_clock("18:00")
+    set_disk_fault(:ok)
+    wait(1m)
+    set_clock("18:30")
+    expect owner("LIST 2027-01-11") == row and owner("LIST badges").contains("1001 Ann revoked")
   })
 }
