@@ -1,4 +1,6 @@
 // What the owner is told, and who gets in, when something couldn't be saved.
+import arrays
+import random
 import tasks
 import time
 import server/scenarios { checkpoint, move_clock, power_loss, set_disk_fault, start, wait }
@@ -166,5 +168,71 @@ test "a REVOKE that's only saved after its holder's shift has ended leaves that 
     wait(1m)
     set_clock("18:30")
     expect owner("LIST 2027-01-11") == row and owner("LIST badges").contains("1001 Ann revoked")
+  })
+}
+
+table Act       | sender: Str | line: Str       | skew: Int {
+  owner_comes   | "keypad"    | "CHECK 4711"    | 0
+  ann_comes     | "keypad"    | "CHECK 1001"    | 0
+  bo_comes      | "keypad"    | "CHECK 1002"    | 0
+  cy_comes      | "keypad"    | "CHECK 2000"    | 0
+  revoke_ann    | "owner"     | "REVOKE 1001"   | 0
+  revoke_cy     | "owner"     | "REVOKE 2000"   | 0
+  issue_to_cy   | "owner"     | "BADGE 2000 Cy" | 0
+  revoke_own    | "owner"     | "REVOKE 4711"   | 0
+  revoke_stale  | "owner"     | "REVOKE 1002"   | -60
+  staff_revoke  | "staff"     | "REVOKE 1002"   | 0
+  keypad_revoke | "keypad"    | "REVOKE 1002"   | 0
+}
+
+// Ann, Bo and Cy are all on shift, but Cy has no working badge until she's issued 2000.
+test "whatever the disk does, a badge stops as its REVOKE arrives and stays so, and no other does" {
+  var rng = random.new(u64(each(0..60)))
+  var acts = copy Act.all[..]
+  for _ in 0..3 { acts.extend([Act.ann_comes, Act.cy_comes]) }
+  rng.shuffle(edit acts)
+  faults: List<scenarios.DiskFault> = [:ok, :full, :error, :slow(700ms), :slow(1500ms), :slow(4s)]
+  disks = List.filled_by(3, _ => faults[rng.below(faults.size)])
+  gap = 300ms * (1 + rng.below(2))
+
+  [ann_revoked_at, cy_revoked_at, issued_at] = arrays.map(
+    [Act.revoke_ann, Act.revoke_cy, Act.issue_to_cy],
+    act => gap * (acts.find(act) else panic("each act is there")),
+  )
+  is_cy_revoked = issued_at < cy_revoked_at
+  with_household(() => {
+    for line in ["SHIFT Bo mon 09:00 17:00", "SHIFT Cy mon 09:00 17:00", "REVOKE 1003"] {
+      expect owner(line).starts_with("OK")
+    }
+
+    began = checkpoint().at
+    tasks.each_index(acts.size, i => {
+      wait(gap * i)
+      if i % 6 == 0 { set_disk_fault(disks[i / 6], optional: true) }
+      act = acts[i]
+      answer = send(request(act.sender, act.line, skew: act.skew))
+
+      // The scene hands over a reply up to 200 ms after it was sent.
+      answered = max(gap * i, Duration.from_ms(checkpoint().at - began) - 200ms)
+      match act {
+        :owner_comes | :bo_comes => expect answer.starts_with("ADMIT")
+        :ann_comes => expect answer.starts_with(refusal) or answered < ann_revoked_at
+        :cy_comes =>
+          expect answer.starts_with("REFUSE") or not is_cy_revoked or answered < cy_revoked_at
+        :revoke_ann => expect answer == "OK" or answer == stopped
+        :revoke_cy | :issue_to_cy => expect answer != stopped or is_cy_revoked
+        :revoke_own | :revoke_stale | :staff_revoke | :keypad_revoke =>
+          expect answer.starts_with("CLOCK") or (answer.starts_with("ERR") and answer != stopped)
+      }
+    })
+
+    set_disk_fault(:ok)
+    wait(1m)
+    power_loss()
+    start([])
+    badges = "OK\n1001 Ann revoked\n1002 Bo working\n1003 Cy revoked"
+    expect owner("LIST badges")
+        .trim_suffix("\n2000 Cy {if is_cy_revoked { "revoked" } else { "working" }}")
+      == badges
   })
 }
