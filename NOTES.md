@@ -1,6 +1,8 @@
 # Notes
 
 ## Open questions
+- If a `REVOKE` comes while that badge's own visit is being written, should the record be corrected afterwards? The door refuses, by rule 11, but a write can't be called back, so the visit is listed as it was first decided, perhaps as admitted. Now it's left so, since a saved visit is never rewritten.
+- Should a stale `REVOKE` get `CLOCK` when syncs are failing or slow? Now it may get the ordinary `ERR unsaved`, as any command does. So a sender whose clock is over 10 seconds off isn't told, and can't stop a badge until they correct it.
 - What does "over" mean if the server's clock is wrong? Here the listing trusts the clock, as the door does, so a change or an arrival counts for every shift that the clock says hasn't ended. If it's set back into a finished shift, that row can change again. Never letting the listing's time go back would be worse: one command under a clock that's a year fast would freeze the next year's rows.
 - Should a repeat of an unsaved visit be recognized after a restart? Now it isn't, since nothing was saved to know it by, so a copy with a new timestamp unlocks for 30 seconds from that. Closing this needs the keypad to send the time of its first copy too.
 - Should some of the 1,000 waiting swaps be kept for the owner? Now the staff can use them all, and he gets `ERR full` until he declines one. The door isn't affected, and changing STAFF_KEY stops them adding more.
@@ -17,6 +19,7 @@
 8. Once a shift is over, nothing that I do changes what the listing says about it.
 9. The record of the past never lets anyone in: a revoked badge and a dropped shift open nothing.
 10. When the door answers without having saved the visit, the speaker tells me.
+11. Once the server has my `REVOKE`, that badge doesn't open my door while the server keeps running, whatever the disk does.
 
 ## Other rules
 - On the night that the clocks change, a time that's skipped means the moment of the jump, and one that comes twice means the first. A finished row shows a skipped time by the zone that the server has now.
@@ -24,7 +27,10 @@
 - An arrival stops counting if, before its shift ends, its badge is revoked or that backup is taken off the list, so the other backups can come. Putting them back on it, or giving them the shift, doesn't make it count again.
 - Someone who is on their own shift, or already covering one, isn't counted as cover for another.
 - After a swap during a shift, it's the new assistant who has to arrive, unless they're covering it already. Whoever gave it up no longer counts as there, and a backup who's covering it still does. The backups' turns still count from the shift's start.
-- If a visit can't be saved within 2 seconds, the door answers from what was saved when it was asked, unless the badge has been revoked since. That visit may be missing from the list, and then doesn't call off the backups, but it's never listed with an answer that wasn't sent. A command gets `ERR unsaved` instead, so a badge may go on working until its `REVOKE` gets `OK`. Such a command may still be saved once a slow disk catches up, so sending it under a new ID, as another `send` does, can run it twice.
+- If a visit can't be saved within 2 seconds, the door answers from what was saved and which badges were stopped when it was asked, unless the badge has been revoked since. That visit may be missing from the list, and then doesn't call off the backups. It's never listed with an answer that wasn't sent, unless its badge's `REVOKE` came while it was being written.
+- A command that can't be saved within 2 seconds gets `ERR unsaved`. It may still be saved once a slow disk catches up, so sending it under a new ID, as another `send` does, can run it twice.
+- A `REVOKE` that isn't saved yet comes before every later command, so a swap can't be approved for that badge's holder, and they can be issued a new one. In `LIST date` it counts from when it's saved, so a shift that has ended by then keeps its arrival.
+- A `REVOKE` of a badge whose `BADGE` is still on its way to a slow disk gets the ordinary `ERR unsaved`, but if that badge is issued it never works. A `REVOKE` that came before the `BADGE` stops nothing, even if a copy of it comes afterwards.
 - A repeat of a visit that was saved has no warning, even if the disk has failed since.
 - A repeat of a visit that wasn't saved is decided again, but unlocks for no longer than the first copy. Only memory holds that, so a restart or 1,000 newer checks forget it, and then a copy with a new timestamp counts as the first.
 - When memory is full, a command gets `ERR unsaved`, except that a small reserve lets `REVOKE`, `DROP`, `UNINVITE` and a `BACKUPS` with a short list through. A check may then have to be sent again, and that of someone who is due for hundreds of shifts at once may get no reply at all.

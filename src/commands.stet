@@ -12,16 +12,18 @@ import ./values { Id }
 import ./wire { Request }
 
 // Runs a command, unless an earlier copy of its request already has. A rejection is remembered
-// too, or a late copy could succeed after its sender was told that it had failed.
+// too, or a late copy could succeed after its sender was told that it had failed. Its timestamp is
+// judged by `heard`, and it takes effect `now`.
 pub fn run_once(
   edit state: State,
   home: Home,
   request: Request,
   command: Command,
+  heard: Moment,
   now: Moment,
 ) -> Text {
   spec earlier = (old state).earlier_answer(request)
-  spec is_new = earlier is none and now - 10s <= request.sent <= now + 10s
+  spec is_new = earlier is none and heard - 10s <= request.sent <= heard + 10s
 
   // A new request's command is run once, and no other is run at all.
   claim run.calls.size == if is_new { 1 } else { 0 }
@@ -34,9 +36,10 @@ pub fn run_once(
   // Its answer is kept, whatever that was, and each repeat gets it.
   claim if is_new { state.earlier_answer(request) == result }
   claim if earlier is some(answer) { result == answer }
+  claim state.has_fresh_receipts_of(old state, now)
 
   if state.earlier_answer(request) is some(answer) { return answer }
-  if not values.is_fresh(request.sent, now) { return wire.clock_line(now) }
+  if not values.is_fresh(request.sent, heard) { return wire.clock_line(heard) }
   answer = run(edit state, home, command, now) catch rejection { rejection.line() }
   state.add_receipt(request, answer, now)
   answer

@@ -4,20 +4,23 @@ import tasks
 import server/rules
 import server/saved_state
 import ./allowance { Allowance }
-import ./commands
 import ./door { Home }
 import ./knocks { Knock, Knocks }
 import ./listings
 import ./protocol
 import ./rejection { Rejection }
+import ./revocations { Revocation, Revocations }
 import ./state { State, database }
-import ./values
+import ./values { Badge }
 import ./wire { Request }
 
 const save_timeout = 2s
+const retry_interval = 5s
+const max_retries_at_once = 20  // These share a sync.
 
 shared port Keypad = Knocks { hear }
 shared port Pace = Allowance { spend }
+shared port Unsaved = Revocations { hear, waiting, forget }
 
 data Datagram { peer: net.Peer, bytes: List<u8> }
 
@@ -26,14 +29,18 @@ type Caller { socket: read net.Socket, peer: net.Peer, verified: wire.Verified }
 
 // Returns when it's canceled, or if the socket fails.
 pub fn run(socket: net.Socket, home: Home) {
-  with Keypad = Knocks.new(), Pace = Allowance.new(Clock.monotonic()) {
-    tasks.workers<Datagram>(
-      limits: tasks.request_limits,
-      () => next_datagram(socket),
-      // A shutdown lets the requests that have begun finish.
-      datagram => tasks.uncanceled(save_timeout * 2, () => handle(socket, home, datagram)),
-    )
+  with Keypad = Knocks.new(), Pace = Allowance.new(Clock.monotonic()), Unsaved = Revocations.new() {
+    tasks.cancel_when(() => answer_requests(socket, home), () => keep_saving_revocations(home))
   }
+}
+
+fn answer_requests(socket: net.Socket, home: Home) {
+  tasks.workers<Datagram>(
+    limits: tasks.request_limits,
+    () => next_datagram(socket),
+    // A shutdown lets the requests that have begun finish.
+    datagram => tasks.uncanceled(save_timeout * 2, () => handle(socket, home, datagram)),
+  )
 }
 
 fn next_datagram(socket: net.Socket) -> tasks.Next<Datagram> {
@@ -69,6 +76,8 @@ fn respond(caller: Caller, home: Home) {
     protocol.may_send(caller.verified.request.sender, :change(command))
   }
 
+  claim before revoke(_, _, _, _) { caller.verified.request.sender is :owner }
+
   // Nor is a listing made, and only the keypad can ask for the door to open.
   claim before listings.run(_, _, listing, after, _) {
     protocol.may_send(caller.verified.request.sender, :list(listing, after))
@@ -84,6 +93,7 @@ fn respond(caller: Caller, home: Home) {
 
   match action {
     :check(badge) => check(caller, home, Keypad.hear(request.id, badge, request.sent, Clock.now()))
+    :change(:revoke(badge)) => revoke(caller, home, request, badge)
     :change(command) => change(caller, home, request, command)
     :list(listing, after) => {
       now = Clock.now()
@@ -94,81 +104,128 @@ fn respond(caller: Caller, home: Home) {
 }
 
 // A bad disk mustn't leave the owner outside or without care. So if the visit can't be saved soon,
-// the door goes by what's saved already. The visit may still reach the disk after that, so it's
-// only written if it agrees. If it doesn't, it waits for the changes ahead of it, and starts again.
+// the door goes by what's saved already, and his REVOKEs. The visit may still reach the disk after
+// that, so it's only written if it agrees. If it doesn't, it waits for the changes ahead of it, and
+// starts again.
 fn check(caller: Caller, home: Home, knock: Knock) {
   deadline = Clock.monotonic() + save_timeout
   var now = knock.heard
   loop {
-    expected = dry_run(home, knock, now)
-    again_at = save_and_reply(
+    waiting = Unsaved.waiting()
+    expected = dry_run(home, waiting, knock, now)
+    again_at = save_and_reply<door.Answer>(
       caller,
       deadline,
       (state, tx) => {
-        if door.check(edit state, home, knock, tx.now) == expected {
-          return :reply(expected.line(is_saved: true))
-        }
-
+        answer = revocations.check_behind(edit state, home, waiting, knock, tx.now)
+        if answer == expected { return :done(answer) }
         tx.rollback()
         :start_again(tx.now)
       },
-      if_unsaved: () => {
-        // A REVOKE that was ahead of it may have been confirmed while it waited.
-        latest = dry_run(home, knock, now)
-        answer = if latest is :refuse(:revoked(_)) { latest } else { expected }
-
-        // An earlier copy may have saved the visit.
-        answer.line(
-          is_saved: database.state().earlier_visit(knock.request, knock.badge) is not none
-        )
-      },
+      saved => final_line(home, knock, saved else expected, now),
     )
     now = again_at else return
   }
 }
 
-// Decides from what's saved, and records nothing.
-fn dry_run(home: Home, knock: Knock, now: Moment) -> door.Answer {
+// While a check waited for the disk, its badge may have been revoked, or another copy been saved.
+fn final_line(home: Home, knock: Knock, decided: door.Answer, now: Moment) -> Text {
+  latest = dry_run(home, Unsaved.waiting(), knock, now)
+  answer = if latest is :refuse(:revoked(_)) { latest } else { decided }
+  answer.line(is_saved: database.state().earlier_visit(knock.request, knock.badge) is not none)
+}
+
+// Decides from what's saved and the REVOKEs that are waiting, and records nothing.
+fn dry_run(home: Home, waiting: [Revocation], knock: Knock, now: Moment) -> door.Answer {
   var draft = copy database.state().value
 
   // allow(lost-edit): Only the answer is wanted.
-  door.check(edit draft, home, knock, now)
+  revocations.check_behind(edit draft, home, waiting, knock, now)
 }
 
 fn change(caller: Caller, home: Home, request: Request, command: protocol.Command) {
-  _ = save_and_reply(
+  waiting = Unsaved.waiting()
+  _ = save_and_reply<Text>(
     caller,
     Clock.monotonic() + save_timeout,
     (state, tx) => {
       // These can shut someone out, so the record that they leave mustn't hold them up.
-      if command is :revoke(_) | :drop_shift(_) | :set_backups(_, _) { tx.allow_when_full() }
-      :reply(commands.run_once(edit state, home, request, command, tx.now))
+      if command is :drop_shift(_) | :set_backups(_, _) { tx.allow_when_full() }
+      :done(revocations.run_behind(edit state, home, waiting, request, command, tx.now))
     },
-    if_unsaved: () => Rejection.unsaved.line(),
+    saved => saved else Rejection.unsaved.line(),
   )
 }
 
-type Outcome = reply(Text) | start_again(at: Moment)
+// The order of REVOKEs makes no difference, so this doesn't run the others that are waiting.
+fn revoke(caller: Caller, home: Home, request: Request, badge: Badge) {
+  revocation = Unsaved.hear(request, badge, Clock.now())
+  _ = save_and_reply<Text>(
+    caller,
+    Clock.monotonic() + save_timeout,
+    (state, tx) => {
+      tx.allow_when_full()
+      :done(revocation.run(edit state, home, tx.now))
+    },
+    saved => saved else unconfirmed_line(home, revocation),
+  )
+  if is_saved(revocation) { Unsaved.forget(request) }
+}
 
-// Replies once the change is on disk, unless it has to start again, and then returns its time. A
+fn is_saved(revocation: Revocation) -> Bool {
+  database.state().earlier_answer(revocation.request) is not none
+}
+
+fn unconfirmed_line(home: Home, revocation: Revocation) -> Text {
+  var draft = copy database.state().value
+
+  // allow(lost-edit): Only the answer is wanted.
+  answer = revocation.run(edit draft, home, Clock.now())
+  if answer != "OK" { return Rejection.unsaved.line() }
+  if is_saved(revocation) { answer } else { revocations.stopped_line }
+}
+
+// Each has a change of its own, which is small enough for the reserve when memory is full.
+fn keep_saving_revocations(home: Home) {
+  while tasks.sleep(retry_interval) is :woke {
+    tasks.isolated(() => {
+      _ = tasks.map(Unsaved.waiting(), max_tasks: max_retries_at_once, revocation => {
+        _ = database.change(rules.no_caller(), (state, tx) => {
+          tx.allow_when_full()
+          revocation.run(edit state, home, tx.now)
+        })
+
+        if is_saved(revocation) { Unsaved.forget(revocation.request) }
+      })
+    }) catch e {
+      Log.line("can't save a REVOKE yet: {e}")
+    }
+  }
+}
+
+type Outcome<T> = done(T) | start_again(at: Moment)
+
+// Replies once the change is on disk, unless it has to start again, and then returns its time.
+// `line` words the reply as it's sent, from the change's result, or from none if it isn't saved. A
 // change that's being written can't be interrupted, so it takes a second task to reply when the
 // disk is stuck.
-fn save_and_reply(
+fn save_and_reply<T: Copy + Owned>(
   caller: Caller,
   deadline: MonotonicTime,
-  make_edit: saved_state.Edit<State, Outcome>,
-  if_unsaved: concurrent fn() -> Text,
+  make_edit: saved_state.Edit<State, Outcome<T>>,
+  line: concurrent fn(T?) -> Text,
 ) -> Moment? {
   tasks.cancel_when(
     () => {
       outcome = database.change(rules.no_caller(), make_edit) catch e {
         Log.line("can't save a request: {e}")
-        Outcome.reply(if_unsaved())
+        if not tasks.is_canceled() { caller.reply(line(none)) }
+        return none
       }
 
       if tasks.is_canceled() { return none }
       match outcome {
-        :reply(answer) => caller.reply(answer)
+        :done(saved) => caller.reply(line(saved))
         :start_again(at) => return some(at)
       }
 
@@ -177,7 +234,7 @@ fn save_and_reply(
     () => {
       if tasks.sleep(deadline - Clock.monotonic()) is :woke {
         Log.line("the disk is slow, so a request is answered before it's saved")
-        caller.reply(if_unsaved())
+        caller.reply(line(none))
       }
     },
   )

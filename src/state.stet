@@ -153,6 +153,14 @@ pub fn State.earlier_answer(self, request: Request) -> Text? {
   receipt.answer
 }
 
+pub spec fn State.has_fresh_receipts_of(self, was: State, now: Moment) -> Bool {
+  every number: Int {
+    if was.receipts.row(number) is some(row) and values.is_fresh(row.request.sent, now) {
+      identical(@receipts.row(number), was.receipts.row(number))
+    }
+  }
+}
+
 // This makes room as `add_visit` does.
 pub fn State.add_receipt(
   edit self,
@@ -163,6 +171,7 @@ pub fn State.add_receipt(
 ) {
   proved require @receipts.rows_with(it => it.request, receipt_key(request)).size() == 0
   claim @earlier_answer(request) == answer
+  claim @has_fresh_receipts_of(old self, now)
 
   surplus = (@receipts.size() + 1 - keep).clamp(0, max_to_forget)
   for (number, oldest) in @receipts.all().limit(surplus).to_list() {

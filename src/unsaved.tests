@@ -3,7 +3,9 @@ import arrays
 import random
 import tasks
 import time
-import server/scenarios { checkpoint, move_clock, power_loss, set_disk_fault, start, wait }
+import server/scenarios {
+  checkpoint, move_clock, power_loss, send_sigterm, set_disk_fault, start, wait,
+}
 import ./main
 import ./rejection { Rejection }
 import ./scene { knock, owner, request, send, warning }
@@ -168,6 +170,81 @@ test "a REVOKE that's only saved after its holder's shift has ended leaves that 
     wait(1m)
     set_clock("18:30")
     expect owner("LIST 2027-01-11") == row and owner("LIST badges").contains("1001 Ann revoked")
+  })
+}
+
+test "a check that's waiting for the disk is refused if its REVOKE comes meanwhile" {
+  with_household(() => {
+    set_disk_fault(:slow(each(1s, 5s)))
+    (answer, _) = tasks.all(
+      () => knock(1001),
+      () => {
+        wait(500ms)
+        owner("REVOKE 1001")
+      },
+    )
+    expect answer.trim_suffix(warning) == refusal
+    wait(15s)
+    expect owner("LIST 2027-01-11") == "OK\n1 Ann 2027-01-11T09:00 2027-01-11T17:00"
+  })
+}
+
+test "a badge that's revoked while it's still on its way to the disk never works" {
+  with_household(() => {
+    expect owner("REVOKE 1001") == "OK"
+    set_disk_fault(:slow(5s))
+    expect owner("BADGE 2000 Ann") == Rejection.unsaved.line()
+    expect owner("REVOKE 2000").starts_with("ERR unsaved")
+    for _ in 0..8 { expect knock(2000).starts_with("REFUSE") }
+    expect owner("LIST badges").contains("2000 Ann revoked")
+  })
+}
+
+test "each copy of a REVOKE gets what's true of it by then, however late it comes" {
+  with_household(() => {
+    (revoking, mistaken) = (request("owner", "REVOKE 1001"), request("owner", "REVOKE 2000"))
+    fault: scenarios.DiskFault = each(:full, :error)
+    set_disk_fault(fault)
+    expect send(revoking) == stopped and send(mistaken) == Rejection.unsaved.line()
+    wait(each(0s, 1m))
+    expect send(revoking) == stopped
+
+    set_disk_fault(:ok)
+    expect owner("BADGE 2000 Di") == "OK"
+    expect send(revoking) == "OK" and send(mistaken) == Rejection.missing.line()
+    expect owner("LIST badges").contains("2000 Di working")
+
+    set_disk_fault(fault)
+    expect owner("REVOKE 1002") == stopped and send(revoking) == "OK"
+  })
+}
+
+test "a command that's saved comes after the REVOKEs that were waiting, and no other waits" {
+  with_household(() => {
+    proposing = request("staff", "SWAP 1 2027-01-11 Bo")
+    expect send(proposing) == "OK 1"
+    set_disk_fault(:full)
+    expect owner("REVOKE 1002") == stopped
+    expect owner("DROP 1") == Rejection.unsaved.line()
+    expect send(proposing) == "OK 1"
+    expect send(request("owner", "DROP 1", skew: -60)).starts_with("CLOCK")
+
+    set_disk_fault(:ok)
+    expect owner("APPROVE 1") == Rejection.no_badge.line()
+    expect owner("BADGE 2002 Bo") == "OK"
+    wait(1m)
+    expect knock(1001) == "ADMIT Ann is here for the shift."
+  })
+}
+
+test "the server stops promptly with a REVOKE that it can't save" {
+  with_household(() => {
+    set_disk_fault(each(:full, :error))
+    expect owner("REVOKE 1001") == stopped
+    wait(12s)
+    since = checkpoint()
+    send_sigterm()
+    expect since.exit_codes() == [0] and checkpoint().at - since.at < 1000
   })
 }
 

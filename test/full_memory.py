@@ -1,7 +1,7 @@
 #!/usr/bin/env python3
 """Fills the built server's memory, and checks that the owner can still shut people out, and is told
 when a visit isn't saved."""
-from harness import client, exchange, expect_all, seal, start
+from harness import client, exchange, expect_all, failing_writes, seal, start, wait_until_revoked
 
 EVERY_DAY = "mon,tue,wed,thu,fri,sat,sun 00:00 00:00"
 CROWD = [f"P{i}".ljust(40, "x") for i in range(20)]
@@ -30,15 +30,23 @@ def expect_door(*admitted):
         expect_all("keypad", [f"CHECK {badge}"], "ADMIT" if badge in admitted else "REFUSE")
 
 
+def latest_visit():
+    rows = ask_once(["LIST visits"])[0].splitlines()[1:]
+    return int(rows[0].split()[0]) if rows else 0
+
+
 def is_warned_of(badge):
-    """Shows a badge, and checks that the answer has the warning exactly if it isn't listed."""
-    visits = client("LIST", "visits")
-    [answer] = exchange("keypad", [seal("keypad", f"CHECK {badge}")])
-    assert answer.endswith(WARNING) == (client("LIST", "visits") == visits), answer
-    return answer.endswith(WARNING)
+    """Shows a badge many times at once, as `fill_memory` sends, since one visit may still fit.
+    Checks that just the visits with no warning are listed."""
+    latest = latest_visit()
+    answers = exchange("keypad", [seal("keypad", f"CHECK {badge}") for _ in range(25)])
+    warnings = sum(answer.endswith(WARNING) for answer in answers)
+    assert latest_visit() - latest == len(answers) - warnings, answers
+    return warnings > 0
 
 
-server = start(STET_MEMORY="36MiB")
+# With much less, the scripts' build, which is larger, has its tasks stopped before its store is full.
+server = start(STET_MEMORY="64MiB")
 try:
     for command in (
         "BADGE 11 Ann",
@@ -64,7 +72,14 @@ try:
         expect_door(*admitted)
 
     fill_memory()
-    assert any([is_warned_of(badge) for badge in (1, 11, 12, 99) * 5]), "every visit was saved"
+    for badge in (1, 11, 12, 99):
+        assert any(is_warned_of(badge) for _ in range(2_000)), "every visit was saved"
+
+    with failing_writes(server):
+        for answer in ask_once([f"REVOKE {badge}" for badge in range(100, 120)]):
+            assert answer.startswith("ERR unsaved that badge is stopped"), answer
+        expect_all("keypad", ["CHECK 100"], "REFUSE Someone tried")
+    wait_until_revoked(range(100, 120))
 
     server.kill()
     server.wait()

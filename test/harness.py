@@ -1,6 +1,8 @@
 """Starts the built server and talks to it, for the scripts in this folder."""
+import contextlib
 import hmac
 import os
+import resource
 import socket
 import subprocess
 import time
@@ -17,6 +19,14 @@ def start(**settings):
     if not server.stdout.readline().startswith(b"listening"):
         raise SystemExit("the server didn't start")
     return server
+
+
+@contextlib.contextmanager
+def failing_writes(server):
+    usual = resource.prlimit(server.pid, resource.RLIMIT_FSIZE)
+    resource.prlimit(server.pid, resource.RLIMIT_FSIZE, (0, usual[1]))
+    yield
+    resource.prlimit(server.pid, resource.RLIMIT_FSIZE, usual)
 
 
 def sign(sender, message):
@@ -64,3 +74,15 @@ def expect_all(sender, commands, beginning):
 def client(*words):
     command = [PROGRAM, "send", "--to", ADDRESS, *words]
     return subprocess.run(command, env=ENV, stdout=subprocess.PIPE, text=True).stdout
+
+
+def wait_until_revoked(badges):
+    """Allows a minute for them all to be listed as revoked. A listing doesn't save anything."""
+    deadline, left = time.monotonic() + 60, set(badges)
+    while left:
+        assert time.monotonic() < deadline, f"badge {min(left)} wasn't saved as revoked"
+        [page] = exchange("owner", [seal("owner", f"LIST badges {min(left) - 1}")])
+        revoked = {int(row.split()[0]) for row in page.splitlines() if row.endswith(" revoked")}
+        if min(left) not in revoked:
+            time.sleep(0.2)
+        left -= revoked
