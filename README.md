@@ -87,12 +87,13 @@ Each datagram is UTF-8 text of at most 1,200 bytes.
 
 ## What's proved
 
-These hold for the functions that decide, when they return, taking the store's tables and the time zone library to work as documented. The way from a datagram to those functions and back is only tested, apart from which sender may ask for what.
+These hold for the functions that decide, when they return, taking the store's tables and the time zone library to work as documented. The way from a datagram to those functions and back is only tested, apart from which sender may ask for what. A check or a command first runs any `REVOKE` that's waiting to be saved, and what's said here of its changes is about those that it makes after that.
 
 **The door**
 
 - The owner's badge is never refused. At worst, the keypad is told to correct its clock.
 - A revoked or unknown badge is never admitted, even by a repeated request. An issued badge can always be revoked, and no saved change brings it back.
+- Nor is a badge admitted while a valid `REVOKE` of it is waiting, given that the same command always names the same badge. Running those that wait stops only the badges that they name, and never for one that's stale, of the owner's badge or of a number that wasn't issued. Keeping each until it's saved, and looking again as a reply goes out, are only tested.
 - A new check of any other badge, from a keypad whose clock is right, is admitted only if its holder is invited, or is working, covering or eligible for a shift. If they are, on any shift of any date, it is admitted. That second half leaves out the month either side of a zone's jump across the date line, and the calendar's first and last months.
 - A shift is there on just its weekdays, and runs from the first moment that the clocks reach its start to the first that they reach its end, overnight and however they change. It's its usual assistant's unless that date was handed over. Its backups are the owner's, in his order, less its own assistant and those with no working badge.
 - Each of those backups becomes eligible exactly at their turn while nobody has arrived, and never ahead of one who's earlier in the list.
@@ -128,7 +129,7 @@ Three of those are also checked as each change is saved: that a badge stays revo
 
 ## What's only tested
 
-The rest is tested, by examples, against a plain model over random weeks in which the clocks change, and on a simulated network and disk. That includes signatures, parsing, the text of listings and announcements, answering when the disk fails, the warning that a visit wasn't saved, that an unsaved `REVOKE` stops its badge and is saved later, that a visit is listed with the answer that was sent, the limit on the staff's pace, callers who come at once, data from the previous build, and that confirmed changes survive a power failure. test/run.py runs the built server with its tables full, and test/full_memory.py checks that the owner can still shut people out when its memory is, and is warned. test/failing_disk.py revokes 10,000 badges while it can't write. test/staff_flood.py checks that a flood from the staff stops neither him nor the door.
+The rest is tested, by examples, against a plain model over random weeks in which the clocks change, and on a simulated network and disk. That includes signatures, parsing, the text of listings and announcements, answering when the disk fails, the warning that a visit wasn't saved, that an unsaved `REVOKE` is saved later, that a visit is listed with the answer that was sent, the limit on the staff's pace, callers who come at once, data from the previous build, and that confirmed changes survive a power failure. test/run.py runs the built server with its tables full, and test/full_memory.py checks that the owner can still shut people out when its memory is, and is warned. test/failing_disk.py revokes 10,000 badges while it can't write. test/staff_flood.py checks that a flood from the staff stops neither him nor the door.
 
 ## The code
 

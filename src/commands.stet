@@ -37,6 +37,7 @@ pub fn run_once(
   claim if is_new { state.earlier_answer(request) == result }
   claim if earlier is some(answer) { result == answer }
   claim state.has_fresh_receipts_of(old state, now)
+  claim state.adds_only_receipt_for(old state, request)
 
   if state.earlier_answer(request) is some(answer) { return answer }
   if not values.is_fresh(request.sent, heard) { return wire.clock_line(heard) }
@@ -128,6 +129,12 @@ pub fn run(edit state: State, home: Home, command: Command, now: Moment) -> Text
       and badge != home.owner_badge
       and old state.badges.issued.row(badge) is not none {
     succeeds and state.badges.issued.row(badge)?.is_revoked == true
+  }
+
+  // That changes no other badge, and issues none.
+  claim if command is :revoke(badge) {
+    state.badges.issued.differs_only_at(old state.badges.issued, badge)
+      and (fails or (badge != home.owner_badge and old state.badges.issued.row(badge) is not none))
   }
 
   wall_time = calendar.reached(home.zone, now)

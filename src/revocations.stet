@@ -13,8 +13,38 @@ pub const stopped_line = "ERR unsaved that badge is stopped, but a restart may f
 
 pub data Revocation { request: Request, badge: Badge, heard: Moment }
 
+// Whether it came in time, and names a badge that was issued and isn't the owner's.
+spec fn Revocation.is_valid(self, state: State, home: Home) -> Bool {
+  @heard - 10s <= @request.sent <= @heard + 10s
+    and @badge != home.owner_badge
+    and state.badges.issued.row(@badge) is not none
+}
+
+spec fn Revocation.is_due(self, state: State, home: Home) -> Bool {
+  @is_valid(state, home) and not state.has_answered(@request)
+}
+
+spec fn Revocation.is_done(self, state: State) -> Bool {
+  state.badges.issued.row(@badge)?.is_revoked == true
+}
+
+// This holds of any that the server has parsed, since a badge is read from its command.
+spec fn same_commands_name_same_badges(waiting: [Revocation]) -> Bool {
+  every one in waiting {
+    every other in waiting {
+      if one.request.command == other.request.command { one.badge == other.badge }
+    }
+  }
+}
+
 // It's dated `now` and not when it was heard, or it could change the row of a shift that's over.
 pub fn Revocation.run(self, edit state: State, home: Home, now: Moment) -> Text {
+  claim if @is_due(old state, home) { result == "OK" and @is_done(state) }
+  claim every badge: Badge {
+    state.badges.issued.row(badge) == old state.badges.issued.row(badge)
+      or (badge == @badge and @is_due(old state, home) and @is_done(state))
+  }
+
   commands.run_once(edit state, home, @request, :revoke(@badge), @heard, now)
 }
 
@@ -39,9 +69,33 @@ pub fn Revocations.forget(edit self, request: Request) {
 // One that the state already has an answer for isn't run again.
 fn run_all(edit state: State, home: Home, waiting: [Revocation], now: Moment) {
   claim state.has_fresh_receipts_of(old state, now)
+  claim every each in waiting {
+    if same_commands_name_same_badges(waiting) and each.is_due(old state, home) {
+      each.is_done(state)
+    }
+  }
 
-  for revocation in waiting {
+  // One that's stale, of the owner's badge or of a number that wasn't issued stops nothing.
+  claim every badge: Badge {
+    state.badges.issued.row(badge) == old state.badges.issued.row(badge) or any each in waiting {
+      each.badge == badge and each.is_valid(old state, home) and each.is_done(state)
+    }
+  }
+
+  for done, revocation in waiting {
     invariant state.has_fresh_receipts_of(old state, now)
+    invariant every i in 0..waiting.size {
+      if same_commands_name_same_badges(waiting) and waiting[i].is_due(old state, home) {
+        waiting[i].is_done(state) or (i >= done and waiting[i].is_due(state, home))
+      }
+    }
+
+    invariant every badge: Badge {
+      state.badges.issued.row(badge) == (old state).badges.issued.row(badge)
+        or any each in waiting {
+          each.badge == badge and each.is_valid(old state, home) and each.is_done(state)
+        }
+    }
 
     _ = revocation.run(edit state, home, now)
   }
@@ -54,6 +108,18 @@ pub fn check_behind(
   knock: Knock,
   now: Moment,
 ) -> door.Answer {
+  // A badge whose REVOKE is waiting doesn't get in, even with an old request.
+  claim every each in waiting {
+    if same_commands_name_same_badges(waiting)
+        and each.badge == knock.badge
+        and each.is_due(old state, home) {
+      result is not :admit(_, _)
+    }
+  }
+
+  // Whatever is waiting, the owner isn't refused.
+  claim if knock.badge == home.owner_badge { result is not :refuse(_) }
+
   run_all(edit state, home, waiting, now)
   door.check(edit state, home, knock, now)
 }

@@ -145,9 +145,12 @@ spec fn Receipt.is_for(self, request: Request) -> Bool {
     and @request.command == request.command
 }
 
+pub spec fn State.has_answered(self, request: Request) -> Bool {
+  any number: Int { @receipts.row(number) is some(row) and row.is_for(request) }
+}
+
 pub fn State.earlier_answer(self, request: Request) -> Text? {
-  claim (result is not none)
-    == any number: Int { @receipts.row(number) is some(row) and row.is_for(request) }
+  claim (result is not none) == @has_answered(request)
 
   (_, receipt) = try @receipts.find(it => it.request, receipt_key(request))
   receipt.answer
@@ -157,6 +160,14 @@ pub spec fn State.has_fresh_receipts_of(self, was: State, now: Moment) -> Bool {
   every number: Int {
     if was.receipts.row(number) is some(row) and values.is_fresh(row.request.sent, now) {
       identical(@receipts.row(number), was.receipts.row(number))
+    }
+  }
+}
+
+pub spec fn State.adds_only_receipt_for(self, was: State, request: Request) -> Bool {
+  every number: Int {
+    if @receipts.row(number) is some(row) {
+      row.request == request or identical(@receipts.row(number), was.receipts.row(number))
     }
   }
 }
@@ -171,7 +182,7 @@ pub fn State.add_receipt(
 ) {
   proved require @receipts.rows_with(it => it.request, receipt_key(request)).size() == 0
   claim @earlier_answer(request) == answer
-  claim @has_fresh_receipts_of(old self, now)
+  claim @has_fresh_receipts_of(old self, now) and @adds_only_receipt_for(old self, request)
 
   surplus = (@receipts.size() + 1 - keep).clamp(0, max_to_forget)
   for (number, oldest) in @receipts.all().limit(surplus).to_list() {
