@@ -3,10 +3,6 @@
 ## Open questions
 - If a `REVOKE` comes while that badge's own visit is being written, should the record be corrected afterwards? The door refuses, by rule 11, but a write can't be called back, so the visit is listed as it was first decided, perhaps as admitted. Now it's left so, since a saved visit is never rewritten.
 - Should a stale `REVOKE` get `CLOCK` when syncs are failing or slow? Now it may get the ordinary `ERR unsaved`, as any command does. So a sender whose clock is over 10 seconds off isn't told, and can't stop a badge until they correct it.
-- What does "over" mean if the server's clock is wrong? Here the listing trusts the clock, as the door does, so a change or an arrival counts for every shift that the clock says hasn't ended. If it's set back into a finished shift, that row can change again. Never letting the listing's time go back would be worse: one command under a clock that's a year fast would freeze the next year's rows.
-- Should a repeat of an unsaved visit be recognized after a restart? Now it isn't, since nothing was saved to know it by, so a copy with a new timestamp unlocks for 30 seconds from that. Closing this needs the keypad to send the time of its first copy too.
-- Should some of the 1,000 waiting swaps be kept for the owner? Now the staff can use them all, and he gets `ERR full` until he declines one. The door isn't affected, and changing STAFF_KEY stops them adding more.
-- Should the keypad be slowed after several unknown badges? Now it isn't, since that could shut the owner out. So a short badge number can be guessed by someone who can try many, and each try is announced.
 
 ## Rules that must always hold
 1. My own badge always opens my door, unless the server is down or stalled by a hung disk.
@@ -23,6 +19,7 @@
 
 ## Other rules
 - On the night that the clocks change, a time that's skipped means the moment of the jump, and one that comes twice means the first. A finished row shows a skipped time by the zone that the server has now.
+- A shift is over when the server's clock says so, for the listing as for the door.
 - A backup with no working badge, or who is that duty's own assistant, is skipped, and those after them move up.
 - An arrival stops counting if, before its shift ends, its badge is revoked or that backup is taken off the list, so the other backups can come. Putting them back on it, or giving them the shift, doesn't make it count again.
 - Someone who is on their own shift, or already covering one, isn't counted as cover for another.
@@ -37,5 +34,6 @@
 - The server won't start if OWNER_BADGE is a number that was ever issued to someone else.
 - A badge is a number of up to 18 digits, and leading zeros make no difference. A name has up to 40 bytes, and has to be spelled as it was in `BADGE`.
 - A swap can't be approved if its shift is over or has changed hands, or if whoever would take it has no working badge.
+- None of the 1,000 waiting swaps is kept for the owner. If the staff use them all, he gets `ERR full` until he declines one, and changing STAFF_KEY stops them adding more.
 - Data from before changes were dated doesn't say when they were made. Its shifts have rows for every earlier week, with the backups that they had at the upgrade, and its revoked badges count as never having arrived.
 - The latest 10,000 commands are remembered for their repeats. A copy of an older command, or of a forgotten visit, gets `CLOCK`.

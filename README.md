@@ -26,6 +26,8 @@ A UDP server that tells a home keypad whether to admit a personal assistant, and
 
 The keys have to differ, and have at least 32 bytes. The keypad, the owner and the assistants each get only their own, and STAFF_KEY should be changed when someone leaves. Datagrams are signed but not encrypted, so keep them on a network where nobody else can read badge numbers. The time zones' rules are built in, so rebuild if your country changes its own.
 
+Give everyone a long, random badge number, unlike those above. It can have 18 digits. Unknown badges don't slow the keypad, since that could shut the owner out, so a short number can be guessed, though each try is announced.
+
 **The door needs a mechanical key too.** The owner's badge works whatever the schedule, the keypad's clock or a full or failing disk says. But no badge, not even his, can work while the server is down or stalled by a hung disk, as it is if the disk hangs while the store compacts its files. It can start on a full disk, but not on one whose syncs fail.
 
 ## Who gets in
@@ -41,7 +43,7 @@ The first line that applies decides.
 
 ## When it can't save
 
-If a visit can't be saved within 2 seconds, because the disk is full, broken or slow or memory is full, the door still answers, and the announcement ends with `The door can't save its records.` That changes neither who gets in nor for how long, and isn't part of the row in `LIST visits`. But an arrival that isn't saved doesn't call off the backups.
+If a visit can't be saved within 2 seconds, because the disk is full, broken or slow or memory is full, the door still answers, and the announcement ends with `The door can't save its records.` That changes neither who gets in nor for how long, and isn't part of the row in `LIST visits`. But an arrival that isn't saved doesn't call off the backups, and a restart may forget that visit, so that a later copy of its request counts as the first.
 
 A `REVOKE` stops its badge as soon as the server has it, saved or not, and that badge's arrival stops counting. If it can't be saved, the answer is `ERR unsaved that badge is stopped, but a restart may forget it`, and the server tries again every 5 seconds, so it's saved within a minute of the disk working again. **If the server restarts before then, the badge may work again.** Listings show only what's saved, so after a restart look at `LIST badges`, and send the `REVOKE` again if you need to. One that a good disk would have turned down stops nothing. No other command takes effect until it's saved.
 
@@ -67,7 +69,7 @@ Dates and times are the home's, and a name is one word. A shift's date is the da
 
 A command is answered with `OK`, `OK number` for something new, or `ERR word explanation`. A listing is `OK` and then a line for each row. If it ends with `MORE 12`, ask again with that number, as in `LIST shifts 12`.
 
-A row of `LIST date` follows the owner's changes until its shift ends, and from then on stays as it was, whether or not anybody came. So a new shift's first row is the first that hadn't ended when it was added. Finished rows are never forgotten. Older data still opens, but an older build won't start on what this one has saved.
+A row of `LIST date` follows the owner's changes until its shift ends, and from then on stays as it was, whether or not anybody came. So a new shift's first row is the first that hadn't ended when it was added. The listing trusts the server's clock, as the door does, so setting that back into a finished shift reopens its row. Finished rows are never forgotten. Older data still opens, but an older build won't start on what this one has saved.
 
 There's room for 10,000 badges, 1,000 each of shifts, waiting swaps and invitations, and 20 backups for a shift. Dropped shifts don't count. The latest 100,000 visits are kept. With all of those full it takes about 64 MB, and the record of the past slowly adds to that, so give it 128 MB or more.
 
