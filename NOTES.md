@@ -26,7 +26,7 @@
 - After a swap during a shift, it's the new assistant who has to arrive, unless they're covering it already. Whoever gave it up no longer counts as there, and a backup who's covering it still does. The backups' turns still count from the shift's start.
 - If a visit can't be saved within 2 seconds, the door answers from what was saved and which badges were stopped when it was asked, unless the badge has been revoked since. That visit may be missing from the list, and then doesn't call off the backups. It's never listed with an answer that wasn't sent, unless its badge's `REVOKE` came while it was being written.
 - A command that can't be saved within 2 seconds gets `ERR unsaved`. It may still be saved once a slow disk catches up, so sending it under a new ID, as another `send` does, can run it twice.
-- A `REVOKE` that isn't saved yet comes before every later command, so a swap can't be approved for that badge's holder, and they can be issued a new one. In `LIST date` it counts from when it's saved, so a shift that has ended by then keeps its arrival.
+- A `REVOKE` that isn't saved yet comes before every later command, so a swap can't be approved for that badge's holder, and they can be issued a new one. In `LIST date` it counts from when it's written, so a shift that has ended by then keeps its arrival.
 - A `REVOKE` of a badge whose `BADGE` is still on its way to a slow disk gets the ordinary `ERR unsaved`, but if that badge is issued it never works. A `REVOKE` that came before the `BADGE` stops nothing, even if a copy of it comes afterwards.
 - A repeat of a visit that was saved has no warning, even if the disk has failed since.
 - A repeat of a visit that wasn't saved is decided again, but unlocks for no longer than the first copy. Only memory holds that, so a restart or 1,000 newer checks forget it, and then a copy with a new timestamp counts as the first.

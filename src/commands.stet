@@ -128,12 +128,17 @@ pub fn run(edit state: State, home: Home, command: Command, now: Moment) -> Text
   claim if command is :revoke(badge)
       and badge != home.owner_badge
       and old state.badges.issued.row(badge) is not none {
-    succeeds and state.badges.issued.row(badge)?.is_revoked == true
+    succeeds and result == "OK" and state.badges.issued.row(badge)?.is_revoked == true
   }
 
-  // That changes no other badge, and issues none.
+  // That changes nothing else, and issues no badge.
   claim if command is :revoke(badge) {
-    state.badges.issued.differs_only_at(old state.badges.issued, badge)
+    identical(state.schedule, old state.schedule)
+      and identical(state.swaps, old state.swaps)
+      and identical(state.invitations, old state.invitations)
+      and state.badges.issued.differs_only_at(old state.badges.issued, badge)
+      and (old state.badges.issued.row(badge)?.is_revoked != true
+        or identical(state.badges, old state.badges))
       and (fails or (badge != home.owner_badge and old state.badges.issued.row(badge) is not none))
   }
 

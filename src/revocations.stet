@@ -28,6 +28,19 @@ spec fn Revocation.is_done(self, state: State) -> Bool {
   state.badges.issued.row(@badge)?.is_revoked == true
 }
 
+// Whether it has at most gained some revocations and their receipts, as the store's rules allow.
+spec fn has_only_revoked(state: State, was: State, now: Moment) -> Bool {
+  identical(state.schedule, was.schedule)
+    and identical(state.swaps, was.swaps)
+    and identical(state.invitations, was.invitations)
+    and identical(state.visits, was.visits)
+    and state.has_fresh_receipts_of(was, now)
+    and every badge: Badge {
+      (before, after) = (was.badges.issued.row(badge), state.badges.issued.row(badge))
+      identical(after, before) or (before?.is_revoked == false and after?.is_revoked == true)
+    }
+}
+
 // This holds of any that the server has parsed, since a badge is read from its command.
 spec fn same_commands_name_same_badges(waiting: [Revocation]) -> Bool {
   every one in waiting {
@@ -39,6 +52,7 @@ spec fn same_commands_name_same_badges(waiting: [Revocation]) -> Bool {
 
 // It's dated `now` and not when it was heard, or it could change the row of a shift that's over.
 pub fn Revocation.run(self, edit state: State, home: Home, now: Moment) -> Text {
+  claim has_only_revoked(state, old state, now)
   claim if @is_due(old state, home) { result == "OK" and @is_done(state) }
   claim every badge: Badge {
     state.badges.issued.row(badge) == old state.badges.issued.row(badge)
@@ -68,7 +82,7 @@ pub fn Revocations.forget(edit self, request: Request) {
 
 // One that the state already has an answer for isn't run again.
 fn run_all(edit state: State, home: Home, waiting: [Revocation], now: Moment) {
-  claim state.has_fresh_receipts_of(old state, now)
+  claim has_only_revoked(state, old state, now)
   claim every each in waiting {
     if same_commands_name_same_badges(waiting) and each.is_due(old state, home) {
       each.is_done(state)
@@ -83,7 +97,7 @@ fn run_all(edit state: State, home: Home, waiting: [Revocation], now: Moment) {
   }
 
   for done, revocation in waiting {
-    invariant state.has_fresh_receipts_of(old state, now)
+    invariant has_only_revoked(state, old state, now)
     invariant every i in 0..waiting.size {
       if same_commands_name_same_badges(waiting) and waiting[i].is_due(old state, home) {
         waiting[i].is_done(state) or (i >= done and waiting[i].is_due(state, home))
