@@ -1,5 +1,4 @@
 // What the owner is told, and who gets in, when something couldn't be saved.
-import arrays
 import random
 import tasks
 import time
@@ -262,6 +261,8 @@ table Act       | sender: Str | line: Str       | skew: Int {
   keypad_revoke | "keypad"    | "REVOKE 1002"   | 0
 }
 
+fn place_of(acts: [Act], act: Act) -> Int { acts.find(act) else panic("each act is there") }
+
 // Ann, Bo and Cy are all on shift, but Cy has no working badge until she's issued 2000.
 test "whatever the disk does, a badge stops as its REVOKE arrives and stays so, and no other does" {
   var rng = random.new(u64(each(0..60)))
@@ -272,11 +273,9 @@ test "whatever the disk does, a badge stops as its REVOKE arrives and stays so, 
   disks = List.filled_by(3, _ => faults[rng.below(faults.size)])
   gap = 300ms * (1 + rng.below(2))
 
-  [ann_revoked_at, cy_revoked_at, issued_at] = arrays.map(
-    [Act.revoke_ann, Act.revoke_cy, Act.issue_to_cy],
-    act => gap * (acts.find(act) else panic("each act is there")),
-  )
-  is_cy_revoked = issued_at < cy_revoked_at
+  ann_revoked_at = gap * place_of(acts, :revoke_ann)
+  cy_revoked_at = gap * place_of(acts, :revoke_cy)
+  is_cy_revoked = place_of(acts, :issue_to_cy) < place_of(acts, :revoke_cy)
   with_household(() => {
     for line in ["SHIFT Bo mon 09:00 17:00", "SHIFT Cy mon 09:00 17:00", "REVOKE 1003"] {
       expect owner(line).starts_with("OK")
