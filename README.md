@@ -45,7 +45,7 @@ The first line that applies decides.
 
 If a visit can't be saved within 2 seconds, because the disk is full, broken or slow or memory is full, the door still answers, and the announcement ends with `The door can't save its records.` That changes neither who gets in nor for how long, and isn't part of the row in `LIST visits`. But an arrival that isn't saved doesn't call off the backups, and a restart may forget that visit, so that a later copy of its request counts as the first.
 
-A `REVOKE` stops its badge as soon as the server has it, saved or not, and that badge's arrival stops counting. If it can't be saved, the answer is `ERR unsaved that badge is stopped, but a restart may forget it`, and the server tries again every 5 seconds, so it's saved within a minute of the disk working again. **If the server restarts before then, the badge may work again.** Listings show only what's saved, so after a restart look at `LIST badges`, and send the `REVOKE` again if you need to. One that a good disk would have turned down stops nothing. No other command takes effect until it's saved.
+A `REVOKE` stops its badge as soon as the server has it, saved or not, and that badge's arrival stops counting. If it can't be saved, the answer is `ERR unsaved that badge is stopped, but a restart may forget it`, and the server tries again every 5 seconds, so it's saved within a minute of the disk working again. **If the server restarts before then, the badge may work again.** Listings show only what's saved, so after a restart look at `LIST badges`, and send the `REVOKE` again if you need to. One that a good disk would have turned down stops nothing. Any other command that isn't saved has no effect on the door.
 
 ## Commands
 
@@ -131,7 +131,7 @@ Three of those are also checked as each change is saved: that a badge stays revo
 
 ## What's only tested
 
-The rest is tested, by examples, against a plain model over random weeks in which the clocks change, and on a simulated network and disk. That includes signatures, parsing, the text of listings and announcements, answering when the disk fails, the warning that a visit wasn't saved, that an unsaved `REVOKE` is saved later, that a visit is listed with the answer that was sent, the limit on the staff's pace, callers who come at once, data from the previous build, and that confirmed changes survive a power failure. test/run.py runs the built server with its tables full, and test/full_memory.py checks that the owner can still shut people out when its memory is, and is warned. test/failing_disk.py revokes 10,000 badges while it can't write. test/staff_flood.py checks that a flood from the staff stops neither him nor the door.
+The rest is tested, by examples, against a plain model over random weeks in which the clocks change, and on a simulated network and disk. That includes signatures, parsing, the text of listings and announcements, answering when the disk fails, the warning that a visit wasn't saved, that an unsaved `REVOKE` is saved later, that a visit is listed with the answer that was sent (NOTES.md has one exception), the limit on the staff's pace, callers who come at once, data from the previous build, and that confirmed changes survive a power failure. test/run.py runs the built server with its tables full, and test/full_memory.py checks that the owner can still shut people out when its memory is, and is warned. test/failing_disk.py revokes 10,000 badges while it can't write. test/staff_flood.py checks that a flood from the staff stops neither him nor the door.
 
 ## The code
 
