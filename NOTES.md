@@ -1,39 +1,46 @@
 # Notes
 
 ## Open questions
-- If a `REVOKE` comes while that badge's own visit is being written, should the record be corrected afterwards? The door refuses, by rule 11, but a write can't be called back, so the visit is listed as it was first decided, perhaps as admitted. Now it's left so, since a saved visit is never rewritten.
-- Should a stale `REVOKE` get `CLOCK` when syncs are failing or slow? Now it may get the ordinary `ERR unsaved`, as any command does. So a sender whose clock is over 10 seconds off isn't told, and can't stop a badge until they correct it.
+- Should `BACK` and `RESTORE` get through when memory is full? The ticket only names `CANCEL` and `AWAY`, so now they may get `ERR unsaved`, and the assistants stay shut out until there's room.
+- If `HOURS` puts a shift's start up to 15 minutes ahead while a backup is covering it, should they get in before that start? Now their arrival is kept, but they're refused until then, since by rule 5 only the assistant comes early.
 
 ## Rules that must always hold
 1. My own badge always opens my door, unless the server is down or stalled by a hung disk.
 2. A badge that I revoked never opens it again, whatever the schedule says.
-3. Nobody else gets in unless they're on shift, covering one, or invited. Someone who is does get in, even after midnight or on the night that the clocks change.
+3. Nobody else gets in unless they're on shift, covering one, or invited. Someone who is does get in, even after midnight or on the night that the clocks change, unless rule 12 shuts them out.
 4. A swap changes nothing until I approve it, and only I can.
 5. If my assistant hasn't arrived, my backups can get in, in the order that I chose, and not before their turn.
 6. A request that's sent twice is one arrival, and doesn't keep the door unlocked any longer.
 7. What I was told is saved stays saved, even if the power fails.
-8. Once a shift is over, nothing that I do changes what the listing says about it.
+8. Once a shift is over, nothing that I do changes what the listing says about it. That includes cancelling it, changing its hours and going away.
 9. The record of the past never lets anyone in: a revoked badge and a dropped shift open nothing.
 10. When the door answers without having saved the visit, the speaker tells me.
 11. Once the server has my `REVOKE`, that badge doesn't open my door while the server keeps running, whatever the disk does.
+12. While I'm away, only my own badge and my invitations open the door, and a cancelled date never lets anyone in.
+13. Someone who came before I went away never keeps my backups out once I'm back.
 
 ## Other rules
 - On the night that the clocks change, a time that's skipped means the moment of the jump, and one that comes twice means the first. A finished row shows a skipped time by the zone that the server has now.
-- A shift is over when the server's clock says so, for the listing as for the door.
+- A shift is over when the server's clock says so, for the listing as for the door. So is an absence, even one that `BACK` ended.
+- An absence keeps its times by the home's clocks if the server is given another zone, as a shift does.
+- Each absence that ends stops the earlier arrivals counting, even if another that overlaps it goes on. One that's withdrawn changes nothing, and a shift that ends together with an absence keeps its arrivals.
+- `LIST shifts` gives an extra shift's usual hours, whatever `HOURS` has set, and lists it while it's cancelled.
+- Hours that would end after 9999-12-31 get `ERR period`.
 - A backup with no working badge, or who is that duty's own assistant, is skipped, and those after them move up.
 - An arrival stops counting if, before its shift ends, its badge is revoked or that backup is taken off the list, so the other backups can come. Putting them back on it, or giving them the shift, doesn't make it count again.
 - Someone who is on their own shift, or already covering one, isn't counted as cover for another.
-- After a swap during a shift, it's the new assistant who has to arrive, unless they're covering it already. Whoever gave it up no longer counts as there, and a backup who's covering it still does. The backups' turns still count from the shift's start.
-- If a visit can't be saved within 2 seconds, the door answers from what was saved and which badges were stopped when it was asked, unless the badge has been revoked since. That visit may be missing from the list, and then doesn't call off the backups. It's never listed with an answer that wasn't sent, unless its badge's `REVOKE` came while it was being written.
+- After a swap during a shift, it's the new assistant who has to arrive, unless they're covering it already. Whoever gave it up no longer counts as there, and a backup who's covering it still does. The backups' turns count as they did before it.
+- If a visit can't be saved within 2 seconds, the door answers from what was saved and which badges were stopped when it was asked, unless the badge has been revoked since. So a `DROP`, `CANCEL` or `AWAY` that's saved during those 2 seconds may not stop it. That visit may be missing from the list, and then doesn't call off the backups. It's never listed with an answer that wasn't sent, unless its badge's `REVOKE` came while it was being written. Then it stays as written.
 - A command that can't be saved within 2 seconds gets `ERR unsaved`. It may still be saved once a slow disk catches up, so sending it under a new ID, as another `send` does, can run it twice.
+- A stale `REVOKE` that isn't a repeat gets `CLOCK`, whatever the disk does.
 - A `REVOKE` that isn't saved yet comes before every later command, so a swap can't be approved for that badge's holder, and they can be issued a new one. In `LIST date` it counts from when it's written, so a shift that has ended by then keeps its arrival.
 - A `REVOKE` of a badge whose `BADGE` is still on its way to a slow disk gets the ordinary `ERR unsaved`, but if that badge is issued it never works. A `REVOKE` that came before the `BADGE` stops nothing, even if a copy of it comes afterwards.
 - A repeat of a visit that was saved has no warning, even if the disk has failed since.
 - A repeat of a visit that wasn't saved is decided again, but unlocks for no longer than the first copy. Only memory holds that, so a restart or 1,000 newer checks forget it, and then a copy with a new timestamp counts as the first.
-- When memory is full, a command gets `ERR unsaved`, except that a small reserve lets `REVOKE`, `DROP`, `UNINVITE` and a `BACKUPS` with a short list through. A check may then have to be sent again, and that of someone who is due for hundreds of shifts at once may get no reply at all.
+- When memory is full, a command gets `ERR unsaved`, except that a small reserve lets `REVOKE`, `DROP`, `CANCEL`, `AWAY`, `UNINVITE` and a `BACKUPS` with a short list through. A check may then have to be sent again, and that of someone who is due for hundreds of shifts at once may get no reply at all.
 - The server won't start if OWNER_BADGE is a number that was ever issued to someone else.
 - A badge is a number of up to 18 digits, and leading zeros make no difference. A name has up to 40 bytes, and has to be spelled as it was in `BADGE`.
-- A swap can't be approved if its shift is over or has changed hands, or if whoever would take it has no working badge.
+- A swap can't be approved if its shift is over, is cancelled or has changed hands, or if whoever would take it has no working badge.
 - None of the 1,000 waiting swaps is kept for the owner. If the staff use them all, he gets `ERR full` until he declines one, and changing STAFF_KEY stops them adding more.
 - Data from before changes were dated doesn't say when they were made. Its shifts have rows for every earlier week, with the backups that they had at the upgrade, and its revoked badges count as never having arrived.
 - The latest 10,000 commands are remembered for their repeats. A copy of an older command, or of a forgotten visit, gets `CLOCK`.
