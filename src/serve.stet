@@ -160,6 +160,12 @@ fn change(caller: Caller, home: Home, request: Request, command: protocol.Comman
 // The order of REVOKEs makes no difference, so this doesn't run the others that are waiting.
 fn revoke(caller: Caller, home: Home, request: Request, badge: Badge) {
   revocation = Unsaved.hear(request, badge, Clock.now())
+
+  // This doesn't go by way of the disk, or its sender might never learn why the badge still works.
+  if not values.is_fresh(revocation.request.sent, revocation.heard) and not is_saved(revocation) {
+    return caller.reply(wire.clock_line(revocation.heard))
+  }
+
   _ = save_and_reply<Text>(
     caller,
     Clock.monotonic() + save_timeout,

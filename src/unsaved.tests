@@ -140,8 +140,7 @@ test "a REVOKE that a good disk would have turned down stops nothing, now or lat
     expect send(request("staff", "REVOKE 1002")) == Rejection.forbidden.line()
     expect owner("REVOKE 4711") == unsaved and owner("REVOKE 2000") == unsaved
     clock = "CLOCK {scene.now_seconds()}"
-    expect send(request("owner", "REVOKE 1003", skew: -3_600))
-      == if fault is :full { clock } else { unsaved }
+    expect send(request("owner", "REVOKE 1003", skew: -3_600)) == clock
     for badge in [4711, 1002, 1003] { expect knock(badge).starts_with("ADMIT") }
 
     wait(5m)
@@ -150,6 +149,24 @@ test "a REVOKE that a good disk would have turned down stops nothing, now or lat
     wait(5m)
     expect owner("LIST badges")
       == "OK\n1001 Ann working\n1002 Bo working\n1003 Cy working\n2000 Di working"
+  })
+}
+
+test "a stale REVOKE is told the time at once, whatever the disk does, unless it's a repeat" {
+  with_household(() => {
+    expect send(request("owner", "REVOKE 1002", id: "12345678")) == "OK"
+    set_disk_fault(each(:full, :error, :slow(5s)))
+    expect owner("DECLINE 9").starts_with("ERR unsaved")
+
+    (skew, since) = (each(-3_600, 3_600), checkpoint())
+    clock = "CLOCK {scene.now_seconds()}"
+    expect send(request("owner", "REVOKE 1001", id: "87654321", skew)) == clock
+    expect checkpoint().at - since.at < 500
+    expect send(request("owner", "REVOKE 1002", id: "12345678", skew)) == "OK"
+    expect knock(1001).starts_with("ADMIT")
+
+    expect send(request("owner", "REVOKE 1001", id: "87654321")) == stopped
+    expect knock(1001).starts_with(refusal)
   })
 }
 
@@ -297,7 +314,8 @@ test "whatever the disk does, a badge stops as its REVOKE arrives and stays so, 
           expect answer.starts_with("REFUSE") or not is_cy_revoked or answered < cy_revoked_at
         :revoke_ann => expect answer == "OK" or answer == stopped
         :revoke_cy | :issue_to_cy => expect answer != stopped or is_cy_revoked
-        :revoke_own | :revoke_stale | :staff_revoke | :keypad_revoke =>
+        :revoke_stale => expect answer.starts_with("CLOCK")
+        :revoke_own | :staff_revoke | :keypad_revoke =>
           expect answer.starts_with("CLOCK") or (answer.starts_with("ERR") and answer != stopped)
       }
     })
