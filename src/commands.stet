@@ -65,6 +65,8 @@ pub fn run(edit state: State, home: Home, command: Command, now: Moment) -> Text
       and swap.was_carried_out(old state.schedule, state.schedule, state.badges)
   } else if command is :set_backups(_, _) {
     state.schedule.has_at_most_lost_cover(old state.schedule)
+  } else if succeeds and command is :cancel(slot) {
+    state.schedule.has_forgotten_arrivals(old state.schedule, slot.shift, slot.date)
   } else {
     identical(state.schedule.events, old state.schedule.events)
   }
@@ -156,6 +158,8 @@ pub fn run(edit state: State, home: Home, command: Command, now: Moment) -> Text
       for name in backups.names { state.badges.check_has_working_badge(name) }
       state.schedule.set_backups(state.badges, id, backups, wall_time)
     }
+    :cancel(slot) => state.schedule.cancel(slot.shift, slot.date, wall_time)
+    :restore(slot) => state.schedule.restore(slot.shift, slot.date, wall_time)
     :propose(proposal) => {
       id = state.swaps.propose(state.schedule, state.badges, home.zone, proposal, now)
       return "OK {id}"

@@ -99,6 +99,33 @@ test "a swap can't be approved once it no longer means what it did" {
   expect desk.state.swaps.pending.all().keys() == [5]
 }
 
+test "a date can only be changed if its shift begins on it, and it isn't over" {
+  var desk = Desk(["SHIFT Ann sun,mon 08:00 16:00", "SHIFT Bo fri 22:00 07:00"])
+  for line in ["SHIFT Cy mon 08:00 16:00", "DROP 3"] { desk.ok(line) }
+  word = each("CANCEL", "RESTORE")
+  for slot in ["9 2027-03-01", "3 2027-03-01", "1 2027-03-02", "1 2027-02-28", "2 9999-12-31"] {
+    expect_rejections(edit desk, [("{word} {slot}", "no_duty")])
+  }
+
+  expect_rejections(edit desk, [("{word} 1", "malformed"), ("{word} 1 2027-02-30", "malformed")])
+}
+
+test "no swap of a cancelled date is proposed or approved, but those that wait go on waiting" {
+  var desk = Desk(["SHIFT Ann mon 08:00 16:00", "SHIFT Bo tue 08:00 16:00"])
+  for swap in ["1 2027-03-01 2 2027-03-02", "2 2027-03-02 Di", "1 2027-03-01 Cy"] {
+    desk.ok("SWAP {swap}")
+  }
+
+  for line in ["APPROVE 3", "CANCEL 2 2027-03-02", "SWAP 2 2027-03-09 Di"] { desk.ok(line) }
+  expect_rejections(edit desk, [
+    ("SWAP 2 2027-03-02 Ed", "no_duty"),
+    ("SWAP 1 2027-03-01 2 2027-03-02", "no_duty"),
+    ("APPROVE 1", "no_duty"),
+    ("APPROVE 2", "no_duty"),
+  ])
+  for line in ["RESTORE 2 2027-03-02", "APPROVE 2"] { desk.ok(line) }
+}
+
 test "an invitation is for a badge holder, and a period that isn't over" {
   var desk = Desk()
   expect_rejections(edit desk, [
@@ -122,6 +149,8 @@ const forms: [Str] = [
   "DROP _",
   "BACKUPS 1 _ Bo",
   "BACKUPS _ 5 _",
+  "CANCEL 1 _",
+  "RESTORE _ _",
   "SWAP 1 _ Bo",
   "SWAP 1 _ 2 _",
   "APPROVE _",

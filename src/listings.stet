@@ -115,6 +115,7 @@ fn describe_entry(home: Home, entry: Entry) -> Text {
   var text = "{entry.attendance.assistant} {local(home, starts)} {local(home, ends)}"
   if entry.attendance.has_arrived { text.add(" arrived") }
   if entry.attendance.cover is some(name) { text.add(" covered by {name}") }
+  if entry.is_cancelled { text.add(" cancelled") }
   text
 }
 

@@ -54,6 +54,7 @@ data Slot {
   wait: Int = 0,
   arrived: Int = 0,  // a badge, or else 0
   covered: Int = 0,
+  is_cancelled: Bool = false,
 }
 
 data Row { date: Int, shift: Int, line: Text }
@@ -87,7 +88,7 @@ fn Model.knock(edit self, badge: Int) -> Text? {
 
   var is_on_shift = false
   for edit slot in @slots {
-    if slot.assistant == name and slot.starts - 15 <= now < slot.ends {
+    if slot.assistant == name and not slot.is_cancelled and slot.starts - 15 <= now < slot.ends {
       slot.arrived = badge
       is_on_shift = true
     }
@@ -97,7 +98,7 @@ fn Model.knock(edit self, badge: Int) -> Text? {
 
   var kept = List<Int>(), open = List<Int>()
   for i, slot in @slots {
-    if now < slot.starts or now >= slot.ends { continue }
+    if slot.is_cancelled or now < slot.starts or now >= slot.ends { continue }
     queue = slot.backups.filter(backup => backup != slot.assistant and @has_card(backup))
     is_attended = @holds(slot.assistant, slot.arrived)
       or @holds(slot.assistant, slot.covered)
@@ -129,6 +130,7 @@ fn Model.row(self, slot: Slot) -> Row {
     if name != slot.assistant and @holds(name, slot.covered) { line.add(" covered by {name}") }
   }
 
+  if slot.is_cancelled { line.add(" cancelled") }
   Row { date: slot.date, shift: slot.shift, line }
 }
 
@@ -144,10 +146,14 @@ fn Model.listing(self, date: Int) -> Text {
   "OK" + rows.sorted_by(row => row.shift).map(row => "\n{row.line}").join("")
 }
 
+fn Model.nearby(self) -> List<Slot> {
+  @slots.filter(slot => slot.ends > @now - 60 and slot.starts < @now + 6 * 60)
+}
+
 // Makes a random change in the model, and returns its command and whether that should be accepted.
 fn Model.change(edit self, edit rng: random.Rng) -> (Text, Bool) {
   (name, now, wall) = (people[rng.below(5)], @now, @week.shown(@now))
-  nearby = @slots.filter(slot => slot.ends > now - 60 and slot.starts < now + 6 * 60)
+  nearby = @nearby()
   match (rng.below(15), rng.choice(nearby)) {
     (0, _) => {
       badge = 11 + rng.below(@cards.size)
@@ -182,7 +188,8 @@ fn Model.change(edit self, edit rng: random.Rng) -> (Text, Bool) {
       ("BACKUPS {near.shift} {wait} {backups.join(" ")}", is_allowed)
     }
     (7 | 8, some(near)) => {
-      is_allowed = now < near.ends and near.assistant != name and @has_card(name)
+      is_allowed =
+        now < near.ends and not near.is_cancelled and near.assistant != name and @has_card(name)
       if is_allowed { @propose([(near, name)]) }
       ("SWAP {near.shift} {@week.date_text(near.date)} {name}", is_allowed)
     }
@@ -209,6 +216,17 @@ fn Model.change(edit self, edit rng: random.Rng) -> (Text, Bool) {
   }
 }
 
+// The same, for a change that an ordinary week doesn't have.
+fn Model.disrupt(edit self, edit rng: random.Rng) -> (Text, Bool) {
+  nearby = @nearby()
+  match (rng.below(2), rng.choice(nearby)) {
+    (0, some(near)) => @set_cancelled(near, true)
+    (1, some(near)) =>
+      @set_cancelled(nearby.first_where(slot => slot.is_cancelled) else near, false)
+    else => @change(edit rng)
+  }
+}
+
 // A new proposal clears away those that can no longer be approved because a slot is over or gone.
 fn Model.propose(edit self, take swap: List<(Slot, Text)>) {
   for i, earlier in copy @swaps {
@@ -224,7 +242,9 @@ fn Model.propose(edit self, take swap: List<(Slot, Text)>) {
 
 fn Model.trade(edit self, one: Slot, other: Slot) -> (Text, Bool) {
   is_allowed = one.assistant != other.assistant
-    and [one, other].all(slot => @now < slot.ends and @has_card(slot.assistant))
+    and [one, other].all(
+      slot => @now < slot.ends and not slot.is_cancelled and @has_card(slot.assistant)
+    )
   if is_allowed { @propose([(one, other.assistant), (other, one.assistant)]) }
   named = [one, other].map(slot => "{slot.shift} {@week.date_text(slot.date)}")
   ("SWAP {named.join(" ")}", is_allowed)
@@ -237,6 +257,7 @@ fn Model.approve(edit self, id: Int) -> (Text, Bool) {
   for (was, to) in @swaps[id - 1] {
     i = slots.find_where(slot => slot.shift == was.shift and slot.date == was.date)
       else return refusal
+    if slots[i].is_cancelled { return refusal }
     if @now >= was.ends or not @has_card(to) or slots[i].assistant != was.assistant {
       return refusal
     }
@@ -252,6 +273,20 @@ fn Model.approve(edit self, id: Int) -> (Text, Bool) {
 }
 
 fn Model.decline(edit self, id: Int) -> (Text, Bool) { ("DECLINE {id}", @settled.add(id)) }
+
+fn Model.place_of(self, wanted: Slot) -> Int? {
+  @slots.find_where(slot => slot.shift == wanted.shift and slot.date == wanted.date)
+}
+
+fn Model.set_cancelled(edit self, slot: Slot, is_cancelled: Bool) -> (Text, Bool) {
+  line =
+    "{if is_cancelled { "CANCEL" } else { "RESTORE" }} {slot.shift} {@week.date_text(slot.date)}"
+  if slot.ends <= @now { return (line, false) }
+  i = @place_of(slot) else panic("it's one of the slots")
+  @slots[i].is_cancelled = is_cancelled
+  if is_cancelled { @slots[i] = Slot { ..@slots[i], arrived: 0, covered: 0 } }
+  (line, true)
+}
 
 fn Model.add_shift(edit self, name: Str, first: Int, length: Int) -> (Text, Bool) {
   line = "SHIFT {name} {weekdays[first / day % 7]} {clock_text(first)} {clock_text(first + length)}"
@@ -286,9 +321,9 @@ fn pause(edit rng: random.Rng, since_change: Int) -> Int {
 data Admission { minute: Int, announcement: Text }
 
 // What happened in a run, to show that it tried enough.
-data Story { admissions: List<Admission>, trades: Int }
+data Story { admissions: List<Admission>, trades: Int, finished: List<Row> }
 
-fn compare(week: Week, seed: u64) -> Story {
+fn compare(week: Week, seed: u64, is_disrupted: Bool = false) -> Story {
   var rng = random.new(seed), desk = Desk(zone_name: week.zone_name), model = Model { week }
   var admissions = List<Admission>()
   while model.now < 9 * day {
@@ -296,7 +331,13 @@ fn compare(week: Week, seed: u64) -> Story {
     model.wait(pause(edit rng, model.now - week.change()))
     desk.now = moment(week.begins) + 1m * model.now
     if rng.below(2) == 0 {
-      (line, is_allowed) = model.change(edit rng)
+      is_disruption = is_disrupted and rng.below(3) == 0
+      (line, is_allowed) = if is_disruption {
+        model.disrupt(edit rng)
+      } else {
+        model.change(edit rng)
+      }
+
       expect (line, desk.send(line).starts_with("OK")) == (line, is_allowed)
       continue
     }
@@ -312,7 +353,7 @@ fn compare(week: Week, seed: u64) -> Story {
   }
 
   expect_listings(edit desk, model, 0, 20)
-  Story { admissions, trades: model.trades }
+  Story { admissions, trades: model.trades, finished: model.finished }
 }
 
 test "the door and the list of who came agree with a plain model" (week: Week, seed: u64) {
@@ -330,4 +371,18 @@ test "the model's random weeks have trades, and let people in for every reason a
   }
 
   expect admissions.count(admission => (admission.minute - week.change()).abs() <= 60) >= 10
+}
+
+test "they agree in weeks that aren't ordinary too" (week: Week, seed: u64) {
+  _ = compare(week, seed, is_disrupted: true)
+}
+
+test "those weeks leave every kind of row" {
+  week = each(Week.all)
+  rows = List
+    .filled_by(10, seed => compare(week, u64(seed), is_disrupted: true))
+    .flat_map(story => story.finished)
+  for ending in ["arrived", "covered by", "cancelled"] {
+    expect (ending, rows.count(row => row.line.contains(ending)) >= 10) == (ending, true)
+  }
 }

@@ -18,6 +18,8 @@ pub type Command =
   | add_shift(Shift)
   | drop_shift(Id)
   | set_backups(shift: Id, backups: Backups)
+  | cancel(Slot)
+  | restore(Slot)
   | propose(Proposal)
   | approve(Id)
   | decline(Id)
@@ -53,6 +55,8 @@ pub fn parse(command: Str) -> Action {
     ["BACKUPS", shift] => :change(:set_backups(parse_id(shift), Backups {}))
     ["BACKUPS", shift, wait, _, ..] =>
       :change(:set_backups(parse_id(shift), parse_backups(wait, words[3..])))
+    ["CANCEL", shift, date] => :change(:cancel(parse_slot(shift, date)))
+    ["RESTORE", shift, date] => :change(:restore(parse_slot(shift, date)))
     ["SWAP", shift, date, to] => :change(:propose(:give(parse_slot(shift, date), parse_name(to))))
     ["SWAP", shift, date, other_shift, other_date] =>
       :change(:propose(:trade(parse_slot(shift, date), parse_slot(other_shift, other_date))))
@@ -74,7 +78,7 @@ pub fn parse(command: Str) -> Action {
 
 fn is_command(word: Str) -> Bool {
   word is "CHECK" | "BADGE" | "REVOKE" | "SHIFT" | "DROP" | "BACKUPS" | "SWAP" | "APPROVE"
-    | "DECLINE" | "INVITE" | "UNINVITE" | "LIST"
+    | "DECLINE" | "INVITE" | "UNINVITE" | "LIST" | "CANCEL" | "RESTORE"
 }
 
 fn parse_badge(word: Str) -> Badge { values.parse_badge(word) else fail Rejection.malformed }

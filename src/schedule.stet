@@ -55,6 +55,9 @@ DroppedIndexes is store.Indexes<Id, Dropped> {
 // counting if that badge is revoked.
 pub data Events { swapped_to: Name? = none, arrived: Badge? = none, covered: Badge? = none }
 
+// How the owner has changed one date of a shift.
+pub data Amendment { is_cancelled: Bool = false }
+
 // Whose a duty is, and who came for it.
 pub data Attendance { assistant: Name, has_arrived: Bool, cover: Name? }
 
@@ -82,6 +85,7 @@ pub fn Events.attendance(
 pub type Schedule {
   pub readonly shifts: store.Table<Id, Shift> = store.Table(),
   pub readonly events: store.Table<(Id, Date), Events> = store.Table(),
+  pub readonly amendments: store.Table<(Id, Date), Amendment> = store.Table(),
   pub readonly last_id: Id = 0,
 
   // These are only for listing the past. Former backups are kept under the time they were replaced.
@@ -104,6 +108,36 @@ pub fn Schedule.drop(edit self, id: Id, now: WallTime) {
   shift = @shifts.get(id) else fail Rejection.missing
   @shifts.remove(id)
   @dropped.insert(id, Dropped { shift, at: now })
+}
+
+pub fn Schedule.cancel(edit self, id: Id, date: Date, now: WallTime) {
+  _ = @unfinished_shift(id, date, now)
+  @forget_arrivals(id, date)
+  @amendments.put((id, date), Amendment { ..@amendment_of(id, date), is_cancelled: true })
+}
+
+pub fn Schedule.restore(edit self, id: Id, date: Date, now: WallTime) {
+  _ = @unfinished_shift(id, date, now)
+  @amendments.put((id, date), Amendment { ..@amendment_of(id, date), is_cancelled: false })
+}
+
+// Fails unless the shift begins on that date and isn't over, though it may be cancelled.
+fn Schedule.unfinished_shift(self, id: Id, date: Date, now: WallTime) -> Shift {
+  shift = @shifts.get(id) else fail Rejection.no_duty
+  (_, ends) = shift.hours_on(date) else fail Rejection.no_duty
+  if calendar.wall_time(ends) <= now { fail Rejection.no_duty }
+  shift
+}
+
+// Whether nobody has come for that date any more, and its swap and all other events are as they
+// were.
+pub spec fn Schedule.has_forgotten_arrivals(self, was: Schedule, id: Id, date: Date) -> Bool {
+  @events.differs_only_at(was.events, (id, date))
+    and @events_of(id, date) == Events { ..was.events_of(id, date), arrived: none, covered: none }
+}
+
+fn Schedule.forget_arrivals(edit self, id: Id, date: Date) {
+  @events.put((id, date), Events { ..@events_of(id, date), arrived: none, covered: none })
 }
 
 pub fn Schedule.set_backups(edit self, badges: Badges, id: Id, backups: Backups, now: WallTime) {
@@ -294,12 +328,18 @@ pub fn Schedule.events_of(self, id: Id, date: Date) -> Events {
   @events.get((id, date)) else Events {}
 }
 
-// Returns none if the shift doesn't begin on that date.
+pub fn Schedule.amendment_of(self, id: Id, date: Date) -> Amendment {
+  @amendments.get((id, date)) else Amendment {}
+}
+
+// Returns none if the shift doesn't begin on that date, or that date is cancelled.
 pub fn Schedule.duty(self, badges: Badges, home_zone: Zone, id: Id, date: Date) -> Duty? {
   spec happened = @events.row((id, date)) else Events {}
 
   claim (result is not none)
-    == (@shifts.row(id) is some(shift) and shift.hours_on(date) is not none)
+    == (@shifts.row(id) is some(shift)
+      and shift.hours_on(date) is not none
+      and @amendments.row((id, date))?.is_cancelled != true)
 
   // It has its shift's hours, by the home's clocks.
   claim if result is some(duty) and @shifts.row(id)?.hours_on(date) is some((starts, ends)) {
@@ -336,6 +376,7 @@ pub fn Schedule.duty(self, badges: Badges, home_zone: Zone, id: Id, date: Date) 
 
   shift = try @shifts.get(id)
   (starts, ends) = try shift.hours_on(date)
+  if @amendment_of(id, date).is_cancelled { return none }
   Attendance { assistant, has_arrived, cover } = @events_of(id, date)
     .attendance(shift.assistant, shift.backups, badge => badges.working_holder(badge))
   Duty {
@@ -442,6 +483,7 @@ proof fn replacing_backups(
   date: Date,
 ) {
   require after.has_forgotten_departed(was, badges, id, now), identical(after.dropped, was.dropped)
+  require identical(after.amendments, was.amendments)
   require after.shifts.differs_only_at(was.shifts, id)
   require was.shifts.row(id) is some(shift)
     and after.shifts.row(id) is some(changed)

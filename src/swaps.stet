@@ -30,7 +30,7 @@ pub Swaps is store.Tables
 
 pub fn Swaps.new() -> Swaps { Swaps {} }
 
-// Returns none if there's no such duty, or it's over.
+// Returns none if there's no such duty, or it's cancelled or over.
 fn unfinished_duty(
   schedule: Schedule,
   badges: Badges,
@@ -222,6 +222,14 @@ pub fn Swaps.approve(
   }
 
   swap = @pending.get(id) else fail Rejection.missing
+
+  // This is the answer for a trade even if its other half has changed hands.
+  if swap.handovers.any(
+    each => schedule.amendment_of(each.slot.shift, each.slot.date).is_cancelled
+  ) {
+    fail Rejection.no_duty
+  }
+
   for done, Handover { slot, from, to } in swap.handovers {
     invariant every i in 0..done {
       each = swap.handovers[i]

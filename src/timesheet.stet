@@ -7,7 +7,13 @@ import ./calendar { WallTime }
 import ./schedule { Attendance, Schedule, Shift }
 import ./values { Id }
 
-pub data Entry { shift: Id, starts: LocalTime, ends: LocalTime, attendance: Attendance }
+pub data Entry {
+  shift: Id,
+  starts: LocalTime,
+  ends: LocalTime,
+  attendance: Attendance,
+  is_cancelled: Bool,
+}
 
 // Returns none unless the shift begins on that date, and was in the schedule as it ended.
 pub fn entry(schedule: Schedule, badges: Badges, id: Id, date: Date) -> Entry? {
@@ -21,7 +27,13 @@ pub fn entry(schedule: Schedule, badges: Badges, id: Id, date: Date) -> Entry? {
   backups = schedule.backups_until(id, end) else shift.backups
   attendance = schedule.events_of(id, date)
     .attendance(shift.assistant, backups, badge => badges.holder_until(badge, end))
-  Entry { shift: id, starts, ends, attendance }
+  Entry {
+    shift: id,
+    starts,
+    ends,
+    attendance,
+    is_cancelled: schedule.amendment_of(id, date).is_cancelled,
+  }
 }
 
 // These are in the order of their shifts' numbers.

@@ -1,0 +1,113 @@
+// Weeks that aren't ordinary, through the real main. The times here are in January 2027, in London.
+import time
+import server/scenarios { checkpoint, move_clock, power_loss, start }
+import ./main
+import ./rejection { Rejection }
+import ./scene { knock, owner, request, send }
+
+with scenarios
+
+// Takes a day of the month and a time, as in "11T09:00:00".
+fn set_clock(when: Str) {
+  moment = time.parse("2027-01-{when}Z") else panic("not a time")
+  move_clock(moment - Moment.from_ms(checkpoint().at))
+}
+
+fn expect_answers(sender: Str, cases: [(Str, Str)]) {
+  for (line, answer) in cases { expect (line, send(request(sender, line))) == (line, answer) }
+}
+
+fn order(lines: [Str]) {
+  for line in lines { expect (line, owner(line)) == (line, "OK") }
+}
+
+table Person | badge: Int | called: Str {
+  ann        | 1001       | "Ann"
+  bo         | 1002       | "Bo"
+  cy         | 1003       | "Cy"
+}
+
+fn expect_refused(when: Str, who: Person) {
+  set_clock(when)
+  expect (when, knock(who.badge))
+    == (when, "REFUSE {who.called} is at the door, but isn't due now.")
+}
+
+fn expect_admitted(when: Str, who: Person, reason: Str) {
+  set_clock(when)
+  expect (when, knock(who.badge)) == (when, "ADMIT {who.called} is here{reason}.")
+}
+
+const on_shift = " for the shift"
+const for_ann = " to cover for Ann"
+
+fn expect_row(day: Str, row: Str) { expect owner("LIST 2027-01-{day}") == "OK\n{row}" }
+
+// It's 08:00 on Monday the 11th, and the owner's badge is 4711.
+fn with_household(steps: fn()) {
+  settings = scene.settings.map(each => each.replace("OWNER_BADGE=1", "OWNER_BADGE=4711"))
+  scenarios.run(main.main, settings: settings.map(each => each[..]), () => {
+    set_clock("04T08:00:00")
+    order(["BADGE 1001 Ann", "BADGE 1002 Bo", "BADGE 1003 Cy"])
+    expect owner("SHIFT Ann mon,tue 09:00 17:00") == "OK 1"
+    order(["BACKUPS 1 15 Bo Cy"])
+    set_clock("11T08:00:00")
+    steps()
+  })
+}
+
+test "a cancelled date admits nobody, and is restored with its approved swap" {
+  with_household(() => {
+    expect_answers("owner", [
+      ("SWAP 1 2027-01-11 Cy", "OK 1"),
+      ("APPROVE 1", "OK"),
+      ("SWAP 1 2027-01-11 Bo", "OK 2"),
+      ("CANCEL 1 2027-01-11", "OK"),
+      ("CANCEL 1 2027-01-11", "OK"),
+      ("APPROVE 2", Rejection.no_duty.line()),
+      ("LIST swaps", "OK\n2 shift 1 on 2027-01-11 from Cy to Bo"),
+    ])
+    power_loss()
+    start([])
+    for who in Person.all { expect_refused("11T10:00:00", who) }
+    expect_row("11", "1 Cy 2027-01-11T09:00 2027-01-11T17:00 cancelled")
+    expect_row("12", "1 Ann 2027-01-12T09:00 2027-01-12T17:00")
+    order(["RESTORE 1 2027-01-11"])
+    expect_admitted("11T10:01:00", :cy, on_shift)
+  })
+}
+
+test "an arrival doesn't come back with its date, and a date that's over can't be changed" {
+  with_household(() => {
+    expect_admitted("11T09:00:00", :ann, on_shift)
+    set_clock("11T10:00:00")
+    order(["CANCEL 1 2027-01-11", "RESTORE 1 2027-01-11"])
+    expect_admitted("11T10:00:01", :cy, for_ann)
+    set_clock("11T17:00:00")
+    expect owner("CANCEL 1 2027-01-11") == Rejection.no_duty.line()
+    expect_row("11", "1 Ann 2027-01-11T09:00 2027-01-11T17:00 covered by Cy")
+  })
+}
+
+test "a repeated check keeps its first answer, and a repeated command doesn't run again" {
+  with_household(() => {
+    set_clock("11T09:00:00")
+    (knocking, shutting) =
+      (request("keypad", "CHECK 1001"), request("owner", "CANCEL 1 2027-01-11"))
+    first = send(knocking)
+    expect first.starts_with("ADMIT") and send(shutting) == "OK"
+    expect send(knocking) == first and knock(1001).starts_with("REFUSE")
+    order(["RESTORE 1 2027-01-11"])
+    expect send(shutting) == "OK" and knock(1001).starts_with("ADMIT")
+  })
+}
+
+test "only the owner can change the rota" {
+  with_household(() => {
+    for line in ["CANCEL 1 2027-01-11", "RESTORE 1 2027-01-11"] {
+      for sender in ["staff", "keypad"] {
+        expect_answers(sender, [(line, Rejection.forbidden.line())])
+      }
+    }
+  })
+}
