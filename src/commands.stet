@@ -7,6 +7,7 @@ import ./protocol { Command }
 import ./rejection { Rejection }
 import ./schedule { Shift }
 import ./state { State }
+import ./swaps { Slot }
 import ./timesheet { entry, if_over }
 import ./values { Id }
 import ./wire { Request }
@@ -46,6 +47,18 @@ pub fn run_once(
   answer
 }
 
+// The date whose arrivals a command ends: one that it cancels, or starts over 15 minutes from now.
+spec fn emptied_slot(after: State, home: Home, command: Command, now: Moment) -> Slot? {
+  match command {
+    :cancel(slot) => slot
+    :set_hours(slot, _) => {
+      (starts, _) = try after.schedule.hours_of(slot.shift, slot.date)
+      if calendar.moment_of(home.zone, starts) > now + 15m { slot } else { none }
+    }
+    else => none
+  }
+}
+
 pub fn run(edit state: State, home: Home, command: Command, now: Moment) -> Text fails Rejection {
   // Proposing or declining a swap changes nothing that the door reads.
   claim if command is :propose(_) | :decline(_) {
@@ -65,7 +78,7 @@ pub fn run(edit state: State, home: Home, command: Command, now: Moment) -> Text
       and swap.was_carried_out(old state.schedule, state.schedule, state.badges)
   } else if command is :set_backups(_, _) {
     state.schedule.has_at_most_lost_cover(old state.schedule)
-  } else if succeeds and command is :cancel(slot) {
+  } else if succeeds and emptied_slot(state, home, command, now) is some(slot) {
     state.schedule.has_forgotten_arrivals(old state.schedule, slot.shift, slot.date)
   } else {
     identical(state.schedule.events, old state.schedule.events)
@@ -160,6 +173,8 @@ pub fn run(edit state: State, home: Home, command: Command, now: Moment) -> Text
     }
     :cancel(slot) => state.schedule.cancel(slot.shift, slot.date, wall_time)
     :restore(slot) => state.schedule.restore(slot.shift, slot.date, wall_time)
+    :set_hours(slot, hours) =>
+      state.schedule.set_hours(home.zone, slot.shift, slot.date, hours, now)
     :propose(proposal) => {
       id = state.swaps.propose(state.schedule, state.badges, home.zone, proposal, now)
       return "OK {id}"

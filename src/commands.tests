@@ -102,12 +102,36 @@ test "a swap can't be approved once it no longer means what it did" {
 test "a date can only be changed if its shift begins on it, and it isn't over" {
   var desk = Desk(["SHIFT Ann sun,mon 08:00 16:00", "SHIFT Bo fri 22:00 07:00"])
   for line in ["SHIFT Cy mon 08:00 16:00", "DROP 3"] { desk.ok(line) }
-  word = each("CANCEL", "RESTORE")
+  word = each("CANCEL", "RESTORE", "HOURS")
   for slot in ["9 2027-03-01", "3 2027-03-01", "1 2027-03-02", "1 2027-02-28", "2 9999-12-31"] {
     expect_rejections(edit desk, [("{word} {slot}", "no_duty")])
   }
 
   expect_rejections(edit desk, [("{word} 1", "malformed"), ("{word} 1 2027-02-30", "malformed")])
+}
+
+test "a date's hours are two times that haven't both passed" {
+  var desk = Desk(["SHIFT Ann mon,fri 08:00 16:00"])
+  desk.now = moment("03-01T12:00:00")
+  expect_rejections(edit desk, [
+    ("HOURS 1 2027-03-01 08:00", "malformed"),
+    ("HOURS 1 2027-03-01 08:00 24:00", "malformed"),
+    ("HOURS 1 2027-03-01 08:00 12:00", "period"),
+    ("HOURS 1 9999-12-31 22:00 07:00", "period"),
+    ("HOURS 1 2027-03-02 08:00 12:00", "no_duty"),
+  ])
+}
+
+test "a swap waits, and can be approved, until its date's new hours are over" {
+  var desk = Desk(["SHIFT Ann mon,tue 08:00 16:00", "SWAP 1 2027-03-01 Bo", "SWAP 1 2027-03-02 Bo"])
+  for line in ["HOURS 1 2027-03-01 08:00 18:00", "HOURS 1 2027-03-02 08:00 10:00"] { desk.ok(line) }
+  desk.now = moment("03-01T17:00:00")
+  expect desk.send("LIST swaps").lines().size == 3
+  desk.ok("APPROVE 1")
+  expect desk.admitted_at("03-01T17:00:00") == "Bo"
+
+  desk.now = moment("03-02T10:00:00")
+  expect desk.send("LIST swaps") == "OK" and desk.send("APPROVE 2") == "ERR no_duty"
 }
 
 test "no swap of a cancelled date is proposed or approved, but those that wait go on waiting" {
@@ -151,6 +175,9 @@ const forms: [Str] = [
   "BACKUPS _ 5 _",
   "CANCEL 1 _",
   "RESTORE _ _",
+  "HOURS 1 _",
+  "HOURS 1 _ 22:00 07:00",
+  "HOURS 1 2027-03-01 _ _",
   "SWAP 1 _ Bo",
   "SWAP 1 _ 2 _",
   "APPROVE _",

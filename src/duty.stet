@@ -2,7 +2,7 @@
 import time { Date }
 import ./values { Id, Name, WaitMinutes }
 
-const early_arrival = 15m
+pub const early_arrival = 15m
 
 pub data Duty {
   shift: Id,

@@ -55,6 +55,7 @@ data Slot {
   arrived: Int = 0,  // a badge, or else 0
   covered: Int = 0,
   is_cancelled: Bool = false,
+  usual: (Int, Int),  // what the clocks show as it starts and ends
 }
 
 data Row { date: Int, shift: Int, line: Text }
@@ -219,10 +220,21 @@ fn Model.change(edit self, edit rng: random.Rng) -> (Text, Bool) {
 // The same, for a change that an ordinary week doesn't have.
 fn Model.disrupt(edit self, edit rng: random.Rng) -> (Text, Bool) {
   nearby = @nearby()
-  match (rng.below(2), rng.choice(nearby)) {
+  match (rng.below(5), rng.choice(nearby)) {
     (0, some(near)) => @set_cancelled(near, true)
     (1, some(near)) =>
       @set_cancelled(nearby.first_where(slot => slot.is_cancelled) else near, false)
+    (2, some(near)) => @set_hours(near, none)
+    (3 | 4, some(near)) => {
+      first = (@week.shown(@now) + 5 * (rng.below(24) - 16)).clamp(
+        near.date * day,
+        (near.date + 1) * day - 5,
+      )
+      @set_hours(
+        near,
+        (first, first + 5 * (1 + rng.below(if rng.below(2) == 0 { 36 } else { 288 }))),
+      )
+    }
     else => @change(edit rng)
   }
 }
@@ -230,9 +242,7 @@ fn Model.disrupt(edit self, edit rng: random.Rng) -> (Text, Bool) {
 // A new proposal clears away those that can no longer be approved because a slot is over or gone.
 fn Model.propose(edit self, take swap: List<(Slot, Text)>) {
   for i, earlier in copy @swaps {
-    if earlier.any(
-      ((was, _)) => was.ends <= @now or not @slots.any(slot => slot.shift == was.shift)
-    ) {
+    if not earlier.all(((was, _)) => @place_of(was) is some(at) and @now < @slots[at].ends) {
       @settled.add(i + 1)
     }
   }
@@ -258,7 +268,7 @@ fn Model.approve(edit self, id: Int) -> (Text, Bool) {
     i = slots.find_where(slot => slot.shift == was.shift and slot.date == was.date)
       else return refusal
     if slots[i].is_cancelled { return refusal }
-    if @now >= was.ends or not @has_card(to) or slots[i].assistant != was.assistant {
+    if @now >= slots[i].ends or not @has_card(to) or slots[i].assistant != was.assistant {
       return refusal
     }
 
@@ -288,6 +298,18 @@ fn Model.set_cancelled(edit self, slot: Slot, is_cancelled: Bool) -> (Text, Bool
   (line, true)
 }
 
+fn Model.set_hours(edit self, slot: Slot, hours: (Int, Int)?) -> (Text, Bool) {
+  (first, last) = hours else slot.usual
+  times = if hours is none { "" } else { " {clock_text(first)} {clock_text(last)}" }
+  line = "HOURS {slot.shift} {@week.date_text(slot.date)}{times}"
+  (starts, ends) = (@week.first_showing(first), @week.first_showing(last))
+  if slot.ends <= @now or ends <= @now { return (line, false) }
+  i = @place_of(slot) else panic("it's one of the slots")
+  @slots[i] = Slot { ..slot, starts, ends }
+  if starts - @now > 15 { @slots[i] = Slot { ..@slots[i], arrived: 0, covered: 0 } }
+  (line, true)
+}
+
 fn Model.add_shift(edit self, name: Str, first: Int, length: Int) -> (Text, Bool) {
   line = "SHIFT {name} {weekdays[first / day % 7]} {clock_text(first)} {clock_text(first + length)}"
   if not @has_card(name) { return (line, false) }
@@ -300,6 +322,7 @@ fn Model.add_shift(edit self, name: Str, first: Int, length: Int) -> (Text, Bool
       starts: @week.first_showing(starts),
       ends: @week.first_showing(starts + length),
       assistant: name,
+      usual: (starts, starts + length),
     })
   }
 

@@ -3,7 +3,7 @@ import time { Date, TimeOfDay }
 import zone { LocalTime }
 import ./calendar { Weekday }
 import ./rejection { Rejection }
-import ./schedule { Backups, Shift }
+import ./schedule { Backups, Hours, Shift }
 import ./swaps { Proposal, Slot }
 import ./values { Badge, Id, Name, WaitMinutes }
 import ./wire { Sender }
@@ -20,6 +20,7 @@ pub type Command =
   | set_backups(shift: Id, backups: Backups)
   | cancel(Slot)
   | restore(Slot)
+  | set_hours(slot: Slot, hours: Hours?)
   | propose(Proposal)
   | approve(Id)
   | decline(Id)
@@ -57,6 +58,11 @@ pub fn parse(command: Str) -> Action {
       :change(:set_backups(parse_id(shift), parse_backups(wait, words[3..])))
     ["CANCEL", shift, date] => :change(:cancel(parse_slot(shift, date)))
     ["RESTORE", shift, date] => :change(:restore(parse_slot(shift, date)))
+    ["HOURS", shift, date] => :change(:set_hours(parse_slot(shift, date), none))
+    ["HOURS", shift, date, starts, ends] => :change(:set_hours(parse_slot(shift, date), Hours {
+      starts: parse_time(starts),
+      ends: parse_time(ends),
+    }))
     ["SWAP", shift, date, to] => :change(:propose(:give(parse_slot(shift, date), parse_name(to))))
     ["SWAP", shift, date, other_shift, other_date] =>
       :change(:propose(:trade(parse_slot(shift, date), parse_slot(other_shift, other_date))))
@@ -78,7 +84,7 @@ pub fn parse(command: Str) -> Action {
 
 fn is_command(word: Str) -> Bool {
   word is "CHECK" | "BADGE" | "REVOKE" | "SHIFT" | "DROP" | "BACKUPS" | "SWAP" | "APPROVE"
-    | "DECLINE" | "INVITE" | "UNINVITE" | "LIST" | "CANCEL" | "RESTORE"
+    | "DECLINE" | "INVITE" | "UNINVITE" | "LIST" | "CANCEL" | "RESTORE" | "HOURS"
 }
 
 fn parse_badge(word: Str) -> Badge { values.parse_badge(word) else fail Rejection.malformed }

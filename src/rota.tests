@@ -85,7 +85,37 @@ test "an arrival doesn't come back with its date, and a date that's over can't b
     expect_admitted("11T10:00:01", :cy, for_ann)
     set_clock("11T17:00:00")
     expect owner("CANCEL 1 2027-01-11") == Rejection.no_duty.line()
+    expect owner("HOURS 1 2027-01-11 09:00 18:00") == Rejection.no_duty.line()
     expect_row("11", "1 Ann 2027-01-11T09:00 2027-01-11T17:00 covered by Cy")
+  })
+}
+
+test "the early minutes, the backups' turns and the end all follow a date's new hours" {
+  with_household(() => {
+    order(["HOURS 1 2027-01-11 20:00 02:00"])
+    expect_refused("11T09:00:00", :ann)
+    expect_refused("11T19:44:59", :ann)
+    expect_refused("11T20:14:59", :bo)
+    expect_admitted("11T20:15:00", :bo, for_ann)
+
+    set_clock("12T01:00:00")
+    expect owner("HOURS 1 2027-01-11") == Rejection.period.line()
+    order(["HOURS 1 2027-01-11 20:00 03:00"])
+    expect_admitted("12T02:59:59", :bo, for_ann)
+    expect_refused("12T03:00:00", :bo)
+    expect_row("11", "1 Ann 2027-01-11T20:00 2027-01-12T03:00 covered by Bo")
+  })
+}
+
+test "an arrival is kept unless the new start is more than 15 minutes ahead" {
+  with_household(() => {
+    expect_admitted("11T08:50:00", :ann, on_shift)
+    set_clock("11T08:55:00")
+    order(["HOURS 1 2027-01-11 09:10 17:00"])
+    expect_row("11", "1 Ann 2027-01-11T09:10 2027-01-11T17:00 arrived")
+    order(["HOURS 1 2027-01-11 09:11 17:00", "HOURS 1 2027-01-11"])
+    expect_row("11", "1 Ann 2027-01-11T09:00 2027-01-11T17:00")
+    expect_admitted("11T09:15:00", :bo, for_ann)
   })
 }
 
@@ -104,7 +134,7 @@ test "a repeated check keeps its first answer, and a repeated command doesn't ru
 
 test "only the owner can change the rota" {
   with_household(() => {
-    for line in ["CANCEL 1 2027-01-11", "RESTORE 1 2027-01-11"] {
+    for line in ["CANCEL 1 2027-01-11", "RESTORE 1 2027-01-11", "HOURS 1 2027-01-11"] {
       for sender in ["staff", "keypad"] {
         expect_answers(sender, [(line, Rejection.forbidden.line())])
       }

@@ -4,7 +4,7 @@ import zone { LocalTime, Zone }
 import server/store
 import ./badges { Badges }
 import ./calendar { WallTime, Weekday }
-import ./duty { Duty }
+import ./duty { Duty, early_arrival }
 import ./rejection { Rejection }
 import ./timesheet { entry, if_ended }
 import ./values { Badge, Id, Name, WaitMinutes }
@@ -24,23 +24,27 @@ pub data Shift {
   added: WallTime? = none,  // Older data doesn't say, and then it counts as always there.
 }
 
-// Returns when it starts and ends, or none if it doesn't begin on that date.
-pub fn Shift.hours_on(self, date: Date) -> (LocalTime, LocalTime)? {
+pub data Hours { starts: TimeOfDay, ends: TimeOfDay }
+
+// Returns when it starts and ends, or none if it doesn't begin on that date. `changed` takes the
+// place of its usual hours.
+pub fn Shift.hours_on(self, date: Date, changed: Hours?) -> (LocalTime, LocalTime)? {
   // It's there on each of its weekdays, short of the calendar's last day, and on no others.
   claim if result is not none { @days.has(calendar.weekday_of(date)) }
   claim if date.year < 9999 and @days.has(calendar.weekday_of(date)) { result is not none }
 
   // It starts on that date, and ends the next time that the clocks come to `ends`.
   claim if result is some((starts, ends)) {
-    starts == LocalTime { date, time: @starts }
-      and ends.time == @ends
+    starts == LocalTime { date, time: changed?.starts else @starts }
+      and ends.time == (changed?.ends else @ends)
       and 0 < calendar.wall_time(ends) - calendar.wall_time(starts) <= 24h.ms()
   }
 
   if not @days.has(calendar.weekday_of(date)) { return none }
-  is_overnight = @ends.ms_since_midnight() <= @starts.ms_since_midnight()
+  (starts, ends) = (changed?.starts else @starts, changed?.ends else @ends)
+  is_overnight = ends.ms_since_midnight() <= starts.ms_since_midnight()
   end_date = if is_overnight { try date.plus_days(1) } else { date }
-  (LocalTime { date, time: @starts }, LocalTime { date: end_date, time: @ends })
+  (LocalTime { date, time: starts }, LocalTime { date: end_date, time: ends })
 }
 
 pub data Dropped { shift: Shift, at: WallTime }
@@ -56,7 +60,7 @@ DroppedIndexes is store.Indexes<Id, Dropped> {
 pub data Events { swapped_to: Name? = none, arrived: Badge? = none, covered: Badge? = none }
 
 // How the owner has changed one date of a shift.
-pub data Amendment { is_cancelled: Bool = false }
+pub data Amendment { is_cancelled: Bool = false, hours: Hours? = none }
 
 // Whose a duty is, and who came for it.
 pub data Attendance { assistant: Name, has_arrived: Bool, cover: Name? }
@@ -121,10 +125,26 @@ pub fn Schedule.restore(edit self, id: Id, date: Date, now: WallTime) {
   @amendments.put((id, date), Amendment { ..@amendment_of(id, date), is_cancelled: false })
 }
 
+// With none, it puts back the usual hours.
+pub fn Schedule.set_hours(
+  edit self,
+  home_zone: Zone,
+  id: Id,
+  date: Date,
+  hours: Hours?,
+  now: Moment,
+) {
+  shift = @unfinished_shift(id, date, calendar.reached(home_zone, now))
+  (starts, ends) = shift.hours_on(date, hours) else fail Rejection.period
+  if calendar.moment_of(home_zone, ends) <= now { fail Rejection.period }
+  if now < calendar.moment_of(home_zone, starts) - early_arrival { @forget_arrivals(id, date) }
+  @amendments.put((id, date), Amendment { ..@amendment_of(id, date), hours })
+}
+
 // Fails unless the shift begins on that date and isn't over, though it may be cancelled.
 fn Schedule.unfinished_shift(self, id: Id, date: Date, now: WallTime) -> Shift {
   shift = @shifts.get(id) else fail Rejection.no_duty
-  (_, ends) = shift.hours_on(date) else fail Rejection.no_duty
+  (_, ends) = @hours_of(id, date) else fail Rejection.no_duty
   if calendar.wall_time(ends) <= now { fail Rejection.no_duty }
   shift
 }
@@ -153,7 +173,7 @@ pub fn Schedule.set_backups(edit self, badges: Badges, id: Id, backups: Backups,
   claim every home_zone: Zone, each: Id, date: Date {
     if (old self).duty(badges, home_zone, each, date) returns some(before)
         and @duty(badges, home_zone, each, date) returns some(after)
-        and (old @shifts.row(each))?.hours_on(date) is some((_, ends))
+        and (old self).hours_of(each, date) is some((_, ends))
         and now < calendar.wall_time(ends) {
       after.adds_no_arrival(before)
     }
@@ -201,7 +221,7 @@ pub fn Schedule.set_backups(edit self, badges: Badges, id: Id, backups: Backups,
 // Whether a duty that isn't over was covered by someone who has been taken off its list since.
 fn Schedule.has_departed(self, badges: Badges, id: Id, date: Date, now: WallTime) -> Bool {
   shift = @shifts.get(id) else return false
-  (_, ends) = shift.hours_on(date) else return false
+  (_, ends) = @hours_of(id, date) else return false
   events = @events_of(id, date)
   now < calendar.wall_time(ends)
     and badges.working_holder(events.covered) is some(name)
@@ -332,17 +352,24 @@ pub fn Schedule.amendment_of(self, id: Id, date: Date) -> Amendment {
   @amendments.get((id, date)) else Amendment {}
 }
 
+// Returns when a shift that's in the schedule starts and ends on that date, even if it's cancelled.
+pub fn Schedule.hours_of(self, id: Id, date: Date) -> (LocalTime, LocalTime)? {
+  (try @shifts.get(id)).hours_on(date, @amendment_of(id, date).hours)
+}
+
 // Returns none if the shift doesn't begin on that date, or that date is cancelled.
 pub fn Schedule.duty(self, badges: Badges, home_zone: Zone, id: Id, date: Date) -> Duty? {
   spec happened = @events.row((id, date)) else Events {}
+  spec amended = @amendments.row((id, date)) else Amendment {}
 
   claim (result is not none)
     == (@shifts.row(id) is some(shift)
-      and shift.hours_on(date) is not none
-      and @amendments.row((id, date))?.is_cancelled != true)
+      and shift.hours_on(date, amended.hours) is not none
+      and not amended.is_cancelled)
 
-  // It has its shift's hours, by the home's clocks.
-  claim if result is some(duty) and @shifts.row(id)?.hours_on(date) is some((starts, ends)) {
+  // It has that date's hours, by the home's clocks.
+  claim if result is some(duty)
+      and @shifts.row(id)?.hours_on(date, amended.hours) is some((starts, ends)) {
     duty.shift == id
       and duty.date == date
       and duty.starts == calendar.moment_of(home_zone, starts)
@@ -375,8 +402,9 @@ pub fn Schedule.duty(self, badges: Badges, home_zone: Zone, id: Id, date: Date) 
   }
 
   shift = try @shifts.get(id)
-  (starts, ends) = try shift.hours_on(date)
-  if @amendment_of(id, date).is_cancelled { return none }
+  amendment = @amendment_of(id, date)
+  if amendment.is_cancelled { return none }
+  (starts, ends) = try shift.hours_on(date, amendment.hours)
   Attendance { assistant, has_arrived, cover } = @events_of(id, date)
     .attendance(shift.assistant, shift.backups, badge => badges.working_holder(badge))
   Duty {

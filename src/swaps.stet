@@ -102,7 +102,7 @@ pub spec fn Swap.was_carried_out(self, was: Schedule, after: Schedule, badges: B
 // Whether any of its duties is over or gone. The staff can see this, so it reads no badges.
 pub fn Swap.has_lapsed(self, schedule: Schedule, home_zone: Zone, now: Moment) -> Bool {
   @handovers.any(each => {
-    (_, ends) = schedule.shifts.get(each.slot.shift)?.hours_on(each.slot.date) else return true
+    (_, ends) = schedule.hours_of(each.slot.shift, each.slot.date) else return true
     calendar.moment_of(home_zone, ends) <= now
   })
 }

@@ -4,7 +4,7 @@ import time { Date, TimeOfDay }
 import zone { LocalTime, Zone }
 import ./badges { Badges }
 import ./calendar { WallTime }
-import ./schedule { Attendance, Schedule, Shift }
+import ./schedule { Amendment, Attendance, Schedule, Shift }
 import ./values { Id }
 
 pub data Entry {
@@ -19,7 +19,8 @@ pub data Entry {
 pub fn entry(schedule: Schedule, badges: Badges, id: Id, date: Date) -> Entry? {
   dropped = if schedule.shifts.has(id) { none } else { schedule.dropped.get(id) }
   shift = try (schedule.shifts.get(id) else dropped?.shift)
-  (starts, ends) = try shift.hours_on(date)
+  Amendment { is_cancelled, hours } = schedule.amendment_of(id, date)
+  (starts, ends) = try shift.hours_on(date, hours)
   end = calendar.wall_time(ends)
   if shift.added is some(at) and end <= at { return none }
   if dropped?.at is some(at) and at < end { return none }
@@ -27,13 +28,7 @@ pub fn entry(schedule: Schedule, badges: Badges, id: Id, date: Date) -> Entry? {
   backups = schedule.backups_until(id, end) else shift.backups
   attendance = schedule.events_of(id, date)
     .attendance(shift.assistant, backups, badge => badges.holder_until(badge, end))
-  Entry {
-    shift: id,
-    starts,
-    ends,
-    attendance,
-    is_cancelled: schedule.amendment_of(id, date).is_cancelled,
-  }
+  Entry { shift: id, starts, ends, attendance, is_cancelled }
 }
 
 // These are in the order of their shifts' numbers.

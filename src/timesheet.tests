@@ -24,6 +24,16 @@ test "a change counts in a shift's last millisecond, and not once it has ended" 
   expect (desk.send("LIST 2027-03-01") == as_worked) == is_over
 }
 
+test "a row follows the owner until its date's new hours end, and not its usual ones" {
+  var desk = worked_monday()
+  (ends, is_over) = each(("12:00", true), ("20:00", false))
+  desk.ok("HOURS 1 2027-03-01 08:00 {ends}")
+  desk.now = moment(if is_over { "03-01T13:00:00" } else { "03-01T17:00:00" })
+  desk.ok(changes[each(0..4)])
+  desk.now = moment("03-02T00:00:00")
+  expect (desk.send("LIST 2027-03-01") == as_worked.replace("16:00", ends)) == is_over
+}
+
 test "an arrival or a cover that had stopped counting doesn't come back later" {
   var desk = worked_monday()
   for line in ["REVOKE 11", "BACKUPS 1 15 Cy"] { desk.ok(line) }
