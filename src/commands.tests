@@ -23,7 +23,7 @@ test "a badge is issued once, to someone who has no other" {
   ])
 }
 
-test "a shift needs a badge holder, weekdays and two times" {
+test "a shift needs a badge holder, weekdays or a date, and two times" {
   var desk = Desk(["REVOKE 12"])
   expect_rejections(edit desk, [
     ("SHIFT ann mon 08:00 16:00", "no_badge"),
@@ -32,6 +32,11 @@ test "a shift needs a badge holder, weekdays and two times" {
     ("SHIFT Ann monday 08:00 16:00", "malformed"),
     ("SHIFT Ann mon 08:00 24:00", "malformed"),
     ("SHIFT Ann mon 08:00:30 16:00", "malformed"),
+    ("SHIFT Bo 2027-02-28 08:00 16:00", "no_badge"),
+    ("SHIFT Ann 2027-02-30 08:00 16:00", "malformed"),
+    ("SHIFT Ann mon,2027-03-02 08:00 16:00", "malformed"),
+    ("SHIFT Ann 2027-02-28 08:00 00:00", "period"),
+    ("SHIFT Ann 9999-12-31 22:00 07:00", "period"),
     ("DROP 1", "missing"),
   ])
   expect desk.send("SHIFT Ann mon 08:00 16:00") == "OK 1"

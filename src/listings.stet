@@ -20,6 +20,7 @@ data Row { number: Int, text: Text }
 
 // Lists the rows that come after the one with this number.
 pub fn run(state: State, home: Home, listing: Listing, after: Int?, now: Moment) -> Text {
+  wall_time = calendar.reached(home.zone, now)
   page(match listing {
     :badges => state.badges.issued.all().after(after).to_list().map(((number, issued)) => {
       Row {
@@ -30,6 +31,7 @@ pub fn run(state: State, home: Home, listing: Listing, after: Int?, now: Moment)
     :shifts => state.schedule.shifts.all()
       .after(after)
       .to_list()
+      .filter(((number, _)) => not state.schedule.is_spent(number, wall_time))
       .map(((number, shift)) => Row { number, text: describe_shift(shift) })
     :day(date) => timesheet.entries_on(state.schedule, state.badges, date)
       .filter(entry => entry.shift > (after else 0))
@@ -103,7 +105,7 @@ fn local(home: Home, moment: Moment) -> Text {
 fn clock_face(of_day: TimeOfDay) -> Text { "{of_day.hour.zero_pad(2)}:{of_day.minute.zero_pad(2)}" }
 
 fn describe_shift(shift: Shift) -> Text {
-  days = shift.days.map(day => day.name).join(",")
+  days = if shift.date is some(date) { "{date}" } else { shift.days.map(day => day.name).join(",") }
   text = "{shift.assistant} {days} {clock_face(shift.starts)} {clock_face(shift.ends)}"
   if shift.backups.names.is_empty() { return text }
   "{text} backups {shift.backups.wait} {shift.backups.names.join(" ")}"

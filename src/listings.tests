@@ -88,6 +88,31 @@ test "dropped shifts keep their places in a date's pages, and leave room for new
   expect all_pages(edit desk, "2027-03-08") == all_pages(edit desk, "shifts")
 }
 
+test "an extra shift takes up room until its hours are over, and keeps its row afterwards" {
+  var desk = Desk()
+  for _ in 0..1_000 { desk.ok("SHIFT Ann 2027-03-01 08:00 16:00") }
+  for line in [
+    "HOURS 1 2027-03-01 08:00 12:00",
+    "HOURS 2 2027-03-01 08:00 20:00",
+    "CANCEL 3 2027-03-01",
+  ] {
+    desk.ok(line)
+  }
+
+  adding = "SHIFT Bo tue 08:00 16:00"
+  expect desk.send(adding) == "ERR full"
+
+  desk.now = moment("03-01T12:00:00")
+  expect desk.send(adding) == "OK 1001" and desk.send(adding) == "ERR full"
+
+  desk.now = moment("03-01T16:00:00")
+  rows = desk.send("LIST 2027-03-01")
+  expect all_pages(edit desk, "shifts") == [2, 1_001]
+  for _ in 0..998 { desk.ok(adding) }
+  expect desk.send(adding) == "ERR full" and desk.send("LIST 2027-03-01") == rows
+  expect all_pages(edit desk, "2027-03-01").size == 1_000
+}
+
 test "a standing invitation is listed with the end that was given, west of UTC too" {
   var desk = Desk(zone_name: "America/New_York")
   expect desk.send("INVITE Ann 2027-01-01T00:00 9999-12-31T23:59") == "OK 1"

@@ -55,6 +55,7 @@ data Slot {
   arrived: Int = 0,  // a badge, or else 0
   covered: Int = 0,
   is_cancelled: Bool = false,
+  is_extra: Bool = false,
   usual: (Int, Int),  // what the clocks show as it starts and ends
 }
 
@@ -173,21 +174,7 @@ fn Model.change(edit self, edit rng: random.Rng) -> (Text, Bool) {
       if is_allowed { @invitations.push((name, begins, ends)) }
       ("INVITE {name} {@week.local_text(from)} {@week.local_text(until)}", is_allowed)
     }
-    (5 | 6, some(near)) => {
-      var backups = people.map(each => Text(each))
-      rng.shuffle(edit backups)
-      backups.truncate(1 + rng.below(3))
-      (wait, is_allowed) = (5 + 5 * rng.below(6), backups.all(each => @has_card(each)))
-      cards = copy @cards
-      for edit slot in @slots {
-        if not is_allowed or slot.shift != near.shift { continue }
-        came = cards.get(slot.covered)?.holder else ""
-        if came != slot.assistant and not backups.has(came) { slot.covered = 0 }
-        slot = Slot { ..slot, backups, wait }
-      }
-
-      ("BACKUPS {near.shift} {wait} {backups.join(" ")}", is_allowed)
-    }
+    (5 | 6, some(near)) => @set_backups(edit rng, near)
     (7 | 8, some(near)) => {
       is_allowed =
         now < near.ends and not near.is_cancelled and near.assistant != name and @has_card(name)
@@ -201,7 +188,7 @@ fn Model.change(edit self, edit rng: random.Rng) -> (Text, Bool) {
       @decline(max(@swaps.size - rng.below(3), 1))
     (10, some(near)) if rng.below(2) == 0 => {
       @slots.retain(slot => slot.shift != near.shift)
-      ("DROP {near.shift}", true)
+      ("DROP {near.shift}", not @is_gone(near))
     }
     else => {
       first = max(wall + 15 * (rng.below(12) - 4), 0)
@@ -217,10 +204,27 @@ fn Model.change(edit self, edit rng: random.Rng) -> (Text, Bool) {
   }
 }
 
-// The same, for a change that an ordinary week doesn't have.
+fn Model.set_backups(edit self, edit rng: random.Rng, near: Slot) -> (Text, Bool) {
+  var backups = people.map(each => Text(each))
+  rng.shuffle(edit backups)
+  backups.truncate(1 + rng.below(3))
+  wait = 5 + 5 * rng.below(6)
+  is_allowed = backups.all(each => @has_card(each)) and not @is_gone(near)
+  cards = copy @cards
+  for edit slot in @slots {
+    if not is_allowed or slot.shift != near.shift { continue }
+    came = cards.get(slot.covered)?.holder else ""
+    if came != slot.assistant and not backups.has(came) { slot.covered = 0 }
+    slot = Slot { ..slot, backups, wait }
+  }
+
+  ("BACKUPS {near.shift} {wait} {backups.join(" ")}", is_allowed)
+}
+
+// Makes a random change that an ordinary week doesn't have.
 fn Model.disrupt(edit self, edit rng: random.Rng) -> (Text, Bool) {
   nearby = @nearby()
-  match (rng.below(5), rng.choice(nearby)) {
+  match (rng.below(10), rng.choice(nearby)) {
     (0, some(near)) => @set_cancelled(near, true)
     (1, some(near)) =>
       @set_cancelled(nearby.first_where(slot => slot.is_cancelled) else near, false)
@@ -235,7 +239,12 @@ fn Model.disrupt(edit self, edit rng: random.Rng) -> (Text, Bool) {
         (first, first + 5 * (1 + rng.below(if rng.below(2) == 0 { 36 } else { 288 }))),
       )
     }
-    else => @change(edit rng)
+    // Otherwise few of these shifts would have anyone to cover them.
+    (5..=8, some(near)) => @set_backups(edit rng, near)
+    else => {
+      first = max(@week.shown(@now) + 15 * (rng.below(12) - 6), 0)
+      @add_extra_shift(people[rng.below(5)], first, 15 * (1 + rng.below(24)))
+    }
   }
 }
 
@@ -284,6 +293,8 @@ fn Model.approve(edit self, id: Int) -> (Text, Bool) {
 
 fn Model.decline(edit self, id: Int) -> (Text, Bool) { ("DECLINE {id}", @settled.add(id)) }
 
+fn Model.is_gone(self, slot: Slot) -> Bool { slot.is_extra and slot.ends <= @now }
+
 fn Model.place_of(self, wanted: Slot) -> Int? {
   @slots.find_where(slot => slot.shift == wanted.shift and slot.date == wanted.date)
 }
@@ -314,19 +325,28 @@ fn Model.add_shift(edit self, name: Str, first: Int, length: Int) -> (Text, Bool
   line = "SHIFT {name} {weekdays[first / day % 7]} {clock_text(first)} {clock_text(first + length)}"
   if not @has_card(name) { return (line, false) }
   @shift_count += 1
-  for week in 0..3 {
-    starts = first + week * 7 * day
-    @slots.push(Slot {
-      shift: @shift_count,
-      date: starts / day,
-      starts: @week.first_showing(starts),
-      ends: @week.first_showing(starts + length),
-      assistant: name,
-      usual: (starts, starts + length),
-    })
-  }
-
+  for week in 0..3 { @slots.push(@new_slot(name, first + week * 7 * day, length)) }
   (line, true)
+}
+
+fn Model.add_extra_shift(edit self, name: Str, first: Int, length: Int) -> (Text, Bool) {
+  line =
+    "SHIFT {name} {@week.date_text(first / day)} {clock_text(first)} {clock_text(first + length)}"
+  if not @has_card(name) or @week.first_showing(first + length) <= @now { return (line, false) }
+  @shift_count += 1
+  @slots.push(Slot { ..@new_slot(name, first, length), is_extra: true })
+  (line, true)
+}
+
+fn Model.new_slot(self, name: Str, first: Int, length: Int) -> Slot {
+  Slot {
+    shift: @shift_count,
+    date: first / day,
+    starts: @week.first_showing(first),
+    ends: @week.first_showing(first + length),
+    assistant: name,
+    usual: (first, first + length),
+  }
 }
 
 fn expect_listings(edit desk: Desk, model: Model, first: Int, last: Int) {

@@ -48,7 +48,8 @@ pub fn parse(command: Str) -> Action {
     ["REVOKE", badge] => :change(:revoke(parse_badge(badge)))
     ["SHIFT", name, days, starts, ends] => :change(:add_shift(Shift {
       assistant: parse_name(name),
-      days: parse_days(days),
+      days: if Date.parse(days) is none { parse_days(days) } else { [] },
+      date: Date.parse(days),
       starts: parse_time(starts),
       ends: parse_time(ends),
     }))

@@ -119,6 +119,28 @@ test "an arrival is kept unless the new start is more than 15 minutes ahead" {
   })
 }
 
+test "an extra shift works like any other on its date, and then counts as dropped" {
+  with_household(() => {
+    weekly = "OK\n1 Ann mon,tue 09:00 17:00 backups 15 Bo Cy"
+    expect_answers("owner", [
+      ("SHIFT Bo 2027-01-10 09:00 17:00", Rejection.period.line()),
+      ("SHIFT Bo 2027-01-13 22:00 07:00", "OK 2"),
+      ("BACKUPS 2 10 Cy", "OK"),
+      ("LIST shifts", "{weekly}\n2 Bo 2027-01-13 22:00 07:00 backups 10 Cy"),
+    ])
+    expect_admitted("13T22:10:00", :cy, " to cover for Bo")
+
+    set_clock("14T07:00:00")
+    expect_answers("owner", [
+      ("LIST shifts", weekly),
+      ("DROP 2", Rejection.missing.line()),
+      ("BACKUPS 2", Rejection.missing.line()),
+    ])
+    expect_row("13", "2 Bo 2027-01-13T22:00 2027-01-14T07:00 covered by Cy")
+    expect_refused("20T22:00:00", :bo)
+  })
+}
+
 test "a repeated check keeps its first answer, and a repeated command doesn't run again" {
   with_household(() => {
     set_clock("11T09:00:00")

@@ -1,4 +1,4 @@
-// The weekly shifts, and the duties that they come to on each date.
+// The shifts, and the duties that they come to on each date.
 import time { Date, TimeOfDay }
 import zone { LocalTime, Zone }
 import server/store
@@ -14,7 +14,8 @@ const max_backups = 20
 
 pub data Backups { names: List<Name> = [], wait: WaitMinutes = 15 }
 
-// It begins on each of `days`. Unless `ends` is after `starts`, it ends on the next day.
+// A weekly shift begins on each of `days`. An extra one has none, and begins on `date` alone.
+// Unless `ends` is after `starts`, it ends on the next day.
 pub data Shift {
   assistant: Name,
   days: List<Weekday>,
@@ -22,6 +23,7 @@ pub data Shift {
   ends: TimeOfDay,
   backups: Backups = Backups {},
   added: WallTime? = none,  // Older data doesn't say, and then it counts as always there.
+  date: Date? = none,
 }
 
 pub data Hours { starts: TimeOfDay, ends: TimeOfDay }
@@ -29,9 +31,11 @@ pub data Hours { starts: TimeOfDay, ends: TimeOfDay }
 // Returns when it starts and ends, or none if it doesn't begin on that date. `changed` takes the
 // place of its usual hours.
 pub fn Shift.hours_on(self, date: Date, changed: Hours?) -> (LocalTime, LocalTime)? {
-  // It's there on each of its weekdays, short of the calendar's last day, and on no others.
-  claim if result is not none { @days.has(calendar.weekday_of(date)) }
-  claim if date.year < 9999 and @days.has(calendar.weekday_of(date)) { result is not none }
+  spec is_its_day = @days.has(calendar.weekday_of(date)) or @date == date
+
+  // It's there on its weekdays or its date, short of the calendar's last day, and on no others.
+  claim if result is not none { is_its_day }
+  claim if date.year < 9999 and is_its_day { result is not none }
 
   // It starts on that date, and ends the next time that the clocks come to `ends`.
   claim if result is some((starts, ends)) {
@@ -40,7 +44,7 @@ pub fn Shift.hours_on(self, date: Date, changed: Hours?) -> (LocalTime, LocalTim
       and 0 < calendar.wall_time(ends) - calendar.wall_time(starts) <= 24h.ms()
   }
 
-  if not @days.has(calendar.weekday_of(date)) { return none }
+  if @date != date and not @days.has(calendar.weekday_of(date)) { return none }
   (starts, ends) = (changed?.starts else @starts, changed?.ends else @ends)
   is_overnight = ends.ms_since_midnight() <= starts.ms_since_midnight()
   end_date = if is_overnight { try date.plus_days(1) } else { date }
@@ -102,13 +106,34 @@ pub Schedule is store.Tables
 pub fn Schedule.new() -> Schedule { Schedule {} }
 
 pub fn Schedule.add(edit self, take shift: Shift, now: WallTime) -> Id {
-  if @shifts.size() >= max_shifts { fail Rejection.full }
+  if shift.date is some(date) {
+    (_, ends) = shift.hours_on(date, none) else fail Rejection.period
+    if calendar.wall_time(ends) <= now { fail Rejection.period }
+  }
+
+  if @shifts.size() >= max_shifts {
+    spent = @shifts.all().keys().first_where(id => @is_spent(id, now)) else fail Rejection.full
+    @retire(spent, now)
+  }
+
   @last_id += 1
   @shifts.insert(@last_id, Shift { ..shift, added: now })
   @last_id
 }
 
+// Whether it's an extra shift that's over. That counts as dropped, but stays in `shifts` until its
+// room is needed.
+pub fn Schedule.is_spent(self, id: Id, now: WallTime) -> Bool {
+  date = @shifts.get(id)?.date else return false
+  @hours_of(id, date) is some((_, ends)) and calendar.wall_time(ends) <= now
+}
+
 pub fn Schedule.drop(edit self, id: Id, now: WallTime) {
+  if @is_spent(id, now) { fail Rejection.missing }
+  @retire(id, now)
+}
+
+fn Schedule.retire(edit self, id: Id, now: WallTime) {
   shift = @shifts.get(id) else fail Rejection.missing
   @shifts.remove(id)
   @dropped.insert(id, Dropped { shift, at: now })
@@ -199,6 +224,7 @@ pub fn Schedule.set_backups(edit self, badges: Badges, id: Id, backups: Backups,
   }
 
   if backups.names.size > max_backups { fail Rejection.full }
+  if @is_spent(id, now) { fail Rejection.missing }
   shift = @shifts.get(id) else fail Rejection.missing
   former = @backups_until(id, now) else shift.backups
   @forget_departed(badges, id, now)
