@@ -1,5 +1,5 @@
 // Turns the home's wall-clock times into moments.
-import time { Date }
+import time { Date, TimeOfDay }
 import zone { LocalTime, Zone }
 
 const max_offset = 8 * 24h  // No Zone is this far from UTC.
@@ -76,6 +76,21 @@ pub fn reached(home_zone: Zone, now: Moment) -> WallTime {
   }
 
   reading(home_zone, latest).floor_div(1_000)
+}
+
+// A moment, by the home's clocks. While they repeat an hour `wall` stands still, and `lag` counts
+// the milliseconds since they first showed it.
+pub data Stamp { wall: WallTime, lag: Int = 0 }
+
+pub fn stamp_of(home_zone: Zone, now: Moment) -> Stamp {
+  wall = reached(home_zone, now)
+  Stamp { wall, lag: (now - Stamp { wall }.moment(home_zone)).ms() }
+}
+
+pub fn Stamp.moment(self, home_zone: Zone) -> Moment {
+  date = time.date(Moment.from_ms(@wall))
+  of_day = TimeOfDay.from_ms_since_midnight(@wall.floor_mod(24h.ms()))
+  moment_of(home_zone, LocalTime { date, time: of_day }) + Duration.from_ms(@lag)
 }
 
 // Whether it's within the calendar's years, and the clocks stay within 23 hours of their present

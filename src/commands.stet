@@ -65,6 +65,7 @@ pub fn run(edit state: State, home: Home, command: Command, now: Moment) -> Text
     identical(state.badges, old state.badges)
       and identical(state.schedule, old state.schedule)
       and identical(state.invitations, old state.invitations)
+      and identical(state.absences, old state.absences)
   }
 
   // A proposal is kept as it was made, under the latest number.
@@ -151,6 +152,7 @@ pub fn run(edit state: State, home: Home, command: Command, now: Moment) -> Text
     identical(state.schedule, old state.schedule)
       and identical(state.swaps, old state.swaps)
       and identical(state.invitations, old state.invitations)
+      and identical(state.absences, old state.absences)
       and state.badges.issued.differs_only_at(old state.badges.issued, badge)
       and (old state.badges.issued.row(badge)?.is_revoked != true
         or identical(state.badges, old state.badges))
@@ -192,6 +194,8 @@ pub fn run(edit state: State, home: Home, command: Command, now: Moment) -> Text
       return "OK {state.invitations.add(invitation, now)}"
     }
     :uninvite(id) => state.invitations.withdraw(id)
+    :go_away(from, until) => return "OK {state.absences.add(home.zone, from, until, now)}"
+    :come_back(id) => state.absences.end(id, calendar.stamp_of(home.zone, now))
   }
 
   "OK"

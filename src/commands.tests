@@ -168,6 +168,30 @@ test "an invitation is for a badge holder, and a period that isn't over" {
   expect desk.send("INVITE Ed 0000-01-01T00:00 9999-12-31T23:59") == "OK 1"
 }
 
+test "an absence is for a period that isn't over, and BACK is for one that isn't either" {
+  var desk = Desk()
+  expect_rejections(edit desk, [
+    ("AWAY 2027-03-01T10:00 2027-03-01T10:00", "period"),
+    ("AWAY 2027-02-28T10:00 2027-03-01T00:00", "period"),
+    ("AWAY 2027-03-28T01:15 2027-03-28T02:00", "period"),  // The clocks skip all of that.
+    ("AWAY 2027-03-01 2027-03-02", "malformed"),
+    ("AWAY 2027-03-01T10:00", "malformed"),
+    ("BACK", "malformed"),
+    ("BACK 1", "missing"),
+  ])
+  for hour in ["00", "01", "09"] { desk.ok("AWAY 2027-03-01T{hour}:00 2027-03-01T{hour}:30") }
+  desk.now = moment("03-01T00:30:00")
+  desk.ok("BACK 3")
+  desk.now = moment("03-01T01:00:00")
+  desk.ok("BACK 2")
+  expect_rejections(edit desk, [
+    ("BACK 1", "missing"),
+    ("BACK 2", "missing"),
+    ("BACK 3", "missing"),
+  ])
+  expect desk.send("AWAY 0000-01-01T00:00 9999-12-31T23:59") == "OK 4"
+}
+
 // Each `_` stands for an argument.
 const forms: [Str] = [
   "BADGE _ Flo",
@@ -189,6 +213,10 @@ const forms: [Str] = [
   "DECLINE _",
   "INVITE Ed _ _",
   "UNINVITE _",
+  "AWAY _ 9999-12-31T23:59",
+  "AWAY 0000-01-01T00:00 _",
+  "LIST away _",
+  "BACK _",
   "LIST _",
   "LIST visits _",
   "LIST 2027-03-01 _",

@@ -2,7 +2,7 @@
 import time { Date }
 import zone { Zone }
 import ./calendar
-import ./duty { duty_to_cover }
+import ./duty { Duty, duty_to_cover }
 import ./knocks { Knock, Knocks }
 import ./schedule { Events, Schedule }
 import ./state { State, Visit }
@@ -42,11 +42,17 @@ fn judge_badge_alone(state: State, home: Home, badge: Badge) -> Verdict {
   if issued.is_revoked { :revoked(issued.holder) } else { :not_due(issued.holder) }
 }
 
-// Whether they're invited, or any shift on any date admits them.
+spec fn is_away(state: State, home: Home, now: Moment) -> Bool {
+  state.absences.is_away(calendar.reached(home.zone, now))
+}
+
+// Whether they're invited, or the owner is at home and any shift on any date admits them.
 spec fn is_due(state: State, home: Home, name: Name, now: Moment) -> Bool {
-  state.invitations.admit(name, now) or any id: Id, date: Date {
-    state.schedule.duty(state.badges, home.zone, id, date) is some(duty) and duty.admits(name, now)
-  }
+  state.invitations.admit(name, now)
+    or (not is_away(state, home, now) and any id: Id, date: Date {
+      state.schedule.duty(state.badges, home.zone, id, date) is some(duty)
+        and duty.admits(name, now)
+    })
 }
 
 // Whether all that may have happened to a duty is that this badge came for it, when it was
@@ -88,7 +94,8 @@ fn arrive(edit state: State, home: Home, badge: Badge, name: Name, now: Moment) 
   claim every id: Id, date: Date {
     if calendar.is_ordinary(home.zone, now)
         and (old state).schedule.duty((old state).badges, home.zone, id, date) returns some(duty)
-        and duty.admits(name, now) {
+        and duty.admits(name, now)
+        and not is_away(old state, home, now) {
       if name == duty.assistant {
         result is :on_shift(_) and state.schedule.events_of(id, date).arrived == badge
       } else {
@@ -107,7 +114,12 @@ fn arrive(edit state: State, home: Home, badge: Badge, name: Name, now: Moment) 
     }
   }
 
-  duties = state.schedule.duties_admitting(state.badges, home.zone, name, now)
+  duties: List<Duty> = if state.absences.is_away(calendar.reached(home.zone, now)) {
+    []
+  } else {
+    state.schedule.duties_admitting(state.badges, home.zone, name, now)
+  }
+
   own_duties = duties.filter(duty => duty.is_worked_by(name, now))
   prove every duty in duties { own_duties.has(duty) == (name == duty.assistant) }
   for done, duty in own_duties {
@@ -167,10 +179,11 @@ pub fn check(edit state: State, home: Home, knock: Knock, now: Moment) -> Answer
     }
   }
 
-  // A check changes no badge, swap or invitation, and in the schedule only notes who came.
+  // A check changes no badge, swap, invitation or absence, and in the schedule only notes who came.
   claim identical(state.badges, old state.badges)
     and identical(state.swaps, old state.swaps)
     and identical(state.invitations, old state.invitations)
+    and identical(state.absences, old state.absences)
   claim identical(state.schedule, old state.schedule)
     or (result is :admit(_, _)
       and issued is some(row)
@@ -181,7 +194,8 @@ pub fn check(edit state: State, home: Home, knock: Knock, now: Moment) -> Answer
     every id: Id, date: Date {
       if calendar.is_ordinary(home.zone, now)
           and (old state).schedule.duty((old state).badges, home.zone, id, date) returns some(duty)
-          and duty.is_worked_by(row.holder, now) {
+          and duty.is_worked_by(row.holder, now)
+          and not is_away(old state, home, now) {
         state.badges.works_for(state.schedule.events_of(id, date).arrived, duty.assistant)
       }
     }

@@ -209,3 +209,20 @@ test "a backup who takes a shift over and then hands it on no longer calls off t
 
   expect desk.admitted_at("03-02T01:00:00") == "Bo Cy Di Ed"
 }
+
+test "while the owner is away, only his invitations admit anyone else" {
+  var desk = night_with_backups()
+  desk.ok("AWAY 2027-03-02T01:00 2027-03-09T02:00")
+  desk.ok("AWAY 2027-03-09T01:00 2027-03-09T03:00")
+  desk.ok("INVITE Ed 2027-03-02T02:00 2027-03-02T03:00")
+  _ = arrive_at(edit desk, "03-01T23:50:00", 13)
+  expect_admitted(edit desk, [
+    ("03-02T00:59:59", "Ann Cy"),
+    ("03-02T01:00:00", ""),
+    ("03-02T02:00:00", "Ed"),
+    ("03-08T23:15:00", ""),
+    ("03-09T02:59:59", ""),
+  ])
+  expect desk.knock(1) is :admit(_, :owner)
+  expect arrive_at(edit desk, "03-09T03:00:00", 11) == :on_shift("Ann")
+}

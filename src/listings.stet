@@ -49,6 +49,12 @@ pub fn run(state: State, home: Home, listing: Listing, after: Int?, now: Moment)
         period = "{local(home, invitation.from)} {local(home, invitation.until)}"
         Row { number, text: "{invitation.guest} {period}" }
       })
+    :absences => state.absences.unfinished(wall_time)
+      .filter(((number, _)) => number > (after else 0))
+      .map(((number, absence)) => {
+        (from, until) = (absence.from.moment(home.zone), absence.until.moment(home.zone))
+        Row { number, text: "{local(home, from)} {local(home, until)}" }
+      })
     :visits => state.visits.all()
       .before(after)
       .reversed()
@@ -62,7 +68,7 @@ pub fn run(state: State, home: Home, listing: Listing, after: Int?, now: Moment)
 }
 
 // What the staff may list is the same in any other household that has the same schedule and swaps,
-// whatever its badges, invitations and visits. Nothing calls this: it's for the prover.
+// whatever its badges, invitations, absences and visits. Nothing calls this: it's for the prover.
 pub fn staff_see_no_secrets(
   state: State,
   edit other: State,

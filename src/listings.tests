@@ -113,6 +113,30 @@ test "an extra shift takes up room until its hours are over, and keeps its row a
   expect all_pages(edit desk, "2027-03-01").size == 1_000
 }
 
+test "there's room for 1,000 unfinished absences, which are listed by number" {
+  var desk = Desk()
+  for i in 0..1_000 {
+    desk.ok("AWAY 2027-03-01T08:00 {if i < 999 { 9999 - i } else { 2027 }}-03-01T09:00")
+  }
+
+  adding = "AWAY 2027-03-02T08:00 2027-03-02T09:00"
+  expect desk.send(adding) == "ERR full"
+  expect all_pages(edit desk, "away") == List.filled_by(1_000, i => i + 1)
+
+  desk.now = moment("03-01T09:00:00")
+  desk.ok("BACK 1")
+  for answer in ["OK 1001", "OK 1002", "ERR full"] { expect desk.send(adding) == answer }
+  expect all_pages(edit desk, "away") == List.filled_by(998, i => i + 2) + [1_001, 1_002]
+}
+
+test "an absence is listed from now if it has begun, even as the clocks change" {
+  var desk = Desk(["AWAY 2027-03-28T01:30 2027-10-31T01:30"])
+  expect desk.send("LIST away") == "OK\n1 2027-03-28T02:00 2027-10-31T01:30"
+  desk.now = moment("10-31T01:10:00")  // This is the second time that they show 01:10.
+  desk.ok("AWAY 2027-10-31T01:20 2027-10-31T02:00")
+  expect desk.send("LIST away") == "OK\n2 2027-10-31T01:10 2027-10-31T02:00"
+}
+
 test "a standing invitation is listed with the end that was given, west of UTC too" {
   var desk = Desk(zone_name: "America/New_York")
   expect desk.send("INVITE Ann 2027-01-01T00:00 9999-12-31T23:59") == "OK 1"
@@ -130,5 +154,9 @@ test "in every zone, the calendar's first and last days are listed with the time
 
     expect (zone_name, desk.send("LIST 9999-12-31"))
       == (zone_name, "OK\n1 Ann 9999-12-31T00:00 9999-12-31T23:59")
+
+    last_day = "9999-12-31T00:00 9999-12-31T23:59"
+    desk.ok("AWAY {last_day}")
+    expect (zone_name, desk.send("LIST away")) == (zone_name, "OK\n1 {last_day}")
   }
 }

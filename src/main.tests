@@ -253,7 +253,7 @@ test "only the owner can see badge numbers and visits, and only with a fresh req
   })
 }
 
-test "the staff get the same replies whatever the badge numbers, guests and visits are" {
+test "the staff get the same replies whatever the badge numbers, guests, visits and absences are" {
   with_server(() => {
     first = each(11, 70_011)
     order([
@@ -266,6 +266,14 @@ test "the staff get the same replies whatever the badge numbers, guests and visi
     if each(false, true) {
       order(["INVITE Bo 2027-03-01T08:00 2027-03-01T16:00"])
       for badge in [1, first + 1, first] { expect knock(badge).starts_with("ADMIT") }
+    }
+
+    if each(false, true) {
+      order([
+        "AWAY 2027-03-01T08:00 2027-03-09T00:00",
+        "AWAY 2027-03-01T08:00 2027-03-02T00:00",
+        "BACK 2",
+      ])
     }
 
     (forbidden, no_badge) = (Rejection.forbidden.line(), Rejection.no_badge.line())
@@ -284,6 +292,8 @@ test "the staff get the same replies whatever the badge numbers, guests and visi
       ("UNINVITE 1", forbidden),
       ("LIST badges 11", forbidden),
       ("LIST invitations", forbidden),
+      ("BACK 1", forbidden),
+      ("LIST away", forbidden),
       ("LIST visits", forbidden),
       ("LIST 2027-03-01", forbidden),
     ] {

@@ -10,7 +10,7 @@ import ./wire { Sender }
 
 pub type Action = check(Badge) | change(Command) | list(listing: Listing, after: Int?)
 
-pub type Listing = badges | shifts | day(Date) | swaps | invitations | visits
+pub type Listing = badges | shifts | day(Date) | swaps | invitations | absences | visits
 
 pub type Command =
   | issue(badge: Badge, holder: Name)
@@ -26,6 +26,8 @@ pub type Command =
   | decline(Id)
   | invite(guest: Name, from: LocalTime, until: LocalTime)
   | uninvite(Id)
+  | go_away(from: LocalTime, until: LocalTime)
+  | come_back(Id)
 
 pub table may_send(sender: Sender, action: Action) -> Bool {
   :keypad | :check(_)                             => true
@@ -72,10 +74,13 @@ pub fn parse(command: Str) -> Action {
     ["INVITE", guest, from, until] =>
       :change(:invite(parse_name(guest), parse_local_time(from), parse_local_time(until)))
     ["UNINVITE", invitation] => :change(:uninvite(parse_id(invitation)))
+    ["AWAY", from, until] => :change(:go_away(parse_local_time(from), parse_local_time(until)))
+    ["BACK", absence] => :change(:come_back(parse_id(absence)))
     ["LIST", "badges", ..] => :list(:badges, parse_after(words[2..]))
     ["LIST", "shifts", ..] => :list(:shifts, parse_after(words[2..]))
     ["LIST", "swaps", ..] => :list(:swaps, parse_after(words[2..]))
     ["LIST", "invitations", ..] => :list(:invitations, parse_after(words[2..]))
+    ["LIST", "away", ..] => :list(:absences, parse_after(words[2..]))
     ["LIST", "visits", ..] => :list(:visits, parse_after(words[2..]))
     ["LIST", date, ..] => :list(:day(parse_date(date)), parse_after(words[2..]))
     [word, ..] if is_command(word) => fail Rejection.malformed
@@ -85,7 +90,7 @@ pub fn parse(command: Str) -> Action {
 
 fn is_command(word: Str) -> Bool {
   word is "CHECK" | "BADGE" | "REVOKE" | "SHIFT" | "DROP" | "BACKUPS" | "SWAP" | "APPROVE"
-    | "DECLINE" | "INVITE" | "UNINVITE" | "LIST" | "CANCEL" | "RESTORE" | "HOURS"
+    | "DECLINE" | "INVITE" | "UNINVITE" | "LIST" | "CANCEL" | "RESTORE" | "HOURS" | "AWAY" | "BACK"
 }
 
 fn parse_badge(word: Str) -> Badge { values.parse_badge(word) else fail Rejection.malformed }

@@ -33,6 +33,7 @@ spec fn has_only_revoked(state: State, was: State, now: Moment) -> Bool {
   identical(state.schedule, was.schedule)
     and identical(state.swaps, was.swaps)
     and identical(state.invitations, was.invitations)
+    and identical(state.absences, was.absences)
     and identical(state.visits, was.visits)
     and state.has_fresh_receipts_of(was, now)
     and every badge: Badge {

@@ -141,22 +141,33 @@ test "an extra shift works like any other on its date, and then counts as droppe
   })
 }
 
+const away = "AWAY 2027-01-11T08:00 2027-01-12T12:00"
+
 test "a repeated check keeps its first answer, and a repeated command doesn't run again" {
+  (line, answer, undoing) =
+    each(("CANCEL 1 2027-01-11", "OK", "RESTORE 1 2027-01-11"), (away, "OK 1", "BACK 1"))
   with_household(() => {
     set_clock("11T09:00:00")
-    (knocking, shutting) =
-      (request("keypad", "CHECK 1001"), request("owner", "CANCEL 1 2027-01-11"))
+    (knocking, shutting) = (request("keypad", "CHECK 1001"), request("owner", line))
     first = send(knocking)
-    expect first.starts_with("ADMIT") and send(shutting) == "OK"
+    expect first.starts_with("ADMIT") and send(shutting) == answer
     expect send(knocking) == first and knock(1001).starts_with("REFUSE")
-    order(["RESTORE 1 2027-01-11"])
-    expect send(shutting) == "OK" and knock(1001).starts_with("ADMIT")
+    order([undoing])
+    expect send(shutting) == answer and knock(1001).starts_with("ADMIT")
   })
 }
 
 test "only the owner can change the rota" {
   with_household(() => {
-    for line in ["CANCEL 1 2027-01-11", "RESTORE 1 2027-01-11", "HOURS 1 2027-01-11"] {
+    for line in [
+      "CANCEL 1 2027-01-11",
+      "RESTORE 1 2027-01-11",
+      "HOURS 1 2027-01-11",
+      "SHIFT Bo 2027-01-13 22:00 07:00",
+      away,
+      "BACK 1",
+      "LIST away",
+    ] {
       for sender in ["staff", "keypad"] {
         expect_answers(sender, [(line, Rejection.forbidden.line())])
       }

@@ -150,7 +150,10 @@ fn change(caller: Caller, home: Home, request: Request, command: protocol.Comman
     Clock.monotonic() + save_timeout,
     (state, tx) => {
       // These can shut someone out, so the record that they leave mustn't hold them up.
-      if command is :drop_shift(_) | :set_backups(_, _) | :cancel(_) { tx.allow_when_full() }
+      if command is :drop_shift(_) | :set_backups(_, _) | :cancel(_) | :go_away(_, _) {
+        tx.allow_when_full()
+      }
+
       :done(revocations.run_behind(edit state, home, waiting, request, command, tx.now))
     },
     saved => saved else Rejection.unsaved.line(),

@@ -2,6 +2,7 @@
 import time { Date }
 import server/saved_state
 import server/store
+import ./absences { Absences }
 import ./badges { Badges }
 import ./invitations { Invitations }
 import ./schedule { Schedule }
@@ -49,6 +50,7 @@ pub type State {
   pub schedule: Schedule = Schedule.new(),
   pub swaps: Swaps = Swaps.new(),
   pub invitations: Invitations = Invitations.new(),
+  pub absences: Absences = Absences.new(),
   pub readonly visits: store.Table<Int, Visit, store.InMemory, VisitIndexes> = store.Table(),
   visit_count: Int = 0,
   receipts: store.Table<Int, Receipt, store.InMemory, ReceiptIndexes> = store.Table(),

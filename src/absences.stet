@@ -1,0 +1,78 @@
+// Periods in which the owner is away. Finished ones are kept, since the rows of the past show them.
+import zone { LocalTime, Zone }
+import server/store
+import ./calendar { Stamp, WallTime }
+import ./rejection { Rejection }
+import ./values { Id }
+
+const max_unfinished = 1_000
+
+// These go by the home's clocks, as shifts do, so that another zone doesn't move one past the
+// other.
+pub data Absence { from: Stamp, until: Stamp }
+
+data AbsenceIndexes { until: store.Index<WallTime> }
+
+AbsenceIndexes is store.Indexes<Id, Absence> {
+  fn add_keys(edit self, _id: Id, absence: Absence) { @until.add(absence.until.wall) }
+}
+
+pub type Absences {
+  pub readonly given: store.Table<Id, Absence, store.InMemory, AbsenceIndexes> = store.Table(),
+  pub readonly last_id: Id = 0,
+}
+
+pub Absences is store.Tables
+
+pub fn Absences.new() -> Absences { Absences {} }
+
+pub fn Absences.is_away(self, now: WallTime) -> Bool {
+  claim result == any id: Id {
+    @given.row(id) is some(each) and each.from.wall <= now < each.until.wall
+  }
+
+  for row in @given.all_by(it => it.until).after(now) {
+    if row.value().from.wall <= now { return true }
+  }
+
+  false
+}
+
+// These are in the order of their numbers.
+pub fn Absences.unfinished(self, now: WallTime) -> List<(Id, Absence)> {
+  @given.all_by(it => it.until).after(now).to_list().sorted_by(((id, _)) => id)
+}
+
+pub fn Absences.add(
+  edit self,
+  home_zone: Zone,
+  from: LocalTime,
+  until: LocalTime,
+  now: Moment,
+) -> Id {
+  (begins, ends) = (calendar.moment_of(home_zone, from), calendar.moment_of(home_zone, until))
+  if ends <= begins or ends <= now { fail Rejection.period }
+  present = calendar.stamp_of(home_zone, now)
+  if @given.all_by(it => it.until).after(present.wall).count() >= max_unfinished {
+    fail Rejection.full
+  }
+
+  @last_id += 1
+  @given.insert(@last_id, Absence {
+    from: if begins <= now { present } else { Stamp { wall: calendar.wall_time(from) } },
+    until: Stamp { wall: calendar.wall_time(until) },
+  })
+
+  @last_id
+}
+
+// Ends it now, or withdraws it if it hasn't begun.
+pub fn Absences.end(edit self, id: Id, now: Stamp) {
+  absence = @given.get(id) else fail Rejection.missing
+  if absence.until.wall <= now.wall { fail Rejection.missing }
+  if now.wall < absence.from.wall {
+    @given.remove(id)
+  } else {
+    @given.put(id, Absence { ..absence, until: now })
+  }
+}
