@@ -11,6 +11,18 @@ const max_unfinished = 1_000
 // other.
 pub data Absence { from: Stamp, until: Stamp }
 
+// The end of an absence. Its number tells apart those that end in the same millisecond.
+pub data Return { at: Stamp, absence: Id }
+
+pub Return is Ordered
+
+// Whether the owner has come back again since `earlier`. None is the time before his first return.
+pub fn has_returned_since(earlier: Return?, latest: Return?) -> Bool {
+  last = latest else return false
+  first = earlier else return true
+  first < last
+}
+
 data AbsenceIndexes { until: store.Index<WallTime> }
 
 AbsenceIndexes is store.Indexes<Id, Absence> {
@@ -36,6 +48,27 @@ pub fn Absences.is_away(self, now: WallTime) -> Bool {
   }
 
   false
+}
+
+// Returns the last of the absences' ends that have been reached.
+pub fn Absences.last_return(self, now: WallTime) -> Return? {
+  claim if result is some(last) {
+    last.at.wall <= now and @given.row(last.absence)?.until == last.at
+  }
+
+  claim every id: Id {
+    if @given.row(id) is some(each) and each.until.wall <= now {
+      result is some(last) and Return { at: each.until, absence: id } <= last
+    }
+  }
+
+  wall =
+    try @given.all_by(it => it.until).through(now).reversed().limit(1).values().first()?.until.wall
+  @given
+    .all_with_key(it => it.until, wall)
+    .to_list()
+    .map(((id, each)) => Return { at: each.until, absence: id })
+    .max()
 }
 
 // These are in the order of their numbers.

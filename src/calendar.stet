@@ -82,6 +82,8 @@ pub fn reached(home_zone: Zone, now: Moment) -> WallTime {
 // the milliseconds since they first showed it.
 pub data Stamp { wall: WallTime, lag: Int = 0 }
 
+pub Stamp is Ordered
+
 pub fn stamp_of(home_zone: Zone, now: Moment) -> Stamp {
   wall = reached(home_zone, now)
   Stamp { wall, lag: (now - Stamp { wall }.moment(home_zone)).ms() }

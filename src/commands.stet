@@ -1,5 +1,6 @@
 // The commands that change something. Each makes all of its checks before its first edit.
 import time { Date }
+import ./absences { Return }
 import ./calendar
 import ./door { Home }
 import ./invitations { Invitation }
@@ -101,9 +102,9 @@ pub fn run(edit state: State, home: Home, command: Command, now: Moment) -> Text
 
   // It takes a badge at the door to call off the backups. No command makes anyone count as having
   // come, even if they once did.
-  claim every id: Id, date: Date {
-    if (old state).schedule.duty((old state).badges, home.zone, id, date) returns some(before)
-        and state.schedule.duty(state.badges, home.zone, id, date) returns some(after)
+  claim every id: Id, date: Date, back: Return? {
+    if (old state).schedule.duty((old state).badges, home.zone, id, date, back) returns some(before)
+        and state.schedule.duty(state.badges, home.zone, id, date, back) returns some(after)
         and now < before.ends
         and (old state).is_possible() {
       after.adds_no_arrival(before)

@@ -1,6 +1,7 @@
 // Answers the keypad.
 import time { Date }
 import zone { Zone }
+import ./absences { Return }
 import ./calendar
 import ./duty { Duty, duty_to_cover }
 import ./knocks { Knock, Knocks }
@@ -46,12 +47,19 @@ spec fn is_away(state: State, home: Home, now: Moment) -> Bool {
   state.absences.is_away(calendar.reached(home.zone, now))
 }
 
+spec fn last_return(state: State, home: Home, now: Moment) -> Return? {
+  state.absences.last_return(calendar.reached(home.zone, now))
+}
+
+spec fn duty_at(state: State, home: Home, id: Id, date: Date, now: Moment) -> Duty? {
+  state.schedule.duty(state.badges, home.zone, id, date, last_return(state, home, now))
+}
+
 // Whether they're invited, or the owner is at home and any shift on any date admits them.
 spec fn is_due(state: State, home: Home, name: Name, now: Moment) -> Bool {
   state.invitations.admit(name, now)
     or (not is_away(state, home, now) and any id: Id, date: Date {
-      state.schedule.duty(state.badges, home.zone, id, date) is some(duty)
-        and duty.admits(name, now)
+      duty_at(state, home, id, date, now) is some(duty) and duty.admits(name, now)
     })
 }
 
@@ -65,17 +73,18 @@ spec fn is_at_most_an_arrival(
   name: Name,
   now: Moment,
 ) -> Bool {
+  back = last_return(was, home, now)
   after.differs_only_in_events(was.schedule) and every id: Id, date: Date {
     before = was.schedule.events_of(id, date)
     events = after.events_of(id, date)
     events == before
-      or (was.schedule.duty(was.badges, home.zone, id, date) is some(duty)
+      or (duty_at(was, home, id, date, now) is some(duty)
         and duty.admits(name, now)
         and events
           == if name == duty.assistant {
-            Events { ..before, arrived: badge }
+            Events { ..before.after(back), arrived: badge, since: back }
           } else {
-            Events { ..before, covered: badge }
+            Events { ..before.after(back), covered: badge, since: back }
           })
   }
 }
@@ -93,7 +102,7 @@ fn arrive(edit state: State, home: Home, badge: Badge, name: Name, now: Moment) 
   // An assistant arrives for each of their own duties, and anyone else whom a duty admits is cover.
   claim every id: Id, date: Date {
     if calendar.is_ordinary(home.zone, now)
-        and (old state).schedule.duty((old state).badges, home.zone, id, date) returns some(duty)
+        and duty_at(old state, home, id, date, now) returns some(duty)
         and duty.admits(name, now)
         and not is_away(old state, home, now) {
       if name == duty.assistant {
@@ -107,17 +116,19 @@ fn arrive(edit state: State, home: Home, badge: Badge, name: Name, now: Moment) 
   // A backup who's let in is noted as the cover of a duty that admitted them.
   claim if result is :covering(_, absent) {
     any id: Id, date: Date {
-      (old state).schedule.duty((old state).badges, home.zone, id, date) is some(duty)
+      duty_at(old state, home, id, date, now) is some(duty)
         and duty.admits(name, now)
         and duty.assistant == absent
         and state.schedule.events_of(id, date).covered == badge
     }
   }
 
-  duties: List<Duty> = if state.absences.is_away(calendar.reached(home.zone, now)) {
+  wall_time = calendar.reached(home.zone, now)
+  back = state.absences.last_return(wall_time)
+  duties: List<Duty> = if state.absences.is_away(wall_time) {
     []
   } else {
-    state.schedule.duties_admitting(state.badges, home.zone, name, now)
+    state.schedule.duties_admitting(state.badges, home.zone, back, name, now)
   }
 
   own_duties = duties.filter(duty => duty.is_worked_by(name, now))
@@ -129,16 +140,16 @@ fn arrive(edit state: State, home: Home, badge: Badge, name: Name, now: Moment) 
       state.schedule.events_of(own_duties[i].shift, own_duties[i].date).arrived == badge
     }
 
-    state.schedule.record_arrival(duty, badge)
+    state.schedule.record_arrival(duty, badge, back)
   }
 
   if not own_duties.is_empty() { return :on_shift(name) }
 
   if duty_to_cover(duties, name, now) is some(duty) {
     prove name != duty.assistant and duty.admits(name, now)
-    prove (old state).schedule.duty((old state).badges, home.zone, duty.shift, duty.date) == duty
+    prove duty_at(old state, home, duty.shift, duty.date, now) == duty
     prove identical(state.schedule, (old state).schedule)
-    state.schedule.record_cover(duty, badge)
+    state.schedule.record_cover(duty, badge, back)
     prove state.schedule.events_of(duty.shift, duty.date).covered == badge
     return :covering(name, duty.assistant)
   }
@@ -193,7 +204,7 @@ pub fn check(edit state: State, home: Home, knock: Knock, now: Moment) -> Answer
   claim if not is_owner and earlier is none and result is :admit(_, _) and issued is some(row) {
     every id: Id, date: Date {
       if calendar.is_ordinary(home.zone, now)
-          and (old state).schedule.duty((old state).badges, home.zone, id, date) returns some(duty)
+          and duty_at(old state, home, id, date, now) returns some(duty)
           and duty.is_worked_by(row.holder, now)
           and not is_away(old state, home, now) {
         state.badges.works_for(state.schedule.events_of(id, date).arrived, duty.assistant)

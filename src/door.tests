@@ -226,3 +226,54 @@ test "while the owner is away, only his invitations admit anyone else" {
   expect desk.knock(1) is :admit(_, :owner)
   expect arrive_at(edit desk, "03-09T03:00:00", 11) == :on_shift("Ann")
 }
+
+test "once the owner is back, whoever had come has to come again, and the turns start afresh" {
+  var desk = night_with_backups()
+  for badge in each([11], [13], [13, 11]) { _ = arrive_at(edit desk, "03-01T23:50:00", badge) }
+  is_early = each(false, true)
+  desk.ok("AWAY 2027-03-02T01:00 2027-03-02T0{if is_early { 6 } else { 2 }}:00")
+  desk.now = moment("03-02T02:00:00")
+  if is_early { desk.ok("BACK 1") }
+  expect_admitted(edit desk, [
+    ("03-02T02:19:59", "Ann"),
+    ("03-02T02:20:00", "Ann Cy"),
+    ("03-02T02:40:00", "Ann Bo Cy"),
+    ("03-08T23:50:00", "Ann Cy"),
+  ])
+
+  // Her new arrival doesn't bring back Cy's.
+  _ = arrive_at(edit desk, "03-02T03:00:00", 11)
+  expect desk.admitted_at("03-02T03:00:00") == "Ann"
+}
+
+test "a cover from before an absence isn't an arrival if the shift is handed to them after it" {
+  var desk = night_with_backups()
+  _ = arrive_at(edit desk, "03-01T23:50:00", 13)
+  desk.ok("AWAY 2027-03-02T01:00 2027-03-02T02:00")
+  desk.now = moment(each("03-02T01:30:00", "03-02T02:00:00"))
+  for line in ["SWAP 1 2027-03-01 Cy", "APPROVE 1"] { desk.ok(line) }
+  expect desk.admitted_at("03-02T02:20:00") == "Bo Cy"
+}
+
+// The store's time stands still for up to a minute if the clock is set back.
+test "arrivals and returns count in their order, even in the same millisecond" {
+  var desk = night_with_backups()
+  for absence in 1..=2 {
+    _ = arrive_at(edit desk, "03-02T01:00:00", 11)
+    expect desk.admitted_at("03-02T02:00:00") == "Ann"
+    desk.now = moment("03-02T01:00:00")
+    for line in ["AWAY 2027-03-02T01:00 2027-03-03T00:00", "BACK {absence}"] { desk.ok(line) }
+    expect desk.admitted_at("03-02T01:20:00") == "Ann Cy"
+  }
+}
+
+test "the turns count from the last return while the clocks repeat an hour" {
+  var desk = Desk(["SHIFT Ann sat 22:00 07:00", "BACKUPS 1 15 Bo"])
+  for _ in 0..2 { desk.ok("AWAY 2027-10-30T23:00 2027-10-31T06:00") }
+  for (when, line) in [("10-31T01:05:00", "BACK 2"), ("10-31T01:30:00", "BACK 1")] {
+    expect desk.admitted_at(when) == ""
+    desk.ok(line)
+  }
+
+  expect_admitted(edit desk, [("10-31T01:44:59", "Ann"), ("10-31T01:45:00", "Ann Bo")])
+}

@@ -14,7 +14,10 @@ pub data Duty {
   backups: List<Name>,  // those who could come, in the owner's order
   wait: WaitMinutes,    // before the first backup's turn, and between turns
   cover: Name?,         // the backup who came
+  returned: Moment?,    // when the owner last came back from being away
 }
+
+fn Duty.turns_from(self) -> Moment { max(@starts, @returned else @starts) }
 
 pub fn Duty.is_worked_by(self, name: Name, now: Moment) -> Bool {
   @assistant == name and @starts - early_arrival <= now < @ends
@@ -26,18 +29,24 @@ pub fn Duty.is_covered_by(self, name: Name, now: Moment) -> Bool {
 
 // A backup's turn lasts until somebody comes, since they may be on their way when the next begins.
 pub fn Duty.is_open_to(self, name: Name, now: Moment) -> Bool {
+  spec from = if @returned is some(back) and back > @starts { back } else { @starts }
+
   // The first backup's turn comes after one wait, the second's after two, and so on.
   claim result
-    == (not @has_arrived and @cover is none and now < @ends and any i in 0..@backups.size {
-      @backups[i] == name and now >= @starts + 1m * @wait * (i + 1)
-    })
+    == (not @has_arrived
+      and @cover is none
+      and now < @ends
+      and any i in 0..@backups.size { @backups[i] == name and now >= from + 1m * @wait * (i + 1) })
 
-  // No backup gets in before the assistant is late.
-  claim if result { now > @starts }
+  // No backup gets in before the assistant is late, or has had time to come since the owner's
+  // return.
+  claim if result {
+    now > @starts and (if @returned is some(back) { now > back })
+  }
 
   if @has_arrived or @cover is not none { return false }
   place = @backups.find(name) else return false
-  @starts + 1m * @wait * (place + 1) <= now < @ends
+  @turns_from() + 1m * @wait * (place + 1) <= now < @ends
 }
 
 pub fn Duty.admits(self, name: Name, now: Moment) -> Bool {
@@ -81,7 +90,9 @@ pub proof fn nobody_jumps_the_line(duty: Duty, name: Name, earlier: Size, now: M
 // The owner isn't left alone: from the end of the first wait, somebody can come and cover.
 pub proof fn somebody_can_cover(duty: Duty, now: Moment) {
   require not duty.has_arrived, duty.cover is none, duty.backups.size > 0
-  claim if duty.starts + 1m * duty.wait <= now < duty.ends { duty.is_open_to(duty.backups[0], now) }
+  claim if duty.turns_from() + 1m * duty.wait <= now < duty.ends {
+    duty.is_open_to(duty.backups[0], now)
+  }
 }
 
 // One person can't stand in for two, so a backup who's already covering stays with that duty.

@@ -2,6 +2,7 @@
 import time { Date, TimeOfDay }
 import zone { LocalTime, Zone }
 import server/store
+import ./absences { Return, has_returned_since }
 import ./badges { Badges }
 import ./calendar { WallTime, Weekday }
 import ./duty { Duty, early_arrival }
@@ -61,7 +62,22 @@ DroppedIndexes is store.Indexes<Id, Dropped> {
 
 // What has happened to one duty. An arrival names a badge and not a person, so that it stops
 // counting if that badge is revoked.
-pub data Events { swapped_to: Name? = none, arrived: Badge? = none, covered: Badge? = none }
+pub data Events {
+  swapped_to: Name? = none,
+  arrived: Badge? = none,
+  covered: Badge? = none,
+  since: Return? = none,  // the owner's last return before those arrivals
+}
+
+// Returns what still counts when `back` is the owner's last return. Nothing is saved as an absence
+// ends, so this is how the arrivals before it stop counting.
+pub fn Events.after(self, back: Return?) -> Events {
+  if has_returned_since(@since, back) {
+    Events { ..self, arrived: none, covered: none }
+  } else {
+    self
+  }
+}
 
 // How the owner has changed one date of a shift.
 pub data Amendment { is_cancelled: Bool = false, hours: Hours? = none }
@@ -195,9 +211,9 @@ pub fn Schedule.set_backups(edit self, badges: Badges, id: Id, backups: Backups,
 
   // A backup who was taken off the list doesn't count as having come if they're put back on it.
   claim @has_at_most_lost_cover(old self)
-  claim every home_zone: Zone, each: Id, date: Date {
-    if (old self).duty(badges, home_zone, each, date) returns some(before)
-        and @duty(badges, home_zone, each, date) returns some(after)
+  claim every home_zone: Zone, each: Id, date: Date, back: Return? {
+    if (old self).duty(badges, home_zone, each, date, back) returns some(before)
+        and @duty(badges, home_zone, each, date, back) returns some(after)
         and (old self).hours_of(each, date) is some((_, ends))
         and now < calendar.wall_time(ends) {
       after.adds_no_arrival(before)
@@ -205,9 +221,9 @@ pub fn Schedule.set_backups(edit self, badges: Badges, id: Id, backups: Backups,
   }
 
   // Whoever is there still counts, unless it's as a backup who has now been taken off the list.
-  claim every home_zone: Zone, each: Id, date: Date {
-    if (old self).duty(badges, home_zone, each, date) returns some(before)
-        and @duty(badges, home_zone, each, date) returns some(after) {
+  claim every home_zone: Zone, each: Id, date: Date, back: Return? {
+    if (old self).duty(badges, home_zone, each, date, back) returns some(before)
+        and @duty(badges, home_zone, each, date, back) returns some(after) {
       after.has_arrived == before.has_arrived
         and (if before.cover is some(name) and after.backups.has(name) { after.cover == name })
     }
@@ -339,7 +355,7 @@ pub spec fn Schedule.differs_only_in_events(self, was: Schedule) -> Bool {
 // Returns the badge of the backup who came, unless they've left the list or been given the duty.
 pub fn Schedule.covering_badge(self, badges: Badges, id: Id, date: Date) -> Badge? {
   claim every home_zone: Zone {
-    if @duty(badges, home_zone, id, date) returns some(duty) {
+    if @duty(badges, home_zone, id, date, none) returns some(duty) {
       result == if duty.cover is none { none } else { @events_of(id, date).covered }
     }
   }
@@ -353,21 +369,22 @@ pub fn Schedule.covering_badge(self, badges: Badges, id: Id, date: Date) -> Badg
 
 // Of those who came for it, only a backup who's still covering counts afterwards.
 pub fn Schedule.hand_over(edit self, badges: Badges, id: Id, date: Date, to: Name) {
-  @events.put((id, date), Events { swapped_to: to, covered: @covering_badge(badges, id, date) })
-}
-
-pub fn Schedule.record_arrival(edit self, duty: Duty, badge: Badge) {
-  @events.put((duty.shift, duty.date), Events {
-    ..@events_of(duty.shift, duty.date),
-    arrived: badge,
+  @events.put((id, date), Events {
+    ..@events_of(id, date),
+    swapped_to: to,
+    arrived: none,
+    covered: @covering_badge(badges, id, date),
   })
 }
 
-pub fn Schedule.record_cover(edit self, duty: Duty, badge: Badge) {
-  @events.put((duty.shift, duty.date), Events {
-    ..@events_of(duty.shift, duty.date),
-    covered: badge,
-  })
+pub fn Schedule.record_arrival(edit self, duty: Duty, badge: Badge, back: Return?) {
+  events = @events_of(duty.shift, duty.date).after(back)
+  @events.put((duty.shift, duty.date), Events { ..events, arrived: badge, since: back })
+}
+
+pub fn Schedule.record_cover(edit self, duty: Duty, badge: Badge, back: Return?) {
+  events = @events_of(duty.shift, duty.date).after(back)
+  @events.put((duty.shift, duty.date), Events { ..events, covered: badge, since: back })
 }
 
 pub fn Schedule.events_of(self, id: Id, date: Date) -> Events {
@@ -383,9 +400,18 @@ pub fn Schedule.hours_of(self, id: Id, date: Date) -> (LocalTime, LocalTime)? {
   (try @shifts.get(id)).hours_on(date, @amendment_of(id, date).hours)
 }
 
-// Returns none if the shift doesn't begin on that date, or that date is cancelled.
-pub fn Schedule.duty(self, badges: Badges, home_zone: Zone, id: Id, date: Date) -> Duty? {
+// Returns none if the shift doesn't begin on that date, or that date is cancelled. `back` is the
+// owner's last return, which only bears on who has come and on the backups' turns.
+pub fn Schedule.duty(
+  self,
+  badges: Badges,
+  home_zone: Zone,
+  id: Id,
+  date: Date,
+  back: Return?,
+) -> Duty? {
   spec happened = @events.row((id, date)) else Events {}
+  spec still_counts = not has_returned_since(happened.since, back)
   spec amended = @amendments.row((id, date)) else Amendment {}
 
   claim (result is not none)
@@ -400,6 +426,7 @@ pub fn Schedule.duty(self, badges: Badges, home_zone: Zone, id: Id, date: Date) 
       and duty.date == date
       and duty.starts == calendar.moment_of(home_zone, starts)
       and duty.ends == calendar.moment_of(home_zone, ends)
+      and duty.returned == back?.at.moment(home_zone)
   }
 
   // It's the usual assistant's, unless that date has been handed over.
@@ -414,16 +441,19 @@ pub fn Schedule.duty(self, badges: Badges, home_zone: Zone, id: Id, date: Date) 
         == chosen.names.filter(name => name != duty.assistant and badges.has_working_badge(name))
   }
 
-  // Someone has come only if a badge of theirs was shown for it, and still works.
+  // Someone has come only if a badge of theirs was shown for it since the owner came back, and
+  // still works.
   claim if result is some(duty) {
     duty.has_arrived
-      == (badges.works_for(happened.arrived, duty.assistant)
-        or badges.works_for(happened.covered, duty.assistant))
+      == (still_counts
+        and (badges.works_for(happened.arrived, duty.assistant)
+          or badges.works_for(happened.covered, duty.assistant)))
   }
 
   claim if result is some(duty) {
     every name: Name {
-      (duty.cover == name) == (badges.works_for(happened.covered, name) and duty.backups.has(name))
+      (duty.cover == name)
+        == (still_counts and badges.works_for(happened.covered, name) and duty.backups.has(name))
     }
   }
 
@@ -432,6 +462,7 @@ pub fn Schedule.duty(self, badges: Badges, home_zone: Zone, id: Id, date: Date) 
   if amendment.is_cancelled { return none }
   (starts, ends) = try shift.hours_on(date, amendment.hours)
   Attendance { assistant, has_arrived, cover } = @events_of(id, date)
+    .after(back)
     .attendance(shift.assistant, shift.backups, badge => badges.working_holder(badge))
   Duty {
     shift: id,
@@ -445,6 +476,7 @@ pub fn Schedule.duty(self, badges: Badges, home_zone: Zone, id: Id, date: Date) 
     ),
     wait: shift.backups.wait,
     cover,
+    returned: back?.at.moment(home_zone),
   }
 }
 
@@ -454,6 +486,7 @@ pub fn Schedule.duties_admitting(
   self,
   badges: Badges,
   home_zone: Zone,
+  back: Return?,
   name: Name,
   now: Moment,
 ) -> List<Duty> {
@@ -462,49 +495,50 @@ pub fn Schedule.duties_admitting(
 
   // Each is a real duty that admits them.
   claim every duty in result {
-    @duty(badges, home_zone, duty.shift, duty.date) == duty and duty.admits(name, now)
+    @duty(badges, home_zone, duty.shift, duty.date, back) == duty and duty.admits(name, now)
   }
 
   // None is missed, whatever its date.
   claim every id: Id, date: Date {
     if calendar.is_ordinary(home_zone, now)
-        and @duty(badges, home_zone, id, date) returns some(duty)
+        and @duty(badges, home_zone, id, date, back) returns some(duty)
         and duty.admits(name, now) {
       result.has(duty)
     }
   } by {
-    begins_within_a_day(self, badges, home_zone, id, date, now)
+    begins_within_a_day(self, badges, home_zone, id, date, back, now)
     prove if calendar.is_ordinary(home_zone, now)
-        and @duty(badges, home_zone, id, date) returns some(duty)
+        and @duty(badges, home_zone, id, date, back) returns some(duty)
         and duty.admits(name, now) {
       calendar.dates_around(home_zone, now).has(date)
     }
   }
 
   calendar.dates_around(home_zone, now)
-    .flat_map(date => @duties_on(badges, home_zone, date, name, now))
+    .flat_map(date => @duties_on(badges, home_zone, back, date, name, now))
 }
 
 fn Schedule.duties_on(
   self,
   badges: Badges,
   home_zone: Zone,
+  back: Return?,
   date: Date,
   name: Name,
   now: Moment,
 ) -> List<Duty> {
   claim every duty in result {
-    @duty(badges, home_zone, duty.shift, duty.date) == duty and duty.admits(name, now)
+    @duty(badges, home_zone, duty.shift, duty.date, back) == duty and duty.admits(name, now)
   }
 
   claim every id: Id {
-    if @duty(badges, home_zone, id, date) returns some(duty) and duty.admits(name, now) {
+    if @duty(badges, home_zone, id, date, back) returns some(duty) and duty.admits(name, now) {
       result.has(duty)
     }
   }
 
   @shifts.all().keys().filter_map(id => {
-    duty = try @duty(badges, home_zone, id, date)
+    duty = try @duty(badges, home_zone, id, date, back)
     if duty.admits(name, now) { duty } else { none }
   })
 }
@@ -516,10 +550,11 @@ proof fn begins_within_a_day(
   home_zone: Zone,
   id: Id,
   date: Date,
+  back: Return?,
   now: Moment,
 ) {
   claim if calendar.is_ordinary(home_zone, now)
-      and schedule.duty(badges, home_zone, id, date) returns some(duty)
+      and schedule.duty(badges, home_zone, id, date, back) returns some(duty)
       and duty.starts - 15m <= now < duty.ends {
     (time.epoch_day(date) - calendar.shown(home_zone, now).floor_div(24h.micros())).abs() <= 1
   }

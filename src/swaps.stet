@@ -3,6 +3,7 @@
 import time { Date }
 import zone { Zone }
 import server/store
+import ./absences { Return }
 import ./badges { Badges }
 import ./calendar
 import ./duty { Duty }
@@ -30,7 +31,8 @@ pub Swaps is store.Tables
 
 pub fn Swaps.new() -> Swaps { Swaps {} }
 
-// Returns none if there's no such duty, or it's cancelled or over.
+// Returns none if there's no such duty, or it's cancelled or over. Swaps take no account of
+// absences, since the staff mustn't learn of those.
 fn unfinished_duty(
   schedule: Schedule,
   badges: Badges,
@@ -38,7 +40,7 @@ fn unfinished_duty(
   slot: Slot,
   now: Moment,
 ) -> Duty? {
-  duty = try schedule.duty(badges, home_zone, slot.shift, slot.date)
+  duty = try schedule.duty(badges, home_zone, slot.shift, slot.date, none)
   if now < duty.ends { duty } else { none }
 }
 
@@ -50,7 +52,7 @@ spec fn holder_of(
   slot: Slot,
   now: Moment,
 ) -> Name? {
-  duty = try schedule.duty(badges, home_zone, slot.shift, slot.date)
+  duty = try schedule.duty(badges, home_zone, slot.shift, slot.date, none)
   if now < duty.ends { duty.assistant } else { none }
 }
 
@@ -91,7 +93,11 @@ pub spec fn Swap.was_carried_out(self, was: Schedule, after: Schedule, badges: B
   after.differs_only_in_events(was)
     and (names_a_duty_twice or every each in @handovers {
       covered = was.covering_badge(badges, each.slot.shift, each.slot.date)
-      after.events_of(each.slot.shift, each.slot.date) == Events { swapped_to: each.to, covered }
+      after.events_of(each.slot.shift, each.slot.date) == Events {
+        swapped_to: each.to,
+        covered,
+        since: was.events_of(each.slot.shift, each.slot.date).since,
+      }
     })
     and every shift: Id, date: Date {
       after.events.row((shift, date)) == was.events.row((shift, date))
@@ -207,9 +213,9 @@ pub fn Swaps.approve(
   }
 
   // Nobody counts as having come for a duty because it changed hands.
-  claim every shift: Id, date: Date {
-    if (old schedule).duty(badges, home_zone, shift, date) returns some(before)
-        and schedule.duty(badges, home_zone, shift, date) returns some(after) {
+  claim every shift: Id, date: Date, back: Return? {
+    if (old schedule).duty(badges, home_zone, shift, date, back) returns some(before)
+        and schedule.duty(badges, home_zone, shift, date, back) returns some(after) {
       after.adds_no_arrival(before)
     }
   }
