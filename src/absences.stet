@@ -43,8 +43,23 @@ pub fn Absences.is_away(self, now: WallTime) -> Bool {
     @given.row(id) is some(each) and each.from.wall <= now < each.until.wall
   }
 
-  for row in @given.all_by(it => it.until).after(now) {
-    if row.value().from.wall <= now { return true }
+  @is_away_within(now, now)
+}
+
+// Whether the owner is away at any time from `first` through `last`.
+pub fn Absences.is_away_within(self, first: WallTime, last: WallTime) -> Bool {
+  claim result
+    == (first <= last and any id: Id {
+      @given.row(id) is some(each)
+        and each.from != each.until
+        and each.from.wall <= last
+        and first < each.until.wall
+    })
+
+  if last < first { return false }
+  for row in @given.all_by(it => it.until).after(first) {
+    Absence { from, until } = row.value()
+    if from != until and from.wall <= last { return true }
   }
 
   false

@@ -8,12 +8,12 @@ import ./protocol { Listing }
 import ./schedule { Shift }
 import ./state { State }
 import ./swaps { Swap }
-import ./timesheet { Entry }
+import ./timesheet { Entry, Outcome }
 import ./values { Badge }
 import ./wire
 
 const max_rows_size = wire.max_answer_size - "OK\nMORE {Int.max_value()}".size
-const max_visits_in_a_page = 50  // Fewer than this fit.
+const max_rows_in_a_page = 50  // Fewer visits than this fit, and fewer of a date's rows.
 
 // `number` begins the row's line.
 data Row { number: Int, text: Text }
@@ -35,7 +35,11 @@ pub fn run(state: State, home: Home, listing: Listing, after: Int?, now: Moment)
       .map(((number, shift)) => Row { number, text: describe_shift(shift) })
     :day(date) => timesheet.entries_on(state.schedule, state.badges, date)
       .filter(entry => entry.shift > (after else 0))
-      .map(entry => Row { number: entry.shift, text: describe_entry(home, entry) })
+      .first_items(max_rows_in_a_page)
+      .map(entry => {
+        outcome = entry.outcome(state.absences, home.zone, wall_time)
+        Row { number: entry.shift, text: describe_entry(home, entry, outcome) }
+      })
     :swaps => state.swaps.pending.all()
       .after(after)
       .to_list()
@@ -58,7 +62,7 @@ pub fn run(state: State, home: Home, listing: Listing, after: Int?, now: Moment)
     :visits => state.visits.all()
       .before(after)
       .reversed()
-      .limit(max_visits_in_a_page)
+      .limit(max_rows_in_a_page)
       .to_list()
       .map(((number, visit)) => {
         outcome = if visit.verdict.admits() { "admitted" } else { "refused" }
@@ -117,13 +121,13 @@ fn describe_shift(shift: Shift) -> Text {
   "{text} backups {shift.backups.wait} {shift.backups.names.join(" ")}"
 }
 
-fn describe_entry(home: Home, entry: Entry) -> Text {
+fn describe_entry(home: Home, entry: Entry, outcome: Outcome) -> Text {
   starts = calendar.moment_of(home.zone, entry.starts)
   ends = calendar.moment_of(home.zone, entry.ends)
-  var text = "{entry.attendance.assistant} {local(home, starts)} {local(home, ends)}"
-  if entry.attendance.has_arrived { text.add(" arrived") }
-  if entry.attendance.cover is some(name) { text.add(" covered by {name}") }
-  if entry.is_cancelled { text.add(" cancelled") }
+  var text = "{outcome.attendance.assistant} {local(home, starts)} {local(home, ends)}"
+  if outcome.attendance.has_arrived { text.add(" arrived") }
+  if outcome.attendance.cover is some(name) { text.add(" covered by {name}") }
+  if entry.is_cancelled { text.add(" cancelled") } else if outcome.is_away { text.add(" away") }
   text
 }
 

@@ -72,6 +72,8 @@ data Model {
   settled: Set<Int> = Set(),
   trades: Int = 0,  // how many were approved
   invitations: List<(Text, Int, Int)> = [],
+  absences: List<(Int, Int)> = [],  // A withdrawn one is (0, 0).
+  returned: Int = -day,
   finished: List<Row> = [],  // each is written down as its shift ends, and never touched again
 }
 
@@ -87,6 +89,10 @@ fn Model.knock(edit self, badge: Int) -> Text? {
   card = try @cards.get(badge)
   if not card.works { return none }
   (name, now) = (copy card.holder, @now)
+
+  is_invited = @invitations.any(((guest, from, until)) => guest == name and from <= now < until)
+  as_guest: Text? = if is_invited { "{name} is here, as invited." } else { none }
+  if @absences.any(((from, until)) => from <= now < until) { return as_guest }
 
   var is_on_shift = false
   for edit slot in @slots {
@@ -106,9 +112,8 @@ fn Model.knock(edit self, badge: Int) -> Text? {
       or @holds(slot.assistant, slot.covered)
       or queue.any(backup => @holds(backup, slot.covered))
     if queue.has(name) and slot.covered == badge { kept.push(i) }
-    if not is_attended and queue.first_items((now - slot.starts) / max(slot.wait, 1)).has(name) {
-      open.push(i)
-    }
+    waited = now - max(slot.starts, @returned)
+    if not is_attended and queue.first_items(waited / max(slot.wait, 1)).has(name) { open.push(i) }
   }
 
   choices = if kept.is_empty() { open } else { kept }
@@ -117,8 +122,7 @@ fn Model.knock(edit self, badge: Int) -> Text? {
     return "{name} is here to cover for {@slots[i].assistant}."
   }
 
-  is_invited = @invitations.any(((guest, from, until)) => guest == name and from <= now < until)
-  if is_invited { "{name} is here, as invited." } else { none }
+  as_guest
 }
 
 fn Model.row(self, slot: Slot) -> Row {
@@ -132,11 +136,30 @@ fn Model.row(self, slot: Slot) -> Row {
     if name != slot.assistant and @holds(name, slot.covered) { line.add(" covered by {name}") }
   }
 
-  if slot.is_cancelled { line.add(" cancelled") }
+  is_away = @absences.any(((from, until)) => max(from, slot.starts) < min(until, slot.ends))
+  if slot.is_cancelled { line.add(" cancelled") } else if is_away { line.add(" away") }
   Row { date: slot.date, shift: slot.shift, line }
 }
 
 fn Model.wait(edit self, minutes: Int) {
+  (from, to) = (@now, @now + minutes)
+  for end in @absences.map(((_, until)) => until).filter(until => from < until <= to).sorted() {
+    @pass(end - @now)
+    @come_home()
+  }
+
+  @pass(to - @now)
+}
+
+fn Model.come_home(edit self) {
+  now = @now
+  @returned = now
+  for edit slot in @slots {
+    if now < slot.ends { slot = Slot { ..slot, arrived: 0, covered: 0 } }
+  }
+}
+
+fn Model.pass(edit self, minutes: Int) {
   ending = @slots.filter(slot => @now < slot.ends <= @now + minutes).map(slot => @row(slot))
   @finished.append(ending)
   @now += minutes
@@ -224,7 +247,7 @@ fn Model.set_backups(edit self, edit rng: random.Rng, near: Slot) -> (Text, Bool
 // Makes a random change that an ordinary week doesn't have.
 fn Model.disrupt(edit self, edit rng: random.Rng) -> (Text, Bool) {
   nearby = @nearby()
-  match (rng.below(10), rng.choice(nearby)) {
+  match (rng.below(14), rng.choice(nearby)) {
     (0, some(near)) => @set_cancelled(near, true)
     (1, some(near)) =>
       @set_cancelled(nearby.first_where(slot => slot.is_cancelled) else near, false)
@@ -241,6 +264,11 @@ fn Model.disrupt(edit self, edit rng: random.Rng) -> (Text, Bool) {
     }
     // Otherwise few of these shifts would have anyone to cover them.
     (5..=8, some(near)) => @set_backups(edit rng, near)
+    (9 | 10, _) => {
+      from = max(@week.shown(@now) + 5 * (rng.below(24) - 8), 0)
+      @go_away(from, from + 5 * rng.below(30))
+    }
+    (11, _) if not @absences.is_empty() => @come_back(max(@absences.size - rng.below(2), 1))
     else => {
       first = max(@week.shown(@now) + 15 * (rng.below(12) - 6), 0)
       @add_extra_shift(people[rng.below(5)], first, 15 * (1 + rng.below(24)))
@@ -319,6 +347,21 @@ fn Model.set_hours(edit self, slot: Slot, hours: (Int, Int)?) -> (Text, Bool) {
   @slots[i] = Slot { ..slot, starts, ends }
   if starts - @now > 15 { @slots[i] = Slot { ..@slots[i], arrived: 0, covered: 0 } }
   (line, true)
+}
+
+fn Model.go_away(edit self, from: Int, until: Int) -> (Text, Bool) {
+  (begins, ends) = (@week.first_showing(from), @week.first_showing(until))
+  is_allowed = begins < ends and @now < ends
+  if is_allowed { @absences.push((max(begins, @now), ends)) }
+  ("AWAY {@week.local_text(from)} {@week.local_text(until)}", is_allowed)
+}
+
+fn Model.come_back(edit self, id: Int) -> (Text, Bool) {
+  (from, until) = @absences[id - 1]
+  if until <= @now { return ("BACK {id}", false) }
+  @absences[id - 1] = if @now < from { (0, 0) } else { (from, @now) }
+  if from <= @now { @come_home() }
+  ("BACK {id}", true)
 }
 
 fn Model.add_shift(edit self, name: Str, first: Int, length: Int) -> (Text, Bool) {
@@ -425,7 +468,7 @@ test "those weeks leave every kind of row" {
   rows = List
     .filled_by(10, seed => compare(week, u64(seed), is_disrupted: true))
     .flat_map(story => story.finished)
-  for ending in ["arrived", "covered by", "cancelled"] {
+  for ending in ["arrived", "covered by", "cancelled", "away", "arrived away"] {
     expect (ending, rows.count(row => row.line.contains(ending)) >= 10) == (ending, true)
   }
 }

@@ -1,6 +1,6 @@
 // Weeks that aren't ordinary, through the real main. The times here are in January 2027, in London.
 import time
-import server/scenarios { checkpoint, move_clock, power_loss, start }
+import server/scenarios { checkpoint, move_clock, power_loss, set_disk_fault, start }
 import ./main
 import ./rejection { Rejection }
 import ./scene { knock, owner, request, send }
@@ -138,6 +138,77 @@ test "an extra shift works like any other on its date, and then counts as droppe
     ])
     expect_row("13", "2 Bo 2027-01-13T22:00 2027-01-14T07:00 covered by Cy")
     expect_refused("20T22:00:00", :bo)
+  })
+}
+
+test "while the owner is away, only he and his guests get in, and the turns count from his return" {
+  with_household(() => {
+    expect owner("AWAY 2027-01-11T10:00 2027-01-12T12:00") == "OK 1"
+    expect owner("INVITE Cy 2027-01-11T11:00 2027-01-11T12:00") == "OK 1"
+    expect_admitted("11T09:00:00", :ann, on_shift)
+    set_clock("11T09:30:00")
+    power_loss()
+    start([])
+
+    expect_refused("11T10:00:00", :ann)
+    expect_refused("11T11:00:00", :bo)
+    expect_admitted("11T11:00:01", :cy, ", as invited")
+    expect knock(4711) == "ADMIT Welcome home."
+
+    expect_refused("12T11:59:59", :ann)
+    expect_refused("12T12:14:59", :bo)
+    expect_refused("12T12:29:59", :cy)
+    expect_admitted("12T12:30:00", :cy, for_ann)
+    expect_row("11", "1 Ann 2027-01-11T09:00 2027-01-11T17:00 arrived away")
+    expect_row("12", "1 Ann 2027-01-12T09:00 2027-01-12T17:00 covered by Cy away")
+  })
+}
+
+test "an absence begins no earlier than now, and ends when the owner says that he's back" {
+  with_household(() => {
+    expect_admitted("11T09:00:00", :ann, on_shift)
+    set_clock("11T10:00:00")
+    expect owner("AWAY 2027-01-04T00:00 9999-12-31T23:59") == "OK 1"
+    expect owner("LIST away") == "OK\n1 2027-01-11T10:00 9999-12-31T23:59"
+    expect_row("05", "1 Ann 2027-01-05T09:00 2027-01-05T17:00")
+
+    set_clock("11T14:00:00")
+    expect_answers("owner", [
+      ("BACK 1", "OK"),
+      ("BACK 1", Rejection.missing.line()),
+      ("LIST away", "OK"),
+    ])
+    expect_row("11", "1 Ann 2027-01-11T09:00 2027-01-11T17:00 away")
+    expect_row("12", "1 Ann 2027-01-12T09:00 2027-01-12T17:00")
+    expect_refused("11T14:14:59", :bo)
+    expect_admitted("11T14:15:00", :bo, for_ann)
+  })
+}
+
+test "absences overlap or are withdrawn, and the staff can only go on swapping" {
+  with_household(() => {
+    expect_answers("owner", [
+      ("AWAY 2027-01-11T08:30 2027-01-11T10:00", "OK 1"),
+      ("AWAY 2027-01-11T09:30 2027-01-11T11:00", "OK 2"),
+      ("AWAY 2027-01-12T08:00 2027-01-12T18:00", "OK 3"),
+      ("BACK 3", "OK"),
+    ])
+    forbidden = Rejection.forbidden.line()
+    expect_answers("staff", [
+      ("BACK 1", forbidden),
+      ("CANCEL 1 2027-01-12", forbidden),
+      ("LIST away", forbidden),
+      ("SWAP 1 2027-01-11 Cy", "OK 1"),
+    ])
+    expect_refused("11T10:30:00", :ann)
+    expect_refused("11T11:14:59", :bo)
+    expect_admitted("11T11:15:00", :bo, for_ann)
+    expect_row("12", "1 Ann 2027-01-12T09:00 2027-01-12T17:00")
+
+    set_clock("11T11:30:00")
+    set_disk_fault(:error, optional: true)
+    set_clock("11T12:00:00")
+    expect send(request("owner", "REVOKE 1003", skew: -3_600)).starts_with("CLOCK")
   })
 }
 

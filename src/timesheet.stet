@@ -2,6 +2,7 @@
 // shift ended, so it follows the owner until then, and stays as it is afterwards.
 import time { Date, TimeOfDay }
 import zone { LocalTime, Zone }
+import ./absences { Absences, Return, has_returned_since }
 import ./badges { Badges }
 import ./calendar { WallTime }
 import ./schedule { Amendment, Attendance, Schedule, Shift }
@@ -13,6 +14,24 @@ pub data Entry {
   ends: LocalTime,
   attendance: Attendance,
   is_cancelled: Bool,
+  since: Return?,  // the owner's last return before anyone came
+}
+
+// A row as it's listed.
+pub data Outcome { attendance: Attendance, is_away: Bool }
+
+// Takes in the owner's absences. One that ends after the shift, or with it, leaves its arrivals.
+pub fn Entry.outcome(self, absences: Absences, home_zone: Zone, now: WallTime) -> Outcome {
+  first = calendar.reached(home_zone, calendar.moment_of(home_zone, @starts))
+  last = calendar.reached(home_zone, calendar.moment_of(home_zone, @ends) - 1us)
+  Outcome {
+    attendance: if has_returned_since(@since, absences.last_return(min(last, now))) {
+      Attendance { ..@attendance, has_arrived: false, cover: none }
+    } else {
+      @attendance
+    },
+    is_away: absences.is_away_within(first, last),
+  }
 }
 
 // Returns none unless the shift begins on that date, and was in the schedule as it ended.
@@ -26,9 +45,9 @@ pub fn entry(schedule: Schedule, badges: Badges, id: Id, date: Date) -> Entry? {
   if dropped?.at is some(at) and at < end { return none }
 
   backups = schedule.backups_until(id, end) else shift.backups
-  attendance = schedule.events_of(id, date)
-    .attendance(shift.assistant, backups, badge => badges.holder_until(badge, end))
-  Entry { shift: id, starts, ends, attendance, is_cancelled }
+  events = schedule.events_of(id, date)
+  attendance = events.attendance(shift.assistant, backups, badge => badges.holder_until(badge, end))
+  Entry { shift: id, starts, ends, attendance, is_cancelled, since: events.since }
 }
 
 // These are in the order of their shifts' numbers.

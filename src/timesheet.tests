@@ -13,7 +13,14 @@ fn worked_monday() -> Desk {
 const as_worked = "OK\n1 Ann 2027-03-01T08:00 2027-03-01T16:00 arrived covered by Bo"
 
 // Each of these would change that row while its shift is under way.
-const changes: [Str] = ["REVOKE 11", "REVOKE 12", "BACKUPS 1", "DROP 1", "SHIFT Cy mon 08:00 16:00"]
+const changes: [Str] = [
+  "REVOKE 11",
+  "REVOKE 12",
+  "BACKUPS 1",
+  "DROP 1",
+  "SHIFT Cy mon 08:00 16:00",
+  "AWAY 2027-03-01T00:00 2027-03-01T23:00",
+]
 
 test "a change counts in a shift's last millisecond, and not once it has ended" {
   var desk = worked_monday()
@@ -32,6 +39,37 @@ test "a row follows the owner until its date's new hours end, and not its usual 
   desk.ok(changes[each(0..4)])
   desk.now = moment("03-02T00:00:00")
   expect (desk.send("LIST 2027-03-01") == as_worked.replace("16:00", ends)) == is_over
+}
+
+test "a return takes away a shift's arrivals in its last millisecond, and not once it has ended" {
+  var desk = worked_monday()
+  desk.ok("AWAY 2027-03-01T12:00 2027-03-02T00:00")
+  is_over = each(false, true)
+  desk.now = moment("03-01T16:00:00") - if is_over { 0ms } else { 1ms }
+  desk.ok("BACK 1")
+  row = if is_over { as_worked } else { "OK\n1 Ann 2027-03-01T08:00 2027-03-01T16:00" }
+  expect desk.send("LIST 2027-03-01") == "{row} away"
+
+  desk.home.zone =
+    tzdata.load(each("Europe/London", "America/New_York", "Asia/Tokyo")) else panic("not a zone")
+  desk.now = moment("03-03T00:00:00")
+  expect desk.send("LIST 2027-03-01") == "{row} away"
+}
+
+test "a row is only away if an absence takes in some of its hours, and it isn't cancelled" {
+  var desk =
+    Desk(["SHIFT Ann sun 00:00 02:00", "SHIFT Bo sun 01:15 07:00", "SHIFT Cy sun 00:00 07:00"])
+
+  // The clocks skip from 01:00 to 02:00, so the first two shifts meet at 02:00.
+  (period, away) =
+    each(("00:30 _01:45", [1, 3]), ("01:30 _03:00", [2, 3]), ("07:00 _08:00", [0, 0]))
+  desk.ok("AWAY _{period}".replace("_", "2027-03-28T"))
+  for i, row in desk.send("LIST 2027-03-28").lines() {
+    expect row.ends_with(" away") == (i > 0 and away.has(i))
+  }
+
+  desk.ok("CANCEL 3 2027-03-28")
+  expect desk.send("LIST 2027-03-28").ends_with("T07:00 cancelled")
 }
 
 test "an arrival or a cover that had stopped counting doesn't come back later" {
