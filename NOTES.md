@@ -21,7 +21,7 @@
 
 ## Other rules
 - On the night that the clocks change, a time that's skipped means the moment of the jump, and one that comes twice means the first. A finished row shows a skipped time by the zone that the server has now.
-- A shift is over when the server's clock says so, for the listing as for the door. So is an absence, even one that `BACK` ended.
+- A shift is over when the server's clock says so, for the listing as for the door. An absence begins and ends by that clock too, so setting it back by over a minute can put off an `AWAY` or a `BACK` until it catches up.
 - An absence keeps its times by the home's clocks if the server is given another zone, as a shift does.
 - Each absence that ends stops the earlier arrivals counting, even if another that overlaps it goes on. One that's withdrawn changes nothing, and a shift that ends together with an absence keeps its arrivals.
 - `LIST shifts` gives an extra shift's usual hours, whatever `HOURS` has set, and lists it while it's cancelled.

@@ -32,11 +32,18 @@ AbsenceIndexes is store.Indexes<Id, Absence> {
 pub type Absences {
   pub readonly given: store.Table<Id, Absence, store.InMemory, AbsenceIndexes> = store.Table(),
   pub readonly last_id: Id = 0,
+  changed_at: Moment? = none,
 }
 
 pub Absences is store.Tables
 
 pub fn Absences.new() -> Absences { Absences {} }
+
+// The store's time stands still through a step back of up to a minute, so an AWAY or a BACK can be
+// dated ahead of the clock. Whatever reads the clock goes by this, or it would miss that command.
+pub fn Absences.catch_up(self, now: Moment) -> Moment {
+  if @changed_at is some(at) and now < at <= now + 1m { at } else { now }
+}
 
 pub fn Absences.is_away(self, now: WallTime) -> Bool {
   claim result == any id: Id {
@@ -105,6 +112,7 @@ pub fn Absences.add(
     fail Rejection.full
   }
 
+  @changed_at = now
   @last_id += 1
   @given.insert(@last_id, Absence {
     from: if begins <= now { present } else { Stamp { wall: calendar.wall_time(from) } },
@@ -115,12 +123,15 @@ pub fn Absences.add(
 }
 
 // Ends it now, or withdraws it if it hasn't begun.
-pub fn Absences.end(edit self, id: Id, now: Stamp) {
+pub fn Absences.end(edit self, home_zone: Zone, id: Id, now: Moment) {
+  present = calendar.stamp_of(home_zone, now)
   absence = @given.get(id) else fail Rejection.missing
-  if absence.until.wall <= now.wall { fail Rejection.missing }
-  if now.wall < absence.from.wall {
+  if absence.until.wall <= present.wall { fail Rejection.missing }
+
+  @changed_at = now
+  if present.wall < absence.from.wall {
     @given.remove(id)
   } else {
-    @given.put(id, Absence { ..absence, until: now })
+    @given.put(id, Absence { ..absence, until: present })
   }
 }

@@ -196,7 +196,7 @@ pub fn run(edit state: State, home: Home, command: Command, now: Moment) -> Text
     }
     :uninvite(id) => state.invitations.withdraw(id)
     :go_away(from, until) => return "OK {state.absences.add(home.zone, from, until, now)}"
-    :come_back(id) => state.absences.end(id, calendar.stamp_of(home.zone, now))
+    :come_back(id) => state.absences.end(home.zone, id, now)
   }
 
   "OK"

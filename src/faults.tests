@@ -323,3 +323,19 @@ test "whatever fails, a swap is approved whole or not at all, and a confirmed on
     expect owner("LIST 2027-03-02").contains("3 Ann") == was_approved
   })
 }
+
+test "whatever fails, a confirmed CANCEL or AWAY holds, and ends an arrival that races with it" {
+  (line, undoing) = each(
+    ("CANCEL 1 2027-03-01", "RESTORE 1 2027-03-01"),
+    ("AWAY 2027-03-01T00:00 2027-03-02T00:00", "BACK 1"),
+  )
+  with_household(() => {
+    replies = simulate(() => tasks.map_index(3, i => if i == 1 { owner(line) } else { knock(11) }))
+    if replies[1].starts_with("OK") {
+      expect knock(11) == "REFUSE Ann is at the door, but isn't due now."
+      expect owner(undoing) == "OK" and not owner("LIST 2027-03-01").contains("arrived")
+    }
+
+    expect knock(1) == "ADMIT Welcome home."
+  })
+}

@@ -21,6 +21,9 @@ data Row { number: Int, text: Text }
 // Lists the rows that come after the one with this number.
 pub fn run(state: State, home: Home, listing: Listing, after: Int?, now: Moment) -> Text {
   wall_time = calendar.reached(home.zone, now)
+
+  // This depends on the absences, so no listing for the staff may use it.
+  caught_up = calendar.reached(home.zone, state.absences.catch_up(now))
   page(match listing {
     :badges => state.badges.issued.all().after(after).to_list().map(((number, issued)) => {
       Row {
@@ -37,7 +40,7 @@ pub fn run(state: State, home: Home, listing: Listing, after: Int?, now: Moment)
       .filter(entry => entry.shift > (after else 0))
       .first_items(max_rows_in_a_page)
       .map(entry => {
-        outcome = entry.outcome(state.absences, home.zone, wall_time)
+        outcome = entry.outcome(state.absences, home.zone, caught_up)
         Row { number: entry.shift, text: describe_entry(home, entry, outcome) }
       })
     :swaps => state.swaps.pending.all()
@@ -53,7 +56,7 @@ pub fn run(state: State, home: Home, listing: Listing, after: Int?, now: Moment)
         period = "{local(home, invitation.from)} {local(home, invitation.until)}"
         Row { number, text: "{invitation.guest} {period}" }
       })
-    :absences => state.absences.unfinished(wall_time)
+    :absences => state.absences.unfinished(caught_up)
       .filter(((number, _)) => number > (after else 0))
       .map(((number, absence)) => {
         (from, until) = (absence.from.moment(home.zone), absence.until.moment(home.zone))

@@ -212,6 +212,24 @@ test "absences overlap or are withdrawn, and the staff can only go on swapping" 
   })
 }
 
+test "AWAY and BACK count at once, whatever the disk does, when the clock has just stepped back" {
+  is_back = each(false, true)
+  with_household(() => {
+    expect_admitted("11T10:00:00", :ann, on_shift)
+    move_clock(-50s)
+
+    // These have the store's time, which a CLOCK reply would have told their sender.
+    expect send(request("owner", away, skew: 50)) == "OK 1"
+    if is_back { expect send(request("owner", "BACK 1", skew: 50)) == "OK" }
+    expect (owner("LIST away") == "OK") == is_back
+    expect owner("LIST 2027-01-11").contains("arrived") != is_back
+
+    set_disk_fault(each(:ok, :full, :error, :slow(5s)), optional: true)
+    _ = send(request("owner", "DECLINE 9", skew: 50))
+    expect knock(1001).starts_with("ADMIT") == is_back
+  })
+}
+
 const away = "AWAY 2027-01-11T08:00 2027-01-12T12:00"
 
 test "a repeated check keeps its first answer, and a repeated command doesn't run again" {

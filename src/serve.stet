@@ -109,7 +109,7 @@ fn respond(caller: Caller, home: Home) {
 // starts again.
 fn check(caller: Caller, home: Home, knock: Knock) {
   deadline = Clock.monotonic() + save_timeout
-  var now = knock.heard
+  var now = database.state().absences.catch_up(knock.heard)
   loop {
     waiting = Unsaved.waiting()
     expected = dry_run(home, waiting, knock, now)
