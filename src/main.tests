@@ -440,13 +440,28 @@ fn expect_old_listings() {
   }
 }
 
-test "older data lists what its own build listed, and its finished rows then stay" {
+fn with_old_data(steps: fn()) {
   paths = old_data.map(file => "data/{file.0}")
   files = List.filled_by(paths.size, i => (paths[i][..], old_data[i].1))
-  scenarios.run(main, settings: scene.settings, files: files, () => {
+  scenarios.run(main, settings: scene.settings, files: files, steps)
+}
+
+test "older data lists what its own build listed, and its finished rows then stay" {
+  with_old_data(() => {
     expect_old_listings()
     order(["REVOKE 11", "REVOKE 14", "BACKUPS 2", "DROP 1", "DROP 2", "SHIFT Ed thu 09:00 17:00"])
+    order(["AWAY 2026-01-01T00:00 2027-04-01T00:00", "BACK 1"])
     start([])
     expect_old_listings()
+  })
+}
+
+test "an arrival that an older build saved counts until the owner has been away and come back" {
+  with_old_data(() => {
+    set_clock("01-07T11:00:00")
+    order(["AWAY 2027-01-07T11:01 2027-01-07T11:02"])
+    expect owner("LIST 2027-01-07").contains("11:07 arrived away\n")
+    set_clock("01-07T11:02:00")
+    expect owner("LIST 2027-01-07").count("11:07 away") == 3
   })
 }

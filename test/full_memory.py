@@ -1,6 +1,8 @@
 #!/usr/bin/env python3
 """Fills the built server's memory, and checks that the owner can still shut people out, and is told
 when a visit isn't saved."""
+import datetime
+
 from harness import client, exchange, expect_all, failing_writes, seal, start, wait_until_revoked
 
 EVERY_DAY = "mon,tue,wed,thu,fri,sat,sun 00:00 00:00"
@@ -61,15 +63,22 @@ try:
     ):
         expect_all("owner", [command], "OK")
 
+    later = datetime.date.today() + datetime.timedelta(days=7)
     for command, admitted in (
         ("UNINVITE 1", (1, 11, 12)),
         ("BACKUPS 1", (1, 11, 12)),
+        (f"CANCEL 1 {later}", (1, 11, 12)),
         ("REVOKE 11", (1, 12)),
         ("DROP 2", (1,)),
     ):
         fill_memory()
         assert ask_once([command]) == ["OK"], command
         expect_door(*admitted)
+
+    expect_all("keypad", ["CHECK 100"], "ADMIT")
+    fill_memory()
+    assert ask_once(["AWAY 2000-01-01T00:00 9999-12-31T23:59"]) == ["OK 1"]
+    expect_all("keypad", ["CHECK 100"], "REFUSE")
 
     fill_memory()
     for badge in (1, 11, 12, 99):
@@ -84,6 +93,7 @@ try:
     server.kill()
     server.wait()
     server = start()
+    assert client("BACK", "1") == "OK\n" and " cancelled\n" in client("LIST", str(later))
     expect_door(1)
     assert not is_warned_of(1)
     assert client("LIST", "shifts").startswith(f"OK\n1 Ann {EVERY_DAY}\n3 ")

@@ -8,6 +8,7 @@ import time
 from harness import PORT, client, exchange, expect_all, seal, start
 
 VISITS = int(os.environ.get("VISITS", 2_000))  # Pass over 100,000 to fill the list of visits too.
+ABSENCES = int(os.environ.get("ABSENCES", 2_000))  # These are finished ones, which have no limit.
 
 
 def fill(command, count):
@@ -33,8 +34,19 @@ try:
     expect_all("owner", [f"BACKUPS {1_001 + i} 1440 {backups}" for i in range(1_000)], "OK")
     fill(lambda i: f"INVITE {name(100 + i)} 2000-01-01T00:00 9999-12-31T23:59", 1_000)
     fill(lambda i: f"SWAP {1_001 + i % 1_000} {later} {name(1)}", 1_000)
-    for what in ("badges", "shifts", "swaps", "invitations", "visits", later):
+    for command in ("HOURS {} {} 22:00 07:00", "CANCEL {} {}", "RESTORE {} {}"):
+        expect_all("owner", [command.format(1_001 + i, later) for i in range(1_000)], "OK")
+
+    for first in range(1, ABSENCES, 1_000):
+        expect_all("owner", ["AWAY 2000-01-01T00:00 9999-12-31T23:59"] * 1_000, "OK")
+        expect_all("keypad", ["CHECK 100"], "REFUSE")
+        expect_all("owner", [f"BACK {first + i}" for i in range(1_000)], "OK")
+    fill(lambda _: "AWAY 9999-01-01T00:00 9999-12-31T23:59", 1_000)
+
+    for what in ("badges", "shifts", "swaps", "invitations", "away", "visits", later):
+        began = time.monotonic()
         assert "\nMORE " in client("LIST", str(what)), what
+        print(f"LIST {what} was answered in {time.monotonic() - began:.2f} s")
 
     with socket.socket(socket.AF_INET, socket.SOCK_DGRAM) as stranger:
         forged = b"0" * 64 + seal("keypad", "CHECK 1")[64:].encode()
