@@ -84,18 +84,58 @@ pub fn Absences.last_return(self, now: WallTime) -> Return? {
     }
   }
 
-  wall =
-    try @given.all_by(it => it.until).through(now).reversed().limit(1).values().first()?.until.wall
-  @given
-    .all_with_key(it => it.until, wall)
-    .to_list()
-    .map(((id, each)) => Return { at: each.until, absence: id })
-    .max()
+  ending = @given.all_with_key(it => it.until, try @last_end(now)).to_list()
+  ending.map(((id, each)) => Return { at: each.until, absence: id }).max()
+}
+
+fn Absences.last_end(self, now: WallTime) -> WallTime? {
+  claim if result is some(last) {
+    last <= now and any id: Id { @given.row(id)?.until.wall == last }
+  }
+
+  claim every id: Id {
+    if @given.row(id) is some(each) and each.until.wall <= now {
+      result is some(last) and each.until.wall <= last
+    }
+  }
+
+  @given.all_by(it => it.until).through(now).reversed().limit(1).values().first()?.until.wall
 }
 
 // These are in the order of their numbers.
 pub fn Absences.unfinished(self, now: WallTime) -> List<(Id, Absence)> {
   @given.all_by(it => it.until).after(now).to_list().sorted_by(((id, _)) => id)
+}
+
+// Whether it has gained just that period, less any of it that's past, under a new number.
+pub spec fn Absences.has_added(
+  self,
+  was: Absences,
+  home_zone: Zone,
+  from: LocalTime,
+  until: LocalTime,
+  now: Moment,
+) -> Bool {
+  is_past = calendar.moment_of(home_zone, from) <= now
+  was.given.row(@last_id) is none
+    and @given.differs_only_at(was.given, @last_id)
+    and @given.row(@last_id) is some(added)
+    and added.from.wall
+      == (if is_past { calendar.reached(home_zone, now) } else { calendar.wall_time(from) })
+    and added.until == Stamp { wall: calendar.wall_time(until) }
+    and calendar.reached(home_zone, now) < added.until.wall
+}
+
+// Whether just that absence, which was unfinished, has been withdrawn or has ended now.
+pub spec fn Absences.has_ended(self, was: Absences, id: Id, now: Stamp) -> Bool {
+  @given.differs_only_at(was.given, id)
+    and was.given.row(id) is some(absence)
+    and now.wall < absence.until.wall
+    and if absence.from.wall <= now.wall {
+      @given.row(id) == Absence { ..absence, until: now }
+    } else {
+      @given.row(id) is none
+    }
 }
 
 pub fn Absences.add(
@@ -105,6 +145,13 @@ pub fn Absences.add(
   until: LocalTime,
   now: Moment,
 ) -> Id {
+  claim @has_same_past(old self, calendar.reached(home_zone, now))
+  claim if succeeds {
+    @has_added(old self, home_zone, from, until, now)
+  } else {
+    identical(self, old self)
+  }
+
   (begins, ends) = (calendar.moment_of(home_zone, from), calendar.moment_of(home_zone, until))
   if ends <= begins or ends <= now { fail Rejection.period }
   present = calendar.stamp_of(home_zone, now)
@@ -124,6 +171,13 @@ pub fn Absences.add(
 
 // Ends it now, or withdraws it if it hasn't begun.
 pub fn Absences.end(edit self, home_zone: Zone, id: Id, now: Moment) {
+  claim @has_same_past(old self, calendar.reached(home_zone, now))
+  claim if succeeds {
+    @has_ended(old self, id, calendar.stamp_of(home_zone, now))
+  } else {
+    identical(self, old self)
+  }
+
   present = calendar.stamp_of(home_zone, now)
   absence = @given.get(id) else fail Rejection.missing
   if absence.until.wall <= present.wall { fail Rejection.missing }
@@ -134,4 +188,19 @@ pub fn Absences.end(edit self, home_zone: Zone, id: Id, now: Moment) {
   } else {
     @given.put(id, Absence { ..absence, until: present })
   }
+}
+
+// Whether each absence that began or ended before `now` is the same in `other`, up to `now`.
+spec fn Absences.has_past_in(self, other: Absences, now: WallTime) -> Bool {
+  every id: Id {
+    if @given.row(id) is some(each) and each.until.wall < now {
+      other.given.row(id) == each
+    } else if @given.row(id) is some(each) and each.from.wall < now {
+      other.given.row(id) is some(same) and same.from == each.from and same.until.wall >= now
+    }
+  }
+}
+
+pub spec fn Absences.has_same_past(self, was: Absences, now: WallTime) -> Bool {
+  @has_past_in(was, now) and was.has_past_in(self, now)
 }

@@ -6,10 +6,10 @@ import ./door { Home }
 import ./invitations { Invitation }
 import ./protocol { Command }
 import ./rejection { Rejection }
-import ./schedule { Shift }
+import ./schedule { Amendment, Shift }
 import ./state { State }
 import ./swaps { Slot }
-import ./timesheet { entry, if_over }
+import ./timesheet { Entry, entry, if_over }
 import ./values { Id }
 import ./wire { Request }
 
@@ -100,6 +100,27 @@ pub fn run(edit state: State, home: Home, command: Command, now: Moment) -> Text
     }
   }
 
+  // Nor does it change what the owner's absences make of such a row.
+  claim every row: Entry {
+    if calendar.moment_of(home.zone, row.ends) <= now
+        and row.outcome(
+          old state.absences,
+          home.zone,
+          calendar.reached(home.zone, now),
+        ) returns before
+        and row.outcome(state.absences, home.zone, calendar.reached(home.zone, now)) returns after {
+      after == before
+    }
+  } by {
+    timesheet.outcome_is_settled(
+      row,
+      old state.absences,
+      state.absences,
+      home.zone,
+      calendar.reached(home.zone, now),
+    )
+  }
+
   // It takes a badge at the door to call off the backups. No command makes anyone count as having
   // come, even if they once did.
   claim every id: Id, date: Date, back: Return? {
@@ -109,6 +130,13 @@ pub fn run(edit state: State, home: Home, command: Command, now: Moment) -> Text
         and (old state).is_possible() {
       after.adds_no_arrival(before)
     }
+  }
+
+  // That goes for a cancelled date too, so RESTORE finds nobody there.
+  claim every id: Id, date: Date {
+    (before, after) = ((old state).schedule.events_of(id, date), state.schedule.events_of(id, date))
+    (after.arrived is none or after.arrived == before.arrived)
+      and (after.covered is none or after.covered == before.covered)
   }
 
   claim if (old state).is_possible() { state.is_possible() } by {
@@ -134,6 +162,32 @@ pub fn run(edit state: State, home: Home, command: Command, now: Moment) -> Text
   }
 
   claim if succeeds and command is :uninvite(id) { state.invitations.given.row(id) is none }
+
+  // CANCEL, RESTORE and HOURS each set one thing about one date, and no other command does.
+  claim if succeeds and command is :cancel(slot) | :restore(slot) | :set_hours(slot, _) {
+    was = (old state).schedule.amendment_of(slot.shift, slot.date)
+    state.schedule.amendments.differs_only_at(
+      old state.schedule.amendments,
+      (slot.shift, slot.date),
+    )
+      and state.schedule.amendment_of(slot.shift, slot.date)
+        == if command is :set_hours(_, hours) {
+          Amendment { ..was, hours }
+        } else {
+          Amendment { ..was, is_cancelled: command is :cancel(_) }
+        }
+  } else {
+    identical(state.schedule.amendments, old state.schedule.amendments)
+  }
+
+  // AWAY adds one absence, BACK ends or withdraws one, and no other command changes any.
+  claim if succeeds and command is :go_away(from, until) {
+    state.absences.has_added(old state.absences, home.zone, from, until, now)
+  } else if succeeds and command is :come_back(id) {
+    state.absences.has_ended(old state.absences, id, calendar.stamp_of(home.zone, now))
+  } else {
+    identical(state.absences, old state.absences)
+  }
 
   // A dropped shift leaves the schedule that the door reads.
   claim if succeeds and command is :drop_shift(id) { state.schedule.shifts.row(id) is none }

@@ -190,6 +190,17 @@ pub fn check(edit state: State, home: Home, knock: Knock, now: Moment) -> Answer
     }
   }
 
+  // While the owner is away, it takes an invitation, and that's nobody's arrival.
+  claim if not is_owner
+      and earlier is none
+      and is_away(old state, home, now)
+      and result is :admit(_, verdict) {
+    issued is some(row)
+      and (old state).invitations.admit(row.holder, now)
+      and verdict == :invited(row.holder)
+      and identical(state.schedule, old state.schedule)
+  }
+
   // A check changes no badge, swap, invitation or absence, and in the schedule only notes who came.
   claim identical(state.badges, old state.badges)
     and identical(state.swaps, old state.swaps)
@@ -262,6 +273,25 @@ pub fn check(edit state: State, home: Home, knock: Knock, now: Moment) -> Answer
 
   state.add_visit(Visit { request, badge, sent: first_sent, at: now, verdict })
   answer_with(verdict, first_sent)
+}
+
+// Whoever came for a duty before an absence ended keeps nobody out once it has. Its first backup
+// gets in after one wait, by `somebody_can_cover`.
+pub proof fn earlier_arrivals_keep_nobody_out(
+  state: State,
+  home: Home,
+  absence: Id,
+  id: Id,
+  date: Date,
+  now: Moment,
+) {
+  claim if state.absences.given.row(absence)?.until.wall is some(end)
+      and end <= calendar.reached(home.zone, now)
+      and (if state.schedule.events_of(id, date).since is some(earlier) { earlier.at.wall < end })
+      and state.absences.last_return(calendar.reached(home.zone, now)) returns back
+      and state.schedule.duty(state.badges, home.zone, id, date, back) returns some(duty) {
+    not duty.has_arrived and duty.cover is none
+  }
 }
 
 // One copy of a request: its timestamp, and the server's time as it's heard and as it's decided.

@@ -122,6 +122,17 @@ pub Schedule is store.Tables
 pub fn Schedule.new() -> Schedule { Schedule {} }
 
 pub fn Schedule.add(edit self, take shift: Shift, now: WallTime) -> Id {
+  claim if fails { identical(self, old self) }
+
+  // It only ever makes room by taking out an extra shift that's over.
+  claim every id: Id {
+    if old @shifts.row(id) is some(was) and not identical(@shifts.row(id), old @shifts.row(id)) {
+      was.date is some(date)
+        and (old self).hours_of(id, date) is some((_, ends))
+        and calendar.wall_time(ends) <= now
+    }
+  }
+
   if shift.date is some(date) {
     (_, ends) = shift.hours_on(date, none) else fail Rejection.period
     if calendar.wall_time(ends) <= now { fail Rejection.period }
@@ -155,13 +166,32 @@ fn Schedule.retire(edit self, id: Id, now: WallTime) {
   @dropped.insert(id, Dropped { shift, at: now })
 }
 
+spec fn Schedule.is_unfinished(self, id: Id, date: Date, now: WallTime) -> Bool {
+  @hours_of(id, date) is some((_, ends)) and now < calendar.wall_time(ends)
+}
+
+// Whether only one date has changed, which wasn't over and still isn't, and nobody has come for it.
+pub spec fn Schedule.has_amended(self, was: Schedule, id: Id, date: Date, now: WallTime) -> Bool {
+  identical(self, Schedule { ..was, events: @events, amendments: @amendments })
+    and @amendments.differs_only_at(was.amendments, (id, date))
+    and (identical(@events, was.events) or @has_forgotten_arrivals(was, id, date))
+    and was.is_unfinished(id, date, now)
+    and @is_unfinished(id, date, now)
+}
+
 pub fn Schedule.cancel(edit self, id: Id, date: Date, now: WallTime) {
+  claim succeeds == (old self).is_unfinished(id, date, now)
+  claim if succeeds { @has_amended(old self, id, date, now) } else { identical(self, old self) }
+
   _ = @unfinished_shift(id, date, now)
   @forget_arrivals(id, date)
   @amendments.put((id, date), Amendment { ..@amendment_of(id, date), is_cancelled: true })
 }
 
 pub fn Schedule.restore(edit self, id: Id, date: Date, now: WallTime) {
+  claim succeeds == (old self).is_unfinished(id, date, now)
+  claim if succeeds { @has_amended(old self, id, date, now) } else { identical(self, old self) }
+
   _ = @unfinished_shift(id, date, now)
   @amendments.put((id, date), Amendment { ..@amendment_of(id, date), is_cancelled: false })
 }
@@ -175,6 +205,12 @@ pub fn Schedule.set_hours(
   hours: Hours?,
   now: Moment,
 ) {
+  claim if succeeds {
+    @has_amended(old self, id, date, calendar.reached(home_zone, now))
+  } else {
+    identical(self, old self)
+  }
+
   shift = @unfinished_shift(id, date, calendar.reached(home_zone, now))
   (starts, ends) = shift.hours_on(date, hours) else fail Rejection.period
   if calendar.moment_of(home_zone, ends) <= now { fail Rejection.period }

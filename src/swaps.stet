@@ -259,6 +259,7 @@ pub fn Swaps.approve(
       events = schedule.events_of(shift, date)
       events == (old schedule).events_of(shift, date)
         or (events.arrived is none
+          and events.since == (old schedule).events_of(shift, date).since
           and (events.covered is none
             or events.covered == (old schedule).covering_badge(badges, shift, date)))
     }

@@ -83,3 +83,19 @@ pub spec fn if_ended(row: Entry?, reached: WallTime) -> Entry? {
 pub spec fn if_over(row: Entry?, home_zone: Zone, now: Moment) -> Entry? {
   if row is some(found) and calendar.moment_of(home_zone, found.ends) <= now { row } else { none }
 }
+
+// What the absences make of a shift that's over depends only on their past.
+pub proof fn outcome_is_settled(
+  row: Entry,
+  was: Absences,
+  after: Absences,
+  home_zone: Zone,
+  now: WallTime,
+) {
+  claim if after.has_same_past(was, now)
+      and calendar.wall_time(row.ends) <= now
+      and row.outcome(was, home_zone, now) returns before
+      and row.outcome(after, home_zone, now) returns later {
+    later == before
+  }
+}
