@@ -131,6 +131,14 @@ fn arrive(edit state: State, home: Home, badge: Badge, name: Name, now: Moment) 
     state.schedule.duties_admitting(state.badges, home.zone, back, name, now)
   }
 
+  // Without this, the proof that only someone who's due gets in needs the longer search.
+  prove if not duties.is_empty() {
+    not is_away(state, home, now)
+      and duty_at(state, home, duties[0].shift, duties[0].date, now) == duties[0]
+      and duties[0].admits(name, now)
+      and is_due(state, home, name, now)
+  }
+
   own_duties = duties.filter(duty => duty.is_worked_by(name, now))
   prove every duty in duties { own_duties.has(duty) == (name == duty.assistant) }
   for done, duty in own_duties {
