@@ -34,7 +34,9 @@ pub fn run(state: State, home: Home, listing: Listing, after: Int?, now: Moment)
     :shifts => state.schedule.shifts.all()
       .after(after)
       .to_list()
-      .filter(((number, _)) => not state.schedule.is_spent(number, wall_time))
+      .filter(
+        ((number, shift)) => shift.date is none or not state.schedule.is_spent(number, wall_time)
+      )
       .map(((number, shift)) => Row { number, text: describe_shift(shift) })
     :day(date) => timesheet.entries_on(state.schedule, state.badges, date)
       .filter(entry => entry.shift > (after else 0))
