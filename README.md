@@ -1,6 +1,6 @@
 # Care Shift Door Check
 
-A UDP server that tells a home keypad whether to admit a personal assistant, and what to announce indoors. It follows the owner's weekly shifts, the swaps that he approves and his invitations, and lets his backups in by turns when someone hasn't arrived. NOTES.md has the open questions.
+A UDP server that tells a home keypad whether to admit a personal assistant, and what to announce indoors. It follows the owner's weekly shifts, his changes to single dates, the swaps that he approves, his invitations and his absences, and lets his backups in by turns when someone hasn't arrived. NOTES.md has the open questions.
 
 ## Running it
 
@@ -36,10 +36,13 @@ The first line that applies decides.
 
 1. The owner's badge is admitted.
 2. A revoked or unknown badge is refused.
-3. A shift's assistant is admitted from 15 minutes before it until it ends. An approved swap changes who that is for one date. An assistant with two shifts in a row shows their badge for each, or the second one's backups become eligible.
-4. While nobody has arrived for a shift, its first backup is admitted after one wait, the second after two, and so on. An earlier backup stays eligible when the next one's turn begins. The one who comes can go in and out until the shift ends, and the others are called off. The late assistant still gets in.
-5. A guest is admitted during their invitation.
-6. Anyone else is refused.
+3. While the owner is away, a guest is admitted during their invitation, and anyone else is refused.
+4. A shift's assistant is admitted from 15 minutes before it until it ends. An approved swap changes who that is for one date, and a cancelled date admits nobody. An assistant with two shifts in a row shows their badge for each, or the second one's backups become eligible.
+5. While nobody has arrived for a shift, its first backup is admitted after one wait, the second after two, and so on. An earlier backup stays eligible when the next one's turn begins. The one who comes can go in and out until the shift ends, and the others are called off. The late assistant still gets in.
+6. A guest is admitted during their invitation.
+7. Anyone else is refused.
+
+When an absence ends, earlier arrivals stop counting for every shift that isn't over, and the backups' turns count from the owner's return or the shift's start, whichever is later. A date's arrivals also stop counting for good if it's cancelled, or if `HOURS` puts its start more than 15 minutes ahead.
 
 ## When it can't save
 
@@ -57,21 +60,29 @@ Dates and times are the home's, and a name is one word. A shift's date is the da
 | `BADGE badge name` | owner | Issues a badge to an assistant or a guest who has no other that works |
 | `REVOKE badge` | owner | Stops it for good. Its holder keeps their shifts, and can be issued a new one |
 | `SHIFT name mon,tue 22:00 07:00` | owner | Adds a weekly shift, which ends the next day unless the second time is later |
-| `DROP shift` | owner | Removes it, apart from its finished rows in `LIST date` |
+| `SHIFT name 2035-01-03 22:00 07:00` | owner | Adds an extra shift for that date alone. Once it's over, it counts as dropped |
+| `DROP shift` | owner | Removes a shift, apart from its finished rows in `LIST date` |
 | `BACKUPS shift minutes name…` | owner | Sets its wait and its backups, in order. `BACKUPS shift` clears them |
+| `CANCEL shift date` | owner | Cancels that date. It can't be swapped, but its proposals keep waiting |
+| `RESTORE shift date` | owner | Brings it back, with its hours and its approved swap |
+| `HOURS shift date 10:00 14:00` | owner | Sets that date's hours, as in `SHIFT`. `HOURS shift date` puts back the usual ones |
 | `SWAP shift date name` | staff, owner | Proposes that someone else works that date |
 | `SWAP shift date shift date` | staff, owner | Proposes a trade |
 | `APPROVE swap`, `DECLINE swap` | owner | Settles a proposal |
 | `INVITE name 2035-01-01T14:00 2035-01-01T16:00` | owner | Invites a badge holder |
 | `UNINVITE invitation` | owner | Withdraws that |
+| `AWAY 2035-02-01T10:00 2035-02-08T15:00` | owner | Adds an absence, which may overlap others. A start in the past becomes now |
+| `BACK absence` | owner | Ends it now, or withdraws it if it hasn't begun |
 | `LIST shifts`, `LIST swaps` | staff, owner | Lists shifts, or the swaps that await approval |
-| `LIST badges`, `LIST invitations`, `LIST visits`, `LIST date` | owner | Lists those, or a date's shifts and who came |
+| `LIST badges`, `LIST invitations`, `LIST away`, `LIST visits`, `LIST date` | owner | Lists those, the unfinished absences, or a date's shifts and who came |
 
 A command is answered with `OK`, `OK number` for something new, or `ERR word explanation`. A listing is `OK` and then a line for each row. If it ends with `MORE 12`, ask again with that number, as in `LIST shifts 12`.
 
-A row of `LIST date` follows the owner's changes until its shift ends, and from then on stays as it was, whether or not anybody came. So a new shift's first row is the first that hadn't ended when it was added. The listing trusts the server's clock, as the door does, so setting that back into a finished shift reopens its row. Finished rows are never forgotten. Older data still opens, but an older build won't start on what this one has saved.
+`CANCEL`, `RESTORE` and `HOURS` get `ERR no_duty` unless the shift begins on that date and isn't over. Hours, an extra shift or an absence that would already have ended get `ERR period`.
 
-There's room for 10,000 badges, 1,000 each of shifts, waiting swaps and invitations, and 20 backups for a shift. Dropped shifts don't count. The latest 100,000 visits are kept. With all of those full it takes about 64 MB, and the record of the past slowly adds to that, so give it 128 MB or more.
+A row of `LIST date` ends with ` cancelled` if it is, and otherwise with ` away` if an absence takes in any of its hours. It follows the owner's changes until its shift ends, and from then on stays as it was, whether or not anybody came. So a new shift's first row is the first that hadn't ended when it was added. The listing trusts the server's clock, as the door does, so setting that back into a finished shift reopens its row. Finished rows are never forgotten. Older data still opens, but an older build won't start on what this one has saved.
+
+There's room for 10,000 badges, 1,000 each of shifts, waiting swaps, invitations and unfinished absences, and 20 backups for a shift. Dropped shifts don't count. The latest 100,000 visits are kept. With all of those full it takes about 64 MB, and the record of the past slowly adds to that, so give it 128 MB or more.
 
 ## The protocol
 
@@ -96,19 +107,23 @@ These hold for the functions that decide, when they return, taking the store's t
 - The owner's badge is never refused. At worst, the keypad is told to correct its clock.
 - A revoked or unknown badge is never admitted, even by a repeated request. An issued badge can always be revoked, and no saved change brings it back.
 - Nor is a badge admitted while a valid `REVOKE` of it is waiting, given that the same command always names the same badge. Running those that wait stops only the badges that they name, and never for one that's stale, of the owner's badge or of a number that wasn't issued. Keeping each until it's saved, and looking again as a reply goes out, are only tested.
-- A new check of any other badge, from a keypad whose clock is right, is admitted only if its holder is invited, or is working, covering or eligible for a shift. If they are, on any shift of any date, it is admitted. That second half leaves out the month either side of a zone's jump across the date line, and the calendar's first and last months.
-- A shift is there on just its weekdays, and runs from the first moment that the clocks reach its start to the first that they reach its end, overnight and however they change. It's its usual assistant's unless that date was handed over. Its backups are the owner's, in his order, less its own assistant and those with no working badge.
+- A new check of any other badge, from a keypad whose clock is right, is admitted only if its holder is invited, or the owner is at home and they're working, covering or eligible for a shift. If so, on any shift of any date, it is admitted. That second half leaves out the month either side of a zone's jump across the date line, and the calendar's first and last months.
+- While the owner is away, such a check is only admitted by an invitation, and is nobody's arrival.
+- A shift is there on just its weekdays or its one date, and never on a date that's cancelled. It has its usual hours unless that date's were changed, and runs from the first moment that the clocks reach its start to the first that they reach its end, overnight and however they change. It's its usual assistant's unless that date was handed over. Its backups are the owner's, in his order, less its own assistant and those with no working badge.
 - Each of those backups becomes eligible exactly at their turn while nobody has arrived, and never ahead of one who's earlier in the list.
-- Outside the months that are left out above, an assistant who's let in has arrived for each of their shifts that's due. A backup who's let in to cover is noted on one. A check changes nothing else in the schedule, and no badge, swap or invitation. An arrival counts only while its badge works.
+- A check notes the owner's last return with each arrival. Once an absence has ended after that, the arrival doesn't count, and the turns go from the later of the last return and the shift's start. Working out that return's exact moment from the home's clocks, and two returns in the same millisecond or repeated hour, are only tested.
+- Outside the months that are left out above, and while the owner is at home, an assistant who's let in has arrived for each of their shifts that's due. A backup who's let in to cover is noted on one. A check changes nothing else in the schedule, and no badge, swap, invitation or absence. An arrival counts only while its badge works.
 - No command makes anyone count as having come for a shift that's already in the schedule and isn't over, except that a backup who's covering it has arrived if it's handed to them. Changing the backups takes away no arrival but that of a backup who's taken off the list.
-- `DROP` takes a shift out of the schedule, and the door only finds shifts that are in it. Only a listing works out the rows of the past.
+- `DROP` takes a shift out of the schedule, and the door only finds shifts that are in it. A new shift only ever displaces an extra one that's over. Only a listing works out the rows of the past.
 
 **Commands and swaps**
 
 - Only the keypad can ask for a check. Of the commands that change something, only a proposal is run for a sender who isn't the owner.
-- A rejected command changes no badge, shift, swap or invitation. An accepted shift, list of backups or invitation is kept as it was given.
-- Proposing or declining a swap changes no badge, shift or invitation. A proposal is kept with the dates and people that it named, and its number never comes to mean another.
-- An approval goes through exactly when each of its shifts is unfinished and in the same hands, and each taker has a working badge. It then hands those dates to those people, both halves of a trade, and changes no other date. Nothing else hands one over. That a fair proposal is accepted is only tested.
+- A rejected command changes no badge, shift, swap, invitation or absence. An accepted shift, list of backups or invitation is kept as it was given.
+- `CANCEL` and `RESTORE` go through exactly when that date isn't over. They and `HOURS` each set that one thing for that one date, and nothing else does. `CANCEL` wipes its arrivals, as does `HOURS` exactly when the new start is over 15 minutes ahead, and no command puts one back.
+- An accepted `AWAY` adds just its period, less what's past, and an accepted `BACK` ends or withdraws just its absence. Nothing else changes one. That a fair `HOURS`, `AWAY`, `BACK` or extra shift is accepted, and that a finished extra shift counts as dropped, are only tested.
+- Proposing or declining a swap changes no badge, shift, invitation or absence. A proposal is kept with the dates and people that it named, and its number never comes to mean another.
+- An approval goes through exactly when each of its shifts is unfinished, not cancelled and in the same hands, and each taker has a working badge. It then hands those dates to those people, both halves of a trade, and changes no other date. Nothing else hands one over. That a fair proposal is accepted is only tested.
 
 **Repeats**
 
@@ -120,12 +135,12 @@ These hold for the functions that decide, when they return, taking the store's t
 
 **The past**
 
-- No command and no check changes, adds or removes the row of a shift that's over by the server's clock. That's of the row's hours, assistant, arrival and cover. The listing and the door agree on when a shift ends, and all of a date's rows are found. That a row is right in the first place is only tested.
+- No command and no check changes, adds or removes the row of a shift that's over by the server's clock. That's of the row's hours, assistant, arrival and cover, and whether it's cancelled or away. The listing and the door agree on when a shift ends, and all of a date's rows are found. That a row is right in the first place is only tested.
 - For commands, that and the rule that they make nobody count as having come need shifts to be numbered in turn, and only issued badges to have arrived. A new server starts out so, and every change keeps it so. It isn't checked of data that an older build saved.
 
 **Privacy**
 
-- What the staff can list doesn't depend on the badges, the invitations or the list of visits. It's only tested that it doesn't show who came, and that their other replies give away no more than which names have a working badge.
+- What the staff can list doesn't depend on the badges, the invitations, the list of absences or that of visits. It's only tested that it doesn't show who came, or after which absence, and that their other replies give away no more than which names have a working badge.
 
 Three of those are also checked as each change is saved: that a badge stays revoked, that a swap's number keeps its meaning, and that a fresh request stays recorded.
 
@@ -135,4 +150,4 @@ The rest is tested, by examples, against a plain model over random weeks in whic
 
 ## The code
 
-In src/, **door** decides a check from **badges**, **schedule**, **duty** and **invitations**, and **knocks** remembers when each was first sent. **commands**, **swaps** and **listings** carry out the other requests, which **protocol** parses and **wire** signs. **revocations** keeps the `REVOKE`s that aren't saved yet, and runs them ahead of checks and commands. **timesheet** works out who came on a date. **state** is what's saved, **serve** is the server's loop, **allowance** limits the staff's pace, and **client** is `send`.
+In src/, **door** decides a check from **badges**, **schedule**, **duty**, **invitations** and **absences**, and **knocks** remembers when each was first sent. **commands**, **swaps** and **listings** carry out the other requests, which **protocol** parses and **wire** signs. **revocations** keeps the `REVOKE`s that aren't saved yet, and runs them ahead of checks and commands. **timesheet** works out who came on a date. **state** is what's saved, **serve** is the server's loop, **allowance** limits the staff's pace, and **client** is `send`.
