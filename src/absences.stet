@@ -18,6 +18,9 @@ pub Return is Ordered
 
 // Whether the owner has come back again since `earlier`. None is the time before his first return.
 pub fn has_returned_since(earlier: Return?, latest: Return?) -> Bool {
+  // So whoever has come since his last return, or when he has never been away, still counts.
+  claim if latest is none or earlier == latest { not result }
+
   last = latest else return false
   first = earlier else return true
   first < last
