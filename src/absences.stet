@@ -207,19 +207,3 @@ spec fn Absences.has_past_in(self, other: Absences, now: WallTime) -> Bool {
 pub spec fn Absences.has_same_past(self, was: Absences, now: WallTime) -> Bool {
   @has_past_in(was, now) and was.has_past_in(self, now)
 }
-
-pub proof fn past_is_settled(
-  was: Absences,
-  after: Absences,
-  first: WallTime,
-  last: WallTime,
-  now: WallTime,
-) {
-  claim if after.has_same_past(was, now) and last < now {
-    after.last_return(last) == was.last_return(last)
-  }
-
-  claim if after.has_same_past(was, now) and last < now {
-    after.is_away_within(first, last) == was.is_away_within(first, last)
-  }
-}

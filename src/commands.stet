@@ -130,8 +130,6 @@ pub fn run(edit state: State, home: Home, command: Command, now: Moment) -> Text
         and (old state).is_possible() {
       after.adds_no_arrival(before)
     }
-  } by {
-    cases command  // Without this, the proof needs the longer search.
   }
 
   // That goes for a cancelled date too, so RESTORE finds nobody there.

@@ -156,7 +156,6 @@ fn arrive(edit state: State, home: Home, badge: Badge, name: Name, now: Moment) 
   if duty_to_cover(duties, name, now) is some(duty) {
     prove name != duty.assistant and duty.admits(name, now)
     prove duty_at(old state, home, duty.shift, duty.date, now) == duty
-    prove identical(state.schedule, (old state).schedule)
     state.schedule.record_cover(duty, badge, back)
     prove state.schedule.events_of(duty.shift, duty.date).covered == badge
     return :covering(name, duty.assistant)

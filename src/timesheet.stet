@@ -100,7 +100,5 @@ pub proof fn outcome_is_settled(
   }
 
   last = calendar.reached(home_zone, calendar.moment_of(home_zone, row.ends) - 1us)
-  first = calendar.reached(home_zone, calendar.moment_of(home_zone, row.starts))
   prove if calendar.wall_time(row.ends) <= now { last < now }
-  absences.past_is_settled(was, after, first, last, now)
 }
