@@ -1,8 +1,7 @@
 # Notes
 
 ## Open questions
-- Should `BACK` and `RESTORE` get through when memory is full? The ticket only names `CANCEL` and `AWAY`, so now they may get `ERR unsaved`, and the assistants stay shut out until there's room.
-- If `HOURS` puts a shift's start up to 15 minutes ahead while a backup is covering it, should they get in before that start? Now their arrival is kept, but they're refused until then, since by rule 5 only the assistant comes early.
+None.
 
 ## Rules that must always hold
 1. My own badge always opens my door, unless the server is down or stalled by a hung disk.
@@ -10,7 +9,7 @@
 3. Nobody else gets in unless they're on shift, covering one, or invited. Someone who is does get in, even after midnight or on the night that the clocks change, unless rule 12 shuts them out.
 4. A swap changes nothing until I approve it, and only I can.
 5. If my assistant hasn't arrived, my backups can get in, in the order that I chose, and not before their turn.
-6. A request that's sent twice is one arrival, and doesn't keep the door unlocked any longer.
+6. A request that's sent twice is one arrival, and doesn't keep the door unlocked any longer, even if I've changed its badge's time in between.
 7. What I was told is saved stays saved, even if the power fails.
 8. Once a shift is over, nothing that I do changes what the listing says about it. That includes cancelling it, changing its hours and going away.
 9. The record of the past never lets anyone in: a revoked badge and a dropped shift open nothing.
@@ -18,6 +17,8 @@
 11. Once the server has my `REVOKE`, that badge doesn't open my door while the server keeps running, whatever the disk does.
 12. While I'm away, only my own badge and my invitations open the door, and a cancelled date never lets anyone in.
 13. Someone who came before I went away never keeps my backups out once I'm back.
+14. `HOLD` never changes who gets in, or any other badge's time.
+15. Only I can change a badge's time.
 
 ## Other rules
 - On the night that the clocks change, a time that's skipped means the moment of the jump, and one that comes twice means the first. A finished row shows a skipped time by the zone that the server has now.
@@ -26,6 +27,7 @@
 - Each absence that ends stops the earlier arrivals counting, even if another that overlaps it goes on. One that's withdrawn changes nothing, and a shift that ends together with an absence keeps its arrivals.
 - `LIST shifts` gives an extra shift's usual hours, whatever `HOURS` has set, and lists it while it's cancelled.
 - Hours that would end after 9999-12-31 get `ERR period`.
+- If `HOURS` puts a shift's start up to 15 minutes ahead while a backup is covering it, their arrival is kept, but they're refused until that start.
 - A backup with no working badge, or who is that duty's own assistant, is skipped, and those after them move up.
 - An arrival stops counting if, before its shift ends, its badge is revoked or that backup is taken off the list, so the other backups can come. Putting them back on it, or giving them the shift, doesn't make it count again.
 - Someone who is on their own shift, or already covering one, isn't counted as cover for another.
@@ -35,9 +37,10 @@
 - A stale `REVOKE` that isn't a repeat gets `CLOCK`, whatever the disk does.
 - A `REVOKE` that isn't saved yet comes before every later command, so a swap can't be approved for that badge's holder, and they can be issued a new one. In `LIST date` it counts from when it's written, so a shift that has ended by then keeps its arrival.
 - A `REVOKE` of a badge whose `BADGE` is still on its way to a slow disk gets the ordinary `ERR unsaved`, but if that badge is issued it never works. A `REVOKE` that came before the `BADGE` stops nothing, even if a copy of it comes afterwards.
-- A repeat of a visit that was saved has no warning, even if the disk has failed since.
-- A repeat of a visit that wasn't saved is decided again, but unlocks for no longer than the first copy. Only memory holds that, so a restart or 1,000 newer checks forget it, and then a copy with a new timestamp counts as the first.
-- When memory is full, a command gets `ERR unsaved`, except that a small reserve lets `REVOKE`, `DROP`, `CANCEL`, `AWAY`, `UNINVITE` and a `BACKUPS` with a short list through. A check may then have to be sent again, and that of someone who is due for hundreds of shifts at once may get no reply at all.
+- A check goes by the time that was saved for its badge when it was asked, so a `HOLD` that's still on its way to the disk doesn't count for it.
+- A repeat of a visit that was saved keeps its first unlocking time whatever `HOLD` has set since, and has no warning even if the disk has failed since.
+- A repeat of a visit that wasn't saved is decided again, but unlocks for no longer than the first copy, so a `HOLD` can only shorten it. Only memory holds that, so a restart or 1,000 newer checks forget it, and then the next copy counts as the first.
+- When memory is full, a command gets `ERR unsaved`, except that a small reserve lets `REVOKE`, `DROP`, `CANCEL`, `RESTORE`, `AWAY`, `BACK`, `UNINVITE` and a `BACKUPS` with a short list through. A check may then have to be sent again, and that of someone who is due for hundreds of shifts at once may get no reply at all.
 - The server won't start if OWNER_BADGE is a number that was ever issued to someone else.
 - A badge is a number of up to 18 digits, and leading zeros make no difference. A name has up to 40 bytes, and has to be spelled as it was in `BADGE`.
 - A swap can't be approved if its shift is over, is cancelled or has changed hands, or if whoever would take it has no working badge.
