@@ -149,8 +149,13 @@ fn change(caller: Caller, home: Home, request: Request, command: protocol.Comman
     caller,
     Clock.monotonic() + save_timeout,
     (state, tx) => {
-      // These can shut someone out, so the record that they leave mustn't hold them up.
-      if command is :drop_shift(_) | :set_backups(_, _) | :cancel(_) | :go_away(_, _) {
+      // These shut someone out or undo that, so the record that they leave mustn't hold them up.
+      if command is :drop_shift(_)
+          | :set_backups(_, _)
+          | :cancel(_)
+          | :restore(_)
+          | :go_away(_, _)
+          | :come_back(_) {
         tx.allow_when_full()
       }
 

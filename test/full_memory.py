@@ -1,6 +1,6 @@
 #!/usr/bin/env python3
-"""Fills the built server's memory, and checks that the owner can still shut people out, and is told
-when a visit isn't saved."""
+"""Fills the built server's memory, and checks that the owner can still shut people out and let them
+back in, and is told when a visit isn't saved."""
 import datetime
 
 from harness import client, exchange, expect_all, failing_writes, seal, start, wait_until_revoked
@@ -63,6 +63,24 @@ try:
     ):
         expect_all("owner", [command], "OK")
 
+    # Di's shift runs for a day from now, so midnight can't end it during the test.
+    now = datetime.datetime.now(datetime.timezone.utc)
+    for command in (
+        "BADGE 14 Di",
+        f"SHIFT Di {now:%F %H:%M %H:%M}",
+        "AWAY 2000-01-01T00:00 9999-12-31T23:59",
+        f"CANCEL 28 {now:%F}",
+    ):
+        expect_all("owner", [command], "OK")
+
+    for command in ("BACK 1", f"RESTORE 28 {now:%F}"):
+        expect_all("keypad", ["CHECK 14"], "REFUSE")
+        fill_memory()
+        assert ask_once([command]) == ["OK"], command
+    [answer] = exchange("keypad", [seal("keypad", "CHECK 14")])
+    assert answer.startswith("ADMIT") and "Di is here for the shift." in answer, answer
+    expect_all("owner", ["DROP 28"], "OK")
+
     later = datetime.date.today() + datetime.timedelta(days=7)
     for command, admitted in (
         ("UNINVITE 1", (1, 11, 12)),
@@ -77,7 +95,7 @@ try:
 
     expect_all("keypad", ["CHECK 100"], "ADMIT")
     fill_memory()
-    assert ask_once(["AWAY 2000-01-01T00:00 9999-12-31T23:59"]) == ["OK 1"]
+    assert ask_once(["AWAY 2000-01-01T00:00 9999-12-31T23:59"]) == ["OK 2"]
     expect_all("keypad", ["CHECK 100"], "REFUSE")
 
     fill_memory()
@@ -93,7 +111,7 @@ try:
     server.kill()
     server.wait()
     server = start()
-    assert client("BACK", "1") == "OK\n" and " cancelled\n" in client("LIST", str(later))
+    assert client("BACK", "2") == "OK\n" and " cancelled\n" in client("LIST", str(later))
     expect_door(1)
     assert not is_warned_of(1)
     assert client("LIST", "shifts").startswith(f"OK\n1 Ann {EVERY_DAY}\n3 ")
