@@ -2,7 +2,7 @@
 import server/store
 import ./calendar { WallTime }
 import ./rejection { Rejection }
-import ./values { Badge, Name }
+import ./values { Badge, HoldSeconds, Name, usual_hold }
 
 const max_badges = 10_000
 
@@ -11,6 +11,7 @@ pub data Issued {
   holder: Name,
   is_revoked: Bool = false,
   revoked_at: WallTime? = none,  // Older data doesn't say, and then it counts as always revoked.
+  hold: HoldSeconds = usual_hold,
 }
 
 data BadgeIndexes { working: store.Index<Text> }
@@ -23,6 +24,7 @@ BadgeIndexes is store.Indexes<Badge, Issued> {
 
 pub type Badges {
   pub readonly issued: store.Table<Badge, Issued, store.InMemory, BadgeIndexes> = store.Table(),
+  pub readonly owner_hold: HoldSeconds = usual_hold,  // This stays with him if his number changes.
 }
 
 pub Badges is store.Tables
@@ -71,4 +73,15 @@ pub fn Badges.revoke(edit self, badge: Badge, now: WallTime) {
   issued = @issued.get(badge) else fail Rejection.missing
   if issued.is_revoked { return }
   @issued.put(badge, Issued { ..issued, is_revoked: true, revoked_at: now })
+}
+
+pub fn Badges.set_hold(edit self, owner_badge: Badge, badge: Badge, hold: HoldSeconds) {
+  if badge == owner_badge {
+    @owner_hold = hold
+    return
+  }
+
+  issued = @issued.get(badge) else fail Rejection.missing
+  if issued.is_revoked { fail Rejection.missing }
+  @issued.put(badge, Issued { ..issued, hold })
 }

@@ -219,6 +219,7 @@ pub fn run(edit state: State, home: Home, command: Command, now: Moment) -> Text
     :issue(badge, _) | :revoke(badge) if badge == home.owner_badge => fail Rejection.own_badge
     :issue(badge, holder) => state.badges.issue(badge, holder)
     :revoke(badge) => state.badges.revoke(badge, wall_time)
+    :set_hold(badge, hold) => state.badges.set_hold(home.owner_badge, badge, hold)
     :add_shift(shift) => {
       state.badges.check_has_working_badge(shift.assistant)
       return "OK {state.schedule.add(shift, wall_time)}"

@@ -23,6 +23,23 @@ test "a badge is issued once, to someone who has no other" {
   ])
 }
 
+test "HOLD takes 10 to 300 whole seconds, for the owner's badge or one that works" {
+  var desk = Desk(["REVOKE 12", "HOLD 1 10", "HOLD 01 300", "HOLD 11 300", "HOLD 13 010"])
+  expect_rejections(edit desk, [
+    ("HOLD", "malformed"),
+    ("HOLD 11", "malformed"),
+    ("HOLD 11 9", "malformed"),
+    ("HOLD 1 301", "malformed"),
+    ("HOLD 11 60.5", "malformed"),
+    ("HOLD 11 +60", "malformed"),
+    ("HOLD 11 60 60", "malformed"),
+    ("HOLD Ann 60", "malformed"),
+    ("HOLD 99 0", "malformed"),
+    ("HOLD 12 60", "missing"),
+    ("HOLD 99 60", "missing"),
+  ])
+}
+
 test "a shift needs a badge holder, weekdays or a date, and two times" {
   var desk = Desk(["REVOKE 12"])
   expect_rejections(edit desk, [
@@ -197,6 +214,8 @@ const forms: [Str] = [
   "BADGE _ Flo",
   "BADGE 30 _",
   "REVOKE _",
+  "HOLD _ 60",
+  "HOLD 1 _",
   "SHIFT Bo _ 08:00 16:00",
   "SHIFT Bo fri _ _",
   "DROP _",

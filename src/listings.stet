@@ -2,6 +2,7 @@
 // a datagram, its last line is "MORE" and the number to ask for the rest with.
 import time { Date, TimeOfDay }
 import zone
+import ./badges { Issued }
 import ./calendar
 import ./door { Home }
 import ./protocol { Listing }
@@ -9,7 +10,7 @@ import ./schedule { Shift }
 import ./state { State }
 import ./swaps { Swap }
 import ./timesheet { Entry, Outcome }
-import ./values { Badge }
+import ./values { Badge, usual_hold }
 import ./wire
 
 const max_rows_size = wire.max_answer_size - "OK\nMORE {Int.max_value()}".size
@@ -25,12 +26,10 @@ pub fn run(state: State, home: Home, listing: Listing, after: Int?, now: Moment)
   // This depends on the absences, so no listing for the staff may use it.
   caught_up = calendar.reached(home.zone, state.absences.catch_up(now))
   page(match listing {
-    :badges => state.badges.issued.all().after(after).to_list().map(((number, issued)) => {
-      Row {
-        number,
-        text: "{issued.holder} {if issued.is_revoked { "revoked" } else { "working" }}",
-      }
-    })
+    :badges => state.badges.issued.all()
+      .after(after)
+      .to_list()
+      .map(((number, issued)) => Row { number, text: describe_badge(issued) })
     :shifts => state.schedule.shifts.all()
       .after(after)
       .to_list()
@@ -118,6 +117,12 @@ fn local(home: Home, moment: Moment) -> Text {
 }
 
 fn clock_face(of_day: TimeOfDay) -> Text { "{of_day.hour.zero_pad(2)}:{of_day.minute.zero_pad(2)}" }
+
+fn describe_badge(issued: Issued) -> Text {
+  if issued.is_revoked { return "{issued.holder} revoked" }
+  if issued.hold == usual_hold { return "{issued.holder} working" }
+  "{issued.holder} working hold {issued.hold}"
+}
 
 fn describe_shift(shift: Shift) -> Text {
   days = if shift.date is some(date) { "{date}" } else { shift.days.map(day => day.name).join(",") }

@@ -37,6 +37,20 @@ test "each listing shows what was entered, in the home's time" {
     """
 }
 
+test "a working badge's time is listed unless it's 30, and the owner's has no row" {
+  var desk = Desk(["HOLD 1 120", "HOLD 11 90", "HOLD 12 300", "HOLD 13 10", "HOLD 14 60"])
+  for line in ["HOLD 14 30", "REVOKE 11", "BADGE 21 Ann"] { desk.ok(line) }
+  expect desk.send("LIST badges") == """
+    OK
+    11 Ann revoked
+    12 Bo working hold 300
+    13 Cy working hold 10
+    14 Di working
+    15 Ed working
+    21 Ann working
+    """
+}
+
 // Follows MORE to the end, and returns the rows' numbers.
 fn all_pages(edit desk: Desk, what: Str) -> List<Int> {
   var numbers = List<Int>(), after = ""

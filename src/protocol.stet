@@ -5,7 +5,7 @@ import ./calendar { Weekday }
 import ./rejection { Rejection }
 import ./schedule { Backups, Hours, Shift }
 import ./swaps { Proposal, Slot }
-import ./values { Badge, Id, Name, WaitMinutes }
+import ./values { Badge, HoldSeconds, Id, Name, WaitMinutes }
 import ./wire { Sender }
 
 pub type Action = check(Badge) | change(Command) | list(listing: Listing, after: Int?)
@@ -15,6 +15,7 @@ pub type Listing = badges | shifts | day(Date) | swaps | invitations | absences 
 pub type Command =
   | issue(badge: Badge, holder: Name)
   | revoke(badge: Badge)
+  | set_hold(badge: Badge, hold: HoldSeconds)
   | add_shift(Shift)
   | drop_shift(Id)
   | set_backups(shift: Id, backups: Backups)
@@ -48,6 +49,7 @@ pub fn parse(command: Str) -> Action {
     ["CHECK", badge] => :check(parse_badge(badge))
     ["BADGE", badge, name] => :change(:issue(parse_badge(badge), parse_name(name)))
     ["REVOKE", badge] => :change(:revoke(parse_badge(badge)))
+    ["HOLD", badge, seconds] => :change(:set_hold(parse_badge(badge), parse_hold(seconds)))
     ["SHIFT", name, days, starts, ends] => :change(:add_shift(Shift {
       assistant: parse_name(name),
       days: if Date.parse(days) is none { parse_days(days) } else { [] },
@@ -91,6 +93,7 @@ pub fn parse(command: Str) -> Action {
 fn is_command(word: Str) -> Bool {
   word is "CHECK" | "BADGE" | "REVOKE" | "SHIFT" | "DROP" | "BACKUPS" | "SWAP" | "APPROVE"
     | "DECLINE" | "INVITE" | "UNINVITE" | "LIST" | "CANCEL" | "RESTORE" | "HOURS" | "AWAY" | "BACK"
+    | "HOLD"
 }
 
 fn parse_badge(word: Str) -> Badge { values.parse_badge(word) else fail Rejection.malformed }
@@ -98,6 +101,11 @@ fn parse_badge(word: Str) -> Badge { values.parse_badge(word) else fail Rejectio
 fn parse_name(word: Str) -> Name { Name.of(word) else fail Rejection.malformed }
 
 fn parse_id(word: Str) -> Id { word.parse_digits(10) else fail Rejection.malformed }
+
+fn parse_hold(word: Str) -> HoldSeconds {
+  seconds = word.parse_digits(10) else fail Rejection.malformed
+  HoldSeconds.of(seconds) else fail Rejection.malformed
+}
 
 // Returns each day once, from Monday on.
 fn parse_days(word: Str) -> List<Weekday> {

@@ -10,6 +10,11 @@ pub type Id = Int
 
 pub type WaitMinutes = Int where 1 <= it <= 24 * 60
 
+// How long the door stays unlocked for a badge.
+pub type HoldSeconds = Int where 10 <= it <= 300
+
+pub const usual_hold: HoldSeconds = 30
+
 // A person's name is one word, which the speaker reads out.
 pub type Name = Text where is_name(it)
 
