@@ -75,6 +75,10 @@ pub fn Badges.revoke(edit self, badge: Badge, now: WallTime) {
   @issued.put(badge, Issued { ..issued, is_revoked: true, revoked_at: now })
 }
 
+pub fn Badges.hold_of(self, owner_badge: Badge, badge: Badge) -> HoldSeconds {
+  if badge == owner_badge { @owner_hold } else { @issued.get(badge)?.hold else usual_hold }
+}
+
 pub fn Badges.set_hold(edit self, owner_badge: Badge, badge: Badge, hold: HoldSeconds) {
   if badge == owner_badge {
     @owner_hold = hold

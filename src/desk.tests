@@ -43,7 +43,8 @@ pub fn Desk.ok(edit self, line: Str) { expect @send(line).starts_with("OK") }
 pub fn Desk.knock(edit self, badge: Badge) -> door.Answer {
   @knocks += 1
   var heard = Knocks.new()
-  door.check(edit @state, @home, heard.hear("request{@knocks}", badge, @now, @now), @now)
+  hold = @state.badges.hold_of(@home.owner_badge, badge)
+  door.check(edit @state, @home, heard.hear("request{@knocks}", badge, hold, @now, @now), @now)
 }
 
 // Moves the clock, and returns who would get in then, without anyone arriving.

@@ -8,11 +8,9 @@ import ./knocks { Knock, Knocks }
 import ./schedule { Events, Schedule }
 import ./state { State, Visit }
 import ./timesheet { entry, if_over }
-import ./values { Badge, Id, Name, RequestId }
+import ./values { Badge, HoldSeconds, Id, Name, RequestId }
 import ./verdict { Verdict }
 import ./wire
-
-const unlock_time = 30s
 
 // The settings that the server was started with.
 pub data Home { owner_badge: Badge, zone: Zone }
@@ -32,8 +30,8 @@ pub fn Answer.line(self, is_saved: Bool) -> Text {
 }
 
 // The unlocking time is counted from the keypad's own timestamp, so no delay can lengthen it.
-fn answer_with(verdict: Verdict, sent: Moment) -> Answer {
-  if verdict.admits() { :admit(sent + unlock_time, verdict) } else { :refuse(verdict) }
+fn answer_with(verdict: Verdict, sent: Moment, hold: HoldSeconds) -> Answer {
+  if verdict.admits() { :admit(sent + 1s * hold, verdict) } else { :refuse(verdict) }
 }
 
 // Only `:not_due` leaves anything for the schedule to decide.
@@ -169,6 +167,7 @@ pub fn check(edit state: State, home: Home, knock: Knock, now: Moment) -> Answer
   spec is_owner = knock.badge == home.owner_badge
   spec issued = old state.badges.issued.row(knock.badge)
   spec earlier = old state.earlier_visit(knock.request, knock.badge)
+  spec hold = 1s * (earlier?.hold else knock.hold)
   spec is_in_time = knock.heard - 10s <= knock.sent <= knock.heard + 10s
 
   // The owner is never refused. At worst, the keypad is told to correct its clock.
@@ -242,13 +241,16 @@ pub fn check(edit state: State, home: Home, knock: Knock, now: Moment) -> Answer
 
   // Once a request has been decided, any later copy of it is known to be a repeat.
   claim if earlier is none and result is not :set_clock(_) {
-    state.earlier_visit(knock.request, knock.badge)?.sent == knock.first_sent
+    state.earlier_visit(knock.request, knock.badge) is some(visit)
+      and visit.sent == knock.first_sent
+      and visit.hold == knock.hold
   }
 
-  // A repeat records nothing, and the door locks 30 seconds after the first copy was sent.
+  // A repeat records nothing, and the door locks once the first copy's hold has run from when it
+  // was sent.
   claim if earlier is not none { identical(state, old state) }
   claim if result is :admit(until, _) {
-    (earlier?.sent else knock.first_sent) is some(first) and until == min(first, knock.sent) + 30s
+    (earlier?.sent else knock.first_sent) is some(first) and until == min(first, knock.sent) + hold
   }
 
   // A repeat is answered however late it comes, unless a clock has gone back.
@@ -256,8 +258,11 @@ pub fn check(edit state: State, home: Home, knock: Knock, now: Moment) -> Answer
     not is_in_time and (visit.sent > knock.sent or visit.sent > knock.heard + 10s)
   }
 
-  // However the clocks have been set, no answer unlocks for long, by the keypad's or the server's.
-  claim if result is :admit(until, _) { until <= knock.sent + 30s and until <= knock.heard + 40s }
+  // However the clocks have been set, no answer unlocks for longer, by the keypad's or the
+  // server's.
+  claim if result is :admit(until, _) {
+    until <= knock.sent + hold and until <= knock.heard + hold + 10s
+  }
 
   Knock { request, badge, .. } = knock
   by_badge = judge_badge_alone(state, home, badge)
@@ -268,7 +273,7 @@ pub fn check(edit state: State, home: Home, knock: Knock, now: Moment) -> Answer
 
     // The badge may have been revoked since the first copy, whose answer may have been lost.
     repeated = if by_badge is :not_due(_) { visit.verdict } else { by_badge }
-    return answer_with(repeated, min(visit.sent, knock.sent))
+    return answer_with(repeated, min(visit.sent, knock.sent), visit.hold)
   }
 
   first_sent = knock.first_sent else return :set_clock(knock.heard)
@@ -278,8 +283,8 @@ pub fn check(edit state: State, home: Home, knock: Knock, now: Moment) -> Answer
     by_badge
   }
 
-  state.add_visit(Visit { request, badge, sent: first_sent, at: now, verdict })
-  answer_with(verdict, first_sent)
+  state.add_visit(Visit { request, badge, sent: first_sent, at: now, verdict, hold: knock.hold })
+  answer_with(verdict, first_sent, knock.hold)
 }
 
 // Whoever came for a duty before an absence ended keeps nobody out once it has. Its first backup
@@ -301,8 +306,9 @@ pub proof fn earlier_arrivals_keep_nobody_out(
   }
 }
 
-// One copy of a request: its timestamp, and the server's time as it's heard and as it's decided.
-pub data Attempt { sent: Moment, heard: Moment, decided: Moment }
+// One copy of a request: its timestamp, the server's time as it's heard and as it's decided, and
+// its badge's hold by then.
+pub data Attempt { sent: Moment, heard: Moment, decided: Moment, hold: HoldSeconds }
 
 // Whether or not a visit is saved, a second copy of its request unlocks for no longer than the
 // first. Nothing calls this: it's a rule about two checks, for the prover.
@@ -318,15 +324,15 @@ pub fn repeat_never_extends(
 ) -> Bool fails nothing {
   claim result
 
-  is_new = knocks.first_sent(request, badge) is none and state.earlier_visit(request, badge) is none
+  is_new = knocks.first_copy(request, badge) is none and state.earlier_visit(request, badge) is none
   if not is_new { return true }
 
   var draft = copy state
-  first_knock = knocks.hear(request, badge, first.sent, first.heard)
+  first_knock = knocks.hear(request, badge, first.hold, first.sent, first.heard)
   if check(edit draft, home, first_knock, first.decided) is :set_clock(_) { return true }
   if is_saved { state = draft }
 
-  second_knock = knocks.hear(request, badge, second.sent, second.heard)
+  second_knock = knocks.hear(request, badge, second.hold, second.sent, second.heard)
   :admit(until, _) = check(edit state, home, second_knock, second.decided) else return true
-  until <= first.sent + 30s
+  until <= first.sent + 1s * first.hold
 }

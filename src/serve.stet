@@ -92,7 +92,10 @@ fn respond(caller: Caller, home: Home) {
   }
 
   match action {
-    :check(badge) => check(caller, home, Keypad.hear(request.id, badge, request.sent, Clock.now()))
+    :check(badge) => {
+      hold = database.state().badges.hold_of(home.owner_badge, badge)
+      check(caller, home, Keypad.hear(request.id, badge, hold, request.sent, Clock.now()))
+    }
     :change(:revoke(badge)) => revoke(caller, home, request, badge)
     :change(command) => change(caller, home, request, command)
     :list(listing, after) => {

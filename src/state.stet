@@ -7,7 +7,7 @@ import ./badges { Badges }
 import ./invitations { Invitations }
 import ./schedule { Schedule }
 import ./swaps { Swaps }
-import ./values { Badge, Id, RequestId }
+import ./values { Badge, HoldSeconds, Id, RequestId, usual_hold }
 import ./verdict { Verdict }
 import ./wire { Request }
 
@@ -19,7 +19,14 @@ const receipts_to_keep = 10_000
 const max_to_forget = 4
 
 // One use of the keypad. `sent` is by the keypad's clock, and `at` is by the server's.
-pub data Visit { request: RequestId, badge: Badge, sent: Moment, at: Moment, verdict: Verdict }
+pub data Visit {
+  request: RequestId,
+  badge: Badge,
+  sent: Moment,
+  at: Moment,
+  verdict: Verdict,
+  hold: HoldSeconds = usual_hold,  // A repeat goes by this, whatever the badge's is by then.
+}
 
 data VisitIndexes { request: store.Index<(RequestId, Badge)> }
 
@@ -129,7 +136,9 @@ pub fn State.earlier_visit(self, request: RequestId, badge: Badge) -> Visit? {
 // Makes room by forgetting the oldest visits, but never one whose request could still be replayed.
 pub fn State.add_visit(edit self, visit: Visit, keep: Size = visits_to_keep) {
   proved require @visits_for(visit.request, visit.badge) == 0
-  claim @earlier_visit(visit.request, visit.badge)?.sent == visit.sent
+  claim @earlier_visit(visit.request, visit.badge) is some(kept)
+    and kept.sent == visit.sent
+    and kept.hold == visit.hold
 
   surplus = (@visits.size() + 1 - keep).clamp(0, max_to_forget)
   for (number, oldest) in @visits.all().limit(surplus).to_list() {

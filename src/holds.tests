@@ -1,0 +1,148 @@
+// Each badge's unlocking time, through the real main.
+import server/scenarios { checkpoint, move_clock, power_loss, send_sigterm, set_disk_fault, start }
+import ./main
+import ./rejection { Rejection }
+import ./scene { key_of, owner, request, send, signed, warning }
+
+with scenarios
+
+const ten_o_clock = 1_799_661_600  // on Monday 2027-01-11
+
+fn set_clock(seconds: Int) {
+  move_clock(Moment.from_seconds(seconds) - Moment.from_ms(checkpoint().at))
+}
+
+fn order(lines: [Str]) {
+  for line in lines { expect (line, owner(line)) == (line, "OK") }
+}
+
+// Sends a check that has just this timestamp, at that time.
+fn show(badge: Int, at: Int = ten_o_clock, id: Str = "") -> Text {
+  if scene.now_seconds() < at { set_clock(at) }
+  chosen_id: Text = if id.is_empty() { scene.new_id() } else { id }
+  send(signed(key_of("keypad"), "keypad {chosen_id} {at} CHECK {badge}"))
+}
+
+// It's ten o'clock, Ann hasn't come for her shift, and the owner's badge is 4711.
+fn with_household(steps: fn()) {
+  settings = scene.settings.map(each => each.replace("OWNER_BADGE=1", "OWNER_BADGE=4711"))
+  scenarios.run(main.main, settings: settings.map(each => each[..]), () => {
+    set_clock(ten_o_clock - 7 * 24 * 3_600)
+    order(["BADGE 1001 Ann", "BADGE 1002 Bo", "BADGE 1003 Cy"])
+    expect owner("SHIFT Ann mon,tue 09:00 17:00") == "OK 1"
+    order(["BACKUPS 1 15 Bo Cy"])
+    set_clock(ten_o_clock)
+    steps()
+  })
+}
+
+test "the owner's time is his alone, and survives a power failure" {
+  with_household(() => {
+    order(["HOLD 4711 120"])
+    expect show(4711) == "ADMIT 1799661720 Welcome home."
+    expect show(1001) == "ADMIT 1799661630 Ann is here for the shift."
+    power_loss()
+    start([])
+    expect show(4711, at: ten_o_clock + 3_600) == "ADMIT 1799665320 Welcome home."
+  })
+}
+
+test "a backup and a guest get their own times" {
+  with_household(() => {
+    order(["HOLD 1002 300", "HOLD 1003 10"])
+    expect owner("LIST badges")
+      == "OK\n1001 Ann working\n1002 Bo working hold 300\n1003 Cy working hold 10"
+    expect show(1002) == "ADMIT 1799661900 Bo is here to cover for Ann."
+    expect owner("INVITE Cy 2027-01-11T10:00 2027-01-11T11:00") == "OK 1"
+    expect show(1003) == "ADMIT 1799661610 Cy is here, as invited."
+    order(["HOLD 1003 30"])
+    expect owner("LIST badges").ends_with("\n1003 Cy working")
+  })
+}
+
+test "a HOLD that's badly written, of no badge or from anyone else changes nothing" {
+  with_household(() => {
+    for line in ["HOLD 1001 9", "HOLD 1001 301", "HOLD 1001 60.5", "HOLD 1001"] {
+      expect owner(line) == Rejection.malformed.line()
+    }
+
+    expect owner("HOLD 9999 60") == Rejection.missing.line()
+    for sender in ["staff", "keypad"] {
+      expect send(request(sender, "HOLD 1001 60")) == Rejection.forbidden.line()
+    }
+
+    expect show(1001) == "ADMIT 1799661630 Ann is here for the shift."
+  })
+}
+
+test "a revoked badge has no time, and its replacement starts at 30" {
+  with_household(() => {
+    order(["HOLD 1001 90", "REVOKE 1001"])
+    expect owner("LIST badges").lines()[1] == "1001 Ann revoked"
+    expect owner("HOLD 1001 60") == Rejection.missing.line()
+    order(["BADGE 1004 Ann"])
+    expect show(1004) == "ADMIT 1799661630 Ann is here for the shift."
+  })
+}
+
+test "a long time isn't cut short by the shift's end, and lets nobody in after it" {
+  with_household(() => {
+    order(["HOLD 1001 300"])
+    five_o_clock = ten_o_clock + 7 * 3_600
+    expect show(1001, at: five_o_clock - 1) == "ADMIT 1799687099 Ann is here for the shift."
+    expect show(1001, at: five_o_clock) == "REFUSE Ann is at the door, but isn't due now."
+  })
+}
+
+test "the owner's time goes with him to a new number, and doesn't stay with the old one" {
+  with_household(() => {
+    order(["HOLD 4711 120"])
+    send_sigterm()
+    start(["OWNER_BADGE=5822"])
+    expect show(5822) == "ADMIT 1799661720 Welcome home."
+    order(["BADGE 4711 Di"])
+    expect owner("INVITE Di 2027-01-11T10:00 2027-01-11T11:00") == "OK 1"
+    expect show(4711) == "ADMIT 1799661630 Di is here, as invited."
+  })
+}
+
+test "on a full disk, the door goes by the time that was saved" {
+  with_household(() => {
+    order(["HOLD 4711 120"])
+    set_disk_fault(:full)
+    expect owner("HOLD 4711 200") == Rejection.unsaved.line()
+    expect show(4711, at: 1_799_661_605) == "ADMIT 1799661725 Welcome home.{warning}"
+  })
+}
+
+test "a repeat of a saved visit gets the first answer after any HOLD, and after a power failure" {
+  with_household(() => {
+    badge = each(4711, 1001)
+    order(["HOLD {badge} 60"])
+    first = show(badge, id: "12345678")
+    expect first.starts_with("ADMIT 1799661660 ")
+    order(["HOLD {badge} {each(10, 300)}"])
+    expect show(badge, id: "12345678") == first
+
+    power_loss()
+    start([])
+    expect show(badge, at: ten_o_clock + 5, id: "12345678") == first
+  })
+}
+
+test "a HOLD can shorten the repeat of a visit that wasn't saved, but not lengthen it" {
+  with_household(() => {
+    (hold, until) = each((10, 1_799_661_610), (300, 1_799_661_660))
+    order(["HOLD 4711 60"])
+    set_disk_fault(each(:full, :error))
+    expect show(4711, id: "12345678") == "ADMIT 1799661660 Welcome home.{warning}"
+    set_disk_fault(:ok)
+    order(["HOLD 4711 {hold}"])
+    expect show(4711, at: ten_o_clock + 3, id: "12345678") == "ADMIT {until} Welcome home."
+
+    order(["HOLD 4711 200"])
+    power_loss()
+    start([])
+    expect show(4711, at: ten_o_clock + 5, id: "12345678") == "ADMIT {until} Welcome home."
+  })
+}
