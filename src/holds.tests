@@ -1,5 +1,8 @@
 // Each badge's unlocking time, through the real main.
-import server/scenarios { checkpoint, move_clock, power_loss, send_sigterm, set_disk_fault, start }
+import tasks
+import server/scenarios {
+  checkpoint, move_clock, power_loss, send_sigterm, set_disk_fault, start, wait,
+}
 import ./main
 import ./rejection { Rejection }
 import ./scene { key_of, owner, request, send, signed, warning }
@@ -144,5 +147,57 @@ test "a HOLD can shorten the repeat of a visit that wasn't saved, but not length
     power_loss()
     start([])
     expect show(4711, at: ten_o_clock + 5, id: "12345678") == "ADMIT {until} Welcome home."
+  })
+}
+
+test "copies on either side of a HOLD have one unlocking time, however slow the disk is" {
+  with_household(() => {
+    set_disk_fault(:slow(each(300ms, 1500ms, 5s)))
+    hold_at = each(0ms, 150ms)
+    (_, replies) = tasks.all(
+      () => {
+        wait(hold_at)
+        owner("HOLD 1001 300")
+      },
+      () => tasks.map([100ms, 400ms, 1800ms, 5500ms], at => {
+        wait(at)
+        show(1001, id: "12345678")
+      }),
+    )
+    set_disk_fault(:ok)
+    wait(10s)
+    for reply in replies + [show(1001, id: "12345678")] {
+      expect reply.trim_suffix(warning) == "ADMIT 1799661630 Ann is here for the shift."
+    }
+
+    expect show(1001, at: ten_o_clock + 60) == "ADMIT 1799661960 Ann is here for the shift."
+  })
+}
+
+test "a HOLD that races with its badge's REVOKE doesn't bring it back, or pass to another" {
+  with_household(() => {
+    lines = ["HOLD 1001 300", "REVOKE 1001", "HOLD 1002 10"]
+    replies = simulate(only: [], () => tasks.map(lines, line => owner(line)))
+    expect replies[0] == "OK" or replies[0] == Rejection.missing.line()
+    expect owner("LIST badges") == "OK\n1001 Ann revoked\n1002 Bo working hold 10\n1003 Cy working"
+  })
+}
+
+test "a badge whose REVOKE isn't saved yet can't be given a time" {
+  with_household(() => {
+    set_disk_fault(:full)
+    expect owner("REVOKE 1001").starts_with("ERR unsaved that badge is stopped")
+    set_disk_fault(:ok)
+    expect owner("HOLD 1001 60") == Rejection.missing.line()
+  })
+}
+
+test "whatever fails, a confirmed HOLD is kept, and the door goes by what's listed" {
+  with_household(() => {
+    reply = simulate(() => owner("HOLD 1001 90"))
+    is_set = owner("LIST badges").contains("1001 Ann working hold 90")
+    expect is_set or reply != "OK"
+    expect show(1001, at: ten_o_clock + 3_600)
+      == "ADMIT {if is_set { 1_799_665_290 } else { 1_799_665_230 }} Ann is here for the shift."
   })
 }

@@ -465,3 +465,17 @@ test "an arrival that an older build saved counts until the owner has been away 
     expect owner("LIST 2027-01-07").count("11:07 away") == 3
   })
 }
+
+test "every badge in older data starts at 30 seconds, and can be given another time" {
+  with_old_data(() => {
+    set_clock("01-07T11:00:00")
+    expect not owner("LIST badges").contains("hold")
+    for (badge, announcement) in [(1, "Welcome home."), (11, "Ann is here for the shift.")] {
+      expect knock(badge) == "ADMIT {announcement}"
+      order(["HOLD {badge} 120"])
+      start([])
+      until = now_seconds() + 120
+      expect send(request("keypad", "CHECK {badge}")) == "ADMIT {until} {announcement}"
+    }
+  })
+}

@@ -66,6 +66,8 @@ data Model {
   now: Int = 0,
   cards: Map<Int, Card> =
     Map.of(people, name => (11 + (people.find(name) else 0), Card { holder: name })),
+  // how long the door unlocks, for the badges that were given a time
+  seconds: Map<Int, Int> = Map(),
   shift_count: Int = 0,
   slots: List<Slot> = [],
   swaps: List<List<(Slot, Text)>> = [],  // each slot as it was, and who wants it
@@ -244,6 +246,15 @@ fn Model.set_backups(edit self, edit rng: random.Rng, near: Slot) -> (Text, Bool
   ("BACKUPS {near.shift} {wait} {backups.join(" ")}", is_allowed)
 }
 
+// The owner's badge is 1, and the number after the last card hasn't been issued.
+fn Model.set_seconds(edit self, edit rng: random.Rng) -> (Text, Bool) {
+  badge = if rng.below(8) == 0 { 1 } else { 11 + @cards.size - rng.below(7) }
+  seconds = [9, 10, 30, 300, 301, 10 + rng.below(291)][rng.below(6)]
+  is_allowed = 10 <= seconds <= 300 and (badge == 1 or @cards.get(badge)?.works == true)
+  if is_allowed { @seconds[badge] = seconds }
+  ("HOLD {badge} {seconds}", is_allowed)
+}
+
 // Makes a random change that an ordinary week doesn't have.
 fn Model.disrupt(edit self, edit rng: random.Rng) -> (Text, Bool) {
   nearby = @nearby()
@@ -411,11 +422,16 @@ data Story { admissions: List<Admission>, trades: Int, finished: List<Row> }
 
 fn compare(week: Week, seed: u64, is_disrupted: Bool = false) -> Story {
   var rng = random.new(seed), desk = Desk(zone_name: week.zone_name), model = Model { week }
-  var admissions = List<Admission>()
+  var admissions = List<Admission>(), hold_rng = random.new(~seed)
   while model.now < 9 * day {
     expect_listings(edit desk, model, max(model.now / day - 1, 0), model.now / day + 1)
     model.wait(pause(edit rng, model.now - week.change()))
     desk.now = moment(week.begins) + 1m * model.now
+    if hold_rng.below(10) == 0 {
+      (line, is_allowed) = model.set_seconds(edit hold_rng)
+      expect (line, desk.send(line) == "OK") == (line, is_allowed)
+    }
+
     if rng.below(2) == 0 {
       is_disruption = is_disrupted and rng.below(3) == 0
       (line, is_allowed) = if is_disruption {
@@ -431,7 +447,8 @@ fn compare(week: Week, seed: u64, is_disrupted: Bool = false) -> Story {
     badge = if rng.below(20) == 0 { 1 } else { 11 + model.cards.size - rng.below(7) }
     answer = desk.send("CHECK {badge}")
     if model.knock(badge) is some(announcement) {
-      expect answer == "ADMIT {desk.now.seconds() + 30} {announcement}"
+      until = desk.now.seconds() + (model.seconds.get(badge) else 30)
+      expect answer == "ADMIT {until} {announcement}"
       admissions.push(Admission { minute: model.now, announcement })
     } else {
       expect answer.starts_with("REFUSE")

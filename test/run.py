@@ -23,6 +23,7 @@ def name(i):
 server = start()
 try:
     fill(lambda i: f"BADGE {100 + i} {name(i)}", 10_000)
+    expect_all("owner", [f"HOLD {100 + i} 300" for i in range(10_000)], "OK")
     expect_all("keypad", [f"CHECK {2 + i % 90}" for i in range(VISITS)], "REFUSE")
 
     later = datetime.date.today() + datetime.timedelta(days=7)
@@ -60,7 +61,8 @@ try:
 
     knock = [seal("keypad", "CHECK 201")]
     first = exchange("keypad", knock)
-    assert first[0].startswith("ADMIT") and client("REVOKE", "100") == "OK\n"
+    assert first[0].startswith(f"ADMIT {int(knock[0].split()[3]) + 300} ")
+    assert client("HOLD", "201", "10") == "OK\n" and client("REVOKE", "100") == "OK\n"
     visits = client("LIST", "visits")
     server.kill()
     server.wait()
