@@ -76,7 +76,21 @@ pub fn Badges.revoke(edit self, badge: Badge, now: WallTime) {
 }
 
 pub fn Badges.hold_of(self, owner_badge: Badge, badge: Badge) -> HoldSeconds {
+  // A number that hasn't been issued has 30 seconds, so that's what a new badge starts with.
+  claim if badge != owner_badge and @issued.row(badge) is none { result == 30 }
+
   if badge == owner_badge { @owner_hold } else { @issued.get(badge)?.hold else usual_hold }
+}
+
+// Whether the same people have the same badges, and the same ones are revoked.
+pub spec fn Badges.differs_only_in_holds(self, was: Badges) -> Bool {
+  every badge: Badge {
+    if was.issued.row(badge) is some(before) {
+      @issued.row(badge) is some(after) and after == Issued { ..before, hold: after.hold }
+    } else {
+      @issued.row(badge) is none
+    }
+  }
 }
 
 pub fn Badges.set_hold(edit self, owner_badge: Badge, badge: Badge, hold: HoldSeconds) {

@@ -10,7 +10,7 @@ import ./schedule { Amendment, Shift }
 import ./state { State }
 import ./swaps { Slot }
 import ./timesheet { Entry, entry, if_over }
-import ./values { Id }
+import ./values { Badge, Id }
 import ./wire { Request }
 
 // Runs a command, unless an earlier copy of its request already has. A rejection is remembered
@@ -130,6 +130,23 @@ pub fn run(edit state: State, home: Home, command: Command, now: Moment) -> Text
         and (old state).is_possible() {
       after.adds_no_arrival(before)
     }
+  } by {
+    // No command changes both the badges and the schedule, so each can be taken by itself.
+    prove if identical(state.schedule, old state.schedule)
+        and (old state).schedule.duty((old state).badges, home.zone, id, date, back) returns some(
+          before
+        )
+        and state.schedule.duty(state.badges, home.zone, id, date, back) returns some(after)
+        and now < before.ends
+        and (old state).is_possible() {
+      after.adds_no_arrival(before)
+    }
+
+    prove if not identical(state.schedule, old state.schedule) {
+      identical(state.badges, old state.badges)
+    }
+
+    cases command
   }
 
   // That goes for a cancelled date too, so RESTORE finds nobody there.
@@ -189,6 +206,47 @@ pub fn run(edit state: State, home: Home, command: Command, now: Moment) -> Text
     identical(state.absences, old state.absences)
   }
 
+  // HOLD sets one badge's time, and no other command changes any.
+  claim every badge: Badge {
+    state.badges.hold_of(home.owner_badge, badge)
+      == if succeeds and command is :set_hold(named, hold) and named == badge {
+        hold
+      } else {
+        (old state).badges.hold_of(home.owner_badge, badge)
+      }
+  }
+
+  // It goes through for the owner's badge or one that works, and changes nothing but that time.
+  claim if command is :set_hold(badge, _) {
+    succeeds
+        == (badge == home.owner_badge or old state.badges.issued.row(badge)?.is_revoked == false)
+      and state.badges.differs_only_in_holds(old state.badges)
+      and identical(state.schedule, old state.schedule)
+      and identical(state.swaps, old state.swaps)
+      and identical(state.invitations, old state.invitations)
+      and identical(state.absences, old state.absences)
+      and identical(state.visits, old state.visits)
+  }
+
+  // So it lets nobody in or out: each duty is just as it was, with the same people and turns.
+  claim every id: Id, date: Date, back: Return? {
+    if command is :set_hold(_, _)
+        and (old state).schedule.duty((old state).badges, home.zone, id, date, back) returns before
+        and state.schedule.duty(state.badges, home.zone, id, date, back) returns after {
+      after == before
+    }
+  } by {
+    schedule.duty_ignores_holds(
+      state.schedule,
+      state.badges,
+      old state.badges,
+      home.zone,
+      id,
+      date,
+      back,
+    )
+  }
+
   // A dropped shift leaves the schedule that the door reads.
   claim if succeeds and command is :drop_shift(id) { state.schedule.shifts.row(id) is none }
 
@@ -208,6 +266,8 @@ pub fn run(edit state: State, home: Home, command: Command, now: Moment) -> Text
       and identical(state.swaps, old state.swaps)
       and identical(state.invitations, old state.invitations)
       and identical(state.absences, old state.absences)
+      and state.badges.owner_hold == old state.badges.owner_hold
+      and state.badges.issued.row(badge)?.hold == old state.badges.issued.row(badge)?.hold
       and state.badges.issued.differs_only_at(old state.badges.issued, badge)
       and (old state.badges.issued.row(badge)?.is_revoked != true
         or identical(state.badges, old state.badges))

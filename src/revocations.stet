@@ -36,9 +36,13 @@ spec fn has_only_revoked(state: State, was: State, now: Moment) -> Bool {
     and identical(state.absences, was.absences)
     and identical(state.visits, was.visits)
     and state.has_fresh_receipts_of(was, now)
+    and state.badges.owner_hold == was.badges.owner_hold
     and every badge: Badge {
       (before, after) = (was.badges.issued.row(badge), state.badges.issued.row(badge))
-      identical(after, before) or (before?.is_revoked == false and after?.is_revoked == true)
+      identical(after, before)
+        or (before?.is_revoked == false
+          and after?.is_revoked == true
+          and after?.hold == before?.hold)
     }
 }
 

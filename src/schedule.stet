@@ -182,6 +182,9 @@ pub spec fn Schedule.has_amended(self, was: Schedule, id: Id, date: Date, now: W
 pub fn Schedule.cancel(edit self, id: Id, date: Date, now: WallTime) {
   claim succeeds == (old self).is_unfinished(id, date, now)
   claim if succeeds { @has_amended(old self, id, date, now) } else { identical(self, old self) }
+  claim if succeeds {
+    @amendment_of(id, date) == Amendment { ..(old self).amendment_of(id, date), is_cancelled: true }
+  }
 
   _ = @unfinished_shift(id, date, now)
   @forget_arrivals(id, date)
@@ -191,6 +194,10 @@ pub fn Schedule.cancel(edit self, id: Id, date: Date, now: WallTime) {
 pub fn Schedule.restore(edit self, id: Id, date: Date, now: WallTime) {
   claim succeeds == (old self).is_unfinished(id, date, now)
   claim if succeeds { @has_amended(old self, id, date, now) } else { identical(self, old self) }
+  claim if succeeds {
+    @amendment_of(id, date)
+      == Amendment { ..(old self).amendment_of(id, date), is_cancelled: false }
+  }
 
   _ = @unfinished_shift(id, date, now)
   @amendments.put((id, date), Amendment { ..@amendment_of(id, date), is_cancelled: false })
@@ -209,6 +216,10 @@ pub fn Schedule.set_hours(
     @has_amended(old self, id, date, calendar.reached(home_zone, now))
   } else {
     identical(self, old self)
+  }
+
+  claim if succeeds {
+    @amendment_of(id, date) == Amendment { ..(old self).amendment_of(id, date), hours }
   }
 
   shift = @unfinished_shift(id, date, calendar.reached(home_zone, now))
@@ -622,4 +633,30 @@ proof fn replacing_backups(
 
   claim if_ended(entry(after, badges, each, date), now)
     == if_ended(entry(was, badges, each, date), now)
+}
+
+pub proof fn duty_ignores_holds(
+  schedule: Schedule,
+  badges: Badges,
+  was: Badges,
+  home_zone: Zone,
+  id: Id,
+  date: Date,
+  back: Return?,
+) {
+  claim if badges.differs_only_in_holds(was)
+      and schedule.duty(was, home_zone, id, date, back) returns before
+      and schedule.duty(badges, home_zone, id, date, back) returns after {
+    after == before
+  }
+
+  prove if badges.differs_only_in_holds(was) {
+    every badge: Badge?, name: Name { badges.works_for(badge, name) == was.works_for(badge, name) }
+  }
+
+  prove if badges.differs_only_in_holds(was) {
+    every name: Name {
+      badges.has_working_badge(name) == was.has_working_badge(name)
+    }
+  }
 }
