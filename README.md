@@ -42,6 +42,8 @@ The first line that applies decides.
 6. A guest is admitted during their invitation.
 7. Anyone else is refused.
 
+Whoever is admitted has the door unlocked for their badge's time, which is 30 seconds unless `HOLD` has set another. That isn't cut short when a shift or an invitation ends, or an absence begins. A replacement badge starts at 30, but the owner's time stays with him if OWNER_BADGE changes.
+
 When an absence ends, earlier arrivals stop counting for every shift that isn't over, and the backups' turns count from the owner's return or the shift's start, whichever is later. A date's arrivals also stop counting for good if it's cancelled, or if `HOURS` puts its start more than 15 minutes ahead.
 
 ## When it can't save
@@ -59,6 +61,7 @@ Dates and times are the home's, and a name is one word. A shift's date is the da
 | `CHECK badge` | keypad | Answers `ADMIT until announcement` or `REFUSE announcement`, and records the visit |
 | `BADGE badge name` | owner | Issues a badge to an assistant or a guest who has no other that works |
 | `REVOKE badge` | owner | Stops it for good. Its holder keeps their shifts, and can be issued a new one |
+| `HOLD badge seconds` | owner | Sets how long the door unlocks for his own badge or one that works, from 10 to 300 seconds |
 | `SHIFT name mon,tue 22:00 07:00` | owner | Adds a weekly shift, which ends the next day unless the second time is later |
 | `SHIFT name 2035-01-03 22:00 07:00` | owner | Adds an extra shift for that date alone. Once it's over, it counts as dropped |
 | `DROP shift` | owner | Removes a shift, apart from its finished rows in `LIST date` |
@@ -80,6 +83,8 @@ A command is answered with `OK`, `OK number` for something new, or `ERR word exp
 
 `CANCEL`, `RESTORE` and `HOURS` get `ERR no_duty` unless the shift begins on that date and isn't over. Hours, an extra shift or an absence that would already have ended get `ERR period`.
 
+In `LIST badges`, a working badge whose time isn't 30 has its row end with ` hold` and the seconds. The owner's has no row.
+
 A row of `LIST date` ends with ` cancelled` if it is, and otherwise with ` away` if an absence takes in any of its hours. It follows the owner's changes until its shift ends, and from then on stays as it was, whether or not anybody came. So a new shift's first row is the first that hadn't ended when it was added. The listing trusts the server's clock, as the door does, so setting that back into a finished shift reopens its row. Finished rows are never forgotten. Older data still opens, but an older build won't start on what this one has saved.
 
 There's room for 10,000 badges, 1,000 each of shifts, waiting swaps, invitations and unfinished absences, and 20 backups for a shift. Dropped shifts don't count. The latest 100,000 visits are kept. With all of those full it takes about 64 MB, and the record of the past slowly adds to that, so give it 128 MB or more.
@@ -95,7 +100,7 @@ Each datagram is UTF-8 text of at most 1,200 bytes.
 - A request's SIGNATURE is the HMAC-SHA-256, in hex, of everything after its first space, under the sender's key. A reply's is that of the request's SIGNATURE, a space and the ANSWER. A datagram that isn't properly signed gets no reply, and a client has to ignore such a reply too.
 - If no reply comes, send the same datagram again. It isn't acted on twice, and gets the first answer, unless its badge has been revoked meanwhile, a clock has been set back or it couldn't be saved (NOTES.md). Speak one announcement for each ID.
 - The staff may send 100 requests at once, and then 10 a second between them. Any more get no reply, as if they were lost.
-- `ADMIT until` means that the door is unlocked until that Unix time by the keypad's own clock, which is 30 seconds after the first copy's TIME, or after this copy's if a clock has been set back since. Don't count from when the reply arrives.
+- `ADMIT until` means that the door is unlocked until that Unix time by the keypad's own clock, which is the badge's time after the first copy's TIME, or after this copy's if a clock has been set back since. A `HOLD` between two copies doesn't lengthen it. Don't count from when the reply arrives.
 - `CLOCK time` means that TIME was over 10 seconds off. Set the clock, and send again with the same ID.
 
 ## What's proved
@@ -125,11 +130,17 @@ These hold for the functions that decide, when they return, taking the store's t
 - Proposing or declining a swap changes no badge, shift, invitation or absence. A proposal is kept with the dates and people that it named, and its number never comes to mean another.
 - An approval goes through exactly when each of its shifts is unfinished, not cancelled and in the same hands, and each taker has a working badge. It then hands those dates to those people, both halves of a trade, and changes no other date. Nothing else hands one over. That a fair proposal is accepted is only tested.
 
+**Unlocking times**
+
+- `HOLD` goes through exactly when its badge is the owner's or one that works, and sets that badge's time and no other's. No other command and no check changes a time, so only the owner can, and a new badge starts at 30 seconds.
+- `HOLD` changes nothing that decides who gets in. The same badges work for the same people, each shift has the same assistant, backups and turns, and the invitations and absences stay as they were.
+- A new check that's admitted unlocks for exactly the time that it was given, whatever the reason for admitting it. Giving it the time that's saved for its badge, and keeping the owner's through a change of number, are only tested.
+
 **Repeats**
 
-- A decided check is recorded. While that record is kept, a repeat changes nothing, and can only unlock until the first copy's time.
-- However the clocks are set, no answer unlocks for more than 30 seconds after its own request's timestamp, or 40 by the server's clock.
-- If the visit wasn't saved, the next copy still can't unlock past the first copy's time. That rests on memory, which holds the latest 1,000 requests and is lost in a restart.
+- A decided check is recorded. While that record is kept, a repeat changes nothing, and can only unlock until the first copy's time, whatever `HOLD` has set since.
+- However the clocks are set, no answer unlocks for longer than its visit's time, which is at most 300 seconds, after its own request's timestamp, or for 10 seconds more by the server's clock.
+- If the visit wasn't saved, the next copy still can't unlock past the first copy's time, even after a `HOLD`. That rests on memory, which holds the latest 1,000 requests and is lost in a restart.
 - A new command is run once, and its answer is recorded. While that record is kept, a repeat runs nothing and gets that answer, whatever its timestamp.
 - Neither record is changed or forgotten while its first copy's timestamp is within 10 seconds of the server's clock. How much longer they're kept is only tested.
 
@@ -146,8 +157,8 @@ Three of those are also checked as each change is saved: that a badge stays revo
 
 ## What's only tested
 
-The rest is tested, by examples, against a plain model over random weeks in which the clocks change, and on a simulated network and disk. That includes signatures, parsing, the text of listings and announcements, answering when the disk fails, the warning that a visit wasn't saved, that an unsaved `REVOKE` is saved later, that a visit is listed with the answer that was sent (NOTES.md has one exception), the limit on the staff's pace, callers who come at once, data from the previous build, and that confirmed changes survive a power failure. test/run.py runs the built server with its tables full, and test/full_memory.py checks that the owner can still shut people out when its memory is, and is warned. test/failing_disk.py revokes 10,000 badges while it can't write. test/staff_flood.py checks that a flood from the staff stops neither him nor the door.
+The rest is tested, by examples, against a plain model over random weeks in which the clocks change, and on a simulated network and disk. That includes signatures, parsing, the text of listings and announcements, answering when the disk fails, the warning that a visit wasn't saved, that an unsaved `REVOKE` is saved later, that a visit is listed with the answer that was sent (NOTES.md has one exception), the limit on the staff's pace, callers who come at once, data from the previous build, and that confirmed changes survive a power failure. test/run.py runs the built server with its tables full, and test/full_memory.py checks that the owner can still shut people out and let them back in when its memory is, and is warned. test/failing_disk.py revokes 10,000 badges while it can't write. test/staff_flood.py checks that a flood from the staff stops neither him nor the door.
 
 ## The code
 
-In src/, **door** decides a check from **badges**, **schedule**, **duty**, **invitations** and **absences**, and **knocks** remembers when each was first sent. **commands**, **swaps** and **listings** carry out the other requests, which **protocol** parses and **wire** signs. **revocations** keeps the `REVOKE`s that aren't saved yet, and runs them ahead of checks and commands. **timesheet** works out who came on a date. **state** is what's saved, **serve** is the server's loop, **allowance** limits the staff's pace, and **client** is `send`.
+In src/, **door** decides a check from **badges**, **schedule**, **duty**, **invitations** and **absences**, and **knocks** remembers when each was first sent, and its badge's time then. **commands**, **swaps** and **listings** carry out the other requests, which **protocol** parses and **wire** signs. **revocations** keeps the `REVOKE`s that aren't saved yet, and runs them ahead of checks and commands. **timesheet** works out who came on a date. **state** is what's saved, **serve** is the server's loop, **allowance** limits the staff's pace, and **client** is `send`.
