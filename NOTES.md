@@ -1,7 +1,7 @@
 # Notes
 
 ## Open questions
-None.
+- Is this gap in rule 6 acceptable? If a visit isn't saved, a longer `HOLD` then is, and the server restarts or hears 1,000 newer checks, a copy of that visit's request gets the longer time. For an unchanged copy, that all has to happen while its timestamp is still fresh. The server can't tell it from a new request, which has to get the new time.
 
 ## Rules that must always hold
 1. My own badge always opens my door, unless the server is down or stalled by a hung disk.
