@@ -105,26 +105,31 @@ Each datagram is UTF-8 text of at most 1,200 bytes.
 
 ## What's proved
 
-These hold for the functions that decide, when they return, taking the store's tables and the time zone library to work as documented. The way from a datagram to those functions and back is only tested, apart from which sender may ask for what. A check or a command first runs any `REVOKE` that's waiting to be saved, and what's said here of its changes is about those that it makes after that.
+These rules are proved of the functions that decide, whenever they return. They share some limits:
+
+- Reading a datagram, saving a change and sending the reply are only tested. Which sender may ask for what is proved.
+- The store's tables and the time zone library are taken to work as documented.
+- A check or a command first runs any `REVOKE` that's waiting to be saved. What's said here of its changes leaves those out.
+- That someone who's due gets in, and is noted as having come, isn't proved within a month of a zone's jump across the date line, or of either end of the calendar.
 
 **The door**
 
 - The owner's badge is never refused. At worst, the keypad is told to correct its clock.
 - A revoked or unknown badge is never admitted, even by a repeated request. An issued badge can always be revoked, and no saved change brings it back.
-- Nor is a badge admitted while a valid `REVOKE` of it is waiting, given that the same command always names the same badge. Running those that wait stops only the badges that they name, and never for one that's stale, of the owner's badge or of a number that wasn't issued. Keeping each until it's saved, and looking again as a reply goes out, are only tested.
-- A new check of any other badge, from a keypad whose clock is right, is admitted only if its holder is invited, or the owner is at home and they're working, covering or eligible for a shift. If so, on any shift of any date, it is admitted. That second half leaves out the month either side of a zone's jump across the date line, and the calendar's first and last months.
+- A badge isn't admitted while its `REVOKE` is waiting to be saved, and that `REVOKE` stops no other. One that's stale, or names the owner's badge or a number that wasn't issued, stops nothing. Keeping it until it's saved, and stopping a check that's already waiting for the disk, are only tested.
+- A new check of a working badge, from a keypad whose clock is right, is admitted exactly when its holder is due. That means that they're invited, or that the owner is at home and they're working a shift, covering one or eligible to.
 - While the owner is away, such a check is only admitted by an invitation, and is nobody's arrival.
 - A shift is there on just its weekdays or its one date, and never on a date that's cancelled. It has its usual hours unless that date's were changed, and runs from the first moment that the clocks reach its start to the first that they reach its end, overnight and however they change. It's its usual assistant's unless that date was handed over. Its backups are the owner's, in his order, less its own assistant and those with no working badge.
 - Each of those backups becomes eligible exactly at their turn while nobody has arrived, and never ahead of one who's earlier in the list.
-- A check notes the owner's last return with each arrival. Once an absence has ended after that, the arrival doesn't count, and the turns go from the later of the last return and the shift's start. Working out that return's exact moment from the home's clocks, and two returns in the same millisecond or repeated hour, are only tested.
-- Outside the months that are left out above, and while the owner is at home, an assistant who's let in has arrived for each of their shifts that's due. A backup who's let in to cover is noted on one. A check changes nothing else in the schedule, and no badge, swap, invitation or absence. An arrival counts only while its badge works.
+- While the owner is at home, an assistant who's let in is noted on each of their shifts that's due, and a backup who's let in to cover is noted on one. A check changes nothing else in the schedule, and no badge, swap, invitation or absence. An arrival counts only while its badge works.
+- Once an absence ends, the arrivals before it stop counting, and the turns go from the owner's return or the shift's start, whichever is later. That someone who had already come counts again when they show their badge afterwards is only tested. So are the return's exact moment, and two returns in the same millisecond or repeated hour.
 - No command makes anyone count as having come for a shift that's already in the schedule and isn't over, except that a backup who's covering it has arrived if it's handed to them. Changing the backups takes away no arrival but that of a backup who's taken off the list.
 - `DROP` takes a shift out of the schedule, and the door only finds shifts that are in it. A new shift only ever displaces an extra one that's over. Only a listing works out the rows of the past.
 
 **Commands and swaps**
 
 - Only the keypad can ask for a check. Of the commands that change something, only a proposal is run for a sender who isn't the owner.
-- A rejected command changes no badge, shift, swap, invitation or absence. An accepted shift, list of backups or invitation is kept as it was given.
+- A rejected command changes no badge, shift, swap, invitation or absence. An accepted shift, list of backups or invitation is stored as it was given. It isn't proved that later commands for other shifts or invitations leave it alone, or that `BADGE` gives the badge to the person named.
 - `CANCEL` and `RESTORE` go through exactly when that date isn't over. They and `HOURS` each set that one thing for that one date, and nothing else does. `CANCEL` wipes its arrivals, as does `HOURS` exactly when the new start is over 15 minutes ahead, and no command puts one back.
 - An accepted `AWAY` adds just its period, less what's past, and an accepted `BACK` ends or withdraws just its absence. Nothing else changes one. That a fair `HOURS`, `AWAY`, `BACK` or extra shift is accepted, and that a finished extra shift counts as dropped, are only tested.
 - Proposing or declining a swap changes no badge, shift, invitation or absence. A proposal is kept with the dates and people that it named, and its number never comes to mean another.
@@ -134,12 +139,12 @@ These hold for the functions that decide, when they return, taking the store's t
 
 - `HOLD` goes through exactly when its badge is the owner's or one that works, and sets that badge's time and no other's. No other command and no check changes a time, so only the owner can, and a new badge starts at 30 seconds.
 - `HOLD` changes nothing that decides who gets in. The same badges work for the same people, each shift has the same assistant, backups and turns, and the invitations and absences stay as they were.
-- A new check that's admitted unlocks for exactly the time that it was given, whatever the reason for admitting it. Giving it the time that's saved for its badge, and keeping the owner's through a change of number, are only tested.
+- A new check that's admitted unlocks for exactly the time that the server looked up for its badge, whatever the reason for admitting it. Looking up the right time is only tested. So are the 30 seconds that the owner and older data start with, and keeping his time through a change of number.
 
 **Repeats**
 
-- A decided check is recorded. While that record is kept, a repeat changes nothing, and can only unlock until the first copy's time, whatever `HOLD` has set since.
-- However the clocks are set, no answer unlocks for longer than its visit's time, which is at most 300 seconds, after its own request's timestamp, or for 10 seconds more by the server's clock.
+- A decided check is recorded. While that record is kept, a repeat changes nothing, and can only unlock until the first copy's time, whatever `HOLD` has set since. That it's admitted or refused as the first copy was is only tested.
+- However the clocks are set, no answer unlocks for longer than its visit's time (at most 300 seconds), counted from its own request's timestamp. By the server's clock, that can be up to 10 seconds more.
 - If the visit wasn't saved, the next copy still can't unlock past the first copy's time, even after a `HOLD`. That rests on memory, which holds the latest 1,000 requests and is lost in a restart.
 - A new command is run once, and its answer is recorded. While that record is kept, a repeat runs nothing and gets that answer, whatever its timestamp.
 - Neither record is changed or forgotten while its first copy's timestamp is within 10 seconds of the server's clock. How much longer they're kept is only tested.
@@ -147,17 +152,17 @@ These hold for the functions that decide, when they return, taking the store's t
 **The past**
 
 - No command and no check changes, adds or removes the row of a shift that's over by the server's clock. That's of the row's hours, assistant, arrival and cover, and whether it's cancelled or away. The listing and the door agree on when a shift ends, and all of a date's rows are found. That a row is right in the first place is only tested.
-- For commands, that and the rule that they make nobody count as having come need shifts to be numbered in turn, and only issued badges to have arrived. A new server starts out so, and every change keeps it so. It isn't checked of data that an older build saved.
+- Two rules about commands assume sound data: that they leave finished rows alone, and that they make nobody count as having come. Sound means that shifts are numbered in turn, and only issued badges have arrived. A new server's data is, and every change keeps it so, but what an older build saved isn't checked.
 
 **Privacy**
 
-- What the staff can list doesn't depend on the badges, the invitations, the list of absences or that of visits. It's only tested that it doesn't show who came, or after which absence, and that their other replies give away no more than which names have a working badge.
+- What the staff can list doesn't depend on the badges, the invitations, the list of absences or that of visits. It's only tested that it doesn't show who came, or after which absence, and that their other replies give away only the rota and which names have a working badge.
 
-Three of those are also checked as each change is saved: that a badge stays revoked, that a swap's number keeps its meaning, and that a fresh request stays recorded.
+Three of these rules are also checked as each change is saved: that a badge stays revoked, that a swap's number keeps its meaning, and that a fresh request stays recorded.
 
 ## What's only tested
 
-The rest is tested, by examples, against a plain model over random weeks in which the clocks change, and on a simulated network and disk. That includes signatures, parsing, the text of listings and announcements, answering when the disk fails, the warning that a visit wasn't saved, that an unsaved `REVOKE` is saved later, that a visit is listed with the answer that was sent (NOTES.md has one exception), the limit on the staff's pace, callers who come at once, data from the previous build, and that confirmed changes survive a power failure. test/run.py runs the built server with its tables full, and test/full_memory.py checks that the owner can still shut people out and let them back in when its memory is, and is warned. test/failing_disk.py revokes 10,000 badges while it can't write. test/staff_flood.py checks that a flood from the staff stops neither him nor the door.
+The rest is tested, by examples, against a plain model over random weeks in which the clocks change, and on a simulated network and disk. That includes signatures, parsing, the text of listings and announcements, answering when the disk fails, the warning that a visit wasn't saved, that an unsaved `REVOKE` is saved later, that a visit is listed with the answer that was sent (NOTES.md has one exception), the limit on the staff's pace, callers who come at once, data from the previous build, and that confirmed changes survive a power failure. test/run.py runs the built server with its tables full, and test/full_memory.py checks that the owner can still shut people out and let them back in when its memory is, and is warned. test/failing_disk.py revokes 10,000 badges while it can't write. test/staff_flood.py checks that a flood from the staff stops neither him nor the door. REVIEWS.md has a slip in `UNINVITE` that `stet test` would miss.
 
 ## The code
 
