@@ -1,60 +1,13 @@
 // Weeks that aren't ordinary, through the real main. The times here are in January 2027, in London.
-import time
 import server/scenarios { checkpoint, move_clock, power_loss, set_disk_fault, start }
-import ./main
+import ./household {
+  Person, expect_admitted, expect_answers, expect_refused, expect_row, for_ann, on_shift, order,
+  set_clock, with_household,
+}
 import ./rejection { Rejection }
 import ./scene { knock, owner, request, send }
 
 with scenarios
-
-// Takes a day of the month and a time, as in "11T09:00:00".
-fn set_clock(when: Str) {
-  moment = time.parse("2027-01-{when}Z") else panic("not a time")
-  move_clock(moment - Moment.from_ms(checkpoint().at))
-}
-
-fn expect_answers(sender: Str, cases: [(Str, Str)]) {
-  for (line, answer) in cases { expect (line, send(request(sender, line))) == (line, answer) }
-}
-
-fn order(lines: [Str]) {
-  for line in lines { expect (line, owner(line)) == (line, "OK") }
-}
-
-table Person | badge: Int | called: Str {
-  ann        | 1001       | "Ann"
-  bo         | 1002       | "Bo"
-  cy         | 1003       | "Cy"
-}
-
-fn expect_refused(when: Str, who: Person) {
-  set_clock(when)
-  expect (when, knock(who.badge))
-    == (when, "REFUSE {who.called} is at the door, but isn't due now.")
-}
-
-fn expect_admitted(when: Str, who: Person, reason: Str) {
-  set_clock(when)
-  expect (when, knock(who.badge)) == (when, "ADMIT {who.called} is here{reason}.")
-}
-
-const on_shift = " for the shift"
-const for_ann = " to cover for Ann"
-
-fn expect_row(day: Str, row: Str) { expect owner("LIST 2027-01-{day}") == "OK\n{row}" }
-
-// It's 08:00 on Monday the 11th, and the owner's badge is 4711.
-fn with_household(steps: fn()) {
-  settings = scene.settings.map(each => each.replace("OWNER_BADGE=1", "OWNER_BADGE=4711"))
-  scenarios.run(main.main, settings: settings.map(each => each[..]), () => {
-    set_clock("04T08:00:00")
-    order(["BADGE 1001 Ann", "BADGE 1002 Bo", "BADGE 1003 Cy"])
-    expect owner("SHIFT Ann mon,tue 09:00 17:00") == "OK 1"
-    order(["BACKUPS 1 15 Bo Cy"])
-    set_clock("11T08:00:00")
-    steps()
-  })
-}
 
 test "a cancelled date admits nobody, and is restored with its approved swap" {
   with_household(() => {
