@@ -20,9 +20,9 @@ pub fn order(lines: [Str]) {
 }
 
 pub table Person | badge: Int | called: Str {
-  ann        | 1001       | "Ann"
-  bo         | 1002       | "Bo"
-  cy         | 1003       | "Cy"
+  ann            | 1001       | "Ann"
+  bo             | 1002       | "Bo"
+  cy             | 1003       | "Cy"
 }
 
 pub fn expect_refused(when: Str, who: Person) {

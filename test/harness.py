@@ -3,8 +3,10 @@ import contextlib
 import hmac
 import os
 import resource
+import shutil
 import socket
 import subprocess
+import sys
 import time
 
 PROGRAM, PORT = os.environ["PROGRAM"], int(os.environ["PORT"])
@@ -27,6 +29,30 @@ def failing_writes(server):
     resource.prlimit(server.pid, resource.RLIMIT_FSIZE, (0, usual[1]))
     yield
     resource.prlimit(server.pid, resource.RLIMIT_FSIZE, usual)
+
+
+def skip(reason):
+    if "SKIP_FILE" not in os.environ:
+        raise SystemExit(reason)
+    with open(os.environ["SKIP_FILE"], "w") as file:
+        file.write(reason)
+    sys.exit()
+
+
+@contextlib.contextmanager
+def bad_calls(server, calls, fault):
+    """Has strace spoil those system calls, with a fault such as delay_enter=3s or error=EIO."""
+    if not shutil.which("strace"):
+        skip("this needs strace")
+    options = ["-f", "-o", os.devnull, "-e", f"trace={calls}", "-e", f"inject={calls}:{fault}"]
+    tracer = subprocess.Popen(["strace", *options, "-p", str(server.pid)], stderr=subprocess.PIPE)
+    try:
+        if b" attached" not in tracer.stderr.readline():
+            skip("strace can't attach to the server")
+        yield
+    finally:
+        tracer.kill()
+        tracer.wait()
 
 
 def sign(sender, message):
@@ -63,6 +89,20 @@ def exchange(sender, datagrams, retry_unsaved=True):
             except TimeoutError:
                 pass
     raise SystemExit("the server didn't answer")
+
+
+def ask_in_time(sender, command):
+    """Sends it just once, and returns the answer, which has to come within 3 seconds."""
+    datagram = seal(sender, command)
+    with socket.socket(socket.AF_INET, socket.SOCK_DGRAM) as link:
+        link.settimeout(3)
+        link.sendto(datagram.encode(), ("127.0.0.1", PORT))
+        try:
+            signature, answer = link.recv(65_536).decode().split(" ", 1)
+        except TimeoutError:
+            raise AssertionError(f"{command} got no answer in 3 seconds") from None
+    assert signature == sign(sender, f"{datagram[:64]} {answer}")
+    return answer
 
 
 def expect_all(sender, commands, beginning):
