@@ -29,6 +29,10 @@ type Caller { socket: read net.Socket, peer: net.Peer, verified: wire.Verified }
 
 // Returns when it's canceled, or if the socket fails.
 pub fn run(socket: net.Socket, home: Home) {
+  // A call on the disk or the store can block its core, and then nobody would be answered.
+  claim never uses files
+  claim never uses saved_state.Store
+
   with Keypad = Knocks.new(), Pace = Allowance.new(Clock.monotonic()), Unsaved = Revocations.new() {
     tasks.cancel_when(() => answer_requests(socket, home), () => keep_saving_revocations(home))
   }
