@@ -4,7 +4,7 @@
 - Is this gap in rule 6 acceptable? If a visit isn't saved, a longer `HOLD` then is, and the server restarts or hears 1,000 newer checks, a copy of that visit's request gets the longer time. For an unchanged copy, that all has to happen while its timestamp is still fresh. The server can't tell it from a new request, which has to get the new time.
 
 ## Rules that must always hold
-1. My own badge always opens my door, unless the server is down or stalled by a hung disk.
+1. My own badge always opens my door, unless the server is down. The passing of time never stops a running server from answering it, whatever the disk does.
 2. A badge that I revoked never opens it again, whatever the schedule says.
 3. Nobody else gets in unless they're on shift, covering one, or invited. Someone who is does get in, even after midnight or on the night that the clocks change, unless rule 12 shuts them out.
 4. A swap changes nothing until I approve it, and only I can.

@@ -28,7 +28,7 @@ The keys have to differ, and have at least 32 bytes. The keypad, the owner and t
 
 Give everyone a long, random badge number, unlike those above. It can have 18 digits. Unknown badges don't slow the keypad, since that could shut the owner out, so a short number can be guessed, though each try is announced.
 
-**The door needs a mechanical key too.** The owner's badge works whatever the schedule, the keypad's clock or a full or failing disk says. But no badge, not even his, can work while the server is down or stalled by a hung disk, as it is if the disk hangs while the store compacts its files. It can start on a full disk, but not on one whose syncs fail.
+**The door needs a mechanical key too.** The owner's badge works whatever the schedule, the keypad's clock or a full, failing or hung disk says. But no badge, not even his, can work while the server is down. It can start on a full disk, but not on one whose syncs fail or hang.
 
 ## Who gets in
 
@@ -47,6 +47,10 @@ Whoever is admitted has the door unlocked for their badge's time, which is 30 se
 When an absence ends, earlier arrivals stop counting for every shift that isn't over, and the backups' turns count from the owner's return or the shift's start, whichever is later. A date's arrivals also stop counting for good if it's cancelled, or if `HOURS` puts its start more than 15 minutes ahead.
 
 ## When it can't save
+
+A check or a command waits at most 2 seconds for the disk, however slow or stuck that is. The door has a thread of its own, which never calls on the disk but to write its log. So if standard error goes to a file, keep that off a disk whose writes may hang.
+
+The store rewrites its files a minute after a start, about every 8 hours, and whenever they've grown by a few megabytes. The door answers throughout, but saving pauses for about a dozen syncs, which only shows on a slow disk.
 
 If a visit can't be saved within 2 seconds, because the disk is full, broken or slow or memory is full, the door still answers, and the announcement ends with `The door can't save its records.` That changes neither who gets in nor for how long, and isn't part of the row in `LIST visits`. But an arrival that isn't saved doesn't call off the backups, and a restart may forget that visit, so that a later copy of its request counts as the first.
 
@@ -115,6 +119,7 @@ These rules are proved of the functions that decide, whenever they return. They 
 **The door**
 
 - The owner's badge is never refused. At worst, the keypad is told to correct its clock.
+- The code that answers datagrams never calls on a file or on the store. That it has a thread of its own, and answers in time, is only tested.
 - A revoked or unknown badge is never admitted, even by a repeated request. An issued badge can always be revoked, and no saved change brings it back.
 - A badge isn't admitted while its `REVOKE` is waiting to be saved, and that `REVOKE` stops no other. One that's stale, or names the owner's badge or a number that wasn't issued, stops nothing. Keeping it until it's saved, and stopping a check that's already waiting for the disk, are only tested.
 - A new check of a working badge, from a keypad whose clock is right, is admitted exactly when its holder is due. That means that they're invited, or that the owner is at home and they're working a shift, covering one or eligible to.
@@ -162,8 +167,8 @@ Three of these rules are also checked as each change is saved: that a badge stay
 
 ## What's only tested
 
-The rest is tested, by examples, against a plain model over random weeks in which the clocks change, and on a simulated network and disk. That includes signatures, parsing, the text of listings and announcements, answering when the disk fails, the warning that a visit wasn't saved, that an unsaved `REVOKE` is saved later, that a visit is listed with the answer that was sent (NOTES.md has one exception), the limit on the staff's pace, callers who come at once, data from the previous build, and that confirmed changes survive a power failure. test/run.py runs the built server with its tables full, and test/full_memory.py checks that the owner can still shut people out and let them back in when its memory is, and is warned. test/failing_disk.py revokes 10,000 badges while it can't write. test/staff_flood.py checks that a flood from the staff stops neither him nor the door. REVIEWS.md has a slip in `UNINVITE` that `stet test` would miss.
+The rest is tested, by examples, against a plain model over random weeks in which the clocks change, and on a simulated network and disk. That includes signatures, parsing, the text of listings and announcements, answering when the disk fails, the warning that a visit wasn't saved, that an unsaved `REVOKE` is saved later, that a visit is listed with the answer that was sent (NOTES.md has one exception), the limit on the staff's pace, callers who come at once, data from the previous build, and that confirmed changes survive a power failure. test/run.py runs the built server with its tables full, and test/full_memory.py checks that the owner can still shut people out and let them back in when its memory is, and is warned. test/failing_disk.py revokes 10,000 badges while it can't write. test/staff_flood.py checks that a flood from the staff stops neither him nor the door. test/stuck_disk.py hangs each kind of call on the disk, and slow/first_rewrite.py, which has to be run by hand, slows the rewrite that follows a start. Those two need strace. REVIEWS.md has a slip in `UNINVITE` that `stet test` would miss.
 
 ## The code
 
-In src/, **door** decides a check from **badges**, **schedule**, **duty**, **invitations** and **absences**, and **knocks** remembers when each was first sent, and its badge's time then. **commands**, **swaps** and **listings** carry out the other requests, which **protocol** parses and **wire** signs. **revocations** keeps the `REVOKE`s that aren't saved yet, and runs them ahead of checks and commands. **timesheet** works out who came on a date. **state** is what's saved, **serve** is the server's loop, **allowance** limits the staff's pace, and **client** is `send`.
+In src/, **door** decides a check from **badges**, **schedule**, **duty**, **invitations** and **absences**, and **knocks** remembers when each was first sent, and its badge's time then. **commands**, **swaps** and **listings** carry out the other requests, which **protocol** parses and **wire** signs. **revocations** keeps the `REVOKE`s that aren't saved yet, and runs them ahead of checks and commands. **timesheet** works out who came on a date. **state** is what's saved, **serve** is the server's loop, **saver** makes its changes on another core, **allowance** limits the staff's pace, and **client** is `send`.

@@ -54,8 +54,8 @@ test "the door works after a power failure, even if the disk is full" {
   })
 }
 
-// A minute after it starts, the store compacts its files, and the whole process waits for the two
-// syncs that this takes. So the door can't be asked to answer during those (README.md).
+// A minute after it starts, the store rewrites its files, and in a scene that blocks every core. So
+// it's test/stuck_disk.py that asks the door to answer meanwhile.
 test "the door doesn't wait for a slow disk to save a visit" {
   with_household(() => {
     set_disk_fault(:slow(60s))

@@ -1,5 +1,6 @@
 // Tells a home keypad whether to admit a visitor. README.md has the protocol.
 import cli
+import cores
 import io
 import net
 import serving
@@ -12,6 +13,7 @@ import ./client
 import ./commands
 import ./door { Home }
 import ./listings
+import ./saver
 import ./schedule
 import ./serve
 import ./swaps
@@ -69,6 +71,20 @@ fn listen(address: net.Address, home: Home) -> u8 {
   if was_told_to_stop { 0 } else { io.report(1, "the socket failed") }
 }
 
+// The door and the store each have a core, so that the door never waits for the disk.
+fn run_server(address: net.Address, home: Home) {
+  with saver.Handoff = saver.Jobs.new(database.state()) {
+    cores.each(2, core => {
+      if core == 1 { return database.upkeep().run(() => saver.run(home)) }
+      code = listen(address, home)
+
+      // Closing the store would wait for the disk, and what's saved is safe without that.
+      if code != 0 { tasks.quit(code) }
+      saver.close()
+    })
+  }
+}
+
 // The exit code is 2 for a bad setting, 3 if the data is in use, 4 if it's damaged, and 1 for any
 // other failure.
 fn main() -> u8 {
@@ -85,7 +101,8 @@ fn main() -> u8 {
           fail settings.invalid("OWNER_BADGE", "was issued to someone else")
         }
 
-        database.upkeep().run(() => listen(options.listen, home))
+        run_server(options.listen, home)
+        0
       }
     }
   }

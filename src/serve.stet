@@ -1,7 +1,6 @@
 // Receives datagrams, and answers each in a task of its own.
 import net
 import tasks
-import server/rules
 import server/saved_state
 import ./allowance { Allowance }
 import ./door { Home }
@@ -10,12 +9,14 @@ import ./listings
 import ./protocol
 import ./rejection { Rejection }
 import ./revocations { Revocation, Revocations }
-import ./state { State, database }
+import ./saver
+import ./state { State }
 import ./values { Badge }
 import ./wire { Request }
 
 const save_timeout = 2s
 const retry_interval = 5s
+const retry_timeout = 7s
 const max_retries_at_once = 20  // These share a sync.
 
 shared port Keypad = Knocks { hear }
@@ -34,7 +35,7 @@ pub fn run(socket: net.Socket, home: Home) {
   claim never uses saved_state.Store
 
   with Keypad = Knocks.new(), Pace = Allowance.new(Clock.monotonic()), Unsaved = Revocations.new() {
-    tasks.cancel_when(() => answer_requests(socket, home), () => keep_saving_revocations(home))
+    tasks.cancel_when(() => answer_requests(socket, home), keep_saving_revocations)
   }
 }
 
@@ -42,8 +43,8 @@ fn answer_requests(socket: net.Socket, home: Home) {
   tasks.workers<Datagram>(
     limits: tasks.request_limits,
     () => next_datagram(socket),
-    // A shutdown lets the requests that have begun finish.
-    datagram => tasks.uncanceled(save_timeout * 2, () => handle(socket, home, datagram)),
+    // A shutdown lets the requests that have begun finish. None waits for over `save_timeout`.
+    datagram => tasks.uncanceled(forever, () => handle(socket, home, datagram)),
   )
 }
 
@@ -76,7 +77,7 @@ fn Caller.reply(self, answer: Str) {
 
 fn respond(caller: Caller, home: Home) {
   // No command is run unless its sender may send it.
-  claim before change(_, _, _, command) {
+  claim before change(_, _, command) {
     protocol.may_send(caller.verified.request.sender, :change(command))
   }
 
@@ -97,15 +98,15 @@ fn respond(caller: Caller, home: Home) {
 
   match action {
     :check(badge) => {
-      hold = database.state().badges.hold_of(home.owner_badge, badge)
+      hold = saver.saved().badges.hold_of(home.owner_badge, badge)
       check(caller, home, Keypad.hear(request.id, badge, hold, request.sent, Clock.now()))
     }
     :change(:revoke(badge)) => revoke(caller, home, request, badge)
-    :change(command) => change(caller, home, request, command)
+    :change(command) => change(caller, request, command)
     :list(listing, after) => {
       now = Clock.now()
       if not values.is_fresh(request.sent, now) { return caller.reply(wire.clock_line(now)) }
-      caller.reply(listings.run(database.state(), home, listing, after, now))
+      caller.reply(listings.run(saver.saved(), home, listing, after, now))
     }
   }
 }
@@ -116,63 +117,44 @@ fn respond(caller: Caller, home: Home) {
 // starts again.
 fn check(caller: Caller, home: Home, knock: Knock) {
   deadline = Clock.monotonic() + save_timeout
-  var now = database.state().absences.catch_up(knock.heard)
+  var now = saver.saved().absences.catch_up(knock.heard)
   loop {
     waiting = Unsaved.waiting()
-    expected = dry_run(home, waiting, knock, now)
-    again_at = save_and_reply<door.Answer>(
-      caller,
-      deadline,
-      (state, tx) => {
-        answer = revocations.check_behind(edit state, home, waiting, knock, tx.now)
-        if answer == expected { return :done(answer) }
-        tx.rollback()
-        :start_again(tx.now)
-      },
-      saved => final_line(home, knock, saved else expected, now),
-    )
-    now = again_at else return
+    expected = dry_run(saver.saved(), home, waiting, knock, now)
+    :start_again(at) = saver.save(:check(waiting, knock, expected), deadline)
+      else return caller.reply(final_line(home, knock, expected, now))
+    now = at
   }
 }
 
 // While a check waited for the disk, its badge may have been revoked, or another copy been saved.
 fn final_line(home: Home, knock: Knock, decided: door.Answer, now: Moment) -> Text {
-  latest = dry_run(home, Unsaved.waiting(), knock, now)
+  saved = saver.saved()
+  latest = dry_run(saved, home, Unsaved.waiting(), knock, now)
   answer = if latest is :refuse(:revoked(_)) { latest } else { decided }
-  answer.line(is_saved: database.state().earlier_visit(knock.request, knock.badge) is not none)
+  answer.line(is_saved: saved.earlier_visit(knock.request, knock.badge) is not none)
 }
 
 // Decides from what's saved and the REVOKEs that are waiting, and records nothing.
-fn dry_run(home: Home, waiting: [Revocation], knock: Knock, now: Moment) -> door.Answer {
-  var draft = copy database.state().value
+fn dry_run(
+  saved: State,
+  home: Home,
+  waiting: [Revocation],
+  knock: Knock,
+  now: Moment,
+) -> door.Answer {
+  var draft = copy saved
 
   // allow(lost-edit): Only the answer is wanted.
   revocations.check_behind(edit draft, home, waiting, knock, now)
 }
 
-fn change(caller: Caller, home: Home, request: Request, command: protocol.Command) {
-  waiting = Unsaved.waiting()
-  _ = save_and_reply<Text>(
-    caller,
-    Clock.monotonic() + save_timeout,
-    (state, tx) => {
-      // These shut someone out or undo that, so the record that they leave mustn't hold them up.
-      if command is :drop_shift(_)
-          | :set_backups(_, _)
-          | :cancel(_)
-          | :restore(_)
-          | :go_away(_, _)
-          | :come_back(_) {
-        tx.allow_when_full()
-      }
-
-      :done(revocations.run_behind(edit state, home, waiting, request, command, tx.now))
-    },
-    saved => saved else Rejection.unsaved.line(),
-  )
+fn change(caller: Caller, request: Request, command: protocol.Command) {
+  outcome =
+    saver.save(:command(Unsaved.waiting(), request, command), Clock.monotonic() + save_timeout)
+  caller.reply(if outcome is :answered(line) { line } else { Rejection.unsaved.line() })
 }
 
-// The order of REVOKEs makes no difference, so this doesn't run the others that are waiting.
 fn revoke(caller: Caller, home: Home, request: Request, badge: Badge) {
   revocation = Unsaved.hear(request, badge, Clock.now())
 
@@ -181,24 +163,22 @@ fn revoke(caller: Caller, home: Home, request: Request, badge: Badge) {
     return caller.reply(wire.clock_line(revocation.heard))
   }
 
-  _ = save_and_reply<Text>(
-    caller,
-    Clock.monotonic() + save_timeout,
-    (state, tx) => {
-      tx.allow_when_full()
-      :done(revocation.run(edit state, home, tx.now))
-    },
-    saved => saved else unconfirmed_line(home, revocation),
-  )
-  if is_saved(revocation) { Unsaved.forget(request) }
+  outcome = save_revocation(revocation, save_timeout)
+  caller.reply(if outcome is :answered(line) { line } else { unconfirmed_line(home, revocation) })
+}
+
+fn save_revocation(revocation: Revocation, timeout: Duration) -> saver.Outcome {
+  outcome = saver.save(:revoke(revocation), Clock.monotonic() + timeout)
+  if is_saved(revocation) { Unsaved.forget(revocation.request) }
+  outcome
 }
 
 fn is_saved(revocation: Revocation) -> Bool {
-  database.state().earlier_answer(revocation.request) is not none
+  saver.saved().earlier_answer(revocation.request) is not none
 }
 
 fn unconfirmed_line(home: Home, revocation: Revocation) -> Text {
-  var draft = copy database.state().value
+  var draft = copy saver.saved().value
 
   // allow(lost-edit): Only the answer is wanted.
   answer = revocation.run(edit draft, home, Clock.now())
@@ -206,57 +186,21 @@ fn unconfirmed_line(home: Home, revocation: Revocation) -> Text {
   if is_saved(revocation) { answer } else { revocations.stopped_line }
 }
 
-// Each has a change of its own, which is small enough for the reserve when memory is full.
-fn keep_saving_revocations(home: Home) {
-  while tasks.sleep(retry_interval) is :woke {
-    tasks.isolated(() => {
-      _ = tasks.map(Unsaved.waiting(), max_tasks: max_retries_at_once, revocation => {
-        _ = database.change(rules.no_caller(), (state, tx) => {
-          tx.allow_when_full()
-          revocation.run(edit state, home, tx.now)
-        })
+data NotSaved {}
 
-        if is_saved(revocation) { Unsaved.forget(revocation.request) }
-      })
-    }) catch e {
-      Log.line("can't save a REVOKE yet: {e}")
-    }
+// Each has a change of its own, which is small enough for the reserve when memory is full. It gives
+// up at the first that can't be saved.
+fn save_revocations() {
+  tasks.isolated(() => {
+    _ = tasks.map(Unsaved.waiting(), max_tasks: max_retries_at_once, revocation => {
+      _ = save_revocation(revocation, retry_timeout)
+      if not is_saved(revocation) { fail NotSaved {} }
+    })
+  }) catch _ {
+    Log.line("can't save a REVOKE yet")
   }
 }
 
-type Outcome<T> = done(T) | start_again(at: Moment)
-
-// Replies once the change is on disk, unless it has to start again, and then returns its time.
-// `line` words the reply as it's sent, from the change's result, or from none if it isn't saved. A
-// change that's being written can't be interrupted, so it takes a second task to reply when the
-// disk is stuck.
-fn save_and_reply<T: Copy + Owned>(
-  caller: Caller,
-  deadline: MonotonicTime,
-  make_edit: saved_state.Edit<State, Outcome<T>>,
-  line: concurrent fn(T?) -> Text,
-) -> Moment? {
-  tasks.cancel_when(
-    () => {
-      outcome = database.change(rules.no_caller(), make_edit) catch e {
-        Log.line("can't save a request: {e}")
-        if not tasks.is_canceled() { caller.reply(line(none)) }
-        return none
-      }
-
-      if tasks.is_canceled() { return none }
-      match outcome {
-        :done(saved) => caller.reply(line(saved))
-        :start_again(at) => return some(at)
-      }
-
-      none
-    },
-    () => {
-      if tasks.sleep(deadline - Clock.monotonic()) is :woke {
-        Log.line("the disk is slow, so a request is answered before it's saved")
-        caller.reply(line(none))
-      }
-    },
-  )
+fn keep_saving_revocations() {
+  while tasks.sleep(retry_interval) is :woke { save_revocations() }
 }

@@ -1,0 +1,179 @@
+// Makes every change to the store. Some of the store's calls on the disk block their whole core, as
+// when it rewrites its files. So this has a core of its own, and the door's core only hands it
+// changes and reads what it has saved.
+import tasks
+import server/rules
+import server/saved_state
+import server/store
+import ./door { Home }
+import ./knocks { Knock }
+import ./protocol { Command }
+import ./revocations { Revocation }
+import ./state { State, database }
+import ./wire { Request }
+
+// `waiting` is the REVOKEs to run first. A REVOKE needs none, as their order makes no difference.
+pub type Change =
+  | check(waiting: List<Revocation>, knock: Knock, expected: door.Answer)
+  | command(waiting: List<Revocation>, request: Request, command: Command)
+  | revoke(Revocation)
+
+pub type Outcome =
+  | as_expected              // The check was saved with that answer.
+  | start_again(at: Moment)  // The check would have had another answer, so it wasn't written.
+  | answered(Text)           // The command or the REVOKE was saved with this answer.
+  | unsaved                  // If it was being written, it may still reach the disk.
+
+data Job { number: Int, change: Frozen<Change>, deadline: MonotonicTime }
+
+// All that the two cores share. Jobs are numbered from 1, and taken in that order.
+pub type Jobs {
+  saved: Frozen<State>,
+  added: Int = 0,
+  taken: Int = 0,
+  queued: Map<Int, Job> = Map(),
+  outcomes: Map<Int, Outcome?> = Map(),  // for each job that a task is still waiting for
+  is_closed: Bool = false,
+}
+
+pub locked port Handoff = Jobs {
+  latest,
+  publish,
+  add,
+  has_news,
+  next,
+  finish,
+  outcome,
+  withdraw,
+  close,
+}
+
+const news = tasks.Notify.new()
+const finished = tasks.Notify.new()
+
+// However a task ends, it leaves nothing to pile up behind a disk that has hung.
+unique type Ticket { number: Int } cleanup Handoff.withdraw(number)
+
+pub fn Jobs.new(saved: Frozen<State>) -> Jobs { Jobs { saved } }
+
+fn Jobs.latest(self) -> Frozen<State> { @saved }
+
+fn Jobs.publish(edit self, saved: Frozen<State>) { @saved = saved }
+
+fn Jobs.add(edit self, change: Frozen<Change>, deadline: MonotonicTime) -> Ticket {
+  @added += 1
+  @queued[@added] = Job { number: @added, change, deadline }
+  @outcomes[@added] = none
+  news.wake_all()
+  Ticket { number: @added }
+}
+
+fn Jobs.has_news(self) -> Bool { @is_closed or not @queued.is_empty() }
+
+fn Jobs.next(edit self) -> tasks.Next<Job> {
+  while @taken < @added {
+    @taken += 1
+    if @queued.swap_remove(@taken) is some(job) { return :ok(job) }
+  }
+
+  if @is_closed { :done } else { :not_yet }
+}
+
+fn Jobs.finish(edit self, number: Int, outcome: Outcome) {
+  if @outcomes.has(number) { @outcomes[number] = outcome }
+  finished.derive(number).wake_all()
+}
+
+fn Jobs.outcome(self, number: Int) -> Outcome? { try @outcomes.get(number) }
+
+fn Jobs.withdraw(edit self, number: Int) {
+  @queued.swap_remove(number)
+  @outcomes.swap_remove(number)
+}
+
+fn Jobs.close(edit self) {
+  @is_closed = true
+  news.wake_all()
+}
+
+// ## The door's core
+
+// Returns the State that's on the disk. It has any change that `save` has reported as saved.
+pub fn saved() -> Frozen<State> { Handoff.latest() }
+
+// Returns by the deadline, whatever the disk does. Changes are made in the order of these calls.
+pub fn save(take change: Change, deadline: MonotonicTime) -> Outcome {
+  ticket = Handoff.add(Frozen.of(change), deadline)
+  _ = finished.derive(ticket.number)
+    .wait_until(deadline - Clock.monotonic(), () => Handoff.outcome(ticket.number) is not none)
+  if Handoff.outcome(ticket.number) is some(outcome) { return outcome }
+  if not tasks.is_canceled() {
+    Log.line("the disk is slow, so a request wasn't saved in time")
+  }
+
+  :unsaved
+}
+
+pub fn close() { Handoff.close() }
+
+// ## The store's core
+
+// Returns after `close`, or when it's canceled.
+pub fn run(home: Home) {
+  tasks.cancel_when(
+    () => tasks.workers<Job>(
+      limits: tasks.request_limits,
+      () => if news.wait_until(forever, () => Handoff.has_news()) { Handoff.next() } else { :done },
+      job => carry_out(home, job),
+    ),
+    publish_every_sync,
+  )
+}
+
+// The store finishes saving a change by itself if its task is stopped, as when memory is short.
+fn publish_every_sync() {
+  while store.on_sync.wait() is :woke { Handoff.publish(database.state()) }
+}
+
+// A change that's past its deadline isn't written, but one that's being written goes on.
+fn carry_out(home: Home, job: Job) {
+  outcome = tasks.limit_waits(job.deadline - Clock.monotonic(), () => {
+    database.change(rules.no_caller(), (state, tx) => apply(edit state, edit tx, home, job.change))
+  }) catch e {
+    Log.line("can't save a request: {e}")
+    Outcome.unsaved
+  }
+
+  Handoff.publish(database.state())
+  Handoff.finish(job.number, outcome)
+}
+
+fn apply(edit state: State, edit tx: saved_state.Tx, home: Home, change: Change) -> Outcome {
+  match change {
+    :check(waiting, knock, expected) => {
+      if revocations.check_behind(edit state, home, waiting, knock, tx.now) == expected {
+        return :as_expected
+      }
+
+      tx.rollback()
+      :start_again(tx.now)
+    }
+    :command(waiting, request, command) => {
+      // These shut someone out or undo that, so the record that they leave mustn't hold them up.
+      if command is :drop_shift(_)
+          | :set_backups(_, _)
+          | :cancel(_)
+          | :restore(_)
+          | :go_away(_, _)
+          | :come_back(_) {
+        tx.allow_when_full()
+      }
+
+      :answered(revocations.run_behind(edit state, home, waiting, request, command, tx.now))
+    }
+    :revoke(revocation) => {
+      tx.allow_when_full()
+      :answered(revocation.run(edit state, home, tx.now))
+    }
+  }
+}
