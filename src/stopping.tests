@@ -1,5 +1,7 @@
 // What a clean stop does with the REVOKEs that are waiting.
-import server/scenarios { checkpoint, power_loss, send_sigterm, set_disk_fault, start }
+import random
+import tasks
+import server/scenarios { checkpoint, power_loss, send_sigterm, set_disk_fault, start, wait }
 import ./household { Person, set_clock, with_household }
 import ./scene { knock, owner }
 
@@ -41,5 +43,48 @@ test "if the REVOKE still can't be saved, the server stops with 1, and names its
     set_disk_fault(each(:full, :error, :slow(24h)))
     expect owner("REVOKE 1001") == stopped
     expect stop() == Stop { code: 1, named: [:ann] }
+  })
+}
+
+const disks: List<scenarios.DiskFault> = [:ok, :full, :error, :slow(700ms), :slow(3s), :slow(24h)]
+
+// Some REVOKEs are sent twice under different IDs, and some are still under way at the stop.
+test "whatever the disk does, a stopped badge stays so after a clean stop, or its holder is named" {
+  var rng = random.new(u64(each(0..80)))
+  revokes = List.filled_by(4, _ => (100ms * rng.below(80), Person.all[rng.below(3)]))
+  (first, last) = (disks[rng.below(disks.size)], disks[rng.below(disks.size)])
+  (changes_at, stops_after) = (100ms * rng.below(80), 100ms * rng.below(10))
+  with_household(() => {
+    set_disk_fault(first, optional: true)
+    (outcome, answers) = tasks.all(
+      () => {
+        wait(changes_at)
+        set_disk_fault(last, optional: true)
+        wait(stops_after)
+        stop()
+      },
+      () => tasks.map(revokes, ((at, who)) => {
+        wait(at)
+        (who, owner("REVOKE {who.badge}"))
+      }),
+    )
+
+    set_disk_fault(:ok)
+    power_loss()
+    start([])
+    badges = owner("LIST badges")
+    for who in Person.all {
+      told = answers.filter(((each_one, _)) => each_one == who).map(((_, answer)) => answer)
+      is_named = outcome.named.has(who)
+      if told.has("OK") or told.has(stopped) {
+        expect badges.contains("{who.called} revoked") or is_named
+      }
+
+      if is_named {
+        expect outcome.code == 1 and told.has(stopped) and not told.has("OK")
+      }
+    }
+
+    if last is :ok and first != :slow(24h) { expect outcome == Stop { code: 0, named: [] } }
   })
 }

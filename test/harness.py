@@ -15,9 +15,10 @@ KEYS = {sender: os.urandom(32).hex() for sender in ("keypad", "owner", "staff")}
 ENV = {**os.environ, "OWNER_BADGE": "1", **{f"{s.upper()}_KEY": k for s, k in KEYS.items()}}
 
 
-def start(**settings):
+def start(stderr=None, **settings):
     command = [PROGRAM, "serve", "--listen", ADDRESS, "--zone", "UTC"]
-    server = subprocess.Popen(command, env={**ENV, **settings}, stdout=subprocess.PIPE)
+    env = {**ENV, **settings}
+    server = subprocess.Popen(command, env=env, stdout=subprocess.PIPE, stderr=stderr)
     if not server.stdout.readline().startswith(b"listening"):
         raise SystemExit("the server didn't start")
     return server
