@@ -14,7 +14,7 @@
 8. Once a shift is over, nothing that I do changes what the listing says about it. That includes cancelling it, changing its hours and going away.
 9. The record of the past never lets anyone in: a revoked badge and a dropped shift open nothing.
 10. When the door answers without having saved the visit, the speaker tells me.
-11. Once the server has my `REVOKE`, that badge doesn't open my door while the server keeps running, whatever the disk does.
+11. Once the server has my `REVOKE`, that badge doesn't open my door while the server keeps running, whatever the disk does. A clean stop saves it, or else exits with 1 and names its holder.
 12. While I'm away, only my own badge and my invitations open the door, and a cancelled date never lets anyone in.
 13. Someone who came before I went away never keeps my backups out once I'm back.
 14. `HOLD` never changes who gets in, or any other badge's time.
@@ -37,6 +37,7 @@
 - A stale `REVOKE` that isn't a repeat gets `CLOCK`, whatever the disk does.
 - A `REVOKE` that isn't saved yet comes before every later command, so a swap can't be approved for that badge's holder, and they can be issued a new one. In `LIST date` it counts from when it's written, so a shift that has ended by then keeps its arrival.
 - A `REVOKE` of a badge whose `BADGE` is still on its way to a slow disk gets the ordinary `ERR unsaved`, but if that badge is issued it never works. A `REVOKE` that came before the `BADGE` stops nothing, even if a copy of it comes afterwards.
+- A stop that can't save a `REVOKE` exits with 1 even if that `REVOKE` stopped nothing. It only names the holders of badges that are saved as working, so not of one whose `BADGE` is still on its way to the disk.
 - A check goes by the time that was saved for its badge when it was asked, so a `HOLD` that's still on its way to the disk doesn't count for it.
 - A repeat of a visit that was saved keeps its first unlocking time whatever `HOLD` has set since, and has no warning even if the disk has failed since.
 - A repeat of a visit that wasn't saved is decided again, but unlocks for no longer than the first copy, so a `HOLD` can only shorten it. Only memory holds that, so a restart or 1,000 newer checks forget it, and then the next copy counts as the first.

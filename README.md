@@ -54,7 +54,9 @@ The store rewrites its files a minute after a start, about every 8 hours, and wh
 
 If a visit can't be saved within 2 seconds, because the disk is full, broken or slow or memory is full, the door still answers, and the announcement ends with `The door can't save its records.` That changes neither who gets in nor for how long, and isn't part of the row in `LIST visits`. But an arrival that isn't saved doesn't call off the backups, and a restart may forget that visit, so that a later copy of its request counts as the first.
 
-A `REVOKE` stops its badge as soon as the server has it, saved or not, and that badge's arrival stops counting. If it can't be saved, the answer is `ERR unsaved that badge is stopped, but a restart may forget it`, and the server tries again every 5 seconds, so it's saved within a minute of the disk working again. **If the server restarts before then, the badge may work again.** Listings show only what's saved, so after a restart look at `LIST badges`, and send the `REVOKE` again if you need to. One that a good disk would have turned down stops nothing. Any other command that isn't saved has no effect on the door.
+A `REVOKE` stops its badge as soon as the server has it, saved or not, and that badge's arrival stops counting. If it can't be saved, the answer is `ERR unsaved that badge is stopped, but a restart may forget it`, and the server tries again every 5 seconds, so it's saved within a minute of the disk working again. **If the server is killed or loses power before then, the badge may work again.** Listings show only what's saved, so after a restart look at `LIST badges`, and send the `REVOKE` again if you need to. One that a good disk would have turned down stops nothing. Any other command that isn't saved has no effect on the door.
+
+On SIGTERM or Ctrl-C, the server first saves every waiting `REVOKE`. If a write fails, or one of them takes over 7 seconds, it stops anyway with exit code 1, and writes a line such as `the badge of Ann may work again` on standard error for each holder. With none left to save, it waits for the disk to close its files.
 
 ## Commands
 
@@ -122,6 +124,7 @@ These rules are proved of the functions that decide, whenever they return. They 
 - The code that answers datagrams never calls on a file or on the store. That it has a thread of its own, and answers in time, is only tested.
 - A revoked or unknown badge is never admitted, even by a repeated request. An issued badge can always be revoked, and no saved change brings it back.
 - A badge isn't admitted while its `REVOKE` is waiting to be saved, and that `REVOKE` stops no other. One that's stale, or names the owner's badge or a number that wasn't issued, stops nothing. Keeping it until it's saved, and stopping a check that's already waiting for the disk, are only tested.
+- Given the `REVOKE`s that a stop couldn't save, the names are exactly the holders of those badges that still work in what's saved. Trying to save them, and printing the names, are only tested.
 - A new check of a working badge, from a keypad whose clock is right, is admitted exactly when its holder is due. That means that they're invited, or that the owner is at home and they're working a shift, covering one or eligible to.
 - While the owner is away, such a check is only admitted by an invitation, and is nobody's arrival.
 - A shift is there on just its weekdays or its one date, and never on a date that's cancelled. It has its usual hours unless that date's were changed, and runs from the first moment that the clocks reach its start to the first that they reach its end, overnight and however they change. It's its usual assistant's unless that date was handed over. Its backups are the owner's, in his order, less its own assistant and those with no working badge.
@@ -167,7 +170,7 @@ Three of these rules are also checked as each change is saved: that a badge stay
 
 ## What's only tested
 
-The rest is tested, by examples, against a plain model over random weeks in which the clocks change, and on a simulated network and disk. That includes signatures, parsing, the text of listings and announcements, answering when the disk fails, the warning that a visit wasn't saved, that an unsaved `REVOKE` is saved later, that a visit is listed with the answer that was sent (NOTES.md has one exception), the limit on the staff's pace, callers who come at once, data from the previous build, and that confirmed changes survive a power failure. test/run.py runs the built server with its tables full, and test/full_memory.py checks that the owner can still shut people out and let them back in when its memory is, and is warned. test/failing_disk.py revokes 10,000 badges while it can't write. test/staff_flood.py checks that a flood from the staff stops neither him nor the door. test/stuck_disk.py hangs each kind of call on the disk, and slow/first_rewrite.py, which has to be run by hand, slows the rewrite that follows a start. Those two need strace. REVIEWS.md has a slip in `UNINVITE` that `stet test` would miss.
+The rest is tested, by examples, against a plain model over random weeks in which the clocks change, and on a simulated network and disk. That includes signatures, parsing, the text of listings and announcements, answering when the disk fails, the warning that a visit wasn't saved, that an unsaved `REVOKE` is saved later, that a visit is listed with the answer that was sent (NOTES.md has one exception), the limit on the staff's pace, callers who come at once, data from the previous build, and that confirmed changes survive a power failure. test/run.py runs the built server with its tables full, and test/full_memory.py checks that the owner can still shut people out and let them back in when its memory is, and is warned. test/failing_disk.py revokes 10,000 badges while it can't write. test/staff_flood.py checks that a flood from the staff stops neither him nor the door. test/stuck_disk.py hangs each kind of call on the disk, and slow/first_rewrite.py, which has to be run by hand, slows the rewrite that follows a start. test/stopping.py stops it with `REVOKE`s waiting. Those three need strace. REVIEWS.md has a slip in `UNINVITE` that `stet test` would miss.
 
 ## The code
 

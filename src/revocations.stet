@@ -1,12 +1,13 @@
 // The owner's REVOKEs, from when they're heard until they're saved. Checks and commands run them
 // first, so each has the effect that a good disk would have given it. That includes those that are
 // turned down, since a badge may be on its way to the disk, or be issued later.
+import ./badges { Badges }
 import ./commands
 import ./door { Home }
 import ./knocks { Knock }
 import ./protocol { Command }
 import ./state { State }
-import ./values { Badge, RequestId }
+import ./values { Badge, Name, RequestId }
 import ./wire { Request }
 
 pub const stopped_line = "ERR unsaved that badge is stopped, but a restart may forget it"
@@ -83,6 +84,15 @@ pub fn Revocations.waiting(self) -> List<Revocation> { @unsaved.values() }
 
 pub fn Revocations.forget(edit self, request: Request) {
   @unsaved.swap_remove((request.id, request.command))
+}
+
+// Returns those whose badges would work again if these were forgotten.
+pub fn holders_stopped_by(unsaved: [Revocation], saved: Badges) -> Set<Name> {
+  claim every name: Name {
+    result.has(name) == any each in unsaved { saved.works_for(each.badge, name) }
+  }
+
+  Set.of(unsaved.filter_map(revocation => saved.working_holder(revocation.badge)))
 }
 
 // One that the state already has an answer for isn't run again.

@@ -16,7 +16,7 @@ import ./wire { Request }
 
 const save_timeout = 2s
 const retry_interval = 5s
-const retry_timeout = 7s
+const retry_timeout = 7s  // With `save_timeout`, this lets a stop on a hung disk end within 10s.
 const max_retries_at_once = 20  // These share a sync.
 
 shared port Keypad = Knocks { hear }
@@ -28,14 +28,16 @@ data Datagram { peer: net.Peer, bytes: List<u8> }
 // Someone who is waiting for a reply.
 type Caller { socket: read net.Socket, peer: net.Peer, verified: wire.Verified }
 
-// Returns when it's canceled, or if the socket fails.
-pub fn run(socket: net.Socket, home: Home) {
+// Stops when it's canceled, or if the socket fails. Returns the REVOKEs that it couldn't save then.
+pub fn run(socket: net.Socket, home: Home) -> List<Revocation> {
   // A call on the disk or the store can block its core, and then nobody would be answered.
   claim never uses files
   claim never uses saved_state.Store
 
   with Keypad = Knocks.new(), Pace = Allowance.new(Clock.monotonic()), Unsaved = Revocations.new() {
     tasks.cancel_when(() => answer_requests(socket, home), keep_saving_revocations)
+    tasks.uncanceled(forever, save_revocations)
+    Unsaved.waiting().filter(revocation => not is_saved(revocation))
   }
 }
 

@@ -260,7 +260,7 @@ test "the server stops promptly with a REVOKE that it can't save" {
     wait(12s)
     since = checkpoint()
     send_sigterm()
-    expect since.exit_codes() == [0] and checkpoint().at - since.at < 1000
+    expect since.exit_codes() == [1] and checkpoint().at - since.at < 1000
   })
 }
 
