@@ -1,5 +1,5 @@
 import tasks
-import server/scenarios { run_command, udp_listen_at, write_bytes }
+import server/scenarios { run_command, set_disk_fault, udp_listen_at, wait, write_bytes }
 import ./main
 import ./scene { key_of, signature }
 
@@ -49,5 +49,36 @@ test "the client repeats a request unchanged, ignores a forged reply, and correc
       },
     )
     expect result.exit_code == 0 and result.stdout == "OK\n"
+  })
+}
+
+// Has the first request answered once, this long after it was sent.
+fn send_with_one_reply(delay: Duration, answer: Str) -> scenarios.CommandResult {
+  udp_listen_at("server", 9000)
+  (result, _) = tasks.all(
+    () => run_command("send --to 127.0.0.1:9000 SHIFT Ann mon 09:00 17:00"),
+    () => {
+      first = exchange("")
+      wait(delay - 100ms)  // It takes that long for a scene to hand over a datagram.
+      _ = exchange(reply_to(first[0], answer))
+    },
+  )
+  result
+}
+
+test "the client prints a reply that comes a second after its request" {
+  scenarios.run(main.main, autostart: false, settings: scene.settings, () => {
+    result = send_with_one_reply(each(999ms, 1s, 1001ms), "OK 2")
+    expect result == scenarios.CommandResult { exit_code: 0, stdout: "OK 2\n" }
+  })
+}
+
+test "the client prints the door's answer when each sync takes 3 seconds" {
+  scenarios.run(main.main, settings: scene.settings, () => {
+    set_disk_fault(:slow(3s))
+    for _ in 0..20 {
+      result = run_command("send --to 127.0.0.1:8090 --as keypad CHECK 1")
+      expect result.exit_code == 0 and result.stdout.starts_with("ADMIT")
+    }
   })
 }
