@@ -82,3 +82,26 @@ test "the client prints the door's answer when each sync takes 3 seconds" {
     }
   })
 }
+
+// Every copy before the correction gets its own reply, so CLOCK may come several times.
+test "the client prints an answer to any copy of its request, whatever came before it" {
+  (corrections, echoes) = (each(0..4), each(0, 9))
+  answered = each(0..=corrections)
+  (answer, code) = each(("OK 2", 0), ("ERR full", 1))
+  scenarios.run(main.main, autostart: false, settings: scene.settings, () => {
+    udp_listen_at("server", 9000)
+    (result, _) = tasks.all(
+      () => run_command("send --to 127.0.0.1:9000 SHIFT Ann mon 09:00 17:00"),
+      () => {
+        var copies: List<Text> = [exchange("")[0]]
+        for i in 0..corrections { copies.push(exchange(reply_to(copies[i], "CLOCK {i}"))[0]) }
+        for _ in 0..if corrections > 0 { echoes } else { 0 } {
+          _ = write_bytes("server", reply_to(copies[0], "CLOCK 0"), 10ms)
+        }
+
+        _ = exchange(reply_to(copies[answered], answer))
+      },
+    )
+    expect result == scenarios.CommandResult { exit_code: code, stdout: "{answer}\n" }
+  })
+}
