@@ -85,6 +85,8 @@ Dates and times are the home's, and a name is one word. A shift's date is the da
 | `LIST shifts`, `LIST swaps` | staff, owner | Lists shifts, or the swaps that await approval |
 | `LIST badges`, `LIST invitations`, `LIST away`, `LIST visits`, `LIST date` | owner | Lists those, the unfinished absences, or a date's shifts and who came |
 
+`send` sends its request up to eight times, a second apart, and prints the first answer that comes. It exits with 0 for `OK` or `ADMIT`.
+
 A command is answered with `OK`, `OK number` for something new, or `ERR word explanation`. A listing is `OK` and then a line for each row. If it ends with `MORE 12`, ask again with that number, as in `LIST shifts 12`.
 
 `CANCEL`, `RESTORE` and `HOURS` get `ERR no_duty` unless the shift begins on that date and isn't over. Hours, an extra shift or an absence that would already have ended get `ERR period`.
@@ -170,7 +172,7 @@ Three of these rules are also checked as each change is saved: that a badge stay
 
 ## What's only tested
 
-The rest is tested, by examples, against a plain model over random weeks in which the clocks change, and on a simulated network and disk. That includes signatures, parsing, the text of listings and announcements, answering when the disk fails, the warning that a visit wasn't saved, that an unsaved `REVOKE` is saved later, that a visit is listed with the answer that was sent (NOTES.md has one exception), the limit on the staff's pace, callers who come at once, data from the previous build, and that confirmed changes survive a power failure. test/run.py runs the built server with its tables full, and test/full_memory.py checks that the owner can still shut people out and let them back in when its memory is, and is warned. test/failing_disk.py revokes 10,000 badges while it can't write. test/staff_flood.py checks that a flood from the staff stops neither him nor the door. test/stuck_disk.py hangs each kind of call on the disk, and slow/first_rewrite.py, which has to be run by hand, slows the rewrite that follows a start. test/stopping.py stops it with `REVOKE`s waiting. Those three need strace. REVIEWS.md has a slip in `UNINVITE` that `stet test` would miss.
+The rest is tested, by examples, against a plain model over random weeks in which the clocks change, and on a simulated network and disk. That includes signatures, parsing, the text of listings and announcements, answering when the disk fails, the warning that a visit wasn't saved, that an unsaved `REVOKE` is saved later, that a visit is listed with the answer that was sent (NOTES.md has one exception), the limit on the staff's pace, callers who come at once, data from the previous build, and that confirmed changes survive a power failure. test/run.py runs the built server with its tables full, and test/full_memory.py checks that the owner can still shut people out and let them back in when its memory is, and is warned. test/failing_disk.py revokes 10,000 badges while it can't write. test/staff_flood.py checks that a flood from the staff stops neither him nor the door. test/stuck_disk.py hangs each kind of call on the disk, and slow/first_rewrite.py, which has to be run by hand, slows the rewrite that follows a start. test/stopping.py stops it with `REVOKE`s waiting. Those three need strace. test/late_replies.py delays the answers to `send`. REVIEWS.md has a slip in `UNINVITE` that `stet test` would miss.
 
 ## The code
 

@@ -16,6 +16,7 @@ pub fn run(server: settings.Peer, sender: Sender, command: Str) -> u8 {
   :ok(socket) =
     Udp.connect(server.host, server.port) else return io.report(1, "can't reach the server")
   var request = Request { sender, id: codec.hex(Random.bytes(16)), sent: Clock.now(), command }
+  var earlier = List<wire.Sealed>()
   for _ in 0..max_attempts {
     sealed = wire.seal_request(request)
     if sealed.datagram().size > wire.max_datagram_size {
@@ -23,8 +24,9 @@ pub fn run(server: settings.Peer, sender: Sender, command: Str) -> u8 {
     }
 
     _ = Udp.write(socket, sealed.datagram())  // A failed write is tried again like a lost one.
-    answer = wait_for_answer(socket, sealed) else continue
+    answer = wait_for_answer(socket, sealed, earlier) else continue
     if wire.parse_clock_line(answer) is some(now) {
+      earlier.push(sealed)
       request.sent = now
       continue
     }
@@ -36,12 +38,27 @@ pub fn run(server: settings.Peer, sender: Sender, command: Str) -> u8 {
   io.report(1, "no answer: check the address and the key. The command may or may not have been run")
 }
 
-fn wait_for_answer(socket: net.Socket, sealed: wire.Sealed) -> Text? {
-  tasks.limit_waits(reply_timeout, () => {
+// `earlier` is the copies whose timestamps have been corrected since. One may still get an answer.
+fn wait_for_answer(socket: net.Socket, sealed: wire.Sealed, earlier: [wire.Sealed]) -> Text? {
+  deadline = Clock.monotonic() + reply_timeout
+  loop {
+    datagram = try receive(socket, deadline)
+    if sealed.open_reply(datagram) is some(answer) { return answer }
+    for each in earlier {
+      if each.open_reply(datagram) is some(answer) and wire.parse_clock_line(answer) is none {
+        return answer
+      }
+    }
+  }
+}
+
+// The deadline covers only this wait, or it could cancel the check of a reply that came in time.
+fn receive(socket: net.Socket, deadline: MonotonicTime) -> List<u8>? {
+  tasks.limit_waits(deadline - Clock.monotonic(), () => {
     loop {
       var bytes = List<u8>()
       match Udp.receive(socket, edit bytes, wire.max_datagram_size) {
-        :ok(_, _) => if sealed.open_reply(bytes) is some(answer) { return some(answer) }
+        :ok(_, _) => return some(bytes)
         :refused => {}  // The server may be restarting.
         :timed_out | :closed | :canceled | :malformed => return none
       }

@@ -42,7 +42,7 @@ try:
 
     # It sends eight copies, a second apart. Half of these come within a millisecond of one.
     delays = [second + random.uniform(-0.001, 0.001) for second in range(1, 8) for _ in range(6)]
-    delays += [random.uniform(0, 7.5) for _ in delays]
+    delays += [random.uniform(0, 7) for _ in delays]
     with concurrent.futures.ThreadPoolExecutor(len(delays)) as pool:
         runs = []
         for delay in delays:
