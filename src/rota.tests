@@ -9,6 +9,30 @@ import ./scene { knock, owner, request, send }
 
 with scenarios
 
+const cancelled = "ERR no_duty that date is cancelled"
+
+test "a swap of a cancelled date is turned down for that reason, until it's restored or over" {
+  with_household(() => {
+    no_duty = "ERR no_duty that shift doesn't begin on that date, or it's over"
+    set_clock("11T10:00:00")
+    expect owner("SWAP 1 2027-01-12 Bo") == "OK 1" and owner("CANCEL 1 2027-01-12") == "OK"
+    expect owner("APPROVE 1") == cancelled
+    expect_answers("staff", [
+      ("SWAP 1 2027-01-12 Cy", cancelled),
+      ("SWAP 1 2027-01-12 1 2027-01-18", cancelled),
+      ("SWAP 1 2027-01-18 1 2027-01-12", cancelled),
+      ("SWAP 1 2027-01-13 Cy", no_duty),
+    ])
+    order(["RESTORE 1 2027-01-12", "APPROVE 1"])
+
+    expect owner("SWAP 1 2027-01-11 Bo") == "OK 2" and owner("CANCEL 1 2027-01-11") == "OK"
+    for (when, answer) in [("11T16:59:00", cancelled), ("11T17:00:00", no_duty)] {
+      set_clock(when)
+      expect_answers("owner", [("SWAP 1 2027-01-11 Cy", answer), ("APPROVE 2", answer)])
+    }
+  })
+}
+
 test "a cancelled date admits nobody, and is restored with its approved swap" {
   with_household(() => {
     expect_answers("owner", [
@@ -17,7 +41,7 @@ test "a cancelled date admits nobody, and is restored with its approved swap" {
       ("SWAP 1 2027-01-11 Bo", "OK 2"),
       ("CANCEL 1 2027-01-11", "OK"),
       ("CANCEL 1 2027-01-11", "OK"),
-      ("APPROVE 2", Rejection.no_duty.line()),
+      ("APPROVE 2", cancelled),
       ("LIST swaps", "OK\n2 shift 1 on 2027-01-11 from Cy to Bo"),
     ])
     power_loss()
