@@ -56,6 +56,22 @@ spec fn holder_of(
   if now < duty.ends { duty.assistant } else { none }
 }
 
+// Whether a reason for turning down a swap of this date is true of it.
+spec fn Slot.has_fault(
+  self,
+  reason: Rejection,
+  schedule: Schedule,
+  home_zone: Zone,
+  now: Moment,
+) -> Bool {
+  is_unfinished = schedule.hours_of(@shift, @date) is some((_, ends))
+    and now < calendar.moment_of(home_zone, ends)
+  match reason {
+    :no_duty => not is_unfinished
+    else => true
+  }
+}
+
 // Whether it has the dates and the people that the proposal names, and nothing more.
 pub spec fn Swap.is_as_proposed(self, proposal: Proposal) -> Bool {
   match (proposal, @handovers[..]) {
@@ -142,6 +158,15 @@ pub fn Swaps.propose(
       and swap.is_current(schedule, badges, home_zone, now)
   }
 
+  // What a rejection says of a date is true of one that the proposal names.
+  claim if fails reason {
+    match proposal {
+      :give(slot, _) => slot.has_fault(reason, schedule, home_zone, now)
+      :trade(first, second) => first.has_fault(reason, schedule, home_zone, now)
+        or second.has_fault(reason, schedule, home_zone, now)
+    }
+  }
+
   handovers: List<Handover> = match proposal {
     :give(slot, to) => {
       duty = unfinished_duty(schedule, badges, home_zone, slot, now) else fail Rejection.no_duty
@@ -197,6 +222,11 @@ pub fn Swaps.approve(
   claim succeeds
     == (old @pending.row(id) is some(swap)
       and swap.is_current(old schedule, badges, home_zone, now))
+
+  // What a rejection says of a date is true of one of the swap's.
+  claim if fails reason and old @pending.row(id) is some(swap) {
+    any each in swap.handovers { each.slot.has_fault(reason, old schedule, home_zone, now) }
+  }
 
   // Then all of it happens, and only once.
   claim if succeeds {
