@@ -89,7 +89,7 @@ Dates and times are the home's, and a name is one word. A shift's date is the da
 
 A command is answered with `OK`, `OK number` for something new, or `ERR word explanation`. A listing is `OK` and then a line for each row. If it ends with `MORE 12`, ask again with that number, as in `LIST shifts 12`.
 
-`CANCEL`, `RESTORE` and `HOURS` get `ERR no_duty` unless the shift begins on that date and isn't over. Hours, an extra shift or an absence that would already have ended get `ERR period`.
+`CANCEL`, `RESTORE` and `HOURS` get `ERR no_duty` unless the shift begins on that date and isn't over. So do `SWAP` and `APPROVE`, which get `ERR no_duty that date is cancelled` if that's all that's wrong with it. Hours, an extra shift or an absence that would already have ended get `ERR period`.
 
 In `LIST badges`, a working badge whose time isn't 30 has its row end with ` hold` and the seconds. The owner's has no row.
 
@@ -144,6 +144,7 @@ These rules are proved of the functions that decide, whenever they return. They 
 - An accepted `AWAY` adds just its period, less what's past, and an accepted `BACK` ends or withdraws just its absence. Nothing else changes one. That a fair `HOURS`, `AWAY`, `BACK` or extra shift is accepted, and that a finished extra shift counts as dropped, are only tested.
 - Proposing or declining a swap changes no badge, shift, invitation or absence. A proposal is kept with the dates and people that it named, and its number never comes to mean another.
 - An approval goes through exactly when each of its shifts is unfinished, not cancelled and in the same hands, and each taker has a working badge. It then hands those dates to those people, both halves of a trade, and changes no other date. Nothing else hands one over. That a fair proposal is accepted is only tested.
+- A swap is only turned down as cancelled if one of its dates is cancelled and isn't over, and only as not beginning on that date or over if that's true of one.
 
 **Unlocking times**
 

@@ -1,4 +1,4 @@
-// Why a command was rejected. The sender gets "ERR", the case's name and its explanation.
+// Why a command was rejected. The sender gets "ERR", a word and the explanation.
 pub table Rejection | explanation: Str {
   unknown           | "there's no such command"
   malformed         | "an argument is missing, left over or badly written"
@@ -9,6 +9,7 @@ pub table Rejection | explanation: Str {
   has_badge         | "that person already has a working badge"
   own_badge         | "that's the owner's badge"
   no_duty           | "that shift doesn't begin on that date, or it's over"
+  cancelled         | "that date is cancelled"
   same              | "that person has that shift already"
   outdated          | "that shift has changed hands since the swap was proposed"
   period            | "that period has to end after it begins, and in the future"
@@ -16,4 +17,8 @@ pub table Rejection | explanation: Str {
   full              | "there's no room for more of those"
 }
 
-pub fn Rejection.line(self) -> Text { "ERR {@name} {@explanation}" }
+pub fn Rejection.word(self) -> Str {
+  if self is :cancelled { Rejection.no_duty.name } else { @name }
+}
+
+pub fn Rejection.line(self) -> Text { "ERR {@word()} {@explanation}" }

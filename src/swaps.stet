@@ -44,6 +44,12 @@ fn unfinished_duty(
   if now < duty.ends { duty } else { none }
 }
 
+// Says why a date has no unfinished duty.
+fn why_no_duty(schedule: Schedule, home_zone: Zone, slot: Slot, now: Moment) -> Rejection {
+  (_, ends) = schedule.hours_of(slot.shift, slot.date) else return :no_duty
+  if now < calendar.moment_of(home_zone, ends) { :cancelled } else { :no_duty }
+}
+
 // Whose a duty is, if there is one and it isn't over.
 spec fn holder_of(
   schedule: Schedule,
@@ -68,6 +74,7 @@ spec fn Slot.has_fault(
     and now < calendar.moment_of(home_zone, ends)
   match reason {
     :no_duty => not is_unfinished
+    :cancelled => is_unfinished and schedule.amendment_of(@shift, @date).is_cancelled
     else => true
   }
 }
@@ -169,12 +176,15 @@ pub fn Swaps.propose(
 
   handovers: List<Handover> = match proposal {
     :give(slot, to) => {
-      duty = unfinished_duty(schedule, badges, home_zone, slot, now) else fail Rejection.no_duty
+      duty = unfinished_duty(schedule, badges, home_zone, slot, now)
+        else fail why_no_duty(schedule, home_zone, slot, now)
       [Handover { slot, from: duty.assistant, to }]
     }
     :trade(first, second) => {
-      one = unfinished_duty(schedule, badges, home_zone, first, now) else fail Rejection.no_duty
-      other = unfinished_duty(schedule, badges, home_zone, second, now) else fail Rejection.no_duty
+      one = unfinished_duty(schedule, badges, home_zone, first, now)
+        else fail why_no_duty(schedule, home_zone, first, now)
+      other = unfinished_duty(schedule, badges, home_zone, second, now)
+        else fail why_no_duty(schedule, home_zone, second, now)
       [
         Handover { slot: first, from: one.assistant, to: other.assistant },
         Handover { slot: second, from: other.assistant, to: one.assistant },
@@ -260,10 +270,10 @@ pub fn Swaps.approve(
   swap = @pending.get(id) else fail Rejection.missing
 
   // This is the answer for a trade even if its other half has changed hands.
-  if swap.handovers.any(
+  if swap.handovers.first_where(
     each => schedule.amendment_of(each.slot.shift, each.slot.date).is_cancelled
-  ) {
-    fail Rejection.no_duty
+  ) is some(cancelled) {
+    fail why_no_duty(schedule, home_zone, cancelled.slot, now)
   }
 
   for done, Handover { slot, from, to } in swap.handovers {
@@ -273,7 +283,8 @@ pub fn Swaps.approve(
         and badges.has_working_badge(each.to)
     }
 
-    duty = unfinished_duty(schedule, badges, home_zone, slot, now) else fail Rejection.no_duty
+    duty = unfinished_duty(schedule, badges, home_zone, slot, now)
+      else fail why_no_duty(schedule, home_zone, slot, now)
     if duty.assistant != from { fail Rejection.outdated }
     badges.check_has_working_badge(to)
   }
