@@ -479,3 +479,14 @@ test "every badge in older data starts at 30 seconds, and can be given another t
     }
   })
 }
+
+test "a date with an arrival that an older build saved keeps its row if its shift is dropped" {
+  with_old_data(() => {
+    set_clock("01-07T11:00:00")
+    order(["DROP 1", "DROP 2"])
+    expect owner("LIST 2027-01-07") == "OK\n1 Ann _ cancelled\n2 Bo _ cancelled\n3 Di _".replace(
+      "_",
+      "2027-01-07T09:00 2027-01-07T11:07",
+    )
+  })
+}

@@ -130,3 +130,31 @@ test "a badge whose arrival is still listed opens nothing once it's revoked" {
   expect desk.send("LIST 2027-03-01") == as_worked
   expect desk.admitted_at(each("03-08T09:00:00", "03-01T09:00:00")) == ""
 }
+
+test "a row names the first ten who came earlier, each once, and none that it shows as there" {
+  names = List.filled_by(14, i => "P{i}".pad_end(40, 'x'))
+  var desk = Desk(["SHIFT Ann mon 08:00 16:00"])
+  desk.now = moment("03-01T09:00:00")
+  for i, name in names { desk.ok("BADGE {100 + i} {name}") }
+  for number, i in List.filled_by(14, i => i) + [3, 0] {
+    desk.ok("SWAP 1 2027-03-01 {names[i]}")
+    desk.ok("APPROVE {number + 1}")
+    expect desk.knock(100 + i) is :admit(_, _)
+  }
+
+  row = "OK\n1 {names[0]} 2027-03-01T08:00 2027-03-01T16:00"
+  expect desk.send("LIST 2027-03-01") == "{row} arrived earlier {names[1..11].join(" ")}"
+  desk.ok("DROP 1")
+  expect desk.send("LIST 2027-03-01") == "{row} earlier {names[..10].join(" ")} cancelled"
+}
+
+test "a date that someone came for keeps its row if its shift is dropped before that day begins" {
+  var desk = Desk(["SHIFT Ann tue 00:00 08:00"])
+  desk.now = moment("03-01T23:50:00")
+  _ = desk.knock(11)
+  desk.now = moment(each("03-01T23:55:00", "02-20T00:00:00"))  // The clock may have been set back.
+  desk.ok("DROP 1")
+  expect desk.send("LIST 2027-03-02")
+    == "OK\n1 Ann 2027-03-02T00:00 2027-03-02T08:00 earlier Ann cancelled"
+  expect desk.send("LIST 2027-03-09") == "OK"
+}
