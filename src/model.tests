@@ -54,6 +54,7 @@ data Slot {
   wait: Int = 0,
   arrived: Int = 0,  // a badge, or else 0
   covered: Int = 0,
+  came: List<Text> = [],  // everyone who was let in for it, in order. Nothing takes one off.
   is_cancelled: Bool = false,
   is_extra: Bool = false,
   usual: (Int, Int),  // what the clocks show as it starts and ends
@@ -76,7 +77,7 @@ data Model {
   invitations: List<(Text, Int, Int)> = [],
   absences: List<(Int, Int)> = [],  // A withdrawn one is (0, 0).
   returned: Int = -day,
-  finished: List<Row> = [],  // each is written down as its shift ends, and never touched again
+  finished: List<Row> = [],  // each is written down as its shift ends or is dropped, for good
 }
 
 fn Model.has_card(self, name: Str) -> Bool {
@@ -100,6 +101,7 @@ fn Model.knock(edit self, badge: Int) -> Text? {
   for edit slot in @slots {
     if slot.assistant == name and not slot.is_cancelled and slot.starts - 15 <= now < slot.ends {
       slot.arrived = badge
+      slot.came.push_unique(name)
       is_on_shift = true
     }
   }
@@ -121,6 +123,7 @@ fn Model.knock(edit self, badge: Int) -> Text? {
   choices = if kept.is_empty() { open } else { kept }
   if choices.min_by(i => (@slots[i].date, @slots[i].shift)) is some(i) {
     @slots[i].covered = badge
+    @slots[i].came.push_unique(name)
     return "{name} is here to cover for {@slots[i].assistant}."
   }
 
@@ -130,13 +133,22 @@ fn Model.knock(edit self, badge: Int) -> Text? {
 fn Model.row(self, slot: Slot) -> Row {
   hours = [slot.starts, slot.ends].map(minute => @week.local_text(@week.shown(minute)))
   var line = "{slot.shift} {slot.assistant} {hours.join(" ")}"
+  var shown = List<Text>()
   if @holds(slot.assistant, slot.arrived) or @holds(slot.assistant, slot.covered) {
     line.add(" arrived")
+    shown.push(slot.assistant)
   }
 
   for name in slot.backups {
-    if name != slot.assistant and @holds(name, slot.covered) { line.add(" covered by {name}") }
+    if name != slot.assistant and @holds(name, slot.covered) {
+      line.add(" covered by {name}")
+      shown.push(name)
+    }
   }
+
+  // There are only five people, so this never comes to ten.
+  earlier = slot.came.filter(name => not shown.has(name))
+  if not earlier.is_empty() { line.add(" earlier {earlier.join(" ")}") }
 
   is_away = @absences.any(((from, until)) => max(from, slot.starts) < min(until, slot.ends))
   if slot.is_cancelled { line.add(" cancelled") } else if is_away { line.add(" away") }
@@ -212,6 +224,10 @@ fn Model.change(edit self, edit rng: random.Rng) -> (Text, Bool) {
     (14, _) if not @swaps.is_empty() and rng.below(2) == 0 =>
       @decline(max(@swaps.size - rng.below(3), 1))
     (10, some(near)) if rng.below(2) == 0 => {
+      kept = @slots
+        .filter(slot => slot.shift == near.shift and now < slot.ends and not slot.came.is_empty())
+        .map(slot => @row(Slot { ..slot, is_cancelled: true, arrived: 0, covered: 0 }))
+      @finished.append(kept)
       @slots.retain(slot => slot.shift != near.shift)
       ("DROP {near.shift}", not @is_gone(near))
     }
@@ -485,7 +501,7 @@ test "those weeks leave every kind of row" {
   rows = List
     .filled_by(10, seed => compare(week, u64(seed), is_disrupted: true))
     .flat_map(story => story.finished)
-  for ending in ["arrived", "covered by", "cancelled", "away", "arrived away"] {
+  for ending in ["arrived", "covered by", "cancelled", "away", "arrived away", "earlier"] {
     expect (ending, rows.count(row => row.line.contains(ending)) >= 10) == (ending, true)
   }
 }
