@@ -19,6 +19,7 @@
 13. Someone who came before I went away never keeps my backups out once I'm back.
 14. `HOLD` never changes who gets in, or any other badge's time.
 15. Only I can change a badge's time.
+16. Short of ten names, a row never loses someone whose arrival was saved, and being named as earlier never changes who gets in.
 
 ## Other rules
 - On the night that the clocks change, a time that's skipped means the moment of the jump, and one that comes twice means the first. A finished row shows a skipped time by the zone that the server has now.
@@ -46,5 +47,7 @@
 - A badge is a number of up to 18 digits, and leading zeros make no difference. A name has up to 40 bytes, and has to be spelled as it was in `BADGE`.
 - A swap can't be approved if its shift is over, is cancelled or has changed hands, or if whoever would take it has no working badge.
 - None of the 1,000 waiting swaps is kept for the owner. If the staff use them all, he gets `ERR full` until he declines one, and changing STAFF_KEY stops them adding more.
+- An arrival that a build from before ` earlier` saved is never named so. It still keeps its date's row through a `DROP`, unless a `CANCEL`, `HOURS` or swap has wiped it.
+- A date that someone came for has a row even if the clock has been set back to before its shift was added.
 - Data from before changes were dated doesn't say when they were made. Its shifts have rows for every earlier week, with the backups that they had at the upgrade, and its revoked badges count as never having arrived.
 - The latest 10,000 commands are remembered for their repeats. A copy of an older command, or of a forgotten visit, gets `CLOCK`.

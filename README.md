@@ -70,7 +70,7 @@ Dates and times are the home's, and a name is one word. A shift's date is the da
 | `HOLD badge seconds` | owner | Sets how long the door unlocks for his own badge or one that works, from 10 to 300 seconds |
 | `SHIFT name mon,tue 22:00 07:00` | owner | Adds a weekly shift, which ends the next day unless the second time is later |
 | `SHIFT name 2035-01-03 22:00 07:00` | owner | Adds an extra shift for that date alone. Once it's over, it counts as dropped |
-| `DROP shift` | owner | Removes a shift, apart from its finished rows in `LIST date` |
+| `DROP shift` | owner | Removes a shift. `LIST date` keeps its finished rows, and lists as cancelled any other date that someone has come for |
 | `BACKUPS shift minutes name…` | owner | Sets its wait and its backups, in order. `BACKUPS shift` clears them |
 | `CANCEL shift date` | owner | Cancels that date. It can't be swapped, but its proposals keep waiting |
 | `RESTORE shift date` | owner | Brings it back, with its hours and its approved swap |
@@ -93,7 +93,11 @@ A command is answered with `OK`, `OK number` for something new, or `ERR word exp
 
 In `LIST badges`, a working badge whose time isn't 30 has its row end with ` hold` and the seconds. The owner's has no row.
 
-A row of `LIST date` ends with ` cancelled` if it is, and otherwise with ` away` if an absence takes in any of its hours. It follows the owner's changes until its shift ends, and from then on stays as it was, whether or not anybody came. So a new shift's first row is the first that hadn't ended when it was added. The listing trusts the server's clock, as the door does, so setting that back into a finished shift reopens its row. Finished rows are never forgotten. Older data still opens, but an older build won't start on what this one has saved.
+A row of `LIST date` has ` arrived` and ` covered by Bo` for the arrivals that still count. Then come ` earlier` and anyone else whom a saved visit let in for that shift, each once, in the order that they first came, up to ten. That's only a record, and never changes who gets in.
+
+    1 Ann 2027-01-11T09:00 2027-01-11T17:00 covered by Bo earlier Ann away
+
+A row ends with ` cancelled` if it is, and otherwise with ` away` if an absence takes in any of its hours. It follows the owner's changes until its shift ends, and from then on stays as it was, whether or not anybody came. So a new shift's first row is the first that hadn't ended when it was added. The listing trusts the server's clock, as the door does, so setting that back into a finished shift reopens its row. Finished rows are never forgotten. Older data still opens, but an older build won't start on what this one has saved.
 
 There's room for 10,000 badges, 1,000 each of shifts, waiting swaps, invitations and unfinished absences, and 20 backups for a shift. Dropped shifts don't count. The latest 100,000 visits are kept. With all of those full it takes about 64 MB, and the record of the past slowly adds to that, so give it 128 MB or more.
 

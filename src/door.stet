@@ -80,9 +80,19 @@ spec fn is_at_most_an_arrival(
         and duty.admits(name, now)
         and events
           == if name == duty.assistant {
-            Events { ..before.after(back), arrived: badge, since: back }
+            Events {
+              ..before.after(back),
+              arrived: badge,
+              since: back,
+              came: before.came_with(name),
+            }
           } else {
-            Events { ..before.after(back), covered: badge, since: back }
+            Events {
+              ..before.after(back),
+              covered: badge,
+              since: back,
+              came: before.came_with(name),
+            }
           })
   }
 }
@@ -154,7 +164,7 @@ fn arrive(edit state: State, home: Home, badge: Badge, name: Name, now: Moment) 
   if duty_to_cover(duties, name, now) is some(duty) {
     prove name != duty.assistant and duty.admits(name, now)
     prove duty_at(old state, home, duty.shift, duty.date, now) == duty
-    state.schedule.record_cover(duty, badge, back)
+    state.schedule.record_cover(duty, badge, name, back)
     prove state.schedule.events_of(duty.shift, duty.date).covered == badge
     return :covering(name, duty.assistant)
   }

@@ -190,7 +190,7 @@ test "a backup who was sent away doesn't call off the others when he's put back 
   _ = arrive_at(edit desk, "03-01T23:50:00", 13)
   for line in ["BACKUPS 1 20 Bo Di", "BACKUPS 1 20 Cy Bo Di"] { desk.ok(line) }
   expect desk.admitted_at("03-02T01:00:00") == "Ann Bo Cy Di"
-  expect desk.send("LIST 2027-03-01") == "OK\n1 Ann 2027-03-01T23:30 2027-03-02T07:00"
+  expect desk.send("LIST 2027-03-01") == "OK\n1 Ann 2027-03-01T23:30 2027-03-02T07:00 earlier Cy"
 }
 
 test "a backup who was sent away has to arrive again if he's given the shift" {

@@ -137,6 +137,7 @@ fn describe_entry(home: Home, entry: Entry, outcome: Outcome) -> Text {
   var text = "{outcome.attendance.assistant} {local(home, starts)} {local(home, ends)}"
   if outcome.attendance.has_arrived { text.add(" arrived") }
   if outcome.attendance.cover is some(name) { text.add(" covered by {name}") }
+  if not outcome.earlier.is_empty() { text.add(" earlier {outcome.earlier.join(" ")}") }
   if entry.is_cancelled { text.add(" cancelled") } else if outcome.is_away { text.add(" away") }
   text
 }

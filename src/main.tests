@@ -388,12 +388,12 @@ test "who came last week doesn't change when next week does, or after a power fa
     expect knock(21).starts_with("ADMIT")
     set_clock("02-08T23:00:00")
     order(["REVOKE 21", "BADGE 31 Ann"])
-    expect owner("LIST 2027-02-08") == "OK\n1 Ann 2027-02-08T22:00 2027-02-09T07:00"
+    expect owner("LIST 2027-02-08") == "OK\n1 Ann 2027-02-08T22:00 2027-02-09T07:00 earlier Ann"
     set_clock("02-08T23:05:00")
     expect knock(14) == "ADMIT Di is here to cover for Ann."
     set_clock("02-09T07:00:00")
     order(["BACKUPS 1"])
-    covered_by_di = "OK\n1 Ann 2027-02-08T22:00 2027-02-09T07:00 covered by Di"
+    covered_by_di = "OK\n1 Ann 2027-02-08T22:00 2027-02-09T07:00 covered by Di earlier Ann"
     expect owner("LIST 2027-02-08") == covered_by_di
 
     order(["SWAP 1 2027-02-09 Cy", "APPROVE 1"])

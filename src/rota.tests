@@ -63,7 +63,7 @@ test "an arrival doesn't come back with its date, and a date that's over can't b
     set_clock("11T17:00:00")
     expect owner("CANCEL 1 2027-01-11") == Rejection.no_duty.line()
     expect owner("HOURS 1 2027-01-11 09:00 18:00") == Rejection.no_duty.line()
-    expect_row("11", "1 Ann 2027-01-11T09:00 2027-01-11T17:00 covered by Cy")
+    expect_row("11", "1 Ann 2027-01-11T09:00 2027-01-11T17:00 covered by Cy earlier Ann")
   })
 }
 
@@ -91,7 +91,7 @@ test "an arrival is kept unless the new start is more than 15 minutes ahead" {
     order(["HOURS 1 2027-01-11 09:10 17:00"])
     expect_row("11", "1 Ann 2027-01-11T09:10 2027-01-11T17:00 arrived")
     order(["HOURS 1 2027-01-11 09:11 17:00", "HOURS 1 2027-01-11"])
-    expect_row("11", "1 Ann 2027-01-11T09:00 2027-01-11T17:00")
+    expect_row("11", "1 Ann 2027-01-11T09:00 2027-01-11T17:00 earlier Ann")
     expect_admitted("11T09:15:00", :bo, for_ann)
   })
 }
@@ -155,7 +155,7 @@ test "an absence begins no earlier than now, and ends when the owner says that h
       ("BACK 1", Rejection.missing.line()),
       ("LIST away", "OK"),
     ])
-    expect_row("11", "1 Ann 2027-01-11T09:00 2027-01-11T17:00 away")
+    expect_row("11", "1 Ann 2027-01-11T09:00 2027-01-11T17:00 earlier Ann away")
     expect_row("12", "1 Ann 2027-01-12T09:00 2027-01-12T17:00")
     expect_refused("11T14:14:59", :bo)
     expect_admitted("11T14:15:00", :bo, for_ann)

@@ -52,12 +52,16 @@ pub fn Shift.hours_on(self, date: Date, changed: Hours?) -> (LocalTime, LocalTim
   (LocalTime { date, time: starts }, LocalTime { date: end_date, time: ends })
 }
 
-pub data Dropped { shift: Shift, at: WallTime }
+// `kept` is its unfinished dates that someone had come for, which are listed as cancelled.
+pub data Dropped { shift: Shift, at: WallTime, kept: List<Date> = [] }
 
-pub data DroppedIndexes { at: store.Index<WallTime> }
+pub data DroppedIndexes { at: store.Index<WallTime>, kept: store.Index<Date> }
 
 DroppedIndexes is store.Indexes<Id, Dropped> {
-  fn add_keys(edit self, _id: Id, dropped: Dropped) { @at.add(dropped.at) }
+  fn add_keys(edit self, _id: Id, dropped: Dropped) {
+    @at.add(dropped.at)
+    for date in dropped.kept { @kept.add(date) }
+  }
 }
 
 // What has happened to one duty. An arrival names a badge and not a person, so that it stops
@@ -67,6 +71,20 @@ pub data Events {
   arrived: Badge? = none,
   covered: Badge? = none,
   since: Return? = none,  // the owner's last return before those arrivals
+  came: List<Name> = [],  // all who were ever let in for it, in order. The door never goes by this.
+}
+
+pub fn Events.came_with(self, name: Name) -> List<Name> {
+  claim result == if @came.has(name) { @came } else { @came + [name] }
+
+  var came = copy @came
+  came.push_unique(name)
+  came
+}
+
+// An older build saved arrivals without their names.
+fn Events.has_anyone_come(self) -> Bool {
+  not @came.is_empty() or @arrived is not none or @covered is not none
 }
 
 // Returns what still counts when `back` is the owner's last return. Nothing is saved as an absence
@@ -84,6 +102,10 @@ pub data Amendment { is_cancelled: Bool = false, hours: Hours? = none }
 
 // Whose a duty is, and who came for it.
 pub data Attendance { assistant: Name, has_arrived: Bool, cover: Name? }
+
+pub fn Attendance.shows(self, name: Name) -> Bool {
+  (@has_arrived and @assistant == name) or @cover == name
+}
 
 // `holder` says whose a badge is, or returns none if it doesn't count.
 pub fn Events.attendance(
@@ -162,11 +184,15 @@ pub fn Schedule.drop(edit self, id: Id, now: WallTime) {
 
 fn Schedule.retire(edit self, id: Id, now: WallTime) {
   shift = @shifts.get(id) else fail Rejection.missing
+  kept = @dates_where(
+    id,
+    date => @is_unfinished(id, date, now) and @events_of(id, date).has_anyone_come(),
+  )
   @shifts.remove(id)
-  @dropped.insert(id, Dropped { shift, at: now })
+  @dropped.insert(id, Dropped { shift, at: now, kept })
 }
 
-spec fn Schedule.is_unfinished(self, id: Id, date: Date, now: WallTime) -> Bool {
+fn Schedule.is_unfinished(self, id: Id, date: Date, now: WallTime) -> Bool {
   @hours_of(id, date) is some((_, ends)) and now < calendar.wall_time(ends)
 }
 
@@ -344,7 +370,7 @@ fn Schedule.forget_departed(edit self, badges: Badges, id: Id, now: WallTime) {
   claim @differs_only_in_events(old self)
   claim @has_forgotten_departed(old self, badges, id, now)
 
-  dates = @departures(badges, id, now)
+  dates = @dates_where(id, date => @has_departed(badges, id, date, now))
   for done, date in dates {
     invariant every each: Id, day: Date {
       before = (old self).events_of(each, day)
@@ -356,19 +382,24 @@ fn Schedule.forget_departed(edit self, badges: Badges, id: Id, now: WallTime) {
   }
 }
 
-// This copies no other dates, so that it still fits when memory is short.
-fn Schedule.departures(self, badges: Badges, id: Id, now: WallTime) -> List<Date> {
-  claim every date: Date { result.has(date) == @has_departed(badges, id, date, now) }
+// Searches the dates of a shift that have events. It copies no others, so that it still fits when
+// memory is short.
+fn Schedule.dates_where(self, id: Id, is_wanted: pure fn(Date) -> Bool) -> List<Date> {
+  claim every date: Date {
+    result.has(date) == (@events.row((id, date)) is not none and is_wanted(date))
+  }
 
   var dates = List<Date>()
   for row in @events.all().under(id) {
     invariant every date: Date {
       dates.has(date)
-        == (@has_departed(badges, id, date, now) and not _rest.rows_left().has((id, date)))
+        == (@events.row((id, date)) is not none
+          and is_wanted(date)
+          and not _rest.rows_left().has((id, date)))
     }
 
     (_, date) = row.key()
-    if @has_departed(badges, id, date, now) { dates.push(date) }
+    if is_wanted(date) { dates.push(date) }
   }
 
   dates
@@ -426,12 +457,22 @@ pub fn Schedule.hand_over(edit self, badges: Badges, id: Id, date: Date, to: Nam
 
 pub fn Schedule.record_arrival(edit self, duty: Duty, badge: Badge, back: Return?) {
   events = @events_of(duty.shift, duty.date).after(back)
-  @events.put((duty.shift, duty.date), Events { ..events, arrived: badge, since: back })
+  @events.put((duty.shift, duty.date), Events {
+    ..events,
+    arrived: badge,
+    since: back,
+    came: events.came_with(duty.assistant),
+  })
 }
 
-pub fn Schedule.record_cover(edit self, duty: Duty, badge: Badge, back: Return?) {
+pub fn Schedule.record_cover(edit self, duty: Duty, badge: Badge, name: Name, back: Return?) {
   events = @events_of(duty.shift, duty.date).after(back)
-  @events.put((duty.shift, duty.date), Events { ..events, covered: badge, since: back })
+  @events.put((duty.shift, duty.date), Events {
+    ..events,
+    covered: badge,
+    since: back,
+    came: events.came_with(name),
+  })
 }
 
 pub fn Schedule.events_of(self, id: Id, date: Date) -> Events {

@@ -6,7 +6,9 @@ import ./absences { Absences, Return, has_returned_since }
 import ./badges { Badges }
 import ./calendar { WallTime }
 import ./schedule { Amendment, Attendance, Schedule, Shift }
-import ./values { Id }
+import ./values { Id, Name }
+
+const max_earlier = 10
 
 pub data Entry {
   shift: Id,
@@ -14,40 +16,59 @@ pub data Entry {
   ends: LocalTime,
   attendance: Attendance,
   is_cancelled: Bool,
-  since: Return?,  // the owner's last return before anyone came
+  since: Return?,    // the owner's last return before anyone came
+  came: List<Name>,  // whether or not their arrivals still count
 }
 
-// A row as it's listed.
-pub data Outcome { attendance: Attendance, is_away: Bool }
+// A row as it's listed. `earlier` is those who came, and whom `attendance` doesn't show.
+pub data Outcome { attendance: Attendance, earlier: List<Name>, is_away: Bool }
 
 // Takes in the owner's absences. One that ends after the shift, or with it, leaves its arrivals.
 pub fn Entry.outcome(self, absences: Absences, home_zone: Zone, now: WallTime) -> Outcome {
   first = calendar.reached(home_zone, calendar.moment_of(home_zone, @starts))
   last = calendar.reached(home_zone, calendar.moment_of(home_zone, @ends) - 1us)
+  attendance = if has_returned_since(@since, absences.last_return(min(last, now))) {
+    Attendance { ..@attendance, has_arrived: false, cover: none }
+  } else {
+    @attendance
+  }
+
   Outcome {
-    attendance: if has_returned_since(@since, absences.last_return(min(last, now))) {
-      Attendance { ..@attendance, has_arrived: false, cover: none }
-    } else {
-      @attendance
-    },
+    attendance,
+    earlier: @came.filter(name => not attendance.shows(name)).first_items(max_earlier),
     is_away: absences.is_away_within(first, last),
   }
 }
 
-// Returns none unless the shift begins on that date, and was in the schedule as it ended.
+// Returns none unless the shift begins on that date, and was in the schedule as it ended or as
+// someone came for it.
 pub fn entry(schedule: Schedule, badges: Badges, id: Id, date: Date) -> Entry? {
   dropped = if schedule.shifts.has(id) { none } else { schedule.dropped.get(id) }
   shift = try (schedule.shifts.get(id) else dropped?.shift)
   Amendment { is_cancelled, hours } = schedule.amendment_of(id, date)
   (starts, ends) = try shift.hours_on(date, hours)
   end = calendar.wall_time(ends)
-  if shift.added is some(at) and end <= at { return none }
-  if dropped?.at is some(at) and at < end { return none }
+  events = schedule.events_of(id, date)
+  if shift.added is some(at) and end <= at and events.came.is_empty() { return none }
+  is_cut_short = dropped?.at is some(at) and at < end
+  if is_cut_short and dropped?.kept.has(date) != true { return none }
 
   backups = schedule.backups_until(id, end) else shift.backups
-  events = schedule.events_of(id, date)
-  attendance = events.attendance(shift.assistant, backups, badge => badges.holder_until(badge, end))
-  Entry { shift: id, starts, ends, attendance, is_cancelled, since: events.since }
+  attendance = events.attendance(shift.assistant, backups, badge => if is_cut_short {
+    none
+  } else {
+    badges.holder_until(badge, end)
+  })
+
+  Entry {
+    shift: id,
+    starts,
+    ends,
+    attendance,
+    is_cancelled: is_cancelled or is_cut_short,
+    since: events.since,
+    came: events.came,
+  }
 }
 
 // These are in the order of their shifts' numbers.
@@ -60,20 +81,26 @@ pub fn entries_on(schedule: Schedule, badges: Badges, date: Date) -> List<Entry>
   claim every row in result { entry(schedule, badges, row.shift, date) == row }
 
   midnight = calendar.wall_time(LocalTime { date, time: TimeOfDay.from_ms_since_midnight(0) })
-  shifts_since(schedule, midnight).filter_map(id => entry(schedule, badges, id, date))
+  shifts_for(schedule, date, midnight).filter_map(id => entry(schedule, badges, id, date))
 }
 
-// Dropped shifts pile up, and those that went before a date have no row for it.
-fn shifts_since(schedule: Schedule, since: WallTime) -> List<Id> {
+// Dropped shifts pile up, and those that went before a date have no row for it unless they kept
+// one.
+fn shifts_for(schedule: Schedule, date: Date, midnight: WallTime) -> List<Id> {
   claim every id: Id {
     if schedule.shifts.row(id) is not none
-        or (schedule.dropped.row(id) is some(gone) and since <= gone.at) {
+        or (schedule.dropped.row(id) is some(gone)
+          and (midnight <= gone.at or gone.kept.has(date))) {
       result.has(id)
     }
   }
 
-  ids = schedule.dropped.all_by(it => it.at).from(since).keys() + schedule.shifts.all().keys()
-  ids.sorted()
+  var ids = schedule.dropped.all_by(it => it.at).from(midnight).keys()
+    + schedule.dropped.all_with_key(it => it.kept, date).keys()
+    + schedule.shifts.all().keys()
+  ids.sort()
+  ids.dedup()
+  ids
 }
 
 pub spec fn if_ended(row: Entry?, reached: WallTime) -> Entry? {

@@ -47,7 +47,12 @@ test "a return takes away a shift's arrivals in its last millisecond, and not on
   is_over = each(false, true)
   desk.now = moment("03-01T16:00:00") - if is_over { 0ms } else { 1ms }
   desk.ok("BACK 1")
-  row = if is_over { as_worked } else { "OK\n1 Ann 2027-03-01T08:00 2027-03-01T16:00" }
+  row = if is_over {
+    as_worked
+  } else {
+    "OK\n1 Ann 2027-03-01T08:00 2027-03-01T16:00 earlier Bo Ann"
+  }
+
   expect desk.send("LIST 2027-03-01") == "{row} away"
 
   desk.home.zone =
@@ -78,7 +83,8 @@ test "an arrival or a cover that had stopped counting doesn't come back later" {
   desk.now = moment("03-01T16:00:00")
   for line in ["REVOKE 11", "BADGE 21 Ann", "BACKUPS 1 15 Bo", "BACKUPS 1 15 Bo Cy", "DROP 1"] {
     desk.ok(line)
-    expect desk.send("LIST 2027-03-01") == "OK\n1 Ann 2027-03-01T08:00 2027-03-01T16:00"
+    expect desk.send("LIST 2027-03-01")
+      == "OK\n1 Ann 2027-03-01T08:00 2027-03-01T16:00 earlier Bo Ann"
   }
 }
 

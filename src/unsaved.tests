@@ -201,7 +201,9 @@ test "a check that's waiting for the disk is refused if its REVOKE comes meanwhi
     )
     expect answer.trim_suffix(warning) == refusal
     wait(15s)
-    expect owner("LIST 2027-01-11") == "OK\n1 Ann 2027-01-11T09:00 2027-01-11T17:00"
+
+    // Her visit was already being written, so it stays, though it no longer counts.
+    expect owner("LIST 2027-01-11") == "OK\n1 Ann 2027-01-11T09:00 2027-01-11T17:00 earlier Ann"
   })
 }
 
