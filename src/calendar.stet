@@ -53,6 +53,10 @@ pub type WallTime = Int
 
 pub fn wall_time(wall: LocalTime) -> WallTime { wall.date.at(wall.time).ms() }
 
+pub fn midnight(date: Date) -> WallTime {
+  wall_time(LocalTime { date, time: TimeOfDay.from_ms_since_midnight(0) })
+}
+
 // Returns the latest time that the home's clocks have shown. It stands still while they repeat an
 // hour, so that a shift which has ended stays ended.
 pub fn reached(home_zone: Zone, now: Moment) -> WallTime {

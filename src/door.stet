@@ -72,7 +72,7 @@ spec fn is_at_most_an_arrival(
   now: Moment,
 ) -> Bool {
   back = last_return(was, home, now)
-  after.differs_only_in_events(was.schedule) and every id: Id, date: Date {
+  after.differs_only_in_arrivals(was.schedule) and every id: Id, date: Date {
     before = was.schedule.events_of(id, date)
     events = after.events_of(id, date)
     events == before
@@ -80,20 +80,26 @@ spec fn is_at_most_an_arrival(
         and duty.admits(name, now)
         and events
           == if name == duty.assistant {
-            Events {
-              ..before.after(back),
-              arrived: badge,
-              since: back,
-              came: before.came_with(name),
-            }
+            Events { ..before.after(back), arrived: badge, since: back }
           } else {
-            Events {
-              ..before.after(back),
-              covered: badge,
-              since: back,
-              came: before.came_with(name),
-            }
+            Events { ..before.after(back), covered: badge, since: back }
           })
+  }
+}
+
+// Whether no date's names have changed, but for this one being added to a duty that admitted them.
+spec fn adds_at_most_name(
+  was: State,
+  after: Schedule,
+  home: Home,
+  name: Name,
+  now: Moment,
+) -> Bool {
+  every id: Id, date: Date {
+    identical(after.came.row((id, date)), was.schedule.came.row((id, date)))
+      or (duty_at(was, home, id, date, now) is some(duty)
+        and duty.admits(name, now)
+        and after.has_noted(was.schedule, id, date, name))
   }
 }
 
@@ -106,6 +112,7 @@ fn arrive(edit state: State, home: Home, badge: Badge, name: Name, now: Moment) 
 
   claim result.admits() or identical(state.schedule, old state.schedule)
   claim is_at_most_an_arrival(old state, state.schedule, home, badge, name, now)
+  claim adds_at_most_name(old state, state.schedule, home, name, now)
 
   // An assistant arrives for each of their own duties, and anyone else whom a duty admits is cover.
   claim every id: Id, date: Date {
@@ -114,7 +121,9 @@ fn arrive(edit state: State, home: Home, badge: Badge, name: Name, now: Moment) 
         and duty.admits(name, now)
         and not is_away(old state, home, now) {
       if name == duty.assistant {
-        result is :on_shift(_) and state.schedule.events_of(id, date).arrived == badge
+        result is :on_shift(_)
+          and state.schedule.events_of(id, date).arrived == badge
+          and state.schedule.who_came(id, date).has(name)
       } else {
         result is :on_shift(_) | :covering(_, _)
       }
@@ -128,6 +137,7 @@ fn arrive(edit state: State, home: Home, badge: Badge, name: Name, now: Moment) 
         and duty.admits(name, now)
         and duty.assistant == absent
         and state.schedule.events_of(id, date).covered == badge
+        and state.schedule.who_came(id, date).has(name)
     }
   }
 
@@ -152,8 +162,10 @@ fn arrive(edit state: State, home: Home, badge: Badge, name: Name, now: Moment) 
   for done, duty in own_duties {
     invariant done > 0 or identical(state.schedule, (old state).schedule)
     invariant is_at_most_an_arrival(old state, state.schedule, home, badge, name, now)
+    invariant adds_at_most_name(old state, state.schedule, home, name, now)
     invariant every i in 0..done {
       state.schedule.events_of(own_duties[i].shift, own_duties[i].date).arrived == badge
+        and state.schedule.who_came(own_duties[i].shift, own_duties[i].date).has(name)
     }
 
     state.schedule.record_arrival(duty, badge, back)
@@ -225,7 +237,8 @@ pub fn check(edit state: State, home: Home, knock: Knock, now: Moment) -> Answer
   claim identical(state.schedule, old state.schedule)
     or (result is :admit(_, _)
       and issued is some(row)
-      and is_at_most_an_arrival(old state, state.schedule, home, knock.badge, row.holder, now))
+      and is_at_most_an_arrival(old state, state.schedule, home, knock.badge, row.holder, now)
+      and adds_at_most_name(old state, state.schedule, home, row.holder, now))
 
   // An assistant who's let in has arrived for their duty, which calls off its backups.
   claim if not is_owner and earlier is none and result is :admit(_, _) and issued is some(row) {
@@ -235,6 +248,7 @@ pub fn check(edit state: State, home: Home, knock: Knock, now: Moment) -> Answer
           and duty.is_worked_by(row.holder, now)
           and not is_away(old state, home, now) {
         state.badges.works_for(state.schedule.events_of(id, date).arrived, duty.assistant)
+          and state.schedule.who_came(id, date).has(duty.assistant)
       }
     }
   }

@@ -55,13 +55,17 @@ pub fn Shift.hours_on(self, date: Date, changed: Hours?) -> (LocalTime, LocalTim
 // `kept` is its unfinished dates that someone had come for, which are listed as cancelled.
 pub data Dropped { shift: Shift, at: WallTime, kept: List<Date> = [] }
 
-pub data DroppedIndexes { at: store.Index<WallTime>, kept: store.Index<Date> }
+// No date that begins after this has a row. Someone may have come before their shift's day began.
+pub fn Dropped.rows_until(self) -> WallTime {
+  claim @at <= result and every date in @kept { calendar.midnight(date) <= result }
+
+  max(@at, @kept.map(date => calendar.midnight(date)).max() else @at)
+}
+
+pub data DroppedIndexes { rows_until: store.Index<WallTime> }
 
 DroppedIndexes is store.Indexes<Id, Dropped> {
-  fn add_keys(edit self, _id: Id, dropped: Dropped) {
-    @at.add(dropped.at)
-    for date in dropped.kept { @kept.add(date) }
-  }
+  fn add_keys(edit self, _id: Id, dropped: Dropped) { @rows_until.add(dropped.rows_until()) }
 }
 
 // What has happened to one duty. An arrival names a badge and not a person, so that it stops
@@ -71,20 +75,6 @@ pub data Events {
   arrived: Badge? = none,
   covered: Badge? = none,
   since: Return? = none,  // the owner's last return before those arrivals
-  came: List<Name> = [],  // all who were ever let in for it, in order. The door never goes by this.
-}
-
-pub fn Events.came_with(self, name: Name) -> List<Name> {
-  claim result == if @came.has(name) { @came } else { @came + [name] }
-
-  var came = copy @came
-  came.push_unique(name)
-  came
-}
-
-// An older build saved arrivals without their names.
-fn Events.has_anyone_come(self) -> Bool {
-  not @came.is_empty() or @arrived is not none or @covered is not none
 }
 
 // Returns what still counts when `back` is the owner's last return. Nothing is saved as an absence
@@ -137,6 +127,7 @@ pub type Schedule {
   // These are only for listing the past. Former backups are kept under the time they were replaced.
   pub readonly dropped: store.Table<Id, Dropped, store.InMemory, DroppedIndexes> = store.Table(),
   former_backups: store.Table<(Id, WallTime), Backups> = store.Table(),
+  pub readonly came: store.Table<(Id, Date), List<Name>> = store.Table(),
 }
 
 pub Schedule is store.Tables
@@ -183,13 +174,34 @@ pub fn Schedule.drop(edit self, id: Id, now: WallTime) {
 }
 
 fn Schedule.retire(edit self, id: Id, now: WallTime) {
+  claim succeeds == (old @shifts.row(id) is not none)
+  claim if fails { identical(self, old self) }
+  claim identical(self, Schedule { ..old self, shifts: @shifts, dropped: @dropped })
+  claim @shifts.differs_only_at(old @shifts, id) and @dropped.differs_only_at(old @dropped, id)
+  claim @shifts.row(id) is none
+  claim if succeeds {
+    @dropped.row(id) is some(gone)
+      and identical(some(gone.shift), old @shifts.row(id))
+      and gone.at == now
+      and every date: Date {
+        gone.kept.has(date) == (old self).is_under_way(id, date, now)
+      }
+  }
+
   shift = @shifts.get(id) else fail Rejection.missing
-  kept = @dates_where(
-    id,
-    date => @is_unfinished(id, date, now) and @events_of(id, date).has_anyone_come(),
-  )
+  named = dates_where(@came, id, date => @is_under_way(id, date, now))
+
+  // An older build saved arrivals without their names.
+  unnamed = dates_where(@events, id, date => @is_under_way(id, date, now) and not named.has(date))
   @shifts.remove(id)
-  @dropped.insert(id, Dropped { shift, at: now, kept })
+  @dropped.insert(id, Dropped { shift, at: now, kept: named + unnamed })
+}
+
+// Whether someone has come for a date that isn't over.
+fn Schedule.is_under_way(self, id: Id, date: Date, now: WallTime) -> Bool {
+  events = @events_of(id, date)
+  @is_unfinished(id, date, now)
+    and (@came.has((id, date)) or events.arrived is not none or events.covered is not none)
 }
 
 fn Schedule.is_unfinished(self, id: Id, date: Date, now: WallTime) -> Bool {
@@ -370,7 +382,7 @@ fn Schedule.forget_departed(edit self, badges: Badges, id: Id, now: WallTime) {
   claim @differs_only_in_events(old self)
   claim @has_forgotten_departed(old self, badges, id, now)
 
-  dates = @dates_where(id, date => @has_departed(badges, id, date, now))
+  dates = dates_where(@events, id, date => @has_departed(badges, id, date, now))
   for done, date in dates {
     invariant every each: Id, day: Date {
       before = (old self).events_of(each, day)
@@ -382,18 +394,22 @@ fn Schedule.forget_departed(edit self, badges: Badges, id: Id, now: WallTime) {
   }
 }
 
-// Searches the dates of a shift that have events. It copies no others, so that it still fits when
-// memory is short.
-fn Schedule.dates_where(self, id: Id, is_wanted: pure fn(Date) -> Bool) -> List<Date> {
+// Searches a shift's dates in a table. It copies no others, so that it still fits when memory is
+// short.
+fn dates_where<V: Copy + Owned>(
+  table: store.Table<(Id, Date), V>,
+  id: Id,
+  is_wanted: pure fn(Date) -> Bool,
+) -> List<Date> {
   claim every date: Date {
-    result.has(date) == (@events.row((id, date)) is not none and is_wanted(date))
+    result.has(date) == (table.row((id, date)) is not none and is_wanted(date))
   }
 
   var dates = List<Date>()
-  for row in @events.all().under(id) {
+  for row in table.all().under(id) {
     invariant every date: Date {
       dates.has(date)
-        == (@events.row((id, date)) is not none
+        == (table.row((id, date)) is not none
           and is_wanted(date)
           and not _rest.rows_left().has((id, date)))
     }
@@ -430,6 +446,10 @@ pub spec fn Schedule.differs_only_in_events(self, was: Schedule) -> Bool {
   identical(self, Schedule { ..was, events: @events })
 }
 
+pub spec fn Schedule.differs_only_in_arrivals(self, was: Schedule) -> Bool {
+  identical(self, Schedule { ..was, events: @events, came: @came })
+}
+
 // Returns the badge of the backup who came, unless they've left the list or been given the duty.
 pub fn Schedule.covering_badge(self, badges: Badges, id: Id, date: Date) -> Badge? {
   claim every home_zone: Zone {
@@ -457,23 +477,37 @@ pub fn Schedule.hand_over(edit self, badges: Badges, id: Id, date: Date, to: Nam
 
 pub fn Schedule.record_arrival(edit self, duty: Duty, badge: Badge, back: Return?) {
   events = @events_of(duty.shift, duty.date).after(back)
-  @events.put((duty.shift, duty.date), Events {
-    ..events,
-    arrived: badge,
-    since: back,
-    came: events.came_with(duty.assistant),
-  })
+  @events.put((duty.shift, duty.date), Events { ..events, arrived: badge, since: back })
+  @note_name(duty.shift, duty.date, duty.assistant)
 }
 
 pub fn Schedule.record_cover(edit self, duty: Duty, badge: Badge, name: Name, back: Return?) {
   events = @events_of(duty.shift, duty.date).after(back)
-  @events.put((duty.shift, duty.date), Events {
-    ..events,
-    covered: badge,
-    since: back,
-    came: events.came_with(name),
-  })
+  @events.put((duty.shift, duty.date), Events { ..events, covered: badge, since: back })
+  @note_name(duty.shift, duty.date, name)
 }
+
+fn Schedule.note_name(edit self, id: Id, date: Date, name: Name) {
+  claim identical(self, Schedule { ..old self, came: @came })
+  claim @came.differs_only_at(old @came, (id, date))
+  claim @who_came(id, date).has(name)
+  claim if (old self).who_came(id, date).has(name) {
+    identical(@came, old @came)
+  } else {
+    @has_noted(old self, id, date, name)
+  }
+
+  names = @who_came(id, date)
+  if not names.has(name) { @came.put((id, date), names + [name]) }
+}
+
+// Whether this name is new for that date, and follows those that it had.
+pub spec fn Schedule.has_noted(self, was: Schedule, id: Id, date: Date, name: Name) -> Bool {
+  not was.who_came(id, date).has(name) and @who_came(id, date) == was.who_came(id, date) + [name]
+}
+
+// Returns everyone who was ever let in for that date, in the order that they first came.
+pub fn Schedule.who_came(self, id: Id, date: Date) -> List<Name> { @came.get((id, date)) else [] }
 
 pub fn Schedule.events_of(self, id: Id, date: Date) -> Events {
   @events.get((id, date)) else Events {}
@@ -660,7 +694,7 @@ proof fn replacing_backups(
   date: Date,
 ) {
   require after.has_forgotten_departed(was, badges, id, now), identical(after.dropped, was.dropped)
-  require identical(after.amendments, was.amendments)
+  require identical(after.amendments, was.amendments), identical(after.came, was.came)
   require after.shifts.differs_only_at(was.shifts, id)
   require was.shifts.row(id) is some(shift)
     and after.shifts.row(id) is some(changed)

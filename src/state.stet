@@ -102,8 +102,9 @@ pub State is saved_state.Stored {
   }
 }
 
-// Shifts are numbered in turn, and only a badge that was issued can have arrived. A new server
-// starts out so and every change keeps it so, which the claims about finished rows rest on.
+// Shifts are numbered in turn, nobody has come for a later number, and only a badge that was issued
+// can have arrived. A new server starts out so and every change keeps it so, which the claims about
+// finished rows rest on.
 pub spec fn State.is_possible(self) -> Bool {
   (every id: Id {
     if @schedule.shifts.row(id) is not none or @schedule.dropped.row(id) is not none {
@@ -112,7 +113,8 @@ pub spec fn State.is_possible(self) -> Bool {
   })
     and every id: Id, date: Date {
       events = @schedule.events_of(id, date)
-      (if events.arrived is some(badge) { @badges.issued.row(badge) is not none })
+      (if @schedule.came.row((id, date)) is not none { id <= @schedule.last_id })
+        and (if events.arrived is some(badge) { @badges.issued.row(badge) is not none })
         and (if events.covered is some(badge) { @badges.issued.row(badge) is not none })
     }
 }

@@ -117,10 +117,9 @@ pub spec fn Swap.was_carried_out(self, was: Schedule, after: Schedule, badges: B
     and (names_a_duty_twice or every each in @handovers {
       covered = was.covering_badge(badges, each.slot.shift, each.slot.date)
       after.events_of(each.slot.shift, each.slot.date) == Events {
-        ..was.events_of(each.slot.shift, each.slot.date),
         swapped_to: each.to,
-        arrived: none,
         covered,
+        since: was.events_of(each.slot.shift, each.slot.date).since,
       }
     })
     and every shift: Id, date: Date {

@@ -1,6 +1,6 @@
 // Who came for each shift on a date. A row takes in only the changes that were made before its
 // shift ended, so it follows the owner until then, and stays as it is afterwards.
-import time { Date, TimeOfDay }
+import time { Date }
 import zone { LocalTime, Zone }
 import ./absences { Absences, Return, has_returned_since }
 import ./badges { Badges }
@@ -48,12 +48,12 @@ pub fn entry(schedule: Schedule, badges: Badges, id: Id, date: Date) -> Entry? {
   Amendment { is_cancelled, hours } = schedule.amendment_of(id, date)
   (starts, ends) = try shift.hours_on(date, hours)
   end = calendar.wall_time(ends)
-  events = schedule.events_of(id, date)
-  if shift.added is some(at) and end <= at and events.came.is_empty() { return none }
+  if shift.added is some(at) and end <= at and not schedule.came.has((id, date)) { return none }
   is_cut_short = dropped?.at is some(at) and at < end
   if is_cut_short and dropped?.kept.has(date) != true { return none }
 
   backups = schedule.backups_until(id, end) else shift.backups
+  events = schedule.events_of(id, date)
   attendance = events.attendance(shift.assistant, backups, badge => if is_cut_short {
     none
   } else {
@@ -67,7 +67,7 @@ pub fn entry(schedule: Schedule, badges: Badges, id: Id, date: Date) -> Entry? {
     attendance,
     is_cancelled: is_cancelled or is_cut_short,
     since: events.since,
-    came: events.came,
+    came: schedule.who_came(id, date),
   }
 }
 
@@ -80,27 +80,22 @@ pub fn entries_on(schedule: Schedule, badges: Badges, date: Date) -> List<Entry>
 
   claim every row in result { entry(schedule, badges, row.shift, date) == row }
 
-  midnight = calendar.wall_time(LocalTime { date, time: TimeOfDay.from_ms_since_midnight(0) })
-  shifts_for(schedule, date, midnight).filter_map(id => entry(schedule, badges, id, date))
+  shifts_since(schedule, calendar.midnight(date))
+    .filter_map(id => entry(schedule, badges, id, date))
 }
 
-// Dropped shifts pile up, and those that went before a date have no row for it unless they kept
-// one.
-fn shifts_for(schedule: Schedule, date: Date, midnight: WallTime) -> List<Id> {
+// Dropped shifts pile up, and those whose rows stop before a date have none for it.
+fn shifts_since(schedule: Schedule, since: WallTime) -> List<Id> {
   claim every id: Id {
     if schedule.shifts.row(id) is not none
-        or (schedule.dropped.row(id) is some(gone)
-          and (midnight <= gone.at or gone.kept.has(date))) {
+        or (schedule.dropped.row(id) is some(gone) and since <= gone.rows_until()) {
       result.has(id)
     }
   }
 
-  var ids = schedule.dropped.all_by(it => it.at).from(midnight).keys()
-    + schedule.dropped.all_with_key(it => it.kept, date).keys()
+  ids = schedule.dropped.all_by(it => it.rows_until).from(since).keys()
     + schedule.shifts.all().keys()
-  ids.sort()
-  ids.dedup()
-  ids
+  ids.sorted()
 }
 
 pub spec fn if_ended(row: Entry?, reached: WallTime) -> Entry? {
