@@ -144,7 +144,7 @@ These rules are proved of the functions that decide, whenever they return. They 
 
 - Only the keypad can ask for a check. Of the commands that change something, only a proposal is run for a sender who isn't the owner.
 - A rejected command changes no badge, shift, swap, invitation or absence. An accepted shift, list of backups or invitation is stored as it was given. It isn't proved that later commands for other shifts or invitations leave it alone, or that `BADGE` gives the badge to the person named.
-- `CANCEL` and `RESTORE` go through exactly when that date isn't over. They and `HOURS` each set that one thing for that one date, and nothing else does. `CANCEL` wipes its arrivals, as does `HOURS` exactly when the new start is over 15 minutes ahead, and no command puts one back.
+- `CANCEL` and `RESTORE` go through exactly when that date isn't over. They and `HOURS` each set that one thing for that one date, and nothing else does. `CANCEL` stops its arrivals counting, as does `HOURS` exactly when the new start is over 15 minutes ahead, and no command puts one back.
 - An accepted `AWAY` adds just its period, less what's past, and an accepted `BACK` ends or withdraws just its absence. Nothing else changes one. That a fair `HOURS`, `AWAY`, `BACK` or extra shift is accepted, and that a finished extra shift counts as dropped, are only tested.
 - Proposing or declining a swap changes no badge, shift, invitation or absence. A proposal is kept with the dates and people that it named, and its number never comes to mean another.
 - An approval goes through exactly when each of its shifts is unfinished, not cancelled and in the same hands, and each taker has a working badge. It then hands those dates to those people, both halves of a trade, and changes no other date. Nothing else hands one over. That a fair proposal is accepted is only tested.
@@ -166,8 +166,11 @@ These rules are proved of the functions that decide, whenever they return. They 
 
 **The past**
 
-- No command and no check changes, adds or removes the row of a shift that's over by the server's clock. That's of the row's hours, assistant, arrival and cover, and whether it's cancelled or away. The listing and the door agree on when a shift ends, and all of a date's rows are found. That a row is right in the first place is only tested.
-- Two rules about commands assume sound data: that they leave finished rows alone, and that they make nobody count as having come. Sound means that shifts are numbered in turn, and only issued badges have arrived. A new server's data is, and every change keeps it so, but what an older build saved isn't checked.
+- No command and no check changes, adds or removes the row of a shift that's over by the server's clock. That's of the row's hours, assistant, arrival, cover and earlier names, and whether it's cancelled or away. The listing and the door agree on when a shift ends, and all of a date's rows are found. That a row is right in the first place is only tested.
+- Whoever is noted as having come has their name kept for that date, after those who came before, and once only. No other name is added, and no command or check takes one away, or the row that has it, even by `CANCEL` or `DROP`.
+- A row shows each of its names as arrived, as cover or as earlier, unless it already has ten as earlier. Each of those came, and isn't one that it shows as there. That they're listed in order, and that a dropped date's row says ` cancelled`, are only tested.
+- Those names make no difference to who a shift admits, or to its backups' turns.
+- Three rules about commands assume sound data: that they leave finished rows alone, keep a row that has names, and make nobody count as having come. Sound means that shifts are numbered in turn, nobody has come for a later number, and only issued badges have arrived. A new server's data is, and every change keeps it so, but what an older build saved isn't checked.
 
 **Privacy**
 

@@ -9,7 +9,7 @@ import ./rejection { Rejection }
 import ./schedule { Amendment, Shift }
 import ./state { State }
 import ./swaps { Slot }
-import ./timesheet { Entry, entry, if_over }
+import ./timesheet { Entry, entry, has_named_row, if_over }
 import ./values { Badge, Id }
 import ./wire { Request }
 
@@ -119,6 +119,14 @@ pub fn run(edit state: State, home: Home, command: Command, now: Moment) -> Text
       home.zone,
       calendar.reached(home.zone, now),
     )
+  }
+
+  // Whatever the owner does, a row that someone came for stays, with the same names.
+  claim identical(state.schedule.came, old state.schedule.came)
+  claim every id: Id, date: Date {
+    if has_named_row(old state.schedule, id, date) and (old state).is_possible() {
+      has_named_row(state.schedule, id, date)
+    }
   }
 
   // It takes a badge at the door to call off the backups. No command makes anyone count as having

@@ -7,7 +7,7 @@ import ./duty { Duty, duty_to_cover }
 import ./knocks { Knock, Knocks }
 import ./schedule { Events, Schedule }
 import ./state { State, Visit }
-import ./timesheet { entry, if_over }
+import ./timesheet { entry, has_named_row, if_over }
 import ./values { Badge, HoldSeconds, Id, Name, RequestId }
 import ./verdict { Verdict }
 import ./wire
@@ -259,6 +259,11 @@ pub fn check(edit state: State, home: Home, knock: Knock, now: Moment) -> Answer
         and entry(state.schedule, state.badges, id, date) returns after {
       if_over(after, home.zone, now) == if_over(before, home.zone, now)
     }
+  }
+
+  // Nor does it take away a row that someone came for.
+  claim every id: Id, date: Date {
+    if has_named_row(old state.schedule, id, date) { has_named_row(state.schedule, id, date) }
   }
 
   claim if (old state).is_possible() { state.is_possible() }

@@ -735,3 +735,19 @@ pub proof fn duty_ignores_holds(
     }
   }
 }
+
+// Being named as having come changes nothing about whom a duty admits.
+pub proof fn duty_ignores_names(
+  schedule: Schedule,
+  came: store.Table<(Id, Date), List<Name>>,
+  badges: Badges,
+  home_zone: Zone,
+  id: Id,
+  date: Date,
+  back: Return?,
+) {
+  claim if schedule.duty(badges, home_zone, id, date, back) returns before
+      and Schedule { ..schedule, came }.duty(badges, home_zone, id, date, back) returns after {
+    after == before
+  }
+}

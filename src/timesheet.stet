@@ -25,6 +25,21 @@ pub data Outcome { attendance: Attendance, earlier: List<Name>, is_away: Bool }
 
 // Takes in the owner's absences. One that ends after the shift, or with it, leaves its arrivals.
 pub fn Entry.outcome(self, absences: Absences, home_zone: Zone, now: WallTime) -> Outcome {
+  // Short of ten names, everyone who came is there to be seen.
+  claim every name in @came {
+    (result.attendance.has_arrived and result.attendance.assistant == name)
+      or result.attendance.cover == name
+      or result.earlier.has(name)
+      or result.earlier.size == 10
+  }
+
+  // It names as earlier nobody who didn't come, or who still counts.
+  claim result.earlier.size <= 10 and every name in result.earlier {
+    @came.has(name)
+      and result.attendance.cover != name
+      and not (result.attendance.has_arrived and result.attendance.assistant == name)
+  }
+
   first = calendar.reached(home_zone, calendar.moment_of(home_zone, @starts))
   last = calendar.reached(home_zone, calendar.moment_of(home_zone, @ends) - 1us)
   attendance = if has_returned_since(@since, absences.last_return(min(last, now))) {
@@ -104,6 +119,39 @@ pub spec fn if_ended(row: Entry?, reached: WallTime) -> Entry? {
 
 pub spec fn if_over(row: Entry?, home_zone: Zone, now: Moment) -> Entry? {
   if row is some(found) and calendar.moment_of(home_zone, found.ends) <= now { row } else { none }
+}
+
+// Whether a date has names, and a row to show them in. It's far quicker to prove this of a command
+// than to follow `entry`, and `row_has_names` shows that they agree.
+pub spec fn has_named_row(schedule: Schedule, id: Id, date: Date) -> Bool {
+  hours = schedule.amendment_of(id, date).hours
+  schedule.came.row((id, date)) is not none
+    and if schedule.shifts.row(id) is some(shift) {
+      shift.hours_on(date, hours) is not none
+    } else {
+      schedule.dropped.row(id) is some(gone)
+        and gone.shift.hours_on(date, hours) is some((_, ends))
+        and (calendar.wall_time(ends) <= gone.at or gone.kept.has(date))
+    }
+}
+
+pub proof fn row_has_names(
+  schedule: Schedule,
+  badges: Badges,
+  home_zone: Zone,
+  id: Id,
+  date: Date,
+  back: Return?,
+) {
+  claim if has_named_row(schedule, id, date) and entry(schedule, badges, id, date) returns row {
+    row is some(found) and found.came == schedule.who_came(id, date)
+  }
+
+  // A date that can let someone in has such a row as soon as they've come.
+  claim if schedule.duty(badges, home_zone, id, date, back) returns some(_)
+      and not schedule.who_came(id, date).is_empty() {
+    has_named_row(schedule, id, date)
+  }
 }
 
 // What the absences make of a shift that's over depends only on their past.
