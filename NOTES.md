@@ -1,7 +1,7 @@
 # Notes
 
 ## Open questions
-- Is this gap in rule 6 acceptable? If a visit isn't saved, a longer `HOLD` then is, and the server restarts or hears 1,000 newer checks, a copy of that visit's request gets the longer time. For an unchanged copy, that all has to happen while its timestamp is still fresh. The server can't tell it from a new request, which has to get the new time.
+- Should a row name someone whose badge I revoked while their visit was being written? The door refuses them, but that visit stays in `LIST visits` as admitted, so the row names them as earlier too. It takes a `REVOKE` in the moment after they show their badge, or within 2 seconds on a slow disk.
 
 ## Rules that must always hold
 1. My own badge always opens my door, unless the server is down. The passing of time never stops a running server from answering it, whatever the disk does.
@@ -9,9 +9,9 @@
 3. Nobody else gets in unless they're on shift, covering one, or invited. Someone who is does get in, even after midnight or on the night that the clocks change, unless rule 12 shuts them out.
 4. A swap changes nothing until I approve it, and only I can.
 5. If my assistant hasn't arrived, my backups can get in, in the order that I chose, and not before their turn.
-6. A request that's sent twice is one arrival, and doesn't keep the door unlocked any longer, even if I've changed its badge's time in between.
+6. A request that's sent twice is one arrival, and doesn't keep the door unlocked any longer, even if I've changed its badge's time in between. README.md's limits have one exception, for a visit that wasn't saved.
 7. What I was told is saved stays saved, even if the power fails.
-8. Once a shift is over, nothing that I do changes what the listing says about it. That includes cancelling it, changing its hours and going away.
+8. Once a shift is over, nothing that I do changes what the listing says about it. That includes cancelling it, changing its hours and going away. README.md's limits have one exception, for a command that was already on its way.
 9. The record of the past never lets anyone in: a revoked badge and a dropped shift open nothing.
 10. When the door answers without having saved the visit, the speaker tells me.
 11. Once the server has my `REVOKE`, that badge doesn't open my door while the server keeps running, whatever the disk does. A clean stop saves it, or else exits with 1 and names its holder.

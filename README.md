@@ -1,6 +1,6 @@
 # Care Shift Door Check
 
-A UDP server that tells a home keypad whether to admit a personal assistant, and what to announce indoors. It follows the owner's weekly shifts, his changes to single dates, the swaps that he approves, his invitations and his absences, and lets his backups in by turns when someone hasn't arrived. NOTES.md has the open questions.
+A UDP server that tells a home keypad whether to admit a personal assistant, and what to announce indoors. It follows the owner's weekly shifts, his changes to single dates, the swaps that he approves, his invitations and his absences, and lets his backups in by turns when someone hasn't arrived. NOTES.md has an open question, and the finer rules.
 
 ## Running it
 
@@ -28,7 +28,7 @@ The keys have to differ, and have at least 32 bytes. The keypad, the owner and t
 
 Give everyone a long, random badge number, unlike those above. It can have 18 digits. Unknown badges don't slow the keypad, since that could shut the owner out, so a short number can be guessed, though each try is announced.
 
-**The door needs a mechanical key too.** The owner's badge works whatever the schedule, the keypad's clock or a full, failing or hung disk says. But no badge, not even his, can work while the server is down. It can start on a full disk, but not on one whose syncs fail or hang.
+**The door needs a mechanical key too.** The owner's badge works whatever the schedule, the keypad's clock or a full, failing or hung disk says. But no badge, not even his, can work while the server is down. It can start on a full disk, except just after an upgrade, but not on one whose syncs fail or hang.
 
 ## Who gets in
 
@@ -100,6 +100,16 @@ A row of `LIST date` has ` arrived` and ` covered by Bo` for the arrivals that s
 A row ends with ` cancelled` if it is, and otherwise with ` away` if an absence takes in any of its hours. It follows the owner's changes until its shift ends, and from then on stays as it was, whether or not anybody came. So a new shift's first row is the first that hadn't ended when it was added. The listing trusts the server's clock, as the door does, so setting that back into a finished shift reopens its row. Finished rows are never forgotten. Older data still opens, but an older build won't start on what this one has saved.
 
 There's room for 10,000 badges, 1,000 each of shifts, waiting swaps, invitations and unfinished absences, and 20 backups for a shift. Dropped shifts don't count. The latest 100,000 visits are kept. With all of those full it takes about 64 MB, and the record of the past slowly adds to that, so give it 128 MB or more.
+
+## Limits that the owner accepts
+
+- **A repeat can unlock for longer if its visit wasn't saved.** That takes a longer `HOLD` that is saved, and then a restart or 1,000 newer checks. The server can't tell the next copy from a new request, so it gets the longer time. For an unchanged copy, all that has to happen while its timestamp is still fresh.
+- **Changing `--zone` moves invitations.** They keep their moments, while shifts and absences keep their times by the home's clocks. So look at `LIST invitations` afterwards.
+- **A clock that's wrongly ahead can lose invitations and waiting swaps.** An `INVITE` or a `SWAP` clears out those that seem to be over, and correcting the clock doesn't bring them back.
+- **The first start after an upgrade needs room on the disk.** Without it, make room or start the previous build.
+- **A backup who's invited during their turn counts as the cover.** That calls off the other backups, and lets them in until the shift ends, even if their invitation ends sooner.
+- **Replayed datagrams can use up the staff's pace.** So someone with no key can keep the staff from being answered, but not the owner or the keypad.
+- **A command that comes just before a shift ends, and is saved after it, can still change its row.**
 
 ## The protocol
 
