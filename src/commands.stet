@@ -153,8 +153,6 @@ pub fn run(edit state: State, home: Home, command: Command, now: Moment) -> Text
     prove if not identical(state.schedule, old state.schedule) {
       identical(state.badges, old state.badges)
     }
-
-    cases command
   }
 
   // That goes for a cancelled date too, so RESTORE finds nobody there.

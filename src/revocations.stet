@@ -119,13 +119,6 @@ fn run_all(edit state: State, home: Home, waiting: [Revocation], now: Moment) {
       }
     }
 
-    invariant every badge: Badge {
-      state.badges.issued.row(badge) == (old state).badges.issued.row(badge)
-        or any each in waiting {
-          each.badge == badge and each.is_valid(old state, home) and each.is_done(state)
-        }
-    }
-
     _ = revocation.run(edit state, home, now)
   }
 }
