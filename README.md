@@ -50,7 +50,7 @@ When an absence ends, earlier arrivals stop counting for every shift that isn't 
 
 A check or a command waits at most 2 seconds for the disk, however slow or stuck that is. The door has a thread of its own, which never calls on the disk but to write its log. So if standard error goes to a file, keep that off a disk whose writes may hang.
 
-The store rewrites its files a minute after a start, about every 8 hours, and whenever they've grown by a few megabytes. The door answers throughout, but saving pauses for about a dozen syncs, which only shows on a slow disk.
+The store rewrites its files a minute after a start, about every 8 hours, and when they've grown a lot. The door answers throughout, but saving pauses for about a dozen syncs, which only shows on a slow disk.
 
 If a visit can't be saved within 2 seconds, because the disk is full, broken or slow or memory is full, the door still answers, and the announcement ends with `The door can't save its records.` That changes neither who gets in nor for how long, and isn't part of the row in `LIST visits`. But an arrival that isn't saved doesn't call off the backups, and a restart may forget that visit, so that a later copy of its request counts as the first.
 
