@@ -1,6 +1,6 @@
 # Care Shift Door Check
 
-A UDP server that tells a home keypad whether to admit a personal assistant, and what to announce indoors. It follows the owner's weekly shifts, his changes to single dates, the swaps that he approves, his invitations and his absences, and lets his backups in by turns when someone hasn't arrived. NOTES.md has an open question, and the finer rules.
+A UDP server that tells a home keypad whether to admit a personal assistant, and what to announce indoors. It follows the owner's weekly shifts, his changes to single dates, the swaps that he approves, his invitations and his absences, and lets his backups in by turns when someone hasn't arrived. NOTES.md has the finer rules.
 
 ## Running it
 
@@ -54,7 +54,7 @@ The store rewrites its files a minute after a start, about every 8 hours, and wh
 
 If a visit can't be saved within 2 seconds, because the disk is full, broken or slow or memory is full, the door still answers, and the announcement ends with `The door can't save its records.` That changes neither who gets in nor for how long, and isn't part of the row in `LIST visits`. But an arrival that isn't saved doesn't call off the backups, and a restart may forget that visit, so that a later copy of its request counts as the first.
 
-A `REVOKE` stops its badge as soon as the server has it, saved or not, and that badge's arrival stops counting. If it can't be saved, the answer is `ERR unsaved that badge is stopped, but a restart may forget it`, and the server tries again every 5 seconds, so it's saved within a minute of the disk working again. **If the server is killed or loses power before then, the badge may work again.** Listings show only what's saved, so after a restart look at `LIST badges`, and send the `REVOKE` again if you need to. One that a good disk would have turned down stops nothing. Any other command that isn't saved has no effect on the door.
+A `REVOKE` stops its badge as soon as the server has it, saved or not, and that badge's arrival stops counting. If it can't be saved, the answer is `ERR unsaved that badge is stopped, but a restart may forget it`, and the server tries again every 5 seconds, so it's saved within a minute of the disk working again. **If the server is killed or loses power before then, the badge may work again.** Listings show only what's saved, so after a restart look at `LIST badges`, and send the `REVOKE` again if you need to. One that a good disk would have turned down stops nothing. Any other command that can't be saved within 2 seconds gets `ERR unsaved`, and has no effect on the door until it's saved. That may still happen once a slow disk catches up, so sending it under a new ID, as another `send` does, can run it twice.
 
 On SIGTERM or Ctrl-C, the server first saves every waiting `REVOKE`. If a write fails, or one of them takes over 7 seconds, it stops anyway with exit code 1, and writes a line such as `the badge of Ann may work again` on standard error for each holder. With none left to save, it waits for the disk to close its files.
 
@@ -110,6 +110,7 @@ There's room for 10,000 badges, 1,000 each of shifts, waiting swaps, invitations
 - **A backup who's invited during their turn counts as the cover.** That calls off the other backups, and lets them in until the shift ends, even if their invitation ends sooner.
 - **Replayed datagrams can use up the staff's pace.** So someone with no key can keep the staff from being answered, but not the owner or the keypad.
 - **A command that comes just before a shift ends, and is saved after it, can still change its row.**
+- **Someone who's refused can be listed as having come.** That takes a `REVOKE` while their visit is being written, which is in the moment after they show their badge, or within 2 seconds on a slow disk. The door refuses them, but `LIST visits` has the visit as admitted, and their shift's row names them as earlier.
 
 ## The protocol
 
@@ -190,7 +191,7 @@ Three of these rules are also checked as each change is saved: that a badge stay
 
 ## What's only tested
 
-The rest is tested, by examples, against a plain model over random weeks in which the clocks change, and on a simulated network and disk. That includes signatures, parsing, the text of listings and announcements, answering when the disk fails, the warning that a visit wasn't saved, that an unsaved `REVOKE` is saved later, that a visit is listed with the answer that was sent (NOTES.md has one exception), the limit on the staff's pace, callers who come at once, data from the previous build, and that confirmed changes survive a power failure. test/run.py runs the built server with its tables full, and test/full_memory.py checks that the owner can still shut people out and let them back in when its memory is, and is warned. test/failing_disk.py revokes 10,000 badges while it can't write. test/staff_flood.py checks that a flood from the staff stops neither him nor the door. test/stuck_disk.py hangs each kind of call on the disk, and slow/first_rewrite.py, which has to be run by hand, slows the rewrite that follows a start. test/stopping.py stops it with `REVOKE`s waiting. Those three need strace. test/late_replies.py delays the answers to `send`. REVIEWS.md has a slip in `UNINVITE` that `stet test` would miss.
+The rest is tested, by examples, against a plain model over random weeks in which the clocks change, and on a simulated network and disk. That includes signatures, parsing, the text of listings and announcements, answering when the disk fails, the warning that a visit wasn't saved, that an unsaved `REVOKE` is saved later, that a visit is listed with the answer that was sent (the limits above have one exception), the limit on the staff's pace, callers who come at once, data from the previous build, and that confirmed changes survive a power failure. test/run.py runs the built server with its tables full, and test/full_memory.py checks that the owner can still shut people out and let them back in when its memory is, and is warned. test/failing_disk.py revokes 10,000 badges while it can't write. test/staff_flood.py checks that a flood from the staff stops neither him nor the door. test/stuck_disk.py hangs each kind of call on the disk, and slow/first_rewrite.py, which has to be run by hand, slows the rewrite that follows a start. test/stopping.py stops it with `REVOKE`s waiting. Those three need strace. test/late_replies.py delays the answers to `send`. REVIEWS.md has a slip in `UNINVITE` that `stet test` would miss.
 
 ## The code
 
