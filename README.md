@@ -111,6 +111,8 @@ There's room for 10,000 badges, 1,000 each of shifts, waiting swaps, invitations
 - **Replayed datagrams can use up the staff's pace.** So someone with no key can keep the staff from being answered, but not the owner or the keypad.
 - **A command that comes just before a shift ends, and is saved after it, can still change its row.**
 - **Someone who's refused can be listed as having come.** That takes a `REVOKE` while their visit is being written, which is in the moment after they show their badge, or within 2 seconds on a slow disk. The door refuses them, but `LIST visits` has the visit as admitted, and their shift's row names them as earlier.
+- **A data file that loses its end can undo a confirmed `REVOKE`.** If its last record is cut short, the server starts without that change, and only its log mentions the cut. Worse damage, such as a changed byte or a file that's cut in half, stops it from starting.
+- **The reserve for full memory can run out.** With 64 MiB, that took about 2,000 `CANCEL`s. `BACK`, `AWAY` and `REVOKE` then get `ERR unsaved`, though a revoked badge is still stopped. With 128 MB, 100,000 didn't use it up.
 
 ## The protocol
 
@@ -191,7 +193,7 @@ Three of these rules are also checked as each change is saved: that a badge stay
 
 ## What's only tested
 
-The rest is tested, by examples, against a plain model over random weeks in which the clocks change, and on a simulated network and disk. That includes signatures, parsing, the text of listings and announcements, answering when the disk fails, the warning that a visit wasn't saved, that an unsaved `REVOKE` is saved later, that a visit is listed with the answer that was sent (the limits above have one exception), the limit on the staff's pace, callers who come at once, data from the previous build, and that confirmed changes survive a power failure. test/run.py runs the built server with its tables full, and test/full_memory.py checks that the owner can still shut people out and let them back in when its memory is, and is warned. test/failing_disk.py revokes 10,000 badges while it can't write. test/staff_flood.py checks that a flood from the staff stops neither him nor the door. test/stuck_disk.py hangs each kind of call on the disk, and slow/first_rewrite.py, which has to be run by hand, slows the rewrite that follows a start. test/stopping.py stops it with `REVOKE`s waiting. Those three need strace. test/late_replies.py delays the answers to `send`. REVIEWS.md has a slip in `UNINVITE` that `stet test` would miss.
+The rest is tested, by examples, against a plain model over random weeks in which the clocks change, and on a simulated network and disk. That includes signatures, parsing, the text of listings and announcements, answering when the disk fails, the warning that a visit wasn't saved, that an unsaved `REVOKE` is saved later, that a visit is listed with the answer that was sent (the limits above have one exception), the limit on the staff's pace, callers who come at once, data from the previous build, and that confirmed changes survive a power failure. test/run.py runs the built server with its tables full, and test/full_memory.py checks that the owner can still shut people out and let them back in when its memory is, and is warned. test/failing_disk.py revokes 10,000 badges while it can't write. test/staff_flood.py checks that a flood from the staff stops neither him nor the door. test/stuck_disk.py hangs each kind of call on the disk, and slow/first_rewrite.py, which has to be run by hand, slows the rewrite that follows a start. test/stopping.py stops it with `REVOKE`s waiting. Those three need strace. test/late_replies.py delays the answers to `send`.
 
 ## The code
 
