@@ -1,16 +1,16 @@
 import tasks
 import server/scenarios { run_command, set_disk_fault, udp_listen_at, wait, write_bytes }
 import ./main
-import ./scene { key_of, signature }
+import ./scene { key_of, signature, with_server }
 
 with scenarios
 
 test "the client prints the server's answer, and its exit code says whether that was a yes" {
-  scenarios.run(main.main, settings: scene.settings, () => {
+  with_server(() => {
     for (words, code, start) in [
       ("BADGE 11 Ann", 0, "OK\n"),
       ("LIST badges", 0, "OK\n11 Ann working\n"),
-      ("--as keypad CHECK 1", 0, "ADMIT"),
+      ("--as keypad CHECK 4711", 0, "ADMIT"),
       ("--as keypad CHECK 11", 1, "REFUSE"),
       ("--as staff REVOKE 11", 1, "ERR forbidden"),
     ] {
@@ -74,10 +74,10 @@ test "the client prints a reply that comes a second after its request" {
 }
 
 test "the client prints the door's answer when each sync takes 3 seconds" {
-  scenarios.run(main.main, settings: scene.settings, () => {
+  with_server(() => {
     set_disk_fault(:slow(3s))
     for _ in 0..20 {
-      result = run_command("send --to 127.0.0.1:8090 --as keypad CHECK 1")
+      result = run_command("send --to 127.0.0.1:8090 --as keypad CHECK 4711")
       expect result.exit_code == 0 and result.stdout.starts_with("ADMIT")
     }
   })

@@ -4,39 +4,31 @@ import tasks
 import server/scenarios {
   checkpoint, move_clock, power_loss, send_sigterm, set_disk_fault, start, stored_rows, wait,
 }
-import ./desk
-import ./main
-import ./scene { knock, now_seconds, owner, request, send, warning }
+import ./household { with_household }
+import ./scene {
+  expect_answers, knock, now_seconds, order, owner, request, send, set_clock, warning,
+}
 
 with scenarios
 
-// Ann is on shift, Bo isn't, and Cy's badge is revoked.
-fn with_household(steps: fn()) {
-  scenarios.run(main.main, settings: scene.settings, () => {
-    for line in [
-      "BADGE 11 Ann",
-      "BADGE 12 Bo",
-      "BADGE 13 Cy",
-      "SHIFT Ann mon 08:00 16:00",
-      "SHIFT Cy mon 08:00 16:00",
-      "REVOKE 13",
-    ] {
-      expect owner(line).starts_with("OK")
-    }
-
+// Ann is on shift, and Bo is no longer her backup. Cy has a shift too, but her badge is revoked.
+fn with_only_ann_due(steps: fn()) {
+  with_household(at: "01-11T09:00:00", () => {
+    expect owner("SHIFT Cy mon 09:00 17:00") == "OK 2"
+    order(["BACKUPS 1", "REVOKE 1003"])
     steps()
   })
 }
 
 fn expect_warned_answers() {
-  expect knock(1) == "ADMIT Welcome home.{warning}"
-  expect knock(11) == "ADMIT Ann is here for the shift.{warning}"
-  expect knock(12) == "REFUSE Bo is at the door, but isn't due now.{warning}"
-  expect knock(13) == "REFUSE Someone tried Cy's revoked badge.{warning}"
+  expect knock(4711) == "ADMIT Welcome home.{warning}"
+  expect knock(1001) == "ADMIT Ann is here for the shift.{warning}"
+  expect knock(1002) == "REFUSE Bo is at the door, but isn't due now.{warning}"
+  expect knock(1003) == "REFUSE Someone tried Cy's revoked badge.{warning}"
 }
 
 test "the door follows the same rules when the disk is full or broken" {
-  with_household(() => {
+  with_only_ann_due(() => {
     set_disk_fault(each(:full, :error))
     for _ in 0..5 {
       expect_warned_answers()
@@ -46,7 +38,7 @@ test "the door follows the same rules when the disk is full or broken" {
 }
 
 test "the door works after a power failure, even if the disk is full" {
-  with_household(() => {
+  with_only_ann_due(() => {
     power_loss()
     set_disk_fault(:full)
     start([])
@@ -57,7 +49,7 @@ test "the door works after a power failure, even if the disk is full" {
 // A minute after it starts, the store rewrites its files, and in a scene that blocks every core. So
 // it's test/stuck_disk.py that asks the door to answer meanwhile.
 test "the door doesn't wait for a slow disk to save a visit" {
-  with_household(() => {
+  with_only_ann_due(() => {
     set_disk_fault(:slow(60s))
     for _ in 0..2 {
       expect_warned_answers()
@@ -85,21 +77,21 @@ fn knock_behind(command: Str, badge: Int) -> Text {
 }
 
 test "someone who was refused while the disk was slow hasn't arrived" {
-  with_household(() => {
-    expect owner("SWAP 1 2027-03-01 Bo") == "OK 1"
-    expect knock_behind("APPROVE 1", 12).starts_with("REFUSE")
-    expect owner("LIST 2027-03-01").lines()[1] == "1 Bo 2027-03-01T08:00 2027-03-01T16:00"
+  with_only_ann_due(() => {
+    expect owner("SWAP 1 2027-01-11 Bo") == "OK 1"
+    expect knock_behind("APPROVE 1", 1002).starts_with("REFUSE")
+    expect owner("LIST 2027-01-11").lines()[1] == "1 Bo 2027-01-11T09:00 2027-01-11T17:00"
   })
 }
 
 test "a check that's still waiting for the disk is refused once its REVOKE has been confirmed" {
-  with_household(() => {
+  with_only_ann_due(() => {
     set_disk_fault(:slow(1s))
     (revoked, answer) = tasks.all(
-      () => owner("REVOKE 11"),
+      () => owner("REVOKE 1001"),
       () => {
         wait(200ms)
-        knock_behind("BADGE 14 Di", 11)
+        knock_behind("BADGE 1004 Di", 1001)
       },
     )
     expect revoked == "OK" and answer == "REFUSE Someone tried Ann's revoked badge.{warning}"
@@ -107,12 +99,12 @@ test "a check that's still waiting for the disk is refused once its REVOKE has b
 }
 
 test "the door answers a check that's behind a command that the disk has failed to save" {
-  with_household(() => {
+  with_only_ann_due(() => {
     set_disk_fault(each(:full, :error))
     gap = each(0ms, 1ms, 500ms)
     replies = tasks.map_index(2, i => {
       wait(gap * i)
-      if i == 0 { owner("DROP 1") } else { knock(11) }
+      if i == 0 { owner("DROP 1") } else { knock(1001) }
     })
 
     expect replies[0].starts_with("ERR unsaved")
@@ -121,21 +113,21 @@ test "the door answers a check that's behind a command that the disk has failed 
 }
 
 test "someone who was let in while the disk was slow isn't listed as refused" {
-  with_household(() => {
-    expect knock_behind("DROP 1", 11).starts_with("ADMIT")
+  with_only_ann_due(() => {
+    expect knock_behind("DROP 1", 1001).starts_with("ADMIT")
     expect not owner("LIST visits").contains("refused")
   })
 }
 
 table Act     | sender: Str | line: Str {
-  ann         | "keypad"    | "CHECK 11"
-  bo          | "keypad"    | "CHECK 12"
-  di          | "keypad"    | "CHECK 14"
+  ann         | "keypad"    | "CHECK 1001"
+  bo          | "keypad"    | "CHECK 1002"
+  di          | "keypad"    | "CHECK 1004"
   approve     | "owner"     | "APPROVE 1"
-  revoke      | "owner"     | "REVOKE 11"
+  revoke      | "owner"     | "REVOKE 1001"
   drop        | "owner"     | "DROP 1"
   set_backups | "owner"     | "BACKUPS 1 1 Di"
-  invite      | "owner"     | "INVITE Di 2027-03-01T08:00 2027-03-01T09:01"
+  invite      | "owner"     | "INVITE Di 2027-01-11T08:00 2027-01-11T09:01"
 }
 
 // Di's turn comes, and her invitation ends, at 09:01, which is in the middle of these acts.
@@ -143,17 +135,14 @@ test "however slow the disk is, a visit is only listed with the answer that the 
   sync = each(100ms, 1500ms, 5s)
   var rng = random.new(u64(each(0..12)))
   acts = List.filled_by(8, _ => (100ms * rng.below(40), Act.all[rng.below(Act.all.size)]))
-  with_household(() => {
-    for line in [
-      "BADGE 14 Di",
-      "SHIFT Ann mon 08:59 16:00",
-      "BACKUPS 3 1 Bo Di",
-      "SWAP 1 2027-03-01 Bo",
-    ] {
-      expect owner(line).starts_with("OK")
-    }
-
-    move_clock(desk.moment("03-01T09:00:57") - Moment.from_ms(checkpoint().at))
+  with_only_ann_due(() => {
+    expect_answers("owner", [
+      ("BADGE 1004 Di", "OK"),
+      ("SHIFT Ann mon 08:59 17:00", "OK 3"),
+      ("BACKUPS 3 1 Bo Di", "OK"),
+      ("SWAP 1 2027-01-11 Bo", "OK 1"),
+    ])
+    set_clock("01-11T09:00:57")
     set_disk_fault(:slow(sync))
     var answers = tasks.map(acts, ((at, act)) => {
       wait(at)
@@ -187,9 +176,9 @@ fn overtaken_check(acts: [(Duration, Act)], answers: [Text], announcement: Str) 
 }
 
 test "a visit that couldn't be saved still has one unlocking time" {
-  with_household(() => {
+  with_only_ann_due(() => {
     set_disk_fault(:full)
-    knocking = request("keypad", "CHECK 11")
+    knocking = request("keypad", "CHECK 1001")
     first = send(knocking)
     set_disk_fault(:ok)
     wait(3s)
@@ -199,39 +188,39 @@ test "a visit that couldn't be saved still has one unlocking time" {
 
 // The reply is lost, so the keypad asks until it's told the time, and then asks with that time.
 test "a later timestamp doesn't extend the unlocking time of a visit that couldn't be saved" {
-  with_household(() => {
+  with_only_ann_due(() => {
     set_disk_fault(each(:full, :error))
-    knocking = request("keypad", "CHECK 11", id: "12345678")
+    knocking = request("keypad", "CHECK 1001", id: "12345678")
     first = send(knocking)
     expect first.starts_with("ADMIT")
     wait(11s)
     expect send(knocking).starts_with("CLOCK")
-    expect send(request("keypad", "CHECK 11", id: "12345678")) == first
+    expect send(request("keypad", "CHECK 1001", id: "12345678")) == first
   })
 }
 
 test "the copy that's saved at last keeps the first one's unlocking time, through a power failure" {
-  with_household(() => {
+  with_only_ann_due(() => {
     set_disk_fault(:full)
-    first = send(request("keypad", "CHECK 11", id: "12345678"))
+    first = send(request("keypad", "CHECK 1001", id: "12345678"))
     set_disk_fault(:ok)
     wait(5s)
     expect first.starts_with("ADMIT") and stored_rows("visits").is_empty()
-    expect send(request("keypad", "CHECK 11", id: "12345678")) + warning == first
+    expect send(request("keypad", "CHECK 1001", id: "12345678")) + warning == first
 
     power_loss()
     start([])
-    expect send(request("keypad", "CHECK 11", id: "12345678")) + warning == first
+    expect send(request("keypad", "CHECK 1001", id: "12345678")) + warning == first
     expect stored_rows("visits").size == 1
   })
 }
 
 test "copies with different timestamps have one unlocking time while they wait for a slow disk" {
-  with_household(() => {
+  with_only_ann_due(() => {
     set_disk_fault(:slow(20s))
     replies = tasks.map([0, 1, 3], seconds => {
       wait(1s * seconds)
-      send(request("keypad", "CHECK 11", id: "12345678"))
+      send(request("keypad", "CHECK 1001", id: "12345678"))
     })
 
     expect replies[0].starts_with("ADMIT") and replies.all(reply => reply == replies[0])
@@ -239,33 +228,33 @@ test "copies with different timestamps have one unlocking time while they wait f
 }
 
 test "a visit that couldn't be saved doesn't unlock for longer when the clocks are set back" {
-  with_household(() => {
+  with_only_ann_due(() => {
     set_disk_fault(:full)
-    knocking = request("keypad", "CHECK 1", id: "12345678")
+    knocking = request("keypad", "CHECK 4711", id: "12345678")
     expect send(knocking).starts_with("ADMIT")
     move_clock(-1h)
     expect send(knocking).starts_with("CLOCK")
     until = now_seconds() + 30
-    expect send(request("keypad", "CHECK 1", id: "12345678"))
+    expect send(request("keypad", "CHECK 4711", id: "12345678"))
       == "ADMIT {until} Welcome home.{warning}"
   })
 }
 
 test "the owner is told when a command couldn't be saved, and can send it again" {
-  with_household(() => {
+  with_only_ann_due(() => {
     set_disk_fault(:full)
-    expect owner("BADGE 14 Di").starts_with("ERR unsaved")
+    expect owner("BADGE 1004 Di").starts_with("ERR unsaved")
     set_disk_fault(:ok)
-    expect owner("BADGE 14 Di") == "OK"
+    expect owner("BADGE 1004 Di") == "OK"
   })
 }
 
 test "a shutdown lets a command that has begun finish" {
-  with_household(() => {
+  with_only_ann_due(() => {
     set_disk_fault(:slow(500ms))
     since = checkpoint()
     (reply, _) = tasks.all(
-      () => owner("REVOKE 11"),
+      () => owner("REVOKE 1001"),
       () => {
         wait(100ms)
         send_sigterm()
@@ -276,19 +265,19 @@ test "a shutdown lets a command that has begun finish" {
 }
 
 test "whatever fails, a confirmed revocation holds, and the owner gets in" {
-  with_household(() => {
-    reply = simulate(() => owner("REVOKE 11"))
+  with_only_ann_due(() => {
+    reply = simulate(() => owner("REVOKE 1001"))
     if reply == "OK" {
-      expect knock(11) == "REFUSE Someone tried Ann's revoked badge."
+      expect knock(1001) == "REFUSE Someone tried Ann's revoked badge."
     }
 
-    expect knock(1) == "ADMIT Welcome home."
+    expect knock(4711) == "ADMIT Welcome home."
   })
 }
 
 test "whatever fails, a retransmitted check is at most one arrival, with one unlocking time" {
-  with_household(() => {
-    knocking = request("keypad", "CHECK 11")
+  with_only_ann_due(() => {
+    knocking = request("keypad", "CHECK 1001")
     replies = simulate(() => tasks.map_index(2, _ => send(knocking))) + [send(knocking)]
     admissions =
       replies.filter(reply => reply.starts_with("ADMIT")).map(reply => reply.trim_suffix(warning))
@@ -302,7 +291,7 @@ test "whatever fails, a retransmitted check is at most one arrival, with one unl
 }
 
 test "whatever fails, a retransmitted command runs at most once" {
-  with_household(() => {
+  with_only_ann_due(() => {
     adding = request("owner", "SHIFT Bo tue 08:00 16:00")
     replies = simulate(() => tasks.map_index(2, _ => send(adding))) + [send(adding)]
     added = owner("LIST shifts").count("Bo tue")
@@ -312,30 +301,31 @@ test "whatever fails, a retransmitted command runs at most once" {
 }
 
 test "whatever fails, a swap is approved whole or not at all, and a confirmed one is kept" {
-  with_household(() => {
+  with_only_ann_due(() => {
     expect owner("SHIFT Bo tue 08:00 16:00") == "OK 3"
-    expect owner("SWAP 1 2027-03-01 3 2027-03-02") == "OK 1"
+    expect owner("SWAP 1 2027-01-11 3 2027-01-12") == "OK 1"
     reply = simulate(() => owner("APPROVE 1"))
 
     was_approved = owner("LIST swaps") == "OK"
     expect was_approved or reply != "OK"
-    expect knock(12).starts_with("ADMIT") == was_approved
-    expect owner("LIST 2027-03-02").contains("3 Ann") == was_approved
+    expect knock(1002).starts_with("ADMIT") == was_approved
+    expect owner("LIST 2027-01-12").contains("3 Ann") == was_approved
   })
 }
 
 test "whatever fails, a confirmed CANCEL or AWAY holds, and ends an arrival that races with it" {
   (line, undoing) = each(
-    ("CANCEL 1 2027-03-01", "RESTORE 1 2027-03-01"),
-    ("AWAY 2027-03-01T00:00 2027-03-02T00:00", "BACK 1"),
+    ("CANCEL 1 2027-01-11", "RESTORE 1 2027-01-11"),
+    ("AWAY 2027-01-11T00:00 2027-01-12T00:00", "BACK 1"),
   )
-  with_household(() => {
-    replies = simulate(() => tasks.map_index(3, i => if i == 1 { owner(line) } else { knock(11) }))
+  with_only_ann_due(() => {
+    replies =
+      simulate(() => tasks.map_index(3, i => if i == 1 { owner(line) } else { knock(1001) }))
     if replies[1].starts_with("OK") {
-      expect knock(11) == "REFUSE Ann is at the door, but isn't due now."
-      expect owner(undoing) == "OK" and not owner("LIST 2027-03-01").contains("arrived")
+      expect knock(1001) == "REFUSE Ann is at the door, but isn't due now."
+      expect owner(undoing) == "OK" and not owner("LIST 2027-01-11").contains("arrived")
     }
 
-    expect knock(1) == "ADMIT Welcome home."
+    expect knock(4711) == "ADMIT Welcome home."
   })
 }

@@ -1,57 +1,36 @@
 // Each badge's unlocking time, through the real main.
 import tasks
-import server/scenarios {
-  checkpoint, move_clock, power_loss, send_sigterm, set_disk_fault, start, wait,
-}
-import ./main
+import server/scenarios { power_loss, send_sigterm, set_disk_fault, start, wait }
+import ./desk { moment }
+import ./household { with_household }
 import ./rejection { Rejection }
-import ./scene { key_of, owner, request, send, signed, warning }
+import ./scene { key_of, order, owner, request, send, set_clock, signed, stopped, warning }
 
 with scenarios
 
-const ten_o_clock = 1_799_661_600  // on Monday 2027-01-11
-
-fn set_clock(seconds: Int) {
-  move_clock(Moment.from_seconds(seconds) - Moment.from_ms(checkpoint().at))
-}
-
-fn order(lines: [Str]) {
-  for line in lines { expect (line, owner(line)) == (line, "OK") }
-}
+const ten_o_clock = "01-11T10:00:00"  // This is 1799661600 in Unix time.
 
 // Sends a check that has just this timestamp, at that time.
-fn show(badge: Int, at: Int = ten_o_clock, id: Str = "") -> Text {
-  if scene.now_seconds() < at { set_clock(at) }
+fn show(badge: Int, at: Str = ten_o_clock, id: Str = "") -> Text {
+  sent = moment(at).seconds()
+  if scene.now_seconds() < sent { set_clock(at) }
   chosen_id: Text = if id.is_empty() { scene.new_id() } else { id }
-  send(signed(key_of("keypad"), "keypad {chosen_id} {at} CHECK {badge}"))
-}
-
-// It's ten o'clock, Ann hasn't come for her shift, and the owner's badge is 4711.
-fn with_household(steps: fn()) {
-  settings = scene.settings.map(each => each.replace("OWNER_BADGE=1", "OWNER_BADGE=4711"))
-  scenarios.run(main.main, settings: settings.map(each => each[..]), () => {
-    set_clock(ten_o_clock - 7 * 24 * 3_600)
-    order(["BADGE 1001 Ann", "BADGE 1002 Bo", "BADGE 1003 Cy"])
-    expect owner("SHIFT Ann mon,tue 09:00 17:00") == "OK 1"
-    order(["BACKUPS 1 15 Bo Cy"])
-    set_clock(ten_o_clock)
-    steps()
-  })
+  send(signed(key_of("keypad"), "keypad {chosen_id} {sent} CHECK {badge}"))
 }
 
 test "the owner's time is his alone, and survives a power failure" {
-  with_household(() => {
+  with_household(at: ten_o_clock, () => {
     order(["HOLD 4711 120"])
     expect show(4711) == "ADMIT 1799661720 Welcome home."
     expect show(1001) == "ADMIT 1799661630 Ann is here for the shift."
     power_loss()
     start([])
-    expect show(4711, at: ten_o_clock + 3_600) == "ADMIT 1799665320 Welcome home."
+    expect show(4711, at: "01-11T11:00:00") == "ADMIT 1799665320 Welcome home."
   })
 }
 
 test "a backup and a guest get their own times" {
-  with_household(() => {
+  with_household(at: ten_o_clock, () => {
     order(["HOLD 1002 300", "HOLD 1003 10"])
     expect owner("LIST badges")
       == "OK\n1001 Ann working\n1002 Bo working hold 300\n1003 Cy working hold 10"
@@ -64,7 +43,7 @@ test "a backup and a guest get their own times" {
 }
 
 test "a HOLD that's badly written, of no badge or from anyone else changes nothing" {
-  with_household(() => {
+  with_household(at: ten_o_clock, () => {
     for line in ["HOLD 1001 9", "HOLD 1001 301", "HOLD 1001 60.5", "HOLD 1001"] {
       expect owner(line) == Rejection.malformed.line()
     }
@@ -79,7 +58,7 @@ test "a HOLD that's badly written, of no badge or from anyone else changes nothi
 }
 
 test "a revoked badge has no time, and its replacement starts at 30" {
-  with_household(() => {
+  with_household(at: ten_o_clock, () => {
     order(["HOLD 1001 90", "REVOKE 1001"])
     expect owner("LIST badges").lines()[1] == "1001 Ann revoked"
     expect owner("HOLD 1001 60") == Rejection.missing.line()
@@ -89,16 +68,15 @@ test "a revoked badge has no time, and its replacement starts at 30" {
 }
 
 test "a long time isn't cut short by the shift's end, and lets nobody in after it" {
-  with_household(() => {
+  with_household(at: ten_o_clock, () => {
     order(["HOLD 1001 300"])
-    five_o_clock = ten_o_clock + 7 * 3_600
-    expect show(1001, at: five_o_clock - 1) == "ADMIT 1799687099 Ann is here for the shift."
-    expect show(1001, at: five_o_clock) == "REFUSE Ann is at the door, but isn't due now."
+    expect show(1001, at: "01-11T16:59:59") == "ADMIT 1799687099 Ann is here for the shift."
+    expect show(1001, at: "01-11T17:00:00") == "REFUSE Ann is at the door, but isn't due now."
   })
 }
 
 test "the owner's time goes with him to a new number, and doesn't stay with the old one" {
-  with_household(() => {
+  with_household(at: ten_o_clock, () => {
     order(["HOLD 4711 120"])
     send_sigterm()
     start(["OWNER_BADGE=5822"])
@@ -110,16 +88,16 @@ test "the owner's time goes with him to a new number, and doesn't stay with the 
 }
 
 test "on a full disk, the door goes by the time that was saved" {
-  with_household(() => {
+  with_household(at: ten_o_clock, () => {
     order(["HOLD 4711 120"])
     set_disk_fault(:full)
     expect owner("HOLD 4711 200") == Rejection.unsaved.line()
-    expect show(4711, at: 1_799_661_605) == "ADMIT 1799661725 Welcome home.{warning}"
+    expect show(4711, at: "01-11T10:00:05") == "ADMIT 1799661725 Welcome home.{warning}"
   })
 }
 
 test "a repeat of a saved visit gets the first answer after any HOLD, and after a power failure" {
-  with_household(() => {
+  with_household(at: ten_o_clock, () => {
     badge = each(4711, 1001)
     order(["HOLD {badge} 60"])
     first = show(badge, id: "12345678")
@@ -129,29 +107,29 @@ test "a repeat of a saved visit gets the first answer after any HOLD, and after 
 
     power_loss()
     start([])
-    expect show(badge, at: ten_o_clock + 5, id: "12345678") == first
+    expect show(badge, at: "01-11T10:00:05", id: "12345678") == first
   })
 }
 
 test "a HOLD can shorten the repeat of a visit that wasn't saved, but not lengthen it" {
-  with_household(() => {
+  with_household(at: ten_o_clock, () => {
     (hold, until) = each((10, 1_799_661_610), (300, 1_799_661_660))
     order(["HOLD 4711 60"])
     set_disk_fault(each(:full, :error))
     expect show(4711, id: "12345678") == "ADMIT 1799661660 Welcome home.{warning}"
     set_disk_fault(:ok)
     order(["HOLD 4711 {hold}"])
-    expect show(4711, at: ten_o_clock + 3, id: "12345678") == "ADMIT {until} Welcome home."
+    expect show(4711, at: "01-11T10:00:03", id: "12345678") == "ADMIT {until} Welcome home."
 
     order(["HOLD 4711 200"])
     power_loss()
     start([])
-    expect show(4711, at: ten_o_clock + 5, id: "12345678") == "ADMIT {until} Welcome home."
+    expect show(4711, at: "01-11T10:00:05", id: "12345678") == "ADMIT {until} Welcome home."
   })
 }
 
 test "copies on either side of a HOLD have one unlocking time, however slow the disk is" {
-  with_household(() => {
+  with_household(at: ten_o_clock, () => {
     set_disk_fault(:slow(each(300ms, 1500ms, 5s)))
     hold_at = each(0ms, 150ms)
     (_, replies) = tasks.all(
@@ -170,12 +148,12 @@ test "copies on either side of a HOLD have one unlocking time, however slow the 
       expect reply.trim_suffix(warning) == "ADMIT 1799661630 Ann is here for the shift."
     }
 
-    expect show(1001, at: ten_o_clock + 60) == "ADMIT 1799661960 Ann is here for the shift."
+    expect show(1001, at: "01-11T10:01:00") == "ADMIT 1799661960 Ann is here for the shift."
   })
 }
 
 test "a HOLD that races with its badge's REVOKE doesn't bring it back, or pass to another" {
-  with_household(() => {
+  with_household(at: ten_o_clock, () => {
     lines = ["HOLD 1001 300", "REVOKE 1001", "HOLD 1002 10"]
     replies = simulate(only: [], () => tasks.map(lines, line => owner(line)))
     expect replies[0] == "OK" or replies[0] == Rejection.missing.line()
@@ -184,20 +162,20 @@ test "a HOLD that races with its badge's REVOKE doesn't bring it back, or pass t
 }
 
 test "a badge whose REVOKE isn't saved yet can't be given a time" {
-  with_household(() => {
+  with_household(at: ten_o_clock, () => {
     set_disk_fault(:full)
-    expect owner("REVOKE 1001").starts_with("ERR unsaved that badge is stopped")
+    expect owner("REVOKE 1001") == stopped
     set_disk_fault(:ok)
     expect owner("HOLD 1001 60") == Rejection.missing.line()
   })
 }
 
 test "whatever fails, a confirmed HOLD is kept, and the door goes by what's listed" {
-  with_household(() => {
+  with_household(at: ten_o_clock, () => {
     reply = simulate(() => owner("HOLD 1001 90"))
     is_set = owner("LIST badges").contains("1001 Ann working hold 90")
     expect is_set or reply != "OK"
-    expect show(1001, at: ten_o_clock + 3_600)
+    expect show(1001, at: "01-11T11:00:00")
       == "ADMIT {if is_set { 1_799_665_290 } else { 1_799_665_230 }} Ann is here for the shift."
   })
 }

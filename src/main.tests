@@ -4,18 +4,18 @@ import tasks
 import server/scenarios {
   checkpoint, move_clock, power_loss, run_command, send_sigterm, start, stored_rows, wait,
 }
-import ./desk { moment }
 import ./rejection { Rejection }
-import ./scene { key_of, knock, now_seconds, owner, request, send, signed }
+import ./scene {
+  expect_answers, key_of, knock, now_seconds, order, owner, request, send, set_clock, signed,
+  with_server,
+}
 
 with scenarios
-
-fn with_server(steps: fn()) { scenarios.run(main, settings: scene.settings, steps) }
 
 test "the owner's badge opens the door for 30 seconds, and a stranger's doesn't" {
   with_server(() => {
     until = now_seconds() + 30
-    expect send(request("keypad", "CHECK 0001")) == "ADMIT {until} Welcome home."
+    expect send(request("keypad", "CHECK 0004711")) == "ADMIT {until} Welcome home."
     expect knock(999) == "REFUSE Someone tried an unknown badge."
     expect stored_rows("visits").size == 2
   })
@@ -23,7 +23,7 @@ test "the owner's badge opens the door for 30 seconds, and a stranger's doesn't"
 
 test "a datagram that isn't properly signed gets no reply, and leaves no record" {
   with_server(() => {
-    body = "keypad 12345678 {now_seconds()} CHECK 1"
+    body = "keypad 12345678 {now_seconds()} CHECK 4711"
     good = signed(key_of("keypad"), body)
     expect send(signed(key_of("burglar"), body)) == ""
     for datagram in [body, " " + body, good.datagram + "1", good.datagram[2..]] {
@@ -44,12 +44,12 @@ test "a shutdown is prompt and clean" {
 
 test "a retransmitted request is one arrival with one unlocking time, even after a power failure" {
   with_server(() => {
-    knocking = request("keypad", "CHECK 1", id: "12345678")
+    knocking = request("keypad", "CHECK 4711", id: "12345678")
     first = send(knocking)
     expect first.starts_with("ADMIT")
     wait(5s)
     expect send(knocking) == first
-    expect send(request("keypad", "CHECK 1", id: "12345678")) == first  // with a later timestamp
+    expect send(request("keypad", "CHECK 4711", id: "12345678")) == first  // with a later timestamp
 
     power_loss()
     start([])
@@ -61,7 +61,7 @@ test "a retransmitted request is one arrival with one unlocking time, even after
 
 test "copies of a request that arrive at once are one arrival" {
   with_server(() => {
-    knocking = request("keypad", "CHECK 1")
+    knocking = request("keypad", "CHECK 4711")
     replies = simulate(only: [], () => tasks.map_index(3, _ => send(knocking)))
     expect replies[0].starts_with("ADMIT") and replies.all(reply => reply == replies[0])
     expect stored_rows("visits").size == 1
@@ -70,7 +70,7 @@ test "copies of a request that arrive at once are one arrival" {
 
 test "an ID that's used again doesn't lend one badge's answer to another" {
   with_server(() => {
-    expect send(request("keypad", "CHECK 1", id: "12345678")).starts_with("ADMIT")
+    expect send(request("keypad", "CHECK 4711", id: "12345678")).starts_with("ADMIT")
     expect send(request("keypad", "CHECK 2", id: "12345678")).starts_with("REFUSE")
   })
 }
@@ -79,22 +79,22 @@ test "a keypad whose clock is wrong is told the time, and can then ask again" {
   with_server(() => {
     for skew in [-now_seconds(), -11, 12] {
       now = now_seconds()
-      expect send(request("keypad", "CHECK 1", id: "12345678", skew)) == "CLOCK {now}"
+      expect send(request("keypad", "CHECK 4711", id: "12345678", skew)) == "CLOCK {now}"
     }
 
     expect stored_rows("visits").is_empty()
-    expect send(request("keypad", "CHECK 1", id: "12345678", skew: -9)).starts_with("ADMIT")
+    expect send(request("keypad", "CHECK 4711", id: "12345678", skew: -9)).starts_with("ADMIT")
   })
 }
 
 // The store's time stands still through such a step, and the machine's doesn't.
 test "the owner gets his 30 seconds just after the server's clock is stepped back" {
   with_server(() => {
-    expect knock(1) == "ADMIT Welcome home."
+    expect knock(4711) == "ADMIT Welcome home."
     step = each(5, 15, 50)
     move_clock(-1s * step)
     var sent = now_seconds() + each(0, step)
-    ask = "keypad 12345678 _ CHECK 1"
+    ask = "keypad 12345678 _ CHECK 4711"
     var reply = send(signed(key_of("keypad"), ask.replace("_", "{sent}")))
     if reply.strip_prefix("CLOCK ") is some(told) {
       sent = told.to_int() else panic("not a time")
@@ -107,23 +107,23 @@ test "the owner gets his 30 seconds just after the server's clock is stepped bac
 
 test "a repeat doesn't leave the door unlocked for an hour when the clocks are set back by one" {
   with_server(() => {
-    knocking = request("keypad", "CHECK 1", id: "12345678")
+    knocking = request("keypad", "CHECK 4711", id: "12345678")
     expect send(knocking).starts_with("ADMIT")
     move_clock(-1h)
     expect send(knocking).starts_with("CLOCK")
     until = now_seconds() + 30
-    expect send(request("keypad", "CHECK 1", id: "12345678")) == "ADMIT {until} Welcome home."
+    expect send(request("keypad", "CHECK 4711", id: "12345678")) == "ADMIT {until} Welcome home."
     expect stored_rows("visits").size == 1
   })
 }
 
 test "a keypad that loses the time between two copies is told it, and then gets the first answer" {
   with_server(() => {
-    first = send(request("keypad", "CHECK 1", id: "12345678"))
+    first = send(request("keypad", "CHECK 4711", id: "12345678"))
     now = now_seconds()
-    expect send(request("keypad", "CHECK 1", id: "12345678", skew: -now)) == "CLOCK {now}"
+    expect send(request("keypad", "CHECK 4711", id: "12345678", skew: -now)) == "CLOCK {now}"
     expect first.starts_with("ADMIT")
-    expect send(request("keypad", "CHECK 1", id: "12345678")) == first
+    expect send(request("keypad", "CHECK 4711", id: "12345678")) == first
   })
 }
 
@@ -202,15 +202,9 @@ test "a retransmission is refused if its badge was revoked meanwhile" {
 
 test "when two backups come at once, one of them gets the shift" {
   with_server(() => {
-    for line in [
-      "BADGE 11 Ann",
-      "BADGE 12 Bo",
-      "BADGE 13 Cy",
-      "SHIFT Ann mon 08:00 16:00",
-      "BACKUPS 1 15 Bo Cy",
-    ] {
-      expect owner(line).starts_with("OK")
-    }
+    order(["BADGE 11 Ann", "BADGE 12 Bo", "BADGE 13 Cy"])
+    expect owner("SHIFT Ann mon 08:00 16:00") == "OK 1"
+    order(["BACKUPS 1 15 Bo Cy"])
 
     replies = simulate(only: [], () => tasks.map([12, 13], badge => knock(badge)))
     expect replies.count(reply => reply.ends_with("is here to cover for Ann.")) == 1
@@ -220,12 +214,11 @@ test "when two backups come at once, one of them gets the shift" {
 
 test "the staff can propose a swap, and only the owner can approve it" {
   with_server(() => {
-    for line in ["BADGE 11 Ann", "BADGE 12 Bo", "SHIFT Ann mon 08:00 16:00"] {
-      expect owner(line).starts_with("OK")
-    }
+    order(["BADGE 11 Ann", "BADGE 12 Bo"])
+    expect owner("SHIFT Ann mon 08:00 16:00") == "OK 1"
 
     expect send(request("staff", "SWAP 1 2027-03-01 Bo")) == "OK 1"
-    for line in ["APPROVE 1", "DECLINE 1", "CHECK 1", "SHIFT Bo mon 08:00 16:00", "REVOKE 11"] {
+    for line in ["APPROVE 1", "DECLINE 1", "CHECK 4711", "SHIFT Bo mon 08:00 16:00", "REVOKE 11"] {
       expect send(request("staff", line)).starts_with("ERR forbidden")
     }
 
@@ -262,22 +255,26 @@ test "the staff get the same replies whatever the badge numbers, guests, visits 
       "BADGE {first + 2} Cy",
       "REVOKE {first + 2}",
     ])
-    order(["SHIFT Ann mon 08:00 16:00", "SHIFT Bo tue 08:00 16:00", "BACKUPS 1 15 Bo"])
+    expect_answers("owner", [
+      ("SHIFT Ann mon 08:00 16:00", "OK 1"),
+      ("SHIFT Bo tue 08:00 16:00", "OK 2"),
+      ("BACKUPS 1 15 Bo", "OK"),
+    ])
     if each(false, true) {
-      order(["INVITE Bo 2027-03-01T08:00 2027-03-01T16:00"])
-      for badge in [1, first + 1, first] { expect knock(badge).starts_with("ADMIT") }
+      expect owner("INVITE Bo 2027-03-01T08:00 2027-03-01T16:00") == "OK 1"
+      for badge in [4711, first + 1, first] { expect knock(badge).starts_with("ADMIT") }
     }
 
     if each(false, true) {
-      order([
-        "AWAY 2027-03-01T08:00 2027-03-09T00:00",
-        "AWAY 2027-03-01T08:00 2027-03-02T00:00",
-        "BACK 2",
+      expect_answers("owner", [
+        ("AWAY 2027-03-01T08:00 2027-03-09T00:00", "OK 1"),
+        ("AWAY 2027-03-01T08:00 2027-03-02T00:00", "OK 2"),
+        ("BACK 2", "OK"),
       ])
     }
 
     (forbidden, no_badge) = (Rejection.forbidden.line(), Rejection.no_badge.line())
-    for (line, reply) in [
+    expect_answers("staff", [
       ("SWAP 1 2027-03-01 Bo", "OK 1"),
       ("SWAP 1 2027-03-01 Ann", Rejection.same.line()),
       ("SWAP 1 2027-03-02 Bo", Rejection.no_duty.line()),
@@ -296,9 +293,7 @@ test "the staff get the same replies whatever the badge numbers, guests, visits 
       ("LIST away", forbidden),
       ("LIST visits", forbidden),
       ("LIST 2027-03-01", forbidden),
-    ] {
-      expect (line, send(request("staff", line))) == (line, reply)
-    }
+    ])
   })
 }
 
@@ -309,17 +304,18 @@ fn answered_of_burst(sender: Str, line: Str) -> Int {
 
 test "whatever the staff send, they get only their share of the server, and take nobody else's" {
   with_server(() => {
-    order(["BADGE 11 Ann", "BADGE 12 Bo", "SHIFT Ann mon 08:00 16:00"])
+    order(["BADGE 11 Ann", "BADGE 12 Bo"])
+    expect owner("SHIFT Ann mon 08:00 16:00") == "OK 1"
     line = each(
       "SWAP 1 2027-03-01 Bo",
       "SWAP 9 2027-03-01 Bo",
       "LIST swaps",
       "LIST shifts",
-      "CHECK 1",
+      "CHECK 4711",
       "?",
     )
     answered = tasks.map(
-      [("staff", line), ("keypad", "CHECK 1"), ("owner", "REVOKE 12")],
+      [("staff", line), ("keypad", "CHECK 4711"), ("owner", "REVOKE 12")],
       ((sender, sent)) => answered_of_burst(sender, sent),
     )
     expect answered == [100, 150, 150]
@@ -339,7 +335,7 @@ test "the owner can change his badge, but not to one that was someone else's" {
     expect run_command("OWNER_BADGE=11 serve --zone UTC --listen 127.0.0.1:8090").exit_code == 2
 
     start(["OWNER_BADGE=2"])
-    expect knock(2) == "ADMIT Welcome home." and knock(1).starts_with("REFUSE")
+    expect knock(2) == "ADMIT Welcome home." and knock(4711).starts_with("REFUSE")
   })
 }
 
@@ -352,24 +348,19 @@ test "a signed request with a bad ID or timestamp is ignored" {
       "12345678 9223372036854775807",
       "12345678",
     ] {
-      expect send(signed(key_of("keypad"), "keypad {header} CHECK 1")) == ""
+      expect send(signed(key_of("keypad"), "keypad {header} CHECK 4711")) == ""
     }
 
-    expect knock(1) == "ADMIT Welcome home."
+    expect knock(4711) == "ADMIT Welcome home."
   })
-}
-
-fn set_clock(when: Str) { move_clock(moment(when) - Moment.from_ms(checkpoint().at)) }
-
-fn order(lines: [Str]) {
-  for line in lines { expect owner(line).starts_with("OK") }
 }
 
 test "who came last week doesn't change when next week does, or after a power failure" {
   with_server(() => {
     set_clock("02-01T09:00:00")
     order(["BADGE 11 Ann", "BADGE 12 Bo", "BADGE 13 Cy", "BADGE 14 Di"])
-    order(["SHIFT Ann mon,tue 22:00 07:00", "BACKUPS 1 15 Bo Cy"])
+    expect owner("SHIFT Ann mon,tue 22:00 07:00") == "OK 1"
+    order(["BACKUPS 1 15 Bo Cy"])
     set_clock("02-01T22:00:00")
     expect knock(11).starts_with("ADMIT")
     set_clock("02-02T22:20:00")
@@ -396,7 +387,7 @@ test "who came last week doesn't change when next week does, or after a power fa
     covered_by_di = "OK\n1 Ann 2027-02-08T22:00 2027-02-09T07:00 covered by Di earlier Ann"
     expect owner("LIST 2027-02-08") == covered_by_di
 
-    order(["SWAP 1 2027-02-09 Cy", "APPROVE 1"])
+    expect_answers("owner", [("SWAP 1 2027-02-09 Cy", "OK 1"), ("APPROVE 1", "OK")])
     set_clock("02-15T23:00:00")
     order(["DROP 1"])
     missed = "OK\n1 Cy 2027-02-09T22:00 2027-02-10T07:00"
@@ -449,8 +440,12 @@ fn with_old_data(steps: fn()) {
 test "older data lists what its own build listed, and its finished rows then stay" {
   with_old_data(() => {
     expect_old_listings()
-    order(["REVOKE 11", "REVOKE 14", "BACKUPS 2", "DROP 1", "DROP 2", "SHIFT Ed thu 09:00 17:00"])
-    order(["AWAY 2026-01-01T00:00 2027-04-01T00:00", "BACK 1"])
+    order(["REVOKE 11", "REVOKE 14", "BACKUPS 2", "DROP 1", "DROP 2"])
+    expect_answers("owner", [
+      ("SHIFT Ed thu 09:00 17:00", "OK 5"),
+      ("AWAY 2026-01-01T00:00 2027-04-01T00:00", "OK 1"),
+      ("BACK 1", "OK"),
+    ])
     start([])
     expect_old_listings()
   })
@@ -459,7 +454,7 @@ test "older data lists what its own build listed, and its finished rows then sta
 test "an arrival that an older build saved counts until the owner has been away and come back" {
   with_old_data(() => {
     set_clock("01-07T11:00:00")
-    order(["AWAY 2027-01-07T11:01 2027-01-07T11:02"])
+    expect owner("AWAY 2027-01-07T11:01 2027-01-07T11:02") == "OK 1"
     expect owner("LIST 2027-01-07").contains("11:07 arrived away\n")
     set_clock("01-07T11:02:00")
     expect owner("LIST 2027-01-07").count("11:07 away") == 3
@@ -470,7 +465,7 @@ test "every badge in older data starts at 30 seconds, and can be given another t
   with_old_data(() => {
     set_clock("01-07T11:00:00")
     expect not owner("LIST badges").contains("hold")
-    for (badge, announcement) in [(1, "Welcome home."), (11, "Ann is here for the shift.")] {
+    for (badge, announcement) in [(4711, "Welcome home."), (11, "Ann is here for the shift.")] {
       expect knock(badge) == "ADMIT {announcement}"
       order(["HOLD {badge} 120"])
       start([])

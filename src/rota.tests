@@ -1,11 +1,10 @@
 // Weeks that aren't ordinary, through the real main. The times here are in January 2027, in London.
 import server/scenarios { checkpoint, move_clock, power_loss, set_disk_fault, start }
 import ./household {
-  Person, expect_admitted, expect_answers, expect_refused, expect_row, for_ann, on_shift, order,
-  set_clock, with_household,
+  Person, expect_admitted, expect_refused, expect_row, for_ann, on_shift, with_household,
 }
 import ./rejection { Rejection }
-import ./scene { knock, owner, request, send }
+import ./scene { expect_answers, knock, order, owner, request, send, set_clock }
 
 with scenarios
 
@@ -14,7 +13,7 @@ const cancelled = "ERR no_duty that date is cancelled"
 test "a swap of a cancelled date is turned down for that reason, until it's restored or over" {
   with_household(() => {
     no_duty = "ERR no_duty that shift doesn't begin on that date, or it's over"
-    set_clock("11T10:00:00")
+    set_clock("01-11T10:00:00")
     expect owner("SWAP 1 2027-01-12 Bo") == "OK 1" and owner("CANCEL 1 2027-01-12") == "OK"
     expect owner("APPROVE 1") == cancelled
     expect_answers("staff", [
@@ -26,7 +25,7 @@ test "a swap of a cancelled date is turned down for that reason, until it's rest
     order(["RESTORE 1 2027-01-12", "APPROVE 1"])
 
     expect owner("SWAP 1 2027-01-11 Bo") == "OK 2" and owner("CANCEL 1 2027-01-11") == "OK"
-    for (when, answer) in [("11T16:59:00", cancelled), ("11T17:00:00", no_duty)] {
+    for (when, answer) in [("01-11T16:59:00", cancelled), ("01-11T17:00:00", no_duty)] {
       set_clock(when)
       expect_answers("owner", [("SWAP 1 2027-01-11 Cy", answer), ("APPROVE 2", answer)])
     }
@@ -46,21 +45,21 @@ test "a cancelled date admits nobody, and is restored with its approved swap" {
     ])
     power_loss()
     start([])
-    for who in Person.all { expect_refused("11T10:00:00", who) }
+    for who in Person.all { expect_refused("01-11T10:00:00", who) }
     expect_row("11", "1 Cy 2027-01-11T09:00 2027-01-11T17:00 cancelled")
     expect_row("12", "1 Ann 2027-01-12T09:00 2027-01-12T17:00")
     order(["RESTORE 1 2027-01-11"])
-    expect_admitted("11T10:01:00", :cy, on_shift)
+    expect_admitted("01-11T10:01:00", :cy, on_shift)
   })
 }
 
 test "an arrival doesn't come back with its date, and a date that's over can't be changed" {
   with_household(() => {
-    expect_admitted("11T09:00:00", :ann, on_shift)
-    set_clock("11T10:00:00")
+    expect_admitted("01-11T09:00:00", :ann, on_shift)
+    set_clock("01-11T10:00:00")
     order(["CANCEL 1 2027-01-11", "RESTORE 1 2027-01-11"])
-    expect_admitted("11T10:00:01", :cy, for_ann)
-    set_clock("11T17:00:00")
+    expect_admitted("01-11T10:00:01", :cy, for_ann)
+    set_clock("01-11T17:00:00")
     expect owner("CANCEL 1 2027-01-11") == Rejection.no_duty.line()
     expect owner("HOURS 1 2027-01-11 09:00 18:00") == Rejection.no_duty.line()
     expect_row("11", "1 Ann 2027-01-11T09:00 2027-01-11T17:00 covered by Cy earlier Ann")
@@ -70,29 +69,29 @@ test "an arrival doesn't come back with its date, and a date that's over can't b
 test "the early minutes, the backups' turns and the end all follow a date's new hours" {
   with_household(() => {
     order(["HOURS 1 2027-01-11 20:00 02:00"])
-    expect_refused("11T09:00:00", :ann)
-    expect_refused("11T19:44:59", :ann)
-    expect_refused("11T20:14:59", :bo)
-    expect_admitted("11T20:15:00", :bo, for_ann)
+    expect_refused("01-11T09:00:00", :ann)
+    expect_refused("01-11T19:44:59", :ann)
+    expect_refused("01-11T20:14:59", :bo)
+    expect_admitted("01-11T20:15:00", :bo, for_ann)
 
-    set_clock("12T01:00:00")
+    set_clock("01-12T01:00:00")
     expect owner("HOURS 1 2027-01-11") == Rejection.period.line()
     order(["HOURS 1 2027-01-11 20:00 03:00"])
-    expect_admitted("12T02:59:59", :bo, for_ann)
-    expect_refused("12T03:00:00", :bo)
+    expect_admitted("01-12T02:59:59", :bo, for_ann)
+    expect_refused("01-12T03:00:00", :bo)
     expect_row("11", "1 Ann 2027-01-11T20:00 2027-01-12T03:00 covered by Bo")
   })
 }
 
 test "an arrival is kept unless the new start is more than 15 minutes ahead" {
   with_household(() => {
-    expect_admitted("11T08:50:00", :ann, on_shift)
-    set_clock("11T08:55:00")
+    expect_admitted("01-11T08:50:00", :ann, on_shift)
+    set_clock("01-11T08:55:00")
     order(["HOURS 1 2027-01-11 09:10 17:00"])
     expect_row("11", "1 Ann 2027-01-11T09:10 2027-01-11T17:00 arrived")
     order(["HOURS 1 2027-01-11 09:11 17:00", "HOURS 1 2027-01-11"])
     expect_row("11", "1 Ann 2027-01-11T09:00 2027-01-11T17:00 earlier Ann")
-    expect_admitted("11T09:15:00", :bo, for_ann)
+    expect_admitted("01-11T09:15:00", :bo, for_ann)
   })
 }
 
@@ -105,16 +104,16 @@ test "an extra shift works like any other on its date, and then counts as droppe
       ("BACKUPS 2 10 Cy", "OK"),
       ("LIST shifts", "{weekly}\n2 Bo 2027-01-13 22:00 07:00 backups 10 Cy"),
     ])
-    expect_admitted("13T22:10:00", :cy, " to cover for Bo")
+    expect_admitted("01-13T22:10:00", :cy, " to cover for Bo")
 
-    set_clock("14T07:00:00")
+    set_clock("01-14T07:00:00")
     expect_answers("owner", [
       ("LIST shifts", weekly),
       ("DROP 2", Rejection.missing.line()),
       ("BACKUPS 2", Rejection.missing.line()),
     ])
     expect_row("13", "2 Bo 2027-01-13T22:00 2027-01-14T07:00 covered by Cy")
-    expect_refused("20T22:00:00", :bo)
+    expect_refused("01-20T22:00:00", :bo)
   })
 }
 
@@ -122,20 +121,20 @@ test "while the owner is away, only he and his guests get in, and the turns coun
   with_household(() => {
     expect owner("AWAY 2027-01-11T10:00 2027-01-12T12:00") == "OK 1"
     expect owner("INVITE Cy 2027-01-11T11:00 2027-01-11T12:00") == "OK 1"
-    expect_admitted("11T09:00:00", :ann, on_shift)
-    set_clock("11T09:30:00")
+    expect_admitted("01-11T09:00:00", :ann, on_shift)
+    set_clock("01-11T09:30:00")
     power_loss()
     start([])
 
-    expect_refused("11T10:00:00", :ann)
-    expect_refused("11T11:00:00", :bo)
-    expect_admitted("11T11:00:01", :cy, ", as invited")
+    expect_refused("01-11T10:00:00", :ann)
+    expect_refused("01-11T11:00:00", :bo)
+    expect_admitted("01-11T11:00:01", :cy, ", as invited")
     expect knock(4711) == "ADMIT Welcome home."
 
-    expect_refused("12T11:59:59", :ann)
-    expect_refused("12T12:14:59", :bo)
-    expect_refused("12T12:29:59", :cy)
-    expect_admitted("12T12:30:00", :cy, for_ann)
+    expect_refused("01-12T11:59:59", :ann)
+    expect_refused("01-12T12:14:59", :bo)
+    expect_refused("01-12T12:29:59", :cy)
+    expect_admitted("01-12T12:30:00", :cy, for_ann)
     expect_row("11", "1 Ann 2027-01-11T09:00 2027-01-11T17:00 arrived away")
     expect_row("12", "1 Ann 2027-01-12T09:00 2027-01-12T17:00 covered by Cy away")
   })
@@ -143,13 +142,13 @@ test "while the owner is away, only he and his guests get in, and the turns coun
 
 test "an absence begins no earlier than now, and ends when the owner says that he's back" {
   with_household(() => {
-    expect_admitted("11T09:00:00", :ann, on_shift)
-    set_clock("11T10:00:00")
+    expect_admitted("01-11T09:00:00", :ann, on_shift)
+    set_clock("01-11T10:00:00")
     expect owner("AWAY 2027-01-04T00:00 9999-12-31T23:59") == "OK 1"
     expect owner("LIST away") == "OK\n1 2027-01-11T10:00 9999-12-31T23:59"
     expect_row("05", "1 Ann 2027-01-05T09:00 2027-01-05T17:00")
 
-    set_clock("11T14:00:00")
+    set_clock("01-11T14:00:00")
     expect_answers("owner", [
       ("BACK 1", "OK"),
       ("BACK 1", Rejection.missing.line()),
@@ -157,8 +156,8 @@ test "an absence begins no earlier than now, and ends when the owner says that h
     ])
     expect_row("11", "1 Ann 2027-01-11T09:00 2027-01-11T17:00 earlier Ann away")
     expect_row("12", "1 Ann 2027-01-12T09:00 2027-01-12T17:00")
-    expect_refused("11T14:14:59", :bo)
-    expect_admitted("11T14:15:00", :bo, for_ann)
+    expect_refused("01-11T14:14:59", :bo)
+    expect_admitted("01-11T14:15:00", :bo, for_ann)
   })
 }
 
@@ -177,14 +176,14 @@ test "absences overlap or are withdrawn, and the staff can only go on swapping" 
       ("LIST away", forbidden),
       ("SWAP 1 2027-01-11 Cy", "OK 1"),
     ])
-    expect_refused("11T10:30:00", :ann)
-    expect_refused("11T11:14:59", :bo)
-    expect_admitted("11T11:15:00", :bo, for_ann)
+    expect_refused("01-11T10:30:00", :ann)
+    expect_refused("01-11T11:14:59", :bo)
+    expect_admitted("01-11T11:15:00", :bo, for_ann)
     expect_row("12", "1 Ann 2027-01-12T09:00 2027-01-12T17:00")
 
-    set_clock("11T11:30:00")
+    set_clock("01-11T11:30:00")
     set_disk_fault(:error, optional: true)
-    set_clock("11T12:00:00")
+    set_clock("01-11T12:00:00")
     expect send(request("owner", "REVOKE 1003", skew: -3_600)).starts_with("CLOCK")
   })
 }
@@ -192,7 +191,7 @@ test "absences overlap or are withdrawn, and the staff can only go on swapping" 
 test "AWAY and BACK count at once, whatever the disk does, when the clock has just stepped back" {
   is_back = each(false, true)
   with_household(() => {
-    expect_admitted("11T10:00:00", :ann, on_shift)
+    expect_admitted("01-11T10:00:00", :ann, on_shift)
     move_clock(-50s)
 
     // These have the store's time, which a CLOCK reply would have told their sender.
@@ -213,7 +212,7 @@ test "a repeated check keeps its first answer, and a repeated command doesn't ru
   (line, answer, undoing) =
     each(("CANCEL 1 2027-01-11", "OK", "RESTORE 1 2027-01-11"), (away, "OK 1", "BACK 1"))
   with_household(() => {
-    set_clock("11T09:00:00")
+    set_clock("01-11T09:00:00")
     (knocking, shutting) = (request("keypad", "CHECK 1001"), request("owner", line))
     first = send(knocking)
     expect first.starts_with("ADMIT") and send(shutting) == answer

@@ -1,10 +1,15 @@
-// A keypad for the scenes, written from README.md's protocol and not with the server's own code.
+// What every scene shares. A scene runs the real main on a simulated network, disk and clock, and
+// begins on Monday 2027-03-01, just after 09:00 UTC. The owner's badge is 4711.
+//
+// The requests here are written from README.md's protocol, and not with the server's own code.
 import codec
 import sha256
-import server/scenarios { checkpoint, udp_connect_to, write_bytes }
+import server/scenarios { checkpoint, move_clock, udp_connect_to, write_bytes }
+import ./desk { moment }
+import ./main
 
 pub const settings: [Str] = [
-  "OWNER_BADGE=1",
+  "OWNER_BADGE=4711",
   "KEYPAD_KEY=keypad-0123456789abcdef0123456789abcdef",
   "OWNER_KEY=owner-0123456789abcdef0123456789abcdef",
   "STAFF_KEY=staff-0123456789abcdef0123456789abcdef",
@@ -14,6 +19,12 @@ pub const settings: [Str] = [
   "--listen",
   "127.0.0.1:8090",
 ]
+
+// Starts a server that has no data yet.
+pub fn with_server(steps: fn()) { scenarios.run(main.main, settings: settings, steps) }
+
+// Takes a UTC time in 2027, as in "01-11T09:00:00".
+pub fn set_clock(when: Str) { move_clock(moment(when) - Moment.from_ms(checkpoint().at)) }
 
 pub fn key_of(sender: Str) -> Text { "{sender}-0123456789abcdef0123456789abcdef" }
 
@@ -52,6 +63,18 @@ pub fn knock(badge: Int) -> Text {
 }
 
 pub fn owner(command: Str) -> Text { send(request("owner", command)) }
+
+pub fn expect_answers(sender: Str, cases: [(Str, Str)]) {
+  for (line, answer) in cases { expect (line, send(request(sender, line))) == (line, answer) }
+}
+
+// Sends the owner's commands, each of which has to get a bare OK.
+pub fn order(lines: [Str]) {
+  for line in lines { expect (line, owner(line)) == (line, "OK") }
+}
+
+// The answer to a REVOKE that hasn't been saved.
+pub const stopped = "ERR unsaved that badge is stopped, but a restart may forget it"
 
 // The end of an announcement whose visit hasn't been saved.
 pub const warning = " The door can't save its records."

@@ -1,17 +1,15 @@
 // However slow or stuck the disk is, checks and REVOKEs are answered in time. In a scene, a sync
 // that blocks one core blocks them all, so the store's rewrites are left to test/ and slow/.
 import server/scenarios { checkpoint, set_disk_fault, start, wait }
-import ./household { set_clock, with_household }
-import ./scene { knock, owner, warning }
+import ./household { with_household }
+import ./scene { knock, owner, set_clock, stopped, warning }
 
 with scenarios
-
-const stopped = "ERR unsaved that badge is stopped, but a restart may forget it"
 
 // Restarts the server at 10:00 and has it save a visit. Its disk goes bad 5 seconds later.
 fn with_bad_disk(fault: scenarios.DiskFault, steps: fn()) {
   with_household(() => {
-    set_clock("11T10:00:00")
+    set_clock("01-11T10:00:00")
     start([])
     expect knock(4711) == "ADMIT Welcome home."
     wait(5s)

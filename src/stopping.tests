@@ -2,12 +2,10 @@
 import random
 import tasks
 import server/scenarios { checkpoint, power_loss, send_sigterm, set_disk_fault, start, wait }
-import ./household { Person, set_clock, with_household }
-import ./scene { knock, owner }
+import ./household { Person, with_household }
+import ./scene { knock, owner, set_clock, stopped }
 
 with scenarios
-
-const stopped = "ERR unsaved that badge is stopped, but a restart may forget it"
 
 data Stop { code: Int, named: List<Person> }
 
@@ -24,7 +22,7 @@ fn stop() -> Stop {
 
 test "a clean stop saves a REVOKE if the disk has just recovered" {
   with_household(() => {
-    set_clock("11T10:00:00")
+    set_clock("01-11T10:00:00")
     set_disk_fault(each(:full, :error))
     expect owner("REVOKE 1001") == stopped
     set_disk_fault(:ok)
@@ -39,7 +37,7 @@ test "a clean stop saves a REVOKE if the disk has just recovered" {
 
 test "if the REVOKE still can't be saved, the server stops with 1, and names its holder" {
   with_household(() => {
-    set_clock("11T10:00:00")
+    set_clock("01-11T10:00:00")
     set_disk_fault(each(:full, :error, :slow(24h)))
     expect owner("REVOKE 1001") == stopped
     expect stop() == Stop { code: 1, named: [:ann] }

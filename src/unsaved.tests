@@ -1,44 +1,17 @@
 // What the owner is told, and who gets in, when something couldn't be saved.
 import random
 import tasks
-import time
-import server/scenarios {
-  checkpoint, move_clock, power_loss, send_sigterm, set_disk_fault, start, wait,
-}
-import ./main
+import server/scenarios { checkpoint, power_loss, send_sigterm, set_disk_fault, start, wait }
+import ./household { with_household }
 import ./rejection { Rejection }
-import ./scene { knock, owner, request, send, warning }
+import ./scene { expect_answers, knock, owner, request, send, set_clock, stopped, warning }
 
 with scenarios
 
-// Moves the date to this time on Monday 2027-01-11.
-fn set_clock(when: Str) {
-  moment = time.parse("2027-01-11T{when}:00Z") else panic("not a time")
-  move_clock(moment - Moment.from_ms(checkpoint().at))
-}
-
-// It's 09:00, and Ann's shift is beginning. The owner's badge is 4711.
-fn with_household(steps: fn()) {
-  settings = scene.settings.map(each => each.replace("OWNER_BADGE=1", "OWNER_BADGE=4711"))
-  scenarios.run(main.main, settings: settings.map(each => each[..]), () => {
-    set_clock("08:00")
-    for line in [
-      "BADGE 1001 Ann",
-      "BADGE 1002 Bo",
-      "BADGE 1003 Cy",
-      "SHIFT Ann mon 09:00 17:00",
-      "BACKUPS 1 15 Bo Cy",
-    ] {
-      expect owner(line).starts_with("OK")
-    }
-
-    set_clock("09:00")
-    steps()
-  })
-}
+const nine_o_clock = "01-11T09:00:00"  // Ann's shift is beginning.
 
 test "the speaker says that a visit wasn't saved, until the disk works again" {
-  with_household(() => {
+  with_household(at: nine_o_clock, () => {
     set_disk_fault(each(:full, :error))
     expect knock(1001) == "ADMIT Ann is here for the shift. The door can't save its records."
     set_disk_fault(:ok)
@@ -47,7 +20,7 @@ test "the speaker says that a visit wasn't saved, until the disk works again" {
 }
 
 test "a visit that's saved after its warning is listed without it" {
-  with_household(() => {
+  with_household(at: nine_o_clock, () => {
     set_disk_fault(:slow(5s))
     since = checkpoint()
     expect knock(1001) == "ADMIT Ann is here for the shift.{warning}"
@@ -63,7 +36,7 @@ fn visit_count() -> Int { owner("LIST visits").lines().size - 1 }
 test "whatever the disk does, an answer has the warning exactly when its visit isn't listed" {
   fault: scenarios.DiskFault = each(:ok, :full, :error, :slow(500ms), :slow(1500ms), :slow(5s))
   (is_repeat, is_behind) = (each(false, true), each(false, true))
-  with_household(() => {
+  with_household(at: nine_o_clock, () => {
     expect owner("REVOKE 1003") == "OK"
     for (badge, usual) in [
       (4711, "ADMIT _ Welcome home."),
@@ -93,7 +66,7 @@ test "whatever the disk does, an answer has the warning exactly when its visit i
 }
 
 test "a keypad whose clock is wrong is just told the time, whatever the disk does" {
-  with_household(() => {
+  with_household(at: nine_o_clock, () => {
     set_disk_fault(each(:full, :error, :slow(5s)))
     expect owner("DECLINE 9").starts_with("ERR unsaved")
     now = scene.now_seconds()
@@ -101,16 +74,15 @@ test "a keypad whose clock is wrong is just told the time, whatever the disk doe
   })
 }
 
-const stopped = "ERR unsaved that badge is stopped, but a restart may forget it"
 const refusal = "REFUSE Someone tried Ann's revoked badge."
 
 test "a badge that's revoked on a bad disk stops at once, and that's saved when the disk works" {
-  with_household(() => {
+  with_household(at: nine_o_clock, () => {
     arriving = request("keypad", "CHECK 1001")
     expect send(arriving).ends_with("Ann is here for the shift.")
-    set_clock("09:30")
+    set_clock("01-11T09:30:00")
     set_disk_fault(each(:full, :error))
-    set_clock("10:00")
+    set_clock("01-11T10:00:00")
     reply = owner("REVOKE 1001")
     expect knock(1001) == refusal + warning
     expect reply == stopped and send(arriving) == refusal
@@ -131,11 +103,11 @@ test "a badge that's revoked on a bad disk stops at once, and that's saved when 
 }
 
 test "a REVOKE that a good disk would have turned down stops nothing, now or later" {
-  with_household(() => {
+  with_household(at: nine_o_clock, () => {
     fault: scenarios.DiskFault = each(:full, :error)
-    set_clock("09:30")
+    set_clock("01-11T09:30:00")
     set_disk_fault(fault)
-    set_clock("10:00")
+    set_clock("01-11T10:00:00")
     unsaved = Rejection.unsaved.line()
     expect send(request("staff", "REVOKE 1002")) == Rejection.forbidden.line()
     expect owner("REVOKE 4711") == unsaved and owner("REVOKE 2000") == unsaved
@@ -153,7 +125,7 @@ test "a REVOKE that a good disk would have turned down stops nothing, now or lat
 }
 
 test "a stale REVOKE is told the time at once, whatever the disk does, unless it's a repeat" {
-  with_household(() => {
+  with_household(at: nine_o_clock, () => {
     expect send(request("owner", "REVOKE 1002", id: "12345678")) == "OK"
     set_disk_fault(each(:full, :error, :slow(5s)))
     expect owner("DECLINE 9").starts_with("ERR unsaved")
@@ -171,26 +143,26 @@ test "a stale REVOKE is told the time at once, whatever the disk does, unless it
 }
 
 test "a REVOKE that's only saved after its holder's shift has ended leaves that row as it was" {
-  with_household(() => {
+  with_household(at: nine_o_clock, () => {
     expect knock(1001) == "ADMIT Ann is here for the shift."
-    set_clock("16:00")
+    set_clock("01-11T16:00:00")
     set_disk_fault(each(:full, :error))
-    set_clock("16:30")
+    set_clock("01-11T16:30:00")
     expect owner("REVOKE 1001") == stopped
 
     row = "OK\n1 Ann 2027-01-11T09:00 2027-01-11T17:00 arrived"
-    set_clock("17:30")
+    set_clock("01-11T17:30:00")
     expect owner("LIST 2027-01-11") == row
-    set_clock("18:00")
+    set_clock("01-11T18:00:00")
     set_disk_fault(:ok)
     wait(1m)
-    set_clock("18:30")
+    set_clock("01-11T18:30:00")
     expect owner("LIST 2027-01-11") == row and owner("LIST badges").contains("1001 Ann revoked")
   })
 }
 
 test "a check that's waiting for the disk is refused if its REVOKE comes meanwhile" {
-  with_household(() => {
+  with_household(at: nine_o_clock, () => {
     set_disk_fault(:slow(each(1s, 5s)))
     (answer, _) = tasks.all(
       () => knock(1001),
@@ -208,7 +180,7 @@ test "a check that's waiting for the disk is refused if its REVOKE comes meanwhi
 }
 
 test "a badge that's revoked while it's still on its way to the disk never works" {
-  with_household(() => {
+  with_household(at: nine_o_clock, () => {
     expect owner("REVOKE 1001") == "OK"
     set_disk_fault(:slow(5s))
     expect owner("BADGE 2000 Ann") == Rejection.unsaved.line()
@@ -219,7 +191,7 @@ test "a badge that's revoked while it's still on its way to the disk never works
 }
 
 test "each copy of a REVOKE gets what's true of it by then, however late it comes" {
-  with_household(() => {
+  with_household(at: nine_o_clock, () => {
     (revoking, mistaken) = (request("owner", "REVOKE 1001"), request("owner", "REVOKE 2000"))
     fault: scenarios.DiskFault = each(:full, :error)
     set_disk_fault(fault)
@@ -238,7 +210,7 @@ test "each copy of a REVOKE gets what's true of it by then, however late it come
 }
 
 test "a command that's saved comes after the REVOKEs that were waiting, and no other waits" {
-  with_household(() => {
+  with_household(at: nine_o_clock, () => {
     proposing = request("staff", "SWAP 1 2027-01-11 Bo")
     expect send(proposing) == "OK 1"
     set_disk_fault(:full)
@@ -256,7 +228,7 @@ test "a command that's saved comes after the REVOKEs that were waiting, and no o
 }
 
 test "the server stops promptly with a REVOKE that it can't save" {
-  with_household(() => {
+  with_household(at: nine_o_clock, () => {
     set_disk_fault(each(:full, :error))
     expect owner("REVOKE 1001") == stopped
     wait(12s)
@@ -295,10 +267,12 @@ test "whatever the disk does, a badge stops as its REVOKE arrives and stays so, 
   ann_revoked_at = gap * place_of(acts, :revoke_ann)
   cy_revoked_at = gap * place_of(acts, :revoke_cy)
   is_cy_revoked = place_of(acts, :issue_to_cy) < place_of(acts, :revoke_cy)
-  with_household(() => {
-    for line in ["SHIFT Bo mon 09:00 17:00", "SHIFT Cy mon 09:00 17:00", "REVOKE 1003"] {
-      expect owner(line).starts_with("OK")
-    }
+  with_household(at: nine_o_clock, () => {
+    expect_answers("owner", [
+      ("SHIFT Bo mon 09:00 17:00", "OK 2"),
+      ("SHIFT Cy mon 09:00 17:00", "OK 3"),
+      ("REVOKE 1003", "OK"),
+    ])
 
     began = checkpoint().at
     tasks.each_index(acts.size, i => {
