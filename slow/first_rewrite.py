@@ -9,9 +9,7 @@ import sys
 import time
 
 sys.path.insert(0, os.path.join(os.path.dirname(os.path.abspath(__file__)), "..", "test"))
-from harness import ask_in_time, bad_calls, expect_all, start
-
-STOPPED = "ERR unsaved that badge is stopped, but a restart may forget it"
+from harness import STOPPED, WARNING, ask_in_time, bad_calls, expect_all, start
 
 
 @contextlib.contextmanager
@@ -51,4 +49,4 @@ with syncs_taking("1000s") as wait_until:
     for age in (10, 62, 100):
         wait_until(age)
         answer = ask_in_time("keypad", "CHECK 4711")
-        assert answer.endswith(" Welcome home. The door can't save its records."), answer
+        assert answer.endswith(f" Welcome home.{WARNING}"), answer

@@ -3,12 +3,12 @@
 and saved once it can."""
 import time
 
-from harness import client, exchange, expect_all, failing_writes, seal, start, wait_until_revoked
+from harness import (
+    WARNING, client, expect_all, failing_writes, revoke_unsaved, start, wait_until_revoked,
+)
 
 BADGES = range(100, 10_100)
-STOPPED = "ERR unsaved that badge is stopped, but a restart may forget it"
 TRIED = "Someone tried P100's revoked badge."
-WARNING = " The door can't save its records."
 
 server = start()
 try:
@@ -17,10 +17,7 @@ try:
     expect_all("keypad", ["CHECK 100"], "ADMIT")
 
     with failing_writes(server):
-        for at in range(0, len(BADGES), 100):
-            revokes = [seal("owner", f"REVOKE {badge}") for badge in BADGES[at : at + 100]]
-            assert exchange("owner", revokes, retry_unsaved=False) == [STOPPED] * 100
-
+        revoke_unsaved(BADGES)
         for badge, ending in ((1, "Welcome home."), (100, TRIED)):
             began = time.monotonic()
             assert client("--as", "keypad", "CHECK", str(badge)).endswith(f"{ending}{WARNING}\n")

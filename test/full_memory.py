@@ -3,11 +3,13 @@
 back in, and is told when a visit isn't saved."""
 import datetime
 
-from harness import client, exchange, expect_all, failing_writes, seal, start, wait_until_revoked
+from harness import (
+    WARNING, client, exchange, expect_all, failing_writes, revoke_unsaved, seal, start,
+    wait_until_revoked,
+)
 
 EVERY_DAY = "mon,tue,wed,thu,fri,sat,sun 00:00 00:00"
 CROWD = [f"P{i}".ljust(40, "x") for i in range(20)]
-WARNING = " The door can't save its records."
 
 
 def ask_once(commands):
@@ -103,8 +105,7 @@ try:
         assert any(is_warned_of(badge) for _ in range(2_000)), "every visit was saved"
 
     with failing_writes(server):
-        for answer in ask_once([f"REVOKE {badge}" for badge in range(100, 120)]):
-            assert answer.startswith("ERR unsaved that badge is stopped"), answer
+        revoke_unsaved(range(100, 120))
         expect_all("keypad", ["CHECK 100"], "REFUSE Someone tried")
     wait_until_revoked(range(100, 120))
 

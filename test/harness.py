@@ -14,6 +14,9 @@ ADDRESS = f"127.0.0.1:{PORT}"
 KEYS = {sender: os.urandom(32).hex() for sender in ("keypad", "owner", "staff")}
 ENV = {**os.environ, "OWNER_BADGE": "1", **{f"{s.upper()}_KEY": k for s, k in KEYS.items()}}
 
+STOPPED = "ERR unsaved that badge is stopped, but a restart may forget it"
+WARNING = " The door can't save its records."
+
 
 def start(stderr=None, **settings):
     command = [PROGRAM, "serve", "--listen", ADDRESS, "--zone", "UTC"]
@@ -115,6 +118,13 @@ def expect_all(sender, commands, beginning):
 def client(*words):
     command = [PROGRAM, "send", "--to", ADDRESS, *words]
     return subprocess.run(command, env=ENV, stdout=subprocess.PIPE, text=True).stdout
+
+
+def revoke_unsaved(badges):
+    """Revokes them while the server can't save. Each has to be answered as stopped."""
+    for at in range(0, len(badges), 100):
+        revokes = [seal("owner", f"REVOKE {badge}") for badge in badges[at : at + 100]]
+        assert exchange("owner", revokes, retry_unsaved=False) == [STOPPED] * len(revokes)
 
 
 def wait_until_revoked(badges):

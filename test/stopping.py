@@ -5,19 +5,11 @@ import re
 import tempfile
 import time
 
-from harness import bad_calls, client, exchange, expect_all, failing_writes, seal, start
-
-STOPPED = "ERR unsaved that badge is stopped, but a restart may forget it"
+from harness import bad_calls, client, expect_all, failing_writes, revoke_unsaved, start
 
 
 def name(badge):
     return f"P{badge}".ljust(40, "x")
-
-
-def revoke_unsaved(badges):
-    for at in range(0, len(badges), 100):
-        revokes = [seal("owner", f"REVOKE {badge}") for badge in badges[at : at + 100]]
-        assert set(exchange("owner", revokes, retry_unsaved=False)) == {STOPPED}
 
 
 def restart():

@@ -4,11 +4,8 @@ owner's REVOKEs are still answered in time, and that a REVOKE is saved once the 
 import concurrent.futures
 
 from harness import (
-    ask_in_time, bad_calls, exchange, expect_all, seal, start, wait_until_revoked,
+    STOPPED, WARNING, ask_in_time, bad_calls, exchange, expect_all, seal, start, wait_until_revoked,
 )
-
-STOPPED = "ERR unsaved that badge is stopped, but a restart may forget it"
-WARNING = " The door can't save its records."
 
 # An ordinary change makes only the first three. The others come as the store rewrites its files.
 CALLS = ("pwrite64", "fdatasync", "statx", "fsync", "ftruncate")
