@@ -6,7 +6,7 @@ import server/scenarios {
 }
 import ./household { with_household }
 import ./scene {
-  expect_answers, knock, now_seconds, order, owner, request, send, set_clock, warning,
+  expect_answers, knock, now_seconds, order, owner, request, send, set_clock, warning, with_server,
 }
 
 with scenarios
@@ -327,5 +327,16 @@ test "whatever fails, a confirmed CANCEL or AWAY holds, and ends an arrival that
     }
 
     expect knock(4711) == "ADMIT Welcome home."
+  })
+}
+
+test "a revoked badge is announced as revoked, even after a power failure" {
+  with_server(() => {
+    expect owner("BADGE 11 Ann") == "OK"
+    expect knock(11) == "REFUSE Ann is at the door, but isn't due now."
+    expect owner("REVOKE 11") == "OK"
+    power_loss()
+    start([])
+    expect knock(11) == "REFUSE Someone tried Ann's revoked badge."
   })
 }

@@ -1,10 +1,11 @@
-// Weeks that aren't ordinary, through the real main. The times here are in January 2027, in London.
-import server/scenarios { checkpoint, move_clock, power_loss, set_disk_fault, start }
+// Shifts, cover, swaps and absences, through the real main. The times here are London's.
+import tasks
+import server/scenarios { move_clock, power_loss, set_disk_fault, start }
 import ./household {
   Person, expect_admitted, expect_refused, expect_row, for_ann, on_shift, with_household,
 }
 import ./rejection { Rejection }
-import ./scene { expect_answers, knock, order, owner, request, send, set_clock }
+import ./scene { expect_answers, knock, order, owner, request, send, set_clock, with_server }
 
 with scenarios
 
@@ -237,5 +238,17 @@ test "only the owner can change the rota" {
         expect_answers(sender, [(line, Rejection.forbidden.line())])
       }
     }
+  })
+}
+
+test "when two backups come at once, one of them gets the shift" {
+  with_server(() => {
+    order(["BADGE 11 Ann", "BADGE 12 Bo", "BADGE 13 Cy"])
+    expect owner("SHIFT Ann mon 08:00 16:00") == "OK 1"
+    order(["BACKUPS 1 15 Bo Cy"])
+
+    replies = simulate(only: [], () => tasks.map([12, 13], badge => knock(badge)))
+    expect replies.count(reply => reply.ends_with("is here to cover for Ann.")) == 1
+    expect replies.count(reply => reply.starts_with("REFUSE")) == 1
   })
 }

@@ -1,9 +1,9 @@
-// What a clean stop does with the REVOKEs that are waiting.
+// A clean stop, and what it does with the REVOKEs that are waiting.
 import random
 import tasks
 import server/scenarios { checkpoint, power_loss, send_sigterm, set_disk_fault, start, wait }
 import ./household { Person, with_household }
-import ./scene { knock, owner, set_clock, stopped }
+import ./scene { knock, owner, set_clock, stopped, with_server }
 
 with scenarios
 
@@ -84,5 +84,13 @@ test "whatever the disk does, a stopped badge stays so after a clean stop, or it
     }
 
     if last is :ok and first != :slow(24h) { expect outcome == Stop { code: 0, named: [] } }
+  })
+}
+
+test "a shutdown is prompt and clean" {
+  with_server(() => {
+    since = checkpoint()
+    send_sigterm()
+    expect since.exit_codes() == [0] and checkpoint().at - since.at < 1000
   })
 }
