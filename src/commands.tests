@@ -4,6 +4,20 @@ fn expect_rejections(edit desk: Desk, cases: [(Str, Str)]) {
   for (line, rejection) in cases { expect (line, desk.send(line)) == (line, "ERR {rejection}") }
 }
 
+test "a command with too few or too many arguments is malformed, and any other word is unknown" {
+  var desk = Desk()
+  for word in [
+    "CHECK", "BADGE", "REVOKE", "HOLD", "SHIFT", "DROP", "BACKUPS", "CANCEL", "RESTORE", "HOURS",
+    "SWAP", "APPROVE", "DECLINE", "INVITE", "UNINVITE", "AWAY", "BACK", "LIST",
+  ] {
+    expect_rejections(edit desk, [
+      (word, "malformed"),
+      ("{word} 1 1 1 1 1", "malformed"),
+      ("{word.lower_ascii()} 1", "unknown"),
+    ])
+  }
+}
+
 test "a badge is issued once, to someone who has no other" {
   var desk = Desk(["REVOKE 12", "REVOKE 12", "BADGE 22 Bo", "BADGE 23 Zoë"])
   expect_rejections(edit desk, [

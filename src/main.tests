@@ -1,5 +1,6 @@
 // Starting the server, and its settings.
 import server/scenarios { run_command, send_sigterm, start, stored_rows }
+import ./household { with_household }
 import ./scene { key_of, knock, now_seconds, owner, request, send, with_server }
 
 with scenarios
@@ -36,5 +37,23 @@ test "the owner can change his badge, but not to one that was someone else's" {
 
     start(["OWNER_BADGE=2"])
     expect knock(2) == "ADMIT Welcome home." and knock(4711).starts_with("REFUSE")
+  })
+}
+
+test "with no STAFF_KEY, the staff get no reply, and the owner can still propose a swap" {
+  with_household(at: "01-11T10:00:00", () => {
+    start(["STAFF_KEY="])
+    expect send(request("staff", "LIST shifts")) == ""
+    expect owner("SWAP 1 2027-01-12 Bo") == "OK 1"
+  })
+}
+
+test "a second server on the same data exits with 3, or 2 for a bad zone, and the first goes on" {
+  with_household(at: "01-11T10:00:00", () => {
+    for (zone, code) in [("Europe/London", 3), ("Europe/Nowhere", 2)] {
+      expect run_command("serve --zone {zone} --listen 127.0.0.1:8091").exit_code == code
+    }
+
+    expect knock(4711) == "ADMIT Welcome home."
   })
 }

@@ -134,3 +134,16 @@ test "who came last week doesn't change when next week does, or after a power fa
     }
   })
 }
+
+test "a date that keeps its row through a DROP can't be restored, changed or swapped" {
+  with_household(() => {
+    expect_admitted("01-11T10:00:00", :ann, on_shift)
+    order(["DROP 1"])
+    for line in ["RESTORE 1 2027-01-11", "HOURS 1 2027-01-11 09:00 18:00", "SWAP 1 2027-01-11 Bo"] {
+      expect owner(line) == "ERR no_duty that shift doesn't begin on that date, or it's over"
+    }
+
+    expect knock(1001) == "REFUSE Ann is at the door, but isn't due now."
+    expect_row("11", "1 Ann {hours} earlier Ann cancelled")
+  })
+}

@@ -252,3 +252,49 @@ test "when two backups come at once, one of them gets the shift" {
     expect replies.count(reply => reply.starts_with("REFUSE")) == 1
   })
 }
+
+test "UNINVITE withdraws just the invitation that it names" {
+  with_household(at: "01-11T10:00:00", () => {
+    period = "2027-01-11T18:00 2027-01-11T20:00"
+    expect_answers("owner", [
+      ("INVITE Bo {period}", "OK 1"),
+      ("INVITE Cy {period}", "OK 2"),
+      ("INVITE Ann {period}", "OK 3"),
+      ("UNINVITE 2", "OK"),
+      ("LIST invitations", "OK\n1 Bo {period}\n3 Ann {period}"),
+    ])
+    for who in [Person.bo, :ann] { expect_admitted("01-11T19:00:00", who, ", as invited") }
+    expect_refused("01-11T19:00:00", :cy)
+  })
+}
+
+test "a backup who's invited during their turn is the cover until the shift ends" {
+  with_household(at: "01-11T10:00:00", () => {
+    expect owner("INVITE Cy 2027-01-11T10:00 2027-01-11T10:30") == "OK 1"
+    expect knock(1003) == "ADMIT Cy is here to cover for Ann."
+    expect_refused("01-11T16:00:00", :bo)
+    expect_admitted("01-11T16:00:00", :cy, for_ann)
+  })
+}
+
+test "a backup who's covering keeps their arrival if the start is put off a little, but has to wait" {
+  with_household(() => {
+    expect_admitted("01-11T10:00:00", :bo, for_ann)
+    order(["HOURS 1 2027-01-11 10:10 17:00"])
+    expect_refused("01-11T10:05:00", :bo)
+    expect_row("11", "1 Ann 2027-01-11T10:10 2027-01-11T17:00 covered by Bo")
+    expect_admitted("01-11T10:10:00", :bo, for_ann)
+  })
+}
+
+test "an extra shift is listed with its usual hours, whatever has happened to its date" {
+  with_household(at: "01-11T10:00:00", () => {
+    expect_answers("owner", [
+      ("SHIFT Bo 2027-01-13 22:00 07:00", "OK 2"),
+      ("HOURS 2 2027-01-13 20:00 06:00", "OK"),
+      ("CANCEL 2 2027-01-13", "OK"),
+      ("LIST shifts 1", "OK\n2 Bo 2027-01-13 22:00 07:00"),
+    ])
+    expect_row("13", "2 Bo 2027-01-13T20:00 2027-01-14T06:00 cancelled")
+  })
+}

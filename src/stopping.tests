@@ -44,6 +44,17 @@ test "if the REVOKE still can't be saved, the server stops with 1, and names its
   })
 }
 
+test "a stop with an unsaved REVOKE of a number that was never issued exits with 1, and names nobody" {
+  with_household(at: "01-11T10:00:00", () => {
+    set_disk_fault(each(:full, :error))
+    expect owner("REVOKE 2000")
+      == "ERR unsaved that may not have been saved, so check and try again"
+    since = checkpoint()
+    expect stop() == Stop { code: 1, named: [] }
+    expect since.was_logged("a REVOKE wasn't saved, so look at LIST badges after the restart")
+  })
+}
+
 const disks: List<scenarios.DiskFault> = [:ok, :full, :error, :slow(700ms), :slow(3s), :slow(24h)]
 
 // Some REVOKEs are sent twice under different IDs, and some are still under way at the stop.
