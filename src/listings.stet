@@ -47,7 +47,7 @@ pub fn run(state: State, home: Home, listing: Listing, after: Int?, now: Moment)
     :swaps => state.swaps.pending.all()
       .after(after)
       .to_list()
-      .filter(((_, swap)) => not swap.has_lapsed(state.schedule, home.zone, now))
+      .filter(((_, swap)) => not swap.has_lapsed(state.schedule, wall_time))
       .map(((number, swap)) => Row { number, text: describe_swap(swap) })
     :invitations => state.invitations.given.all()
       .after(after)

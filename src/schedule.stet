@@ -148,7 +148,7 @@ pub fn Schedule.add(edit self, take shift: Shift, now: WallTime) -> Id {
 
   if shift.date is some(date) {
     (_, ends) = shift.hours_on(date, none) else fail Rejection.period
-    if calendar.wall_time(ends) <= now { fail Rejection.period }
+    if is_over(ends, now) { fail Rejection.period }
   }
 
   if @shifts.size() >= max_shifts {
@@ -159,13 +159,6 @@ pub fn Schedule.add(edit self, take shift: Shift, now: WallTime) -> Id {
   @last_id += 1
   @shifts.insert(@last_id, Shift { ..shift, added: now })
   @last_id
-}
-
-// Whether it's an extra shift that's over. That counts as dropped, but stays in `shifts` until its
-// room is needed.
-pub fn Schedule.is_spent(self, id: Id, now: WallTime) -> Bool {
-  date = @shifts.get(id)?.date else return false
-  @hours_of(id, date) is some((_, ends)) and calendar.wall_time(ends) <= now
 }
 
 pub fn Schedule.drop(edit self, id: Id, now: WallTime) {
@@ -184,28 +177,28 @@ fn Schedule.retire(edit self, id: Id, now: WallTime) {
       and identical(some(gone.shift), old @shifts.row(id))
       and gone.at == now
       and every date: Date {
-        gone.kept.has(date) == (old self).is_under_way(id, date, now)
+        gone.kept.has(date) == (old self).is_unfinished_and_attended(id, date, now)
       }
   }
 
   shift = @shifts.get(id) else fail Rejection.missing
-  named = dates_where(@came, id, date => @is_under_way(id, date, now))
+  named = dates_where(@came, id, date => @is_unfinished_and_attended(id, date, now))
 
   // An older build saved arrivals without their names.
-  unnamed = dates_where(@events, id, date => @is_under_way(id, date, now) and not named.has(date))
+  unnamed = dates_where(
+    @events,
+    id,
+    date => @is_unfinished_and_attended(id, date, now) and not named.has(date),
+  )
   @shifts.remove(id)
   @dropped.insert(id, Dropped { shift, at: now, kept: named + unnamed })
 }
 
 // Whether someone has come for a date that isn't over.
-fn Schedule.is_under_way(self, id: Id, date: Date, now: WallTime) -> Bool {
+fn Schedule.is_unfinished_and_attended(self, id: Id, date: Date, now: WallTime) -> Bool {
   events = @events_of(id, date)
   @is_unfinished(id, date, now)
     and (@came.has((id, date)) or events.arrived is not none or events.covered is not none)
-}
-
-fn Schedule.is_unfinished(self, id: Id, date: Date, now: WallTime) -> Bool {
-  @hours_of(id, date) is some((_, ends)) and now < calendar.wall_time(ends)
 }
 
 // Whether only one date has changed, which wasn't over and still isn't, and nobody has come for it.
@@ -224,7 +217,7 @@ pub fn Schedule.cancel(edit self, id: Id, date: Date, now: WallTime) {
     @amendment_of(id, date) == Amendment { ..(old self).amendment_of(id, date), is_cancelled: true }
   }
 
-  _ = @unfinished_shift(id, date, now)
+  @check_unfinished(id, date, now)
   @forget_arrivals(id, date)
   @amendments.put((id, date), Amendment { ..@amendment_of(id, date), is_cancelled: true })
 }
@@ -237,7 +230,7 @@ pub fn Schedule.restore(edit self, id: Id, date: Date, now: WallTime) {
       == Amendment { ..(old self).amendment_of(id, date), is_cancelled: false }
   }
 
-  _ = @unfinished_shift(id, date, now)
+  @check_unfinished(id, date, now)
   @amendments.put((id, date), Amendment { ..@amendment_of(id, date), is_cancelled: false })
 }
 
@@ -260,19 +253,12 @@ pub fn Schedule.set_hours(
     @amendment_of(id, date) == Amendment { ..(old self).amendment_of(id, date), hours }
   }
 
-  shift = @unfinished_shift(id, date, calendar.reached(home_zone, now))
-  (starts, ends) = shift.hours_on(date, hours) else fail Rejection.period
-  if calendar.moment_of(home_zone, ends) <= now { fail Rejection.period }
+  wall_time = calendar.reached(home_zone, now)
+  @check_unfinished(id, date, wall_time)
+  (starts, ends) = @shifts.get(id)?.hours_on(date, hours) else fail Rejection.period
+  if is_over(ends, wall_time) { fail Rejection.period }
   if now < calendar.moment_of(home_zone, starts) - early_arrival { @forget_arrivals(id, date) }
   @amendments.put((id, date), Amendment { ..@amendment_of(id, date), hours })
-}
-
-// Fails unless the shift begins on that date and isn't over, though it may be cancelled.
-fn Schedule.unfinished_shift(self, id: Id, date: Date, now: WallTime) -> Shift {
-  shift = @shifts.get(id) else fail Rejection.no_duty
-  (_, ends) = @hours_of(id, date) else fail Rejection.no_duty
-  if calendar.wall_time(ends) <= now { fail Rejection.no_duty }
-  shift
 }
 
 // Whether nobody has come for that date any more, and its swap and all other events are as they
@@ -328,7 +314,7 @@ pub fn Schedule.set_backups(edit self, badges: Badges, id: Id, backups: Backups,
   if @is_spent(id, now) { fail Rejection.missing }
   shift = @shifts.get(id) else fail Rejection.missing
   former = @backups_until(id, now) else shift.backups
-  @forget_departed(badges, id, now)
+  @forget_delisted_covers(badges, id, now)
 
   // If the clock has been set back, this also replaces the changes that seem to come after it.
   for key in @former_backups.all().under(id).after((id, now)).keys() {
@@ -346,17 +332,16 @@ pub fn Schedule.set_backups(edit self, badges: Badges, id: Id, backups: Backups,
 }
 
 // Whether a duty that isn't over was covered by someone who has been taken off its list since.
-fn Schedule.has_departed(self, badges: Badges, id: Id, date: Date, now: WallTime) -> Bool {
+fn Schedule.has_delisted_cover(self, badges: Badges, id: Id, date: Date, now: WallTime) -> Bool {
+  if not @is_unfinished(id, date, now) { return false }
   shift = @shifts.get(id) else return false
-  (_, ends) = @hours_of(id, date) else return false
   events = @events_of(id, date)
-  now < calendar.wall_time(ends)
-    and badges.working_holder(events.covered) is some(name)
+  badges.working_holder(events.covered) is some(name)
     and name != (events.swapped_to else shift.assistant)
     and not shift.backups.names.has(name)
 }
 
-spec fn Schedule.has_forgotten_departed(
+spec fn Schedule.has_forgotten_delisted_covers(
   self,
   was: Schedule,
   badges: Badges,
@@ -365,7 +350,7 @@ spec fn Schedule.has_forgotten_departed(
 ) -> Bool {
   every each: Id, date: Date {
     before = was.events_of(each, date)
-    is_forgotten = each == id and was.has_departed(badges, id, date, now)
+    is_forgotten = each == id and was.has_delisted_cover(badges, id, date, now)
     @events_of(each, date) == if is_forgotten { Events { ..before, covered: none } } else { before }
   }
 }
@@ -378,11 +363,11 @@ pub spec fn Schedule.has_at_most_lost_cover(self, was: Schedule) -> Bool {
 }
 
 // Otherwise they would call off the other backups again, if they were put back on the list.
-fn Schedule.forget_departed(edit self, badges: Badges, id: Id, now: WallTime) {
+fn Schedule.forget_delisted_covers(edit self, badges: Badges, id: Id, now: WallTime) {
   claim @differs_only_in_events(old self)
-  claim @has_forgotten_departed(old self, badges, id, now)
+  claim @has_forgotten_delisted_covers(old self, badges, id, now)
 
-  dates = dates_where(@events, id, date => @has_departed(badges, id, date, now))
+  dates = dates_where(@events, id, date => @has_delisted_cover(badges, id, date, now))
   for done, date in dates {
     invariant every each: Id, day: Date {
       before = (old self).events_of(each, day)
@@ -520,6 +505,26 @@ pub fn Schedule.amendment_of(self, id: Id, date: Date) -> Amendment {
 // Returns when a shift that's in the schedule starts and ends on that date, even if it's cancelled.
 pub fn Schedule.hours_of(self, id: Id, date: Date) -> (LocalTime, LocalTime)? {
   (try @shifts.get(id)).hours_on(date, @amendment_of(id, date).hours)
+}
+
+// Every command and listing goes by this. The door ends a duty by its moment, and
+// `calendar.reached` claims that the two agree.
+fn is_over(ends: LocalTime, now: WallTime) -> Bool { calendar.wall_time(ends) <= now }
+
+// Whether the shift begins on that date and isn't over, though it may be cancelled.
+pub fn Schedule.is_unfinished(self, id: Id, date: Date, now: WallTime) -> Bool {
+  @hours_of(id, date) is some((_, ends)) and not is_over(ends, now)
+}
+
+pub fn Schedule.check_unfinished(self, id: Id, date: Date, now: WallTime) {
+  if not @is_unfinished(id, date, now) { fail Rejection.no_duty }
+}
+
+// Whether it's an extra shift that's over. That counts as dropped, but stays in `shifts` until its
+// room is needed.
+pub fn Schedule.is_spent(self, id: Id, now: WallTime) -> Bool {
+  date = @shifts.get(id)?.date else return false
+  @hours_of(id, date) is some((_, ends)) and is_over(ends, now)
 }
 
 // Returns none if the shift doesn't begin on that date, or that date is cancelled. `back` is the
@@ -693,7 +698,8 @@ proof fn replacing_backups(
   each: Id,
   date: Date,
 ) {
-  require after.has_forgotten_departed(was, badges, id, now), identical(after.dropped, was.dropped)
+  require after.has_forgotten_delisted_covers(was, badges, id, now),
+    identical(after.dropped, was.dropped)
   require identical(after.amendments, was.amendments), identical(after.came, was.came)
   require after.shifts.differs_only_at(was.shifts, id)
   require was.shifts.row(id) is some(shift)

@@ -5,7 +5,7 @@ import zone { Zone }
 import server/store
 import ./absences { Return }
 import ./badges { Badges }
-import ./calendar
+import ./calendar { WallTime }
 import ./duty { Duty }
 import ./rejection { Rejection }
 import ./schedule { Events, Schedule }
@@ -31,23 +31,17 @@ pub Swaps is store.Tables
 
 pub fn Swaps.new() -> Swaps { Swaps {} }
 
-// Returns none if there's no such duty, or it's cancelled or over. Swaps take no account of
-// absences, since the staff mustn't learn of those.
-fn unfinished_duty(
+// Fails if there's no such duty, or it's over or cancelled. Swaps take no account of absences,
+// since the staff mustn't learn of those.
+fn duty_to_swap(
   schedule: Schedule,
   badges: Badges,
   home_zone: Zone,
   slot: Slot,
-  now: Moment,
-) -> Duty? {
-  duty = try schedule.duty(badges, home_zone, slot.shift, slot.date, none)
-  if now < duty.ends { duty } else { none }
-}
-
-// Says why a date has no unfinished duty.
-fn why_no_duty(schedule: Schedule, home_zone: Zone, slot: Slot, now: Moment) -> Rejection {
-  (_, ends) = schedule.hours_of(slot.shift, slot.date) else return :no_duty
-  if now < calendar.moment_of(home_zone, ends) { :cancelled } else { :no_duty }
+  now: WallTime,
+) -> Duty {
+  schedule.check_unfinished(slot.shift, slot.date, now)
+  schedule.duty(badges, home_zone, slot.shift, slot.date, none) else fail Rejection.cancelled
 }
 
 // Whose a duty is, if there is one and it isn't over.
@@ -129,11 +123,8 @@ pub spec fn Swap.was_carried_out(self, was: Schedule, after: Schedule, badges: B
 }
 
 // Whether any of its duties is over or gone. The staff can see this, so it reads no badges.
-pub fn Swap.has_lapsed(self, schedule: Schedule, home_zone: Zone, now: Moment) -> Bool {
-  @handovers.any(each => {
-    (_, ends) = schedule.hours_of(each.slot.shift, each.slot.date) else return true
-    calendar.moment_of(home_zone, ends) <= now
-  })
+pub fn Swap.has_lapsed(self, schedule: Schedule, now: WallTime) -> Bool {
+  @handovers.any(each => not schedule.is_unfinished(each.slot.shift, each.slot.date, now))
 }
 
 // Whether swaps have only been removed, or added under new numbers.
@@ -174,17 +165,15 @@ pub fn Swaps.propose(
     }
   }
 
+  wall_time = calendar.reached(home_zone, now)
   handovers: List<Handover> = match proposal {
     :give(slot, to) => {
-      duty = unfinished_duty(schedule, badges, home_zone, slot, now)
-        else fail why_no_duty(schedule, home_zone, slot, now)
+      duty = duty_to_swap(schedule, badges, home_zone, slot, wall_time)
       [Handover { slot, from: duty.assistant, to }]
     }
     :trade(first, second) => {
-      one = unfinished_duty(schedule, badges, home_zone, first, now)
-        else fail why_no_duty(schedule, home_zone, first, now)
-      other = unfinished_duty(schedule, badges, home_zone, second, now)
-        else fail why_no_duty(schedule, home_zone, second, now)
+      one = duty_to_swap(schedule, badges, home_zone, first, wall_time)
+      other = duty_to_swap(schedule, badges, home_zone, second, wall_time)
       [
         Handover { slot: first, from: one.assistant, to: other.assistant },
         Handover { slot: second, from: other.assistant, to: one.assistant },
@@ -204,7 +193,7 @@ pub fn Swaps.propose(
   proposed = Swap { handovers }
   prove proposed.is_as_proposed(proposal)
 
-  lapsed = @pending.all().to_list().filter(((_, swap)) => swap.has_lapsed(schedule, home_zone, now))
+  lapsed = @pending.all().to_list().filter(((_, swap)) => swap.has_lapsed(schedule, wall_time))
   if @pending.size() - lapsed.size >= max_pending { fail Rejection.full }
   for (id, _) in lapsed { @pending.remove(id) }
 
@@ -249,7 +238,7 @@ pub fn Swaps.approve(
   claim schedule.differs_only_in_events(old schedule)
   claim every shift: Id, date: Date {
     schedule.events.row((shift, date)) == (old schedule).events.row((shift, date))
-      or unfinished_duty(old schedule, badges, home_zone, Slot { shift, date }, now) is not none
+      or holder_of(old schedule, badges, home_zone, Slot { shift, date }, now) is not none
   }
 
   // Nobody counts as having come for a duty because it changed hands.
@@ -268,12 +257,14 @@ pub fn Swaps.approve(
   }
 
   swap = @pending.get(id) else fail Rejection.missing
+  wall_time = calendar.reached(home_zone, now)
 
   // This is the answer for a trade even if its other half has changed hands.
   if swap.handovers.first_where(
     each => schedule.amendment_of(each.slot.shift, each.slot.date).is_cancelled
   ) is some(cancelled) {
-    fail why_no_duty(schedule, home_zone, cancelled.slot, now)
+    schedule.check_unfinished(cancelled.slot.shift, cancelled.slot.date, wall_time)
+    fail Rejection.cancelled
   }
 
   for done, Handover { slot, from, to } in swap.handovers {
@@ -283,8 +274,7 @@ pub fn Swaps.approve(
         and badges.has_working_badge(each.to)
     }
 
-    duty = unfinished_duty(schedule, badges, home_zone, slot, now)
-      else fail why_no_duty(schedule, home_zone, slot, now)
+    duty = duty_to_swap(schedule, badges, home_zone, slot, wall_time)
     if duty.assistant != from { fail Rejection.outdated }
     badges.check_has_working_badge(to)
   }
