@@ -1,4 +1,6 @@
 // The shifts, and the duties that they come to on each date.
+part schedule/arrivals, schedule/duties
+
 import time { Date, TimeOfDay }
 import zone { LocalTime, Zone }
 import server/store
@@ -68,55 +70,8 @@ DroppedIndexes is store.Indexes<Id, Dropped> {
   fn add_keys(edit self, _id: Id, dropped: Dropped) { @rows_until.add(dropped.rows_until()) }
 }
 
-// What has happened to one duty. An arrival names a badge and not a person, so that it stops
-// counting if that badge is revoked.
-pub data Events {
-  swapped_to: Name? = none,
-  arrived: Badge? = none,
-  covered: Badge? = none,
-  since: Return? = none,  // the owner's last return before those arrivals
-}
-
-// Returns what still counts when `back` is the owner's last return. Nothing is saved as an absence
-// ends, so this is how the arrivals before it stop counting.
-pub fn Events.after(self, back: Return?) -> Events {
-  if has_returned_since(@since, back) {
-    Events { ..self, arrived: none, covered: none }
-  } else {
-    self
-  }
-}
-
 // How the owner has changed one date of a shift.
 pub data Amendment { is_cancelled: Bool = false, hours: Hours? = none }
-
-// Whose a duty is, and who came for it.
-pub data Attendance { assistant: Name, has_arrived: Bool, cover: Name? }
-
-pub fn Attendance.shows(self, name: Name) -> Bool {
-  (@has_arrived and @assistant == name) or @cover == name
-}
-
-// `holder` says whose a badge is, or returns none if it doesn't count.
-pub fn Events.attendance(
-  self,
-  usual_assistant: Name,
-  backups: Backups,
-  holder: fn(Badge?) -> Name?,
-) -> Attendance {
-  assistant = @swapped_to else usual_assistant
-  coverer = holder(@covered)
-  Attendance {
-    assistant,
-    // A backup who came may have been given the duty since.
-    has_arrived: holder(@arrived) == assistant or coverer == assistant,
-    cover: if coverer is some(name) and name != assistant and backups.names.has(name) {
-      name
-    } else {
-      none
-    },
-  }
-}
 
 pub type Schedule {
   pub readonly shifts: store.Table<Id, Shift> = store.Table(),
@@ -261,17 +216,6 @@ pub fn Schedule.set_hours(
   @amendments.put((id, date), Amendment { ..@amendment_of(id, date), hours })
 }
 
-// Whether nobody has come for that date any more, and its swap and all other events are as they
-// were.
-pub spec fn Schedule.has_forgotten_arrivals(self, was: Schedule, id: Id, date: Date) -> Bool {
-  @events.differs_only_at(was.events, (id, date))
-    and @events_of(id, date) == Events { ..was.events_of(id, date), arrived: none, covered: none }
-}
-
-fn Schedule.forget_arrivals(edit self, id: Id, date: Date) {
-  @events.put((id, date), Events { ..@events_of(id, date), arrived: none, covered: none })
-}
-
 pub fn Schedule.set_backups(edit self, badges: Badges, id: Id, backups: Backups, now: WallTime) {
   claim if fails { identical(self, old self) }
   claim if succeeds {
@@ -331,54 +275,6 @@ pub fn Schedule.set_backups(edit self, badges: Badges, id: Id, backups: Backups,
   @shifts.put(id, Shift { ..shift, backups })
 }
 
-// Whether a duty that isn't over was covered by someone who has been taken off its list since.
-fn Schedule.has_delisted_cover(self, badges: Badges, id: Id, date: Date, now: WallTime) -> Bool {
-  if not @is_unfinished(id, date, now) { return false }
-  shift = @shifts.get(id) else return false
-  events = @events_of(id, date)
-  badges.working_holder(events.covered) is some(name)
-    and name != (events.swapped_to else shift.assistant)
-    and not shift.backups.names.has(name)
-}
-
-spec fn Schedule.has_forgotten_delisted_covers(
-  self,
-  was: Schedule,
-  badges: Badges,
-  id: Id,
-  now: WallTime,
-) -> Bool {
-  every each: Id, date: Date {
-    before = was.events_of(each, date)
-    is_forgotten = each == id and was.has_delisted_cover(badges, id, date, now)
-    @events_of(each, date) == if is_forgotten { Events { ..before, covered: none } } else { before }
-  }
-}
-
-pub spec fn Schedule.has_at_most_lost_cover(self, was: Schedule) -> Bool {
-  every id: Id, date: Date {
-    before = was.events_of(id, date)
-    @events_of(id, date) == before or @events_of(id, date) == Events { ..before, covered: none }
-  }
-}
-
-// Otherwise they would call off the other backups again, if they were put back on the list.
-fn Schedule.forget_delisted_covers(edit self, badges: Badges, id: Id, now: WallTime) {
-  claim @differs_only_in_events(old self)
-  claim @has_forgotten_delisted_covers(old self, badges, id, now)
-
-  dates = dates_where(@events, id, date => @has_delisted_cover(badges, id, date, now))
-  for done, date in dates {
-    invariant every each: Id, day: Date {
-      before = (old self).events_of(each, day)
-      is_done = each == id and dates[..done].has(day)
-      @events_of(each, day) == if is_done { Events { ..before, covered: none } } else { before }
-    }
-
-    @events.put((id, date), Events { ..@events_of(id, date), covered: none })
-  }
-}
-
 // Searches a shift's dates in a table. It copies no others, so that it still fits when memory is
 // short.
 fn dates_where<V: Copy + Owned>(
@@ -427,51 +323,6 @@ fn Schedule.next_replacement(self, id: Id, end: WallTime) -> WallTime? {
   none
 }
 
-pub spec fn Schedule.differs_only_in_events(self, was: Schedule) -> Bool {
-  identical(self, Schedule { ..was, events: @events })
-}
-
-pub spec fn Schedule.differs_only_in_arrivals(self, was: Schedule) -> Bool {
-  identical(self, Schedule { ..was, events: @events, came: @came })
-}
-
-// Returns the badge of the backup who came, unless they've left the list or been given the duty.
-pub fn Schedule.covering_badge(self, badges: Badges, id: Id, date: Date) -> Badge? {
-  claim every home_zone: Zone {
-    if @duty(badges, home_zone, id, date, none) returns some(duty) {
-      result == if duty.cover is none { none } else { @events_of(id, date).covered }
-    }
-  }
-
-  shift = try @shifts.get(id)
-  events = @events_of(id, date)
-  attendance =
-    events.attendance(shift.assistant, shift.backups, badge => badges.working_holder(badge))
-  if attendance.cover is none { none } else { events.covered }
-}
-
-// Of those who came for it, only a backup who's still covering counts afterwards.
-pub fn Schedule.hand_over(edit self, badges: Badges, id: Id, date: Date, to: Name) {
-  @events.put((id, date), Events {
-    ..@events_of(id, date),
-    swapped_to: to,
-    arrived: none,
-    covered: @covering_badge(badges, id, date),
-  })
-}
-
-pub fn Schedule.record_arrival(edit self, duty: Duty, badge: Badge, back: Return?) {
-  events = @events_of(duty.shift, duty.date).after(back)
-  @events.put((duty.shift, duty.date), Events { ..events, arrived: badge, since: back })
-  @note_name(duty.shift, duty.date, duty.assistant)
-}
-
-pub fn Schedule.record_cover(edit self, duty: Duty, badge: Badge, name: Name, back: Return?) {
-  events = @events_of(duty.shift, duty.date).after(back)
-  @events.put((duty.shift, duty.date), Events { ..events, covered: badge, since: back })
-  @note_name(duty.shift, duty.date, name)
-}
-
 fn Schedule.note_name(edit self, id: Id, date: Date, name: Name) {
   claim identical(self, Schedule { ..old self, came: @came })
   claim @came.differs_only_at(old @came, (id, date))
@@ -493,10 +344,6 @@ pub spec fn Schedule.has_noted(self, was: Schedule, id: Id, date: Date, name: Na
 
 // Returns everyone who was ever let in for that date, in the order that they first came.
 pub fn Schedule.who_came(self, id: Id, date: Date) -> List<Name> { @came.get((id, date)) else [] }
-
-pub fn Schedule.events_of(self, id: Id, date: Date) -> Events {
-  @events.get((id, date)) else Events {}
-}
 
 pub fn Schedule.amendment_of(self, id: Id, date: Date) -> Amendment {
   @amendments.get((id, date)) else Amendment {}
@@ -527,166 +374,6 @@ pub fn Schedule.is_spent(self, id: Id, now: WallTime) -> Bool {
   @hours_of(id, date) is some((_, ends)) and is_over(ends, now)
 }
 
-// Returns none if the shift doesn't begin on that date, or that date is cancelled. `back` is the
-// owner's last return, which only bears on who has come and on the backups' turns.
-pub fn Schedule.duty(
-  self,
-  badges: Badges,
-  home_zone: Zone,
-  id: Id,
-  date: Date,
-  back: Return?,
-) -> Duty? {
-  spec happened = @events.row((id, date)) else Events {}
-  spec still_counts = not has_returned_since(happened.since, back)
-  spec amended = @amendments.row((id, date)) else Amendment {}
-
-  claim (result is not none)
-    == (@shifts.row(id) is some(shift)
-      and shift.hours_on(date, amended.hours) is not none
-      and not amended.is_cancelled)
-
-  // It has that date's hours, by the home's clocks.
-  claim if result is some(duty)
-      and @shifts.row(id)?.hours_on(date, amended.hours) is some((starts, ends)) {
-    duty.shift == id
-      and duty.date == date
-      and duty.starts == calendar.moment_of(home_zone, starts)
-      and duty.ends == calendar.moment_of(home_zone, ends)
-      and duty.returned == back?.at.moment(home_zone)
-  }
-
-  // It's the usual assistant's, unless that date has been handed over.
-  claim if result is some(duty) {
-    duty.assistant == (happened.swapped_to else @shifts.row(id)?.assistant)
-  }
-
-  // Its backups are those that the owner chose who could come, in his order.
-  claim if result is some(duty) and @shifts.row(id)?.backups is some(chosen) {
-    duty.wait == chosen.wait
-      and duty.backups
-        == chosen.names.filter(name => name != duty.assistant and badges.has_working_badge(name))
-  }
-
-  // Someone has come only if a badge of theirs was shown for it since the owner came back, and
-  // still works.
-  claim if result is some(duty) {
-    duty.has_arrived
-      == (still_counts
-        and (badges.works_for(happened.arrived, duty.assistant)
-          or badges.works_for(happened.covered, duty.assistant)))
-  }
-
-  claim if result is some(duty) {
-    every name: Name {
-      (duty.cover == name)
-        == (still_counts and badges.works_for(happened.covered, name) and duty.backups.has(name))
-    }
-  }
-
-  shift = try @shifts.get(id)
-  amendment = @amendment_of(id, date)
-  if amendment.is_cancelled { return none }
-  (starts, ends) = try shift.hours_on(date, amendment.hours)
-  Attendance { assistant, has_arrived, cover } = @events_of(id, date)
-    .after(back)
-    .attendance(shift.assistant, shift.backups, badge => badges.working_holder(badge))
-  Duty {
-    shift: id,
-    date,
-    starts: calendar.moment_of(home_zone, starts),
-    ends: calendar.moment_of(home_zone, ends),
-    assistant,
-    has_arrived,
-    backups: shift.backups.names.filter(
-      name => name != assistant and badges.has_working_badge(name)
-    ),
-    wait: shift.backups.wait,
-    cover,
-    returned: back?.at.moment(home_zone),
-  }
-}
-
-// Returns the duties that let this person in now. It keeps no others, so that a check still fits
-// when memory is short.
-pub fn Schedule.duties_admitting(
-  self,
-  badges: Badges,
-  home_zone: Zone,
-  back: Return?,
-  name: Name,
-  now: Moment,
-) -> List<Duty> {
-  // A dropped shift has none.
-  claim every duty in result { @shifts.row(duty.shift) is not none }
-
-  // Each is a real duty that admits them.
-  claim every duty in result {
-    @duty(badges, home_zone, duty.shift, duty.date, back) == duty and duty.admits(name, now)
-  }
-
-  // None is missed, whatever its date.
-  claim every id: Id, date: Date {
-    if calendar.is_ordinary(home_zone, now)
-        and @duty(badges, home_zone, id, date, back) returns some(duty)
-        and duty.admits(name, now) {
-      result.has(duty)
-    }
-  } by {
-    begins_within_a_day(self, badges, home_zone, id, date, back, now)
-    prove if calendar.is_ordinary(home_zone, now)
-        and @duty(badges, home_zone, id, date, back) returns some(duty)
-        and duty.admits(name, now) {
-      calendar.dates_around(home_zone, now).has(date)
-    }
-  }
-
-  calendar.dates_around(home_zone, now)
-    .flat_map(date => @duties_on(badges, home_zone, back, date, name, now))
-}
-
-fn Schedule.duties_on(
-  self,
-  badges: Badges,
-  home_zone: Zone,
-  back: Return?,
-  date: Date,
-  name: Name,
-  now: Moment,
-) -> List<Duty> {
-  claim every duty in result {
-    @duty(badges, home_zone, duty.shift, duty.date, back) == duty and duty.admits(name, now)
-  }
-
-  claim every id: Id {
-    if @duty(badges, home_zone, id, date, back) returns some(duty) and duty.admits(name, now) {
-      result.has(duty)
-    }
-  }
-
-  @shifts.all().keys().filter_map(id => {
-    duty = try @duty(badges, home_zone, id, date, back)
-    if duty.admits(name, now) { duty } else { none }
-  })
-}
-
-// A duty that's under way, or about to be, is yesterday's, today's or tomorrow's.
-proof fn begins_within_a_day(
-  schedule: Schedule,
-  badges: Badges,
-  home_zone: Zone,
-  id: Id,
-  date: Date,
-  back: Return?,
-  now: Moment,
-) {
-  claim if calendar.is_ordinary(home_zone, now)
-      and schedule.duty(badges, home_zone, id, date, back) returns some(duty)
-      and duty.starts - 15m <= now < duty.ends {
-    (time.epoch_day(date) - calendar.shown(home_zone, now).floor_div(24h.micros())).abs() <= 1
-  }
-}
-
 // A row that had ended finds either the entry that it found before, or the new one, which has the
 // same backups.
 proof fn replacing_backups(
@@ -714,46 +401,4 @@ proof fn replacing_backups(
 
   claim if_ended(entry(after, badges, each, date), now)
     == if_ended(entry(was, badges, each, date), now)
-}
-
-pub proof fn duty_ignores_holds(
-  schedule: Schedule,
-  badges: Badges,
-  was: Badges,
-  home_zone: Zone,
-  id: Id,
-  date: Date,
-  back: Return?,
-) {
-  claim if badges.differs_only_in_holds(was)
-      and schedule.duty(was, home_zone, id, date, back) returns before
-      and schedule.duty(badges, home_zone, id, date, back) returns after {
-    after == before
-  }
-
-  prove if badges.differs_only_in_holds(was) {
-    every badge: Badge?, name: Name { badges.works_for(badge, name) == was.works_for(badge, name) }
-  }
-
-  prove if badges.differs_only_in_holds(was) {
-    every name: Name {
-      badges.has_working_badge(name) == was.has_working_badge(name)
-    }
-  }
-}
-
-// Being named as having come changes nothing about whom a duty admits.
-pub proof fn duty_ignores_names(
-  schedule: Schedule,
-  came: store.Table<(Id, Date), List<Name>>,
-  badges: Badges,
-  home_zone: Zone,
-  id: Id,
-  date: Date,
-  back: Return?,
-) {
-  claim if schedule.duty(badges, home_zone, id, date, back) returns before
-      and Schedule { ..schedule, came }.duty(badges, home_zone, id, date, back) returns after {
-    after == before
-  }
 }
