@@ -1,7 +1,6 @@
 // Tells a home keypad whether to admit a visitor. README.md has the protocol.
 import cli
 import cores
-import io
 import net
 import serving
 import settings
@@ -13,7 +12,6 @@ import ./client
 import ./commands
 import ./door { Home }
 import ./listings
-import ./revocations
 import ./saver
 import ./schedule
 import ./serve
@@ -62,17 +60,7 @@ fn listen(address: net.Address, home: Home) -> u8 {
   _serving = serving.begin()
   socket = net.listen_udp(address.host, address.port)
   Console.line("listening on {address}")
-  (unsaved, was_told_to_stop) = tasks.cancel_when(
-    () => (serve.run(socket, home), tasks.is_canceled()),
-    () => { _ = Signal.wait_for_term() },
-  )
-  for holder in revocations.holders_stopped_by(unsaved, saver.saved().badges) {
-    Log.line("the badge of {holder} may work again")
-  }
-
-  if not was_told_to_stop { return io.report(1, "the socket failed") }
-  if unsaved.is_empty() { return 0 }
-  io.report(1, "a REVOKE wasn't saved, so look at LIST badges after the restart")
+  tasks.cancel_when(() => serve.run(socket, home), () => { _ = Signal.wait_for_term() })
 }
 
 // The door and the store each have a core, so that the door never waits for the disk.

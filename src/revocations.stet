@@ -1,13 +1,13 @@
-// The owner's REVOKEs, from when they're heard until they're saved. Checks and commands run them
-// first, so each has the effect that a good disk would have given it. That includes those that are
-// turned down, since a badge may be on its way to the disk, or be issued later.
+// What a REVOKE does while revoker.stet is waiting to save it. Checks and commands run the waiting
+// ones first, so each has the effect that a good disk would have given it. That includes those that
+// are turned down, since a badge may be on its way to the disk, or be issued later.
 import ./badges { Badges }
 import ./commands
 import ./door { Home }
 import ./knocks { Knock }
 import ./protocol { Command }
 import ./state { State }
-import ./values { Badge, Name, RequestId }
+import ./values { Badge, Name }
 import ./wire { Request }
 
 pub const stopped_line = "ERR unsaved that badge is stopped, but a restart may forget it"
@@ -66,24 +66,6 @@ pub fn Revocation.run(self, edit state: State, home: Home, now: Moment) -> Text 
   }
 
   commands.run_once(edit state, home, @request, :revoke(@badge), @heard, now)
-}
-
-pub type Revocations { unsaved: Map<(RequestId, Text), Revocation> = Map() }
-
-pub fn Revocations.new() -> Revocations { Revocations {} }
-
-// Remembers a REVOKE unless it's stale. If it's a repeat of one that's waiting, returns that one.
-pub fn Revocations.hear(edit self, request: Request, badge: Badge, now: Moment) -> Revocation {
-  if @unsaved.get((request.id, request.command)) is some(first) { return first }
-  revocation = Revocation { request, badge, heard: now }
-  if values.is_fresh(request.sent, now) { @unsaved[(request.id, request.command)] = revocation }
-  revocation
-}
-
-pub fn Revocations.waiting(self) -> List<Revocation> { @unsaved.values() }
-
-pub fn Revocations.forget(edit self, request: Request) {
-  @unsaved.swap_remove((request.id, request.command))
 }
 
 // Returns those whose badges would work again if these were forgotten.

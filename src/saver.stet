@@ -12,6 +12,9 @@ import ./revocations { Revocation }
 import ./state { State, database }
 import ./wire { Request }
 
+// No request waits longer than this for the disk.
+pub const max_wait = 2s
+
 // `waiting` is the REVOKEs to run first. A REVOKE needs none, as their order makes no difference.
 pub type Change =
   | check(waiting: List<Revocation>, knock: Knock, expected: door.Answer)

@@ -1,4 +1,5 @@
 // Receives datagrams, and answers each in a task of its own.
+import io
 import net
 import tasks
 import server/saved_state
@@ -8,36 +9,33 @@ import ./knocks { Knock, Knocks }
 import ./listings
 import ./protocol
 import ./rejection { Rejection }
-import ./revocations { Revocation, Revocations }
+import ./revocations { Revocation }
+import ./revoker { Revocations, Unsaved }
 import ./saver
 import ./state { State }
-import ./values { Badge }
+import ./values
 import ./wire { Request }
-
-const save_timeout = 2s
-const retry_interval = 5s
-const retry_timeout = 7s  // With `save_timeout`, this lets a stop on a hung disk end within 10s.
-const max_retries_at_once = 20  // These share a sync.
 
 shared port Keypad = Knocks { hear }
 shared port Pace = Allowance { spend }
-shared port Unsaved = Revocations { hear, waiting, forget }
 
 data Datagram { peer: net.Peer, bytes: List<u8> }
 
 // Someone who is waiting for a reply.
 type Caller { socket: read net.Socket, peer: net.Peer, verified: wire.Verified }
 
-// Stops when it's canceled, or if the socket fails. Returns the REVOKEs that it couldn't save then.
-pub fn run(socket: net.Socket, home: Home) -> List<Revocation> {
+// Stops when it's canceled, or if the socket fails. Returns the server's exit code.
+pub fn run(socket: net.Socket, home: Home) -> u8 {
   // A call on the disk or the store can block its core, and then nobody would be answered.
   claim never uses files
   claim never uses saved_state.Store
 
   with Keypad = Knocks.new(), Pace = Allowance.new(Clock.monotonic()), Unsaved = Revocations.new() {
-    tasks.cancel_when(() => answer_requests(socket, home), keep_saving_revocations)
-    tasks.uncanceled(forever, save_revocations)
-    Unsaved.waiting().filter(revocation => not is_saved(revocation))
+    tasks.cancel_when(() => answer_requests(socket, home), revoker.keep_retrying)
+    are_all_saved = revoker.finish()
+    if not tasks.is_canceled() { return io.report(1, "the socket failed") }
+    if are_all_saved { return 0 }
+    io.report(1, "a REVOKE wasn't saved, so look at LIST badges after the restart")
   }
 }
 
@@ -45,7 +43,7 @@ fn answer_requests(socket: net.Socket, home: Home) {
   tasks.workers<Datagram>(
     limits: tasks.request_limits,
     () => next_datagram(socket),
-    // A shutdown lets the requests that have begun finish. None waits for over `save_timeout`.
+    // A shutdown lets the requests that have begun finish. None waits for over `saver.max_wait`.
     datagram => tasks.uncanceled(forever, () => handle(socket, home, datagram)),
   )
 }
@@ -83,7 +81,7 @@ fn respond(caller: Caller, home: Home) {
     protocol.may_send(caller.verified.request.sender, :change(command))
   }
 
-  claim before revoke(_, _, _, _) { caller.verified.request.sender is :owner }
+  claim before revoker.revoke(_, _, _) { caller.verified.request.sender is :owner }
 
   // Nor is a listing made, and only the keypad can ask for the door to open.
   claim before listings.run(_, _, listing, after, _) {
@@ -103,7 +101,7 @@ fn respond(caller: Caller, home: Home) {
       hold = saver.saved().badges.hold_of(home.owner_badge, badge)
       check(caller, home, Keypad.hear(request.id, badge, hold, request.sent, Clock.now()))
     }
-    :change(:revoke(badge)) => revoke(caller, home, request, badge)
+    :change(:revoke(badge)) => caller.reply(revoker.revoke(home, request, badge))
     :change(command) => change(caller, request, command)
     :list(listing, after) => {
       now = Clock.now()
@@ -118,7 +116,7 @@ fn respond(caller: Caller, home: Home) {
 // that, so it's only written if it agrees. If it doesn't, it waits for the changes ahead of it, and
 // starts again.
 fn check(caller: Caller, home: Home, knock: Knock) {
-  deadline = Clock.monotonic() + save_timeout
+  deadline = Clock.monotonic() + saver.max_wait
   var now = saver.saved().absences.catch_up(knock.heard)
   loop {
     waiting = Unsaved.waiting()
@@ -153,56 +151,6 @@ fn dry_run(
 
 fn change(caller: Caller, request: Request, command: protocol.Command) {
   outcome =
-    saver.save(:command(Unsaved.waiting(), request, command), Clock.monotonic() + save_timeout)
+    saver.save(:command(Unsaved.waiting(), request, command), Clock.monotonic() + saver.max_wait)
   caller.reply(if outcome is :answered(line) { line } else { Rejection.unsaved.line() })
-}
-
-fn revoke(caller: Caller, home: Home, request: Request, badge: Badge) {
-  revocation = Unsaved.hear(request, badge, Clock.now())
-
-  // This doesn't go by way of the disk, or its sender might never learn why the badge still works.
-  if not values.is_fresh(revocation.request.sent, revocation.heard) and not is_saved(revocation) {
-    return caller.reply(wire.clock_line(revocation.heard))
-  }
-
-  outcome = save_revocation(revocation, save_timeout)
-  caller.reply(if outcome is :answered(line) { line } else { unconfirmed_line(home, revocation) })
-}
-
-fn save_revocation(revocation: Revocation, timeout: Duration) -> saver.Outcome {
-  outcome = saver.save(:revoke(revocation), Clock.monotonic() + timeout)
-  if is_saved(revocation) { Unsaved.forget(revocation.request) }
-  outcome
-}
-
-fn is_saved(revocation: Revocation) -> Bool {
-  saver.saved().earlier_answer(revocation.request) is not none
-}
-
-fn unconfirmed_line(home: Home, revocation: Revocation) -> Text {
-  var draft = copy saver.saved().value
-
-  // allow(lost-edit): Only the answer is wanted.
-  answer = revocation.run(edit draft, home, Clock.now())
-  if answer != "OK" { return Rejection.unsaved.line() }
-  if is_saved(revocation) { answer } else { revocations.stopped_line }
-}
-
-data NotSaved {}
-
-// Each has a change of its own, which is small enough for the reserve when memory is full. It gives
-// up at the first that can't be saved.
-fn save_revocations() {
-  tasks.isolated(() => {
-    _ = tasks.map(Unsaved.waiting(), max_tasks: max_retries_at_once, revocation => {
-      _ = save_revocation(revocation, retry_timeout)
-      if not is_saved(revocation) { fail NotSaved {} }
-    })
-  }) catch _ {
-    Log.line("can't save a REVOKE yet")
-  }
-}
-
-fn keep_saving_revocations() {
-  while tasks.sleep(retry_interval) is :woke { save_revocations() }
 }
