@@ -103,16 +103,16 @@ pub fn run(edit state: State, home: Home, command: Command, now: Moment) -> Text
   // Nor does it change what the owner's absences make of such a row.
   claim every row: Entry {
     if calendar.moment_of(home.zone, row.ends) <= now
-        and row.outcome(
+        and row.summary(
           old state.absences,
           home.zone,
           calendar.reached(home.zone, now),
         ) returns before
-        and row.outcome(state.absences, home.zone, calendar.reached(home.zone, now)) returns after {
+        and row.summary(state.absences, home.zone, calendar.reached(home.zone, now)) returns after {
       after == before
     }
   } by {
-    timesheet.outcome_is_settled(
+    timesheet.summary_is_settled(
       row,
       old state.absences,
       state.absences,

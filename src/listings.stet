@@ -9,7 +9,7 @@ import ./protocol { Listing }
 import ./schedule { Shift }
 import ./state { State }
 import ./swaps { Swap }
-import ./timesheet { Entry, Outcome }
+import ./timesheet { Entry, Summary }
 import ./values { Badge, usual_hold }
 import ./wire
 
@@ -41,8 +41,8 @@ pub fn run(state: State, home: Home, listing: Listing, after: Int?, now: Moment)
       .filter(entry => entry.shift > (after else 0))
       .first_items(max_rows_in_a_page)
       .map(entry => {
-        outcome = entry.outcome(state.absences, home.zone, caught_up)
-        Row { number: entry.shift, text: describe_entry(home, entry, outcome) }
+        summary = entry.summary(state.absences, home.zone, caught_up)
+        Row { number: entry.shift, text: describe_entry(home, entry, summary) }
       })
     :swaps => state.swaps.pending.all()
       .after(after)
@@ -131,14 +131,14 @@ fn describe_shift(shift: Shift) -> Text {
   "{text} backups {shift.backups.wait} {shift.backups.names.join(" ")}"
 }
 
-fn describe_entry(home: Home, entry: Entry, outcome: Outcome) -> Text {
+fn describe_entry(home: Home, entry: Entry, summary: Summary) -> Text {
   starts = calendar.moment_of(home.zone, entry.starts)
   ends = calendar.moment_of(home.zone, entry.ends)
-  var text = "{outcome.attendance.assistant} {local(home, starts)} {local(home, ends)}"
-  if outcome.attendance.has_arrived { text.add(" arrived") }
-  if outcome.attendance.cover is some(name) { text.add(" covered by {name}") }
-  if not outcome.earlier.is_empty() { text.add(" earlier {outcome.earlier.join(" ")}") }
-  if entry.is_cancelled { text.add(" cancelled") } else if outcome.is_away { text.add(" away") }
+  var text = "{summary.attendance.assistant} {local(home, starts)} {local(home, ends)}"
+  if summary.attendance.has_arrived { text.add(" arrived") }
+  if summary.attendance.cover is some(name) { text.add(" covered by {name}") }
+  if not summary.earlier.is_empty() { text.add(" earlier {summary.earlier.join(" ")}") }
+  if entry.is_cancelled { text.add(" cancelled") } else if summary.is_away { text.add(" away") }
   text
 }
 

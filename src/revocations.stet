@@ -105,7 +105,7 @@ fn run_all(edit state: State, home: Home, waiting: [Revocation], now: Moment) {
   }
 }
 
-pub fn check_behind(
+pub fn check_after_revokes(
   edit state: State,
   home: Home,
   waiting: [Revocation],
@@ -128,7 +128,7 @@ pub fn check_behind(
   door.check(edit state, home, knock, now)
 }
 
-pub fn run_behind(
+pub fn run_after_revokes(
   edit state: State,
   home: Home,
   waiting: [Revocation],

@@ -41,14 +41,13 @@ pub fn revoke(home: Home, request: Request, badge: Badge) -> Text {
     return wire.clock_line(revocation.heard)
   }
 
-  outcome = save(revocation, saver.max_wait)
-  if outcome is :answered(line) { line } else { unconfirmed_line(home, revocation) }
+  save(revocation, saver.max_wait) else unconfirmed_line(home, revocation)
 }
 
-fn save(revocation: Revocation, timeout: Duration) -> saver.Outcome {
-  outcome = saver.save(:revoke(revocation), Clock.monotonic() + timeout)
+fn save(revocation: Revocation, timeout: Duration) -> Text? {
+  answer = saver.save_revocation(revocation, timeout)
   if is_saved(revocation) { Unsaved.forget(revocation.request) }
-  outcome
+  answer
 }
 
 fn is_saved(revocation: Revocation) -> Bool {

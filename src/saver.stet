@@ -16,16 +16,21 @@ import ./wire { Request }
 pub const max_wait = 2s
 
 // `waiting` is the REVOKEs to run first. A REVOKE needs none, as their order makes no difference.
-pub type Change =
+type Change =
   | check(waiting: List<Revocation>, knock: Knock, expected: door.Answer)
   | command(waiting: List<Revocation>, request: Request, command: Command)
   | revoke(Revocation)
 
-pub type Outcome =
-  | as_expected              // The check was saved with that answer.
-  | start_again(at: Moment)  // The check would have had another answer, so it wasn't written.
-  | answered(Text)           // The command or the REVOKE was saved with this answer.
-  | unsaved                  // If it was being written, it may still reach the disk.
+// Whether the answer that a check was expected to get can be sent.
+pub type CheckOutcome =
+  | stands                   // It can, whether or not its visit was saved in time.
+  | start_again(at: Moment)  // By that time it would have had another, so nothing was written.
+
+// What the store's core hands back. Each `save_` function unwraps its own kind.
+type Report =
+  | checked(CheckOutcome)
+  | answered(Text)
+  | unsaved  // If it was being written, it may still reach the disk.
 
 data Job { number: Int, change: Frozen<Change>, deadline: MonotonicTime }
 
@@ -35,7 +40,7 @@ pub type Jobs {
   added: Int = 0,
   taken: Int = 0,
   queued: Map<Int, Job> = Map(),
-  outcomes: Map<Int, Outcome?> = Map(),  // for each job that a task is still waiting for
+  reports: Map<Int, Report?> = Map(),  // for each job that a task is still waiting for
   is_closed: Bool = false,
 }
 
@@ -46,7 +51,7 @@ pub locked port Handoff = Jobs {
   has_news,
   next,
   finish,
-  outcome,
+  report,
   withdraw,
   close,
 }
@@ -66,7 +71,7 @@ fn Jobs.publish(edit self, saved: Frozen<State>) { @saved = saved }
 fn Jobs.add(edit self, change: Frozen<Change>, deadline: MonotonicTime) -> Ticket {
   @added += 1
   @queued[@added] = Job { number: @added, change, deadline }
-  @outcomes[@added] = none
+  @reports[@added] = none
   news.wake_all()
   Ticket { number: @added }
 }
@@ -82,16 +87,16 @@ fn Jobs.next(edit self) -> tasks.Next<Job> {
   if @is_closed { :done } else { :not_yet }
 }
 
-fn Jobs.finish(edit self, number: Int, outcome: Outcome) {
-  if @outcomes.has(number) { @outcomes[number] = outcome }
+fn Jobs.finish(edit self, number: Int, report: Report) {
+  if @reports.has(number) { @reports[number] = report }
   finished.derive(number).wake_all()
 }
 
-fn Jobs.outcome(self, number: Int) -> Outcome? { try @outcomes.get(number) }
+fn Jobs.report(self, number: Int) -> Report? { try @reports.get(number) }
 
 fn Jobs.withdraw(edit self, number: Int) {
   @queued.swap_remove(number)
-  @outcomes.swap_remove(number)
+  @reports.swap_remove(number)
 }
 
 fn Jobs.close(edit self) {
@@ -101,15 +106,41 @@ fn Jobs.close(edit self) {
 
 // ## The door's core
 
-// Returns the State that's on the disk. It has any change that `save` has reported as saved.
+// Returns the State that's on the disk. It has any change that has been reported as saved.
 pub fn saved() -> Frozen<State> { Handoff.latest() }
 
+// Saves the visit, but only if it gets the answer that's expected.
+pub fn save_check(
+  take waiting: List<Revocation>,
+  knock: Knock,
+  expected: door.Answer,
+  deadline: MonotonicTime,
+) -> CheckOutcome {
+  :checked(outcome) = save(:check(waiting, knock, expected), deadline) else return :stands
+  outcome
+}
+
+// Returns the command's answer, or none if it wasn't saved in time.
+pub fn save_command(take waiting: List<Revocation>, request: Request, command: Command) -> Text? {
+  answer_to(:command(waiting, request, command), max_wait)
+}
+
+// Returns the REVOKE's answer, or none if it wasn't saved in time.
+pub fn save_revocation(revocation: Revocation, timeout: Duration) -> Text? {
+  answer_to(:revoke(revocation), timeout)
+}
+
+fn answer_to(take change: Change, timeout: Duration) -> Text? {
+  :answered(line) = save(change, Clock.monotonic() + timeout) else return none
+  line
+}
+
 // Returns by the deadline, whatever the disk does. Changes are made in the order of these calls.
-pub fn save(take change: Change, deadline: MonotonicTime) -> Outcome {
+fn save(take change: Change, deadline: MonotonicTime) -> Report {
   ticket = Handoff.add(Frozen.of(change), deadline)
   _ = finished.derive(ticket.number)
-    .wait_until(deadline - Clock.monotonic(), () => Handoff.outcome(ticket.number) is not none)
-  if Handoff.outcome(ticket.number) is some(outcome) { return outcome }
+    .wait_until(deadline - Clock.monotonic(), () => Handoff.report(ticket.number) is not none)
+  if Handoff.report(ticket.number) is some(report) { return report }
   if not tasks.is_canceled() {
     Log.line("the disk is slow, so a request wasn't saved in time")
   }
@@ -140,26 +171,26 @@ fn publish_every_sync() {
 
 // A change that's past its deadline isn't written, but one that's being written goes on.
 fn carry_out(home: Home, job: Job) {
-  outcome = tasks.limit_waits(job.deadline - Clock.monotonic(), () => {
+  report = tasks.limit_waits(job.deadline - Clock.monotonic(), () => {
     database.change(rules.no_caller(), (state, tx) => apply(edit state, edit tx, home, job.change))
   }) catch e {
     Log.line("can't save a request: {e}")
-    Outcome.unsaved
+    Report.unsaved
   }
 
   Handoff.publish(database.state())
-  Handoff.finish(job.number, outcome)
+  Handoff.finish(job.number, report)
 }
 
-fn apply(edit state: State, edit tx: saved_state.Tx, home: Home, change: Change) -> Outcome {
+fn apply(edit state: State, edit tx: saved_state.Tx, home: Home, change: Change) -> Report {
   match change {
     :check(waiting, knock, expected) => {
-      if revocations.check_behind(edit state, home, waiting, knock, tx.now) == expected {
-        return :as_expected
+      if revocations.check_after_revokes(edit state, home, waiting, knock, tx.now) == expected {
+        return :checked(:stands)
       }
 
       tx.rollback()
-      :start_again(tx.now)
+      :checked(:start_again(tx.now))
     }
     :command(waiting, request, command) => {
       // These shut someone out or undo that, so the record that they leave mustn't hold them up.
@@ -172,7 +203,7 @@ fn apply(edit state: State, edit tx: saved_state.Tx, home: Home, change: Change)
         tx.allow_when_full()
       }
 
-      :answered(revocations.run_behind(edit state, home, waiting, request, command, tx.now))
+      :answered(revocations.run_after_revokes(edit state, home, waiting, request, command, tx.now))
     }
     :revoke(revocation) => {
       tx.allow_when_full()

@@ -121,9 +121,10 @@ fn check(caller: Caller, home: Home, knock: Knock) {
   loop {
     waiting = Unsaved.waiting()
     expected = dry_run(saver.saved(), home, waiting, knock, now)
-    :start_again(at) = saver.save(:check(waiting, knock, expected), deadline)
-      else return caller.reply(final_line(home, knock, expected, now))
-    now = at
+    match saver.save_check(waiting, knock, expected, deadline) {
+      :stands => return caller.reply(final_line(home, knock, expected, now))
+      :start_again(at) => now = at
+    }
   }
 }
 
@@ -146,11 +147,11 @@ fn dry_run(
   var draft = copy saved
 
   // allow(lost-edit): Only the answer is wanted.
-  revocations.check_behind(edit draft, home, waiting, knock, now)
+  revocations.check_after_revokes(edit draft, home, waiting, knock, now)
 }
 
 fn change(caller: Caller, request: Request, command: protocol.Command) {
-  outcome =
-    saver.save(:command(Unsaved.waiting(), request, command), Clock.monotonic() + saver.max_wait)
-  caller.reply(if outcome is :answered(line) { line } else { Rejection.unsaved.line() })
+  caller.reply(
+    saver.save_command(Unsaved.waiting(), request, command) else Rejection.unsaved.line()
+  )
 }

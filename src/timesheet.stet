@@ -21,10 +21,10 @@ pub data Entry {
 }
 
 // A row as it's listed. `earlier` is those who came, and whom `attendance` doesn't show.
-pub data Outcome { attendance: Attendance, earlier: List<Name>, is_away: Bool }
+pub data Summary { attendance: Attendance, earlier: List<Name>, is_away: Bool }
 
 // Takes in the owner's absences. One that ends after the shift, or with it, leaves its arrivals.
-pub fn Entry.outcome(self, absences: Absences, home_zone: Zone, now: WallTime) -> Outcome {
+pub fn Entry.summary(self, absences: Absences, home_zone: Zone, now: WallTime) -> Summary {
   // Short of ten names, everyone who came is there to be seen.
   claim every name in @came {
     (result.attendance.has_arrived and result.attendance.assistant == name)
@@ -48,7 +48,7 @@ pub fn Entry.outcome(self, absences: Absences, home_zone: Zone, now: WallTime) -
     @attendance
   }
 
-  Outcome {
+  Summary {
     attendance,
     earlier: @came.filter(name => not attendance.shows(name)).first_items(max_earlier),
     is_away: absences.is_away_within(first, last),
@@ -155,7 +155,7 @@ pub proof fn row_has_names(
 }
 
 // What the absences make of a shift that's over depends only on their past.
-pub proof fn outcome_is_settled(
+pub proof fn summary_is_settled(
   row: Entry,
   was: Absences,
   after: Absences,
@@ -164,8 +164,8 @@ pub proof fn outcome_is_settled(
 ) {
   claim if after.has_same_past(was, now)
       and calendar.wall_time(row.ends) <= now
-      and row.outcome(was, home_zone, now) returns before
-      and row.outcome(after, home_zone, now) returns later {
+      and row.summary(was, home_zone, now) returns before
+      and row.summary(after, home_zone, now) returns later {
     later == before
   }
 
