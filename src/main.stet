@@ -63,16 +63,22 @@ fn listen(address: net.Address, home: Home) -> u8 {
   tasks.cancel_when(() => serve.run(socket, home), () => { _ = Signal.wait_for_term() })
 }
 
+fn run_door(address: net.Address, home: Home) {
+  code = listen(address, home)
+
+  // Closing the store would wait for the disk, and what's saved is safe without that.
+  if code != 0 { tasks.quit(code) }
+  saver.close()
+}
+
 // The door and the store each have a core, so that the door never waits for the disk.
+type Core = door | store
+
 fn run_server(address: net.Address, home: Home) {
   with saver.Handoff = saver.Jobs.new(database.state()) {
-    cores.each(2, core => {
-      if core == 1 { return database.upkeep().run(() => saver.run(home)) }
-      code = listen(address, home)
-
-      // Closing the store would wait for the disk, and what's saved is safe without that.
-      if code != 0 { tasks.quit(code) }
-      saver.close()
+    cores.each(Core.all.size, i => match Core.all[i] {
+      :door => run_door(address, home)
+      :store => database.upkeep().run(() => saver.run(home))
     })
   }
 }

@@ -193,21 +193,28 @@ fn apply(edit state: State, edit tx: saved_state.Tx, home: Home, change: Change)
       :checked(:start_again(tx.now))
     }
     :command(waiting, request, command) => {
-      // These shut someone out or undo that, so the record that they leave mustn't hold them up.
-      if command is :drop_shift(_)
-          | :set_backups(_, _)
-          | :cancel(_)
-          | :restore(_)
-          | :go_away(_, _)
-          | :come_back(_) {
-        tx.allow_when_full()
-      }
-
+      if asks_for_reserve(command) { tx.allow_when_full() }
       :answered(revocations.run_after_revokes(edit state, home, waiting, request, command, tx.now))
     }
     :revoke(revocation) => {
-      tx.allow_when_full()
+      if asks_for_reserve(:revoke(revocation.badge)) { tx.allow_when_full() }
       :answered(revocation.run(edit state, home, tx.now))
     }
+  }
+}
+
+// When memory is full, the store refuses a change that adds data, unless it asks for the reserve.
+fn asks_for_reserve(command: Command) -> Bool {
+  match command {
+    // These shut someone out or undo that, so the record that they leave mustn't hold them up.
+    :revoke(_) | :drop_shift(_) | :set_backups(_, _) => true
+    :cancel(_) | :restore(_) | :go_away(_, _) | :come_back(_) => true
+
+    // This has to work then too, but needn't ask. It removes a row and keeps no record of it, and
+    // the store lets a removal use the reserve unasked. test/full_memory.py checks that.
+    :uninvite(_) => false
+
+    :issue(_, _) | :set_hold(_, _) | :add_shift(_) | :set_hours(_, _) | :invite(_, _, _) => false
+    :propose(_) | :approve(_) | :decline(_) => false
   }
 }
