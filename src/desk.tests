@@ -27,7 +27,7 @@ pub fn moment(text: Str) -> Moment { time.parse("2027-{text}Z") else panic("not 
 
 // A rejection is returned without its explanation.
 pub fn Desk.send(edit self, line: Str) -> Text {
-  @run(line) catch rejection { "ERR {rejection.word()}" }
+  @run(line) catch rejection { "ERR {rejection.word}" }
 }
 
 fn Desk.run(edit self, line: Str) -> Text {

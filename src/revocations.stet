@@ -10,8 +10,6 @@ import ./state { State }
 import ./values { Badge, Name }
 import ./wire { Request }
 
-pub const stopped_line = "ERR unsaved that badge is stopped, but a restart may forget it"
-
 pub data Revocation { request: Request, badge: Badge, heard: Moment }
 
 // Whether it came in time, and names a badge that was issued and isn't the owner's.

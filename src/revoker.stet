@@ -60,7 +60,7 @@ fn unconfirmed_line(home: Home, revocation: Revocation) -> Text {
   // allow(lost-edit): Only the answer is wanted.
   answer = revocation.run(edit draft, home, Clock.now())
   if answer != "OK" { return Rejection.unsaved.line() }
-  if is_saved(revocation) { answer } else { revocations.stopped_line }
+  if is_saved(revocation) { answer } else { Rejection.stopped.line() }
 }
 
 // Returns when it's canceled.
