@@ -43,57 +43,130 @@ claim every sender: Sender, command: Command {
   if may_send(sender, :change(command)) { sender is :owner or command is :propose(_) }
 }
 
+// The first word alone picks an arm, so any fault in a known command's arguments is `malformed`.
 pub fn parse(command: Str) -> Action {
   words = command.words().list()
-  match words[..] {
-    ["CHECK", badge] => :check(parse_badge(badge))
-    ["BADGE", badge, name] => :change(:issue(parse_badge(badge), parse_name(name)))
-    ["REVOKE", badge] => :change(:revoke(parse_badge(badge)))
-    ["HOLD", badge, seconds] => :change(:set_hold(parse_badge(badge), parse_hold(seconds)))
-    ["SHIFT", name, days, starts, ends] => :change(:add_shift(Shift {
-      assistant: parse_name(name),
-      days: if Date.parse(days) is none { parse_days(days) } else { [] },
-      date: Date.parse(days),
-      starts: parse_time(starts),
-      ends: parse_time(ends),
-    }))
-    ["DROP", shift] => :change(:drop_shift(parse_id(shift)))
-    ["BACKUPS", shift] => :change(:set_backups(parse_id(shift), Backups {}))
-    ["BACKUPS", shift, wait, _, ..] =>
-      :change(:set_backups(parse_id(shift), parse_backups(wait, words[3..])))
-    ["CANCEL", shift, date] => :change(:cancel(parse_slot(shift, date)))
-    ["RESTORE", shift, date] => :change(:restore(parse_slot(shift, date)))
-    ["HOURS", shift, date] => :change(:set_hours(parse_slot(shift, date), none))
-    ["HOURS", shift, date, starts, ends] => :change(:set_hours(parse_slot(shift, date), Hours {
-      starts: parse_time(starts),
-      ends: parse_time(ends),
-    }))
-    ["SWAP", shift, date, to] => :change(:propose(:give(parse_slot(shift, date), parse_name(to))))
-    ["SWAP", shift, date, other_shift, other_date] =>
-      :change(:propose(:trade(parse_slot(shift, date), parse_slot(other_shift, other_date))))
-    ["APPROVE", swap] => :change(:approve(parse_id(swap)))
-    ["DECLINE", swap] => :change(:decline(parse_id(swap)))
-    ["INVITE", guest, from, until] =>
-      :change(:invite(parse_name(guest), parse_local_time(from), parse_local_time(until)))
-    ["UNINVITE", invitation] => :change(:uninvite(parse_id(invitation)))
-    ["AWAY", from, until] => :change(:go_away(parse_local_time(from), parse_local_time(until)))
-    ["BACK", absence] => :change(:come_back(parse_id(absence)))
-    ["LIST", "badges", ..] => :list(:badges, parse_after(words[2..]))
-    ["LIST", "shifts", ..] => :list(:shifts, parse_after(words[2..]))
-    ["LIST", "swaps", ..] => :list(:swaps, parse_after(words[2..]))
-    ["LIST", "invitations", ..] => :list(:invitations, parse_after(words[2..]))
-    ["LIST", "away", ..] => :list(:absences, parse_after(words[2..]))
-    ["LIST", "visits", ..] => :list(:visits, parse_after(words[2..]))
-    ["LIST", date, ..] => :list(:day(parse_date(date)), parse_after(words[2..]))
-    [word, ..] if is_command(word) => fail Rejection.malformed
+  verb = words.first() else fail Rejection.unknown
+  arguments = words[1..]
+  match verb {
+    "CHECK" => :check(parse_badge(sole(arguments)))
+    "BADGE" => :change(parse_issue(arguments))
+    "REVOKE" => :change(:revoke(parse_badge(sole(arguments))))
+    "HOLD" => :change(parse_set_hold(arguments))
+    "SHIFT" => :change(:add_shift(parse_shift(arguments)))
+    "DROP" => :change(:drop_shift(parse_id(sole(arguments))))
+    "BACKUPS" => :change(parse_set_backups(arguments))
+    "CANCEL" => :change(:cancel(parse_slot(arguments)))
+    "RESTORE" => :change(:restore(parse_slot(arguments)))
+    "HOURS" => :change(parse_set_hours(arguments))
+    "SWAP" => :change(:propose(parse_proposal(arguments)))
+    "APPROVE" => :change(:approve(parse_id(sole(arguments))))
+    "DECLINE" => :change(:decline(parse_id(sole(arguments))))
+    "INVITE" => :change(parse_invite(arguments))
+    "UNINVITE" => :change(:uninvite(parse_id(sole(arguments))))
+    "AWAY" => :change(parse_go_away(arguments))
+    "BACK" => :change(:come_back(parse_id(sole(arguments))))
+    "LIST" => parse_list(arguments)
     else => fail Rejection.unknown
   }
 }
 
-fn is_command(word: Str) -> Bool {
-  word is "CHECK" | "BADGE" | "REVOKE" | "SHIFT" | "DROP" | "BACKUPS" | "SWAP" | "APPROVE"
-    | "DECLINE" | "INVITE" | "UNINVITE" | "LIST" | "CANCEL" | "RESTORE" | "HOURS" | "AWAY" | "BACK"
-    | "HOLD"
+// ## A command's arguments
+
+fn sole(arguments: [Str]) -> Str {
+  [word] = arguments else fail Rejection.malformed
+  word
+}
+
+fn parse_issue(arguments: [Str]) -> Command {
+  [badge, holder] = arguments else fail Rejection.malformed
+  :issue(parse_badge(badge), parse_name(holder))
+}
+
+fn parse_set_hold(arguments: [Str]) -> Command {
+  [badge, seconds] = arguments else fail Rejection.malformed
+  :set_hold(parse_badge(badge), parse_hold(seconds))
+}
+
+fn parse_shift(arguments: [Str]) -> Shift {
+  [name, when, starts, ends] = arguments else fail Rejection.malformed
+  (assistant, hours) = (parse_name(name), parse_hours(starts, ends))
+  if Date.parse(when) is some(date) { return Shift.extra(assistant, date, hours) }
+  Shift.weekly(assistant, parse_days(when), hours)
+}
+
+fn parse_set_backups(arguments: [Str]) -> Command {
+  match arguments {
+    [shift] => :set_backups(parse_id(shift), Backups {})
+    [shift, wait, _, ..] => :set_backups(parse_id(shift), parse_backups(wait, arguments[2..]))
+    else => fail Rejection.malformed
+  }
+}
+
+fn parse_backups(wait: Str, names: [Str]) -> Backups {
+  if Set.of(names).size != names.size { fail Rejection.malformed }
+  minutes = wait.parse_digits(10) else fail Rejection.malformed
+  Backups {
+    names: names.map(name => parse_name(name)),
+    wait: WaitMinutes.of(minutes) else fail Rejection.malformed,
+  }
+}
+
+fn parse_slot(arguments: [Str]) -> Slot {
+  [shift, date] = arguments else fail Rejection.malformed
+  Slot { shift: parse_id(shift), date: parse_date(date) }
+}
+
+fn parse_set_hours(arguments: [Str]) -> Command {
+  match arguments {
+    [_, _] => :set_hours(parse_slot(arguments), none)
+    [_, _, starts, ends] => :set_hours(parse_slot(arguments[..2]), parse_hours(starts, ends))
+    else => fail Rejection.malformed
+  }
+}
+
+fn parse_hours(starts: Str, ends: Str) -> Hours {
+  Hours { starts: parse_time(starts), ends: parse_time(ends) }
+}
+
+fn parse_proposal(arguments: [Str]) -> Proposal {
+  match arguments {
+    [_, _, to] => :give(parse_slot(arguments[..2]), parse_name(to))
+    [_, _, _, _] => :trade(parse_slot(arguments[..2]), parse_slot(arguments[2..]))
+    else => fail Rejection.malformed
+  }
+}
+
+fn parse_invite(arguments: [Str]) -> Command {
+  [guest, from, until] = arguments else fail Rejection.malformed
+  :invite(parse_name(guest), parse_local_time(from), parse_local_time(until))
+}
+
+fn parse_go_away(arguments: [Str]) -> Command {
+  [from, until] = arguments else fail Rejection.malformed
+  :go_away(parse_local_time(from), parse_local_time(until))
+}
+
+fn parse_list(arguments: [Str]) -> Action {
+  match arguments {
+    [what] => :list(parse_listing(what), none)
+    [what, after] => :list(parse_listing(what), parse_id(after))
+    else => fail Rejection.malformed
+  }
+}
+
+// ## Single words
+
+fn parse_listing(word: Str) -> Listing {
+  match word {
+    "badges" => :badges
+    "shifts" => :shifts
+    "swaps" => :swaps
+    "invitations" => :invitations
+    "away" => :absences
+    "visits" => :visits
+    else => :day(parse_date(word))
+  }
 }
 
 fn parse_badge(word: Str) -> Badge { values.parse_badge(word) else fail Rejection.malformed }
@@ -118,30 +191,9 @@ fn parse_time(word: Str) -> TimeOfDay {
   TimeOfDay.parse(word) else fail Rejection.malformed
 }
 
-fn parse_backups(wait: Str, names: [Str]) -> Backups {
-  if Set.of(names).size != names.size { fail Rejection.malformed }
-  minutes = wait.parse_digits(10) else fail Rejection.malformed
-  Backups {
-    names: names.map(name => parse_name(name)),
-    wait: WaitMinutes.of(minutes) else fail Rejection.malformed,
-  }
-}
-
 fn parse_date(word: Str) -> Date { Date.parse(word) else fail Rejection.malformed }
-
-fn parse_slot(shift: Str, date: Str) -> Slot {
-  Slot { shift: parse_id(shift), date: parse_date(date) }
-}
 
 fn parse_local_time(word: Str) -> LocalTime {
   (date, time_of_day) = word.cut('T')
   LocalTime { date: parse_date(date), time: parse_time(time_of_day else fail Rejection.malformed) }
-}
-
-fn parse_after(words: [Str]) -> Int? {
-  match words {
-    [] => none
-    [number] => parse_id(number)
-    else => fail Rejection.malformed
-  }
 }

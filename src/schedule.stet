@@ -17,6 +17,7 @@ import ./values { Badge, Id, Name, WaitMinutes }
 pub data Backups { names: List<Name> = [], wait: WaitMinutes = 15 }
 
 // A weekly shift begins on each of `days`. An extra one has none, and begins on `date` alone.
+// They're separate fields because that's how they're saved, so make one by `weekly` or `extra`.
 // Unless `ends` is after `starts`, it ends on the next day.
 pub data Shift {
   assistant: Name,
@@ -29,6 +30,14 @@ pub data Shift {
 }
 
 pub data Hours { starts: TimeOfDay, ends: TimeOfDay }
+
+pub fn Shift.weekly(take assistant: Name, take days: List<Weekday>, hours: Hours) -> Shift {
+  Shift { assistant, days, starts: hours.starts, ends: hours.ends }
+}
+
+pub fn Shift.extra(take assistant: Name, date: Date, hours: Hours) -> Shift {
+  Shift { assistant, days: [], date, starts: hours.starts, ends: hours.ends }
+}
 
 // Returns when it starts and ends, or none if it doesn't begin on that date. `changed` takes the
 // place of its usual hours.
