@@ -7,7 +7,7 @@ import ./invitations { Invitation }
 import ./protocol { Command }
 import ./rejection { Rejection }
 import ./schedule { Amendment, Shift }
-import ./state { State }
+import ./state { Part, State }
 import ./swaps { Slot }
 import ./timesheet { Entry, entry, has_named_row, if_over }
 import ./values { Badge, Id }
@@ -60,14 +60,22 @@ spec fn emptied_slot(after: State, home: Home, command: Command, now: Moment) ->
   }
 }
 
-pub fn run(edit state: State, home: Home, command: Command, now: Moment) -> Text fails Rejection {
-  // Proposing or declining a swap changes nothing that the door reads.
-  claim if command is :propose(_) | :decline(_) {
-    identical(state.badges, old state.badges)
-      and identical(state.schedule, old state.schedule)
-      and identical(state.invitations, old state.invitations)
-      and identical(state.absences, old state.absences)
+// Proposing or declining a swap changes nothing that the door reads.
+spec fn parts_changed_by(command: Command) -> [Part] {
+  match command {
+    :issue(_, _) | :revoke(_) | :set_hold(_, _) => [:badges]
+    :add_shift(_) | :drop_shift(_) | :set_backups(_, _) => [:schedule]
+    :cancel(_) | :restore(_) | :set_hours(_, _) => [:schedule]
+    :propose(_) | :decline(_) => [:swaps]
+    :approve(_) => [:swaps, :schedule]
+    :invite(_, _, _) | :uninvite(_) => [:invitations]
+    :go_away(_, _) | :come_back(_) => [:absences]
   }
+}
+
+pub fn run(edit state: State, home: Home, command: Command, now: Moment) -> Text fails Rejection {
+  // It keeps to its own parts of the state.
+  claim state.differs_only_in(old state, parts_changed_by(command))
 
   // A proposal is kept as it was made, under the latest number.
   claim if succeeds and command is :propose(proposal) {
@@ -227,11 +235,6 @@ pub fn run(edit state: State, home: Home, command: Command, now: Moment) -> Text
     succeeds
         == (badge == home.owner_badge or old state.badges.issued.row(badge)?.is_revoked == false)
       and state.badges.differs_only_in_holds(old state.badges)
-      and identical(state.schedule, old state.schedule)
-      and identical(state.swaps, old state.swaps)
-      and identical(state.invitations, old state.invitations)
-      and identical(state.absences, old state.absences)
-      and identical(state.visits, old state.visits)
   }
 
   // So it lets nobody in or out: each duty is just as it was, with the same people and turns.
@@ -268,11 +271,7 @@ pub fn run(edit state: State, home: Home, command: Command, now: Moment) -> Text
 
   // That changes nothing else, and issues no badge.
   claim if command is :revoke(badge) {
-    identical(state.schedule, old state.schedule)
-      and identical(state.swaps, old state.swaps)
-      and identical(state.invitations, old state.invitations)
-      and identical(state.absences, old state.absences)
-      and state.badges.owner_hold == old state.badges.owner_hold
+    state.badges.owner_hold == old state.badges.owner_hold
       and state.badges.issued.row(badge)?.hold == old state.badges.issued.row(badge)?.hold
       and state.badges.issued.differs_only_at(old state.badges.issued, badge)
       and (old state.badges.issued.row(badge)?.is_revoked != true

@@ -230,10 +230,7 @@ pub fn check(edit state: State, home: Home, knock: Knock, now: Moment) -> Answer
   }
 
   // A check changes no badge, swap, invitation or absence, and in the schedule only notes who came.
-  claim identical(state.badges, old state.badges)
-    and identical(state.swaps, old state.swaps)
-    and identical(state.invitations, old state.invitations)
-    and identical(state.absences, old state.absences)
+  claim state.differs_only_in(old state, [:schedule, :visits])
   claim identical(state.schedule, old state.schedule)
     or (result is :admit(_, _)
       and issued is some(row)

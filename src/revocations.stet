@@ -29,11 +29,7 @@ spec fn Revocation.is_done(self, state: State) -> Bool {
 
 // Whether it has at most gained some revocations and their receipts, as the store's rules allow.
 spec fn has_only_revoked(state: State, was: State, now: Moment) -> Bool {
-  identical(state.schedule, was.schedule)
-    and identical(state.swaps, was.swaps)
-    and identical(state.invitations, was.invitations)
-    and identical(state.absences, was.absences)
-    and identical(state.visits, was.visits)
+  state.differs_only_in(was, [:badges, :receipts])
     and state.has_fresh_receipts_of(was, now)
     and state.badges.owner_hold == was.badges.owner_hold
     and every badge: Badge {

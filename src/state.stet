@@ -102,6 +102,19 @@ pub State is saved_state.Stored {
   }
 }
 
+pub type Part = badges | schedule | swaps | invitations | absences | visits | receipts
+
+// Whether all but those parts are just as they were.
+pub spec fn State.differs_only_in(self, was: State, parts: [Part]) -> Bool {
+  (parts.has(:badges) or identical(@badges, was.badges))
+    and (parts.has(:schedule) or identical(@schedule, was.schedule))
+    and (parts.has(:swaps) or identical(@swaps, was.swaps))
+    and (parts.has(:invitations) or identical(@invitations, was.invitations))
+    and (parts.has(:absences) or identical(@absences, was.absences))
+    and (parts.has(:visits) or identical(@visits, was.visits))
+    and (parts.has(:receipts) or identical(@receipts, was.receipts))
+}
+
 // Shifts are numbered in turn, nobody has come for a later number, and only a badge that was issued
 // can have arrived. A new server starts out so and every change keeps it so, which the claims about
 // finished rows rest on.
