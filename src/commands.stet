@@ -3,14 +3,14 @@ import time { Date }
 import ./absences { Return }
 import ./calendar
 import ./door { Home }
+import ./effects
 import ./invitations { Invitation }
 import ./protocol { Command }
 import ./rejection { Rejection }
-import ./schedule { Amendment, Shift }
-import ./state { Part, State }
-import ./swaps { Slot }
+import ./schedule
+import ./state { State }
 import ./timesheet { Entry, entry, has_named_row, if_over }
-import ./values { Badge, Id }
+import ./values { Id }
 import ./wire { Request }
 
 // Runs a command, unless an earlier copy of its request already has. A rejection is remembered
@@ -48,62 +48,33 @@ pub fn run_once(
   answer
 }
 
-// The date whose arrivals a command ends: one that it cancels, or starts over 15 minutes from now.
-spec fn emptied_slot(after: State, home: Home, command: Command, now: Moment) -> Slot? {
-  match command {
-    :cancel(slot) => slot
-    :set_hours(slot, _) => {
-      (starts, _) = try after.schedule.hours_of(slot.shift, slot.date)
-      if calendar.moment_of(home.zone, starts) > now + 15m { slot } else { none }
-    }
-    else => none
-  }
-}
-
-// Proposing or declining a swap changes nothing that the door reads.
-spec fn parts_changed_by(command: Command) -> [Part] {
-  match command {
-    :issue(_, _) | :revoke(_) | :set_hold(_, _) => [:badges]
-    :add_shift(_) | :drop_shift(_) | :set_backups(_, _) => [:schedule]
-    :cancel(_) | :restore(_) | :set_hours(_, _) => [:schedule]
-    :propose(_) | :decline(_) => [:swaps]
-    :approve(_) => [:swaps, :schedule]
-    :invite(_, _, _) | :uninvite(_) => [:invitations]
-    :go_away(_, _) | :come_back(_) => [:absences]
-  }
-}
-
 pub fn run(edit state: State, home: Home, command: Command, now: Moment) -> Text fails Rejection {
-  // It keeps to its own parts of the state.
-  claim state.differs_only_in(old state, parts_changed_by(command))
+  spec was = old state
+  spec reached = calendar.reached(home.zone, now)
 
-  // A proposal is kept as it was made, under the latest number.
-  claim if succeeds and command is :propose(proposal) {
-    state.swaps.pending.row(state.swaps.last_id) is some(swap) and swap.is_as_proposed(proposal)
+  // ## Every command
+
+  // A rejected command changes nothing at all.
+  claim if fails { identical(state, was) }
+
+  // An accepted one does its own job, and no other's.
+  claim state.differs_only_in(was, effects.parts_changed_by(command))
+  claim if succeeds { effects.is_carried_out(command, was, state, home, now) }
+  claim if succeeds { effects.on_events(command, was, state, home, now) }
+  claim if succeeds { effects.on_amendments(command, was, state) }
+  claim if succeeds { effects.on_holds(command, was, state, home) }
+
+  // A swap's number keeps its meaning, and sound data stays sound.
+  claim state.swaps.follows(was.swaps)
+  claim if was.is_possible() { state.is_possible() } by {
+    cases command  // Without this, the proof only just passes.
   }
-
-  // An approval carries out the swap with that number, and no other command hands over a duty.
-  claim if succeeds and command is :approve(id) {
-    old state.swaps.pending.row(id) is some(swap)
-      and swap.was_carried_out(old state.schedule, state.schedule, state.badges)
-  } else if command is :set_backups(_, _) {
-    state.schedule.has_at_most_lost_cover(old state.schedule)
-  } else if succeeds and emptied_slot(state, home, command, now) is some(slot) {
-    state.schedule.has_forgotten_arrivals(old state.schedule, slot.shift, slot.date)
-  } else {
-    identical(state.schedule.events, old state.schedule.events)
-  }
-
-  claim state.swaps.follows(old state.swaps)
-
-  // A swap that was declined can't be approved.
-  claim if succeeds and command is :decline(id) { state.swaps.pending.row(id) is none }
 
   // No command changes, adds or removes the row of a shift that's over.
   claim every id: Id, date: Date {
-    if entry(old state.schedule, old state.badges, id, date) returns before
+    if entry(was.schedule, was.badges, id, date) returns before
         and entry(state.schedule, state.badges, id, date) returns after
-        and (old state).is_possible() {
+        and was.is_possible() {
       if_over(after, home.zone, now) == if_over(before, home.zone, now)
     }
   }
@@ -111,28 +82,18 @@ pub fn run(edit state: State, home: Home, command: Command, now: Moment) -> Text
   // Nor does it change what the owner's absences make of such a row.
   claim every row: Entry {
     if calendar.moment_of(home.zone, row.ends) <= now
-        and row.summary(
-          old state.absences,
-          home.zone,
-          calendar.reached(home.zone, now),
-        ) returns before
-        and row.summary(state.absences, home.zone, calendar.reached(home.zone, now)) returns after {
+        and row.summary(was.absences, home.zone, reached) returns before
+        and row.summary(state.absences, home.zone, reached) returns after {
       after == before
     }
   } by {
-    timesheet.summary_is_settled(
-      row,
-      old state.absences,
-      state.absences,
-      home.zone,
-      calendar.reached(home.zone, now),
-    )
+    timesheet.summary_is_settled(row, was.absences, state.absences, home.zone, reached)
   }
 
   // Whatever the owner does, a row that someone came for stays, with the same names.
-  claim identical(state.schedule.came, old state.schedule.came)
+  claim identical(state.schedule.came, was.schedule.came)
   claim every id: Id, date: Date {
-    if has_named_row(old state.schedule, id, date) and (old state).is_possible() {
+    if has_named_row(was.schedule, id, date) and was.is_possible() {
       has_named_row(state.schedule, id, date)
     }
   }
@@ -140,143 +101,55 @@ pub fn run(edit state: State, home: Home, command: Command, now: Moment) -> Text
   // It takes a badge at the door to call off the backups. No command makes anyone count as having
   // come, even if they once did.
   claim every id: Id, date: Date, back: Return? {
-    if (old state).schedule.duty((old state).badges, home.zone, id, date, back) returns some(before)
+    if was.schedule.duty(was.badges, home.zone, id, date, back) returns some(before)
         and state.schedule.duty(state.badges, home.zone, id, date, back) returns some(after)
         and now < before.ends
-        and (old state).is_possible() {
+        and was.is_possible() {
       after.adds_no_arrival(before)
     }
   } by {
     // No command changes both the badges and the schedule, so each can be taken by itself.
-    prove if identical(state.schedule, old state.schedule)
-        and (old state).schedule.duty((old state).badges, home.zone, id, date, back) returns some(
-          before
-        )
+    prove if identical(state.schedule, was.schedule)
+        and was.schedule.duty(was.badges, home.zone, id, date, back) returns some(before)
         and state.schedule.duty(state.badges, home.zone, id, date, back) returns some(after)
         and now < before.ends
-        and (old state).is_possible() {
+        and was.is_possible() {
       after.adds_no_arrival(before)
     }
 
-    prove if not identical(state.schedule, old state.schedule) {
-      identical(state.badges, old state.badges)
-    }
+    prove if not identical(state.schedule, was.schedule) { identical(state.badges, was.badges) }
   }
 
   // That goes for a cancelled date too, so RESTORE finds nobody there.
   claim every id: Id, date: Date {
-    (before, after) = ((old state).schedule.events_of(id, date), state.schedule.events_of(id, date))
+    (before, after) = (was.schedule.events_of(id, date), state.schedule.events_of(id, date))
     (after.arrived is none or after.arrived == before.arrived)
       and (after.covered is none or after.covered == before.covered)
   }
 
-  claim if (old state).is_possible() { state.is_possible() } by {
-    cases command  // Without this, the proof only just passes.
-  }
-
-  // A shift, its backups and an invitation are kept as the owner gave them.
-  claim if succeeds and command is :add_shift(shift) {
-    state.schedule.shifts.row(state.schedule.last_id) is some(kept)
-      and kept == Shift { ..shift, added: kept.added }
-  }
-
-  claim if succeeds and command is :set_backups(id, backups) {
-    state.schedule.shifts.row(id)?.backups == backups
-  }
-
-  claim if succeeds and command is :invite(guest, from, until) {
-    state.invitations.given.row(state.invitations.last_id) == Invitation {
-      guest,
-      from: calendar.moment_of(home.zone, from),
-      until: calendar.moment_of(home.zone, until),
-    }
-  }
-
-  claim if succeeds and command is :uninvite(id) { state.invitations.given.row(id) is none }
-
-  // CANCEL, RESTORE and HOURS each set one thing about one date, and no other command does.
-  claim if succeeds and command is :cancel(slot) | :restore(slot) | :set_hours(slot, _) {
-    was = (old state).schedule.amendment_of(slot.shift, slot.date)
-    state.schedule.amendments.differs_only_at(
-      old state.schedule.amendments,
-      (slot.shift, slot.date),
-    )
-      and state.schedule.amendment_of(slot.shift, slot.date)
-        == if command is :set_hours(_, hours) {
-          Amendment { ..was, hours }
-        } else {
-          Amendment { ..was, is_cancelled: command is :cancel(_) }
-        }
-  } else {
-    identical(state.schedule.amendments, old state.schedule.amendments)
-  }
-
-  // AWAY adds one absence, BACK ends or withdraws one, and no other command changes any.
-  claim if succeeds and command is :go_away(from, until) {
-    state.absences.has_added(old state.absences, home.zone, from, until, now)
-  } else if succeeds and command is :come_back(id) {
-    state.absences.has_ended(old state.absences, id, calendar.stamp_of(home.zone, now))
-  } else {
-    identical(state.absences, old state.absences)
-  }
-
-  // HOLD sets one badge's time, and no other command changes any.
-  claim every badge: Badge {
-    state.badges.hold_of(home.owner_badge, badge)
-      == if succeeds and command is :set_hold(named, hold) and named == badge {
-        hold
-      } else {
-        (old state).badges.hold_of(home.owner_badge, badge)
-      }
-  }
-
-  // It goes through for the owner's badge or one that works, and changes nothing but that time.
-  claim if command is :set_hold(badge, _) {
-    succeeds
-        == (badge == home.owner_badge or old state.badges.issued.row(badge)?.is_revoked == false)
-      and state.badges.differs_only_in_holds(old state.badges)
-  }
-
-  // So it lets nobody in or out: each duty is just as it was, with the same people and turns.
-  claim every id: Id, date: Date, back: Return? {
-    if command is :set_hold(_, _)
-        and (old state).schedule.duty((old state).badges, home.zone, id, date, back) returns before
-        and state.schedule.duty(state.badges, home.zone, id, date, back) returns after {
-      after == before
-    }
-  } by {
-    schedule.duty_ignores_holds(
-      state.schedule,
-      state.badges,
-      old state.badges,
-      home.zone,
-      id,
-      date,
-      back,
-    )
-  }
-
-  // A dropped shift leaves the schedule that the door reads.
-  claim if succeeds and command is :drop_shift(id) { state.schedule.shifts.row(id) is none }
-
-  // A rejected command changes nothing at all.
-  claim if fails { identical(state, old state) }
+  // ## REVOKE and HOLD
 
   // A badge that's been issued can always be revoked, unless it's the owner's.
   claim if command is :revoke(badge)
       and badge != home.owner_badge
-      and old state.badges.issued.row(badge) is not none {
+      and was.badges.issued.row(badge) is not none {
     succeeds and result == "OK" and state.badges.issued.row(badge)?.is_revoked == true
   }
 
-  // That changes nothing else, and issues no badge.
-  claim if command is :revoke(badge) {
-    state.badges.owner_hold == old state.badges.owner_hold
-      and state.badges.issued.row(badge)?.hold == old state.badges.issued.row(badge)?.hold
-      and state.badges.issued.differs_only_at(old state.badges.issued, badge)
-      and (old state.badges.issued.row(badge)?.is_revoked != true
-        or identical(state.badges, old state.badges))
-      and (fails or (badge != home.owner_badge and old state.badges.issued.row(badge) is not none))
+  // HOLD goes through for the owner's badge or one that works.
+  claim if command is :set_hold(badge, _) {
+    succeeds == (badge == home.owner_badge or was.badges.issued.row(badge)?.is_revoked == false)
+  }
+
+  // It lets nobody in or out: each duty is just as it was, with the same people and turns.
+  claim every id: Id, date: Date, back: Return? {
+    if command is :set_hold(_, _)
+        and was.schedule.duty(was.badges, home.zone, id, date, back) returns before
+        and state.schedule.duty(state.badges, home.zone, id, date, back) returns after {
+      after == before
+    }
+  } by {
+    schedule.duty_ignores_holds(state.schedule, state.badges, was.badges, home.zone, id, date, back)
   }
 
   wall_time = calendar.reached(home.zone, now)
