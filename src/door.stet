@@ -61,8 +61,8 @@ spec fn is_due(state: State, home: Home, name: Name, now: Moment) -> Bool {
     })
 }
 
-// Whether all that may have happened to a duty is that this badge came for it, when it was
-// admitted.
+// Whether each date is as it was, except that one which admitted this person may have their badge
+// as its arrival or its cover, and their name after those that it had.
 spec fn is_at_most_an_arrival(
   was: State,
   after: Schedule,
@@ -75,31 +75,17 @@ spec fn is_at_most_an_arrival(
   after.differs_only_in_arrivals(was.schedule) and every id: Id, date: Date {
     before = was.schedule.events_of(id, date)
     events = after.events_of(id, date)
-    events == before
+    has_same_names = identical(after.came.row((id, date)), was.schedule.came.row((id, date)))
+    (events == before and has_same_names)
       or (duty_at(was, home, id, date, now) is some(duty)
         and duty.admits(name, now)
+        and (has_same_names or after.has_noted(was.schedule, id, date, name))
         and events
           == if name == duty.assistant {
             Events { ..before.after(back), arrived: badge, since: back }
           } else {
             Events { ..before.after(back), covered: badge, since: back }
           })
-  }
-}
-
-// Whether no date's names have changed, but for this one being added to a duty that admitted them.
-spec fn adds_at_most_name(
-  was: State,
-  after: Schedule,
-  home: Home,
-  name: Name,
-  now: Moment,
-) -> Bool {
-  every id: Id, date: Date {
-    identical(after.came.row((id, date)), was.schedule.came.row((id, date)))
-      or (duty_at(was, home, id, date, now) is some(duty)
-        and duty.admits(name, now)
-        and after.has_noted(was.schedule, id, date, name))
   }
 }
 
@@ -112,7 +98,6 @@ fn arrive(edit state: State, home: Home, badge: Badge, name: Name, now: Moment) 
 
   claim result.admits() or identical(state.schedule, old state.schedule)
   claim is_at_most_an_arrival(old state, state.schedule, home, badge, name, now)
-  claim adds_at_most_name(old state, state.schedule, home, name, now)
 
   // An assistant arrives for each of their own duties, and anyone else whom a duty admits is cover.
   claim every id: Id, date: Date {
@@ -162,7 +147,6 @@ fn arrive(edit state: State, home: Home, badge: Badge, name: Name, now: Moment) 
   for done, duty in own_duties {
     invariant done > 0 or identical(state.schedule, (old state).schedule)
     invariant is_at_most_an_arrival(old state, state.schedule, home, badge, name, now)
-    invariant adds_at_most_name(old state, state.schedule, home, name, now)
     invariant every i in 0..done {
       state.schedule.events_of(own_duties[i].shift, own_duties[i].date).arrived == badge
         and state.schedule.who_came(own_duties[i].shift, own_duties[i].date).has(name)
@@ -234,8 +218,7 @@ pub fn check(edit state: State, home: Home, knock: Knock, now: Moment) -> Answer
   claim identical(state.schedule, old state.schedule)
     or (result is :admit(_, _)
       and issued is some(row)
-      and is_at_most_an_arrival(old state, state.schedule, home, knock.badge, row.holder, now)
-      and adds_at_most_name(old state, state.schedule, home, row.holder, now))
+      and is_at_most_an_arrival(old state, state.schedule, home, knock.badge, row.holder, now))
 
   // An assistant who's let in has arrived for their duty, which calls off its backups.
   claim if not is_owner and earlier is none and result is :admit(_, _) and issued is some(row) {

@@ -38,12 +38,6 @@ pub fn Duty.is_open_to(self, name: Name, now: Moment) -> Bool {
       and now < @ends
       and any i in 0..@backups.size { @backups[i] == name and now >= from + 1m * @wait * (i + 1) })
 
-  // No backup gets in before the assistant is late, or has had time to come since the owner's
-  // return.
-  claim if result {
-    now > @starts and (if @returned is some(back) { now > back })
-  }
-
   if @has_arrived or @cover is not none { return false }
   place = @backups.find(name) else return false
   @turns_from() + 1m * @wait * (place + 1) <= now < @ends

@@ -91,10 +91,7 @@ pub fn Schedule.duties_admitting(
   name: Name,
   now: Moment,
 ) -> List<Duty> {
-  // A dropped shift has none.
-  claim every duty in result { @shifts.row(duty.shift) is not none }
-
-  // Each is a real duty that admits them.
+  // Each is a real duty that admits them, so a dropped shift has none.
   claim every duty in result {
     @duty(badges, home_zone, duty.shift, duty.date, back) == duty and duty.admits(name, now)
   }
