@@ -90,12 +90,15 @@ pub fn Schedule.hours_of(self, id: Id, date: Date) -> (LocalTime, LocalTime)? {
   (try @shifts.get(id)).hours_on(date, @amendment_of(id, date).hours)
 }
 
-// Every command and listing goes by this. The door ends a duty by its moment, and
+// The rota and the swaps all go by this. The door ends a duty by its moment instead, and
 // `calendar.reached` claims that the two agree.
 fn is_over(ends: LocalTime, now: WallTime) -> Bool { calendar.wall_time(ends) <= now }
 
 // Whether the shift begins on that date and isn't over, though it may be cancelled.
 pub fn Schedule.is_unfinished(self, id: Id, date: Date, now: WallTime) -> Bool {
+  // The claims on CANCEL, RESTORE and HOURS share this function with their code.
+  claim result == (@hours_of(id, date) is some((_, ends)) and now < calendar.wall_time(ends))
+
   @hours_of(id, date) is some((_, ends)) and not is_over(ends, now)
 }
 

@@ -39,6 +39,9 @@ fn Schedule.is_unfinished_and_attended(self, id: Id, date: Date, now: WallTime) 
 }
 
 fn Schedule.note_replaced_backups(edit self, id: Id, replaced: Backups, now: WallTime) {
+  claim identical(self, Schedule { ..old self, former_backups: @former_backups })
+  claim @has_noted_backups(old self, id, (old self).backups_until(id, now) else replaced, now)
+
   former = @backups_until(id, now) else replaced
 
   // If the clock has been set back, this also replaces the changes that seem to come after it.
@@ -53,6 +56,21 @@ fn Schedule.note_replaced_backups(edit self, id: Id, replaced: Backups, now: Wal
   }
 
   @former_backups.put((id, now), former)
+}
+
+// Whether these are kept as the shift's backups until now, and the earlier records are untouched.
+spec fn Schedule.has_noted_backups(
+  self,
+  was: Schedule,
+  id: Id,
+  former: Backups,
+  now: WallTime,
+) -> Bool {
+  @former_backups.row((id, now)) == former and every other: Id, at: WallTime {
+    if other != id or at < now {
+      @former_backups.row((other, at)) == was.former_backups.row((other, at))
+    }
+  }
 }
 
 // Returns the backups that a shift had just before `end`, or none if it still has them.
@@ -98,8 +116,26 @@ pub spec fn Schedule.has_noted(self, was: Schedule, id: Id, date: Date, name: Na
 // Returns everyone who was ever let in for that date, in the order that they first came.
 pub fn Schedule.who_came(self, id: Id, date: Date) -> List<Name> { @came.get((id, date)) else [] }
 
-// A row that had ended finds either the entry that it found before, or the new one, which has the
+// A row that had ended finds either the record that it found before, or the new one, which has the
 // same backups.
+proof fn finds_same_backups(
+  was: Schedule,
+  after: Schedule,
+  id: Id,
+  replaced: Backups,
+  now: WallTime,
+  each: Id,
+  end: WallTime,
+) {
+  require after.has_noted_backups(was, id, was.backups_until(id, now) else replaced, now)
+  claim if each != id {
+    after.backups_until(each, end) == was.backups_until(each, end)
+  } else if end <= now {
+    after.backups_until(id, end) == (was.backups_until(id, end) else replaced)
+  }
+}
+
+// So that row is just as it was.
 proof fn replacing_backups(
   was: Schedule,
   after: Schedule,
@@ -116,13 +152,14 @@ proof fn replacing_backups(
   require was.shifts.row(id) is some(shift)
     and after.shifts.row(id) is some(changed)
     and changed == Shift { ..shift, backups: changed.backups }
-    and after.former_backups.row((id, now)) == (was.backups_until(id, now) else shift.backups)
-  require every other: Id, at: WallTime {
-    if other != id or at < now {
-      after.former_backups.row((other, at)) == was.former_backups.row((other, at))
-    }
-  }
+    and after.has_noted_backups(was, id, was.backups_until(id, now) else shift.backups, now)
 
   claim if_ended(entry(after, badges, each, date), now)
     == if_ended(entry(was, badges, each, date), now)
+
+  listed = was.shifts.row(each) else was.dropped.row(each)?.shift
+  if was.shifts.row(id)?.backups is some(replaced)
+      and listed?.hours_on(date, was.amendment_of(each, date).hours) is some((_, ends)) {
+    finds_same_backups(was, after, id, replaced, now, each, calendar.wall_time(ends))
+  }
 }
