@@ -102,7 +102,7 @@ pub State is saved_state.Stored {
   }
 }
 
-pub type Part = badges | schedule | swaps | invitations | absences | visits | receipts
+pub spec type Part = badges | schedule | swaps | invitations | absences | visits | receipts
 
 // Whether all but those parts are just as they were.
 pub spec fn State.differs_only_in(self, was: State, parts: [Part]) -> Bool {
